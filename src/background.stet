@@ -1,0 +1,41 @@
+// Estimates the background as the median of the latest clean air. A median follows a drift, but
+// isn't moved by a few wild readings.
+
+import ./units { Ppt, Sample, day_ms }
+
+pub type Background {
+  // The window counts only clean air, so a long plume doesn't empty it.
+  window_ms: Int where 1 <= it <= day_ms,
+  pub readonly samples: List<Sample> = [],
+  total_ms: Int = 0,
+  sorted_methane: List<Ppt> = [],
+}
+
+pub fn Background.new(window_ms: Int) -> Background {
+  require 1 <= window_ms <= day_ms
+
+  Background { window_ms }
+}
+
+// Returns none until it has learned a sample. Of two middle values, it gives the lower.
+pub fn Background.methane(self) -> Ppt? {
+  if @sorted_methane.is_empty() { return none }
+  @sorted_methane[(@sorted_methane.size - 1) / 2]
+}
+
+// Adds a sample of clean air, and drops the old ones that the window no longer needs.
+pub fn Background.learn(edit self, sample: Sample) {
+  @samples.push(sample)
+  @total_ms += sample.weight_ms
+  @sorted_methane.insert(rank(@sorted_methane, sample.methane), sample.methane)
+
+  while @total_ms - @samples[0].weight_ms >= @window_ms {
+    oldest = @samples.remove(0)
+    @total_ms -= oldest.weight_ms
+    @sorted_methane.remove(rank(@sorted_methane, oldest.methane))
+  }
+}
+
+pub fn Background.forget(edit self) { self = Background { window_ms: @window_ms } }
+
+fn rank(sorted: [Ppt], value: Ppt) -> Int { sorted.partition_point(each => each < value) }

@@ -1,0 +1,51 @@
+fn after(window_ms: Int, values: [Ppt]) -> Background {
+  var background = Background.new(window_ms)
+  for time, methane in values { background.learn(Sample { time, weight_ms: 1000, methane }) }
+  background
+}
+
+test "there's no background until air has been seen" {
+  expect after(5000, []).methane() is none
+  expect after(5000, [7]).methane() == 7
+}
+
+test "a wild reading doesn't move it" { expect after(5000, [20, 20, 0, 20, 900]).methane() == 20 }
+
+test "old air is dropped" {
+  expect after(3000, [10, 10, 10, 10, 30]).methane() == 10
+  expect after(3000, [10, 10, 10, 10, 30, 30]).methane() == 30
+}
+
+test "a window shorter than a reading keeps the latest one" {
+  expect after(1, [10, 20, 30]).methane() == 30
+}
+
+test "it can start again" {
+  var background = after(5000, [10, 10, 10])
+  background.forget()
+  expect background.methane() is none
+  background.learn(Sample { time: 9, weight_ms: 1000, methane: 50 })
+  expect background.methane() == 50
+}
+
+test "it's the median of the fewest latest samples that fill the window" (
+  readings: List<(u8, u8)>,
+  window: u8,
+) {
+  window_ms = Int(window) * 4 + 1
+  var background = Background.new(window_ms), all = List<Sample>()
+  for time, (weight, value) in readings {
+    sample = Sample { time, weight_ms: Int(weight) + 1, methane: value }
+    background.learn(sample)
+    all.push(sample)
+
+    var latest = List<Int>(), covered = 0
+    for _, each in reverse all {
+      if covered >= window_ms { break }
+      latest.push(each.methane)
+      covered += each.weight_ms
+    }
+
+    expect background.methane() == latest.sorted()[(latest.size - 1) / 2]
+  }
+}
