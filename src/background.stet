@@ -25,6 +25,8 @@ pub fn Background.methane(self) -> Ppt? {
 
 // Adds a sample of clean air, and drops the old ones that the window no longer needs.
 pub fn Background.learn(edit self, sample: Sample) {
+  claim every kept in @samples { kept.time == sample.time or (old @samples).has(kept) }
+
   @samples.push(sample)
   @total_ms += sample.weight_ms
   @sorted_methane.insert(rank(@sorted_methane, sample.methane), sample.methane)

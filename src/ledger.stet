@@ -1,0 +1,68 @@
+// Holds readings until it's known what they are. Each then leaves once, oldest first, either for
+// the background or for a plume. This is the only way to reach the background, so the two rules
+// below hold whatever the detector decides.
+
+import ./background { Background }
+import ./units { InletTime, Sample, day_ms }
+
+pub data Span { first: InletTime, last: InletTime }
+
+pub type Ledger {
+  pub readonly held: List<Sample> = [],
+  pub readonly background: Background,
+  // Every reading up to this time has left.
+  pub readonly settled_until: Int = -day_ms - 1,
+  pub readonly plumes: ProofOnly<List<Span>> = proof_only([]),
+}
+  // **No reading belongs to two plumes.**
+  claim every later in 0..@plumes.size {
+    every earlier in 0..later { @plumes[earlier].last < @plumes[later].first }
+  }
+  // **No reading inside a plume is ever in the background.**
+  claim every plume in @plumes {
+    every clean in @background.samples { not plume.first <= clean.time <= plume.last }
+  }
+  claim every plume in @plumes { plume.last <= @settled_until }
+  claim every clean in @background.samples { clean.time <= @settled_until }
+  claim every sample in @held { sample.time > @settled_until }
+  claim every later in 0..@held.size {
+    every earlier in 0..later { @held[earlier].time < @held[later].time }
+  }
+
+pub fn Ledger.new(take background: Background) -> Ledger {
+  require background.samples.is_empty()
+
+  Ledger { background }
+}
+
+// The time of the latest reading that it was given.
+pub fn Ledger.newest(self) -> Int { @held.last()?.time else @settled_until }
+
+pub fn Ledger.hold(edit self, sample: Sample) {
+  require sample.time > @newest()
+
+  @held.push(sample)
+}
+
+// Gives the oldest `count` readings to the background.
+pub fn Ledger.learn(edit self, count: Int) {
+  require 0 <= count <= @held.size
+
+  if count == 0 { return }
+  @settled_until = @held[count - 1].time
+  for sample in @held[..count] { @background.learn(sample) }
+  @held.remove_range(0, count)
+}
+
+// Removes the oldest `count` readings as one plume.
+pub fn Ledger.remove_plume(edit self, count: Int) -> List<Sample> {
+  require 1 <= count <= @held.size
+
+  samples = copy @held[..count]
+  @held.remove_range(0, count)
+  @settled_until = samples[count - 1].time
+  @plumes = proof_only(@plumes + [Span { first: samples[0].time, last: @settled_until }])
+  samples
+}
+
+pub fn Ledger.forget_background(edit self) { @background.forget() }
