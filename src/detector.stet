@@ -1,0 +1,85 @@
+// Decides which readings are background and which are plumes, one reading at a time.
+
+import ./background { Background }
+import ./ledger { Ledger }
+import ./plume { Baseline, Ending, Plume, describe }
+import ./settings { ValidSettings }
+import ./units { InletTime, Ppt, Sample, ppt_per_ppb }
+
+// A rise that has reached the threshold and hasn't ended.
+type Rise {
+  baseline: Baseline,
+  // When it was last at or above the threshold.
+  last_high: InletTime,
+}
+
+// During a rise, the ledger holds the plume so far. Otherwise it holds the last `skirt_ms` of air,
+// which may yet turn out to be the lead of one.
+pub type Detector { settings: ValidSettings, pub readonly ledger: Ledger, rise: Rise? = none }
+
+pub fn Detector.new(settings: ValidSettings) -> Detector {
+  Detector { settings, ledger: Ledger.new(Background.new(settings.background_ms)) }
+}
+
+// Takes the next reading, and returns the plume that it shows to be over, if there is one.
+pub fn Detector.add(edit self, sample: Sample) -> Plume? {
+  require sample.time > @ledger.newest()
+
+  ended = @end_before(sample)
+  @ledger.hold(sample)
+  if edit @rise is some(rise) {
+    if is_high(@settings, sample.methane - rise.baseline.methane) { rise.last_high = sample.time }
+  } else {
+    @look_for_rise(sample)
+  }
+
+  ended
+}
+
+// Settles every reading that's held, and returns the plume if there was a rise.
+pub fn Detector.flush(edit self, ending: Ending) -> Plume? {
+  if @rise.take() is some(rise) {
+    return describe(@ledger.remove_plume(@ledger.held.size), rise.baseline, ending)
+  }
+
+  @ledger.learn(@ledger.held.size)
+  none
+}
+
+fn Detector.end_before(edit self, next: Sample) -> Plume? {
+  rise = try @rise
+  if rise.has_subsided(next, @settings) { @flush(:background) } else { none }
+}
+
+// The time limit ends a plume whose background has drifted up past its edge in the meantime.
+fn Rise.has_subsided(self, next: Sample, settings: ValidSettings) -> Bool {
+  excess = next.methane - @baseline.methane
+  if is_high(settings, excess) { return false }
+  not is_raised(settings, excess) or next.time - @last_high > settings.skirt_ms
+}
+
+fn Detector.look_for_rise(edit self, latest: Sample) {
+  methane = @ledger.background.methane() else {
+    @ledger.learn(@ledger.held.size)
+    return
+  }
+
+  lead_start = latest.time - @settings.skirt_ms
+  too_old = @ledger.held.partition_point(sample => sample.time < lead_start)
+  if not is_high(@settings, latest.methane - methane) {
+    @ledger.learn(too_old)
+    return
+  }
+
+  edge = @ledger.held.find_last_where(sample => not is_raised(@settings, sample.methane - methane))
+  @rise = Rise { baseline: Baseline { methane }, last_high: latest.time }
+  @ledger.learn(max(too_old, edge.map(at => at + 1) else 0))
+}
+
+fn is_high(settings: ValidSettings, excess_ppt: Int) -> Bool {
+  excess_ppt >= settings.threshold_ppb * ppt_per_ppb
+}
+
+fn is_raised(settings: ValidSettings, excess_ppt: Int) -> Bool {
+  excess_ppt > settings.edge_ppb * ppt_per_ppb
+}

@@ -1,0 +1,65 @@
+import ./settings { Settings }
+
+// Runs a minute of air at 2,000 ppb, and then from time 0 one reading a second, each this far above
+// that.
+fn detect(excesses: [Int]) -> List<Plume> {
+  var detector = Detector.new(Settings.typical(0)), plumes = List<Plume>()
+  for at, excess in List.filled(60, 0) + excesses {
+    sample = Sample { time: (at - 60) * 1000, weight_ms: 1000, methane: (2000 + excess) * 1000 }
+    if detector.add(sample) is some(plume) { plumes.push(plume) }
+  }
+
+  if detector.flush(:finish) is some(plume) { plumes.push(plume) }
+  plumes
+}
+
+// Each plume's first and last second, and why it ended.
+fn outline(excesses: [Int]) -> Text {
+  detect(excesses).map(p => "{p.start_ms / 1000}-{p.end_ms / 1000} {p.ending}").join(", ")
+}
+
+test "a plume is measured from edge to edge" {
+  expect detect([20, 50, 400, 400, 30, 20]) == [
+    Plume {
+      start_ms: 1000,
+      peak_ms: 2000,
+      end_ms: 4000,
+      reading_count: 4,
+      background_ppb: 2000.0,
+      peak_excess_ppb: 400.0,
+      area_ppb_s: 880.0,
+      ending: :background,
+    },
+  ]
+}
+
+test "a rise has to reach the threshold" {
+  expect outline([0, 99, 0]) == ""
+  expect outline([0, 100, 0]) == "1-1 background"
+}
+
+test "a plume that's open at the finish is reported" {
+  expect outline([0, 500, 600]) == "1-2 finish"
+}
+
+test "a lead and a tail are cut to the skirt" {
+  expect outline(List.filled(15, 50) + [500] + List.filled(15, 50)) == "5-25 background"
+}
+
+test "a dropout isn't followed by a plume" { expect outline([0, -1999, -1999, 0, 0]) == "" }
+
+test "a drift of 2 ppb a second, up or down, isn't a plume" {
+  rate = each(2, -2)
+  expect outline(List.filled_by(900, at => at * rate)) == ""
+}
+
+test "a plume on a rising background ends, and the next is measured against the new level" {
+  plumes = detect(List.filled_by(600, at => at + if at % 200 is 100..=119 { 1000 } else { 0 }))
+  expect plumes.map(plume => plume.peak_ms / 1000) == [119, 319, 519]
+  expect plumes.all(plume => plume.ending == :background and plume.peak_excess_ppb < 1050.0)
+}
+
+test "plumes that fill most of the time leave the background alone" {
+  plumes = detect(List.filled_by(1000, at => if at % 50 == 49 { 0 } else { 3000 }))
+  expect plumes.size == 20 and plumes.all(plume => plume.background_ppb == 2000.0)
+}

@@ -1,0 +1,41 @@
+import ./units { day_ms, pure_gas_ppb }
+
+// Start from `Settings.typical`, and change what differs on your van. No time may be over a day.
+pub data Settings {
+  // How long air takes from the inlet to a methane reading.
+  methane_delay_ms: Int,
+  // A rise is a plume once it's this far above the background. Use ten times the noise, or more.
+  threshold_ppb: Int,
+  // A plume's edges are where it's no more than this above the background.
+  edge_ppb: Int,
+  // The longest that a plume's lead or tail may stay between its edge and the threshold.
+  skirt_ms: Int,
+  // How much of the latest clean air the background is the median of.
+  background_ms: Int,
+}
+
+// The setting that's out of range. Its case has the field's name.
+pub type BadSetting = methane_delay_ms | threshold_ppb | edge_ppb | skirt_ms | background_ms
+
+// The fields are plain Ints so that C gets a failure for a bad one, and not an abort.
+pub type ValidSettings = Settings where it.find_bad() is none
+
+// Settings for an analyzer that reads 1 to 10 times a second, with noise of a few ppb.
+export fn Settings.typical(hose_delay_ms: Int) -> Settings {
+  Settings {
+    methane_delay_ms: hose_delay_ms,
+    threshold_ppb: 100,
+    edge_ppb: 20,
+    skirt_ms: 10_000,
+    background_ms: 30_000,
+  }
+}
+
+pub fn Settings.find_bad(self) -> BadSetting? {
+  if not 0 <= @methane_delay_ms <= day_ms { return :methane_delay_ms }
+  if not 1 <= @threshold_ppb <= pure_gas_ppb { return :threshold_ppb }
+  if not 0 <= @edge_ppb < @threshold_ppb { return :edge_ppb }
+  if not 0 <= @skirt_ms <= day_ms { return :skirt_ms }
+  if not 1 <= @background_ms <= day_ms { return :background_ms }
+  none
+}
