@@ -11,6 +11,9 @@ type Rise {
   baseline: Baseline,
   // When it was last at or above the threshold.
   last_high: InletTime,
+  peak: Ppt,
+  // The first of the lowest readings since the peak, or the peak if nothing has been lower.
+  valley: Sample,
 }
 
 // During a rise, the ledger holds the plume so far. Otherwise it holds the last `skirt_ms` of air,
@@ -27,11 +30,7 @@ pub fn Detector.add(edit self, sample: Sample) -> Plume? {
 
   ended = @end_before(sample)
   @ledger.hold(sample)
-  if edit @rise is some(rise) {
-    if is_high(@settings, sample.methane - rise.baseline.methane) { rise.last_high = sample.time }
-  } else {
-    @look_for_rise(sample)
-  }
+  if edit @rise is some(rise) { rise.follow(sample, @settings) } else { @look_for_rise(sample) }
 
   ended
 }
@@ -48,7 +47,30 @@ pub fn Detector.flush(edit self, ending: Ending) -> Plume? {
 
 fn Detector.end_before(edit self, next: Sample) -> Plume? {
   rise = try @rise
-  if rise.has_subsided(next, @settings) { @flush(:background) } else { none }
+  if rise.has_subsided(next, @settings) { return @flush(:background) }
+  if not rise.has_deep_valley(next, @settings) { return none }
+
+  // No reading since the valley is as high as `next`, or that one would have split the rise.
+  @rise = Rise.new(rise.baseline, next)
+  count = @ledger.held.partition_point(sample => sample.time <= rise.valley.time)
+  describe(@ledger.remove_plume(count), rise.baseline, :valley)
+}
+
+fn Rise.new(baseline: Baseline, peak: Sample) -> Rise {
+  Rise { baseline, last_high: peak.time, peak: peak.methane, valley: peak }
+}
+
+fn Rise.follow(edit self, sample: Sample, settings: ValidSettings) {
+  if is_high(settings, sample.methane - @baseline.methane) { @last_high = sample.time }
+  if sample.methane > @peak or sample.methane < @valley.methane { @valley = sample }
+  @peak = max(@peak, sample.methane)
+}
+
+// Whether `next` has climbed far enough out of the valley to be a plume of its own.
+fn Rise.has_deep_valley(self, next: Sample, settings: ValidSettings) -> Bool {
+  lower_peak = min(@peak, next.methane) - @baseline.methane
+  floor = @valley.methane - @baseline.methane
+  is_high(settings, lower_peak) and floor * 100 <= lower_peak * settings.valley_percent
 }
 
 // The time limit ends a plume whose background has drifted up past its edge in the meantime.
@@ -72,7 +94,7 @@ fn Detector.look_for_rise(edit self, latest: Sample) {
   }
 
   edge = @ledger.held.find_last_where(sample => not is_raised(@settings, sample.methane - methane))
-  @rise = Rise { baseline: Baseline { methane }, last_high: latest.time }
+  @rise = Rise.new(Baseline { methane }, latest)
   @ledger.learn(max(too_old, edge.map(at => at + 1) else 0))
 }
 

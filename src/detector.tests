@@ -63,3 +63,28 @@ test "plumes that fill most of the time leave the background alone" {
   plumes = detect(List.filled_by(1000, at => if at % 50 == 49 { 0 } else { 3000 }))
   expect plumes.size == 20 and plumes.all(plume => plume.background_ppb == 2000.0)
 }
+
+test "a valley splits a rise if it's at most half of the lower peak" {
+  expect outline([1000, 300, 600, 0]) == "0-1 valley, 2-2 background"
+  expect outline([1000, 301, 600, 0]) == "0-2 background"
+  expect outline([600, 300, 1000, 0]) == "0-1 valley, 2-2 background"
+  expect outline([600, 301, 1000, 0]) == "0-2 background"
+}
+
+test "the split is after the first of the lowest readings" {
+  expect outline([900, 400, 200, 200, 300, 500, 900, 0]) == "0-2 valley, 3-6 background"
+}
+
+test "a bump on a tail that doesn't reach the threshold isn't a plume" {
+  expect outline([1000, 25, 99, 0]) == "0-2 background"
+}
+
+test "a shallow dip is forgotten once a higher peak follows it" {
+  expect outline([300, 200, 1000, 700, 900, 0]) == "0-4 background"
+}
+
+test "three overlapping rises share out their readings and their area" {
+  plumes = detect([500, 100, 2000, 400, 800, 100, 0])
+  expect plumes.map(plume => plume.reading_count) == [2, 2, 2]
+  expect plumes.map(plume => plume.area_ppb_s) == [600.0, 2400.0, 900.0]
+}

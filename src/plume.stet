@@ -6,6 +6,8 @@ import ./units { Ppt, Sample, ppt_per_ppb, to_ppb }
 pub type Ending =
   // The methane came back down.
   | background
+  // It overlaps the next plume, and was split from it at the lowest reading between them.
+  | valley
   // The survey finished, so the plume may be larger than reported.
   | finish
 

@@ -10,12 +10,21 @@ pub data Settings {
   edge_ppb: Int,
   // The longest that a plume's lead or tail may stay between its edge and the threshold.
   skirt_ms: Int,
+  // Two peaks are two plumes if the valley between them is at most this share of the lower one,
+  // from 0 to 99. All three are measured from the background.
+  valley_percent: Int,
   // How much of the latest clean air the background is the median of.
   background_ms: Int,
 }
 
 // The setting that's out of range. Its case has the field's name.
-pub type BadSetting = methane_delay_ms | threshold_ppb | edge_ppb | skirt_ms | background_ms
+pub type BadSetting =
+  | methane_delay_ms
+  | threshold_ppb
+  | edge_ppb
+  | skirt_ms
+  | valley_percent
+  | background_ms
 
 // The fields are plain Ints so that C gets a failure for a bad one, and not an abort.
 pub type ValidSettings = Settings where it.find_bad() is none
@@ -27,6 +36,7 @@ export fn Settings.typical(hose_delay_ms: Int) -> Settings {
     threshold_ppb: 100,
     edge_ppb: 20,
     skirt_ms: 10_000,
+    valley_percent: 50,
     background_ms: 30_000,
   }
 }
@@ -36,6 +46,7 @@ pub fn Settings.find_bad(self) -> BadSetting? {
   if not 1 <= @threshold_ppb <= pure_gas_ppb { return :threshold_ppb }
   if not 0 <= @edge_ppb < @threshold_ppb { return :edge_ppb }
   if not 0 <= @skirt_ms <= day_ms { return :skirt_ms }
+  if not 0 <= @valley_percent <= 99 { return :valley_percent }
   if not 1 <= @background_ms <= day_ms { return :background_ms }
   none
 }
