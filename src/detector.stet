@@ -14,7 +14,11 @@ type Rise {
   peak: Ppt,
   // The first of the lowest readings since the peak, or the peak if nothing has been lower.
   valley: Sample,
+  plateau: Plateau,
 }
+
+// The latest stretch of a rise in which the readings are within the threshold of one another.
+type Plateau { since: InletTime, lowest: Ppt, highest: Ppt }
 
 // During a rise, the ledger holds the plume so far. Otherwise it holds the last `skirt_ms` of air,
 // which may yet turn out to be the lead of one.
@@ -45,9 +49,17 @@ pub fn Detector.flush(edit self, ending: Ending) -> Plume? {
   none
 }
 
+// Flushes, and then learns the background afresh from the readings that follow.
+pub fn Detector.restart(edit self, ending: Ending) -> Plume? {
+  ended = @flush(ending)
+  @ledger.forget_background()
+  ended
+}
+
 fn Detector.end_before(edit self, next: Sample) -> Plume? {
   rise = try @rise
   if rise.has_subsided(next, @settings) { return @flush(:background) }
+  if rise.plateau.is_new_background(next, @settings) { return @restart(:leveled_off) }
   if not rise.has_deep_valley(next, @settings) { return none }
 
   // No reading since the valley is as high as `next`, or that one would have split the rise.
@@ -57,13 +69,20 @@ fn Detector.end_before(edit self, next: Sample) -> Plume? {
 }
 
 fn Rise.new(baseline: Baseline, peak: Sample) -> Rise {
-  Rise { baseline, last_high: peak.time, peak: peak.methane, valley: peak }
+  Rise {
+    baseline,
+    last_high: peak.time,
+    peak: peak.methane,
+    valley: peak,
+    plateau: Plateau.new(peak),
+  }
 }
 
 fn Rise.follow(edit self, sample: Sample, settings: ValidSettings) {
   if is_high(settings, sample.methane - @baseline.methane) { @last_high = sample.time }
   if sample.methane > @peak or sample.methane < @valley.methane { @valley = sample }
   @peak = max(@peak, sample.methane)
+  @plateau = @plateau.extended(sample, settings) else Plateau.new(sample)
 }
 
 // Whether `next` has climbed far enough out of the valley to be a plume of its own.
@@ -78,6 +97,28 @@ fn Rise.has_subsided(self, next: Sample, settings: ValidSettings) -> Bool {
   excess = next.methane - @baseline.methane
   if is_high(settings, excess) { return false }
   not is_raised(settings, excess) or next.time - @last_high > settings.skirt_ms
+}
+
+fn Plateau.new(first: Sample) -> Plateau {
+  Plateau { since: first.time, lowest: first.methane, highest: first.methane }
+}
+
+// Returns none if `next` is too far from the plateau's other readings.
+fn Plateau.extended(self, next: Sample, settings: ValidSettings) -> Plateau? {
+  lowest = min(@lowest, next.methane)
+  highest = max(@highest, next.methane)
+  if is_high(settings, highest - lowest) {
+    none
+  } else {
+    Plateau { since: @since, lowest, highest }
+  }
+}
+
+// Without this, a step in the background would be one plume for the rest of the drive.
+fn Plateau.is_new_background(self, next: Sample, settings: ValidSettings) -> Bool {
+  next.time - @since >= settings.steady_ms
+    and next.methane <= settings.ambient_limit_ppb * ppt_per_ppb
+    and @extended(next, settings) is not none
 }
 
 fn Detector.look_for_rise(edit self, latest: Sample) {

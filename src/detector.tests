@@ -88,3 +88,24 @@ test "three overlapping rises share out their readings and their area" {
   expect plumes.map(plume => plume.reading_count) == [2, 2, 2]
   expect plumes.map(plume => plume.area_ppb_s) == [600.0, 2400.0, 900.0]
 }
+
+test "a lasting step is reported once, and later plumes are measured from it" {
+  excesses = List.filled(200, 300) + [500, 300]
+  expect outline(excesses) == "0-59 leveled_off, 200-200 background"
+  expect detect(excesses).map(plume => plume.background_ppb) == [2000.0, 2300.0]
+}
+
+test "a step under the threshold is just followed" {
+  plumes = detect(List.filled(200, 90) + [500, 90])
+  expect plumes.map(plume => plume.background_ppb) == [2090.0]
+}
+
+test "waiting in a cloud of gas never makes it the background" {
+  steady = List.filled(600, 3001)
+  gusty = List.filled_by(600, at => 1000 + at % 2 * 100)
+  expect outline(each(steady, gusty) + [0, 200, 0]) == "0-599 background, 601-601 background"
+}
+
+test "a gust just as a plateau's time is up belongs to the plume" {
+  expect outline(List.filled(60, 300) + [900, 0]) == "0-60 background"
+}

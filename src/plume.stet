@@ -8,6 +8,8 @@ pub type Ending =
   | background
   // It overlaps the next plume, and was split from it at the lowest reading between them.
   | valley
+  // The methane stayed up and held steady, so this may be a step in the background and no leak.
+  | leveled_off
   // The survey finished, so the plume may be larger than reported.
   | finish
 

@@ -15,6 +15,10 @@ pub data Settings {
   valley_percent: Int,
   // How much of the latest clean air the background is the median of.
   background_ms: Int,
+  // A rise that varies by less than the threshold for this long has become the background.
+  steady_ms: Int,
+  // Air with more methane than this is never taken to have become the background, however steady.
+  ambient_limit_ppb: Int,
 }
 
 // The setting that's out of range. Its case has the field's name.
@@ -25,6 +29,8 @@ pub type BadSetting =
   | skirt_ms
   | valley_percent
   | background_ms
+  | steady_ms
+  | ambient_limit_ppb
 
 // The fields are plain Ints so that C gets a failure for a bad one, and not an abort.
 pub type ValidSettings = Settings where it.find_bad() is none
@@ -38,6 +44,8 @@ export fn Settings.typical(hose_delay_ms: Int) -> Settings {
     skirt_ms: 10_000,
     valley_percent: 50,
     background_ms: 30_000,
+    steady_ms: 60_000,
+    ambient_limit_ppb: 5000,
   }
 }
 
@@ -48,5 +56,7 @@ pub fn Settings.find_bad(self) -> BadSetting? {
   if not 0 <= @skirt_ms <= day_ms { return :skirt_ms }
   if not 0 <= @valley_percent <= 99 { return :valley_percent }
   if not 1 <= @background_ms <= day_ms { return :background_ms }
+  if not 1 <= @steady_ms <= day_ms { return :steady_ms }
+  if not 0 <= @ambient_limit_ppb <= pure_gas_ppb { return :ambient_limit_ppb }
   none
 }
