@@ -57,6 +57,12 @@ pub fn Detector.restart(edit self, ending: Ending) -> Plume? {
 }
 
 fn Detector.end_before(edit self, next: Sample) -> Plume? {
+  // The background survives a short gap, since the first reading after it may be in a plume.
+  silence = next.time - @ledger.newest()
+  if silence > @settings.max_gap_ms {
+    return if silence > @settings.steady_ms { @restart(:gap) } else { @flush(:gap) }
+  }
+
   rise = try @rise
   if rise.has_subsided(next, @settings) { return @flush(:background) }
   if rise.plateau.is_new_background(next, @settings) { return @restart(:leveled_off) }

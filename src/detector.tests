@@ -1,10 +1,14 @@
 import ./settings { Settings }
 
+// Stands for a second with no reading.
+const missing = -9999
+
 // Runs a minute of air at 2,000 ppb, and then from time 0 one reading a second, each this far above
 // that.
 fn detect(excesses: [Int]) -> List<Plume> {
   var detector = Detector.new(Settings.typical(0)), plumes = List<Plume>()
   for at, excess in List.filled(60, 0) + excesses {
+    if excess == missing { continue }
     sample = Sample { time: (at - 60) * 1000, weight_ms: 1000, methane: (2000 + excess) * 1000 }
     if detector.add(sample) is some(plume) { plumes.push(plume) }
   }
@@ -108,4 +112,18 @@ test "waiting in a cloud of gas never makes it the background" {
 
 test "a gust just as a plateau's time is up belongs to the plume" {
   expect outline(List.filled(60, 300) + [900, 0]) == "0-60 background"
+}
+
+test "a gap ends a plume, and what follows it is another" {
+  expect outline([900] + List.filled(4, missing) + [800, 0]) == "0-5 background"
+  expect outline([900] + List.filled(5, missing) + [800, 0]) == "0-0 gap, 6-6 background"
+}
+
+test "a lead doesn't reach back across a gap" {
+  expect outline([50] + List.filled(5, missing) + [50, 800, 0]) == "6-7 background"
+}
+
+test "the background is learned afresh after a long gap" {
+  expect outline(List.filled(59, missing) + [300, 300]) == "59-60 finish"
+  expect outline(List.filled(60, missing) + [300, 300]) == ""
 }

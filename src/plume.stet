@@ -10,6 +10,8 @@ pub type Ending =
   | valley
   // The methane stayed up and held steady, so this may be a step in the background and no leak.
   | leveled_off
+  // The methane readings stopped for a while, so the plume may be larger than reported.
+  | gap
   // The survey finished, so the plume may be larger than reported.
   | finish
 

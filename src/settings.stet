@@ -19,6 +19,8 @@ pub data Settings {
   steady_ms: Int,
   // Air with more methane than this is never taken to have become the background, however steady.
   ambient_limit_ppb: Int,
+  // Two readings of one stream that are further apart than this have a gap between them.
+  max_gap_ms: Int,
 }
 
 // The setting that's out of range. Its case has the field's name.
@@ -31,6 +33,7 @@ pub type BadSetting =
   | background_ms
   | steady_ms
   | ambient_limit_ppb
+  | max_gap_ms
 
 // The fields are plain Ints so that C gets a failure for a bad one, and not an abort.
 pub type ValidSettings = Settings where it.find_bad() is none
@@ -46,6 +49,7 @@ export fn Settings.typical(hose_delay_ms: Int) -> Settings {
     background_ms: 30_000,
     steady_ms: 60_000,
     ambient_limit_ppb: 5000,
+    max_gap_ms: 5000,
   }
 }
 
@@ -58,5 +62,6 @@ pub fn Settings.find_bad(self) -> BadSetting? {
   if not 1 <= @background_ms <= day_ms { return :background_ms }
   if not 1 <= @steady_ms <= day_ms { return :steady_ms }
   if not 0 <= @ambient_limit_ppb <= pure_gas_ppb { return :ambient_limit_ppb }
+  if not 1 <= @max_gap_ms <= day_ms { return :max_gap_ms }
   none
 }
