@@ -128,15 +128,13 @@ fn Plateau.is_new_background(self, next: Sample, settings: ValidSettings) -> Boo
 }
 
 fn Detector.look_for_rise(edit self, latest: Sample) {
-  methane = @ledger.background.methane() else {
-    @ledger.learn(@ledger.held.size)
-    return
-  }
-
+  known = @ledger.background.methane()
+  methane = known else @settings.ambient_limit_ppb * ppt_per_ppb
   lead_start = latest.time - @settings.skirt_ms
   too_old = @ledger.held.partition_point(sample => sample.time < lead_start)
   if not is_high(@settings, latest.methane - methane) {
-    @ledger.learn(too_old)
+    // The first clean reading is learned at once, so that there's a background for the second.
+    @ledger.learn(if known is none { @ledger.held.size } else { too_old })
     return
   }
 

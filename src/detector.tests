@@ -127,3 +127,9 @@ test "the background is learned afresh after a long gap" {
   expect outline(List.filled(59, missing) + [300, 300]) == "59-60 finish"
   expect outline(List.filled(60, missing) + [300, 300]) == ""
 }
+
+test "a cloud that's met with no background is measured against the ambient limit" {
+  plumes = detect(List.filled(60, missing) + [48_000, 9000, 0, 0])
+  expect plumes.map(p => (p.reading_count, p.background_ppb, p.peak_excess_ppb))
+    == [(2, 5000.0, 45_000.0)]
+}

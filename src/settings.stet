@@ -17,7 +17,8 @@ pub data Settings {
   background_ms: Int,
   // A rise that varies by less than the threshold for this long has become the background.
   steady_ms: Int,
-  // Air with more methane than this is never taken to have become the background, however steady.
+  // The most methane that ambient air can have. A richer rise stays a plume however steady it is,
+  // and one that's met before there's any background is measured against this.
   ambient_limit_ppb: Int,
   // Two readings of one stream that are further apart than this have a gap between them.
   max_gap_ms: Int,
