@@ -1,0 +1,49 @@
+// Queues the streams, and turns each methane reading into a sample at its inlet time.
+
+import ./settings { ValidSettings }
+import ./stream { Stream }
+import ./units { Ppt, Sample, Stamp }
+
+pub type Aligner {
+  settings: ValidSettings,
+  methane: Stream<Ppt> = Stream.new(),
+  previous_stamp: Stamp? = none,
+  pub readonly is_finished: Bool = false,
+}
+
+pub fn Aligner.new(settings: ValidSettings) -> Aligner { Aligner { settings } }
+
+pub fn Aligner.push_methane(edit self, stamp: Stamp, methane: Ppt) { @methane.push(stamp, methane) }
+
+pub fn Aligner.finish(edit self) { @is_finished = true }
+
+// Returns the oldest methane reading, once all that bears on it has had time to arrive.
+pub fn Aligner.next_sample(edit self) -> Sample? {
+  oldest = try @methane.queue.first()?.stamp
+  if not @is_finished and try @methane.newest <= oldest + @wait_ms() { return none }
+
+  reading = try @methane.pop()
+  before = @previous_stamp.map(stamp => reading.stamp - stamp)
+  after = @methane.queue.first().map(next => next.stamp - reading.stamp)
+  @previous_stamp = reading.stamp
+
+  Sample {
+    time: reading.stamp - @settings.methane_delay_ms,
+    weight_ms: weight_ms(before, after, @settings.max_gap_ms),
+    methane: reading.value,
+  }
+}
+
+fn Aligner.wait_ms(self) -> Int { @settings.max_gap_ms }
+
+// A reading stands for half of the interval on each side of it. An interval that's missing or a gap
+// is taken to be like the other one, so that a gap doesn't swell a plume's area.
+fn weight_ms(before: Int?, after: Int?, max_gap_ms: Int) -> Int {
+  left = unless_gap(before, max_gap_ms)
+  right = unless_gap(after, max_gap_ms)
+  if left is some(a) and right is some(b) { (a + b) / 2 } else { left else right else max_gap_ms }
+}
+
+fn unless_gap(interval: Int?, max_gap_ms: Int) -> Int? {
+  if try interval <= max_gap_ms { interval } else { none }
+}
