@@ -1,0 +1,122 @@
+// A small caller. It reads a drive's log from standard input, as the crew's program would read its
+// instruments, and prints each plume as a line of CSV as soon as it's known. The log's lines are:
+//
+//   methane TIME_MS PPB
+//
+// A bad line is reported and skipped, and the exit code is then 1.
+#include <errno.h>
+#include <inttypes.h>
+#include <stdio.h>
+#include <stdlib.h>
+#include <string.h>
+#include "plumes.h"
+
+enum { MAX_WORDS = 4 };
+
+static const char *const endings[] = {
+  [plumes_Ending_background] = "background",
+  [plumes_Ending_valley] = "valley",
+  [plumes_Ending_leveled_off] = "leveled_off",
+  [plumes_Ending_gap] = "gap",
+  [plumes_Ending_finish] = "finish",
+};
+
+static const char *const refusals[] = {
+  [plumes_Refusal_bad_time] = "the time is out of range",
+  [plumes_Refusal_out_of_order] = "the time is out of order",
+  [plumes_Refusal_bad_concentration] = "the concentration is impossible",
+  [plumes_Refusal_finished] = "the survey has finished",
+};
+
+static bool parse_ms(const char *word, int64_t *ms) {
+  char *end;
+  errno = 0;
+  *ms = strtoll(word, &end, 10);
+  return end != word && !*end && !errno;
+}
+
+static bool parse_number(const char *word, double *number) {
+  char *end;
+  *number = strtod(word, &end);
+  return end != word && !*end;
+}
+
+static const char *refusal(plumes_NothingOrRefusal result) {
+  return result.kind == plumes_NothingOrRefusal_failed ? refusals[result.failed] : NULL;
+}
+
+// Passes one line of the log to the survey. Returns what's wrong with it, or NULL.
+static const char *push_line(plumes_Survey *survey, char *line) {
+  const char *const unreadable = "can't read this line";
+  const char *const spaces = " \t\r\n";
+  char *words[MAX_WORDS];
+  int count = 0;
+  for (char *word = strtok(line, spaces); word; word = strtok(NULL, spaces)) {
+    if (count == MAX_WORDS) return unreadable;
+    words[count++] = word;
+  }
+  if (count == 0) return NULL;
+
+  int64_t time;
+  double values[MAX_WORDS - 2];
+  if (count < 2 || !parse_ms(words[1], &time)) return unreadable;
+  for (int i = 2; i < count; i++) {
+    if (!parse_number(words[i], &values[i - 2])) return unreadable;
+  }
+
+  const char *kind = words[0];
+  if (count == 3 && !strcmp(kind, "methane")) {
+    return refusal(plumes_Survey_push_methane(survey, time, values[0]));
+  }
+  return unreadable;
+}
+
+static void print_plumes(plumes_Survey *survey) {
+  for (plumes_PlumeOrNone next; (next = plumes_Survey_next_plume(survey)).is_some;) {
+    const plumes_Plume *plume = &next.value;
+    printf("%" PRId64 ",%" PRId64 ",%" PRId64 ",", plume->start_ms, plume->peak_ms, plume->end_ms);
+    printf("%.0f,%.0f,%.0f,", plume->background_ppb, plume->peak_excess_ppb, plume->area_ppb_s);
+    printf("%s\n", endings[plume->ending]);
+    fflush(stdout);
+  }
+}
+
+int main(int argc, char **argv) {
+  int64_t delay_ms;
+  if (argc != 2 || !parse_ms(argv[1], &delay_ms)) {
+    fprintf(stderr, "usage: replay HOSE_DELAY_MS < LOG\n");
+    return 2;
+  }
+
+  plumes_Settings settings = plumes_Settings_typical(delay_ms);
+  plumes_SurveyOrBadSetting made = plumes_Survey_new(&settings);
+  if (made.kind == plumes_SurveyOrBadSetting_failed) {
+    fprintf(stderr, "a delay must be from 0 to a day\n");
+    return 2;
+  }
+  plumes_Survey *survey = &made.ok;
+
+  puts("start_ms,peak_ms,end_ms,background_ppb,peak_excess_ppb,area_ppb_s,ending");
+  int status = 0;
+  char *line = NULL;
+  size_t capacity = 0;
+  for (long number = 1; getline(&line, &capacity, stdin) != -1; number++) {
+    const char *problem = push_line(survey, line);
+    if (problem) {
+      fprintf(stderr, "line %ld: %s\n", number, problem);
+      status = 1;
+    }
+    print_plumes(survey);
+  }
+  free(line);
+
+  plumes_Survey_finish(survey);
+  print_plumes(survey);
+  plumes_drop_Survey(survey);
+
+  if (ferror(stdin) || fflush(stdout) || ferror(stdout)) {
+    fprintf(stderr, "can't read the log or write the plumes\n");
+    return 1;
+  }
+  return status;
+}

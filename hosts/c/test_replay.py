@@ -1,0 +1,46 @@
+"""Runs the C caller, which test/hosts.sh has built, on whole logs."""
+import csv
+import subprocess
+import unittest
+
+REPLAY = "dist/replay_checked"
+
+
+def run(lines, *arguments):
+    log = "".join(line + "\n" for line in lines)
+    return subprocess.run([REPLAY, *arguments], input=log, capture_output=True, text=True)
+
+
+def plumes_of(result):
+    return list(csv.DictReader(result.stdout.splitlines()))
+
+
+def one_plume():
+    return [f"methane {second * 1000} {2500 if second == 20 else 2000}" for second in range(30)]
+
+
+class Replay(unittest.TestCase):
+    def test_a_plume_is_printed_at_its_inlet_time(self):
+        result = run(one_plume(), "4000")
+        self.assertEqual((result.returncode, result.stderr), (0, ""))
+        self.assertEqual(result.stdout.splitlines()[1:], ["16000,16000,16000,2000,500,500,background"])
+
+    def test_bad_lines_are_named_and_skipped(self):
+        bad = {
+            "methane 500 nan": "the concentration is impossible",
+            "methane -1 2000": "the time is out of range",
+            "methane 99999999999999999999 2000": "can't read this line",
+            "methane 500": "can't read this line",
+            "methane 500 2000 1 2 3": "can't read this line",
+            "radon 500 1": "can't read this line",
+        }
+        result = run([*bad, "", *one_plume(), "methane 0 2000"], "4000")
+        expected = [f"line {number}: {problem}" for number, problem in enumerate(bad.values(), 1)]
+        expected.append(f"line {len(bad) + 32}: the time is out of order")
+        self.assertEqual((result.returncode, result.stderr.splitlines()), (1, expected))
+        self.assertEqual(len(plumes_of(result)), 1)
+
+    def test_a_bad_delay_is_refused(self):
+        for arguments in [[], ["soon"], ["-1"], ["86400001"]]:
+            result = run([], *arguments)
+            self.assertEqual((result.returncode, result.stdout), (2, ""))
