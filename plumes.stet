@@ -2,6 +2,7 @@
 
 import ./src/aligner { Aligner }
 import ./src/detector { Detector }
+import ./src/location { Location }
 import ./src/plume { Plume }
 import ./src/settings { BadSetting, Settings }
 import ./src/units { Ppt, Stamp, ppt_per_ppb, pure_gas_ppb, to_ppb }
@@ -14,6 +15,8 @@ pub type Refusal =
   | out_of_order
   // No air has that concentration, or it isn't a number.
   | bad_concentration
+  // The latitude or the longitude is out of range, or isn't a number.
+  | bad_position
   // The survey has finished.
   | finished
 
@@ -33,6 +36,24 @@ export fn Survey.push_methane(edit self, time_ms: Int, ppb: F64) fails Refusal {
   stamp = @check_time(time_ms)
   methane = to_ppt(ppb) else fail :bad_concentration
   @aligner.push_methane(stamp, methane) catch _ { fail :out_of_order }
+}
+
+// Adds a position fix, in degrees, stamped with the time at which the van was there.
+export fn Survey.push_fix(edit self, time_ms: Int, latitude: F64, longitude: F64) fails Refusal {
+  claim if fails { identical(self, old self) }
+
+  stamp = @check_time(time_ms)
+  location = Location.checked(latitude, longitude) else fail :bad_position
+  @aligner.push_position(stamp, location) catch _ { fail :out_of_order }
+}
+
+// Says that the receiver had no fix at this time, so that no location is guessed across it. This
+// is the same stream as `push_fix`.
+export fn Survey.push_no_fix(edit self, time_ms: Int) fails Refusal {
+  claim if fails { identical(self, old self) }
+
+  stamp = @check_time(time_ms)
+  @aligner.push_position(stamp, none) catch _ { fail :out_of_order }
 }
 
 // Says that no more readings will come. Call `next_plume` afterward for the last plumes.

@@ -83,4 +83,62 @@ test "a bad setting is named" {
   expect Survey.new(Settings { ..typical, steady_ms: 0 }) fails :steady_ms
   expect Survey.new(Settings { ..typical, ambient_limit_ppb: -1 }) fails :ambient_limit_ppb
   expect Survey.new(Settings { ..typical, max_gap_ms: 0 }) fails :max_gap_ms
+  expect Survey.new(Settings { ..typical, max_lag_ms: -1 }) fails :max_lag_ms
+}
+
+// The plume's peak enters the hose at second 57. The van's latitude is the second, and its
+// longitude twice that, to the west.
+fn locate(fix_seconds: [Int], no_fix_second: Int? = none) -> Location? {
+  var survey = start()
+  survey.push_one_plume()
+  for second in 0..70 {
+    if fix_seconds.has(second) {
+      survey.push_fix(second * 1000, F64(second), F64(-2 * second))
+    }
+
+    if no_fix_second == second { survey.push_no_fix(second * 1000) }
+  }
+
+  plumes = survey.collect_all()
+  expect plumes.size == 1
+  plumes[0].location
+}
+
+test "a plume is placed where its peak entered the hose" {
+  inlet = Location { latitude: 57.0, longitude: -114.0 }
+  expect locate(List.filled_by(70, second => second)) == inlet
+  expect locate([57]) == inlet
+  expect locate([56, 60]) == inlet
+  expect locate([55, 60]) == inlet
+}
+
+test "a plume with no fix on each side of it is reported with no location" {
+  expect locate([]) is none
+  expect locate([55, 56]) is none
+  expect locate([58, 59, 60, 61]) is none
+  expect locate([55, 61]) is none
+  expect locate([56, 58], no_fix_second: 57) is none
+  expect locate([56, 59], no_fix_second: 58) is none
+}
+
+test "a receiver that has died doesn't hold up a report" {
+  var survey = start()
+  survey.push_fix(0, 51.0, 0.0)
+  survey.push_one_plume()
+  survey.push_level(70, 74, 2000.0)
+  expect survey.collect().is_empty()
+
+  survey.push_methane(74_000, 2000.0)
+  expect survey.collect().map(plume => plume.location) == [none]
+}
+
+test "a bad fix is refused" {
+  var survey = start()
+  for (latitude, longitude) in [(nan, 0.0), (0.0, nan), (90.1, 0.0), (0.0, -180.1)] {
+    expect survey.push_fix(1000, latitude, longitude) fails :bad_position
+  }
+
+  survey.push_fix(1000, -90.0, 180.0)
+  expect survey.push_no_fix(1000) fails :out_of_order
+  expect survey.push_fix(999, 0.0, 0.0) fails :out_of_order
 }

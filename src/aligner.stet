@@ -1,12 +1,15 @@
 // Queues the streams, and turns each methane reading into a sample at its inlet time.
 
+import ./location { Location }
 import ./settings { ValidSettings }
 import ./stream { Stream }
-import ./units { Ppt, Sample, Stamp }
+import ./units { InletTime, Ppt, Sample, Stamp }
 
 pub type Aligner {
   settings: ValidSettings,
   methane: Stream<Ppt> = Stream.new(),
+  // A position is none where the receiver said that it had no fix.
+  positions: Stream<Location?> = Stream.new(),
   previous_stamp: Stamp? = none,
   pub readonly is_finished: Bool = false,
 }
@@ -14,6 +17,10 @@ pub type Aligner {
 pub fn Aligner.new(settings: ValidSettings) -> Aligner { Aligner { settings } }
 
 pub fn Aligner.push_methane(edit self, stamp: Stamp, methane: Ppt) { @methane.push(stamp, methane) }
+
+pub fn Aligner.push_position(edit self, stamp: Stamp, location: Location?) {
+  @positions.push(stamp, location)
+}
 
 pub fn Aligner.finish(edit self) { @is_finished = true }
 
@@ -27,14 +34,22 @@ pub fn Aligner.next_sample(edit self) -> Sample? {
   after = @methane.queue.first().map(next => next.stamp - reading.stamp)
   @previous_stamp = reading.stamp
 
+  time = reading.stamp - @settings.methane_delay_ms
   Sample {
-    time: reading.stamp - @settings.methane_delay_ms,
+    time,
     weight_ms: weight_ms(before, after, @settings.max_gap_ms),
     methane: reading.value,
+    location: @location_at(time),
   }
 }
 
-fn Aligner.wait_ms(self) -> Int { @settings.max_gap_ms }
+// Only the methane's clock ends the wait, so a stream that has died can't hold up a report.
+fn Aligner.wait_ms(self) -> Int { @settings.max_gap_ms + @settings.max_lag_ms }
+
+fn Aligner.location_at(edit self, time: InletTime) -> Location? {
+  fixes = try @positions.advance_to(time, @settings.max_gap_ms)
+  (try fixes.before.value).toward(try fixes.after.value, fixes.share(time))
+}
 
 // A reading stands for half of the interval on each side of it. An interval that's missing or a gap
 // is taken to be like the other one, so that a gap doesn't swell a plume's area.

@@ -25,7 +25,9 @@ pub fn Background.methane(self) -> Ppt? {
 
 // Adds a sample of clean air, and drops the old ones that the window no longer needs.
 pub fn Background.learn(edit self, sample: Sample) {
-  claim every kept in @samples { kept.time == sample.time or (old @samples).has(kept) }
+  claim every kept in @samples {
+    identical(kept, sample) or any earlier in old @samples { identical(kept, earlier) }
+  }
 
   @samples.push(sample)
   @total_ms += sample.weight_ms

@@ -29,6 +29,7 @@ test "a plume is measured from edge to edge" {
       peak_ms: 2000,
       end_ms: 4000,
       reading_count: 4,
+      location: none,
       background_ppb: 2000.0,
       peak_excess_ppb: 400.0,
       area_ppb_s: 880.0,

@@ -1,5 +1,6 @@
 // What's reported about a plume, and how that's worked out from its readings.
 
+import ./location { Location }
 import ./units { Ppt, Sample, ppt_per_ppb, to_ppb }
 
 // Why a plume ended where it did.
@@ -24,6 +25,8 @@ pub data Plume {
   // The time of its last reading.
   end_ms: Int,
   reading_count: Int,
+  // Where the van was at `peak_ms`. It's none if that's unknown, because there was no fix.
+  location: Location?,
   // The methane background just before the rise.
   background_ppb: F64,
   // The highest reading, less the background.
@@ -50,6 +53,7 @@ pub fn describe(samples: [Sample], baseline: Baseline, ending: Ending) -> Plume 
     peak_ms: peak.time,
     end_ms: samples[samples.size - 1].time,
     reading_count: samples.size,
+    location: peak.location,
     background_ppb: to_ppb(baseline.methane),
     peak_excess_ppb: to_ppb(peak.methane - baseline.methane),
     area_ppb_s: area,

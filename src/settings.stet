@@ -22,6 +22,9 @@ pub data Settings {
   ambient_limit_ppb: Int,
   // Two readings of one stream that are further apart than this have a gap between them.
   max_gap_ms: Int,
+  // How late another stream may be. Push whatever is stamped T before any methane reading that's
+  // stamped after T plus this. Reports are held back for this long.
+  max_lag_ms: Int,
 }
 
 // The setting that's out of range. Its case has the field's name.
@@ -35,6 +38,7 @@ pub type BadSetting =
   | steady_ms
   | ambient_limit_ppb
   | max_gap_ms
+  | max_lag_ms
 
 // The fields are plain Ints so that C gets a failure for a bad one, and not an abort.
 pub type ValidSettings = Settings where it.find_bad() is none
@@ -51,6 +55,7 @@ export fn Settings.typical(hose_delay_ms: Int) -> Settings {
     steady_ms: 60_000,
     ambient_limit_ppb: 5000,
     max_gap_ms: 5000,
+    max_lag_ms: 5000,
   }
 }
 
@@ -64,5 +69,6 @@ pub fn Settings.find_bad(self) -> BadSetting? {
   if not 1 <= @steady_ms <= day_ms { return :steady_ms }
   if not 0 <= @ambient_limit_ppb <= pure_gas_ppb { return :ambient_limit_ppb }
   if not 1 <= @max_gap_ms <= day_ms { return :max_gap_ms }
+  if not 0 <= @max_lag_ms <= day_ms { return :max_lag_ms }
   none
 }

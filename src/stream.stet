@@ -21,3 +21,33 @@ pub fn Stream.push(edit self, stamp: Stamp, value: T) fails OutOfOrder {
 }
 
 pub fn Stream.pop(edit self) -> Reading<T>? { @queue.pop_front() }
+
+// The readings on each side of a time. They're the same one if it was made at just that time.
+pub data Bracket<T: Plain> { before: Reading<T>, after: Reading<T> }
+
+// Returns the readings around `time`, unless one is missing or there's a gap between them. Earlier
+// readings are dropped, so `time` should never go back.
+pub fn Stream.advance_to(edit self, time: Int, max_gap_ms: Int) -> Bracket<T>? {
+  // Nothing is ever extrapolated, or guessed across a gap.
+  claim if result is some(found) {
+    found.before.stamp <= time <= found.after.stamp
+      and found.after.stamp - found.before.stamp <= max(max_gap_ms, 0)
+  }
+
+  while @queue.get(1) is some(second) and second.stamp <= time { @queue.pop_front() }
+
+  before = try @queue.first()
+  if before.stamp > time { return none }
+  if before.stamp == time { return Bracket { before, after: before } }
+
+  after = try @queue.get(1)
+  if after.stamp - before.stamp > max_gap_ms { none } else { Bracket { before, after } }
+}
+
+// How far `time` is from the first reading to the second, from 0 to 1.
+pub fn Bracket.share(self, time: Int) -> F64 {
+  require @before.stamp <= time <= @after.stamp
+
+  if time == @before.stamp { return 0.0 }
+  F64(time - @before.stamp) / F64(@after.stamp - @before.stamp)
+}

@@ -1,5 +1,7 @@
 // The units that the stages share. Times are in milliseconds.
 
+import ./location { Location }
+
 pub const day_ms = 86_400_000
 
 // This is 31,000 years, so a count from 1970 fits, but one in microseconds is refused.
@@ -25,4 +27,6 @@ pub data Sample {
   // How much of the drive this reading stands for.
   weight_ms: Int where 1 <= it <= day_ms,
   methane: Ppt,
+  // Where the van was at that time, if that's known.
+  location: Location? = none,
 }

@@ -2,6 +2,8 @@
 // instruments, and prints each plume as a line of CSV as soon as it's known. The log's lines are:
 //
 //   methane TIME_MS PPB
+//   fix TIME_MS LATITUDE LONGITUDE
+//   no_fix TIME_MS
 //
 // A bad line is reported and skipped, and the exit code is then 1.
 #include <errno.h>
@@ -25,6 +27,7 @@ static const char *const refusals[] = {
   [plumes_Refusal_bad_time] = "the time is out of range",
   [plumes_Refusal_out_of_order] = "the time is out of order",
   [plumes_Refusal_bad_concentration] = "the concentration is impossible",
+  [plumes_Refusal_bad_position] = "the position is impossible",
   [plumes_Refusal_finished] = "the survey has finished",
 };
 
@@ -68,6 +71,12 @@ static const char *push_line(plumes_Survey *survey, char *line) {
   if (count == 3 && !strcmp(kind, "methane")) {
     return refusal(plumes_Survey_push_methane(survey, time, values[0]));
   }
+  if (count == 4 && !strcmp(kind, "fix")) {
+    return refusal(plumes_Survey_push_fix(survey, time, values[0], values[1]));
+  }
+  if (count == 2 && !strcmp(kind, "no_fix")) {
+    return refusal(plumes_Survey_push_no_fix(survey, time));
+  }
   return unreadable;
 }
 
@@ -75,6 +84,11 @@ static void print_plumes(plumes_Survey *survey) {
   for (plumes_PlumeOrNone next; (next = plumes_Survey_next_plume(survey)).is_some;) {
     const plumes_Plume *plume = &next.value;
     printf("%" PRId64 ",%" PRId64 ",%" PRId64 ",", plume->start_ms, plume->peak_ms, plume->end_ms);
+    if (plume->location.is_some) {
+      printf("%.6f,%.6f,", plume->location.value.latitude, plume->location.value.longitude);
+    } else {
+      printf("unknown,unknown,");
+    }
     printf("%.0f,%.0f,%.0f,", plume->background_ppb, plume->peak_excess_ppb, plume->area_ppb_s);
     printf("%s\n", endings[plume->ending]);
     fflush(stdout);
@@ -96,7 +110,8 @@ int main(int argc, char **argv) {
   }
   plumes_Survey *survey = &made.ok;
 
-  puts("start_ms,peak_ms,end_ms,background_ppb,peak_excess_ppb,area_ppb_s,ending");
+  puts("start_ms,peak_ms,end_ms,latitude,longitude,"
+       "background_ppb,peak_excess_ppb,area_ppb_s,ending");
   int status = 0;
   char *line = NULL;
   size_t capacity = 0;

@@ -23,11 +23,20 @@ class Replay(unittest.TestCase):
     def test_a_plume_is_printed_at_its_inlet_time(self):
         result = run(one_plume(), "4000")
         self.assertEqual((result.returncode, result.stderr), (0, ""))
-        self.assertEqual(result.stdout.splitlines()[1:], ["16000,16000,16000,2000,500,500,background"])
+        self.assertEqual(result.stdout.splitlines()[1:],
+                         ["16000,16000,16000,unknown,unknown,2000,500,500,background"])
+
+    def test_a_plume_is_placed_between_its_fixes(self):
+        for between, expected in [([], ("51.000100", "-0.000300")),
+                                  (["no_fix 17000"], ("unknown", "unknown"))]:
+            log = ["fix 15000 51 0", *between, "fix 19000 51.0004 -0.0012", *one_plume()]
+            [plume] = plumes_of(run(log, "4000"))
+            self.assertEqual((plume["latitude"], plume["longitude"]), expected)
 
     def test_bad_lines_are_named_and_skipped(self):
         bad = {
             "methane 500 nan": "the concentration is impossible",
+            "fix 500 91 0": "the position is impossible",
             "methane -1 2000": "the time is out of range",
             "methane 99999999999999999999 2000": "can't read this line",
             "methane 500": "can't read this line",

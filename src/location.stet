@@ -1,0 +1,31 @@
+// A point on the earth, in degrees. North and east are positive.
+pub data Location { latitude: F64, longitude: F64 }
+
+// Returns none if either number is out of range, or isn't a number.
+pub fn Location.checked(latitude: F64, longitude: F64) -> Location? {
+  if latitude.abs() <= 90.0 and longitude.abs() <= 180.0 {
+    Location { latitude, longitude }
+  } else {
+    none
+  }
+}
+
+// The point that's `share` of the way to `other`. Fixes are seconds apart, so the earth's curve
+// doesn't matter.
+pub fn Location.toward(self, other: Location, share: F64) -> Location {
+  eastward = wrap_longitude(other.longitude - @longitude)
+  Location {
+    latitude: @latitude + (other.latitude - @latitude) * share,
+    longitude: wrap_longitude(@longitude + eastward * share),
+  }
+}
+
+fn wrap_longitude(degrees: F64) -> F64 {
+  if degrees > 180.0 {
+    degrees - 360.0
+  } else if degrees < -180.0 {
+    degrees + 360.0
+  } else {
+    degrees
+  }
+}
