@@ -38,6 +38,16 @@ export fn Survey.push_methane(edit self, time_ms: Int, ppb: F64) fails Refusal {
   @aligner.push_methane(stamp, methane) catch _ { fail :out_of_order }
 }
 
+// Adds an ethane reading, stamped with the time at which the analyzer gave it. Noise can take one
+// below zero, so it's only refused below -100 ppb, where codes for "no reading" are.
+export fn Survey.push_ethane(edit self, time_ms: Int, ppb: F64) fails Refusal {
+  claim if fails { identical(self, old self) }
+
+  stamp = @check_time(time_ms)
+  if not -100.0 <= ppb <= F64(pure_gas_ppb) { fail :bad_concentration }
+  @aligner.push_ethane(stamp, ppb) catch _ { fail :out_of_order }
+}
+
 // Adds a position fix, in degrees, stamped with the time at which the van was there.
 export fn Survey.push_fix(edit self, time_ms: Int, latitude: F64, longitude: F64) fails Refusal {
   claim if fails { identical(self, old self) }

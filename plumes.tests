@@ -75,6 +75,7 @@ test "a bad methane reading is refused, and changes nothing" {
 test "a bad setting is named" {
   typical = Settings.typical(hose_ms)
   expect Survey.new(Settings.typical(-1)) fails :methane_delay_ms
+  expect Survey.new(Settings { ..typical, ethane_delay_ms: -1 }) fails :ethane_delay_ms
   expect Survey.new(Settings { ..typical, threshold_ppb: 0 }) fails :threshold_ppb
   expect Survey.new(Settings { ..typical, edge_ppb: 100 }) fails :edge_ppb
   expect Survey.new(Settings { ..typical, skirt_ms: Int.max_value() }) fails :skirt_ms
@@ -141,4 +142,76 @@ test "a bad fix is refused" {
   survey.push_fix(1000, -90.0, 180.0)
   expect survey.push_no_fix(1000) fails :out_of_order
   expect survey.push_fix(999, 0.0, 0.0) fails :out_of_order
+}
+
+// The ratio of the one plume, if its ethane is a 32nd of its methane, over a background of 2 ppb.
+// The ethane analyzer has its own delay, and gives no reading for air of the `silent` seconds.
+fn ratio(delay_seconds: Int, silent: [Int] = []) -> F64? {
+  var survey = Survey.new(Settings {
+    ..Settings.typical(hose_ms),
+    ethane_delay_ms: delay_seconds * 1000,
+    max_gap_ms: 1000,
+  })
+
+  survey.push_one_plume()
+  for inlet in 0..70 {
+    if silent.has(inlet) { continue }
+    excess = match inlet {
+      56 | 58 => 500.0
+      57 => 1000.0
+      else => 0.0
+    }
+
+    survey.push_ethane((inlet + delay_seconds) * 1000, 2.0 + excess / 32.0)
+  }
+
+  survey.collect_all()[0].ethane_ratio
+}
+
+test "ethane is lined up by its own delay, and measured from its own background" {
+  expect ratio(each(0, 4, 9)) == 0.03125
+}
+
+test "the ratio is unknown without ethane for the background and for half of the plume" {
+  expect ratio(4, [57]) == 0.03125
+  expect ratio(4, [56, 57]) is none
+  expect ratio(4, List.filled_by(56, second => second)) is none
+  expect ratio(4, List.filled_by(70, second => second)) is none
+}
+
+test "ethane between two readings is interpolated" {
+  var survey = start()
+  survey.push_one_plume()
+  for time in 250..70_000 by 1000 {
+    survey.push_ethane(time, if time == 61_250 { 64.5 } else { 2.0 })
+  }
+
+  expect survey.collect_all()[0].ethane_ratio == 0.03125
+}
+
+test "pipeline gas and sewer gas that overlap each get their own ratio" {
+  var survey = start()
+  for second in 0..70 {
+    pipeline = match second {
+      60 => 1600.0
+      61 => 320.0
+      else => 0.0
+    }
+
+    sewer = if second == 62 { 900.0 } else { 0.0 }
+    survey.push_methane(second * 1000, 2000.0 + pipeline + sewer)
+    survey.push_ethane(second * 1000, 2.0 + pipeline / 32.0)
+  }
+
+  expect survey.collect_all().map(plume => plume.ethane_ratio) == [some(0.03125), some(0.0)]
+}
+
+test "a bad ethane reading is refused" {
+  var survey = start()
+  for ppb in [nan, F64.infinity(), -999.0] {
+    expect survey.push_ethane(1000, ppb) fails :bad_concentration
+  }
+
+  survey.push_ethane(1000, -3.0)
+  expect survey.push_ethane(1000, 2.0) fails :out_of_order
 }

@@ -8,6 +8,7 @@ import ./units { InletTime, Ppt, Sample, Stamp }
 pub type Aligner {
   settings: ValidSettings,
   methane: Stream<Ppt> = Stream.new(),
+  ethane: Stream<F64> = Stream.new(),
   // A position is none where the receiver said that it had no fix.
   positions: Stream<Location?> = Stream.new(),
   previous_stamp: Stamp? = none,
@@ -17,6 +18,8 @@ pub type Aligner {
 pub fn Aligner.new(settings: ValidSettings) -> Aligner { Aligner { settings } }
 
 pub fn Aligner.push_methane(edit self, stamp: Stamp, methane: Ppt) { @methane.push(stamp, methane) }
+
+pub fn Aligner.push_ethane(edit self, stamp: Stamp, ppb: F64) { @ethane.push(stamp, ppb) }
 
 pub fn Aligner.push_position(edit self, stamp: Stamp, location: Location?) {
   @positions.push(stamp, location)
@@ -39,12 +42,22 @@ pub fn Aligner.next_sample(edit self) -> Sample? {
     time,
     weight_ms: weight_ms(before, after, @settings.max_gap_ms),
     methane: reading.value,
+    ethane: @ethane_at(time),
     location: @location_at(time),
   }
 }
 
 // Only the methane's clock ends the wait, so a stream that has died can't hold up a report.
-fn Aligner.wait_ms(self) -> Int { @settings.max_gap_ms + @settings.max_lag_ms }
+fn Aligner.wait_ms(self) -> Int {
+  ethane_behind = max(0, @settings.ethane_delay_ms - @settings.methane_delay_ms)
+  ethane_behind + @settings.max_gap_ms + @settings.max_lag_ms
+}
+
+fn Aligner.ethane_at(edit self, time: InletTime) -> F64? {
+  stamp = time + @settings.ethane_delay_ms
+  readings = try @ethane.advance_to(stamp, @settings.max_gap_ms)
+  readings.before.value + (readings.after.value - readings.before.value) * readings.share(stamp)
+}
 
 fn Aligner.location_at(edit self, time: InletTime) -> Location? {
   fixes = try @positions.advance_to(time, @settings.max_gap_ms)

@@ -23,6 +23,13 @@ pub fn Background.methane(self) -> Ppt? {
   @sorted_methane[(@sorted_methane.size - 1) / 2]
 }
 
+// Returns none if no ethane was measured in the window. It's only asked for once a rise, so it's
+// worked out on the spot.
+pub fn Background.ethane(self) -> F64? {
+  values = @samples.filter_map(sample => sample.ethane).sorted_by(ppb => ppb)
+  if values.is_empty() { none } else { values[(values.size - 1) / 2] }
+}
+
 // Adds a sample of clean air, and drops the old ones that the window no longer needs.
 pub fn Background.learn(edit self, sample: Sample) {
   claim every kept in @samples {

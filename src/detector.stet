@@ -139,7 +139,7 @@ fn Detector.look_for_rise(edit self, latest: Sample) {
   }
 
   edge = @ledger.held.find_last_where(sample => not is_raised(@settings, sample.methane - methane))
-  @rise = Rise.new(Baseline { methane }, latest)
+  @rise = Rise.new(Baseline { methane, ethane: @ledger.background.ethane() }, latest)
   @ledger.learn(max(too_old, edge.map(at => at + 1) else 0))
 }
 

@@ -33,6 +33,7 @@ test "a plume is measured from edge to edge" {
       background_ppb: 2000.0,
       peak_excess_ppb: 400.0,
       area_ppb_s: 880.0,
+      ethane_ratio: none,
       ending: :background,
     },
   ]

@@ -33,11 +33,14 @@ pub data Plume {
   peak_excess_ppb: F64,
   // The excess over the background, summed over time, in ppb times seconds.
   area_ppb_s: F64,
+  // The excess of ethane over that of methane, by volume, so 0.03 is 3%. Noise can make it a little
+  // negative. It's none if ethane wasn't measured before the rise, or for half of its area.
+  ethane_ratio: F64?,
   ending: Ending,
 }
 
 // The background that a rise is measured against.
-pub data Baseline { methane: Ppt }
+pub data Baseline { methane: Ppt, ethane: F64? }
 
 pub fn describe(samples: [Sample], baseline: Baseline, ending: Ending) -> Plume {
   require not samples.is_empty()
@@ -45,7 +48,7 @@ pub fn describe(samples: [Sample], baseline: Baseline, ending: Ending) -> Plume 
   var peak = samples[0], area = 0.0
   for sample in samples {
     if sample.methane > peak.methane { peak = sample }
-    area += to_ppb(sample.methane - baseline.methane) * seconds(sample)
+    area += methane_area(sample, baseline)
   }
 
   Plume {
@@ -57,8 +60,27 @@ pub fn describe(samples: [Sample], baseline: Baseline, ending: Ending) -> Plume 
     background_ppb: to_ppb(baseline.methane),
     peak_excess_ppb: to_ppb(peak.methane - baseline.methane),
     area_ppb_s: area,
+    ethane_ratio: ethane_ratio(samples, baseline, area),
     ending,
   }
+}
+
+// Areas are compared, and not peaks, since one analyzer may smear a plume more than the other.
+fn ethane_ratio(samples: [Sample], baseline: Baseline, whole_area: F64) -> F64? {
+  clean_ethane = try baseline.ethane
+  var ethane = 0.0, methane = 0.0
+  for sample in samples {
+    ppb = sample.ethane else continue
+    ethane += (ppb - clean_ethane) * seconds(sample)
+    methane += methane_area(sample, baseline)
+  }
+
+  // A ratio from just the fringe would be mostly noise.
+  if methane * 2.0 >= whole_area { ethane / methane } else { none }
+}
+
+fn methane_area(sample: Sample, baseline: Baseline) -> F64 {
+  to_ppb(sample.methane - baseline.methane) * seconds(sample)
 }
 
 fn seconds(sample: Sample) -> F64 { F64(sample.weight_ms) / 1000.0 }

@@ -4,6 +4,8 @@ import ./units { day_ms, pure_gas_ppb }
 pub data Settings {
   // How long air takes from the inlet to a methane reading.
   methane_delay_ms: Int,
+  // The same for ethane, which may have an analyzer of its own.
+  ethane_delay_ms: Int,
   // A rise is a plume once it's this far above the background. Use ten times the noise, or more.
   threshold_ppb: Int,
   // A plume's edges are where it's no more than this above the background.
@@ -30,6 +32,7 @@ pub data Settings {
 // The setting that's out of range. Its case has the field's name.
 pub type BadSetting =
   | methane_delay_ms
+  | ethane_delay_ms
   | threshold_ppb
   | edge_ppb
   | skirt_ms
@@ -47,6 +50,7 @@ pub type ValidSettings = Settings where it.find_bad() is none
 export fn Settings.typical(hose_delay_ms: Int) -> Settings {
   Settings {
     methane_delay_ms: hose_delay_ms,
+    ethane_delay_ms: hose_delay_ms,
     threshold_ppb: 100,
     edge_ppb: 20,
     skirt_ms: 10_000,
@@ -61,6 +65,7 @@ export fn Settings.typical(hose_delay_ms: Int) -> Settings {
 
 pub fn Settings.find_bad(self) -> BadSetting? {
   if not 0 <= @methane_delay_ms <= day_ms { return :methane_delay_ms }
+  if not 0 <= @ethane_delay_ms <= day_ms { return :ethane_delay_ms }
   if not 1 <= @threshold_ppb <= pure_gas_ppb { return :threshold_ppb }
   if not 0 <= @edge_ppb < @threshold_ppb { return :edge_ppb }
   if not 0 <= @skirt_ms <= day_ms { return :skirt_ms }

@@ -27,6 +27,8 @@ pub data Sample {
   // How much of the drive this reading stands for.
   weight_ms: Int where 1 <= it <= day_ms,
   methane: Ppt,
+  // The ethane in the same air, in ppb, if that's known.
+  ethane: F64? = none,
   // Where the van was at that time, if that's known.
   location: Location? = none,
 }

@@ -2,6 +2,7 @@
 // instruments, and prints each plume as a line of CSV as soon as it's known. The log's lines are:
 //
 //   methane TIME_MS PPB
+//   ethane TIME_MS PPB
 //   fix TIME_MS LATITUDE LONGITUDE
 //   no_fix TIME_MS
 //
@@ -71,6 +72,9 @@ static const char *push_line(plumes_Survey *survey, char *line) {
   if (count == 3 && !strcmp(kind, "methane")) {
     return refusal(plumes_Survey_push_methane(survey, time, values[0]));
   }
+  if (count == 3 && !strcmp(kind, "ethane")) {
+    return refusal(plumes_Survey_push_ethane(survey, time, values[0]));
+  }
   if (count == 4 && !strcmp(kind, "fix")) {
     return refusal(plumes_Survey_push_fix(survey, time, values[0], values[1]));
   }
@@ -90,19 +94,26 @@ static void print_plumes(plumes_Survey *survey) {
       printf("unknown,unknown,");
     }
     printf("%.0f,%.0f,%.0f,", plume->background_ppb, plume->peak_excess_ppb, plume->area_ppb_s);
+    if (plume->ethane_ratio.is_some) {
+      printf("%.2f,", plume->ethane_ratio.value * 100);
+    } else {
+      printf("unknown,");
+    }
     printf("%s\n", endings[plume->ending]);
     fflush(stdout);
   }
 }
 
 int main(int argc, char **argv) {
-  int64_t delay_ms;
-  if (argc != 2 || !parse_ms(argv[1], &delay_ms)) {
-    fprintf(stderr, "usage: replay HOSE_DELAY_MS < LOG\n");
+  int64_t methane_delay_ms, ethane_delay_ms;
+  if (argc < 2 || argc > 3 || !parse_ms(argv[1], &methane_delay_ms) ||
+      !parse_ms(argv[argc - 1], &ethane_delay_ms)) {
+    fprintf(stderr, "usage: replay METHANE_DELAY_MS [ETHANE_DELAY_MS] < LOG\n");
     return 2;
   }
 
-  plumes_Settings settings = plumes_Settings_typical(delay_ms);
+  plumes_Settings settings = plumes_Settings_typical(methane_delay_ms);
+  settings.ethane_delay_ms = ethane_delay_ms;
   plumes_SurveyOrBadSetting made = plumes_Survey_new(&settings);
   if (made.kind == plumes_SurveyOrBadSetting_failed) {
     fprintf(stderr, "a delay must be from 0 to a day\n");
@@ -111,7 +122,7 @@ int main(int argc, char **argv) {
   plumes_Survey *survey = &made.ok;
 
   puts("start_ms,peak_ms,end_ms,latitude,longitude,"
-       "background_ppb,peak_excess_ppb,area_ppb_s,ending");
+       "background_ppb,peak_excess_ppb,area_ppb_s,ethane_percent,ending");
   int status = 0;
   char *line = NULL;
   size_t capacity = 0;

@@ -24,7 +24,7 @@ class Replay(unittest.TestCase):
         result = run(one_plume(), "4000")
         self.assertEqual((result.returncode, result.stderr), (0, ""))
         self.assertEqual(result.stdout.splitlines()[1:],
-                         ["16000,16000,16000,unknown,unknown,2000,500,500,background"])
+                         ["16000,16000,16000,unknown,unknown,2000,500,500,unknown,background"])
 
     def test_a_plume_is_placed_between_its_fixes(self):
         for between, expected in [([], ("51.000100", "-0.000300")),
@@ -32,6 +32,11 @@ class Replay(unittest.TestCase):
             log = ["fix 15000 51 0", *between, "fix 19000 51.0004 -0.0012", *one_plume()]
             [plume] = plumes_of(run(log, "4000"))
             self.assertEqual((plume["latitude"], plume["longitude"]), expected)
+
+    def test_ethane_has_its_own_delay(self):
+        ethane = [f"ethane {second * 1000} {17 if second == 23 else 2}" for second in range(30)]
+        [plume] = plumes_of(run(ethane + one_plume(), "4000", "7000"))
+        self.assertEqual(plume["ethane_percent"], "3.00")
 
     def test_bad_lines_are_named_and_skipped(self):
         bad = {
@@ -50,6 +55,6 @@ class Replay(unittest.TestCase):
         self.assertEqual(len(plumes_of(result)), 1)
 
     def test_a_bad_delay_is_refused(self):
-        for arguments in [[], ["soon"], ["-1"], ["86400001"]]:
+        for arguments in [[], ["soon"], ["-1"], ["86400001"], ["0", "-1"], ["0", "0", "0"]]:
             result = run([], *arguments)
             self.assertEqual((result.returncode, result.stdout), (2, ""))
