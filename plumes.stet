@@ -1,6 +1,7 @@
 // Finds methane plumes in the readings of a survey drive. This is what the crew's C program calls.
 
 import ./src/aligner { Aligner }
+import ./src/calibrations { BadMark }
 import ./src/detector { Detector }
 import ./src/location { Location }
 import ./src/plume { Plume }
@@ -17,8 +18,18 @@ pub type Refusal =
   | bad_concentration
   // The latitude or the longitude is out of range, or isn't a number.
   | bad_position
+  // A calibration was begun before the last one had ended.
+  | already_calibrating
+  // A calibration was ended that hadn't begun.
+  | not_calibrating
   // The survey has finished.
   | finished
+
+// Whether the survey heard of a calibration before it examined any of the calibration's readings.
+pub type Notice =
+  | in_time
+  // It holds all the same, but discard any plume that you already have from its time onward.
+  | late
 
 // One drive. Times are milliseconds on any one clock that all the streams share.
 pub type Survey { aligner: Aligner, detector: Detector }
@@ -66,22 +77,59 @@ export fn Survey.push_no_fix(edit self, time_ms: Int) fails Refusal {
   @aligner.push_position(stamp, none) catch _ { fail :out_of_order }
 }
 
+// Says when calibration gas was turned on. Methane and ethane from then on are ignored.
+export fn Survey.begin_calibration(edit self, time_ms: Int) -> Notice fails Refusal {
+  claim if fails { identical(self, old self) }
+
+  stamp = @check_time(time_ms)
+  @aligner.calibrations.begin(stamp) catch bad { fail refusal_of(bad) }
+  if @aligner.previous_stamp is some(examined) and examined >= stamp { :late } else { :in_time }
+}
+
+// Says when calibration gas was turned off. Readings count again once it has been flushed out, and
+// the background is learned afresh from them.
+export fn Survey.end_calibration(edit self, time_ms: Int) fails Refusal {
+  claim if fails { identical(self, old self) }
+
+  stamp = @check_time(time_ms)
+  @aligner.calibrations.end(stamp) catch bad { fail refusal_of(bad) }
+}
+
 // Says that no more readings will come. Call `next_plume` afterward for the last plumes.
 export fn Survey.finish(edit self) { @aligner.finish() }
 
 // Returns the next plume, or none if no more are complete yet. Call it until it returns none.
 // Readings are only examined here, and are kept until they have been.
 export fn Survey.next_plume(edit self) -> Plume? {
-  while @aligner.next_sample() is some(sample) {
-    if @detector.add(sample) is some(plume) { return plume }
+  while @aligner.next_event() is some(event) {
+    ended = match event {
+      :air(sample) => @detector.add(sample)
+      :calibration => @detector.restart(:calibration)
+    }
+
+    if ended is some(plume) and not @is_spoiled(plume) { return plume }
   }
 
-  if @aligner.is_finished { @detector.flush(:finish) } else { none }
+  if not @aligner.is_finished { return none }
+  plume = try @detector.flush(:finish)
+  if @is_spoiled(plume) { none } else { plume }
 }
 
 // Returns the methane background as of the readings that `next_plume` has examined, or none if it's
 // yet to be learned.
 export fn Survey.background_ppb(self) -> F64? { @detector.ledger.background.methane().map(to_ppb) }
+
+// The detector only gets a calibration's readings if the notice of it came late.
+fn Survey.is_spoiled(self, plume: Plume) -> Bool {
+  delay_ms = @aligner.settings.methane_delay_ms
+  @aligner.calibrations.spoils(plume.start_ms + delay_ms, plume.end_ms + delay_ms)
+}
+
+table refusal_of(bad: BadMark) -> Refusal {
+  :out_of_order        => :out_of_order
+  :already_calibrating => :already_calibrating
+  :not_calibrating     => :not_calibrating
+}
 
 fn Survey.check_time(self, time_ms: Int) -> Stamp fails Refusal {
   if @aligner.is_finished { fail :finished }

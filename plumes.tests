@@ -85,6 +85,7 @@ test "a bad setting is named" {
   expect Survey.new(Settings { ..typical, ambient_limit_ppb: -1 }) fails :ambient_limit_ppb
   expect Survey.new(Settings { ..typical, max_gap_ms: 0 }) fails :max_gap_ms
   expect Survey.new(Settings { ..typical, max_lag_ms: -1 }) fails :max_lag_ms
+  expect Survey.new(Settings { ..typical, flush_ms: -1 }) fails :flush_ms
 }
 
 // The plume's peak enters the hose at second 57. The van's latitude is the second, and its
@@ -214,4 +215,102 @@ test "a bad ethane reading is refused" {
 
   survey.push_ethane(1000, -3.0)
   expect survey.push_ethane(1000, 2.0) fails :out_of_order
+}
+
+fn Survey.calibrate(edit self, from: Int, to: Int) {
+  expect @begin_calibration(from * 1000) == :in_time
+  @end_calibration(to * 1000)
+}
+
+test "neither span gas nor zero gas is a leak, nor is the analyzer's new offset" {
+  var survey = start()
+  survey.push_level(0, 60, 2000.0)
+  survey.push_level(60, 130, each(50_000.0, 0.5))
+  survey.push_level(130, 200, 2300.0)
+  survey.push_level(200, 202, 2700.0)
+  survey.calibrate(60, 100)
+
+  expect survey.collect_all().map(p => (p.start_ms, p.background_ppb)) == [(196_000, 2300.0)]
+}
+
+test "readings count again just after the hose's delay and the flush" {
+  spike = each(135, 136)
+  var survey = start()
+  survey.calibrate(60, 100)
+  for second in 0..150 {
+    survey.push_methane(second * 1000, if second == spike { 3000.0 } else { 2000.0 })
+  }
+
+  // The reading at 135 is the first, so it's taken for background.
+  expect survey.collect_all().size == spike - 135
+}
+
+test "span gas that outlasts the flush isn't a leak" {
+  var survey = start()
+  survey.calibrate(0, 10)
+  for second in 0..300 {
+    survey.push_methane(second * 1000, 2000.0 + 100_000.0 * (F64(-second) / 20.0).exp())
+  }
+
+  expect survey.collect_all().is_empty()
+}
+
+test "a plume that a calibration cuts off is reported, without the calibration's gas" {
+  var survey = start()
+  survey.push_level(0, 58, 2000.0)
+  survey.push_level(58, 60, 2500.0)
+
+  // The notice is as late as the settings allow.
+  survey.push_level(60, 66, 50_000.0)
+  expect survey.collect().is_empty()
+  expect survey.begin_calibration(60_000) == :in_time
+
+  survey.push_level(66, 75, 50_000.0)
+  expect survey.collect().map(p => (p.peak_excess_ppb, p.ending)) == [(500.0, :calibration)]
+  expect survey.collect_all().is_empty()
+}
+
+test "a calibration that's made known late still gives no report" {
+  var survey = start()
+  survey.push_level(0, 60, 2000.0)
+  survey.push_level(60, 90, 50_000.0)
+  expect survey.collect().is_empty()
+  expect survey.begin_calibration(60_000) == :late
+
+  if each(true, false) {
+    survey.end_calibration(90_000)
+    survey.push_level(90, 200, 2000.0)
+  }
+
+  expect survey.collect_all().is_empty()
+}
+
+test "a calibration with no readings in it still resets the background" {
+  var survey = start()
+  survey.push_level(0, 60, 2000.0)
+  survey.calibrate(60, 65)
+  survey.push_level(100, 200, 2300.0)
+  expect survey.collect_all().is_empty()
+}
+
+test "calibration gas at a slower ethane analyzer doesn't get into a ratio" {
+  var survey = Survey.new(Settings { ..Settings.typical(hose_ms), ethane_delay_ms: 14_000 })
+  survey.push_one_plume()
+  survey.calibrate(68, 80)
+  for second in 0..80 {
+    survey.push_ethane(second * 1000, if second < 68 { 2.0 } else { 500.0 })
+  }
+
+  expect survey.collect_all().map(plume => plume.ethane_ratio) == [none]
+}
+
+test "calibrations begin and end in turn" {
+  var survey = start()
+  expect survey.end_calibration(5000) fails :not_calibrating
+  expect survey.begin_calibration(5000) == :in_time
+  expect survey.begin_calibration(6000) fails :already_calibrating
+  expect survey.end_calibration(4999) fails :out_of_order
+  survey.end_calibration(7000)
+  expect survey.begin_calibration(6999) fails :out_of_order
+  expect survey.begin_calibration(7000) == :in_time
 }

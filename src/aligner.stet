@@ -1,21 +1,33 @@
 // Queues the streams, and turns each methane reading into a sample at its inlet time.
 
+import ./calibrations { Calibrations }
 import ./location { Location }
 import ./settings { ValidSettings }
-import ./stream { Stream }
-import ./units { InletTime, Ppt, Sample, Stamp }
+import ./stream { Reading, Stream }
+import ./units { InletTime, Ppt, Sample, Stamp, ppt_per_ppb }
+
+pub type Event = air(Sample) | calibration
 
 pub type Aligner {
-  settings: ValidSettings,
+  pub readonly settings: ValidSettings,
   methane: Stream<Ppt> = Stream.new(),
   ethane: Stream<F64> = Stream.new(),
   // A position is none where the receiver said that it had no fix.
   positions: Stream<Location?> = Stream.new(),
-  previous_stamp: Stamp? = none,
+  pub calibrations: Calibrations,
+  // How many calibrations have been passed on as events.
+  announced: Size = 0,
+  // Whether no air has been passed on since the last calibration.
+  is_flushing: Bool = false,
+  // The stamp of the last methane reading that was passed on.
+  pub readonly previous_stamp: Stamp? = none,
   pub readonly is_finished: Bool = false,
 }
 
-pub fn Aligner.new(settings: ValidSettings) -> Aligner { Aligner { settings } }
+pub fn Aligner.new(settings: ValidSettings) -> Aligner {
+  linger_ms = max(settings.methane_delay_ms, settings.ethane_delay_ms) + settings.flush_ms
+  Aligner { settings, calibrations: Calibrations.new(linger_ms) }
+}
 
 pub fn Aligner.push_methane(edit self, stamp: Stamp, methane: Ppt) { @methane.push(stamp, methane) }
 
@@ -27,12 +39,27 @@ pub fn Aligner.push_position(edit self, stamp: Stamp, location: Location?) {
 
 pub fn Aligner.finish(edit self) { @is_finished = true }
 
-// Returns the oldest methane reading, once all that bears on it has had time to arrive.
-pub fn Aligner.next_sample(edit self) -> Sample? {
+// Passes on the oldest methane reading, once all that bears on it has had time to arrive.
+pub fn Aligner.next_event(edit self) -> Event? {
   oldest = try @methane.queue.first()?.stamp
   if not @is_finished and try @methane.newest <= oldest + @wait_ms() { return none }
 
-  reading = try @methane.pop()
+  // A calibration counts even if it has no readings, or was only made known after they'd gone.
+  begun = @calibrations.begun_by(oldest)
+  if begun > @announced {
+    (@announced, @is_flushing) = (begun, true)
+    return :calibration
+  }
+
+  sample = @align(try @methane.pop())
+
+  // Span gas may outlast the time that's allowed for it, and would be reported as a cloud.
+  is_too_rich = sample.methane > @settings.ambient_limit_ppb * ppt_per_ppb
+  @is_flushing = @calibrations.spoils(oldest, oldest) or (@is_flushing and is_too_rich)
+  if @is_flushing { :calibration } else { :air(sample) }
+}
+
+fn Aligner.align(edit self, reading: Reading<Ppt>) -> Sample {
   before = @previous_stamp.map(stamp => reading.stamp - stamp)
   after = @methane.queue.first().map(next => next.stamp - reading.stamp)
   @previous_stamp = reading.stamp
@@ -56,6 +83,7 @@ fn Aligner.wait_ms(self) -> Int {
 fn Aligner.ethane_at(edit self, time: InletTime) -> F64? {
   stamp = time + @settings.ethane_delay_ms
   readings = try @ethane.advance_to(stamp, @settings.max_gap_ms)
+  if @calibrations.spoils(readings.before.stamp, readings.after.stamp) { return none }
   readings.before.value + (readings.after.value - readings.before.value) * readings.share(stamp)
 }
 

@@ -13,6 +13,8 @@ pub type Ending =
   | leveled_off
   // The methane readings stopped for a while, so the plume may be larger than reported.
   | gap
+  // A calibration began, so the plume may be larger than reported.
+  | calibration
   // The survey finished, so the plume may be larger than reported.
   | finish
 

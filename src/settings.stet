@@ -27,6 +27,8 @@ pub data Settings {
   // How late another stream may be. Push whatever is stamped T before any methane reading that's
   // stamped after T plus this. Reports are held back for this long.
   max_lag_ms: Int,
+  // How long the hose and the analyzers take to be clear of calibration gas, beyond their delay.
+  flush_ms: Int,
 }
 
 // The setting that's out of range. Its case has the field's name.
@@ -42,6 +44,7 @@ pub type BadSetting =
   | ambient_limit_ppb
   | max_gap_ms
   | max_lag_ms
+  | flush_ms
 
 // The fields are plain Ints so that C gets a failure for a bad one, and not an abort.
 pub type ValidSettings = Settings where it.find_bad() is none
@@ -60,6 +63,7 @@ export fn Settings.typical(hose_delay_ms: Int) -> Settings {
     ambient_limit_ppb: 5000,
     max_gap_ms: 5000,
     max_lag_ms: 5000,
+    flush_ms: 30_000,
   }
 }
 
@@ -75,5 +79,6 @@ pub fn Settings.find_bad(self) -> BadSetting? {
   if not 0 <= @ambient_limit_ppb <= pure_gas_ppb { return :ambient_limit_ppb }
   if not 1 <= @max_gap_ms <= day_ms { return :max_gap_ms }
   if not 0 <= @max_lag_ms <= day_ms { return :max_lag_ms }
+  if not 0 <= @flush_ms <= day_ms { return :flush_ms }
   none
 }

@@ -5,6 +5,8 @@
 //   ethane TIME_MS PPB
 //   fix TIME_MS LATITUDE LONGITUDE
 //   no_fix TIME_MS
+//   begin_calibration TIME_MS
+//   end_calibration TIME_MS
 //
 // A bad line is reported and skipped, and the exit code is then 1.
 #include <errno.h>
@@ -21,6 +23,7 @@ static const char *const endings[] = {
   [plumes_Ending_valley] = "valley",
   [plumes_Ending_leveled_off] = "leveled_off",
   [plumes_Ending_gap] = "gap",
+  [plumes_Ending_calibration] = "calibration",
   [plumes_Ending_finish] = "finish",
 };
 
@@ -29,6 +32,8 @@ static const char *const refusals[] = {
   [plumes_Refusal_out_of_order] = "the time is out of order",
   [plumes_Refusal_bad_concentration] = "the concentration is impossible",
   [plumes_Refusal_bad_position] = "the position is impossible",
+  [plumes_Refusal_already_calibrating] = "a calibration is already going on",
+  [plumes_Refusal_not_calibrating] = "no calibration is going on",
   [plumes_Refusal_finished] = "the survey has finished",
 };
 
@@ -80,6 +85,14 @@ static const char *push_line(plumes_Survey *survey, char *line) {
   }
   if (count == 2 && !strcmp(kind, "no_fix")) {
     return refusal(plumes_Survey_push_no_fix(survey, time));
+  }
+  if (count == 2 && !strcmp(kind, "begin_calibration")) {
+    plumes_NoticeOrRefusal notice = plumes_Survey_begin_calibration(survey, time);
+    if (notice.kind == plumes_NoticeOrRefusal_failed) return refusals[notice.failed];
+    return notice.ok == plumes_Notice_late ? "this is late, so check the plumes above" : NULL;
+  }
+  if (count == 2 && !strcmp(kind, "end_calibration")) {
+    return refusal(plumes_Survey_end_calibration(survey, time));
   }
   return unreadable;
 }

@@ -38,10 +38,20 @@ class Replay(unittest.TestCase):
         [plume] = plumes_of(run(ethane + one_plume(), "4000", "7000"))
         self.assertEqual(plume["ethane_percent"], "3.00")
 
+    def test_calibration_gas_is_not_reported(self):
+        result = run([*one_plume(), "begin_calibration 19000", "end_calibration 21000"], "0")
+        self.assertEqual((result.returncode, result.stderr, plumes_of(result)), (0, "", []))
+
+    def test_a_late_calibration_is_pointed_out(self):
+        result = run([*one_plume(), "begin_calibration 18000"], "0")
+        self.assertEqual((result.returncode, result.stderr, plumes_of(result)),
+                         (1, "line 31: this is late, so check the plumes above\n", []))
+
     def test_bad_lines_are_named_and_skipped(self):
         bad = {
             "methane 500 nan": "the concentration is impossible",
             "fix 500 91 0": "the position is impossible",
+            "end_calibration 500": "no calibration is going on",
             "methane -1 2000": "the time is out of range",
             "methane 99999999999999999999 2000": "can't read this line",
             "methane 500": "can't read this line",
