@@ -33,6 +33,7 @@ pub type Notice =
 
 // One drive. Times are milliseconds on any one clock that all the streams share.
 pub type Survey { aligner: Aligner, detector: Detector }
+  claim every method except [next_plume] { identical(@detector, old @detector) }
 
 export fn Survey.new(settings: Settings) -> Survey fails BadSetting {
   if settings.find_bad() is some(bad) { fail bad }
@@ -82,7 +83,7 @@ export fn Survey.begin_calibration(edit self, time_ms: Int) -> Notice fails Refu
   claim if fails { identical(self, old self) }
 
   stamp = @check_time(time_ms)
-  @aligner.calibrations.begin(stamp) catch bad { fail refusal_of(bad) }
+  @aligner.begin_calibration(stamp) catch bad { fail refusal_of(bad) }
   if @aligner.previous_stamp is some(examined) and examined >= stamp { :late } else { :in_time }
 }
 
@@ -92,7 +93,7 @@ export fn Survey.end_calibration(edit self, time_ms: Int) fails Refusal {
   claim if fails { identical(self, old self) }
 
   stamp = @check_time(time_ms)
-  @aligner.calibrations.end(stamp) catch bad { fail refusal_of(bad) }
+  @aligner.end_calibration(stamp) catch bad { fail refusal_of(bad) }
 }
 
 // Says that no more readings will come. Call `next_plume` afterward for the last plumes.
@@ -101,7 +102,25 @@ export fn Survey.finish(edit self) { @aligner.finish() }
 // Returns the next plume, or none if no more are complete yet. Call it until it returns none.
 // Readings are only examined here, and are kept until they have been.
 export fn Survey.next_plume(edit self) -> Plume? {
+  // A report is a new entry in the ledger, which keeps plumes apart and out of the background.
+  claim @detector.ledger.continues((old self).detector.ledger)
+  claim if result is some(plume) {
+    @detector.ledger.ends_with(plume.start_ms, plume.end_ms)
+      and (old self).detector.ledger.settled_until < plume.start_ms <= plume.end_ms
+  }
+
+  // **A calibration is never reported,** whether its gas went in at the inlet or at the analyzer.
+  spec settings = (old @aligner).settings
+  claim if result is some(plume) {
+    every period in @aligner.calibrations.periods {
+      plume.end_ms + settings.methane_delay_ms < period.begin
+        or plume.start_ms > period.end + settings.flush_ms
+    }
+  }
+
   while @aligner.next_event() is some(event) {
+    invariant @detector.ledger.continues((old self).detector.ledger)
+
     ended = match event {
       :air(sample) => @detector.add(sample)
       :calibration => @detector.restart(:calibration)

@@ -14,7 +14,7 @@ pub type Aligner {
   ethane: Stream<F64> = Stream.new(),
   // A position is none where the receiver said that it had no fix.
   positions: Stream<Location?> = Stream.new(),
-  pub calibrations: Calibrations,
+  pub readonly calibrations: Calibrations,
   // How many calibrations have been passed on as events.
   announced: Size = 0,
   // Whether no air has been passed on since the last calibration.
@@ -23,6 +23,7 @@ pub type Aligner {
   pub readonly previous_stamp: Stamp? = none,
   pub readonly is_finished: Bool = false,
 }
+  claim @calibrations.linger_ms >= @settings.methane_delay_ms + @settings.flush_ms
 
 pub fn Aligner.new(settings: ValidSettings) -> Aligner {
   linger_ms = max(settings.methane_delay_ms, settings.ethane_delay_ms) + settings.flush_ms
@@ -36,6 +37,10 @@ pub fn Aligner.push_ethane(edit self, stamp: Stamp, ppb: F64) { @ethane.push(sta
 pub fn Aligner.push_position(edit self, stamp: Stamp, location: Location?) {
   @positions.push(stamp, location)
 }
+
+pub fn Aligner.begin_calibration(edit self, stamp: Stamp) { @calibrations.begin(stamp) }
+
+pub fn Aligner.end_calibration(edit self, stamp: Stamp) { @calibrations.end(stamp) }
 
 pub fn Aligner.finish(edit self) { @is_finished = true }
 

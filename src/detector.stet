@@ -28,9 +28,20 @@ pub fn Detector.new(settings: ValidSettings) -> Detector {
   Detector { settings, ledger: Ledger.new(Background.new(settings.background_ms)) }
 }
 
+// Whether the ledger gained this plume, if there is one, and no other.
+pub spec fn is_recorded(ended: Plume?, before: Ledger, after: Ledger) -> Bool {
+  after.continues(before) and match ended {
+    none => after.plumes.size == before.plumes.size
+    some(plume) => after.plumes.size == before.plumes.size + 1
+      and after.ends_with(plume.start_ms, plume.end_ms)
+      and before.settled_until < plume.start_ms <= plume.end_ms
+  }
+}
+
 // Takes the next reading, and returns the plume that it shows to be over, if there is one.
 pub fn Detector.add(edit self, sample: Sample) -> Plume? {
   require sample.time > @ledger.newest()
+  claim is_recorded(result, old @ledger, @ledger)
 
   ended = @end_before(sample)
   @ledger.hold(sample)
@@ -41,6 +52,8 @@ pub fn Detector.add(edit self, sample: Sample) -> Plume? {
 
 // Settles every reading that's held, and returns the plume if there was a rise.
 pub fn Detector.flush(edit self, ending: Ending) -> Plume? {
+  claim is_recorded(result, old @ledger, @ledger)
+
   if @rise.take() is some(rise) {
     return describe(@ledger.remove_plume(@ledger.held.size), rise.baseline, ending)
   }
@@ -51,12 +64,16 @@ pub fn Detector.flush(edit self, ending: Ending) -> Plume? {
 
 // Flushes, and then learns the background afresh from the readings that follow.
 pub fn Detector.restart(edit self, ending: Ending) -> Plume? {
+  claim is_recorded(result, old @ledger, @ledger)
+
   ended = @flush(ending)
   @ledger.forget_background()
   ended
 }
 
 fn Detector.end_before(edit self, next: Sample) -> Plume? {
+  claim is_recorded(result, old @ledger, @ledger)
+
   // The background survives a short gap, since the first reading after it may be in a plume.
   silence = next.time - @ledger.newest()
   if silence > @settings.max_gap_ms {
@@ -128,6 +145,8 @@ fn Plateau.is_new_background(self, next: Sample, settings: ValidSettings) -> Boo
 }
 
 fn Detector.look_for_rise(edit self, latest: Sample) {
+  claim is_recorded(none, old @ledger, @ledger)
+
   known = @ledger.background.methane()
   methane = known else @settings.ambient_limit_ppb * ppt_per_ppb
   lead_start = latest.time - @settings.skirt_ms

@@ -38,6 +38,17 @@ pub fn Ledger.new(take background: Background) -> Ledger {
 // The time of the latest reading that it was given.
 pub fn Ledger.newest(self) -> Int { @held.last()?.time else @settled_until }
 
+// Whether it still has every plume that `earlier` had.
+pub spec fn Ledger.continues(self, earlier: Ledger) -> Bool {
+  @settled_until >= earlier.settled_until
+    and @plumes.size >= earlier.plumes.size
+    and every at in 0..earlier.plumes.size { @plumes[at] == earlier.plumes[at] }
+}
+
+pub spec fn Ledger.ends_with(self, first: Int, last: Int) -> Bool {
+  @plumes.last() is some(plume) and plume.first == first and plume.last == last
+}
+
 pub fn Ledger.hold(edit self, sample: Sample) {
   require sample.time > @newest()
 
