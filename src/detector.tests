@@ -1,3 +1,4 @@
+import random
 import ./settings { Settings }
 
 // Stands for a second with no reading.
@@ -134,4 +135,148 @@ test "a cloud that's met with no background is measured against the ambient limi
   plumes = detect(List.filled(60, missing) + [48_000, 9000, 0, 0])
   expect plumes.map(p => (p.reading_count, p.background_ppb, p.peak_excess_ppb))
     == [(2, 5000.0, 45_000.0)]
+}
+
+// A slow model, which calls none of the detector's code. It looks ahead through the whole drive,
+// and works everything out again for each reading.
+type Model { settings: Settings, drive: List<Sample>, clean: List<Sample> = [] }
+
+data Outline { start_ms: Int, end_ms: Int, background_ppb: F64, ending: Ending }
+
+fn Model.background(self) -> Int {
+  var values = List<Int>(), covered = 0
+  for _, sample in reverse @clean {
+    if covered < @settings.background_ms { values.push(sample.methane) }
+    covered += sample.weight_ms
+  }
+
+  values.sorted().get((values.size - 1) / 2) else @settings.ambient_limit_ppb * 1000
+}
+
+fn Model.pause_before(self, at: Int) -> Int {
+  if at == 0 { 0 } else { @drive[at].time - @drive[at - 1].time }
+}
+
+// Where the plume that passed the threshold at `from` stops, and why.
+fn Model.find_end(self, from: Int, background: Int) -> (Int, Ending) {
+  threshold = @settings.threshold_ppb * 1000
+  excess = @drive.map(sample => sample.methane - background)
+  var plateau = from
+  for at in from + 1..@drive.size {
+    if @pause_before(at) > @settings.max_gap_ms { return (at, :gap) }
+
+    high = excess[..=at].find_last_where(each => each >= threshold) else panic("it rose")
+    if excess[at] <= @settings.edge_ppb * 1000
+        or @drive[at].time - @drive[high].time > @settings.skirt_ms {
+      return (at, :background)
+    }
+
+    stretch = excess[plateau..=at].sorted()
+    if stretch[stretch.size - 1] - stretch[0] >= threshold { plateau = at }
+    if @drive[at].time - @drive[plateau].time >= @settings.steady_ms
+        and @drive[at].methane <= @settings.ambient_limit_ppb * 1000 {
+      return (at, :leveled_off)
+    }
+
+    lower_peak = min(excess[@peak(from, at)], excess[at])
+    if lower_peak >= threshold
+        and excess[@valley(from, at)] * 100 <= lower_peak * @settings.valley_percent {
+      return (at, :valley)
+    }
+  }
+
+  (@drive.size, :finish)
+}
+
+fn Model.peak(self, from: Int, to: Int) -> Int {
+  from + (@drive[from..to].find_min_by(sample => -sample.methane) else panic("it has readings"))
+}
+
+fn Model.valley(self, from: Int, to: Int) -> Int {
+  peak = @peak(from, to)
+  peak + (@drive[peak..to].find_min_by(sample => sample.methane) else panic("it has readings"))
+}
+
+fn Model.run(edit self) -> List<Outline> {
+  // The readings before `settled` are in a plume or have been learned.
+  var plumes = List<Outline>(), settled = 0, at = 0
+  while at < @drive.size {
+    if @pause_before(at) > @settings.max_gap_ms {
+      @clean.extend(@drive[settled..at])
+      if @pause_before(at) > @settings.steady_ms { @clean.clear() }
+      settled = at
+    }
+
+    background = @background()
+    is_rise = @drive[at].methane - background >= @settings.threshold_ppb * 1000
+    var start = at + Int(@clean.is_empty() and not is_rise)
+    while settled < start <= at
+        and @drive[at].time - @drive[start - 1].time <= @settings.skirt_ms
+        and (not is_rise or @drive[start - 1].methane - background > @settings.edge_ppb * 1000) {
+      start -= 1
+    }
+
+    @clean.extend(@drive[settled..start])
+    settled = start
+    if not is_rise {
+      at += 1
+      continue
+    }
+
+    loop {
+      (stop, ending) = @find_end(at, background)
+      end = if ending == :valley { @valley(at, stop) + 1 } else { stop }
+      plumes.push(Outline {
+        start_ms: @drive[settled].time,
+        end_ms: @drive[end - 1].time,
+        background_ppb: F64(background) / 1000.0,
+        ending,
+      })
+
+      (settled, at) = (end, stop)
+      if ending == :leveled_off { @clean.clear() }
+      if ending != :valley { break }
+    }
+  }
+
+  plumes
+}
+
+// The values are round, so that ties and exact limits come up often.
+fn random_drive(edit rng: random.Rng) -> List<Sample> {
+  levels = [1900, 2000, 2000, 2000, 2020, 2050, 2100, 2150, 2200, 2400, 3000, 3100]
+  pauses = List.filled(30, 1000) + [500, 2000, 3000, 6000]
+  var drive = List<Sample>(), time = 0, ppb = 2000
+  for _ in 0..150 {
+    if rng.below(2) == 0 { ppb = levels[rng.below(levels.size)] }
+    time += pauses[rng.below(pauses.size)]
+    drive.push(Sample { time, weight_ms: 500 + 500 * rng.below(3), methane: ppb * 1000 })
+  }
+
+  drive
+}
+
+test "the detector agrees with a slow model" (seed: Int) {
+  var rng = random.new(seed)
+  settings = Settings {
+    ..Settings.typical(0),
+    skirt_ms: 1000 * rng.below(4),
+    valley_percent: 25 * rng.below(4),
+    background_ms: 1 + 2000 * rng.below(6),
+    steady_ms: 5000,
+    ambient_limit_ppb: 3000,
+    max_gap_ms: 2000,
+  }
+
+  drive = random_drive(edit rng)
+  var detector = Detector.new(settings), model = Model { settings, drive }
+  var plumes = drive.filter_map(sample => detector.add(sample))
+  if detector.flush(:finish) is some(plume) { plumes.push(plume) }
+
+  expect model.run() == plumes.map(p => Outline {
+    start_ms: p.start_ms,
+    end_ms: p.end_ms,
+    background_ppb: p.background_ppb,
+    ending: p.ending,
+  })
 }
