@@ -1,0 +1,154 @@
+// Tests the rules on whole drives, which are generated.
+
+import random
+import ../plumes { Survey }
+import ../src/plume { Plume }
+import ../src/settings { Settings }
+
+type Input =
+  | methane(F64)
+  | ethane(F64)
+  | fix(F64, F64)
+  | no_fix
+  | begin_calibration
+  | end_calibration
+
+data Entry { time: Int, input: Input }
+data Drive { settings: Settings, entries: List<Entry> }
+
+fn push(edit survey: Survey, entry: Entry) {
+  match entry.input {
+    :methane(ppb) => survey.push_methane(entry.time, ppb)
+    :ethane(ppb) => survey.push_ethane(entry.time, ppb)
+    :fix(latitude, longitude) => survey.push_fix(entry.time, latitude, longitude)
+    :no_fix => survey.push_no_fix(entry.time)
+    :begin_calibration => _ = survey.begin_calibration(entry.time)
+    :end_calibration => survey.end_calibration(entry.time)
+  }
+}
+
+// If it `is_live`, it asks for plumes after every push, and otherwise only at the end.
+fn replay(settings: Settings, entries: [Entry], is_live: Bool = true) -> List<Plume> {
+  var survey = Survey.new(settings), plumes = List<Plume>()
+  for entry in entries {
+    push(edit survey, entry)
+    while is_live and survey.next_plume() is some(plume) { plumes.push(plume) }
+  }
+
+  survey.finish()
+  while survey.next_plume() is some(plume) { plumes.push(plume) }
+  plumes
+}
+
+// Three minutes with many rises, some calibrations, and gaps in every stream.
+fn random_drive(seed: Int) -> Drive {
+  var rng = random.new(seed), entries = List<Entry>(), is_calibrating = false
+  for time in 0..180_000 by 500 {
+    if rng.below(if is_calibrating { 10 } else { 80 }) == 0 {
+      is_calibrating = not is_calibrating
+      input: Input = if is_calibrating { :begin_calibration } else { :end_calibration }
+      entries.push(Entry { time, input })
+    }
+
+    excess = if rng.below(3) == 0 { rng.float() * 900.0 } else { rng.float() * 30.0 }
+    if rng.below(3) > 0 {
+      entries.push(Entry { time, input: :methane(2000.0 + excess) })
+    }
+
+    if rng.below(2) > 0 {
+      entries.push(Entry { time, input: :ethane(rng.float() * 20.0) })
+    }
+
+    if rng.below(2) > 0 {
+      input: Input = if rng.below(9) == 0 { :no_fix } else { :fix(rng.float(), rng.float()) }
+      entries.push(Entry { time, input })
+    }
+  }
+
+  settings = Settings {
+    ..Settings.typical(250 * rng.below(20)),
+    ethane_delay_ms: 250 * rng.below(40),
+    skirt_ms: 1000,
+    max_gap_ms: 1500,
+    max_lag_ms: 1000 * rng.below(4),
+    flush_ms: 2000,
+  }
+
+  Drive { settings, entries }
+}
+
+test "the reports don't depend on how the streams are interleaved" (seed: Int) {
+  Drive { settings, entries } = random_drive(seed)
+  expected = replay(settings, entries, is_live: false)
+  expect expected.size >= 5
+
+  // Every other stream is as late as it may be, or else comes first.
+  late = entries.sorted_by(entry => {
+    if entry.input is :methane(_) { (entry.time, 0) } else { (entry.time + settings.max_lag_ms, 1) }
+  })
+
+  expect replay(settings, late) == expected
+  expect replay(settings, entries) == expected
+  expect replay(settings, entries.sorted_by(entry => entry.input is :methane(_))) == expected
+}
+
+test "without a receiver, the same plumes are reported with no location" (seed: Int) {
+  Drive { settings, entries } = random_drive(seed)
+  blind = entries.filter(entry => entry.input is not :fix(_, _) | :no_fix)
+  expect replay(settings, blind)
+    == replay(settings, entries).map(plume => Plume { ..plume, location: none })
+}
+
+test "what the analyzers read during a calibration changes no report" (seed: Int) {
+  Drive { settings, entries } = random_drive(seed)
+  gas = each(0.5, 80_000.0)
+  linger_ms = max(settings.methane_delay_ms, settings.ethane_delay_ms) + settings.flush_ms
+
+  var spoiled_until = -1, changed = copy entries
+  for edit entry in changed {
+    match entry.input {
+      :begin_calibration => spoiled_until = Int.max_value()
+      :end_calibration => spoiled_until = entry.time + linger_ms
+      :methane(_) if entry.time <= spoiled_until => entry.input = :methane(gas)
+      :ethane(_) if entry.time <= spoiled_until => entry.input = :ethane(gas)
+      else => {}
+    }
+  }
+
+  expect replay(settings, changed) == replay(settings, entries)
+}
+
+test "a plume's readings are its own, and none that's clearly high is left out" (seed: Int) {
+  Drive { settings, entries } = random_drive(seed)
+
+  // It starts in clean air, and is never calibrated, and every reading is clean or well up.
+  lead_in = List.filled_by(60, second => Entry { time: second * 1000, input: :methane(2000.0) })
+  methane = lead_in + entries.filter_map(entry => {
+    :methane(ppb) = entry.input else return none
+    Entry { time: entry.time + 60_000, input: :methane(if ppb > 2200.0 { ppb } else { 2000.0 }) }
+  })
+
+  plumes = replay(settings, methane)
+  for entry in methane {
+    inlet = entry.time - settings.methane_delay_ms
+    owners = plumes.count(plume => plume.start_ms <= inlet <= plume.end_ms)
+    expect owners == Int(entry.input != :methane(2000.0))
+  }
+
+  expect plumes.sum(plume => plume.reading_count)
+    == methane.count(entry => entry.input != :methane(2000.0))
+  expect plumes.all(plume => plume.background_ppb == 2000.0)
+}
+
+test "any calls, with any numbers, are taken or refused" (entries: List<Entry>, delay: u16) {
+  var survey = Survey.new(Settings.typical(delay))
+  for entry in entries {
+    push(edit survey, entry) catch _ {}
+    _ = survey.next_plume()
+  }
+
+  survey.finish()
+  while survey.next_plume() is some(plume) {
+    expect plume.area_ppb_s > 0.0 and plume.area_ppb_s.is_finite()
+  }
+}
