@@ -1,5 +1,8 @@
 // Finds methane plumes in the readings of a survey drive. This is what the crew's C program calls.
 
+// A panic would abort the crew's program in the middle of a drive.
+must not panic
+
 import ./src/aligner { Aligner }
 import ./src/calibrations { BadMark }
 import ./src/detector { Detector }
@@ -33,6 +36,7 @@ pub type Notice =
 
 // One drive. Times are milliseconds on any one clock that all the streams share.
 pub type Survey { aligner: Aligner, detector: Detector }
+  claim @detector.ledger.newest() <= @aligner.aligned_until()
   claim every method except [next_plume] { identical(@detector, old @detector) }
 
 export fn Survey.new(settings: Settings) -> Survey fails BadSetting {
@@ -120,6 +124,7 @@ export fn Survey.next_plume(edit self) -> Plume? {
 
   while @aligner.next_event() is some(event) {
     invariant @detector.ledger.continues((old self).detector.ledger)
+    invariant @detector.ledger.newest() <= @aligner.aligned_until()
 
     ended = match event {
       :air(sample) => @detector.add(sample)

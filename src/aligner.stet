@@ -3,7 +3,7 @@
 import ./calibrations { Calibrations }
 import ./location { Location }
 import ./settings { ValidSettings }
-import ./stream { Reading, Stream }
+import ./stream { Stream }
 import ./units { InletTime, Ppt, Sample, Stamp, ppt_per_ppb }
 
 pub type Event = air(Sample) | calibration
@@ -24,6 +24,15 @@ pub type Aligner {
   pub readonly is_finished: Bool = false,
 }
   claim @calibrations.linger_ms >= @settings.methane_delay_ms + @settings.flush_ms
+  claim if @previous_stamp is some(previous) {
+    previous <= (@methane.newest else -1)
+      and every reading in @methane.queue.items() { previous < reading.stamp }
+  }
+
+// Every sample that's still to come is later than this.
+pub spec fn Aligner.aligned_until(self) -> Int {
+  (@previous_stamp else -1) - @settings.methane_delay_ms
+}
 
 pub fn Aligner.new(settings: ValidSettings) -> Aligner {
   linger_ms = max(settings.methane_delay_ms, settings.ethane_delay_ms) + settings.flush_ms
@@ -46,6 +55,11 @@ pub fn Aligner.finish(edit self) { @is_finished = true }
 
 // Passes on the oldest methane reading, once all that bears on it has had time to arrive.
 pub fn Aligner.next_event(edit self) -> Event? {
+  claim @aligned_until() >= (old self).aligned_until()
+  claim if result is some(:air(sample)) {
+    (old self).aligned_until() < sample.time <= @aligned_until()
+  }
+
   oldest = try @methane.queue.first()?.stamp
   if not @is_finished and try @methane.newest <= oldest + @wait_ms() { return none }
 
@@ -56,7 +70,7 @@ pub fn Aligner.next_event(edit self) -> Event? {
     return :calibration
   }
 
-  sample = @align(try @methane.pop())
+  sample = @align_oldest()
 
   // Span gas may outlast the time that's allowed for it, and would be reported as a cloud.
   is_too_rich = sample.methane > @settings.ambient_limit_ppb * ppt_per_ppb
@@ -64,7 +78,11 @@ pub fn Aligner.next_event(edit self) -> Event? {
   if @is_flushing { :calibration } else { :air(sample) }
 }
 
-fn Aligner.align(edit self, reading: Reading<Ppt>) -> Sample {
+fn Aligner.align_oldest(edit self) -> Sample {
+  require not @methane.queue.is_empty()
+  claim (old self).aligned_until() < result.time == @aligned_until()
+
+  reading = @methane.pop()
   before = @previous_stamp.map(stamp => reading.stamp - stamp)
   after = @methane.queue.first().map(next => next.stamp - reading.stamp)
   @previous_stamp = reading.stamp
@@ -99,12 +117,12 @@ fn Aligner.location_at(edit self, time: InletTime) -> Location? {
 
 // A reading stands for half of the interval on each side of it. An interval that's missing or a gap
 // is taken to be like the other one, so that a gap doesn't swell a plume's area.
-fn weight_ms(before: Int?, after: Int?, max_gap_ms: Int) -> Int {
+fn weight_ms(before: Size?, after: Size?, max_gap_ms: Size) -> Int {
   left = unless_gap(before, max_gap_ms)
   right = unless_gap(after, max_gap_ms)
   if left is some(a) and right is some(b) { (a + b) / 2 } else { left else right else max_gap_ms }
 }
 
-fn unless_gap(interval: Int?, max_gap_ms: Int) -> Int? {
+fn unless_gap(interval: Size?, max_gap_ms: Size) -> Size? {
   if try interval <= max_gap_ms { interval } else { none }
 }

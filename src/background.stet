@@ -10,9 +10,14 @@ pub type Background {
   total_ms: Int = 0,
   sorted_methane: List<Ppt> = [],
 }
+  claim @total_ms == @samples.sum(sample => sample.weight_ms)
+  claim @total_ms <= @window_ms + day_ms
+  claim @sorted_methane.is_sorted()
+  claim is_permutation(@sorted_methane, @samples.map(sample => sample.methane))
 
 pub fn Background.new(window_ms: Int) -> Background {
   require 1 <= window_ms <= day_ms
+  claim result.samples.is_empty()
 
   Background { window_ms }
 }
@@ -36,17 +41,41 @@ pub fn Background.learn(edit self, sample: Sample) {
     identical(kept, sample) or any earlier in old @samples { identical(kept, earlier) }
   }
 
+  while @samples.first() is some(oldest)
+      and @total_ms - oldest.weight_ms + sample.weight_ms >= @window_ms {
+    invariant every kept in @samples {
+      any earlier in old @samples { identical(kept, earlier) }
+    }
+
+    @drop_oldest()
+  }
+
   @samples.push(sample)
   @total_ms += sample.weight_ms
   @sorted_methane.insert(rank(@sorted_methane, sample.methane), sample.methane)
+}
 
-  while @total_ms - @samples[0].weight_ms >= @window_ms {
-    oldest = @samples.remove(0)
-    @total_ms -= oldest.weight_ms
-    @sorted_methane.remove(rank(@sorted_methane, oldest.methane))
-  }
+fn Background.drop_oldest(edit self) {
+  require not @samples.is_empty()
+  claim identical(@samples, (old @samples)[1..]) and @window_ms == old @window_ms
+
+  spec methanes = @samples.map(sample => sample.methane)
+  oldest = @samples.remove(0)
+  at = rank(@sorted_methane, oldest.methane)
+  prove methanes[0] == oldest.methane
+  prove @sorted_methane.has(oldest.methane)
+  prove at < @sorted_methane.size and @sorted_methane[at] == oldest.methane
+  prove methanes == [oldest.methane] + @samples.map(sample => sample.methane)
+  @total_ms -= oldest.weight_ms
+  @sorted_methane.remove(at)
 }
 
 pub fn Background.forget(edit self) { self = Background { window_ms: @window_ms } }
 
-fn rank(sorted: [Ppt], value: Ppt) -> Int { sorted.partition_point(each => each < value) }
+fn rank(sorted: [Ppt], value: Ppt) -> Int {
+  proved require sorted.is_sorted()
+  claim 0 <= result <= sorted.size
+  claim every at in 0..sorted.size { (sorted[at] < value) == (at < result) }
+
+  sorted.partition_point(each => each < value)
+}

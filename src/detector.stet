@@ -23,6 +23,9 @@ type Plateau { since: InletTime, lowest: Ppt, highest: Ppt }
 // During a rise, the ledger holds the plume so far. Otherwise it holds the last `skirt_ms` of air,
 // which may yet turn out to be the lead of one.
 pub type Detector { settings: ValidSettings, pub readonly ledger: Ledger, rise: Rise? = none }
+  claim if @rise is some(rise) {
+    @ledger.held.first() is some(first) and first.time <= rise.valley.time <= @ledger.newest()
+  }
 
 pub fn Detector.new(settings: ValidSettings) -> Detector {
   Detector { settings, ledger: Ledger.new(Background.new(settings.background_ms)) }
@@ -42,17 +45,20 @@ pub spec fn is_recorded(ended: Plume?, before: Ledger, after: Ledger) -> Bool {
 pub fn Detector.add(edit self, sample: Sample) -> Plume? {
   require sample.time > @ledger.newest()
   claim is_recorded(result, old @ledger, @ledger)
+  claim @ledger.newest() == sample.time
 
   ended = @end_before(sample)
   @ledger.hold(sample)
-  if edit @rise is some(rise) { rise.follow(sample, @settings) } else { @look_for_rise(sample) }
+  if @rise is not none { return @extend_rise(sample) }
 
+  @look_for_rise(sample)
   ended
 }
 
 // Settles every reading that's held, and returns the plume if there was a rise.
 pub fn Detector.flush(edit self, ending: Ending) -> Plume? {
   claim is_recorded(result, old @ledger, @ledger)
+  claim @ledger.newest() == (old @ledger).newest() and @rise is none
 
   if @rise.take() is some(rise) {
     return describe(@ledger.remove_plume(@ledger.held.size), rise.baseline, ending)
@@ -65,6 +71,7 @@ pub fn Detector.flush(edit self, ending: Ending) -> Plume? {
 // Flushes, and then learns the background afresh from the readings that follow.
 pub fn Detector.restart(edit self, ending: Ending) -> Plume? {
   claim is_recorded(result, old @ledger, @ledger)
+  claim @ledger.newest() == (old @ledger).newest() and @rise is none
 
   ended = @flush(ending)
   @ledger.forget_background()
@@ -73,6 +80,8 @@ pub fn Detector.restart(edit self, ending: Ending) -> Plume? {
 
 fn Detector.end_before(edit self, next: Sample) -> Plume? {
   claim is_recorded(result, old @ledger, @ledger)
+  claim @ledger.newest() == (old @ledger).newest()
+  claim result is none or @rise is none
 
   // The background survives a short gap, since the first reading after it may be in a plume.
   silence = next.time - @ledger.newest()
@@ -82,13 +91,28 @@ fn Detector.end_before(edit self, next: Sample) -> Plume? {
 
   rise = try @rise
   if rise.has_subsided(next, @settings) { return @flush(:background) }
-  if rise.plateau.is_new_background(next, @settings) { return @restart(:leveled_off) }
-  if not rise.has_deep_valley(next, @settings) { return none }
+  if rise.plateau.is_new_background(next, @settings) { @restart(:leveled_off) } else { none }
+}
 
-  // No reading since the valley is as high as `next`, or that one would have split the rise.
-  @rise = Rise.new(rise.baseline, next)
+// Returns the first part of the rise if `latest` splits it.
+fn Detector.extend_rise(edit self, latest: Sample) -> Plume? {
+  proved require @ledger.held.last() is some(last) and identical(last, latest)
+  proved require @rise is some(open) and open.valley.time < latest.time
+  claim is_recorded(result, old @ledger, @ledger)
+  claim @ledger.newest() == latest.time
+
+  edit rise = try @rise
+  if not rise.has_deep_valley(latest, @settings) {
+    rise.follow(latest, @settings)
+    return none
+  }
+
   count = @ledger.held.partition_point(sample => sample.time <= rise.valley.time)
-  describe(@ledger.remove_plume(count), rise.baseline, :valley)
+  samples = @ledger.remove_plume(count)
+
+  // No reading since the valley is as high as `latest`, or that one would have split the rise.
+  rise = Rise.new(rise.baseline, latest)
+  describe(samples, rise.baseline, :valley)
 }
 
 fn Rise.new(baseline: Baseline, peak: Sample) -> Rise {
@@ -145,7 +169,10 @@ fn Plateau.is_new_background(self, next: Sample, settings: ValidSettings) -> Boo
 }
 
 fn Detector.look_for_rise(edit self, latest: Sample) {
+  proved require @ledger.held.last() is some(last) and identical(last, latest)
+  proved require @rise is none
   claim is_recorded(none, old @ledger, @ledger)
+  claim @ledger.newest() == latest.time
 
   known = @ledger.background.methane()
   methane = known else @settings.ambient_limit_ppb * ppt_per_ppb

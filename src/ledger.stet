@@ -3,7 +3,7 @@
 // below hold whatever the detector decides.
 
 import ./background { Background }
-import ./units { InletTime, Sample, day_ms }
+import ./units { InletTime, Sample, day_ms, max_stamp }
 
 pub data Span { first: InletTime, last: InletTime }
 
@@ -11,7 +11,7 @@ pub type Ledger {
   pub readonly held: List<Sample> = [],
   pub readonly background: Background,
   // Every reading up to this time has left.
-  pub readonly settled_until: Int = -day_ms - 1,
+  pub readonly settled_until: Int where -day_ms - 1 <= it <= max_stamp = -day_ms - 1,
   pub readonly plumes: ProofOnly<List<Span>> = proof_only([]),
 }
   // **No reading belongs to two plumes.**
@@ -51,6 +51,7 @@ pub spec fn Ledger.ends_with(self, first: Int, last: Int) -> Bool {
 
 pub fn Ledger.hold(edit self, sample: Sample) {
   require sample.time > @newest()
+  claim identical(@held, old @held + [sample])
 
   @held.push(sample)
 }

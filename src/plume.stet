@@ -1,7 +1,7 @@
 // What's reported about a plume, and how that's worked out from its readings.
 
 import ./location { Location }
-import ./units { Ppt, Sample, ppt_per_ppb, to_ppb }
+import ./units { InletTime, Ppt, Sample, ppt_per_ppb, to_ppb }
 
 // Why a plume ended where it did.
 pub type Ending =
@@ -21,11 +21,11 @@ pub type Ending =
 // Its times are when the air entered the hose, on the caller's clock.
 pub data Plume {
   // The time of its first reading.
-  start_ms: Int,
+  start_ms: InletTime,
   // The time of its highest reading, or of the first of those if they tie.
-  peak_ms: Int,
+  peak_ms: InletTime,
   // The time of its last reading.
-  end_ms: Int,
+  end_ms: InletTime,
   reading_count: Int,
   // Where the van was at `peak_ms`. It's none if that's unknown, because there was no fix.
   location: Location?,

@@ -9,6 +9,10 @@ pub type Stream<T: Plain> {
   // The latest stamp that it was ever given.
   pub readonly newest: Stamp? = none,
 }
+  claim every reading in @queue.items() { reading.stamp <= (@newest else -1) }
+  claim every later in 0..@queue.items().size {
+    every earlier in 0..later { @queue.items()[earlier].stamp < @queue.items()[later].stamp }
+  }
 
 pub type OutOfOrder {}
 
@@ -20,7 +24,15 @@ pub fn Stream.push(edit self, stamp: Stamp, value: T) fails OutOfOrder {
   @newest = stamp
 }
 
-pub fn Stream.pop(edit self) -> Reading<T>? { @queue.pop_front() }
+pub fn Stream.pop(edit self) -> Reading<T> {
+  require not @queue.is_empty()
+  claim identical(result, (old @queue).items()[0])
+  claim identical(@queue.items(), (old @queue).items()[1..]) and @newest == old @newest
+  claim result.stamp <= (@newest else -1)
+  claim every reading in @queue.items() { result.stamp < reading.stamp }
+
+  @queue.remove(0)
+}
 
 // The readings on each side of a time. They're the same one if it was made at just that time.
 pub data Bracket<T: Plain> { before: Reading<T>, after: Reading<T> }
@@ -34,7 +46,7 @@ pub fn Stream.advance_to(edit self, time: Int, max_gap_ms: Int) -> Bracket<T>? {
       and found.after.stamp - found.before.stamp <= max(max_gap_ms, 0)
   }
 
-  while @queue.get(1) is some(second) and second.stamp <= time { @queue.pop_front() }
+  while @queue.get(1) is some(second) and second.stamp <= time { _ = @pop() }
 
   before = try @queue.first()
   if before.stamp > time { return none }
