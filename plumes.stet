@@ -4,12 +4,12 @@
 must not panic
 
 import ./src/aligner { Aligner }
-import ./src/calibrations { BadMark }
+import ./src/calibrations { BadMark, Period }
 import ./src/detector { Detector }
 import ./src/location { Location }
 import ./src/plume { Plume }
 import ./src/settings { BadSetting, Settings }
-import ./src/units { Ppt, Stamp, ppt_per_ppb, pure_gas_ppb, to_ppb }
+import ./src/units { Ppt, Stamp, max_stamp, ppt_per_ppb, pure_gas_ppb, to_ppb }
 
 // Why a call was refused. A refused call changes nothing, so the survey can go on.
 pub type Refusal =
@@ -38,6 +38,10 @@ pub type Notice =
 pub type Survey { aligner: Aligner, detector: Detector }
   claim @detector.ledger.newest() <= @aligner.aligned_until()
   claim every method except [next_plume] { identical(@detector, old @detector) }
+  claim every method except [begin_calibration, end_calibration] {
+    identical(@aligner.calibrations, old @aligner.calibrations)
+  }
+  claim every method { @aligner.settings == old @aligner.settings }
 
 export fn Survey.new(settings: Settings) -> Survey fails BadSetting {
   if settings.find_bad() is some(bad) { fail bad }
@@ -85,6 +89,10 @@ export fn Survey.push_no_fix(edit self, time_ms: Int) fails Refusal {
 // Says when calibration gas was turned on. Methane and ethane from then on are ignored.
 export fn Survey.begin_calibration(edit self, time_ms: Int) -> Notice fails Refusal {
   claim if fails { identical(self, old self) }
+  claim if succeeds {
+    @aligner.calibrations.periods
+      == old @aligner.calibrations.periods + [Period { begin: time_ms, end: max_stamp }]
+  }
 
   stamp = @check_time(time_ms)
   @aligner.begin_calibration(stamp) catch bad { fail refusal_of(bad) }
@@ -95,6 +103,12 @@ export fn Survey.begin_calibration(edit self, time_ms: Int) -> Notice fails Refu
 // the background is learned afresh from them.
 export fn Survey.end_calibration(edit self, time_ms: Int) fails Refusal {
   claim if fails { identical(self, old self) }
+  claim if succeeds {
+    earlier = old @aligner.calibrations.periods
+    earlier.last() is some(open)
+      and @aligner.calibrations.periods
+        == earlier[..earlier.size - 1] + [Period { begin: open.begin, end: time_ms }]
+  }
 
   stamp = @check_time(time_ms)
   @aligner.end_calibration(stamp) catch bad { fail refusal_of(bad) }

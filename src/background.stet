@@ -24,6 +24,11 @@ pub fn Background.new(window_ms: Int) -> Background {
 
 // Returns none until it has learned a sample. Of two middle values, it gives the lower.
 pub fn Background.methane(self) -> Ppt? {
+  claim (result is none) == @samples.is_empty()
+  claim if result is some(value) {
+    any sample in @samples { sample.methane == value }
+  }
+
   if @sorted_methane.is_empty() { return none }
   @sorted_methane[(@sorted_methane.size - 1) / 2]
 }

@@ -47,8 +47,18 @@ pub data Baseline { methane: Ppt, ethane: F64? }
 pub fn describe(samples: [Sample], baseline: Baseline, ending: Ending) -> Plume {
   require not samples.is_empty()
 
+  // A plume is placed where its highest reading was, and is unlocated only if that one is.
+  claim any top in samples {
+    top.time == result.peak_ms
+      and identical(top.location, result.location)
+      and every sample in samples { sample.methane <= top.methane }
+  }
+
   var peak = samples[0], area = 0.0
-  for sample in samples {
+  for at, sample in samples {
+    invariant any top in samples { identical(top, peak) }
+    invariant every earlier in samples[..at] { earlier.methane <= peak.methane }
+
     if sample.methane > peak.methane { peak = sample }
     area += methane_area(sample, baseline)
   }
