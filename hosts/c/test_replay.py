@@ -1,7 +1,10 @@
 """Runs the C caller, which test/hosts.sh has built, on whole logs."""
 import csv
+import math
 import subprocess
 import unittest
+
+import sample_drive
 
 REPLAY = "dist/replay_checked"
 
@@ -68,3 +71,26 @@ class Replay(unittest.TestCase):
         for arguments in [[], ["soon"], ["-1"], ["86400001"], ["0", "-1"], ["0", "0", "0"]]:
             result = run([], *arguments)
             self.assertEqual((result.returncode, result.stdout), (2, ""))
+
+    def test_a_twelve_hour_drive_finds_each_source_and_nothing_else(self):
+        laps = 72
+        result = run(sample_drive.log(laps), "4000", "6000")
+        self.assertEqual((result.returncode, result.stderr), (0, ""))
+
+        plumes = plumes_of(result)
+        passes = [(lap * sample_drive.LAP_SECONDS + source.second, source)
+                  for lap in range(laps) for source in sample_drive.SOURCES]
+        self.assertEqual(len(plumes), len(passes))
+
+        for plume, (second, source) in zip(plumes, passes):
+            if sample_drive.TUNNEL[0] <= source.second < sample_drive.TUNNEL[1]:
+                self.assertEqual(plume["latitude"], "unknown")
+            else:
+                meters_off = (float(plume["latitude"]) - sample_drive.latitude(second)) * 111_000
+                self.assertLess(abs(meters_off), 4)
+
+            area = source.peak_ppb * 1.5 * math.sqrt(2 * math.pi)
+            self.assertAlmostEqual(float(plume["peak_excess_ppb"]) / source.peak_ppb, 1, delta=0.05)
+            self.assertAlmostEqual(float(plume["area_ppb_s"]) / area, 1, delta=0.08)
+            self.assertAlmostEqual(float(plume["ethane_percent"]) / 100, source.ethane_ratio,
+                                   delta=0.003)
