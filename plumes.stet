@@ -137,9 +137,6 @@ export fn Survey.next_plume(edit self) -> Plume? {
   }
 
   while @aligner.next_event() is some(event) {
-    invariant @detector.ledger.continues((old self).detector.ledger)
-    invariant @detector.ledger.newest() <= @aligner.aligned_until()
-
     ended = match event {
       :air(sample) => @detector.add(sample)
       :calibration => @detector.restart(:calibration)

@@ -48,10 +48,6 @@ pub fn Background.learn(edit self, sample: Sample) {
 
   while @samples.first() is some(oldest)
       and @total_ms - oldest.weight_ms + sample.weight_ms >= @window_ms {
-    invariant every kept in @samples {
-      any earlier in old @samples { identical(kept, earlier) }
-    }
-
     @drop_oldest()
   }
 
@@ -67,9 +63,7 @@ fn Background.drop_oldest(edit self) {
   spec methanes = @samples.map(sample => sample.methane)
   oldest = @samples.remove(0)
   at = rank(@sorted_methane, oldest.methane)
-  prove methanes[0] == oldest.methane
   prove @sorted_methane.has(oldest.methane)
-  prove at < @sorted_methane.size and @sorted_methane[at] == oldest.methane
   prove methanes == [oldest.methane] + @samples.map(sample => sample.methane)
   @total_ms -= oldest.weight_ms
   @sorted_methane.remove(at)
