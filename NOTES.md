@@ -17,3 +17,22 @@
 5. A plume is placed where the van was when the air entered the hose, not when the analyzer saw it.
 6. The reports don't depend on how the streams were interleaved, within the lag that's allowed.
 7. A bad reading is refused and changes nothing. It never crashes the crew's program.
+
+## Other rules
+- A rise has leveled off once it has varied by less than the threshold for `steady_ms` (60 s), at no
+  more than `ambient_limit_ppb` (5,000).
+- The background is learned afresh at the start, after a calibration, and after a gap of over
+  `steady_ms`. The first reading is then taken for background, so a plume that the van is already in
+  is missed, unless it's above the ambient limit. Then it's measured against that limit, and its
+  `background_ppb` is the limit.
+- After a calibration, readings are ignored for the longer hose delay plus `flush_ms` (30 s), and
+  then until the methane is within the ambient limit. Zero gas that outlasts this looks like a
+  rise, so `flush_ms` has to suit the van.
+- A calibration that's made known after its readings were examined still holds, and the call says
+  `late`. A plume that overlaps it is dropped whole, unless it has already been handed out.
+- A gap in the methane ends a plume, and what follows the gap is another. The background is kept.
+- The lowest reading of a valley belongs to the earlier plume. One reading can be a plume.
+- Only the methane's clock releases reports. If that stream stops, the last ones wait for it to
+  resume, or for `finish`.
+- A time far in the future is accepted, and its stream's later readings are then refused as out of
+  order. After a jump of the clock, finish the survey and start another.

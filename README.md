@@ -1,3 +1,97 @@
 # plumes
-A library for a leak survey van's C program. It turns streams of methane, ethane and position
-readings into located plumes. SPEC.md has the brief, and NOTES.md the rules.
+A library for a leak survey van's C program. Push it separate streams of methane, ethane and
+position readings, and it gives back plumes: brief rises above a drifting background, each with its
+size, its ethane ratio, and the place where the air entered the hose.
+
+## Try it
+hosts/c/replay.c is a small caller, which replays a drive's log. This builds it and gives it a
+made-up ten-minute drive, whose methane takes 4 s to reach its analyzer and whose ethane takes 6 s:
+
+    stet release --lib c plumes.stet -o dist/c
+    cc -O2 -Idist/c hosts/c/replay.c dist/c/libplumes.a -pthread -lm -o dist/replay
+    python3 hosts/c/sample_drive.py | dist/replay 4000 6000
+
+```
+start_ms,peak_ms,end_ms,latitude,longitude,background_ppb,peak_excess_ppb,area_ppb_s,ethane_percent,ending
+85500,89900,94900,42.008091,-71.100000,2123,1514,5730,2.96,background
+195700,200000,204200,42.018000,-71.100000,2163,811,3087,2.93,valley
+204300,208000,212200,42.018720,-71.100000,2163,619,2331,-0.01,background
+295100,300000,305100,unknown,unknown,2194,4002,15111,4.97,background
+```
+The second and third overlap, and the third is sewer gas, which has next to no ethane. Pipeline gas
+usually has a few percent. The last was in a tunnel. The drive's calibration gave no report.
+
+## Call it from C
+dist/c/plumes.h describes every call, setting and field. Build this as replay.c is built above:
+```c
+#include <stdio.h>
+#include "plumes.h"
+
+static void check(plumes_NothingOrRefusal pushed) {
+  if (pushed.kind == plumes_NothingOrRefusal_failed) fprintf(stderr, "refused: %d\n", pushed.failed);
+}
+
+static void report(plumes_Survey *survey) {
+  for (plumes_PlumeOrNone next; (next = plumes_Survey_next_plume(survey)).is_some;) {
+    plumes_LocationOrNone at = next.value.location;
+    printf("%.0f ppb at ", next.value.peak_excess_ppb);
+    if (at.is_some) printf("%.4f, %.4f\n", at.value.latitude, at.value.longitude);
+    else puts("an unknown location");
+  }
+}
+
+int main(void) {
+  plumes_Settings settings = plumes_Settings_typical(4000);  // The hose's delay, in ms.
+  plumes_SurveyOrBadSetting made = plumes_Survey_new(&settings);
+  if (made.kind == plumes_SurveyOrBadSetting_failed) return 1;
+  plumes_Survey *survey = &made.ok;
+
+  for (int second = 0; second < 60; second++) {
+    check(plumes_Survey_push_methane(survey, second * 1000, second == 34 ? 2900 : 2000));
+    check(plumes_Survey_push_ethane(survey, second * 1000, second == 34 ? 29 : 2));
+    check(plumes_Survey_push_fix(survey, second * 1000, 42 + second * 0.0001, -71.1));
+    report(survey);  // 900 ppb at 42.0030, -71.1000
+  }
+
+  plumes_Survey_finish(survey);
+  report(survey);
+  plumes_drop_Survey(survey);
+}
+```
+- Stamp all streams in milliseconds on one clock, and push each in order. Concentrations are in ppb.
+- Call `begin_calibration` and `end_calibration` when the gas is turned on and off, and
+  `push_no_fix` when the receiver has lost its fix.
+- Ethane, positions and calibration marks may arrive up to `max_lag_ms` (5 s) behind the methane. So
+  a plume is reported about 10 s after the analyzer has seen its end.
+- A survey has no lock. If your instruments have their own threads, put a mutex around its calls.
+
+## How it works
+The numbers are the typical settings, and all can be changed.
+1. **Align.** Each methane reading is moved back by the hose's delay. Ethane and position are
+   interpolated to that time, but never across a gap of over 5 s.
+2. **Background.** It's the median of the last 30 s of clean air, and is frozen during a rise.
+   Readings wait 10 s before they count as clean, in case they're the lead of a plume.
+3. **Detect.** A plume has to reach 100 ppb above the background. It extends each way to where it's
+   within 20 ppb of it, for at most 10 s below the threshold.
+4. **Split.** Two peaks are two plumes if the valley between them is at most half of the lower one.
+5. **Measure.** The location is the peak's. The ethane ratio is the ratio of the two excess areas.
+
+A week of readings at 10 Hz replays in about 6 s, in under 2 MB.
+
+## What's proved, and what's tested
+Proved, for any readings and settings:
+- No reading belongs to two plumes: each reported plume begins after the one before it has ended.
+- The learned background is always the value of a reading that's outside every plume.
+- No plume is reported that overlaps a calibration that the survey has been told of, or the flush
+  after it. Each plume is checked for that as it's handed out.
+- A plume takes its location from its highest reading. Finding that reading's location is only
+  tested.
+- A refused call changes nothing, and no call panics. Running out of memory still aborts.
+
+Only tested:
+- Which rises are plumes, where they're split, and which background each is measured from. These
+  are compared with a slow model.
+- That a plume without a fix is still reported, that calibration gas changes no report, and that the
+  interleaving of the streams doesn't matter. These are tried on generated drives.
+- The hose's delay, locations, sizes and ethane ratios, by examples, and by a twelve-hour made-up
+  drive through the C caller. It hasn't been tried on a real van's data.
