@@ -1,13 +1,7 @@
 # Notes
 
 ## Open questions about the spec
-- **Is a lasting step in methane a leak or a new background?** The readings can't tell. It's
-  reported once, marked as having leveled off, and the background is then learned afresh from later
-  readings. Air that's too rich to be ambient stays a plume for as long as it lasts.
-- **Where does calibration gas go in?** It may be at the inlet or at the analyzer, so both are
-  covered. The price is that the air which was in the hose when a calibration began is ignored.
-- **What is a plume's size?** Both its peak and its area above the background are given. No leak
-  rate is estimated, since that needs the wind.
+None.
 
 ## Rules that must always hold
 1. No reading belongs to two plumes.
@@ -19,6 +13,11 @@
 7. A bad reading is refused and changes nothing. It never crashes the crew's program.
 
 ## Other rules
+- A lasting step up is reported once, as having leveled off, and then becomes the background. Air
+  that's too rich to be ambient stays a plume for as long as it lasts.
+- Calibration gas may enter at the inlet or at the analyzer. So the air which was in the hose when a
+  calibration began is ignored.
+- A plume's size is its peak and its area above the background. No leak rate is estimated.
 - A rise has leveled off once it has varied by less than the threshold for `steady_ms` (60 s), at no
   more than `ambient_limit_ppb` (5,000).
 - The background is learned afresh at the start, after a calibration, and after a gap of over
