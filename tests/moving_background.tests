@@ -45,3 +45,25 @@ test "gusty gas that the van waits in isn't background" {
   expect detect(with_leaks(air, 200, [405])).map(outline)
     == [(100, 399, 2000.0), (404, 406, 2000.0)]
 }
+
+fn expect_three_leaks(plumes: [Plume]) {
+  expect plumes.map(plume => plume.peak_ms) == [300_000, 500_000, 700_000]
+  for plume in plumes {
+    expect 190.0 <= plume.peak_excess_ppb <= 310.0 and plume.end_ms - plume.start_ms <= 30_000
+  }
+}
+
+test "three leaks on a drift are three plumes" {
+  air = List.filled_by(900, t => 2000 + 2 * t)
+  expect_three_leaks(detect(with_leaks(air, 250, [300, 500, 700])))
+}
+
+test "a long plume on a drift ends, and the leaks after it are found" {
+  air = List.filled_by(900, t => 2000 + 2 * t + if t is 100..=129 { 500 } else { 0 })
+  plumes = detect(with_leaks(air, 250, [300, 500, 700]))
+  expect_three_leaks(plumes.last_items(3))
+
+  earlier = plumes[..plumes.size - 3]
+  expect earlier.count(plume => 100_000 <= plume.peak_ms <= 129_000) == 1
+  expect earlier.all(plume => plume.end_ms < 230_000)
+}
