@@ -1,5 +1,6 @@
 // Tests leaks on a background that drifts or steps, with typical settings and no hose delay.
 
+import random
 import ../plumes { Survey }
 import ../src/plume { Plume }
 import ../src/settings { Settings }
@@ -66,4 +67,106 @@ test "a long plume on a drift ends, and the leaks after it are found" {
   earlier = plumes[..plumes.size - 3]
   expect earlier.count(plume => 100_000 <= plume.peak_ms <= 129_000) == 1
   expect earlier.all(plume => plume.end_ms < 230_000)
+}
+
+// A made-up drive that knows where its leaks are. It goes up to the limits that README.md gives.
+type Drive {
+  rng: random.Rng,
+  step_ms: Int,
+  noise_ppb: F64,
+  air_ppb: F64,
+  drift_ppb_per_s: F64,
+  // If not, the drift changes about every two minutes.
+  is_drift_steady: Bool,
+  methane: List<F64> = [],
+  leaks: List<Leak> = [],
+}
+
+data Leak { start_ms: Int, end_ms: Int, height_ppb: F64 }
+
+fn draw_drift(edit rng: random.Rng) -> F64 { [-2.0, -1.0, 0.0, 0.5, 1.0, 1.5, 2.0][rng.below(7)] }
+
+// It has room for a quarter of an hour's drift under the ambient limit.
+fn Drive.new(seed: Int, is_drift_steady: Bool = true) -> Drive {
+  var rng = random.new(seed)
+  step_ms = [1000, 1000, 500, 100][rng.below(4)]
+  noise_ppb = F64(rng.below(3) * 3)
+  drift_ppb_per_s = draw_drift(edit rng)
+  air_ppb = if drift_ppb_per_s < 0.0 and is_drift_steady { 4000.0 } else { 2200.0 }
+  var drive = Drive { rng, step_ms, noise_ppb, air_ppb, drift_ppb_per_s, is_drift_steady }
+  drive.wait(20)
+  drive
+}
+
+fn Drive.now_ms(self) -> Int { @methane.size * @step_ms }
+
+fn Drive.read(edit self, excess_ppb: F64) {
+  if not @is_drift_steady and @rng.below(120_000 / @step_ms) == 0 {
+    @drift_ppb_per_s = draw_drift(edit @rng)
+  }
+
+  @air_ppb += @drift_ppb_per_s * F64(@step_ms) / 1000.0
+  noise = (@rng.float() * 2.0 - 1.0) * @noise_ppb
+  @methane.push(@air_ppb + excess_ppb + noise)
+}
+
+fn Drive.wait(edit self, seconds: Int) {
+  for _ in 0..seconds * 1000 by @step_ms { @read(0.0) }
+}
+
+// Passes pointed and flat-topped leaks of up to 10 s, each with at least 20 s of clear air after
+// it.
+fn Drive.pass_leaks(edit self, seconds: Int) {
+  until_ms = @now_ms() + seconds * 1000
+  spare_seconds = [1, 10, 60][@rng.below(3)]
+  while @now_ms() < until_ms {
+    half_ms = 1000 * (1 + @rng.below(5))
+    height_ppb = [200.0, 250.0, 500.0, 4000.0][@rng.below(4)]
+    is_flat = @rng.below(3) == 0
+    @leaks.push(Leak { start_ms: @now_ms(), end_ms: @now_ms() + 2 * half_ms, height_ppb })
+    for ms in -half_ms..half_ms by @step_ms {
+      @read(if is_flat { height_ppb } else { height_ppb * (1.0 - F64(ms.abs()) / F64(half_ms)) })
+    }
+
+    @wait(20 + @rng.below(spare_seconds))
+  }
+}
+
+fn Drive.finish(edit self) -> List<Plume> {
+  @wait(60)
+  detect(@methane, @step_ms)
+}
+
+fn Leak.has_peak_of(self, plume: Plume) -> Bool { @start_ms <= plume.peak_ms < @end_ms }
+
+fn Drive.leaks_without_own_report(self, plumes: [Plume]) -> List<Leak> {
+  @leaks.filter(leak => plumes.count(plume => leak.has_peak_of(plume)) != 1)
+}
+
+fn Drive.reports_without_leak(self, plumes: [Plume]) -> List<Plume> {
+  plumes.filter(plume => not @leaks.any(leak => leak.has_peak_of(plume)))
+}
+
+test "on a steady drift, each leak is one brief plume, and nothing else is" (seed: Int) {
+  var drive = Drive(seed)
+  drive.pass_leaks(600)
+  plumes = drive.finish()
+  expect drive.leaks_without_own_report(plumes).size == 0
+  expect drive.reports_without_leak(plumes) == []
+
+  for at, leak in drive.leaks {
+    plume = plumes[at]
+    expect plume.ending == :background and (plume.peak_excess_ppb - leak.height_ppb).abs() < 150.0
+    expect plume.start_ms >= leak.start_ms - 20_000 and plume.end_ms <= leak.end_ms + 20_000
+  }
+}
+
+test "on a drift that keeps changing, each leak has its own report" (seed: Int) {
+  var drive = Drive(seed, is_drift_steady: false)
+  drive.pass_leaks(600)
+  plumes = drive.finish()
+  expect drive.leaks_without_own_report(plumes).size == 0
+
+  // A sharp crest just after a leak looks the same as a small plume.
+  expect drive.reports_without_leak(plumes).all(plume => plume.peak_excess_ppb < 150.0)
 }
