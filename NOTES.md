@@ -11,6 +11,8 @@ None.
 5. A plume is placed where the van was when the air entered the hose, not when the analyzer saw it.
 6. The reports don't depend on how the streams were interleaved, within the lag that's allowed.
 7. A bad reading is refused and changes nothing. It never crashes the crew's program.
+8. A brief leak that stands clear of the air on both sides of it gets a report of its own, within the
+   limits that README.md gives, whether the background is level or drifting.
 
 ## Other rules
 - A lasting step up is reported once, as having leveled off, and then becomes the background. Air
@@ -20,6 +22,9 @@ None.
 - A plume's size is its peak and its area above the background. No leak rate is estimated.
 - A rise has leveled off once it has varied by less than the threshold for `steady_ms` (60 s), at no
   more than `ambient_limit_ppb` (5,000).
+- A lull counts as drift only if the plume's lead was above the edge all along, the lull isn't
+  falling, and it's complete within `steady_ms` of the plume's start. So the shoulder of a plume on
+  level air, a slow tail and a lull in a long wait stay in their plumes.
 - The background is learned afresh at the start, after a calibration, and after a gap of over
   `steady_ms`. The first reading is then taken for background, so a plume that the van is already in
   is missed, unless it's above the ambient limit. Then it's measured against that limit, and its

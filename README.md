@@ -74,9 +74,21 @@ The numbers are the typical settings, and all can be changed.
 3. **Detect.** A plume has to reach 100 ppb above the background. It extends each way to where it's
    within 20 ppb of it, for at most 10 s below the threshold.
 4. **Split.** Two peaks are two plumes if the valley between them is at most half of the lower one.
-5. **Measure.** The location is the peak's. The ethane ratio is the ratio of the two excess areas.
+5. **Catch up.** A *lull* is 10 s in which a rise varies by at most 50 ppb. If the air was already
+   raised before the rise, and a lull after the peak is higher again by no more than 3 ppb a second,
+   the background has climbed. The plume ends there, and the lull becomes the background. A rise
+   that only crept over the threshold at that rate, and goes straight into a lull, isn't reported.
+6. **Measure.** The location is the peak's. The ethane ratio is the ratio of the two excess areas.
 
 A week of readings at 10 Hz replays in about 6 s, in under 2 MB.
+
+## Limits on a moving background
+A leak gets a report of its own if it's at least 200 ppb high, lasts at most 10 s, and has 20 s of
+clear air on each side, in ambient air with a few ppb of noise. These are the limits to that:
+- **Drift** is followed up to 2 ppb a second, up or down. The background lags it, so a leak's peak can
+  be off by up to 150 ppb, and on a climb its area reads high and its ethane ratio low. Where a climb
+  turns sharply into a fall just after a leak, the crest can be reported as a plume of under 150 ppb.
+  A faster climb can be taken for one broad plume, which takes in the leaks on it.
 
 ## What's proved, and what's tested
 Proved, for any readings and settings:
@@ -91,6 +103,7 @@ Proved, for any readings and settings:
 Only tested:
 - Which rises are plumes, where they're split, and which background each is measured from. These
   are compared with a slow model.
+- The limits on a moving background, on generated drives whose leaks are known.
 - That a plume without a fix is still reported, that calibration gas changes no report, and that the
   interleaving of the streams doesn't matter. These are tried on generated drives.
 - The hose's delay, locations, sizes and ethane ratios, by examples, and by a twelve-hour made-up

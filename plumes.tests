@@ -86,6 +86,9 @@ test "a bad setting is named" {
   expect Survey.new(Settings { ..typical, max_gap_ms: 0 }) fails :max_gap_ms
   expect Survey.new(Settings { ..typical, max_lag_ms: -1 }) fails :max_lag_ms
   expect Survey.new(Settings { ..typical, flush_ms: -1 }) fails :flush_ms
+  expect Survey.new(Settings { ..typical, drift_ppb_per_min: -1 }) fails :drift_ppb_per_min
+  expect Survey.new(Settings { ..typical, lull_ms: 0 }) fails :lull_ms
+  expect Survey.new(Settings { ..typical, lull_percent: 100 }) fails :lull_percent
 }
 
 // The plume's peak enters the hose at second 57. The van's latitude is the second, and its

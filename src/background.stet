@@ -1,7 +1,7 @@
 // Estimates the background as the median of the latest clean air. A median follows a drift, but
 // isn't moved by a few wild readings.
 
-import ./units { Ppt, Sample, day_ms }
+import ./units { InletTime, Ppt, Sample, day_ms }
 
 pub type Background {
   // The window counts only clean air, so a long plume doesn't empty it.
@@ -40,6 +40,9 @@ pub fn Background.ethane(self) -> F64? {
   if values.is_empty() { none } else { values[(values.size - 1) / 2] }
 }
 
+// The time of the middle sample. On a steady drift, that's when the air was at the median.
+pub fn Background.time(self) -> InletTime? { @samples.get((@samples.size - 1) / 2)?.time }
+
 // Adds a sample of clean air, and drops the old ones that the window no longer needs.
 pub fn Background.learn(edit self, sample: Sample) {
   claim every kept in @samples {
@@ -70,6 +73,14 @@ fn Background.drop_oldest(edit self) {
 }
 
 pub fn Background.forget(edit self) { self = Background { window_ms: @window_ms } }
+
+pub fn Background.forget_before(edit self, time: InletTime) {
+  claim every kept in @samples {
+    any earlier in old @samples { identical(kept, earlier) }
+  }
+
+  while @samples.first() is some(oldest) and oldest.time < time { @drop_oldest() }
+}
 
 fn rank(sorted: [Ppt], value: Ppt) -> Int {
   proved require sorted.is_sorted()

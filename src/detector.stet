@@ -2,6 +2,7 @@
 
 import ./background { Background }
 import ./ledger { Ledger }
+import ./lull { Lull, Lulls, is_within_drift }
 import ./plume { Baseline, Ending, Plume, describe }
 import ./settings { ValidSettings }
 import ./units { InletTime, Ppt, Sample, ppt_per_ppb }
@@ -15,6 +16,16 @@ type Rise {
   // The first of the lowest readings since the peak, or the peak if nothing has been lower.
   valley: Sample,
   plateau: Plateau,
+  lulls: Lulls,
+  // It's none if the air was within the edge shortly before the rise, as on a level background.
+  raised_lead: RaisedLead?,
+}
+
+// A lead that was above the edge all along, which is how a climbing background looks.
+type RaisedLead {
+  first: Sample,
+  // When it reached the threshold, if drift alone could have taken it there.
+  crept_over_at: InletTime?,
 }
 
 // The latest stretch of a rise in which the readings are within the threshold of one another.
@@ -24,7 +35,9 @@ type Plateau { since: InletTime, lowest: Ppt, highest: Ppt }
 // which may yet turn out to be the lead of one.
 pub type Detector { settings: ValidSettings, pub readonly ledger: Ledger, rise: Rise? = none }
   claim if @rise is some(rise) {
-    @ledger.held.first() is some(first) and first.time <= rise.valley.time <= @ledger.newest()
+    @ledger.held.first() is some(first)
+      and first.time <= rise.valley.time <= @ledger.newest()
+      and first.time <= rise.lulls.since
   }
 
 pub fn Detector.new(settings: ValidSettings) -> Detector {
@@ -89,9 +102,32 @@ fn Detector.end_before(edit self, next: Sample) -> Plume? {
     return if silence > @settings.steady_ms { @restart(:gap) } else { @flush(:gap) }
   }
 
-  rise = try @rise
+  edit rise = try @rise
+  if rise.lulls.add(next, @settings) is some(lull) and rise.may_be_drift(lull, next, @settings) {
+    if rise.raised_lead?.crept_over_at == lull.since {
+      // The background fell behind during an earlier plume, and this rise is only the drift.
+      @rise = none
+      @ledger.relearn(lull.since)
+      return none
+    }
+
+    if rise.stands_on_climb(lull, @settings) { return @end_at_lull(lull, :background) }
+  }
+
   if rise.has_subsided(next, @settings) { return @flush(:background) }
   if rise.plateau.is_new_background(next, @settings) { @restart(:leveled_off) } else { none }
+}
+
+// Ends the plume at the lull's first reading, and makes the rest of the lull the background.
+fn Detector.end_at_lull(edit self, lull: Lull, ending: Ending) -> Plume? {
+  proved require @ledger.held.first() is some(first) and first.time <= lull.since
+  claim is_recorded(result, old @ledger, @ledger)
+  claim @ledger.newest() == (old @ledger).newest() and @rise is none
+
+  rise = try @rise.take()
+  samples = @ledger.remove_plume(@ledger.held.partition_point(sample => sample.time <= lull.since))
+  @ledger.relearn(lull.since)
+  describe(samples, rise.baseline, ending)
 }
 
 // Returns the first part of the rise if `latest` splits it.
@@ -111,17 +147,19 @@ fn Detector.extend_rise(edit self, latest: Sample) -> Plume? {
   samples = @ledger.remove_plume(count)
 
   // No reading since the valley is as high as `latest`, or that one would have split the rise.
-  rise = Rise.new(rise.baseline, latest)
+  rise = Rise.new(rise.baseline, rise.raised_lead, latest)
   describe(samples, rise.baseline, :valley)
 }
 
-fn Rise.new(baseline: Baseline, peak: Sample) -> Rise {
+fn Rise.new(baseline: Baseline, raised_lead: RaisedLead?, peak: Sample) -> Rise {
   Rise {
     baseline,
     last_high: peak.time,
     peak: peak.methane,
     valley: peak,
     plateau: Plateau.new(peak),
+    lulls: Lulls.new(peak),
+    raised_lead,
   }
 }
 
@@ -146,6 +184,24 @@ fn Rise.has_subsided(self, next: Sample, settings: ValidSettings) -> Bool {
   not is_raised(settings, excess) or next.time - @last_high > settings.skirt_ms
 }
 
+// Whether the air before the rise could have drifted to this lull, which `last` completes. A lull
+// that's falling is a plume's tail. The time limit keeps a long wait in gas from counting as drift.
+fn Rise.may_be_drift(self, lull: Lull, last: Sample, settings: ValidSettings) -> Bool {
+  lead = @raised_lead else return false
+  elapsed_ms = last.time - lead.first.time
+  elapsed_ms <= settings.steady_ms
+    and is_within_drift(settings, lull.level - lead.first.methane, elapsed_ms)
+    and last.methane >= lull.level
+    and is_ambient(settings, last)
+}
+
+// Whether the peak stands clear of the lull, and the lull is higher than the air before the rise.
+fn Rise.stands_on_climb(self, lull: Lull, settings: ValidSettings) -> Bool {
+  is_high(settings, @peak - lull.level)
+    and @raised_lead is some(lead)
+    and lull.level > lead.first.methane
+}
+
 fn Plateau.new(first: Sample) -> Plateau {
   Plateau { since: first.time, lowest: first.methane, highest: first.methane }
 }
@@ -164,7 +220,7 @@ fn Plateau.extended(self, next: Sample, settings: ValidSettings) -> Plateau? {
 // Without this, a step in the background would be one plume for the rest of the drive.
 fn Plateau.is_new_background(self, next: Sample, settings: ValidSettings) -> Bool {
   next.time - @since >= settings.steady_ms
-    and next.methane <= settings.ambient_limit_ppb * ppt_per_ppb
+    and is_ambient(settings, next)
     and @extended(next, settings) is not none
 }
 
@@ -185,8 +241,23 @@ fn Detector.look_for_rise(edit self, latest: Sample) {
   }
 
   edge = @ledger.held.find_last_where(sample => not is_raised(@settings, sample.methane - methane))
-  @rise = Rise.new(Baseline { methane, ethane: @ledger.background.ethane() }, latest)
-  @ledger.learn(max(too_old, edge.map(at => at + 1) else 0))
+  start = max(too_old, edge.map(at => at + 1) else 0)
+  raised_lead = if start == too_old { @raised_lead(@ledger.held[start], latest) } else { none }
+  @rise = Rise.new(Baseline { methane, ethane: @ledger.background.ethane() }, raised_lead, latest)
+  @ledger.learn(start)
+}
+
+// Returns none if the rise has no lead, or no background.
+fn Detector.raised_lead(self, first: Sample, first_high: Sample) -> RaisedLead? {
+  if first.time == first_high.time { return none }
+  excess = first_high.methane - try @ledger.background.methane()
+  age_ms = first_high.time - try @ledger.background.time()
+  crept_over_at = if is_within_drift(@settings, excess, age_ms) { first_high.time } else { none }
+  RaisedLead { first, crept_over_at }
+}
+
+fn is_ambient(settings: ValidSettings, sample: Sample) -> Bool {
+  sample.methane <= settings.ambient_limit_ppb * ppt_per_ppb
 }
 
 fn is_high(settings: ValidSettings, excess_ppt: Int) -> Bool {

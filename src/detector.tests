@@ -66,6 +66,35 @@ test "a plume on a rising background ends, and the next is measured against the 
   expect plumes.all(plume => plume.ending == :background and plume.peak_excess_ppb < 1050.0)
 }
 
+// The air climbs 2 ppb a second for 400 s, and these excesses are added to it from 100 s on.
+fn on_climb(excesses: [Int]) -> List<Int> {
+  List.filled_by(400, at => 2 * at + (excesses.get(at - 100) else 0))
+}
+
+test "a plume on a climb ends where the air is calm again" {
+  expect outline(on_climb([500])) == "90-101 background"
+  expect outline(on_climb(List.filled(30, 500))) == "90-130 background"
+}
+
+test "a climb that begins with a plume doesn't creep up into another" {
+  excesses = List.filled_by(400, at => 2 * at + if at < 30 { 500 } else { 0 })
+  expect outline(excesses) == "0-39 background"
+}
+
+test "a small flat plume soon after another isn't taken for drift" {
+  expect outline([900, 0, 0] + List.filled(40, 110) + [0]) == "0-0 background, 3-42 background"
+}
+
+test "a plume's flat shoulder isn't taken for drift" {
+  expect outline([50, 900] + List.filled(40, 110) + [0]) == "0-41 background"
+}
+
+test "a lull in a long wait in gas isn't taken for drift" {
+  gusty = List.filled_by(200, at => 400 + at % 2 * 200)
+  excesses = List.filled(12, 50) + gusty + List.filled(15, 400) + gusty + [0]
+  expect outline(excesses) == "2-426 background"
+}
+
 test "plumes that fill most of the time leave the background alone" {
   plumes = detect(List.filled_by(1000, at => if at % 50 == 49 { 0 } else { 3000 }))
   expect plumes.size == 20 and plumes.all(plume => plume.background_ppb == 2000.0)
@@ -143,13 +172,18 @@ type Model { settings: Settings, drive: List<Sample>, clean: List<Sample> = [] }
 
 data Outline { start_ms: Int, end_ms: Int, background_ppb: F64, ending: Ending }
 
-fn Model.background(self) -> Int {
-  var values = List<Int>(), covered = 0
+fn Model.window(self) -> List<Sample> {
+  var window = List<Sample>(), covered = 0
   for _, sample in reverse @clean {
-    if covered < @settings.background_ms { values.push(sample.methane) }
+    if covered < @settings.background_ms { window.push(sample) }
     covered += sample.weight_ms
   }
 
+  window.reversed()
+}
+
+fn Model.background(self) -> Int {
+  values = @window().map(sample => Int(sample.methane))
   values.sorted().get((values.size - 1) / 2) else @settings.ambient_limit_ppb * 1000
 }
 
@@ -157,35 +191,88 @@ fn Model.pause_before(self, at: Int) -> Int {
   if at == 0 { 0 } else { @drive[at].time - @drive[at - 1].time }
 }
 
-// Where the plume that passed the threshold at `from` stops, and why.
-fn Model.find_end(self, from: Int, background: Int) -> (Int, Ending) {
+fn Model.could_drift(self, ppt: Int, from_ms: Int, to_ms: Int) -> Bool {
+  ppt * 60 <= @settings.drift_ppb_per_min * (to_ms - from_ms)
+}
+
+fn Model.sorted_methane(self, first: Int, last: Int) -> List<Int> {
+  @drive[first..=last].map(sample => Int(sample.methane)).sorted()
+}
+
+fn Model.median(self, first: Int, last: Int) -> Int {
+  @sorted_methane(first, last)[(last - first) / 2]
+}
+
+// Where the lull that ends at `last` begins, in a plume that passed the threshold at `from`.
+fn Model.lull_start(self, from: Int, last: Int) -> Int? {
+  var start = from
+  for at in from + 1..=last {
+    values = @sorted_methane(start, at)
+    if values[at - start] - values[0] > @settings.threshold_ppb * 10 * @settings.lull_percent {
+      start = at
+    } else if @drive[at].time - @drive[start].time >= @settings.lull_ms {
+      if at == last { return start }
+      start = at
+    }
+  }
+
+  none
+}
+
+// Whether the lull from `start` to `last` is where the air of the lead could have drifted to.
+fn Model.is_drift(self, lead: Sample, start: Int, last: Int) -> Bool {
+  level = @median(start, last)
+  @drive[last].time <= lead.time + @settings.steady_ms
+    and @could_drift(level - lead.methane, lead.time, @drive[last].time)
+    and level <= @drive[last].methane <= @settings.ambient_limit_ppb * 1000
+}
+
+// `lead` is the first reading of a lead that was raised all along. `crept` is where the rise
+// reached the threshold, if drift alone could have taken it there.
+data Onset { background: Int, lead: Sample?, crept: Int? }
+
+// The reading that shows a plume to be over, why it is, and the start of the lull that ended it.
+// There's no ending if the rise was only drift.
+data End { at: Int, ending: Ending?, lull: Int? = none }
+
+// How the plume that passed the threshold at `from` ends.
+fn Model.find_end(self, from: Int, onset: Onset) -> End {
   threshold = @settings.threshold_ppb * 1000
-  excess = @drive.map(sample => sample.methane - background)
+  excess = @drive.map(sample => sample.methane - onset.background)
   var plateau = from
   for at in from + 1..@drive.size {
-    if @pause_before(at) > @settings.max_gap_ms { return (at, :gap) }
+    if @pause_before(at) > @settings.max_gap_ms { return End { at, ending: :gap } }
+
+    if onset.lead is some(lead)
+        and @lull_start(from, at) is some(lull)
+        and @is_drift(lead, lull, at) {
+      if onset.crept == lull { return End { at, ending: none, lull } }
+      if lead.methane < @median(lull, at) <= @drive[@peak(from, at)].methane - threshold {
+        return End { at, ending: :background, lull }
+      }
+    }
 
     high = excess[..=at].find_last_where(each => each >= threshold) else panic("it rose")
     if excess[at] <= @settings.edge_ppb * 1000
         or @drive[at].time - @drive[high].time > @settings.skirt_ms {
-      return (at, :background)
+      return End { at, ending: :background }
     }
 
     stretch = excess[plateau..=at].sorted()
     if stretch[stretch.size - 1] - stretch[0] >= threshold { plateau = at }
     if @drive[at].time - @drive[plateau].time >= @settings.steady_ms
         and @drive[at].methane <= @settings.ambient_limit_ppb * 1000 {
-      return (at, :leveled_off)
+      return End { at, ending: :leveled_off }
     }
 
     lower_peak = min(excess[@peak(from, at)], excess[at])
     if lower_peak >= threshold
         and excess[@valley(from, at)] * 100 <= lower_peak * @settings.valley_percent {
-      return (at, :valley)
+      return End { at, ending: :valley }
     }
   }
 
-  (@drive.size, :finish)
+  End { at: @drive.size, ending: :finish }
 }
 
 fn Model.peak(self, from: Int, to: Int) -> Int {
@@ -216,6 +303,18 @@ fn Model.run(edit self) -> List<Outline> {
       start -= 1
     }
 
+    var onset = Onset { background, lead: none, crept: none }
+    window = @window()
+    if start < at
+        and not window.is_empty()
+        and (start == settled or @drive[at].time - @drive[start - 1].time > @settings.skirt_ms) {
+      onset.lead = @drive[start]
+      measured_ms = window[(window.size - 1) / 2].time
+      if @could_drift(@drive[at].methane - background, measured_ms, @drive[at].time) {
+        onset.crept = at
+      }
+    }
+
     @clean.extend(@drive[settled..start])
     settled = start
     if not is_rise {
@@ -224,8 +323,24 @@ fn Model.run(edit self) -> List<Outline> {
     }
 
     loop {
-      (stop, ending) = @find_end(at, background)
-      end = if ending == :valley { @valley(at, stop) + 1 } else { stop }
+      stop = @find_end(at, onset)
+      if stop.lull is some(lull) {
+        @clean = copy @drive[lull + Int(stop.ending is not none)..stop.at]
+      } else if stop.ending == :leveled_off {
+        @clean.clear()
+      }
+
+      ending = stop.ending else {
+        (settled, at) = (stop.at, stop.at)
+        break
+      }
+
+      end = if ending == :valley {
+        @valley(at, stop.at) + 1
+      } else {
+        stop.lull.map(lull => lull + 1) else stop.at
+      }
+
       plumes.push(Outline {
         start_ms: @drive[settled].time,
         end_ms: @drive[end - 1].time,
@@ -233,8 +348,7 @@ fn Model.run(edit self) -> List<Outline> {
         ending,
       })
 
-      (settled, at) = (end, stop)
-      if ending == :leveled_off { @clean.clear() }
+      (settled, at) = (if ending == :valley { end } else { stop.at }, stop.at)
       if ending != :valley { break }
     }
   }
@@ -256,6 +370,20 @@ fn random_drive(edit rng: random.Rng) -> List<Sample> {
   drive
 }
 
+// The air wanders in small steps, with brief rises on it, so that there are leads and lulls.
+fn wandering_drive(edit rng: random.Rng) -> List<Sample> {
+  steps = [-60, -10, 0, 0, 10, 10, 10, 20, 20]
+  var drive = List<Sample>(), time = 0, ppb = 2500
+  for _ in 0..150 {
+    ppb += steps[rng.below(steps.size)]
+    time += if rng.below(50) == 0 { 3000 } else { 500 + 500 * rng.below(2) }
+    leak = if rng.below(8) == 0 { 100 * rng.below(5) } else { 0 }
+    drive.push(Sample { time, weight_ms: 500 + 500 * rng.below(3), methane: (ppb + leak) * 1000 })
+  }
+
+  drive
+}
+
 test "the detector agrees with a slow model" (seed: Int) {
   var rng = random.new(seed)
   settings = Settings {
@@ -263,12 +391,15 @@ test "the detector agrees with a slow model" (seed: Int) {
     skirt_ms: 1000 * rng.below(4),
     valley_percent: 25 * rng.below(4),
     background_ms: 1 + 2000 * rng.below(6),
-    steady_ms: 5000,
+    steady_ms: 5000 * (1 + rng.below(2)),
     ambient_limit_ppb: 3000,
     max_gap_ms: 2000,
+    drift_ppb_per_min: 600 * rng.below(5),
+    lull_ms: 1000 * (1 + rng.below(3)),
+    lull_percent: 10 * rng.below(10),
   }
 
-  drive = random_drive(edit rng)
+  drive = if each(true, false) { random_drive(edit rng) } else { wandering_drive(edit rng) }
   var detector = Detector.new(settings), model = Model { settings, drive }
   var plumes = drive.filter_map(sample => detector.add(sample))
   if detector.flush(:finish) is some(plume) { plumes.push(plume) }

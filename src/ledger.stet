@@ -77,4 +77,10 @@ pub fn Ledger.remove_plume(edit self, count: Int) -> List<Sample> {
   samples
 }
 
+// Learns all that's held, and keeps only the clean air from `since` on as the background.
+pub fn Ledger.relearn(edit self, since: InletTime) {
+  @learn(@held.size)
+  @background.forget_before(since)
+}
+
 pub fn Ledger.forget_background(edit self) { @background.forget() }

@@ -29,6 +29,13 @@ pub data Settings {
   max_lag_ms: Int,
   // How long the hose and the analyzers take to be clear of calibration gas, beyond their delay.
   flush_ms: Int,
+  // A background that climbs faster than this during a plume is taken for part of the plume. Allow
+  // half again as much as the fastest drift that you expect, for noise.
+  drift_ppb_per_min: Int,
+  // A lull is this long a stretch of calm air during a rise.
+  lull_ms: Int,
+  // Air is calm while it varies by at most this share of the threshold, from 0 to 99.
+  lull_percent: Int,
 }
 
 // The setting that's out of range. Its case has the field's name.
@@ -45,6 +52,9 @@ pub type BadSetting =
   | max_gap_ms
   | max_lag_ms
   | flush_ms
+  | drift_ppb_per_min
+  | lull_ms
+  | lull_percent
 
 // The fields are plain Ints so that C gets a failure for a bad one, and not an abort.
 pub type ValidSettings = Settings where it.find_bad() is none
@@ -64,6 +74,9 @@ export fn Settings.typical(hose_delay_ms: Int) -> Settings {
     max_gap_ms: 5000,
     max_lag_ms: 5000,
     flush_ms: 30_000,
+    drift_ppb_per_min: 180,
+    lull_ms: 10_000,
+    lull_percent: 50,
   }
 }
 
@@ -80,5 +93,8 @@ pub fn Settings.find_bad(self) -> BadSetting? {
   if not 1 <= @max_gap_ms <= day_ms { return :max_gap_ms }
   if not 0 <= @max_lag_ms <= day_ms { return :max_lag_ms }
   if not 0 <= @flush_ms <= day_ms { return :flush_ms }
+  if not 0 <= @drift_ppb_per_min <= pure_gas_ppb { return :drift_ppb_per_min }
+  if not 1 <= @lull_ms <= day_ms { return :lull_ms }
+  if not 0 <= @lull_percent <= 99 { return :lull_percent }
   none
 }
