@@ -69,6 +69,14 @@ test "a long plume on a drift ends, and the leaks after it are found" {
   expect earlier.all(plume => plume.end_ms < 230_000)
 }
 
+test "leaks after a step up are each a plume, once the step has been reported" {
+  air = List.filled_by(1000, t => if t < 100 { 2000 } else { 2300 })
+  plumes = detect(with_leaks(air, 250, List.filled_by(19, leak => 140 + 40 * leak)))
+  expect plumes.last_items(17).map(p => (p.peak_ms / 1000, p.background_ppb, p.peak_excess_ppb))
+    == List.filled_by(17, leak => (220 + 40 * leak, 2300.0, 250.0))
+  expect plumes.count(plume => plume.ending == :leveled_off) == 1
+}
+
 // A made-up drive that knows where its leaks are. It goes up to the limits that README.md gives.
 type Drive {
   rng: random.Rng,
