@@ -94,7 +94,7 @@ data Leak { start_ms: Int, end_ms: Int, height_ppb: F64 }
 
 fn draw_drift(edit rng: random.Rng) -> F64 { [-2.0, -1.0, 0.0, 0.5, 1.0, 1.5, 2.0][rng.below(7)] }
 
-// It has room for a quarter of an hour's drift under the ambient limit.
+// It starts low enough for ten minutes of leaks, or a step and five minutes, to be ambient.
 fn Drive.new(seed: Int, is_drift_steady: Bool = true) -> Drive {
   var rng = random.new(seed)
   step_ms = [1000, 1000, 500, 100][rng.below(4)]
@@ -177,4 +177,27 @@ test "on a drift that keeps changing, each leak has its own report" (seed: Int) 
 
   // A sharp crest just after a leak looks the same as a small plume.
   expect drive.reports_without_leak(plumes).all(plume => plume.peak_excess_ppb < 150.0)
+}
+
+test "a step up is reported once, and from 150 s after it each leak has its own report" (
+  seed: Int,
+) {
+  var drive = Drive(seed)
+  drive.pass_leaks(40)
+  step_ms = drive.now_ms()
+  drive.air_ppb += [200.0, 300.0, 500.0, 800.0][drive.rng.below(4)]
+  drive.wait(drive.rng.below(50))
+  drive.pass_leaks(300)
+  plumes = drive.finish()
+
+  expect drive.leaks_without_own_report(plumes)
+      .count(leak => { not step_ms <= leak.start_ms < step_ms + 150_000 })
+    == 0
+
+  // On a falling drift, a small step may be gone before it has leveled off.
+  leveled = plumes.count(plume => plume.ending == :leveled_off)
+  expect leveled == 1 or (leveled == 0 and drive.drift_ppb_per_s < 0.0)
+  expect drive.reports_without_leak(plumes).all(plume => {
+    step_ms - 10_000 <= plume.start_ms and plume.end_ms < step_ms + 150_000
+  })
 }
