@@ -12,7 +12,7 @@ None.
 6. The reports don't depend on how the streams were interleaved, within the lag that's allowed.
 7. A bad reading is refused and changes nothing. It never crashes the crew's program.
 8. A brief leak that stands clear of the air on both sides of it gets a report of its own, within the
-   limits that README.md gives, whether the background is level or drifting.
+   limits that README.md gives, whether the background is level, drifting or has stepped.
 
 ## Other rules
 - A lasting step up is reported once, as having leveled off, and then becomes the background. Air
@@ -21,7 +21,9 @@ None.
   calibration began is ignored.
 - A plume's size is its peak and its area above the background. No leak rate is estimated.
 - A rise has leveled off once it has varied by less than the threshold for `steady_ms` (60 s), at no
-  more than `ambient_limit_ppb` (5,000).
+  more than `ambient_limit_ppb` (5,000). So has one with `steady_ms` of lulls that are at most
+  `lull_gap_ms` (20 s) apart, each within `drift_ppb_per_min` (180) of the one before. Calm air that
+  goes on after a lull counts too, and a split at a valley doesn't start the count again.
 - A lull counts as drift only if the plume's lead was above the edge all along, the lull isn't
   falling, and it's complete within `steady_ms` of the plume's start. So the shoulder of a plume on
   level air, a slow tail and a lull in a long wait stay in their plumes.

@@ -78,7 +78,9 @@ The numbers are the typical settings, and all can be changed.
    raised before the rise, and a lull after the peak is higher again by no more than 3 ppb a second,
    the background has climbed. The plume ends there, and the lull becomes the background. A rise
    that only crept over the threshold at that rate, and goes straight into a lull, isn't reported.
-6. **Measure.** The location is the peak's. The ethane ratio is the ratio of the two excess areas.
+6. **Level off.** A rise that has had 60 s of steady air or of lulls is a step. It's reported once, as
+   `leveled_off`, and becomes the background. Leaks may break the lulls for up to 20 s at a time.
+7. **Measure.** The location is the peak's. The ethane ratio is the ratio of the two excess areas.
 
 A week of readings at 10 Hz replays in about 6 s, in under 2 MB.
 
@@ -89,6 +91,10 @@ clear air on each side, in ambient air with a few ppb of noise. These are the li
   be off by up to 150 ppb, and on a climb its area reads high and its ethane ratio low. Where a climb
   turns sharply into a fall just after a leak, the crest can be reported as a plume of under 150 ppb.
   A faster climb can be taken for one broad plume, which takes in the leaks on it.
+- **After a step up,** a leak can be merged with the step, or measured from the old background, for
+  60 s, or for up to 150 s if other leaks keep interrupting. The step's report then has the place of
+  the highest leak in it. Leaks that leave under 10 s of calm air between them count as gusty gas,
+  and the step doesn't level off until they stop.
 
 ## What's proved, and what's tested
 Proved, for any readings and settings:

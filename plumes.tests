@@ -89,6 +89,7 @@ test "a bad setting is named" {
   expect Survey.new(Settings { ..typical, drift_ppb_per_min: -1 }) fails :drift_ppb_per_min
   expect Survey.new(Settings { ..typical, lull_ms: 0 }) fails :lull_ms
   expect Survey.new(Settings { ..typical, lull_percent: 100 }) fails :lull_percent
+  expect Survey.new(Settings { ..typical, lull_gap_ms: -1 }) fails :lull_gap_ms
 }
 
 // The plume's peak enters the hose at second 57. The van's latitude is the second, and its

@@ -37,7 +37,7 @@ pub type Detector { settings: ValidSettings, pub readonly ledger: Ledger, rise: 
   claim if @rise is some(rise) {
     @ledger.held.first() is some(first)
       and first.time <= rise.valley.time <= @ledger.newest()
-      and first.time <= rise.lulls.since
+      and first.time <= rise.lulls.since()
   }
 
 pub fn Detector.new(settings: ValidSettings) -> Detector {
@@ -103,7 +103,8 @@ fn Detector.end_before(edit self, next: Sample) -> Plume? {
   }
 
   edit rise = try @rise
-  if rise.lulls.add(next, @settings) is some(lull) and rise.may_be_drift(lull, next, @settings) {
+  completed = rise.lulls.add(next, @settings)
+  if completed is some(lull) and rise.may_be_drift(lull, next, @settings) {
     if rise.raised_lead?.crept_over_at == lull.since {
       // The background fell behind during an earlier plume, and this rise is only the drift.
       @rise = none
@@ -115,7 +116,12 @@ fn Detector.end_before(edit self, next: Sample) -> Plume? {
   }
 
   if rise.has_subsided(next, @settings) { return @flush(:background) }
-  if rise.plateau.is_new_background(next, @settings) { @restart(:leveled_off) } else { none }
+  if rise.plateau.is_new_background(next, @settings) { return @restart(:leveled_off) }
+
+  // A drift or a passing leak breaks a plateau, but not a run of lulls.
+  lull = try completed
+  if rise.lulls.calm_ms() < @settings.steady_ms or not is_ambient(@settings, next) { return none }
+  @end_at_lull(lull, :leveled_off)
 }
 
 // Ends the plume at the lull's first reading, and makes the rest of the lull the background.
@@ -147,7 +153,7 @@ fn Detector.extend_rise(edit self, latest: Sample) -> Plume? {
   samples = @ledger.remove_plume(count)
 
   // No reading since the valley is as high as `latest`, or that one would have split the rise.
-  rise = Rise.new(rise.baseline, rise.raised_lead, latest)
+  rise.begin_again(latest)
   describe(samples, rise.baseline, :valley)
 }
 
@@ -161,6 +167,16 @@ fn Rise.new(baseline: Baseline, raised_lead: RaisedLead?, peak: Sample) -> Rise 
     lulls: Lulls.new(peak),
     raised_lead,
   }
+}
+
+// Goes on to the next plume of a split rise. The air under the two is the same, so what's known of
+// it is kept.
+fn Rise.begin_again(edit self, peak: Sample) {
+  @last_high = peak.time
+  @peak = peak.methane
+  @valley = peak
+  @plateau = Plateau.new(peak)
+  @lulls.begin_at(peak)
 }
 
 fn Rise.follow(edit self, sample: Sample, settings: ValidSettings) {

@@ -131,6 +131,30 @@ test "a lasting step is reported once, and later plumes are measured from it" {
   expect detect(excesses).map(plume => plume.background_ppb) == [2000.0, 2300.0]
 }
 
+// Air this far up, with a gust or a leak of 500 for the last `high` seconds of each `period`.
+fn interrupted(level: Int, period: Int, high: Int) -> List<Int> {
+  List.filled_by(300, at => level + if at % period >= period - high { 500 } else { 0 })
+}
+
+test "a step levels off although leaks split it" {
+  expect outline(interrupted(300, 25, 1))
+    .starts_with("0-25 valley, 26-60 leveled_off, 74-74 background")
+}
+
+test "a step on a drift levels off" {
+  rate = each(2, -2)
+  expect outline(List.filled_by(300, at => 800 + at * rate)) == "0-50 leveled_off"
+}
+
+test "gas with short lulls, or long gusts between them, never levels off" {
+  gusty = List.filled_by(300, at => 1000 + if at % 40 < 15 { 0 } else { 100 + at % 2 * 100 })
+  expect outline(each(interrupted(1000, 12, 2), gusty) + [0]) == "0-299 background"
+}
+
+test "lulls above the ambient limit never level off" {
+  expect outline(interrupted(3001, 40, 1) + [0]) == "0-299 background"
+}
+
 test "a step under the threshold is just followed" {
   plumes = detect(List.filled(200, 90) + [500, 90])
   expect plumes.map(plume => plume.background_ppb) == [2090.0]
@@ -203,20 +227,42 @@ fn Model.median(self, first: Int, last: Int) -> Int {
   @sorted_methane(first, last)[(last - first) / 2]
 }
 
-// Where the lull that ends at `last` begins, in a plume that passed the threshold at `from`.
-fn Model.lull_start(self, from: Int, last: Int) -> Int? {
-  var start = from
-  for at in from + 1..=last {
+// The first and last readings of a lull, and the last of the calm ones that follow on from it.
+data Calm { start: Int, end: Int, calm_end: Int }
+
+// The lulls up to `last`, in a rise whose plumes passed the threshold at `onsets`.
+fn Model.lulls(self, onsets: [Int], last: Int) -> List<Calm> {
+  var lulls = List<Calm>(), start = onsets[0]
+  for at in onsets[0] + 1..=last {
     values = @sorted_methane(start, at)
     if values[at - start] - values[0] > @settings.threshold_ppb * 10 * @settings.lull_percent {
       start = at
     } else if @drive[at].time - @drive[start].time >= @settings.lull_ms {
-      if at == last { return start }
+      lulls.push(Calm { start, end: at, calm_end: at })
       start = at
+    } else if not lulls.is_empty() and lulls[lulls.size - 1].calm_end >= start {
+      lulls[lulls.size - 1].calm_end = at
     }
+
+    if onsets.has(at) { start = at }
   }
 
-  none
+  lulls
+}
+
+// How long the air has been calm, in the lulls that lead up to the last of these without a break.
+fn Model.calm_ms(self, lulls: [Calm]) -> Int {
+  last = lulls[lulls.size - 1]
+  own_ms = @drive[last.end].time - @drive[last.start].time
+  before = lulls.get(lulls.size - 2) else return own_ms
+  change = (@median(last.start, last.end) - @median(before.start, before.end)).abs()
+  if @drive[last.start].time - @drive[before.calm_end].time > @settings.lull_gap_ms
+      or not @could_drift(change, @drive[before.start].time, @drive[last.start].time) {
+    return own_ms
+  }
+
+  between_ms = @drive[min(before.calm_end, last.start)].time - @drive[before.end].time
+  @calm_ms(lulls[..lulls.size - 1]) + between_ms + own_ms
 }
 
 // Whether the lull from `start` to `last` is where the air of the lead could have drifted to.
@@ -235,17 +281,18 @@ data Onset { background: Int, lead: Sample?, crept: Int? }
 // There's no ending if the rise was only drift.
 data End { at: Int, ending: Ending?, lull: Int? = none }
 
-// How the plume that passed the threshold at `from` ends.
-fn Model.find_end(self, from: Int, onset: Onset) -> End {
+// How the latest plume of a rise ends, if its plumes passed the threshold at `onsets`.
+fn Model.find_end(self, onsets: [Int], onset: Onset) -> End {
+  from = onsets[onsets.size - 1]
   threshold = @settings.threshold_ppb * 1000
   excess = @drive.map(sample => sample.methane - onset.background)
   var plateau = from
   for at in from + 1..@drive.size {
     if @pause_before(at) > @settings.max_gap_ms { return End { at, ending: :gap } }
 
-    if onset.lead is some(lead)
-        and @lull_start(from, at) is some(lull)
-        and @is_drift(lead, lull, at) {
+    lulls = @lulls(onsets, at)
+    completed = lulls.first_where(lull => lull.end == at)?.start
+    if onset.lead is some(lead) and completed is some(lull) and @is_drift(lead, lull, at) {
       if onset.crept == lull { return End { at, ending: none, lull } }
       if lead.methane < @median(lull, at) <= @drive[@peak(from, at)].methane - threshold {
         return End { at, ending: :background, lull }
@@ -263,6 +310,12 @@ fn Model.find_end(self, from: Int, onset: Onset) -> End {
     if @drive[at].time - @drive[plateau].time >= @settings.steady_ms
         and @drive[at].methane <= @settings.ambient_limit_ppb * 1000 {
       return End { at, ending: :leveled_off }
+    }
+
+    if completed is not none
+        and @calm_ms(lulls) >= @settings.steady_ms
+        and @drive[at].methane <= @settings.ambient_limit_ppb * 1000 {
+      return End { at, ending: :leveled_off, lull: completed }
     }
 
     lower_peak = min(excess[@peak(from, at)], excess[at])
@@ -322,8 +375,10 @@ fn Model.run(edit self) -> List<Outline> {
       continue
     }
 
+    var onsets = List<Int>()
     loop {
-      stop = @find_end(at, onset)
+      onsets.push(at)
+      stop = @find_end(onsets, onset)
       if stop.lull is some(lull) {
         @clean = copy @drive[lull + Int(stop.ending is not none)..stop.at]
       } else if stop.ending == :leveled_off {
@@ -397,6 +452,7 @@ test "the detector agrees with a slow model" (seed: Int) {
     drift_ppb_per_min: 600 * rng.below(5),
     lull_ms: 1000 * (1 + rng.below(3)),
     lull_percent: 10 * rng.below(10),
+    lull_gap_ms: 1000 * rng.below(5),
   }
 
   drive = if each(true, false) { random_drive(edit rng) } else { wandering_drive(edit rng) }

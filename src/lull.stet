@@ -6,11 +6,56 @@ import ./units { InletTime, Ppt, Sample, ppt_per_ppb }
 // Its level is the median of its readings.
 pub data Lull { since: InletTime, level: Ppt }
 
-// The calm readings that may yet make a lull.
-pub type Lulls { pub readonly since: InletTime, readings: List<Ppt>, lowest: Ppt, highest: Ppt }
+pub type Lulls { stretch: Stretch, run: Run? = none }
 
-pub fn Lulls.new(first: Sample) -> Lulls {
-  Lulls {
+// The latest calm readings, which may yet make a lull.
+type Stretch { since: InletTime, readings: List<Ppt>, lowest: Ppt, highest: Ppt }
+
+// Lulls that follow one another at the same level, or at a drifting one. The calm air that goes on
+// after a lull is part of the run too, and a leak that's passed between two lulls isn't.
+type Run { last: Lull, calm_until: InletTime, calm_ms: Int }
+
+pub fn Lulls.new(first: Sample) -> Lulls { Lulls { stretch: Stretch.new(first) } }
+
+// The next lull can't begin before this.
+pub spec fn Lulls.since(self) -> InletTime { @stretch.since }
+
+// How much calm air the latest run of lulls has had.
+pub fn Lulls.calm_ms(self) -> Int { @run?.calm_ms else 0 }
+
+// Has the next lull begin no earlier than `first`. The run goes on.
+pub fn Lulls.begin_at(edit self, first: Sample) { @stretch = Stretch.new(first) }
+
+// Returns the lull that `next` completes, if there is one. The one after it begins at `next`.
+pub fn Lulls.add(edit self, next: Sample, settings: ValidSettings) -> Lull? {
+  @stretch.add(next)
+  if not @stretch.is_calm(settings) {
+    @begin_at(next)
+    return none
+  }
+
+  since = @stretch.since
+  if edit @run is some(run) and run.calm_until >= since {
+    run.calm_ms += next.time - run.calm_until
+    run.calm_until = next.time
+  }
+
+  if next.time - since < settings.lull_ms { return none }
+
+  lull = Lull { since, level: @stretch.median() }
+  calm_ms = if @run is some(run) and run.is_continued_by(lull, settings) {
+    run.calm_ms + next.time - max(run.calm_until, since)
+  } else {
+    next.time - since
+  }
+
+  @run = Run { last: lull, calm_until: next.time, calm_ms }
+  @begin_at(next)
+  lull
+}
+
+fn Stretch.new(first: Sample) -> Stretch {
+  Stretch {
     since: first.time,
     readings: [first.methane],
     lowest: first.methane,
@@ -18,22 +63,21 @@ pub fn Lulls.new(first: Sample) -> Lulls {
   }
 }
 
-// Returns the lull that `next` completes, if there is one. The one after it begins at `next`.
-pub fn Lulls.add(edit self, next: Sample, settings: ValidSettings) -> Lull? {
-  @readings.push(next.methane)
-  @lowest = min(@lowest, next.methane)
-  @highest = max(@highest, next.methane)
-  if (@highest - @lowest) * 100 > settings.threshold_ppb * ppt_per_ppb * settings.lull_percent {
-    self = Lulls.new(next)
-    return none
-  }
+fn Stretch.add(edit self, sample: Sample) {
+  @readings.push(sample.methane)
+  @lowest = min(@lowest, sample.methane)
+  @highest = max(@highest, sample.methane)
+}
 
-  if next.time - @since < settings.lull_ms { return none }
+fn Stretch.is_calm(self, settings: ValidSettings) -> Bool {
+  (@highest - @lowest) * 100 <= settings.threshold_ppb * ppt_per_ppb * settings.lull_percent
+}
 
-  @readings.sort()
-  lull = Lull { since: @since, level: @readings[(@readings.size - 1) / 2] }
-  self = Lulls.new(next)
-  lull
+fn Stretch.median(self) -> Ppt { @readings.sorted()[(@readings.size - 1) / 2] }
+
+fn Run.is_continued_by(self, lull: Lull, settings: ValidSettings) -> Bool {
+  lull.since - @calm_until <= settings.lull_gap_ms
+    and is_within_drift(settings, (lull.level - @last.level).abs(), lull.since - @last.since)
 }
 
 // Whether the background could have drifted this far in this time.

@@ -36,6 +36,9 @@ pub data Settings {
   lull_ms: Int,
   // Air is calm while it varies by at most this share of the threshold, from 0 to 99.
   lull_percent: Int,
+  // A rise has also become the background once it has had `steady_ms` of lulls at one level, or at
+  // a drifting one, with at most this long between them. That lets the van pass leaks meanwhile.
+  lull_gap_ms: Int,
 }
 
 // The setting that's out of range. Its case has the field's name.
@@ -55,6 +58,7 @@ pub type BadSetting =
   | drift_ppb_per_min
   | lull_ms
   | lull_percent
+  | lull_gap_ms
 
 // The fields are plain Ints so that C gets a failure for a bad one, and not an abort.
 pub type ValidSettings = Settings where it.find_bad() is none
@@ -77,6 +81,7 @@ export fn Settings.typical(hose_delay_ms: Int) -> Settings {
     drift_ppb_per_min: 180,
     lull_ms: 10_000,
     lull_percent: 50,
+    lull_gap_ms: 20_000,
   }
 }
 
@@ -96,5 +101,6 @@ pub fn Settings.find_bad(self) -> BadSetting? {
   if not 0 <= @drift_ppb_per_min <= pure_gas_ppb { return :drift_ppb_per_min }
   if not 1 <= @lull_ms <= day_ms { return :lull_ms }
   if not 0 <= @lull_percent <= 99 { return :lull_percent }
+  if not 0 <= @lull_gap_ms <= day_ms { return :lull_gap_ms }
   none
 }
