@@ -77,6 +77,19 @@ test "leaks after a step up are each a plume, once the step has been reported" {
   expect plumes.count(plume => plume.ending == :leveled_off) == 1
 }
 
+test "a leak just after a long wait in a plume is measured from the clean air" {
+  air = List.filled_by(300, t => if t is 100..=189 { 2800 } else { 2000 })
+  plumes = detect(with_leaks(air, 500, [205]))
+  expect plumes.map(outline) == [(100, 159, 2000.0), (204, 206, 2000.0)]
+  expect plumes[1].peak_excess_ppb == 500.0 and plumes[1].area_ppb_s == 1000.0
+}
+
+test "a leak just after a step down is measured from the clean air" {
+  air = List.filled_by(300, t => if t < 100 { 2400 } else { 2000 })
+  plumes = detect(with_leaks(air, 400, [115]))
+  expect plumes.map(outline) == [(114, 116, 2000.0)] and plumes[0].peak_excess_ppb == 400.0
+}
+
 // A made-up drive that knows where its leaks are. It goes up to the limits that README.md gives.
 type Drive {
   rng: random.Rng,
