@@ -2,7 +2,7 @@
 
 import random
 import ../plumes { Survey }
-import ../src/plume { Plume }
+import ../src/plume { Ending, Plume }
 import ../src/settings { Settings }
 
 // Returns the plumes in these readings, which are `step_ms` apart from time 0.
@@ -213,4 +213,49 @@ test "a step up is reported once, and from 150 s after it each leak has its own 
   expect drive.reports_without_leak(plumes).all(plume => {
     step_ms - 10_000 <= plume.start_ms and plume.end_ms < step_ms + 150_000
   })
+}
+
+test "from 11 s after the methane comes down, each leak is measured from the new air" (seed: Int) {
+  var drive = Drive(seed)
+  drive.pass_leaks(40)
+  fall_ppb = [60.0, 150.0, 400.0, 1000.0][drive.rng.below(4)]
+  was_waiting = each(false, true)
+  if was_waiting {
+    drive.air_ppb += 600.0
+    drive.wait(80 + drive.rng.below(60))
+    drive.air_ppb -= 600.0
+  } else {
+    drive.air_ppb -= fall_ppb
+  }
+
+  fall_ms = drive.now_ms()
+  drive.wait(11 + drive.rng.below(10))
+  first = drive.leaks.size
+  drive.pass_leaks(100)
+  plumes = drive.finish()
+  expect drive.leaks_without_own_report(plumes).size == 0
+
+  // A climb that the fall cuts short leaves a sharp crest.
+  others = drive.reports_without_leak(plumes).filter(plume => {
+    not (drive.drift_ppb_per_s > 0.0 and plume.peak_ms < fall_ms and plume.peak_excess_ppb < 150.0)
+  })
+
+  expect others.map(plume => plume.ending) == List.filled(Int(was_waiting), Ending.leveled_off)
+
+  leak = drive.leaks[first]
+  plume = plumes.first_where(plume => leak.has_peak_of(plume)) else panic("it has a report")
+  allowed_ppb = if drive.drift_ppb_per_s == 0.0 { 2.0 * drive.noise_ppb } else { 150.0 }
+  expect (plume.peak_excess_ppb - leak.height_ppb).abs() <= allowed_ppb
+}
+
+test "a dropout of up to 5 s is never followed by a plume" (seed: Int) {
+  var drive = Drive(seed)
+  drive.wait(20)
+  for _ in 0..12 {
+    depth_ppb = [150.0, 1000.0, 2000.0][drive.rng.below(3)]
+    for _ in 0..1000 * (1 + drive.rng.below(5)) by drive.step_ms { drive.read(-depth_ppb) }
+    drive.wait(40 + drive.rng.below(20))
+  }
+
+  expect drive.finish() == []
 }
