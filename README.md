@@ -70,7 +70,8 @@ The numbers are the typical settings, and all can be changed.
 1. **Align.** Each methane reading is moved back by the hose's delay. Ethane and position are
    interpolated to that time, but never across a gap of over 5 s.
 2. **Background.** It's the median of the last 30 s of clean air, and is frozen during a rise.
-   Readings wait 10 s before they count as clean, in case they're the lead of a plume.
+   Readings wait 10 s before they count as clean, in case they're the lead of a plume. Air that
+   stays over 20 ppb below the background for more than 10 s replaces it at once.
 3. **Detect.** A plume has to reach 100 ppb above the background. It extends each way to where it's
    within 20 ppb of it, for at most 10 s below the threshold.
 4. **Split.** Two peaks are two plumes if the valley between them is at most half of the lower one.
@@ -89,12 +90,18 @@ A leak gets a report of its own if it's at least 200 ppb high, lasts at most 10 
 clear air on each side, in ambient air with a few ppb of noise. These are the limits to that:
 - **Drift** is followed up to 2 ppb a second, up or down. The background lags it, so a leak's peak can
   be off by up to 150 ppb, and on a climb its area reads high and its ethane ratio low. Where a climb
-  turns sharply into a fall just after a leak, the crest can be reported as a plume of under 150 ppb.
-  A faster climb can be taken for one broad plume, which takes in the leaks on it.
+  is cut short just after a leak, by a fall, a dropout or the end of the readings, its crest can be
+  reported as a plume of under 150 ppb. A faster climb can be taken for one broad plume, which takes
+  in the leaks on it.
 - **After a step up,** a leak can be merged with the step, or measured from the old background, for
   60 s, or for up to 150 s if other leaks keep interrupting. The step's report then has the place of
   the highest leak in it. Leaks that leave under 10 s of calm air between them count as gusty gas,
   and the step doesn't level off until they stop.
+- **After a step down,** or leaving a plume that had leveled off, a leak that begins within 11 s can
+  be missed, or measured from the old background.
+- **A dropout** in clean air isn't followed by a plume if it lasts at most 5 s, or 10 s on level air.
+  A longer one can be taken for a step down and a step up. So can a short one in the first seconds
+  after the start, a calibration or a leveling off, when the background has very few readings.
 
 ## What's proved, and what's tested
 Proved, for any readings and settings:

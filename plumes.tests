@@ -90,6 +90,7 @@ test "a bad setting is named" {
   expect Survey.new(Settings { ..typical, lull_ms: 0 }) fails :lull_ms
   expect Survey.new(Settings { ..typical, lull_percent: 100 }) fails :lull_percent
   expect Survey.new(Settings { ..typical, lull_gap_ms: -1 }) fails :lull_gap_ms
+  expect Survey.new(Settings { ..typical, fall_ms: -1 }) fails :fall_ms
 }
 
 // The plume's peak enters the hose at second 57. The van's latitude is the second, and its

@@ -246,6 +246,11 @@ fn Detector.look_for_rise(edit self, latest: Sample) {
   claim is_recorded(none, old @ledger, @ledger)
   claim @ledger.newest() == latest.time
 
+  if @find_fall() is some(since) {
+    @ledger.relearn(since)
+    return
+  }
+
   known = @ledger.background.methane()
   methane = known else @settings.ambient_limit_ppb * ppt_per_ppb
   lead_start = latest.time - @settings.skirt_ms
@@ -261,6 +266,22 @@ fn Detector.look_for_rise(edit self, latest: Sample) {
   raised_lead = if start == too_old { @raised_lead(@ledger.held[start], latest) } else { none }
   @rise = Rise.new(Baseline { methane, ethane: @ledger.background.ethane() }, raised_lead, latest)
   @ledger.learn(start)
+}
+
+// If the last `fall_ms` of clean air is all below the background's edge, returns when that began.
+// The median would take much longer to come down, and would hide leaks in the meantime.
+fn Detector.find_fall(self) -> InletTime? {
+  background = try @ledger.background.methane()
+  var low_ms = 0
+  for samples in [@ledger.held[..], @ledger.background.samples[..]] {
+    for _, sample in reverse samples {
+      if not is_raised(@settings, background - sample.methane) { return none }
+      low_ms += sample.weight_ms
+      if low_ms > @settings.fall_ms { return sample.time }
+    }
+  }
+
+  none
 }
 
 // Returns none if the rise has no lead, or no background.

@@ -55,6 +55,16 @@ test "a lead and a tail are cut to the skirt" {
 
 test "a dropout isn't followed by a plume" { expect outline([0, -1999, -1999, 0, 0]) == "" }
 
+test "low air becomes the background once it has lasted over 10 s" {
+  expect outline(List.filled(10, -400) + [0, 0]) == ""
+  expect outline(List.filled(11, -400) + [0, -400]) == "11-11 background"
+}
+
+test "the background follows a fall that tails off" {
+  plumes = detect([-400, -600, -700, -750, -780] + List.filled(10, -800) + [-300, -800])
+  expect plumes.map(plume => plume.background_ppb) == [1200.0]
+}
+
 test "a drift of 2 ppb a second, up or down, isn't a plume" {
   rate = each(2, -2)
   expect outline(List.filled_by(900, at => at * rate)) == ""
@@ -211,6 +221,18 @@ fn Model.background(self) -> Int {
   values.sorted().get((values.size - 1) / 2) else @settings.ambient_limit_ppb * 1000
 }
 
+// The latest clean readings up to `last`, if they outlast a dropout and are all low.
+fn Model.fallen_air(self, settled: Int, last: Int) -> List<Sample>? {
+  air = @window() + @drive[settled..=last]
+  start = try List.filled_by(air.size, at => at).last_where(at => {
+    air[at..].sum(sample => sample.weight_ms) > @settings.fall_ms
+  })
+
+  limit = @background() - @settings.edge_ppb * 1000
+  if @clean.is_empty() or air[start..].any(sample => sample.methane >= limit) { return none }
+  copy air[start..]
+}
+
 fn Model.pause_before(self, at: Int) -> Int {
   if at == 0 { 0 } else { @drive[at].time - @drive[at - 1].time }
 }
@@ -347,6 +369,11 @@ fn Model.run(edit self) -> List<Outline> {
       settled = at
     }
 
+    if @fallen_air(settled, at) is some(low) {
+      (@clean, settled, at) = (low, at + 1, at + 1)
+      continue
+    }
+
     background = @background()
     is_rise = @drive[at].methane - background >= @settings.threshold_ppb * 1000
     var start = at + Int(@clean.is_empty() and not is_rise)
@@ -453,6 +480,7 @@ test "the detector agrees with a slow model" (seed: Int) {
     lull_ms: 1000 * (1 + rng.below(3)),
     lull_percent: 10 * rng.below(10),
     lull_gap_ms: 1000 * rng.below(5),
+    fall_ms: 1000 * rng.below(6),
   }
 
   drive = if each(true, false) { random_drive(edit rng) } else { wandering_drive(edit rng) }

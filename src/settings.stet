@@ -39,6 +39,9 @@ pub data Settings {
   // A rise has also become the background once it has had `steady_ms` of lulls at one level, or at
   // a drifting one, with at most this long between them. That lets the van pass leaks meanwhile.
   lull_gap_ms: Int,
+  // Clean air that stays more than the edge below the background for longer than this is the new
+  // background. Anything shorter is taken for a dropout. Use twice the analyzer's longest dropout.
+  fall_ms: Int,
 }
 
 // The setting that's out of range. Its case has the field's name.
@@ -59,6 +62,7 @@ pub type BadSetting =
   | lull_ms
   | lull_percent
   | lull_gap_ms
+  | fall_ms
 
 // The fields are plain Ints so that C gets a failure for a bad one, and not an abort.
 pub type ValidSettings = Settings where it.find_bad() is none
@@ -82,6 +86,7 @@ export fn Settings.typical(hose_delay_ms: Int) -> Settings {
     lull_ms: 10_000,
     lull_percent: 50,
     lull_gap_ms: 20_000,
+    fall_ms: 10_000,
   }
 }
 
@@ -102,5 +107,6 @@ pub fn Settings.find_bad(self) -> BadSetting? {
   if not 1 <= @lull_ms <= day_ms { return :lull_ms }
   if not 0 <= @lull_percent <= 99 { return :lull_percent }
   if not 0 <= @lull_gap_ms <= day_ms { return :lull_gap_ms }
+  if not 0 <= @fall_ms <= day_ms { return :fall_ms }
   none
 }
