@@ -37,6 +37,7 @@ pub type Notice =
 // One drive. Times are milliseconds on any one clock that all the streams share.
 pub type Survey { aligner: Aligner, detector: Detector }
   claim @detector.ledger.newest() <= @aligner.aligned_until()
+  claim @detector.is_no_later_than(@aligner.aligned_until())
   claim every method except [next_plume] { identical(@detector, old @detector) }
   claim every method except [begin_calibration, end_calibration] {
     identical(@aligner.calibrations, old @aligner.calibrations)

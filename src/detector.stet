@@ -44,6 +44,11 @@ pub fn Detector.new(settings: ValidSettings) -> Detector {
   Detector { settings, ledger: Ledger.new(Background.new(settings.background_ms)) }
 }
 
+// Whether the lulls have seen no reading after this time.
+pub spec fn Detector.is_no_later_than(self, time: Int) -> Bool {
+  if @rise is some(rise) { rise.lulls.is_no_later_than(time) } else { true }
+}
+
 // Whether the ledger gained this plume, if there is one, and no other.
 pub spec fn is_recorded(ended: Plume?, before: Ledger, after: Ledger) -> Bool {
   after.continues(before) and match ended {
@@ -57,8 +62,9 @@ pub spec fn is_recorded(ended: Plume?, before: Ledger, after: Ledger) -> Bool {
 // Takes the next reading, and returns the plume that it shows to be over, if there is one.
 pub fn Detector.add(edit self, sample: Sample) -> Plume? {
   require sample.time > @ledger.newest()
+  proved require @is_no_later_than(sample.time)
   claim is_recorded(result, old @ledger, @ledger)
-  claim @ledger.newest() == sample.time
+  claim @ledger.newest() == sample.time and @is_no_later_than(sample.time)
 
   ended = @end_before(sample)
   @ledger.hold(sample)
@@ -92,6 +98,8 @@ pub fn Detector.restart(edit self, ending: Ending) -> Plume? {
 }
 
 fn Detector.end_before(edit self, next: Sample) -> Plume? {
+  proved require next.time > @ledger.newest() and @is_no_later_than(next.time)
+  claim @is_no_later_than(next.time)
   claim is_recorded(result, old @ledger, @ledger)
   claim @ledger.newest() == (old @ledger).newest()
   claim result is none or @rise is none
@@ -140,6 +148,8 @@ fn Detector.end_at_lull(edit self, lull: Lull, ending: Ending) -> Plume? {
 fn Detector.extend_rise(edit self, latest: Sample) -> Plume? {
   proved require @ledger.held.last() is some(last) and identical(last, latest)
   proved require @rise is some(open) and open.valley.time < latest.time
+  proved require @is_no_later_than(latest.time)
+  claim @is_no_later_than(latest.time)
   claim is_recorded(result, old @ledger, @ledger)
   claim @ledger.newest() == latest.time
 
@@ -243,6 +253,7 @@ fn Plateau.is_new_background(self, next: Sample, settings: ValidSettings) -> Boo
 fn Detector.look_for_rise(edit self, latest: Sample) {
   proved require @ledger.held.last() is some(last) and identical(last, latest)
   proved require @rise is none
+  claim @is_no_later_than(latest.time)
   claim is_recorded(none, old @ledger, @ledger)
   claim @ledger.newest() == latest.time
 

@@ -1,15 +1,17 @@
 // Finds the lulls in a rise: short stretches of calm air, which show where the background may be.
 
 import ./settings { ValidSettings }
-import ./units { InletTime, Ppt, Sample, ppt_per_ppb }
+import ./units { InletTime, Ppt, Sample, day_ms, ppt_per_ppb }
 
 // Its level is the median of its readings.
 pub data Lull { since: InletTime, level: Ppt }
 
 pub type Lulls { stretch: Stretch, run: Run? = none }
+  claim if @run is some(run) { 0 <= run.calm_ms <= run.calm_until + day_ms }
 
 // The latest calm readings, which may yet make a lull.
 type Stretch { since: InletTime, readings: List<Ppt>, lowest: Ppt, highest: Ppt }
+  claim not @readings.is_empty()
 
 // Lulls that follow one another at the same level, or at a drifting one. The calm air that goes on
 // after a lull is part of the run too, and a leak that's passed between two lulls isn't.
@@ -20,6 +22,10 @@ pub fn Lulls.new(first: Sample) -> Lulls { Lulls { stretch: Stretch.new(first) }
 // The next lull can't begin before this.
 pub spec fn Lulls.since(self) -> InletTime { @stretch.since }
 
+pub spec fn Lulls.is_no_later_than(self, time: Int) -> Bool {
+  @stretch.since <= time and if @run is some(run) { run.calm_until <= time } else { true }
+}
+
 // How much calm air the latest run of lulls has had.
 pub fn Lulls.calm_ms(self) -> Int { @run?.calm_ms else 0 }
 
@@ -28,6 +34,10 @@ pub fn Lulls.begin_at(edit self, first: Sample) { @stretch = Stretch.new(first) 
 
 // Returns the lull that `next` completes, if there is one. The one after it begins at `next`.
 pub fn Lulls.add(edit self, next: Sample, settings: ValidSettings) -> Lull? {
+  proved require @is_no_later_than(next.time)
+  claim @is_no_later_than(next.time) and @since() >= (old self).since()
+  claim if result is some(lull) { lull.since == (old self).since() }
+
   @stretch.add(next)
   if not @stretch.is_calm(settings) {
     @begin_at(next)
