@@ -63,11 +63,8 @@ fn Background.drop_oldest(edit self) {
   require not @samples.is_empty()
   claim identical(@samples, (old @samples)[1..]) and @window_ms == old @window_ms
 
-  spec methanes = @samples.map(sample => sample.methane)
   oldest = @samples.remove(0)
   at = rank(@sorted_methane, oldest.methane)
-  prove @sorted_methane.has(oldest.methane)
-  prove methanes == [oldest.methane] + @samples.map(sample => sample.methane)
   @total_ms -= oldest.weight_ms
   @sorted_methane.remove(at)
 }
