@@ -102,6 +102,10 @@ clear air on each side, in ambient air with a few ppb of noise. These are the li
 - **A dropout** in clean air isn't followed by a plume if it lasts at most 5 s, or 10 s on level air.
   A longer one can be taken for a step down and a step up. So can a short one in the first seconds
   after the start, a calibration or a leveling off, when the background has very few readings.
+- **A gap** in the methane keeps the background, so a climb of 100 ppb across one is a step up.
+
+Slow plumes that overlap, and those that take several minutes to pass, can look like a moving
+background. One may then end at a lull, and the next be measured from there.
 
 ## What's proved, and what's tested
 Proved, for any readings and settings:
@@ -116,7 +120,8 @@ Proved, for any readings and settings:
 Only tested:
 - Which rises are plumes, where they're split, and which background each is measured from. These
   are compared with a slow model.
-- The limits on a moving background, on generated drives whose leaks are known.
+- That a leak on a moving background gets its own report, within the limits above. This is tried on
+  generated drives whose leaks are known.
 - That a plume without a fix is still reported, that calibration gas changes no report, and that the
   interleaving of the streams doesn't matter. These are tried on generated drives.
 - The hose's delay, locations, sizes and ethane ratios, by examples, and by a twelve-hour made-up

@@ -17,7 +17,8 @@ pub data Settings {
   valley_percent: Int,
   // How much of the latest clean air the background is the median of.
   background_ms: Int,
-  // A rise that varies by less than the threshold for this long has become the background.
+  // A rise that varies by less than the threshold for this long has become the background. One that
+  // has lasted longer than this is no longer put down to drift.
   steady_ms: Int,
   // The most methane that ambient air can have. A richer rise stays a plume however steady it is,
   // and one that's met before there's any background is measured against this.
