@@ -90,6 +90,18 @@ test "a leak just after a step down is measured from the clean air" {
   expect plumes.map(outline) == [(114, 116, 2000.0)] and plumes[0].peak_excess_ppb == 400.0
 }
 
+test "a dropout just after a step has leveled off isn't followed by a plume" {
+  air = List.filled_by(400, t => if t < 100 {
+    2000.0
+  } else if t is 161..=162 {
+    500.0
+  } else {
+    2300.0
+  })
+
+  expect detect(air).map(outline) == [(100, 159, 2000.0)]
+}
+
 // A made-up drive that knows where its leaks are. It goes up to the limits that README.md gives.
 type Drive {
   rng: random.Rng,
