@@ -274,3 +274,15 @@ test "a dropout of up to 5 s is never followed by a plume" (seed: Int) {
 
   expect drive.finish() == []
 }
+
+test "on level air, no dropout of up to 10 s is followed by a plume, however new the background is" {
+  // The background is learned afresh from the first reading, and from the one at 160 s.
+  learned_at = each(0, 160)
+  start = learned_at + each(1..25)
+  end = start + each(1..=10)
+  air = List.filled_by(260, t => {
+    if start <= t < end { 500.0 } else if t < 100 { 2000.0 } else { 2300.0 }
+  })
+
+  expect detect(air).map(outline) == [(100, 159, 2000.0)]
+}
