@@ -100,8 +100,8 @@ clear air on each side, in ambient air with a few ppb of noise. These are the li
 - **After a step down,** or leaving a plume that had leveled off, a leak that begins within 11 s can
   be missed, or measured from the old background.
 - **A dropout** in clean air isn't followed by a plume if it lasts at most 5 s, or 10 s on level air.
-  A longer one can be taken for a step down and a step up. So can a short one in the first seconds
-  after the start, a calibration or a leveling off, when the background has very few readings.
+  A longer one can be taken for a step down and a step up. So can one at the very first reading,
+  at the start or after a calibration or a long gap, since that reading is taken for background.
 - **A gap** in the methane keeps the background, so a climb of 100 ppb across one is a step up.
 
 Slow plumes that overlap, and those that take several minutes to pass, can look like a moving

@@ -1,7 +1,7 @@
 // Decides which readings are background and which are plumes, one reading at a time.
 
 import ./background { Background }
-import ./ledger { Ledger }
+import ./ledger { Dropouts, Ledger }
 import ./lull { Lull, Lulls, is_within_drift }
 import ./plume { Baseline, Ending, Plume, describe }
 import ./settings { ValidSettings }
@@ -83,7 +83,7 @@ pub fn Detector.flush(edit self, ending: Ending) -> Plume? {
     return describe(@ledger.remove_plume(@ledger.held.size), rise.baseline, ending)
   }
 
-  @ledger.learn(@ledger.held.size)
+  @ledger.learn(@ledger.held.size, @dropouts())
   none
 }
 
@@ -268,7 +268,7 @@ fn Detector.look_for_rise(edit self, latest: Sample) {
   too_old = @ledger.held.partition_point(sample => sample.time < lead_start)
   if not is_high(@settings, latest.methane - methane) {
     // The first clean reading is learned at once, so that there's a background for the second.
-    @ledger.learn(if known is none { @ledger.held.size } else { too_old })
+    @ledger.learn(if known is none { @ledger.held.size } else { too_old }, @dropouts())
     return
   }
 
@@ -276,7 +276,15 @@ fn Detector.look_for_rise(edit self, latest: Sample) {
   start = max(too_old, edge.map(at => at + 1) else 0)
   raised_lead = if start == too_old { @raised_lead(@ledger.held[start], latest) } else { none }
   @rise = Rise.new(Baseline { methane, ethane: @ledger.background.ethane() }, raised_lead, latest)
-  @ledger.learn(start)
+  @ledger.learn(start, @dropouts())
+}
+
+// A background that has only just been learned has too few readings to outvote a dropout.
+fn Detector.dropouts(self) -> Dropouts? {
+  Dropouts {
+    at_most: try @ledger.background.methane() - @settings.threshold_ppb * ppt_per_ppb,
+    until: try @ledger.background.samples.first()?.time + @settings.fall_ms,
+  }
 }
 
 // If the last `fall_ms` of clean air is all below the background's edge, returns when that began.

@@ -233,6 +233,18 @@ fn Model.fallen_air(self, settled: Int, last: Int) -> List<Sample>? {
   copy air[start..]
 }
 
+// Learns the readings in `from..to`, but not those that would drag a new background down.
+fn Model.learn(edit self, from: Int, to: Int) {
+  oldest_ms = @window().first()?.time
+  background = @background()
+  kept = @drive[from..to].filter(sample => {
+    is_early = oldest_ms is some(time) and sample.time - time <= @settings.fall_ms
+    not is_early or background - sample.methane < @settings.threshold_ppb * 1000
+  })
+
+  @clean.extend(kept)
+}
+
 fn Model.pause_before(self, at: Int) -> Int {
   if at == 0 { 0 } else { @drive[at].time - @drive[at - 1].time }
 }
@@ -364,7 +376,7 @@ fn Model.run(edit self) -> List<Outline> {
   var plumes = List<Outline>(), settled = 0, at = 0
   while at < @drive.size {
     if @pause_before(at) > @settings.max_gap_ms {
-      @clean.extend(@drive[settled..at])
+      @learn(settled, at)
       if @pause_before(at) > @settings.steady_ms { @clean.clear() }
       settled = at
     }
@@ -395,7 +407,7 @@ fn Model.run(edit self) -> List<Outline> {
       }
     }
 
-    @clean.extend(@drive[settled..start])
+    @learn(settled, start)
     settled = start
     if not is_rise {
       at += 1

@@ -7,6 +7,9 @@ import ./units { InletTime, Sample, day_ms, max_stamp }
 
 pub data Span { first: InletTime, last: InletTime }
 
+// The readings that are this low, up to this time.
+pub data Dropouts { at_most: Int, until: Int }
+
 pub type Ledger {
   pub readonly held: List<Sample> = [],
   pub readonly background: Background,
@@ -56,13 +59,20 @@ pub fn Ledger.hold(edit self, sample: Sample) {
   @held.push(sample)
 }
 
-// Gives the oldest `count` readings to the background.
-pub fn Ledger.learn(edit self, count: Int) {
+// Gives the oldest `count` readings to the background, except for any that are dropouts.
+pub fn Ledger.learn(edit self, count: Int, dropouts: Dropouts? = none) {
   require 0 <= count <= @held.size
 
   if count == 0 { return }
   @settled_until = @held[count - 1].time
-  for sample in @held[..count] { @background.learn(sample) }
+  for sample in @held[..count] {
+    if dropouts is some(low) and sample.methane <= low.at_most and sample.time <= low.until {
+      continue
+    }
+
+    @background.learn(sample)
+  }
+
   @held.remove_range(0, count)
 }
 
