@@ -207,6 +207,43 @@ test "on a drift that keeps changing, each leak has its own report" (seed: Int) 
   expect drive.reports_without_leak(plumes).all(plume => plume.peak_excess_ppb < 150.0)
 }
 
+// Each leak that begins after this time has a report that isn't shared with a step or another leak.
+fn Drive.expect_own_reports(self, plumes: [Plume], after_ms: Int) {
+  for leak in @leaks.filter(leak => leak.start_ms > after_ms) {
+    own = plumes.filter(plume => leak.has_peak_of(plume))
+    expect own.size == 1 and own[0].ending != :leveled_off
+    expect own[0].start_ms >= leak.start_ms - 20_000 and own[0].end_ms <= leak.end_ms + 20_000
+    expect (own[0].peak_excess_ppb - leak.height_ppb).abs() < 150.0
+  }
+}
+
+// Steps up, and passes the first leak at the first reading that's over 60 s later.
+fn Drive.expect_recovery_in_60_s(edit self, step_ppb: Int) {
+  @pass_leaks(40)
+  step_ms = @now_ms()
+  @air_ppb += F64(step_ppb)
+  @wait(60)
+  @read(0.0)
+  first = @leaks.size
+  @pass_leaks(40)
+  plumes = @finish()
+  @expect_own_reports(plumes, step_ms + 60_000)
+
+  steps = @reports_without_leak(plumes)
+  expect steps.size <= 1 and steps.all(plume => plume.end_ms <= step_ms + 60_000)
+
+  if @drift_ppb_per_s == 0.0 {
+    leak = @leaks[first]
+    plume = plumes.first_where(plume => leak.has_peak_of(plume)) else panic("it has a report")
+    expect (plume.peak_excess_ppb - leak.height_ppb).abs() <= 2.0 * @noise_ppb
+  }
+}
+
+test "over 60 s after a step up that no leak interrupts, each leak has its own report" (seed: Int) {
+  var drive = Drive(seed)
+  drive.expect_recovery_in_60_s(220 + drive.rng.below(600))
+}
+
 test "a step up is reported once, and from 150 s after it each leak has its own report" (
   seed: Int,
 ) {
@@ -221,6 +258,7 @@ test "a step up is reported once, and from 150 s after it each leak has its own 
   expect drive.leaks_without_own_report(plumes)
       .count(leak => { not step_ms <= leak.start_ms < step_ms + 150_000 })
     == 0
+  drive.expect_own_reports(plumes, step_ms + 150_000)
 
   // On a falling drift, a small step may be gone before it has leveled off.
   leveled = plumes.count(plume => plume.ending == :leveled_off)
