@@ -24,6 +24,8 @@ None.
   more than `ambient_limit_ppb` (5,000). So has one with `steady_ms` of lulls that are at most
   `lull_gap_ms` (20 s) apart, each within `drift_ppb_per_min` (180) of the one before. Calm air that
   goes on after a lull counts too, and a split at a valley doesn't start the count again.
+- If a rise goes straight into a lull, the calm or drifting air that led up to it counts toward those
+  `steady_ms` too, rounded up to whole lulls.
 - A lull counts as drift only if the plume's lead was above the edge all along, the lull isn't
   falling, and it's complete within `steady_ms` of the plume's start. So the shoulder of a plume on
   level air, a slow tail and a lull in a long wait stay in their plumes.

@@ -2,7 +2,7 @@
 
 import ./background { Background }
 import ./ledger { Dropouts, Ledger }
-import ./lull { Lull, Lulls, is_within_drift }
+import ./lull { HeadStart, Lull, Lulls, is_calm, is_within_drift }
 import ./plume { Baseline, Ending, Plume, describe }
 import ./settings { ValidSettings }
 import ./units { InletTime, Ppt, Sample, ppt_per_ppb }
@@ -167,14 +167,19 @@ fn Detector.extend_rise(edit self, latest: Sample) -> Plume? {
   describe(samples, rise.baseline, :valley)
 }
 
-fn Rise.new(baseline: Baseline, raised_lead: RaisedLead?, peak: Sample) -> Rise {
+fn Rise.new(
+  baseline: Baseline,
+  raised_lead: RaisedLead?,
+  peak: Sample,
+  head_start_ms: HeadStart,
+) -> Rise {
   Rise {
     baseline,
     last_high: peak.time,
     peak: peak.methane,
     valley: peak,
     plateau: Plateau.new(peak),
-    lulls: Lulls.new(peak),
+    lulls: Lulls.new(peak, head_start_ms),
     raised_lead,
   }
 }
@@ -275,7 +280,8 @@ fn Detector.look_for_rise(edit self, latest: Sample) {
   edge = @ledger.held.find_last_where(sample => not is_raised(@settings, sample.methane - methane))
   start = max(too_old, edge.map(at => at + 1) else 0)
   raised_lead = if start == too_old { @raised_lead(@ledger.held[start], latest) } else { none }
-  @rise = Rise.new(Baseline { methane, ethane: @ledger.background.ethane() }, raised_lead, latest)
+  baseline = Baseline { methane, ethane: @ledger.background.ethane() }
+  @rise = Rise.new(baseline, raised_lead, latest, @head_start_ms(latest))
   @ledger.learn(start, @dropouts())
 }
 
@@ -301,6 +307,26 @@ fn Detector.find_fall(self) -> InletTime? {
   }
 
   none
+}
+
+// How long the clean air had been calm, or only drifting, on its way to a rise's first high
+// reading. A small step can take 25 s to reach the threshold, and would otherwise level off that
+// much later. It's rounded up because a run's length is only looked at when a lull is complete.
+fn Detector.head_start_ms(self, first_high: Sample) -> HeadStart {
+  var calm_ms = 0
+  for samples in [@ledger.held[..], @ledger.background.samples[..]] {
+    for _, sample in reverse samples {
+      if sample.time == first_high.time { continue }
+      change = (first_high.methane - sample.methane).abs()
+      if not is_calm(@settings, change) and not is_within_drift(@settings, change, calm_ms) {
+        return calm_ms.round_up(@settings.lull_ms)
+      }
+
+      calm_ms = min(calm_ms + sample.weight_ms, @settings.steady_ms)
+    }
+  }
+
+  calm_ms.round_up(@settings.lull_ms)
 }
 
 // Returns none if the rise has no lead, or no background.

@@ -156,6 +156,11 @@ test "a step on a drift levels off" {
   expect outline(List.filled_by(300, at => 800 + at * rate)) == "0-50 leveled_off"
 }
 
+test "a step that's slow to reach the threshold still levels off within 60 s" {
+  expect outline(List.filled(20, 96) + List.filled(41, 101) + [500, 101])
+    == "10-50 leveled_off, 61-61 background"
+}
+
 test "gas with short lulls, or long gusts between them, never levels off" {
   gusty = List.filled_by(300, at => 1000 + if at % 40 < 15 { 0 } else { 100 + at % 2 * 100 })
   expect outline(each(interrupted(1000, 12, 2), gusty) + [0]) == "0-299 background"
@@ -284,11 +289,26 @@ fn Model.lulls(self, onsets: [Int], last: Int) -> List<Calm> {
   lulls
 }
 
+// How much of the clean air just before `at` was calm beside it or drifted to it, in whole lulls.
+fn Model.head_start_ms(self, settled: Int, at: Int) -> Int {
+  air = @window() + @drive[settled..at]
+  unlike = List.filled_by(air.size, each => each).last_where(each => {
+    change = (air[each].methane - @drive[at].methane).abs()
+    change > @settings.threshold_ppb * 10 * @settings.lull_percent
+      and not @could_drift(change, 0, air[each + 1..].sum(sample => sample.weight_ms))
+  })
+
+  air[(unlike else -1) + 1..].sum(sample => sample.weight_ms).round_up(@settings.lull_ms)
+}
+
 // How long the air has been calm, in the lulls that lead up to the last of these without a break.
-fn Model.calm_ms(self, lulls: [Calm]) -> Int {
+fn Model.calm_ms(self, lulls: [Calm], onset: Onset) -> Int {
   last = lulls[lulls.size - 1]
   own_ms = @drive[last.end].time - @drive[last.start].time
-  before = lulls.get(lulls.size - 2) else return own_ms
+  before = lulls.get(lulls.size - 2) else {
+    return own_ms + if last.start == onset.at { onset.head_start_ms } else { 0 }
+  }
+
   change = (@median(last.start, last.end) - @median(before.start, before.end)).abs()
   if @drive[last.start].time - @drive[before.calm_end].time > @settings.lull_gap_ms
       or not @could_drift(change, @drive[before.start].time, @drive[last.start].time) {
@@ -296,7 +316,7 @@ fn Model.calm_ms(self, lulls: [Calm]) -> Int {
   }
 
   between_ms = @drive[min(before.calm_end, last.start)].time - @drive[before.end].time
-  @calm_ms(lulls[..lulls.size - 1]) + between_ms + own_ms
+  @calm_ms(lulls[..lulls.size - 1], onset) + between_ms + own_ms
 }
 
 // Whether the lull from `start` to `last` is where the air of the lead could have drifted to.
@@ -309,7 +329,7 @@ fn Model.is_drift(self, lead: Sample, start: Int, last: Int) -> Bool {
 
 // `lead` is the first reading of a lead that was raised all along. `crept` is where the rise
 // reached the threshold, if drift alone could have taken it there.
-data Onset { background: Int, lead: Sample?, crept: Int? }
+data Onset { at: Int, head_start_ms: Int, background: Int, lead: Sample?, crept: Int? }
 
 // The reading that shows a plume to be over, why it is, and the start of the lull that ended it.
 // There's no ending if the rise was only drift.
@@ -347,7 +367,7 @@ fn Model.find_end(self, onsets: [Int], onset: Onset) -> End {
     }
 
     if completed is not none
-        and @calm_ms(lulls) >= @settings.steady_ms
+        and @calm_ms(lulls, onset) >= @settings.steady_ms
         and @drive[at].methane <= @settings.ambient_limit_ppb * 1000 {
       return End { at, ending: :leveled_off, lull: completed }
     }
@@ -395,7 +415,8 @@ fn Model.run(edit self) -> List<Outline> {
       start -= 1
     }
 
-    var onset = Onset { background, lead: none, crept: none }
+    head_start_ms = @head_start_ms(settled, at)
+    var onset = Onset { at, head_start_ms, background, lead: none, crept: none }
     window = @window()
     if start < at
         and not window.is_empty()

@@ -6,18 +6,29 @@ import ./units { InletTime, Ppt, Sample, day_ms, ppt_per_ppb }
 // Its level is the median of its readings.
 pub data Lull { since: InletTime, level: Ppt }
 
+// Calm air from before a rise, which counts toward a run that begins with the rise.
+pub type HeadStart = Int where 0 <= it <= 2 * day_ms
+
 pub type Lulls { stretch: Stretch, run: Run? = none }
-  claim if @run is some(run) { 0 <= run.calm_ms <= run.calm_until + day_ms }
+  claim if @run is some(run) { 0 <= run.calm_ms <= run.calm_until + 3 * day_ms }
 
 // The latest calm readings, which may yet make a lull.
-type Stretch { since: InletTime, readings: List<Ppt>, lowest: Ppt, highest: Ppt }
+type Stretch {
+  since: InletTime,
+  head_start_ms: HeadStart,
+  readings: List<Ppt>,
+  lowest: Ppt,
+  highest: Ppt,
+}
   claim not @readings.is_empty()
 
 // Lulls that follow one another at the same level, or at a drifting one. The calm air that goes on
 // after a lull is part of the run too, and a leak that's passed between two lulls isn't.
 type Run { last: Lull, calm_until: InletTime, calm_ms: Int }
 
-pub fn Lulls.new(first: Sample) -> Lulls { Lulls { stretch: Stretch.new(first) } }
+pub fn Lulls.new(first: Sample, head_start_ms: HeadStart) -> Lulls {
+  Lulls { stretch: Stretch.new(first, head_start_ms) }
+}
 
 // The next lull can't begin before this.
 pub spec fn Lulls.since(self) -> InletTime { @stretch.since }
@@ -39,7 +50,7 @@ pub fn Lulls.add(edit self, next: Sample, settings: ValidSettings) -> Lull? {
   claim if result is some(lull) { lull.since == (old self).since() }
 
   @stretch.add(next)
-  if not @stretch.is_calm(settings) {
+  if not is_calm(settings, @stretch.highest - @stretch.lowest) {
     @begin_at(next)
     return none
   }
@@ -56,7 +67,7 @@ pub fn Lulls.add(edit self, next: Sample, settings: ValidSettings) -> Lull? {
   calm_ms = if @run is some(run) and run.is_continued_by(lull, settings) {
     run.calm_ms + next.time - max(run.calm_until, since)
   } else {
-    next.time - since
+    @stretch.head_start_ms + next.time - since
   }
 
   @run = Run { last: lull, calm_until: next.time, calm_ms }
@@ -64,9 +75,10 @@ pub fn Lulls.add(edit self, next: Sample, settings: ValidSettings) -> Lull? {
   lull
 }
 
-fn Stretch.new(first: Sample) -> Stretch {
+fn Stretch.new(first: Sample, head_start_ms: HeadStart = 0) -> Stretch {
   Stretch {
     since: first.time,
+    head_start_ms,
     readings: [first.methane],
     lowest: first.methane,
     highest: first.methane,
@@ -79,15 +91,16 @@ fn Stretch.add(edit self, sample: Sample) {
   @highest = max(@highest, sample.methane)
 }
 
-fn Stretch.is_calm(self, settings: ValidSettings) -> Bool {
-  (@highest - @lowest) * 100 <= settings.threshold_ppb * ppt_per_ppb * settings.lull_percent
-}
-
 fn Stretch.median(self) -> Ppt { @readings.sorted()[(@readings.size - 1) / 2] }
 
 fn Run.is_continued_by(self, lull: Lull, settings: ValidSettings) -> Bool {
   lull.since - @calm_until <= settings.lull_gap_ms
     and is_within_drift(settings, (lull.level - @last.level).abs(), lull.since - @last.since)
+}
+
+// Whether air that varies by this much is calm.
+pub fn is_calm(settings: ValidSettings, spread_ppt: Int) -> Bool {
+  i128(spread_ppt) * 100 <= settings.threshold_ppb * ppt_per_ppb * settings.lull_percent
 }
 
 // Whether the background could have drifted this far in this time.

@@ -244,6 +244,20 @@ test "over 60 s after a step up that no leak interrupts, each leak has its own r
   drive.expect_recovery_in_60_s(220 + drive.rng.below(600))
 }
 
+test "that holds for every small step on a climb" {
+  var drive = Drive {
+    rng: random.new(each(0..4)),
+    step_ms: 1000,
+    noise_ppb: each(0.0, 3.0, 6.0),
+    air_ppb: 2200.0,
+    drift_ppb_per_s: each(0.5, 1.0, 1.5, 2.0),
+    is_drift_steady: true,
+  }
+
+  drive.wait(20)
+  drive.expect_recovery_in_60_s(5 * each(1..=44))
+}
+
 test "a step up is reported once, and from 150 s after it each leak has its own report" (
   seed: Int,
 ) {
