@@ -26,6 +26,9 @@ None.
   goes on after a lull counts too, and a split at a valley doesn't start the count again.
 - If a rise goes straight into a lull, the calm or drifting air that led up to it counts toward those
   `steady_ms` too, rounded up to whole lulls.
+- If a tail runs out of `skirt_ms` in ambient air that's still within 50 ppb (`lull_percent`) of the
+  threshold, the background is learned afresh from that air, unless the plume rose out of level air
+  and stands clear of it. If its peak is within the edge of that air, the plume has leveled off.
 - A lull counts as drift only if the plume's lead was above the edge all along, the lull isn't
   falling, and it's complete within `steady_ms` of the plume's start. So the shoulder of a plume on
   level air, a slow tail and a lull in a long wait stay in their plumes.

@@ -123,7 +123,14 @@ fn Detector.end_before(edit self, next: Sample) -> Plume? {
     if rise.stands_on_climb(lull, @settings) { return @end_at_lull(lull, :background) }
   }
 
-  if rise.has_subsided(next, @settings) { return @flush(:background) }
+  if rise.has_subsided(next, @settings) {
+    if not rise.has_stayed_up(next, @settings) { return @flush(:background) }
+
+    // Against the old background, this air would cross the threshold again and again.
+    was_flat = not is_raised(@settings, rise.peak - next.methane)
+    return @restart(if was_flat { :leveled_off } else { :background })
+  }
+
   if rise.plateau.is_new_background(next, @settings) { return @restart(:leveled_off) }
 
   // A drift or a passing leak breaks a plateau, but not a run of lulls.
@@ -213,6 +220,16 @@ fn Rise.has_subsided(self, next: Sample, settings: ValidSettings) -> Bool {
   excess = next.methane - @baseline.methane
   if is_high(settings, excess) { return false }
   not is_raised(settings, excess) or next.time - @last_high > settings.skirt_ms
+}
+
+// Whether a rise that has subsided has left the air just under the threshold, as a small step does.
+// A peak that rose out of level air and stands clear of `next` only has a slow tail.
+fn Rise.has_stayed_up(self, next: Sample, settings: ValidSettings) -> Bool {
+  excess = next.methane - @baseline.methane
+  is_raised(settings, excess)
+    and is_calm(settings, settings.threshold_ppb * ppt_per_ppb - excess)
+    and is_ambient(settings, next)
+    and (@raised_lead is not none or not is_high(settings, @peak - next.methane))
 }
 
 // Whether the air before the rise could have drifted to this lull, which `last` completes. A lull

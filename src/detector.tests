@@ -161,6 +161,21 @@ test "a step that's slow to reach the threshold still levels off within 60 s" {
     == "10-50 leveled_off, 61-61 background"
 }
 
+test "a step that hovers at the threshold is reported once" {
+  expect outline(List.filled_by(300, at => if at % 15 == 0 { 101 } else { 96 }))
+    == "0-10 leveled_off"
+}
+
+test "a step that a falling drift takes back under the threshold is reported once" {
+  expect outline(List.filled_by(300, at => -at + if at < 100 { 0 } else { 170 }))
+    == "100-154 background"
+}
+
+test "a slow tail on level air doesn't restart the background" {
+  plumes = detect([900] + List.filled(12, 80) + [500, 0])
+  expect plumes.map(plume => plume.background_ppb) == [2000.0, 2000.0]
+}
+
 test "gas with short lulls, or long gusts between them, never levels off" {
   gusty = List.filled_by(300, at => 1000 + if at % 40 < 15 { 0 } else { 100 + at % 2 * 100 })
   expect outline(each(interrupted(1000, 12, 2), gusty) + [0]) == "0-299 background"
@@ -333,7 +348,7 @@ data Onset { at: Int, head_start_ms: Int, background: Int, lead: Sample?, crept:
 
 // The reading that shows a plume to be over, why it is, and the start of the lull that ended it.
 // There's no ending if the rise was only drift.
-data End { at: Int, ending: Ending?, lull: Int? = none }
+data End { at: Int, ending: Ending?, lull: Int? = none, has_stayed_up: Bool = false }
 
 // How the latest plume of a rise ends, if its plumes passed the threshold at `onsets`.
 fn Model.find_end(self, onsets: [Int], onset: Onset) -> End {
@@ -354,9 +369,14 @@ fn Model.find_end(self, onsets: [Int], onset: Onset) -> End {
     }
 
     high = excess[..=at].find_last_where(each => each >= threshold) else panic("it rose")
-    if excess[at] <= @settings.edge_ppb * 1000
-        or @drive[at].time - @drive[high].time > @settings.skirt_ms {
-      return End { at, ending: :background }
+    if excess[at] <= @settings.edge_ppb * 1000 { return End { at, ending: :background } }
+    if @drive[at].time - @drive[high].time > @settings.skirt_ms {
+      fallen = excess[@peak(from, at)] - excess[at]
+      has_stayed_up = excess[at] * 100 >= threshold * (100 - @settings.lull_percent)
+        and @drive[at].methane <= @settings.ambient_limit_ppb * 1000
+        and (onset.lead is not none or fallen < threshold)
+      is_step = has_stayed_up and fallen <= @settings.edge_ppb * 1000
+      return End { at, ending: if is_step { :leveled_off } else { :background }, has_stayed_up }
     }
 
     stretch = excess[plateau..=at].sorted()
@@ -441,7 +461,7 @@ fn Model.run(edit self) -> List<Outline> {
       stop = @find_end(onsets, onset)
       if stop.lull is some(lull) {
         @clean = copy @drive[lull + Int(stop.ending is not none)..stop.at]
-      } else if stop.ending == :leveled_off {
+      } else if stop.ending == :leveled_off or stop.has_stayed_up {
         @clean.clear()
       }
 

@@ -241,16 +241,16 @@ fn Drive.expect_recovery_in_60_s(edit self, step_ppb: Int) {
 
 test "over 60 s after a step up that no leak interrupts, each leak has its own report" (seed: Int) {
   var drive = Drive(seed)
-  drive.expect_recovery_in_60_s(220 + drive.rng.below(600))
+  drive.expect_recovery_in_60_s(1 + drive.rng.below(each(220, 800)))
 }
 
-test "that holds for every small step on a climb" {
+test "that holds for every small step, on every drift" {
   var drive = Drive {
     rng: random.new(each(0..4)),
     step_ms: 1000,
     noise_ppb: each(0.0, 3.0, 6.0),
     air_ppb: 2200.0,
-    drift_ppb_per_s: each(0.5, 1.0, 1.5, 2.0),
+    drift_ppb_per_s: each(-2.0, -1.0, 0.0, 0.5, 1.0, 1.5, 2.0),
     is_drift_steady: true,
   }
 
@@ -280,6 +280,22 @@ test "a step up is reported once, and from 150 s after it each leak has its own 
   expect drive.reports_without_leak(plumes).all(plume => {
     step_ms - 10_000 <= plume.start_ms and plume.end_ms < step_ms + 150_000
   })
+}
+
+// A step this small may never reach the threshold, so it needn't be reported.
+test "a small step up is reported at most once, and the 150 s limit holds for it too" (seed: Int) {
+  var drive = Drive(seed)
+  drive.pass_leaks(40)
+  step_ms = drive.now_ms()
+  drive.air_ppb += F64(1 + drive.rng.below(200))
+  drive.wait(drive.rng.below(50))
+  drive.pass_leaks(300)
+  plumes = drive.finish()
+  drive.expect_own_reports(plumes, step_ms + 150_000)
+
+  steps = drive.reports_without_leak(plumes)
+  expect plumes.count(plume => plume.ending == :leveled_off) <= 1
+  expect steps.all(plume => plume.end_ms < step_ms + 150_000)
 }
 
 test "from 11 s after the methane comes down, each leak is measured from the new air" (seed: Int) {
