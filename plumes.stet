@@ -9,6 +9,7 @@ import ./src/detector { Detector }
 import ./src/location { Location }
 import ./src/plume { Plume }
 import ./src/settings { BadSetting, Settings }
+import ./src/stream { Stream }
 import ./src/units { Ppt, Stamp, max_stamp, ppt_per_ppb, pure_gas_ppb, to_ppb }
 
 // Why a call was refused. A refused call changes nothing, so the survey can go on.
@@ -43,8 +44,38 @@ pub type Survey { aligner: Aligner, detector: Detector }
     identical(@aligner.calibrations, old @aligner.calibrations)
   }
   claim every method { @aligner.settings == old @aligner.settings }
+  claim every method except [push_methane, next_plume] {
+    identical(@aligner.methane, old @aligner.methane)
+  }
+  claim every method except [push_ethane, next_plume] {
+    identical(@aligner.ethane, old @aligner.ethane)
+  }
+  claim every method except [push_fix, push_no_fix, next_plume] {
+    identical(@aligner.positions, old @aligner.positions)
+  }
+  claim every method except [finish] { @aligner.is_finished == old @aligner.is_finished }
+
+spec fn Survey.takes_time(self, time_ms: Int) -> Bool {
+  not @aligner.is_finished and 0 <= time_ms <= 1_000_000_000_000_000
+}
+
+// Whether a good reading with this time belongs at the end of this stream.
+spec fn Survey.accepts<T: Plain>(self, time_ms: Int, stream: Stream<T>) -> Bool {
+  @takes_time(time_ms) and stream.is_before(time_ms)
+}
 
 export fn Survey.new(settings: Settings) -> Survey fails BadSetting {
+  claim if succeeds {
+    result.aligner.settings == settings and not result.aligner.is_finished
+  }
+
+  claim if succeeds {
+    result.aligner.methane.history.is_empty()
+      and result.aligner.ethane.history.is_empty()
+      and result.aligner.positions.history.is_empty()
+      and result.aligner.calibrations.periods.is_empty()
+  }
+
   if settings.find_bad() is some(bad) { fail bad }
   Survey { aligner: Aligner.new(settings), detector: Detector.new(settings) }
 }
@@ -53,6 +84,10 @@ export fn Survey.new(settings: Settings) -> Survey fails BadSetting {
 // refused, since air always has methane, and that's how analyzers say that they have no reading.
 export fn Survey.push_methane(edit self, time_ms: Int, ppb: F64) fails Refusal {
   claim if fails { identical(self, old self) }
+  claim succeeds == ((old self).accepts(time_ms, old @aligner.methane) and to_ppt(ppb) is not none)
+  claim if succeeds {
+    to_ppt(ppb) is some(ppt) and @aligner.methane.has_gained(old @aligner.methane, time_ms, ppt)
+  }
 
   stamp = @check_time(time_ms)
   methane = to_ppt(ppb) else fail :bad_concentration
@@ -63,6 +98,10 @@ export fn Survey.push_methane(edit self, time_ms: Int, ppb: F64) fails Refusal {
 // below zero, so it's only refused below -100 ppb, where codes for "no reading" are.
 export fn Survey.push_ethane(edit self, time_ms: Int, ppb: F64) fails Refusal {
   claim if fails { identical(self, old self) }
+  claim succeeds == ((old self).accepts(time_ms, old @aligner.ethane) and -100.0 <= ppb <= 1e9)
+  claim if succeeds {
+    @aligner.ethane.has_gained(old @aligner.ethane, time_ms, ppb)
+  }
 
   stamp = @check_time(time_ms)
   if not -100.0 <= ppb <= F64(pure_gas_ppb) { fail :bad_concentration }
@@ -72,6 +111,11 @@ export fn Survey.push_ethane(edit self, time_ms: Int, ppb: F64) fails Refusal {
 // Adds a position fix, in degrees, stamped with the time at which the van was there.
 export fn Survey.push_fix(edit self, time_ms: Int, latitude: F64, longitude: F64) fails Refusal {
   claim if fails { identical(self, old self) }
+  spec is_on_earth = -90.0 <= latitude <= 90.0 and -180.0 <= longitude <= 180.0
+  claim succeeds == ((old self).accepts(time_ms, old @aligner.positions) and is_on_earth)
+  claim if succeeds {
+    @aligner.positions.has_gained(old @aligner.positions, time_ms, Location { latitude, longitude })
+  }
 
   stamp = @check_time(time_ms)
   location = Location.checked(latitude, longitude) else fail :bad_position
@@ -82,6 +126,10 @@ export fn Survey.push_fix(edit self, time_ms: Int, latitude: F64, longitude: F64
 // is the same stream as `push_fix`.
 export fn Survey.push_no_fix(edit self, time_ms: Int) fails Refusal {
   claim if fails { identical(self, old self) }
+  claim succeeds == (old self).accepts(time_ms, old @aligner.positions)
+  claim if succeeds {
+    @aligner.positions.has_gained(old @aligner.positions, time_ms, none)
+  }
 
   stamp = @check_time(time_ms)
   @aligner.push_position(stamp, none) catch _ { fail :out_of_order }
@@ -90,6 +138,9 @@ export fn Survey.push_no_fix(edit self, time_ms: Int) fails Refusal {
 // Says when calibration gas was turned on. Methane and ethane from then on are ignored.
 export fn Survey.begin_calibration(edit self, time_ms: Int) -> Notice fails Refusal {
   claim if fails { identical(self, old self) }
+  claim succeeds
+    == ((old self).takes_time(time_ms) and (old @aligner).calibrations.may_begin(time_ms))
+  claim if succeeds { @aligner.calibrations.is_open }
   claim if succeeds {
     @aligner.calibrations.periods
       == old @aligner.calibrations.periods + [Period { begin: time_ms, end: max_stamp }]
@@ -104,6 +155,9 @@ export fn Survey.begin_calibration(edit self, time_ms: Int) -> Notice fails Refu
 // the background is learned afresh from them.
 export fn Survey.end_calibration(edit self, time_ms: Int) fails Refusal {
   claim if fails { identical(self, old self) }
+  claim succeeds
+    == ((old self).takes_time(time_ms) and (old @aligner).calibrations.may_end(time_ms))
+  claim if succeeds { not @aligner.calibrations.is_open }
   claim if succeeds {
     earlier = old @aligner.calibrations.periods
     earlier.last() is some(open)
@@ -116,7 +170,11 @@ export fn Survey.end_calibration(edit self, time_ms: Int) fails Refusal {
 }
 
 // Says that no more readings will come. Call `next_plume` afterward for the last plumes.
-export fn Survey.finish(edit self) { @aligner.finish() }
+export fn Survey.finish(edit self) {
+  claim @aligner.is_finished
+
+  @aligner.finish()
+}
 
 // Returns the next plume, or none if no more are complete yet. Call it until it returns none.
 // Readings are only examined here, and are kept until they have been.
@@ -173,5 +231,10 @@ fn Survey.check_time(self, time_ms: Int) -> Stamp fails Refusal {
 }
 
 fn to_ppt(ppb: F64) -> Ppt? {
+  claim if 0.001 <= ppb <= 1e9 { result is not none }
+  claim if result is some(ppt) {
+    0.0 < ppb < 1e9 + 0.001 and (F64(ppt) / 1000.0 - ppb).abs() <= 0.001
+  }
+
   (ppb * F64(ppt_per_ppb)).round().to_int(1, pure_gas_ppb * ppt_per_ppb)
 }

@@ -72,6 +72,17 @@ test "a bad methane reading is refused, and changes nothing" {
   expect survey.push_methane(6000, 2000.0) fails :finished
 }
 
+test "readings at the ends of their ranges are taken" {
+  var survey = start()
+  for (time, sign) in [(0, -1.0), (1_000_000_000_000_000, 1.0)] {
+    expect survey.push_methane(time, if sign < 0.0 { 0.001 } else { 1e9 }) succeeds
+    expect survey.push_ethane(time, if sign < 0.0 { -100.0 } else { 1e9 }) succeeds
+    expect survey.push_fix(time, sign * 90.0, sign * 180.0) succeeds
+  }
+
+  expect survey.collect_all().map(plume => plume.location) == [none]
+}
+
 test "a bad setting is named" {
   typical = Settings.typical(hose_ms)
   expect Survey.new(Settings.typical(-1)) fails :methane_delay_ms

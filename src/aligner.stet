@@ -10,10 +10,10 @@ pub type Event = air(Sample) | calibration
 
 pub type Aligner {
   pub readonly settings: ValidSettings,
-  methane: Stream<Ppt> = Stream.new(),
-  ethane: Stream<F64> = Stream.new(),
+  pub readonly methane: Stream<Ppt> = Stream.new(),
+  pub readonly ethane: Stream<F64> = Stream.new(),
   // A position is none where the receiver said that it had no fix.
-  positions: Stream<Location?> = Stream.new(),
+  pub readonly positions: Stream<Location?> = Stream.new(),
   pub readonly calibrations: Calibrations,
   // How many calibrations have been passed on as events.
   announced: Size = 0,

@@ -19,6 +19,14 @@ pub type Calibrations {
 
 pub type BadMark = out_of_order | already_calibrating | not_calibrating
 
+pub spec fn Calibrations.may_begin(self, time: Int) -> Bool {
+  not @is_open and every period in @periods { period.end <= time }
+}
+
+pub spec fn Calibrations.may_end(self, time: Int) -> Bool {
+  @is_open and every period in @periods { period.begin <= time }
+}
+
 pub fn Calibrations.new(linger_ms: Int) -> Calibrations {
   require 0 <= linger_ms <= 2 * day_ms
 

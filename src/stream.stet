@@ -8,7 +8,14 @@ pub type Stream<T: Plain> {
   pub readonly queue: Deque<Reading<T>>,
   // The latest stamp that it was ever given.
   pub readonly newest: Stamp? = none,
+  // Every reading that it was ever given. The queue is the end of this.
+  pub readonly history: ProofOnly<List<Reading<T>>> = proof_only([]),
 }
+  claim @passed() >= 0 and identical(@queue.items(), @history[@passed()..])
+  claim @newest == @history.last()?.stamp
+  claim every later in 0..@history.size {
+    every earlier in 0..later { @history[earlier].stamp < @history[later].stamp }
+  }
   claim every reading in @queue.items() { reading.stamp <= (@newest else -1) }
   claim every later in 0..@queue.items().size {
     every earlier in 0..later { @queue.items()[earlier].stamp < @queue.items()[later].stamp }
@@ -16,18 +23,37 @@ pub type Stream<T: Plain> {
 
 pub type OutOfOrder {}
 
+// How many readings have left the queue.
+pub spec fn Stream.passed(self) -> Int { @history.size - @queue.items().size }
+
+// Whether this time is after that of every reading so far.
+pub spec fn Stream.is_before(self, time: Int) -> Bool {
+  every reading in @history { reading.stamp < time }
+}
+
+// Whether it's `earlier` with just this reading added, which is still in the queue.
+pub spec fn Stream.has_gained(self, earlier: Stream<T>, stamp: Stamp, value: T) -> Bool {
+  identical(@history, earlier.history + [Reading { stamp, value }])
+    and @passed() == earlier.passed()
+}
+
 pub fn Stream.new() -> Stream<T> { Stream { queue: Deque() } }
 
 pub fn Stream.push(edit self, stamp: Stamp, value: T) fails OutOfOrder {
+  claim succeeds == (old self).is_before(stamp)
+  claim if succeeds { @has_gained(old self, stamp, value) } else { identical(self, old self) }
+
   if @newest is some(newest) and stamp <= newest { fail OutOfOrder {} }
   @queue.push_back(Reading { stamp, value })
   @newest = stamp
+  @history = proof_only(@history + [Reading { stamp, value }])
 }
 
 pub fn Stream.pop(edit self) -> Reading<T> {
   require not @queue.is_empty()
   claim identical(result, (old @queue).items()[0])
   claim identical(@queue.items(), (old @queue).items()[1..]) and @newest == old @newest
+  claim identical(@history, old @history)
   claim result.stamp <= (@newest else -1)
   claim every reading in @queue.items() { result.stamp < reading.stamp }
 
