@@ -22,7 +22,26 @@ pub type Aligner {
   // The stamp of the last methane reading that was passed on.
   pub readonly previous_stamp: Stamp? = none,
   pub readonly is_finished: Bool = false,
+  // The sample that was made of each methane reading that has left the queue.
+  pub readonly aligned: ProofOnly<List<Sample>> = proof_only([]),
+  // Whether any position came later than `max_lag_ms` allows.
+  pub readonly had_late_position: ProofOnly<Bool> = proof_only(false),
 }
+  // **Each reading is moved back by the hose's delay, and placed where the van was then.**
+  claim @aligned.size == @methane.passed()
+  claim every at in 0..@aligned.size {
+    @aligned[at].time == @methane.history[at].stamp - @settings.methane_delay_ms
+      and @aligned[at].methane == @methane.history[at].value
+  }
+  claim every sample in @aligned {
+    sample.time <= @aligned_until() and @is_placed(sample.time, sample.location)
+  }
+  claim @positions.reaches_back_to(@aligned_until())
+  claim @ethane.reaches_back_to(@aligned_until() + @settings.ethane_delay_ms)
+  // A reading waits until every position that could bear on it is due.
+  claim if not @is_finished and @previous_stamp is some(previous) {
+    previous + @settings.max_gap_ms + @settings.max_lag_ms < (@methane.newest else -1)
+  }
   claim @calibrations.linger_ms >= @settings.methane_delay_ms + @settings.flush_ms
   claim if @previous_stamp is some(previous) {
     previous <= (@methane.newest else -1)
@@ -32,6 +51,22 @@ pub type Aligner {
 // Every sample that's still to come is later than this.
 pub spec fn Aligner.aligned_until(self) -> Int {
   (@previous_stamp else -1) - @settings.methane_delay_ms
+}
+
+// Where the van was at this time, according to all the positions that have been pushed.
+pub spec fn Aligner.van_at(self, time: Int) -> Location? {
+  fixes = try @positions.around(time, @settings.max_gap_ms)
+  (try fixes.before.value).toward(try fixes.after.value, fixes.share(time))
+}
+
+// Whether this is where the van was. A position that came too late can only leave that unknown.
+pub spec fn Aligner.is_placed(self, time: Int, location: Location?) -> Bool {
+  identical(location, @van_at(time)) or (location is none and @had_late_position)
+}
+
+// Whether a position with this stamp would come later than `max_lag_ms` allows.
+pub spec fn Aligner.is_overdue(self, stamp: Int) -> Bool {
+  @methane.newest is some(newest) and newest > stamp + @settings.max_lag_ms
 }
 
 pub fn Aligner.new(settings: ValidSettings) -> Aligner {
@@ -44,7 +79,11 @@ pub fn Aligner.push_methane(edit self, stamp: Stamp, methane: Ppt) { @methane.pu
 pub fn Aligner.push_ethane(edit self, stamp: Stamp, ppb: F64) { @ethane.push(stamp, ppb) }
 
 pub fn Aligner.push_position(edit self, stamp: Stamp, location: Location?) {
+  proved require not @is_finished
+
+  spec is_late = @is_overdue(stamp)
   @positions.push(stamp, location)
+  @had_late_position = proof_only(@had_late_position or is_late)
 }
 
 pub fn Aligner.begin_calibration(edit self, stamp: Stamp) { @calibrations.begin(stamp) }
@@ -80,6 +119,10 @@ pub fn Aligner.next_event(edit self) -> Event? {
 
 fn Aligner.align_oldest(edit self) -> Sample {
   require not @methane.queue.is_empty()
+  proved require @is_finished
+    or @methane.queue.items()[0].stamp + @settings.max_gap_ms + @settings.max_lag_ms
+      < (@methane.newest else -1)
+  claim identical(@aligned, old @aligned + [result])
   claim (old self).aligned_until() < result.time == @aligned_until()
 
   reading = @methane.pop()
@@ -88,13 +131,16 @@ fn Aligner.align_oldest(edit self) -> Sample {
   @previous_stamp = reading.stamp
 
   time = reading.stamp - @settings.methane_delay_ms
-  Sample {
+  sample = Sample {
     time,
     weight_ms: weight_ms(before, after, @settings.max_gap_ms),
     methane: reading.value,
-    ethane: @ethane_at(time),
-    location: @location_at(time),
+    ethane: ethane_at(edit @ethane, time, @settings, @calibrations),
+    location: location_at(edit @positions, time, @settings),
   }
+
+  @aligned = proof_only(@aligned + [sample])
+  sample
 }
 
 // Only the methane's clock ends the wait, so a stream that has died can't hold up a report.
@@ -103,15 +149,28 @@ fn Aligner.wait_ms(self) -> Int {
   ethane_behind + @settings.max_gap_ms + @settings.max_lag_ms
 }
 
-fn Aligner.ethane_at(edit self, time: InletTime) -> F64? {
-  stamp = time + @settings.ethane_delay_ms
-  readings = try @ethane.advance_to(stamp, @settings.max_gap_ms)
-  if @calibrations.spoils(readings.before.stamp, readings.after.stamp) { return none }
+fn ethane_at(
+  edit ethane: Stream<F64>,
+  time: InletTime,
+  settings: ValidSettings,
+  calibrations: Calibrations,
+) -> F64? {
+  proved require ethane.reaches_back_to(time + settings.ethane_delay_ms)
+
+  stamp = time + settings.ethane_delay_ms
+  readings = try ethane.advance_to(stamp, settings.max_gap_ms)
+  if calibrations.spoils(readings.before.stamp, readings.after.stamp) { return none }
   readings.before.value + (readings.after.value - readings.before.value) * readings.share(stamp)
 }
 
-fn Aligner.location_at(edit self, time: InletTime) -> Location? {
-  fixes = try @positions.advance_to(time, @settings.max_gap_ms)
+fn location_at(
+  edit positions: Stream<Location?>,
+  time: InletTime,
+  settings: ValidSettings,
+) -> Location? {
+  proved require positions.reaches_back_to(time)
+
+  fixes = try positions.advance_to(time, settings.max_gap_ms)
   (try fixes.before.value).toward(try fixes.after.value, fixes.share(time))
 }
 

@@ -63,9 +63,27 @@ pub fn Stream.pop(edit self) -> Reading<T> {
 // The readings on each side of a time. They're the same one if it was made at just that time.
 pub data Bracket<T: Plain> { before: Reading<T>, after: Reading<T> }
 
+// The readings around `time` among all that it was ever given, unless there's a gap between them.
+pub spec fn Stream.around(self, time: Int, max_gap_ms: Int) -> Bracket<T>? {
+  at = try @history.find_where(reading => reading.stamp >= time)
+  after = @history[at]
+  if after.stamp == time { return Bracket { before: after, after } }
+  if at == 0 or after.stamp - @history[at - 1].stamp > max_gap_ms { return none }
+  Bracket { before: @history[at - 1], after }
+}
+
+// Whether the queue still has every reading that's needed for this time, or for a later one.
+pub spec fn Stream.reaches_back_to(self, time: Int) -> Bool {
+  @passed() == 0 or (@queue.items().first() is some(first) and first.stamp <= time)
+}
+
 // Returns the readings around `time`, unless one is missing or there's a gap between them. Earlier
 // readings are dropped, so `time` should never go back.
 pub fn Stream.advance_to(edit self, time: Int, max_gap_ms: Int) -> Bracket<T>? {
+  proved require @reaches_back_to(time)
+  claim @reaches_back_to(time) and identical(@history, old @history)
+  claim identical(result, @around(time, max_gap_ms))
+
   // Nothing is ever extrapolated, or guessed across a gap.
   claim if result is some(found) {
     found.before.stamp <= time <= found.after.stamp
