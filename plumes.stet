@@ -10,7 +10,7 @@ import ./src/location { Location }
 import ./src/plume { Plume }
 import ./src/settings { BadSetting, Settings }
 import ./src/stream { Stream }
-import ./src/units { Ppt, Stamp, max_stamp, ppt_per_ppb, pure_gas_ppb, to_ppb }
+import ./src/units { Ppt, Sample, Stamp, max_stamp, ppt_per_ppb, pure_gas_ppb, to_ppb }
 
 // Why a call was refused. A refused call changes nothing, so the survey can go on.
 pub type Refusal =
@@ -39,6 +39,7 @@ pub type Notice =
 pub type Survey { aligner: Aligner, detector: Detector }
   claim @detector.ledger.newest() <= @aligner.aligned_until()
   claim @detector.is_no_later_than(@aligner.aligned_until())
+  claim @detector.ledger.holds_end_of(@aligner.aligned)
   claim every method except [next_plume] { identical(@detector, old @detector) }
   claim every method except [begin_calibration, end_calibration] {
     identical(@aligner.calibrations, old @aligner.calibrations)
@@ -52,6 +53,9 @@ pub type Survey { aligner: Aligner, detector: Detector }
   }
   claim every method except [push_fix, push_no_fix, next_plume] {
     identical(@aligner.positions, old @aligner.positions)
+  }
+  claim every method except [push_fix, push_no_fix] {
+    @aligner.had_late_position == old @aligner.had_late_position
   }
   claim every method except [finish] { @aligner.is_finished == old @aligner.is_finished }
 
@@ -69,6 +73,7 @@ export fn Survey.new(settings: Settings) -> Survey fails BadSetting {
     result.aligner.settings == settings and not result.aligner.is_finished
   }
 
+  claim if succeeds { not result.aligner.had_late_position }
   claim if succeeds {
     result.aligner.methane.history.is_empty()
       and result.aligner.ethane.history.is_empty()
@@ -117,6 +122,10 @@ export fn Survey.push_fix(edit self, time_ms: Int, latitude: F64, longitude: F64
     @aligner.positions.has_gained(old @aligner.positions, time_ms, Location { latitude, longitude })
   }
 
+  claim if not (old @aligner).is_overdue(time_ms) {
+    @aligner.had_late_position == old @aligner.had_late_position
+  }
+
   stamp = @check_time(time_ms)
   location = Location.checked(latitude, longitude) else fail :bad_position
   @aligner.push_position(stamp, location) catch _ { fail :out_of_order }
@@ -129,6 +138,10 @@ export fn Survey.push_no_fix(edit self, time_ms: Int) fails Refusal {
   claim succeeds == (old self).accepts(time_ms, old @aligner.positions)
   claim if succeeds {
     @aligner.positions.has_gained(old @aligner.positions, time_ms, none)
+  }
+
+  claim if not (old @aligner).is_overdue(time_ms) {
+    @aligner.had_late_position == old @aligner.had_late_position
   }
 
   stamp = @check_time(time_ms)
@@ -195,23 +208,85 @@ export fn Survey.next_plume(edit self) -> Plume? {
     }
   }
 
+  // **A plume is placed where the van was when its highest reading entered the hose,** and its
+  // location is unknown if the van's was.
+  claim if result is some(plume) {
+    has_highest_reading(@aligner, plume) and @aligner.is_placed(plume.peak_ms, plume.location)
+  }
+
+  claim identical(@aligner.methane.history, old @aligner.methane.history)
+  claim identical(@aligner.ethane.history, old @aligner.ethane.history)
+  claim identical(@aligner.positions.history, old @aligner.positions.history)
+
+  spec var first = @first_held()
   while @aligner.next_event() is some(event) {
+    invariant first == @first_held()
+
+    spec held = @detector.ledger.held + if event is :air(sample) { [sample] } else { [] }
     ended = match event {
       :air(sample) => @detector.add(sample)
       :calibration => @detector.restart(:calibration)
     }
 
-    if ended is some(plume) and not @is_spoiled(plume) { return plume }
+    if ended is some(plume) and not @is_spoiled(plume) {
+      proof found_in_streams(@aligner, first, held, plume)
+      return plume
+    }
+
+    spec first = @first_held()
   }
 
   if not @aligner.is_finished { return none }
+  spec held = @detector.ledger.held
   plume = try @detector.flush(:finish)
+  proof found_in_streams(@aligner, first, held, plume)
   if @is_spoiled(plume) { none } else { plume }
 }
 
 // Returns the methane background as of the readings that `next_plume` has examined, or none if it's
 // yet to be learned.
 export fn Survey.background_ppb(self) -> F64? { @detector.ledger.background.methane().map(to_ppb) }
+
+// Whether, of the methane readings that were pushed for the plume's air, the first of the highest
+// was stamped a hose's delay after `peak_ms`.
+spec fn has_highest_reading(aligner: Aligner, plume: Plume) -> Bool {
+  delay_ms = aligner.settings.methane_delay_ms
+  plume.start_ms <= plume.peak_ms <= plume.end_ms and any top in aligner.methane.history {
+    top.stamp == plume.peak_ms + delay_ms and every reading in aligner.methane.history {
+      if plume.start_ms <= reading.stamp - delay_ms <= plume.end_ms {
+        reading.value < top.value or (reading.value == top.value and reading.stamp >= top.stamp)
+      }
+    }
+  }
+}
+
+// Where the readings that the detector holds begin, among all that were aligned.
+spec fn Survey.first_held(self) -> Int { @aligner.aligned.size - @detector.ledger.held.size }
+
+// The detector's readings are an unbroken run of those that were aligned, so what it finds among
+// them holds of the streams.
+proof fn found_in_streams(aligner: Aligner, first: Int, held: [Sample], plume: Plume) {
+  spec aligned = aligner.aligned
+
+  require 0 <= first <= aligned.size - held.size
+    and identical(held, aligned[first..first + held.size])
+  require plume.is_drawn_from(held)
+
+  claim has_highest_reading(aligner, plume) and aligner.is_placed(plume.peak_ms, plume.location)
+
+  history = aligner.methane.history
+  delay_ms = aligner.settings.methane_delay_ms
+  prove every at in 0..history.size {
+    if plume.start_ms <= history[at].stamp - delay_ms <= plume.end_ms {
+      first <= at < aligned.size and identical(held[at - first], aligned[at])
+    }
+  }
+
+  if held.find_where(sample => sample.time == plume.peak_ms) is some(top) {
+    prove history[first + top].stamp == plume.peak_ms + delay_ms
+    prove history[first + top].value == held[top].methane
+  }
+}
 
 // The detector only gets a calibration's readings if the notice of it came late.
 fn Survey.is_spoiled(self, plume: Plume) -> Bool {

@@ -99,6 +99,9 @@ pub fn Aligner.next_event(edit self) -> Event? {
     (old self).aligned_until() < sample.time <= @aligned_until()
   }
 
+  claim if result is some(:air(sample)) { identical(@aligned, old @aligned + [sample]) }
+  claim if result is none { identical(self, old self) }
+
   oldest = try @methane.queue.first()?.stamp
   if not @is_finished and try @methane.newest <= oldest + @wait_ms() { return none }
 

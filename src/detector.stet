@@ -59,11 +59,18 @@ pub spec fn is_recorded(ended: Plume?, before: Ledger, after: Ledger) -> Bool {
   }
 }
 
+// Whether this plume, if there is one, came from the readings that were held, and the ledger holds
+// what's left of them.
+pub spec fn is_taken_from(held: [Sample], ended: Plume?, after: Ledger) -> Bool {
+  after.holds_end_of(held) and if ended is some(plume) { plume.is_drawn_from(held) } else { true }
+}
+
 // Takes the next reading, and returns the plume that it shows to be over, if there is one.
 pub fn Detector.add(edit self, sample: Sample) -> Plume? {
   require sample.time > @ledger.newest()
   proved require @is_no_later_than(sample.time)
   claim is_recorded(result, old @ledger, @ledger)
+  claim is_taken_from(old @ledger.held + [sample], result, @ledger)
   claim @ledger.newest() == sample.time and @is_no_later_than(sample.time)
 
   ended = @end_before(sample)
@@ -77,7 +84,8 @@ pub fn Detector.add(edit self, sample: Sample) -> Plume? {
 // Settles every reading that's held, and returns the plume if there was a rise.
 pub fn Detector.flush(edit self, ending: Ending) -> Plume? {
   claim is_recorded(result, old @ledger, @ledger)
-  claim @ledger.newest() == (old @ledger).newest() and @rise is none
+  claim is_taken_from(old @ledger.held, result, @ledger)
+  claim @ledger.newest() == (old @ledger).newest() and @rise is none and @ledger.held.is_empty()
 
   if @rise.take() is some(rise) {
     return describe(@ledger.remove_plume(@ledger.held.size), rise.baseline, ending)
@@ -90,7 +98,8 @@ pub fn Detector.flush(edit self, ending: Ending) -> Plume? {
 // Flushes, and then learns the background afresh from the readings that follow.
 pub fn Detector.restart(edit self, ending: Ending) -> Plume? {
   claim is_recorded(result, old @ledger, @ledger)
-  claim @ledger.newest() == (old @ledger).newest() and @rise is none
+  claim is_taken_from(old @ledger.held, result, @ledger)
+  claim @ledger.newest() == (old @ledger).newest() and @rise is none and @ledger.held.is_empty()
 
   ended = @flush(ending)
   @ledger.forget_background()
@@ -101,6 +110,7 @@ fn Detector.end_before(edit self, next: Sample) -> Plume? {
   proved require next.time > @ledger.newest() and @is_no_later_than(next.time)
   claim @is_no_later_than(next.time)
   claim is_recorded(result, old @ledger, @ledger)
+  claim is_taken_from(old @ledger.held, result, @ledger)
   claim @ledger.newest() == (old @ledger).newest()
   claim result is none or @rise is none
 
@@ -143,6 +153,7 @@ fn Detector.end_before(edit self, next: Sample) -> Plume? {
 fn Detector.end_at_lull(edit self, lull: Lull, ending: Ending) -> Plume? {
   proved require @ledger.held.first() is some(first) and first.time <= lull.since
   claim is_recorded(result, old @ledger, @ledger)
+  claim is_taken_from(old @ledger.held, result, @ledger)
   claim @ledger.newest() == (old @ledger).newest() and @rise is none
 
   rise = try @rise.take()
@@ -158,6 +169,7 @@ fn Detector.extend_rise(edit self, latest: Sample) -> Plume? {
   proved require @is_no_later_than(latest.time)
   claim @is_no_later_than(latest.time)
   claim is_recorded(result, old @ledger, @ledger)
+  claim is_taken_from(old @ledger.held, result, @ledger)
   claim @ledger.newest() == latest.time
 
   edit rise = try @rise
@@ -276,7 +288,7 @@ fn Detector.look_for_rise(edit self, latest: Sample) {
   proved require @ledger.held.last() is some(last) and identical(last, latest)
   proved require @rise is none
   claim @is_no_later_than(latest.time)
-  claim is_recorded(none, old @ledger, @ledger)
+  claim is_recorded(none, old @ledger, @ledger) and @ledger.holds_end_of(old @ledger.held)
   claim @ledger.newest() == latest.time
 
   if @find_fall() is some(since) {

@@ -48,6 +48,11 @@ pub spec fn Ledger.continues(self, earlier: Ledger) -> Bool {
     and every at in 0..earlier.plumes.size { @plumes[at] == earlier.plumes[at] }
 }
 
+// Whether it holds the last of these readings, with none left out.
+pub spec fn Ledger.holds_end_of(self, samples: [Sample]) -> Bool {
+  @held.size <= samples.size and identical(@held, samples[samples.size - @held.size..])
+}
+
 pub spec fn Ledger.ends_with(self, first: Int, last: Int) -> Bool {
   @plumes.last() is some(plume) and plume.first == first and plume.last == last
 }

@@ -44,8 +44,28 @@ pub data Plume {
 // The background that a rise is measured against.
 pub data Baseline { methane: Ppt, ethane: F64? }
 
+// Whether the plume lies among these readings, and takes its peak's time and place from the first
+// of its highest ones.
+pub spec fn Plume.is_drawn_from(self, samples: [Sample]) -> Bool {
+  not samples.is_empty()
+    and samples[0].time <= @start_ms <= @peak_ms <= @end_ms <= samples[samples.size - 1].time
+    and any top in samples {
+      top.time == @peak_ms and identical(top.location, @location) and every sample in samples {
+        if @start_ms <= sample.time <= @end_ms {
+          sample.methane < top.methane
+            or (sample.methane == top.methane and sample.time >= top.time)
+        }
+      }
+    }
+}
+
 pub fn describe(samples: [Sample], baseline: Baseline, ending: Ending) -> Plume {
   require not samples.is_empty()
+  proved require every later in 0..samples.size {
+    every earlier in 0..later { samples[earlier].time < samples[later].time }
+  }
+
+  claim result.is_drawn_from(samples)
 
   // A plume is placed where its highest reading was, and is unlocated only if that one is.
   claim any top in samples {
@@ -58,6 +78,7 @@ pub fn describe(samples: [Sample], baseline: Baseline, ending: Ending) -> Plume 
   for at, sample in samples {
     invariant any top in samples { identical(top, peak) }
     invariant every earlier in samples[..at] { earlier.methane <= peak.methane }
+    invariant every other in samples { other.time >= peak.time or other.methane < peak.methane }
 
     if sample.methane > peak.methane { peak = sample }
     area += methane_area(sample, baseline)
