@@ -40,6 +40,10 @@ pub type Survey { aligner: Aligner, detector: Detector }
   claim @detector.ledger.newest() <= @aligner.aligned_until()
   claim @detector.is_no_later_than(@aligner.aligned_until())
   claim @detector.ledger.holds_end_of(@aligner.aligned)
+  claim every sample in @detector.ledger.given {
+    any aligned in @aligner.aligned { identical(aligned, sample) }
+  }
+  claim @detector.settings == @aligner.settings
   claim every method except [next_plume] { identical(@detector, old @detector) }
   claim every method except [begin_calibration, end_calibration] {
     identical(@aligner.calibrations, old @aligner.calibrations)
@@ -214,6 +218,17 @@ export fn Survey.next_plume(edit self) -> Plume? {
     has_highest_reading(@aligner, plume) and @aligner.is_placed(plume.peak_ms, plume.location)
   }
 
+  // **A plume's background is the value of an earlier reading that's outside every plume,** or the
+  // ambient limit if no background had been learned when it began.
+  claim if result is some(plume) {
+    @detector.ledger.plumes.last() is some(span) and match span.background {
+      some(clean) => clean.time < plume.start_ms
+        and @is_clean(clean.time, clean.methane)
+        and plume.is_measured_from(clean.methane)
+      none => plume.is_measured_from(settings.ambient_limit_ppb * 1000)
+    }
+  }
+
   claim identical(@aligner.methane.history, old @aligner.methane.history)
   claim identical(@aligner.ethane.history, old @aligner.ethane.history)
   claim identical(@aligner.positions.history, old @aligner.positions.history)
@@ -245,7 +260,23 @@ export fn Survey.next_plume(edit self) -> Plume? {
 
 // Returns the methane background as of the readings that `next_plume` has examined, or none if it's
 // yet to be learned.
-export fn Survey.background_ppb(self) -> F64? { @detector.ledger.background.methane().map(to_ppb) }
+export fn Survey.background_ppb(self) -> F64? {
+  claim (result is none) == @detector.ledger.background.samples.is_empty()
+  claim if result is some(ppb) {
+    any clean in @detector.ledger.background.samples {
+      identical(ppb, F64(clean.methane) / 1000.0) and @is_clean(clean.time, clean.methane)
+    }
+  }
+
+  @detector.ledger.background.methane().map(to_ppb)
+}
+
+// Whether this methane was pushed for the air of this time, which no plume has or ever will.
+spec fn Survey.is_clean(self, time: Int, methane: Int) -> Bool {
+  @detector.ledger.is_clean(time, methane) and any reading in @aligner.methane.history {
+    reading.stamp == time + @aligner.settings.methane_delay_ms and reading.value == methane
+  }
+}
 
 // Whether, of the methane readings that were pushed for the plume's air, the first of the highest
 // was stamped a hose's delay after `peak_ms`.

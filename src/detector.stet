@@ -1,7 +1,7 @@
 // Decides which readings are background and which are plumes, one reading at a time.
 
 import ./background { Background }
-import ./ledger { Dropouts, Ledger }
+import ./ledger { Clean, Dropouts, Ledger }
 import ./lull { HeadStart, Lull, Lulls, is_calm, is_within_drift }
 import ./plume { Baseline, Ending, Plume, describe }
 import ./settings { ValidSettings }
@@ -33,12 +33,17 @@ type Plateau { since: InletTime, lowest: Ppt, highest: Ppt }
 
 // During a rise, the ledger holds the plume so far. Otherwise it holds the last `skirt_ms` of air,
 // which may yet turn out to be the lead of one.
-pub type Detector { settings: ValidSettings, pub readonly ledger: Ledger, rise: Rise? = none }
+pub type Detector {
+  pub readonly settings: ValidSettings,
+  pub readonly ledger: Ledger,
+  rise: Rise? = none,
+}
   claim if @rise is some(rise) {
     @ledger.held.first() is some(first)
       and first.time <= rise.valley.time <= @ledger.newest()
       and first.time <= rise.lulls.since()
   }
+  claim if @rise is some(rise) { rise.baseline.methane == level_of(@ledger.frozen, @settings) }
 
 pub fn Detector.new(settings: ValidSettings) -> Detector {
   Detector { settings, ledger: Ledger.new(Background.new(settings.background_ms)) }
@@ -65,12 +70,25 @@ pub spec fn is_taken_from(held: [Sample], ended: Plume?, after: Ledger) -> Bool 
   after.holds_end_of(held) and if ended is some(plume) { plume.is_drawn_from(held) } else { true }
 }
 
+// What a rise is measured from, if this was the background when it began.
+pub spec fn level_of(background: Clean?, settings: ValidSettings) -> Ppt {
+  background?.methane else settings.ambient_limit_ppb * 1000
+}
+
+// Whether this plume, if there is one, is measured from the background that the ledger has for it.
+pub spec fn Detector.has_measured(self, ended: Plume?) -> Bool {
+  plume = ended else return true
+  @ledger.plumes.last() is some(span)
+    and plume.is_measured_from(level_of(span.background, @settings))
+}
+
 // Takes the next reading, and returns the plume that it shows to be over, if there is one.
 pub fn Detector.add(edit self, sample: Sample) -> Plume? {
   require sample.time > @ledger.newest()
   proved require @is_no_later_than(sample.time)
-  claim is_recorded(result, old @ledger, @ledger)
+  claim is_recorded(result, old @ledger, @ledger) and @has_measured(result)
   claim is_taken_from(old @ledger.held + [sample], result, @ledger)
+  claim identical(@ledger.given, old @ledger.given + [sample])
   claim @ledger.newest() == sample.time and @is_no_later_than(sample.time)
 
   ended = @end_before(sample)
@@ -83,7 +101,7 @@ pub fn Detector.add(edit self, sample: Sample) -> Plume? {
 
 // Settles every reading that's held, and returns the plume if there was a rise.
 pub fn Detector.flush(edit self, ending: Ending) -> Plume? {
-  claim is_recorded(result, old @ledger, @ledger)
+  claim is_recorded(result, old @ledger, @ledger) and @has_measured(result)
   claim is_taken_from(old @ledger.held, result, @ledger)
   claim @ledger.newest() == (old @ledger).newest() and @rise is none and @ledger.held.is_empty()
 
@@ -97,7 +115,7 @@ pub fn Detector.flush(edit self, ending: Ending) -> Plume? {
 
 // Flushes, and then learns the background afresh from the readings that follow.
 pub fn Detector.restart(edit self, ending: Ending) -> Plume? {
-  claim is_recorded(result, old @ledger, @ledger)
+  claim is_recorded(result, old @ledger, @ledger) and @has_measured(result)
   claim is_taken_from(old @ledger.held, result, @ledger)
   claim @ledger.newest() == (old @ledger).newest() and @rise is none and @ledger.held.is_empty()
 
@@ -109,7 +127,7 @@ pub fn Detector.restart(edit self, ending: Ending) -> Plume? {
 fn Detector.end_before(edit self, next: Sample) -> Plume? {
   proved require next.time > @ledger.newest() and @is_no_later_than(next.time)
   claim @is_no_later_than(next.time)
-  claim is_recorded(result, old @ledger, @ledger)
+  claim is_recorded(result, old @ledger, @ledger) and @has_measured(result)
   claim is_taken_from(old @ledger.held, result, @ledger)
   claim @ledger.newest() == (old @ledger).newest()
   claim result is none or @rise is none
@@ -152,7 +170,7 @@ fn Detector.end_before(edit self, next: Sample) -> Plume? {
 // Ends the plume at the lull's first reading, and makes the rest of the lull the background.
 fn Detector.end_at_lull(edit self, lull: Lull, ending: Ending) -> Plume? {
   proved require @ledger.held.first() is some(first) and first.time <= lull.since
-  claim is_recorded(result, old @ledger, @ledger)
+  claim is_recorded(result, old @ledger, @ledger) and @has_measured(result)
   claim is_taken_from(old @ledger.held, result, @ledger)
   claim @ledger.newest() == (old @ledger).newest() and @rise is none
 
@@ -168,7 +186,7 @@ fn Detector.extend_rise(edit self, latest: Sample) -> Plume? {
   proved require @rise is some(open) and open.valley.time < latest.time
   proved require @is_no_later_than(latest.time)
   claim @is_no_later_than(latest.time)
-  claim is_recorded(result, old @ledger, @ledger)
+  claim is_recorded(result, old @ledger, @ledger) and @has_measured(result)
   claim is_taken_from(old @ledger.held, result, @ledger)
   claim @ledger.newest() == latest.time
 
@@ -291,6 +309,11 @@ fn Detector.look_for_rise(edit self, latest: Sample) {
   claim is_recorded(none, old @ledger, @ledger) and @ledger.holds_end_of(old @ledger.held)
   claim @ledger.newest() == latest.time
 
+  // A rise is measured from the background as it is when the rise reaches the threshold.
+  claim if @rise is not none {
+    @ledger.frozen?.methane == (old @ledger).background.methane()
+  }
+
   if @find_fall() is some(since) {
     @ledger.relearn(since)
     return
@@ -309,6 +332,7 @@ fn Detector.look_for_rise(edit self, latest: Sample) {
   edge = @ledger.held.find_last_where(sample => not is_raised(@settings, sample.methane - methane))
   start = max(too_old, edge.map(at => at + 1) else 0)
   raised_lead = if start == too_old { @raised_lead(@ledger.held[start], latest) } else { none }
+  @ledger.freeze_background()
   baseline = Baseline { methane, ethane: @ledger.background.ethane() }
   @rise = Rise.new(baseline, raised_lead, latest, @head_start_ms(latest))
   @ledger.learn(start, @dropouts())

@@ -3,9 +3,12 @@
 // below hold whatever the detector decides.
 
 import ./background { Background }
-import ./units { InletTime, Sample, day_ms, max_stamp }
+import ./units { InletTime, Ppt, Sample, day_ms, max_stamp }
 
-pub data Span { first: InletTime, last: InletTime }
+// A plume's times, and the reading whose value was the background when its rise began.
+pub data Span { first: InletTime, last: InletTime, background: Clean? }
+
+pub data Clean { time: InletTime, methane: Ppt }
 
 // The readings that are this low, up to this time.
 pub data Dropouts { at_most: Int, until: Int }
@@ -16,6 +19,10 @@ pub type Ledger {
   // Every reading up to this time has left.
   pub readonly settled_until: Int where -day_ms - 1 <= it <= max_stamp = -day_ms - 1,
   pub readonly plumes: ProofOnly<List<Span>> = proof_only([]),
+  // Every reading that it was ever given.
+  pub readonly given: ProofOnly<List<Sample>> = proof_only([]),
+  // The background when the latest rise began. It's none if none had been learned.
+  pub readonly frozen: ProofOnly<Clean?> = proof_only(none),
 }
   // **No reading belongs to two plumes.**
   claim every later in 0..@plumes.size {
@@ -24,6 +31,16 @@ pub type Ledger {
   // **No reading inside a plume is ever in the background.**
   claim every plume in @plumes {
     every clean in @background.samples { not plume.first <= clean.time <= plume.last }
+  }
+  claim if @frozen is some(clean) { @is_clean(clean.time, clean.methane) }
+  claim @holds_end_of(@given)
+  claim every clean in @background.samples {
+    any sample in @given { identical(sample, clean) }
+  }
+  claim every plume in @plumes {
+    if plume.background is some(clean) {
+      clean.time < plume.first and @is_clean(clean.time, clean.methane)
+    }
   }
   claim every plume in @plumes { plume.last <= @settled_until }
   claim every clean in @background.samples { clean.time <= @settled_until }
@@ -40,6 +57,13 @@ pub fn Ledger.new(take background: Background) -> Ledger {
 
 // The time of the latest reading that it was given.
 pub fn Ledger.newest(self) -> Int { @held.last()?.time else @settled_until }
+
+// Whether it was given this reading, which has left and is outside every plume, now and for good.
+pub spec fn Ledger.is_clean(self, time: Int, methane: Int) -> Bool {
+  time <= @settled_until
+    and @given.any(sample => sample.time == time and sample.methane == methane)
+    and every plume in @plumes { not plume.first <= time <= plume.last }
+}
 
 // Whether it still has every plume that `earlier` had.
 pub spec fn Ledger.continues(self, earlier: Ledger) -> Bool {
@@ -62,6 +86,15 @@ pub fn Ledger.hold(edit self, sample: Sample) {
   claim identical(@held, old @held + [sample])
 
   @held.push(sample)
+  @given = proof_only(@given + [sample])
+}
+
+// Notes the background that a new rise is measured against. Only proofs read the note.
+pub fn Ledger.freeze_background(edit self) {
+  claim @frozen?.methane == @background.methane()
+
+  spec source = @background.samples.first_where(sample => sample.methane == @background.methane())
+  @frozen = proof_only(source.map(sample => Clean { time: sample.time, methane: sample.methane }))
 }
 
 // Gives the oldest `count` readings to the background, except for any that are dropouts.
@@ -88,7 +121,8 @@ pub fn Ledger.remove_plume(edit self, count: Int) -> List<Sample> {
   samples = copy @held[..count]
   @held.remove_range(0, count)
   @settled_until = samples[count - 1].time
-  @plumes = proof_only(@plumes + [Span { first: samples[0].time, last: @settled_until }])
+  spec span = Span { first: samples[0].time, last: @settled_until, background: @frozen }
+  @plumes = proof_only(@plumes + [span])
   samples
 }
 

@@ -59,6 +59,10 @@ pub spec fn Plume.is_drawn_from(self, samples: [Sample]) -> Bool {
     }
 }
 
+pub spec fn Plume.is_measured_from(self, background_ppt: Ppt) -> Bool {
+  identical(@background_ppb, F64(background_ppt) / 1000.0)
+}
+
 pub fn describe(samples: [Sample], baseline: Baseline, ending: Ending) -> Plume {
   require not samples.is_empty()
   proved require every later in 0..samples.size {
@@ -66,6 +70,7 @@ pub fn describe(samples: [Sample], baseline: Baseline, ending: Ending) -> Plume 
   }
 
   claim result.is_drawn_from(samples)
+  claim result.is_measured_from(baseline.methane)
 
   // A plume is placed where its highest reading was, and is unlocated only if that one is.
   claim any top in samples {
