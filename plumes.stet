@@ -40,9 +40,7 @@ pub type Survey { aligner: Aligner, detector: Detector }
   claim @detector.ledger.newest() <= @aligner.aligned_until()
   claim @detector.is_no_later_than(@aligner.aligned_until())
   claim @detector.ledger.holds_end_of(@aligner.aligned)
-  claim every sample in @detector.ledger.given {
-    any aligned in @aligner.aligned { identical(aligned, sample) }
-  }
+  claim identical(@detector.ledger.given, @aligner.air)
   claim @detector.settings == @aligner.settings
   claim every method except [next_plume] { identical(@detector, old @detector) }
   claim every method except [begin_calibration, end_calibration] {
@@ -227,6 +225,20 @@ export fn Survey.next_plume(edit self) -> Plume? {
         and plume.is_measured_from(clean.methane)
       none => plume.is_measured_from(settings.ambient_limit_ppb * 1000)
     }
+  }
+
+  // **Every plume that the detector finds is reported, with or without a fix,** unless it overlaps
+  // a calibration.
+  spec found_before = (old @detector).ledger.plumes.size
+  claim every at in found_before..@detector.ledger.plumes.size - Int(result is not none) {
+    span = @detector.ledger.plumes[at]
+    delay_ms = settings.methane_delay_ms
+    @aligner.calibrations.spoils(span.first + delay_ms, span.last + delay_ms)
+  }
+
+  // None is kept back, once the readings that end it are due.
+  claim if result is none {
+    @aligner.is_waiting() and (not @aligner.is_finished or @detector.ledger.held.is_empty())
   }
 
   claim identical(@aligner.methane.history, old @aligner.methane.history)

@@ -24,6 +24,8 @@ pub type Aligner {
   pub readonly is_finished: Bool = false,
   // The sample that was made of each methane reading that has left the queue.
   pub readonly aligned: ProofOnly<List<Sample>> = proof_only([]),
+  // Those of them that were passed on as air.
+  pub readonly air: ProofOnly<List<Sample>> = proof_only([]),
   // Whether any position came later than `max_lag_ms` allows.
   pub readonly had_late_position: ProofOnly<Bool> = proof_only(false),
 }
@@ -36,13 +38,19 @@ pub type Aligner {
   claim every sample in @aligned {
     sample.time <= @aligned_until() and @is_placed(sample.time, sample.location)
   }
+  claim every sample in @air {
+    any other in @aligned { identical(other, sample) }
+  }
+  claim @announced <= @calibrations.periods.size
+  claim if @is_flushing { not @calibrations.periods.is_empty() }
   claim @positions.reaches_back_to(@aligned_until())
   claim @ethane.reaches_back_to(@aligned_until() + @settings.ethane_delay_ms)
   // A reading waits until every position that could bear on it is due.
   claim if not @is_finished and @previous_stamp is some(previous) {
     previous + @settings.max_gap_ms + @settings.max_lag_ms < (@methane.newest else -1)
   }
-  claim @calibrations.linger_ms >= @settings.methane_delay_ms + @settings.flush_ms
+  claim @calibrations.linger_ms
+    == max(@settings.methane_delay_ms, @settings.ethane_delay_ms) + @settings.flush_ms
   claim if @previous_stamp is some(previous) {
     previous <= (@methane.newest else -1)
       and every reading in @methane.queue.items() { previous < reading.stamp }
@@ -67,6 +75,15 @@ pub spec fn Aligner.is_placed(self, time: Int, location: Location?) -> Bool {
 // Whether a position with this stamp would come later than `max_lag_ms` allows.
 pub spec fn Aligner.is_overdue(self, stamp: Int) -> Bool {
   @methane.newest is some(newest) and newest > stamp + @settings.max_lag_ms
+}
+
+// Whether no methane reading is due to be examined. The other streams have no part in this.
+pub spec fn Aligner.is_waiting(self) -> Bool {
+  oldest = @methane.queue.items().first() else return true
+  delay_ms = max(0, @settings.ethane_delay_ms - @settings.methane_delay_ms)
+  not @is_finished
+    and (@methane.newest else -1)
+      <= oldest.stamp + delay_ms + @settings.max_gap_ms + @settings.max_lag_ms
 }
 
 pub fn Aligner.new(settings: ValidSettings) -> Aligner {
@@ -101,6 +118,18 @@ pub fn Aligner.next_event(edit self) -> Event? {
 
   claim if result is some(:air(sample)) { identical(@aligned, old @aligned + [sample]) }
   claim if result is none { identical(self, old self) }
+  claim identical(@air, old @air + if result is some(:air(sample)) { [sample] } else { [] })
+
+  // Nothing but the methane's clock holds a reading back, and nothing but a calibration drops one.
+  claim (result is none) == (old self).is_waiting()
+  claim if result is some(:calibration) {
+    oldest = (old @methane).queue.items()[0]
+    (@announced > old @announced and identical(@aligned, old @aligned))
+      or @calibrations.spoils(oldest.stamp, oldest.stamp)
+      or (old @is_flushing and oldest.value > @settings.ambient_limit_ppb * 1000)
+  }
+
+  claim if result is some(:air(_)) { not @is_flushing }
 
   oldest = try @methane.queue.first()?.stamp
   if not @is_finished and try @methane.newest <= oldest + @wait_ms() { return none }
@@ -117,7 +146,10 @@ pub fn Aligner.next_event(edit self) -> Event? {
   // Span gas may outlast the time that's allowed for it, and would be reported as a cloud.
   is_too_rich = sample.methane > @settings.ambient_limit_ppb * ppt_per_ppb
   @is_flushing = @calibrations.spoils(oldest, oldest) or (@is_flushing and is_too_rich)
-  if @is_flushing { :calibration } else { :air(sample) }
+  if @is_flushing { return :calibration }
+
+  @air = proof_only(@air + [sample])
+  :air(sample)
 }
 
 fn Aligner.align_oldest(edit self) -> Sample {
