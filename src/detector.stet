@@ -82,6 +82,11 @@ pub spec fn Detector.has_measured(self, ended: Plume?) -> Bool {
     and plume.is_measured_from(level_of(span.background, @settings))
 }
 
+// Whether a rise is open which can't be dismissed, since drift alone couldn't have begun it.
+spec fn Detector.owes_plume(self) -> Bool {
+  @rise is some(rise) and rise.raised_lead?.crept_over_at is none
+}
+
 // Takes the next reading, and returns the plume that it shows to be over, if there is one.
 pub fn Detector.add(edit self, sample: Sample) -> Plume? {
   require sample.time > @ledger.newest()
@@ -90,6 +95,16 @@ pub fn Detector.add(edit self, sample: Sample) -> Plume? {
   claim is_taken_from(old @ledger.held + [sample], result, @ledger)
   claim identical(@ledger.given, old @ledger.given + [sample])
   claim @ledger.newest() == sample.time and @is_no_later_than(sample.time)
+
+  // **With or without a fix,** a reading that reaches the threshold is in a rise, and a rise only
+  // ends as a plume, unless it may be drift.
+  claim if @rise is none {
+    sample.methane < level_of(@ledger.frozen, @settings) + @settings.threshold_ppb * 1000
+  }
+
+  claim if (old self).owes_plume() and result is none {
+    @owes_plume() and identical(@ledger.held, old @ledger.held + [sample])
+  }
 
   ended = @end_before(sample)
   @ledger.hold(sample)
@@ -104,6 +119,7 @@ pub fn Detector.flush(edit self, ending: Ending) -> Plume? {
   claim is_recorded(result, old @ledger, @ledger) and @has_measured(result)
   claim is_taken_from(old @ledger.held, result, @ledger)
   claim @ledger.newest() == (old @ledger).newest() and @rise is none and @ledger.held.is_empty()
+  claim (result is none) == (old @rise is none)
 
   if @rise.take() is some(rise) {
     return describe(@ledger.remove_plume(@ledger.held.size), rise.baseline, ending)
@@ -118,6 +134,7 @@ pub fn Detector.restart(edit self, ending: Ending) -> Plume? {
   claim is_recorded(result, old @ledger, @ledger) and @has_measured(result)
   claim is_taken_from(old @ledger.held, result, @ledger)
   claim @ledger.newest() == (old @ledger).newest() and @rise is none and @ledger.held.is_empty()
+  claim (result is none) == (old @rise is none)
 
   ended = @flush(ending)
   @ledger.forget_background()
@@ -131,6 +148,9 @@ fn Detector.end_before(edit self, next: Sample) -> Plume? {
   claim is_taken_from(old @ledger.held, result, @ledger)
   claim @ledger.newest() == (old @ledger).newest()
   claim result is none or @rise is none
+  claim if (old self).owes_plume() and result is none {
+    @owes_plume() and identical(@ledger.held, old @ledger.held)
+  }
 
   // The background survives a short gap, since the first reading after it may be in a plume.
   silence = next.time - @ledger.newest()
@@ -173,6 +193,7 @@ fn Detector.end_at_lull(edit self, lull: Lull, ending: Ending) -> Plume? {
   claim is_recorded(result, old @ledger, @ledger) and @has_measured(result)
   claim is_taken_from(old @ledger.held, result, @ledger)
   claim @ledger.newest() == (old @ledger).newest() and @rise is none
+  claim (result is none) == (old @rise is none)
 
   rise = try @rise.take()
   samples = @ledger.remove_plume(@ledger.held.partition_point(sample => sample.time <= lull.since))
@@ -189,6 +210,8 @@ fn Detector.extend_rise(edit self, latest: Sample) -> Plume? {
   claim is_recorded(result, old @ledger, @ledger) and @has_measured(result)
   claim is_taken_from(old @ledger.held, result, @ledger)
   claim @ledger.newest() == latest.time
+  claim (@rise is none) == (old @rise is none) and @owes_plume() == (old self).owes_plume()
+  claim if result is none { identical(@ledger.held, old @ledger.held) }
 
   edit rise = try @rise
   if not rise.has_deep_valley(latest, @settings) {
@@ -310,10 +333,11 @@ fn Detector.look_for_rise(edit self, latest: Sample) {
   claim @ledger.newest() == latest.time
 
   // A rise is measured from the background as it is when the rise reaches the threshold.
-  claim if @rise is not none {
-    @ledger.frozen?.methane == (old @ledger).background.methane()
-  }
+  claim @ledger.frozen?.methane == (old @ledger).background.methane()
+  claim (@rise is none)
+    == (latest.methane < level_of(@ledger.frozen, @settings) + @settings.threshold_ppb * 1000)
 
+  @ledger.freeze_background()
   if @find_fall() is some(since) {
     @ledger.relearn(since)
     return
@@ -332,7 +356,6 @@ fn Detector.look_for_rise(edit self, latest: Sample) {
   edge = @ledger.held.find_last_where(sample => not is_raised(@settings, sample.methane - methane))
   start = max(too_old, edge.map(at => at + 1) else 0)
   raised_lead = if start == too_old { @raised_lead(@ledger.held[start], latest) } else { none }
-  @ledger.freeze_background()
   baseline = Baseline { methane, ethane: @ledger.background.ethane() }
   @rise = Rise.new(baseline, raised_lead, latest, @head_start_ms(latest))
   @ledger.learn(start, @dropouts())
@@ -349,6 +372,10 @@ fn Detector.dropouts(self) -> Dropouts? {
 // If the last `fall_ms` of clean air is all below the background's edge, returns when that began.
 // The median would take much longer to come down, and would hide leaks in the meantime.
 fn Detector.find_fall(self) -> InletTime? {
+  claim if result is not none and @ledger.held.last() is some(latest) {
+    @ledger.background.methane() is some(level) and latest.methane < level
+  }
+
   background = try @ledger.background.methane()
   var low_ms = 0
   for samples in [@ledger.held[..], @ledger.background.samples[..]] {

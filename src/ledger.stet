@@ -21,7 +21,8 @@ pub type Ledger {
   pub readonly plumes: ProofOnly<List<Span>> = proof_only([]),
   // Every reading that it was ever given.
   pub readonly given: ProofOnly<List<Sample>> = proof_only([]),
-  // The background when the latest rise began. It's none if none had been learned.
+  // The background that the latest rise, or the clean reading since, was compared with. It's none
+  // if none had been learned.
   pub readonly frozen: ProofOnly<Clean?> = proof_only(none),
 }
   // **No reading belongs to two plumes.**
@@ -89,7 +90,7 @@ pub fn Ledger.hold(edit self, sample: Sample) {
   @given = proof_only(@given + [sample])
 }
 
-// Notes the background that a new rise is measured against. Only proofs read the note.
+// Notes the background that a reading is compared with. Only proofs read the note.
 pub fn Ledger.freeze_background(edit self) {
   claim @frozen?.methane == @background.methane()
 
