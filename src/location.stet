@@ -10,9 +10,21 @@ pub fn Location.checked(latitude: F64, longitude: F64) -> Location? {
   }
 }
 
+spec fn Location.is_on_earth(self) -> Bool {
+  -90.0 <= @latitude <= 90.0 and -180.0 <= @longitude <= 180.0
+}
+
 // The point that's `share` of the way to `other`. Fixes are seconds apart, so the earth's curve
 // doesn't matter.
 pub fn Location.toward(self, other: Location, share: F64) -> Location {
+  claim if share == 0.0 and @is_on_earth() and other.is_on_earth() { result == self }
+  claim if 0.0 <= share <= 1.0 and @is_on_earth() and other.is_on_earth() {
+    min(@latitude, other.latitude) - 1e-9
+        <= result.latitude
+        <= max(@latitude, other.latitude) + 1e-9
+      and -180.0 <= result.longitude <= 180.0
+  }
+
   eastward = wrap_longitude(other.longitude - @longitude)
   Location {
     latitude: @latitude + (other.latitude - @latitude) * share,

@@ -103,6 +103,8 @@ pub fn Stream.advance_to(edit self, time: Int, max_gap_ms: Int) -> Bracket<T>? {
 // How far `time` is from the first reading to the second, from 0 to 1.
 pub fn Bracket.share(self, time: Int) -> F64 {
   require @before.stamp <= time <= @after.stamp
+  claim 0.0 <= result <= 1.0
+  claim if time == @before.stamp { result == 0.0 } else if time == @after.stamp { result == 1.0 }
 
   if time == @before.stamp { return 0.0 }
   F64(time - @before.stamp) / F64(@after.stamp - @before.stamp)

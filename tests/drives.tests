@@ -99,6 +99,47 @@ test "without a receiver, the same plumes are reported with no location" (seed: 
     == replay(settings, entries).map(plume => Plume { ..plume, location: none })
 }
 
+// The van drives straight at a steady speed, so where it was at any time is known exactly.
+fn latitude_at(time: Int) -> F64 { 40.0 + F64(time) * 2e-7 }
+fn longitude_at(time: Int) -> F64 { -70.0 - F64(time) * 1e-7 }
+
+test "a leak is placed where the van passed it, whatever the hose's delay and the fixes" (
+  seed: Int,
+) {
+  var rng = random.new(seed), entries = List<Entry>(), positions = List<(Int, Bool)>()
+  settings = Settings.typical(rng.below(30_000))
+  leaks = List.filled_by(20, at => 40_000 + at * 20_000 + 250 * rng.below(20))
+  for time in 0..480_000 by 250 {
+    excess = leaks.sum(leak => max(0, 900 - (time - leak).abs() / 2))
+    entries.push(Entry {
+      time: time + settings.methane_delay_ms,
+      input: :methane(F64(2000 + excess)),
+    })
+  }
+
+  var time = 0
+  while time < 480_000 {
+    has_fix = rng.below(8) > 0
+    input: Input = if has_fix { :fix(latitude_at(time), longitude_at(time)) } else { :no_fix }
+    entries.push(Entry { time, input })
+    positions.push((time, has_fix))
+    time += 250 * (1 + rng.below(24))
+  }
+
+  plumes = replay(settings, entries.sorted_by(entry => entry.time))
+  expect plumes.map(plume => plume.peak_ms) == leaks
+  for at, leak in leaks {
+    (before, has_fix_before) = positions[positions.count(each => each.0 <= leak) - 1]
+    (after, has_fix_after) = positions[positions.count(each => each.0 < leak)]
+    location = plumes[at].location
+    expect (location is not none) == (has_fix_before and has_fix_after and after - before <= 5000)
+    if location is some(found) {
+      expect (found.latitude - latitude_at(leak)).abs() < 1e-12
+      expect (found.longitude - longitude_at(leak)).abs() < 1e-12
+    }
+  }
+}
+
 test "what the analyzers read during a calibration changes no report" (seed: Int) {
   Drive { settings, entries } = random_drive(seed)
   gas = each(0.5, 80_000.0)
