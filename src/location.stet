@@ -18,6 +18,10 @@ spec fn Location.is_on_earth(self) -> Bool {
 // doesn't matter.
 pub fn Location.toward(self, other: Location, share: F64) -> Location {
   claim if share == 0.0 and @is_on_earth() and other.is_on_earth() { result == self }
+  claim if share == 1.0 and @is_on_earth() and other.is_on_earth() {
+    (result.latitude - other.latitude).abs() <= 1e-9
+  }
+
   claim if 0.0 <= share <= 1.0 and @is_on_earth() and other.is_on_earth() {
     min(@latitude, other.latitude) - 1e-9
         <= result.latitude
