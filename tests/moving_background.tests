@@ -258,6 +258,26 @@ test "that holds for every small step, on every drift" {
   drive.expect_recovery_in_60_s(5 * each(1..=44))
 }
 
+// These drives miss the 60 s limit, as README.md says that a few do, and `stet test --for` may find
+// others. In the first two, the step lands in a rise that the climb has already begun, and spoils
+// its first lull. The last two are the slowest in 50,000, and have the most noise.
+test "a small step on the fastest climb that's slow to level off still keeps the 150 s limit" {
+  var drive = Drive(each(164_486, 196_334, 102_354, 179_290))
+  drive.drift_ppb_per_s = 2.0
+  step_ppb = 1 + drive.rng.below(220)
+  drive.pass_leaks(40)
+  step_ms = drive.now_ms()
+  drive.air_ppb += F64(step_ppb)
+  drive.wait(60)
+  drive.read(0.0)
+  drive.pass_leaks(300)
+  plumes = drive.finish()
+
+  leveled = plumes.filter(plume => plume.ending == :leveled_off)
+  expect leveled.size == 1 and leveled[0].end_ms < step_ms + 150_000
+  drive.expect_own_reports(plumes, leveled[0].end_ms)
+}
+
 test "a step up is reported once, and from 150 s after it each leak has its own report" (
   seed: Int,
 ) {
