@@ -317,17 +317,12 @@ proof fn found_in_streams(aligner: Aligner, first: Int, held: [Sample], plume: P
 
   claim has_highest_reading(aligner, plume) and aligner.is_placed(plume.peak_ms, plume.location)
 
+  // The readings are in order, so every one that was pushed for the plume's air is among `held`.
   history = aligner.methane.history
-  delay_ms = aligner.settings.methane_delay_ms
   prove every at in 0..history.size {
-    if plume.start_ms <= history[at].stamp - delay_ms <= plume.end_ms {
+    if plume.start_ms <= history[at].stamp - aligner.settings.methane_delay_ms <= plume.end_ms {
       first <= at < aligned.size and identical(held[at - first], aligned[at])
     }
-  }
-
-  if held.find_where(sample => sample.time == plume.peak_ms) is some(top) {
-    prove history[first + top].stamp == plume.peak_ms + delay_ms
-    prove history[first + top].value == held[top].methane
   }
 }
 
