@@ -82,6 +82,12 @@ pub spec fn Detector.has_measured(self, ended: Plume?) -> Bool {
     and plume.is_measured_from(level_of(span.background, @settings))
 }
 
+// Whether the frozen background is unchanged, and went with this plume if there is one.
+pub spec fn stays_frozen(ended: Plume?, before: Ledger, after: Ledger) -> Bool {
+  after.frozen == before.frozen
+    and (ended is none or after.plumes.last()?.background == before.frozen)
+}
+
 // Whether a rise is open which can't be dismissed, since drift alone couldn't have begun it.
 spec fn Detector.owes_plume(self) -> Bool {
   @rise is some(rise) and rise.raised_lead?.crept_over_at is none
@@ -92,6 +98,7 @@ pub fn Detector.add(edit self, sample: Sample) -> Plume? {
   require sample.time > @ledger.newest()
   proved require @is_no_later_than(sample.time)
   claim is_recorded(result, old @ledger, @ledger) and @has_measured(result)
+  claim if result is not none { @ledger.plumes.last()?.background == old @ledger.frozen }
   claim is_taken_from(old @ledger.held + [sample], result, @ledger)
   claim identical(@ledger.given, old @ledger.given + [sample])
   claim @ledger.newest() == sample.time and @is_no_later_than(sample.time)
@@ -103,7 +110,9 @@ pub fn Detector.add(edit self, sample: Sample) -> Plume? {
   }
 
   claim if (old self).owes_plume() and result is none {
-    @owes_plume() and identical(@ledger.held, old @ledger.held + [sample])
+    @owes_plume()
+      and identical(@ledger.held, old @ledger.held + [sample])
+      and @ledger.frozen == old @ledger.frozen
   }
 
   ended = @end_before(sample)
@@ -117,6 +126,7 @@ pub fn Detector.add(edit self, sample: Sample) -> Plume? {
 // Settles every reading that's held, and returns the plume if there was a rise.
 pub fn Detector.flush(edit self, ending: Ending) -> Plume? {
   claim is_recorded(result, old @ledger, @ledger) and @has_measured(result)
+  claim stays_frozen(result, old @ledger, @ledger)
   claim is_taken_from(old @ledger.held, result, @ledger)
   claim @ledger.newest() == (old @ledger).newest() and @rise is none and @ledger.held.is_empty()
   claim (result is none) == (old @rise is none)
@@ -132,6 +142,7 @@ pub fn Detector.flush(edit self, ending: Ending) -> Plume? {
 // Flushes, and then learns the background afresh from the readings that follow.
 pub fn Detector.restart(edit self, ending: Ending) -> Plume? {
   claim is_recorded(result, old @ledger, @ledger) and @has_measured(result)
+  claim stays_frozen(result, old @ledger, @ledger)
   claim is_taken_from(old @ledger.held, result, @ledger)
   claim @ledger.newest() == (old @ledger).newest() and @rise is none and @ledger.held.is_empty()
   claim (result is none) == (old @rise is none)
@@ -145,6 +156,7 @@ fn Detector.end_before(edit self, next: Sample) -> Plume? {
   proved require next.time > @ledger.newest() and @is_no_later_than(next.time)
   claim @is_no_later_than(next.time)
   claim is_recorded(result, old @ledger, @ledger) and @has_measured(result)
+  claim stays_frozen(result, old @ledger, @ledger)
   claim is_taken_from(old @ledger.held, result, @ledger)
   claim @ledger.newest() == (old @ledger).newest()
   claim result is none or @rise is none
@@ -191,6 +203,7 @@ fn Detector.end_before(edit self, next: Sample) -> Plume? {
 fn Detector.end_at_lull(edit self, lull: Lull, ending: Ending) -> Plume? {
   proved require @ledger.held.first() is some(first) and first.time <= lull.since
   claim is_recorded(result, old @ledger, @ledger) and @has_measured(result)
+  claim stays_frozen(result, old @ledger, @ledger)
   claim is_taken_from(old @ledger.held, result, @ledger)
   claim @ledger.newest() == (old @ledger).newest() and @rise is none
   claim (result is none) == (old @rise is none)
@@ -208,6 +221,7 @@ fn Detector.extend_rise(edit self, latest: Sample) -> Plume? {
   proved require @is_no_later_than(latest.time)
   claim @is_no_later_than(latest.time)
   claim is_recorded(result, old @ledger, @ledger) and @has_measured(result)
+  claim stays_frozen(result, old @ledger, @ledger)
   claim is_taken_from(old @ledger.held, result, @ledger)
   claim @ledger.newest() == latest.time
   claim (@rise is none) == (old @rise is none) and @owes_plume() == (old self).owes_plume()
