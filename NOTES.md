@@ -1,7 +1,11 @@
 # Notes
 
 ## Open questions about the spec
-None.
+- Must a step up always level off within 60 s? On a climb of 2 ppb a second, about one small step in
+  4,000 takes longer, mostly up to 70 s, and a leak in that time is merged with the step. Either the
+  step spoils the first lull of a rise that the climb had begun, or noise makes the lulls look like
+  a faster climb. A looser test for lulls would let gusty gas level off sooner too, so README.md
+  gives it as a limit, and these steps are held to 150 s.
 
 ## Rules that must always hold
 1. No reading belongs to two plumes.

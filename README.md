@@ -80,7 +80,9 @@ The numbers are the typical settings, and all can be changed.
    the background has climbed. The plume ends there, and the lull becomes the background. A rise
    that only crept over the threshold at that rate, and goes straight into a lull, isn't reported.
 6. **Level off.** A rise that has had 60 s of steady air or of lulls is a step. It's reported once, as
-   `leveled_off`, and becomes the background. Leaks may break the lulls for up to 20 s at a time.
+   `leveled_off`, and becomes the background. Leaks may break the lulls for up to 20 s at a time,
+   and the calm air that a small step spent under the threshold counts too. A step that sinks back
+   to just under the threshold ends sooner, and also becomes the background.
 7. **Measure.** The location is the peak's. The ethane ratio is the ratio of the two excess areas.
 
 A week of readings at 10 Hz replays in about 6 s, in under 2 MB.
@@ -93,10 +95,13 @@ clear air on each side, in ambient air with a few ppb of noise. These are the li
   is cut short just after a leak, by a fall, a dropout or the end of the readings, its crest can be
   reported as a plume of under 150 ppb. A faster climb can be taken for one broad plume, which takes
   in the leaks on it.
-- **After a step up,** a leak can be merged with the step, or measured from the old background, for
-  60 s, or for up to 150 s if other leaks keep interrupting. The step's report then has the place of
-  the highest leak in it. Leaks that leave under 10 s of calm air between them count as gusty gas,
-  and the step doesn't level off until they stop.
+- **After a step up,** a leak can be merged with the step, or measured from the old background, if
+  it begins within 60 s, or within 150 s if other leaks keep interrupting. On a climb of 2 ppb a
+  second, about one small step in 4,000 takes over 60 s with nothing interrupting. The step's report
+  has the place of the highest leak in it. Leaks that leave under 10 s of calm air between them
+  count as gusty gas, and the step doesn't level off until they stop. A step under about 50 ppb is
+  only learned from the clean air between leaks, so closely packed leaks can read that much high
+  for longer.
 - **After a step down,** or leaving a plume that had leveled off, a leak that begins within 11 s can
   be missed, or measured from the old background.
 - **A dropout** in clean air isn't followed by a plume if it lasts at most 5 s, or 10 s on level air.
@@ -108,21 +113,49 @@ Slow plumes that overlap, and those that take several minutes to pass, can look 
 background. One may then end at a lull, and the next be measured from there.
 
 ## What's proved, and what's tested
-Proved, for any readings and settings:
-- No reading belongs to two plumes: each reported plume begins after the one before it has ended.
-- The learned background is always the value of a reading that's outside every plume.
-- No plume is reported that overlaps a calibration that the survey has been told of, or the flush
-  after it. Each plume is checked for that as it's handed out.
-- A plume takes its location from its highest reading. Finding that reading's location is only
-  tested.
-- A refused call changes nothing, and no call panics. Running out of memory still aborts.
+Proved, for any readings, settings and order of calls:
+- **Good input is taken and kept.** Until `finish`, a reading or a calibration mark is accepted if
+  it's in range and in order, and is added just as it was given, with methane rounded to 0.001 ppb.
+  A refused call changes nothing.
+- **No reading belongs to two plumes:** each reported plume begins after the one before it has
+  ended.
+- **A plume never raises the background.** The learned background is always the value of a reading
+  that's outside every plume. A plume's `background_ppb` is that value as it was when the rise
+  reached the threshold, or the ambient limit if none had been learned. That it's the median of the
+  latest clean air is only tested.
+- **A plume is placed where the van was when the air entered the hose.** Its `peak_ms` is the stamp
+  of its highest reading, less the hose's delay. Its location is interpolated between the fixes on
+  each side of that time, and is unknown if either is missing or a `push_no_fix`, or they're over
+  `max_gap_ms` apart. Once a position has come later than `max_lag_ms`, a location may be unknown
+  that needn't be, but it's never a different one. The claim shares the arithmetic of interpolation
+  with the code, so that's only proved to keep the latitude between the fixes' and the longitude in
+  range. The rest of it is tested.
+- **A plume is reported with or without a fix.** Every methane reading is examined once it's due by
+  the methane's own clock, unless a calibration drops it. One that reaches the threshold is part of
+  a rise. A rise always ends as a plume, unless it was marked as possible drift, and every plume is
+  handed out unless it overlaps a calibration. Which rises are marked, and when a rise ends before
+  `finish`, are only tested.
+- **A calibration is never reported.** No plume is handed out that overlaps one that the survey has
+  been told of, or the flush after it. Each plume is checked for that as it's handed out.
+- **No call panics,** which `stet release` proves. Running out of memory still aborts.
+
+The proofs are about the Stet source, and rely on Stet's standard library and compiler.
+
+The released plumes.h lists Survey's `every method` claims under "not proved". They say what each
+call leaves alone, such as that only `next_plume` changes the detector. The header puts any claim of
+that form there, even one that's proved, and these are proved for every method that they cover, as
+`stet prove plumes.stet --list-claims -v` shows. They don't bind a function in plumes.stet that
+isn't a method, and no such function changes a survey.
 
 Only tested:
-- Which rises are plumes, where they're split, and which background each is measured from. These
-  are compared with a slow model.
+- Where plumes begin, end and are split, which rises are drift or steps, and which air the
+  background is learned from. These are compared with a slow model.
 - That a leak on a moving background gets its own report, within the limits above. This is tried on
-  generated drives whose leaks are known.
-- That a plume without a fix is still reported, that calibration gas changes no report, and that the
-  interleaving of the streams doesn't matter. These are tried on generated drives.
-- The hose's delay, locations, sizes and ethane ratios, by examples, and by a twelve-hour made-up
-  drive through the C caller. It hasn't been tried on a real van's data.
+  generated drives whose leaks are known. The 60 s and 150 s limits are tried for steps from 1 to
+  800 ppb.
+- That losing the receiver changes nothing but the locations, that calibration gas changes no
+  report, that the interleaving of the streams doesn't matter, and that a location is where a
+  steadily moving van really was. These are tried on generated drives.
+- Sizes, ethane ratios and the ethane's delay, which settings are refused, and the `late` notice, by
+  examples.
+- The C caller, on a twelve-hour made-up drive. Nothing has been tried on a real van's data.

@@ -36,6 +36,9 @@ pub type Notice =
   | late
 
 // One drive. Times are milliseconds on any one clock that all the streams share.
+//
+// The C header lists the `every method` claims as not proved. They're proved for each method that
+// they cover, and README.md explains.
 pub type Survey { aligner: Aligner, detector: Detector }
   claim @detector.ledger.newest() <= @aligner.aligned_until()
   claim @detector.is_no_later_than(@aligner.aligned_until())
