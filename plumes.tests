@@ -271,6 +271,21 @@ test "span gas that outlasts the flush isn't a leak" {
   expect survey.collect_all().is_empty()
 }
 
+test "zero gas that outlasts the flush isn't followed by a leak" {
+  // It's either slow to wash out, or still pure when the flush ends at second 134.
+  (pure_until, fade_seconds) = each((104, 20.0), (140, 1.0))
+  var survey = start()
+  survey.calibrate(60, 100)
+  survey.push_level(0, 60, 2000.0)
+  survey.push_level(60, pure_until, 0.5)
+  for second in pure_until..400 {
+    left = (F64(pure_until - second) / fade_seconds).exp()
+    survey.push_methane(second * 1000, 2000.5 - 2000.0 * left)
+  }
+
+  expect survey.collect_all() == []
+}
+
 test "a plume that a calibration cuts off is reported, without the calibration's gas" {
   var survey = start()
   survey.push_level(0, 58, 2000.0)
