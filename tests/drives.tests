@@ -159,6 +159,36 @@ test "what the analyzers read during a calibration changes no report" (seed: Int
   expect replay(settings, changed) == replay(settings, entries)
 }
 
+test "however slowly a calibration's gas washes out, only the leak after it is reported" (
+  seed: Int,
+) {
+  var rng = random.new(seed)
+  gas_ppb = each(0.5, 1000.0, 4000.0, 80_000.0)
+  begin_ms = 60_000 * rng.below(2)
+  end_ms = begin_ms + 60_000
+  pure_until_ms = end_ms + 1000 * rng.below(60)
+  fade_ms = 1000 * (1 + rng.below(40))
+  leak_ms = pure_until_ms + 40_000 + 8 * fade_ms
+  noise_ppb = F64(3 * rng.below(3))
+
+  // The air afterward needn't be at the level that it had before.
+  air_ppb = F64(1900 + rng.below(1000))
+  var entries: List<Entry> = [
+    Entry { time: begin_ms, input: :begin_calibration },
+    Entry { time: end_ms, input: :end_calibration },
+  ]
+
+  step_ms = [1000, 500, 100][rng.below(3)]
+  for time in 0..leak_ms + 30_000 by step_ms {
+    left = (F64(min(0, pure_until_ms - time)) / F64(fade_ms)).exp()
+    level = if time < begin_ms { 2200.0 } else { air_ppb + (gas_ppb - air_ppb) * left }
+    leak = F64(max(0, 500 - (time - leak_ms).abs() / 4))
+    entries.push(Entry { time, input: :methane(level + leak + 2.0 * noise_ppb * rng.float()) })
+  }
+
+  expect replay(Settings.typical(0), entries).map(plume => plume.peak_ms) == [leak_ms]
+}
+
 test "a plume's readings are its own, and none that's clearly high is left out" (seed: Int) {
   Drive { settings, entries } = random_drive(seed)
 
