@@ -44,8 +44,10 @@
   is missed, unless it's above the ambient limit. Then it's measured against that limit, and its
   `background_ppb` is the limit.
 - After a calibration, readings are ignored for the longer hose delay plus `flush_ms` (30 s), and
-  then until the methane is within the ambient limit. Zero gas that outlasts this looks like a
-  rise, so `flush_ms` has to suit the van.
+  then until the methane is between `ambient_floor_ppb` (1,500) and the ambient limit, and isn't
+  about to climb faster than a drift for the whole of `lull_ms`. A leak in that time is missed. Gas
+  that's within the ambient range, and hasn't begun to wash out by then, is taken for the
+  background, so `flush_ms` still has to suit the van.
 - A calibration that's made known after its readings were examined still holds, and the call says
   `late`. A plume that overlaps it is dropped whole, unless it has already been handed out.
 - A gap in the methane ends a plume, and what follows the gap is another. The background is kept.

@@ -102,6 +102,7 @@ test "a bad setting is named" {
   expect Survey.new(Settings { ..typical, lull_percent: 100 }) fails :lull_percent
   expect Survey.new(Settings { ..typical, lull_gap_ms: -1 }) fails :lull_gap_ms
   expect Survey.new(Settings { ..typical, fall_ms: -1 }) fails :fall_ms
+  expect Survey.new(Settings { ..typical, ambient_floor_ppb: 5001 }) fails :ambient_floor_ppb
 }
 
 // The plume's peak enters the hose at second 57. The van's latitude is the second, and its
@@ -284,6 +285,17 @@ test "zero gas that outlasts the flush isn't followed by a leak" {
   }
 
   expect survey.collect_all() == []
+}
+
+test "a leak that begins just after the flush isn't taken for air replacing zero gas" {
+  first = each(137..147)
+  end = first + each(1..15)
+  var survey = start()
+  survey.calibrate(60, 100)
+  survey.push_level(0, first, 2000.0)
+  survey.push_level(first, end, 2500.0)
+  survey.push_level(end, 200, 2000.0)
+  expect survey.collect_all().map(plume => plume.area_ppb_s) == [F64(500 * (end - first))]
 }
 
 test "a plume that a calibration cuts off is reported, without the calibration's gas" {

@@ -3,8 +3,9 @@
 import ./calibrations { Calibrations }
 import ./location { Location }
 import ./settings { ValidSettings }
-import ./stream { Stream }
-import ./units { InletTime, Ppt, Sample, Stamp, ppt_per_ppb }
+import ./stream { Reading, Stream }
+import ./units { InletTime, Ppt, Sample, Stamp }
+import ./washout { may_be_leftover }
 
 pub type Event = air(Sample) | calibration
 
@@ -81,9 +82,20 @@ pub spec fn Aligner.is_overdue(self, stamp: Int) -> Bool {
 pub spec fn Aligner.is_waiting(self) -> Bool {
   oldest = @methane.queue.items().first() else return true
   delay_ms = max(0, @settings.ethane_delay_ms - @settings.methane_delay_ms)
+  ahead_ms = max(@settings.max_gap_ms, if @is_flushing { @settings.lull_ms } else { 0 })
   not @is_finished
-    and (@methane.newest else -1)
-      <= oldest.stamp + delay_ms + @settings.max_gap_ms + @settings.max_lag_ms
+    and (@methane.newest else -1) <= oldest.stamp + delay_ms + ahead_ms + @settings.max_lag_ms
+}
+
+// Whether this reading is ambient, and the methane climbs no faster than a drift just after it.
+spec fn Aligner.is_plain_air(self, reading: Reading<Ppt>) -> Bool {
+  @settings.ambient_floor_ppb * 1000 <= reading.value <= @settings.ambient_limit_ppb * 1000
+    and every later in @methane.queue.items() {
+      elapsed_ms = later.stamp - reading.stamp
+      if elapsed_ms <= @settings.lull_ms {
+        (later.value - reading.value) * 60 <= @settings.drift_ppb_per_min * elapsed_ms
+      }
+    }
 }
 
 pub fn Aligner.new(settings: ValidSettings) -> Aligner {
@@ -126,12 +138,13 @@ pub fn Aligner.next_event(edit self) -> Event? {
     oldest = (old @methane).queue.items()[0]
     (@announced > old @announced and identical(@aligned, old @aligned))
       or @calibrations.spoils(oldest.stamp, oldest.stamp)
-      or (old @is_flushing and oldest.value > @settings.ambient_limit_ppb * 1000)
+      or (old @is_flushing and not (old self).is_plain_air(oldest))
   }
 
   claim if result is some(:air(_)) { not @is_flushing }
 
-  oldest = try @methane.queue.first()?.stamp
+  reading = try @methane.queue.first()
+  oldest = reading.stamp
   if not @is_finished and try @methane.newest <= oldest + @wait_ms() { return none }
 
   // A calibration counts even if it has no readings, or was only made known after they'd gone.
@@ -141,11 +154,9 @@ pub fn Aligner.next_event(edit self) -> Event? {
     return :calibration
   }
 
+  @is_flushing = @calibrations.spoils(oldest, oldest)
+    or (@is_flushing and may_be_leftover(reading, @readings_after(oldest), @settings))
   sample = @align_oldest()
-
-  // Span gas may outlast the time that's allowed for it, and would be reported as a cloud.
-  is_too_rich = sample.methane > @settings.ambient_limit_ppb * ppt_per_ppb
-  @is_flushing = @calibrations.spoils(oldest, oldest) or (@is_flushing and is_too_rich)
   if @is_flushing { return :calibration }
 
   @air = proof_only(@air + [sample])
@@ -178,10 +189,29 @@ fn Aligner.align_oldest(edit self) -> Sample {
   sample
 }
 
+// The methane of the next `lull_ms`, up to any calibration.
+fn Aligner.readings_after(self, stamp: Stamp) -> List<Reading<Ppt>> {
+  claim every reading in result {
+    reading.stamp <= stamp + @settings.lull_ms and @methane.queue.items().has(reading)
+  }
+
+  var ahead = List<Reading<Ppt>>()
+  for reading in @methane.queue {
+    if reading.stamp > stamp + @settings.lull_ms or @calibrations.spoils(stamp, reading.stamp) {
+      break
+    }
+
+    if reading.stamp > stamp { ahead.push(reading) }
+  }
+
+  ahead
+}
+
 // Only the methane's clock ends the wait, so a stream that has died can't hold up a report.
 fn Aligner.wait_ms(self) -> Int {
   ethane_behind = max(0, @settings.ethane_delay_ms - @settings.methane_delay_ms)
-  ethane_behind + @settings.max_gap_ms + @settings.max_lag_ms
+  ahead_ms = max(@settings.max_gap_ms, if @is_flushing { @settings.lull_ms } else { 0 })
+  ethane_behind + ahead_ms + @settings.max_lag_ms
 }
 
 fn ethane_at(

@@ -43,6 +43,9 @@ pub data Settings {
   // Clean air that stays more than the edge below the background for longer than this is the new
   // background. Anything shorter is taken for a dropout. Use twice the analyzer's longest dropout.
   fall_ms: Int,
+  // The least methane that ambient air can have, up to the ambient limit. Just after a calibration,
+  // anything leaner is taken for zero gas.
+  ambient_floor_ppb: Int,
 }
 
 // The setting that's out of range. Its case has the field's name.
@@ -64,6 +67,7 @@ pub type BadSetting =
   | lull_percent
   | lull_gap_ms
   | fall_ms
+  | ambient_floor_ppb
 
 // The fields are plain Ints so that C gets a failure for a bad one, and not an abort.
 pub type ValidSettings = Settings where it.find_bad() is none
@@ -88,6 +92,7 @@ export fn Settings.typical(hose_delay_ms: Int) -> Settings {
     lull_percent: 50,
     lull_gap_ms: 20_000,
     fall_ms: 10_000,
+    ambient_floor_ppb: 1500,
   }
 }
 
@@ -109,5 +114,6 @@ pub fn Settings.find_bad(self) -> BadSetting? {
   if not 0 <= @lull_percent <= 99 { return :lull_percent }
   if not 0 <= @lull_gap_ms <= day_ms { return :lull_gap_ms }
   if not 0 <= @fall_ms <= day_ms { return :fall_ms }
+  if not 0 <= @ambient_floor_ppb <= @ambient_limit_ppb { return :ambient_floor_ppb }
   none
 }
