@@ -328,6 +328,18 @@ test "a calibration that's made known late still gives no report" {
   expect survey.collect_all().is_empty()
 }
 
+test "word of a calibration that's long over doesn't lose the leak that the van is passing" {
+  var survey = start()
+  survey.push_level(0, 600, 2000.0)
+  survey.push_level(600, 606, 52_000.0)
+  survey.push_level(606, each(611, 612), 2000.0)
+  expect survey.collect().is_empty()
+  expect survey.begin_calibration(100_000) == :late
+  survey.end_calibration(160_000)
+
+  expect survey.collect_all().map(p => (p.area_ppb_s, p.ending)) == [(300_000.0, :background)]
+}
+
 test "a calibration with no readings in it still resets the background" {
   var survey = start()
   survey.push_level(0, 60, 2000.0)
