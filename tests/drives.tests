@@ -189,6 +189,31 @@ test "however slowly a calibration's gas washes out, only the leak after it is r
   expect replay(Settings.typical(0), entries).map(plume => plume.peak_ms) == [leak_ms]
 }
 
+test "however late a calibration is made known, leaks well after it are reported the same" {
+  settings = Settings.typical(4000)
+  gas_ppb = each(0.5, 3000.0, 80_000.0)
+  leak_ppb = each(2500.0, 50_000.0)
+  methane = List.filled_by(400, second => {
+    ppb = match second {
+      60..=99 => gas_ppb
+      else => if second > 200 and second % 30 < 6 { leak_ppb } else { 2000.0 }
+    }
+
+    Entry { time: second * 1000, input: :methane(ppb) }
+  })
+
+  marks: List<Entry> = [
+    Entry { time: 60_000, input: :begin_calibration },
+    Entry { time: 100_000, input: :end_calibration },
+  ]
+
+  told_at = each(0..=400)
+  late = replay(settings, methane[..told_at] + marks + methane[told_at..])
+  expected = replay(settings, marks + methane)
+  expect expected.size == 7
+  expect late.filter(plume => plume.start_ms > 100_000) == expected
+}
+
 test "a plume's readings are its own, and none that's clearly high is left out" (seed: Int) {
   Drive { settings, entries } = random_drive(seed)
 
