@@ -249,7 +249,7 @@ export fn Survey.next_plume(edit self) -> Plume? {
   claim identical(@aligner.positions.history, old @aligner.positions.history)
 
   spec var first = @first_held()
-  while @aligner.next_event() is some(event) {
+  while @aligner.next_event(@detector.ledger.background.since()) is some(event) {
     invariant first == @first_held()
 
     spec held = @detector.ledger.held + if event is :air(sample) { [sample] } else { [] }

@@ -16,7 +16,7 @@ pub type Aligner {
   // A position is none where the receiver said that it had no fix.
   pub readonly positions: Stream<Location?> = Stream.new(),
   pub readonly calibrations: Calibrations,
-  // How many calibrations have been passed on as events.
+  // How many calibrations have been dealt with.
   announced: Size = 0,
   // Whether no air has been passed on since the last calibration.
   is_flushing: Bool = false,
@@ -122,7 +122,8 @@ pub fn Aligner.end_calibration(edit self, stamp: Stamp) { @calibrations.end(stam
 pub fn Aligner.finish(edit self) { @is_finished = true }
 
 // Passes on the oldest methane reading, once all that bears on it has had time to arrive.
-pub fn Aligner.next_event(edit self) -> Event? {
+// `learned_since` is the time of the oldest air in the background, if there is one.
+pub fn Aligner.next_event(edit self, learned_since: InletTime?) -> Event? {
   claim @aligned_until() >= (old self).aligned_until()
   claim if result is some(:air(sample)) {
     (old self).aligned_until() < sample.time <= @aligned_until()
@@ -141,17 +142,30 @@ pub fn Aligner.next_event(edit self) -> Event? {
       or (old @is_flushing and not (old self).is_plain_air(oldest))
   }
 
+  // A calibration that was over before the background was learned interrupts nothing.
+  claim if result is some(:calibration)
+      and not old @is_flushing
+      and learned_since is some(time)
+      and time <= (old self).aligned_until() {
+    @calibrations.spoils(time + @settings.methane_delay_ms, (old @methane).queue.items()[0].stamp)
+  }
+
   claim if result is some(:air(_)) { not @is_flushing }
 
   reading = try @methane.queue.first()
   oldest = reading.stamp
   if not @is_finished and try @methane.newest <= oldest + @wait_ms() { return none }
 
-  // A calibration counts even if it has no readings, or was only made known after they'd gone.
+  // A calibration counts even if it has no readings, or was only made known after they'd gone. But
+  // if all of the background is from after it, starting again would only lose a plume.
   begun = @calibrations.begun_by(oldest)
   if begun > @announced {
-    (@announced, @is_flushing) = (begun, true)
-    return :calibration
+    @announced = begun
+    since = learned_since.map(time => time + @settings.methane_delay_ms) else 0
+    if @calibrations.spoils(since, oldest) {
+      @is_flushing = true
+      return :calibration
+    }
   }
 
   @is_flushing = @calibrations.spoils(oldest, oldest)

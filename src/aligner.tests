@@ -12,8 +12,9 @@ test weight_ms {
 test "a reading is moved back by the hose's delay" {
   var aligner = Aligner.new(Settings.typical(4500))
   for stamp in [1000, 1200] { aligner.push_methane(stamp, 7) }
-  expect aligner.next_event() is none
+  expect aligner.next_event(none) is none
 
   aligner.finish()
-  expect aligner.next_event() is some(:air(Sample { time: -3500, weight_ms: 200, methane: 7, .. }))
+  expect aligner.next_event(none)
+    is some(:air(Sample { time: -3500, weight_ms: 200, methane: 7, .. }))
 }

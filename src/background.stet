@@ -40,6 +40,9 @@ pub fn Background.ethane(self) -> F64? {
   if values.is_empty() { none } else { values[(values.size - 1) / 2] }
 }
 
+// The time of the oldest sample.
+pub fn Background.since(self) -> InletTime? { @samples.first()?.time }
+
 // The time of the middle sample. On a steady drift, that's when the air was at the median.
 pub fn Background.time(self) -> InletTime? { @samples.get((@samples.size - 1) / 2)?.time }
 

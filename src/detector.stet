@@ -379,7 +379,7 @@ fn Detector.look_for_rise(edit self, latest: Sample) {
 fn Detector.dropouts(self) -> Dropouts? {
   Dropouts {
     at_most: try @ledger.background.methane() - @settings.threshold_ppb * ppt_per_ppb,
-    until: try @ledger.background.samples.first()?.time + @settings.fall_ms,
+    until: try @ledger.background.since() + @settings.fall_ms,
   }
 }
 
