@@ -359,6 +359,19 @@ test "calibration gas at a slower ethane analyzer doesn't get into a ratio" {
   expect survey.collect_all().map(plume => plume.ethane_ratio) == [none]
 }
 
+test "calibration gas that's made known late doesn't get into a ratio" {
+  var survey = Survey.new(Settings { ..Settings.typical(hose_ms), ethane_delay_ms: 14_000 })
+  survey.push_one_plume()
+  survey.push_level(70, 84, 2000.0)
+  for second in 0..84 {
+    survey.push_ethane(second * 1000, if second < 68 { 2.0 } else { 500.0 })
+  }
+
+  expect survey.collect().is_empty()
+  notice = survey.begin_calibration(68_000)
+  expect (notice, survey.collect_all()[0].ethane_ratio) == (:late, none)
+}
+
 test "calibrations begin and end in turn" {
   var survey = start()
   expect survey.end_calibration(5000) fails :not_calibrating
