@@ -164,6 +164,17 @@ export fn Survey.begin_calibration(edit self, time_ms: Int) -> Notice fails Refu
       == old @aligner.calibrations.periods + [Period { begin: time_ms, end: max_stamp }]
   }
 
+  // A notice is in time if it keeps to `max_lag_ms`, and only if no reading that has been examined
+  // could have had its methane or its ethane from the calibration.
+  claim if succeeds and not (old @aligner).is_overdue(time_ms) { result == :in_time }
+  claim if succeeds and result == :in_time {
+    settings = @aligner.settings
+    every sample in @aligner.aligned {
+      sample.time + settings.methane_delay_ms < time_ms
+        and sample.time + settings.ethane_delay_ms + settings.max_gap_ms < time_ms
+    }
+  }
+
   stamp = @check_time(time_ms)
   @aligner.begin_calibration(stamp) catch bad { fail refusal_of(bad) }
   if @aligner.previous_stamp is some(examined) and examined >= stamp { :late } else { :in_time }

@@ -214,6 +214,24 @@ test "however late a calibration is made known, leaks well after it are reported
   expect late.filter(plume => plume.start_ms > 100_000) == expected
 }
 
+test "once a calibration is known, however late, its ethane is in no ratio" {
+  settings = Settings { ..Settings.typical(4000), ethane_delay_ms: each(2000, 4000, 6500, 14_000) }
+  begin = each(56..76)
+  told_at = begin + each(0..30)
+
+  // The van passes a sewer, which has no ethane.
+  var survey = Survey.new(settings), kept = List<Plume>()
+  for second in 0..120 {
+    survey.push_methane(second * 1000, if second is 50..=59 { 3000.0 } else { 2000.0 })
+    survey.push_ethane(second * 1000 + 300, if second < begin { 2.0 } else { 500.0 })
+    while survey.next_plume() is some(plume) { kept.push(plume) }
+    if second == told_at and survey.begin_calibration(begin * 1000) == :late { kept.clear() }
+  }
+
+  expect kept.all(plume => (plume.ethane_ratio else 0.0) == 0.0)
+  if told_at <= begin + 5 { expect kept.size == 1 }
+}
+
 test "a plume's readings are its own, and none that's clearly high is left out" (seed: Int) {
   Drive { settings, entries } = random_drive(seed)
 
