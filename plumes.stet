@@ -29,17 +29,24 @@ pub type Refusal =
   // The survey has finished.
   | finished
 
-// Whether the survey heard of a calibration before it examined any of the calibration's readings.
+// Whether the survey heard of a calibration before it could have used any of its methane or ethane.
 pub type Notice =
   | in_time
-  // It holds all the same, but discard any plume that you already have from its time onward.
+  // It holds all the same, but check the plumes that you already have, whose times are the inlet's.
+  // Discard one if its `end_ms` plus `methane_delay_ms` reaches the calibration's time, and its
+  // ethane ratio if its `end_ms` plus `ethane_delay_ms` and `max_gap_ms` does.
   | late
 
 // One drive. Times are milliseconds on any one clock that all the streams share.
 //
 // The C header lists the `every method` claims as not proved. They're proved for each method that
 // they cover, and README.md explains.
-pub type Survey { aligner: Aligner, detector: Detector }
+pub type Survey {
+  aligner: Aligner,
+  detector: Detector,
+  // The stamp of the last methane reading that was examined before a late notice.
+  unwarned_until: Stamp? = none,
+}
   claim @detector.ledger.newest() <= @aligner.aligned_until()
   claim @detector.is_no_later_than(@aligner.aligned_until())
   claim @detector.ledger.holds_end_of(@aligner.aligned)
@@ -177,7 +184,9 @@ export fn Survey.begin_calibration(edit self, time_ms: Int) -> Notice fails Refu
 
   stamp = @check_time(time_ms)
   @aligner.begin_calibration(stamp) catch bad { fail refusal_of(bad) }
-  if @aligner.previous_stamp is some(examined) and examined >= stamp { :late } else { :in_time }
+  if not @aligner.may_have_used(stamp) { return :in_time }
+  @unwarned_until = @aligner.previous_stamp
+  :late
 }
 
 // Says when calibration gas was turned off. Readings count again once it has been flushed out, and
@@ -271,7 +280,7 @@ export fn Survey.next_plume(edit self) -> Plume? {
 
     if ended is some(plume) and not @is_spoiled(plume) {
       proof found_in_streams(@aligner, first, held, plume)
-      return plume
+      return @without_spoiled_ethane(plume)
     }
 
     spec first = @first_held()
@@ -281,7 +290,7 @@ export fn Survey.next_plume(edit self) -> Plume? {
   spec held = @detector.ledger.held
   plume = try @detector.flush(:finish)
   proof found_in_streams(@aligner, first, held, plume)
-  if @is_spoiled(plume) { none } else { plume }
+  if @is_spoiled(plume) { none } else { @without_spoiled_ethane(plume) }
 }
 
 // Returns the methane background as of the readings that `next_plume` has examined, or none if it's
@@ -344,6 +353,20 @@ proof fn found_in_streams(aligner: Aligner, first: Int, held: [Sample], plume: P
 fn Survey.is_spoiled(self, plume: Plume) -> Bool {
   delay_ms = @aligner.settings.methane_delay_ms
   @aligner.calibrations.spoils(plume.start_ms + delay_ms, plume.end_ms + delay_ms)
+}
+
+// Ethane is read ahead of the methane, so after a late notice it can have come from a calibration
+// that the plume itself is clear of.
+fn Survey.without_spoiled_ethane(self, plume: Plume) -> Plume {
+  settings = @aligner.settings
+  is_spoiled = @unwarned_until is some(stamp)
+    and plume.start_ms + settings.methane_delay_ms <= stamp
+    and @aligner.calibrations.spoils(
+      plume.start_ms + settings.ethane_delay_ms - settings.max_gap_ms,
+      plume.end_ms + settings.ethane_delay_ms + settings.max_gap_ms,
+    )
+
+  Plume { ..plume, ethane_ratio: if is_spoiled { none } else { plume.ethane_ratio } }
 }
 
 table refusal_of(bad: BadMark) -> Refusal {

@@ -46,9 +46,10 @@ pub type Aligner {
   claim if @is_flushing { not @calibrations.periods.is_empty() }
   claim @positions.reaches_back_to(@aligned_until())
   claim @ethane.reaches_back_to(@aligned_until() + @settings.ethane_delay_ms)
-  // A reading waits until every position that could bear on it is due.
+  // A reading waits until every position and ethane reading that could bear on it is due.
   claim if not @is_finished and @previous_stamp is some(previous) {
-    previous + @settings.max_gap_ms + @settings.max_lag_ms < (@methane.newest else -1)
+    previous + ethane_behind_ms(@settings) + @settings.max_gap_ms + @settings.max_lag_ms
+      < (@methane.newest else -1)
   }
   claim @calibrations.linger_ms
     == max(@settings.methane_delay_ms, @settings.ethane_delay_ms) + @settings.flush_ms
@@ -121,6 +122,12 @@ pub fn Aligner.end_calibration(edit self, stamp: Stamp) { @calibrations.end(stam
 
 pub fn Aligner.finish(edit self) { @is_finished = true }
 
+// Whether methane or ethane with this stamp may already have gone into a sample.
+pub fn Aligner.may_have_used(self, stamp: Stamp) -> Bool {
+  @previous_stamp is some(previous)
+    and stamp <= previous + ethane_behind_ms(@settings) + @settings.max_gap_ms
+}
+
 // Passes on the oldest methane reading, once all that bears on it has had time to arrive.
 // `learned_since` is the time of the oldest air in the background, if there is one.
 pub fn Aligner.next_event(edit self, learned_since: InletTime?) -> Event? {
@@ -180,7 +187,10 @@ pub fn Aligner.next_event(edit self, learned_since: InletTime?) -> Event? {
 fn Aligner.align_oldest(edit self) -> Sample {
   require not @methane.queue.is_empty()
   proved require @is_finished
-    or @methane.queue.items()[0].stamp + @settings.max_gap_ms + @settings.max_lag_ms
+    or @methane.queue.items()[0].stamp
+        + ethane_behind_ms(@settings)
+        + @settings.max_gap_ms
+        + @settings.max_lag_ms
       < (@methane.newest else -1)
   claim identical(@aligned, old @aligned + [result])
   claim (old self).aligned_until() < result.time == @aligned_until()
@@ -223,9 +233,12 @@ fn Aligner.readings_after(self, stamp: Stamp) -> List<Reading<Ppt>> {
 
 // Only the methane's clock ends the wait, so a stream that has died can't hold up a report.
 fn Aligner.wait_ms(self) -> Int {
-  ethane_behind = max(0, @settings.ethane_delay_ms - @settings.methane_delay_ms)
   ahead_ms = max(@settings.max_gap_ms, if @is_flushing { @settings.lull_ms } else { 0 })
-  ethane_behind + ahead_ms + @settings.max_lag_ms
+  ethane_behind_ms(@settings) + ahead_ms + @settings.max_lag_ms
+}
+
+fn ethane_behind_ms(settings: ValidSettings) -> Int {
+  max(0, settings.ethane_delay_ms - settings.methane_delay_ms)
 }
 
 fn ethane_at(

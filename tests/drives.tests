@@ -225,7 +225,11 @@ test "once a calibration is known, however late, its ethane is in no ratio" {
     survey.push_methane(second * 1000, if second is 50..=59 { 3000.0 } else { 2000.0 })
     survey.push_ethane(second * 1000 + 300, if second < begin { 2.0 } else { 500.0 })
     while survey.next_plume() is some(plume) { kept.push(plume) }
-    if second == told_at and survey.begin_calibration(begin * 1000) == :late { kept.clear() }
+    if second == told_at and survey.begin_calibration(begin * 1000) == :late {
+      kept.retain(plume => {
+        plume.end_ms + settings.ethane_delay_ms + settings.max_gap_ms < begin * 1000
+      })
+    }
   }
 
   expect kept.all(plume => (plume.ethane_ratio else 0.0) == 0.0)
