@@ -197,6 +197,16 @@ test "the ratio is unknown without ethane for the background and for half of the
   expect ratio(4, List.filled_by(70, second => second)) is none
 }
 
+test "a plume that falls between two ethane readings has no ratio" {
+  var survey = start()
+  survey.push_one_plume()
+  for second in 0..70 {
+    if second is not 60..=62 { survey.push_ethane(second * 1000, 2.0) }
+  }
+
+  expect survey.collect_all()[0].ethane_ratio == none
+}
+
 test "ethane between two readings is interpolated" {
   var survey = start()
   survey.push_one_plume()
