@@ -140,6 +140,37 @@ test "a leak is placed where the van passed it, whatever the hose's delay and th
   }
 }
 
+// A minute in which the van passes a pipeline leak of 3% ethane, with ethane at just these times.
+fn pipeline_ratio(peak_ms: Int, spread_ms: Int, methane_step_ms: Int, ethane_times: [Int]) -> F64? {
+  var entries = ethane_times.map(time => {
+    Entry { time, input: :ethane(2.0 + 30.0 * bell(time - peak_ms, spread_ms)) }
+  })
+
+  for time in 0..60_000 by methane_step_ms {
+    entries.push(Entry { time, input: :methane(2000.0 + 1000.0 * bell(time - peak_ms, spread_ms)) })
+  }
+
+  [plume] = replay(Settings.typical(0), entries) else panic("the leak is one plume")
+  plume.ethane_ratio
+}
+
+fn bell(offset_ms: Int, spread_ms: Int) -> F64 {
+  (-0.5 * (F64(offset_ms) / F64(spread_ms)).powi(2)).exp()
+}
+
+test "whichever ethane readings are missing, pipeline gas never looks like sewer gas" (seed: Int) {
+  var rng = random.new(seed)
+  first_ms = rng.below(1000)
+  missing_percent = each(0, 20, 50, 80)
+  times = List
+    .filled_by(60, second => first_ms + second * 1000)
+    .filter(_ => rng.below(100) >= missing_percent)
+  ratio = pipeline_ratio(40_000 + rng.below(1000), 700 + rng.below(3000), each(100, 1000), times)
+
+  if ratio is some(known) { expect 0.015 < known < 0.045 }
+  if missing_percent == 0 { expect ratio is some(known) and 0.027 < known < 0.033 }
+}
+
 test "what the analyzers read during a calibration changes no report" (seed: Int) {
   Drive { settings, entries } = random_drive(seed)
   gas = each(0.5, 80_000.0)
