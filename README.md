@@ -84,6 +84,8 @@ The numbers are the typical settings, and all can be changed.
    and the calm air that a small step spent under the threshold counts too. A step that sinks back
    to just under the threshold ends sooner, and also becomes the background.
 7. **Measure.** The location is the peak's. The ethane ratio is the ratio of the two excess areas.
+   It leaves out air between ethane readings that are further apart than the plume is wide (its area
+   over its peak), and is unknown if that leaves under half of the area.
 
 A week of readings at 10 Hz replays in about 6 s, in under 2 MB.
 

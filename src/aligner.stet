@@ -4,7 +4,7 @@ import ./calibrations { Calibrations }
 import ./location { Location }
 import ./settings { ValidSettings }
 import ./stream { Reading, Stream }
-import ./units { InletTime, Ppt, Sample, Stamp }
+import ./units { Ethane, InletTime, Ppt, Sample, Stamp }
 import ./washout { may_be_leftover }
 
 pub type Event = air(Sample) | calibration
@@ -246,13 +246,17 @@ fn ethane_at(
   time: InletTime,
   settings: ValidSettings,
   calibrations: Calibrations,
-) -> F64? {
+) -> Ethane? {
   proved require ethane.reaches_back_to(time + settings.ethane_delay_ms)
 
   stamp = time + settings.ethane_delay_ms
   readings = try ethane.advance_to(stamp, settings.max_gap_ms)
-  if calibrations.spoils(readings.before.stamp, readings.after.stamp) { return none }
-  readings.before.value + (readings.after.value - readings.before.value) * readings.share(stamp)
+  (before, after) = (readings.before, readings.after)
+  if calibrations.spoils(before.stamp, after.stamp) { return none }
+  Ethane {
+    ppb: before.value + (after.value - before.value) * readings.share(stamp),
+    interval_ms: after.stamp - before.stamp,
+  }
 }
 
 fn location_at(

@@ -36,7 +36,7 @@ pub fn Background.methane(self) -> Ppt? {
 // Returns none if no ethane was measured in the window. It's only asked for once a rise, so it's
 // worked out on the spot.
 pub fn Background.ethane(self) -> F64? {
-  values = @samples.filter_map(sample => sample.ethane).sorted_by(ppb => ppb)
+  values = @samples.filter_map(sample => sample.ethane?.ppb).sorted_by(ppb => ppb)
   if values.is_empty() { none } else { values[(values.size - 1) / 2] }
 }
 

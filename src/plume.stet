@@ -36,7 +36,8 @@ pub data Plume {
   // The excess over the background, summed over time, in ppb times seconds.
   area_ppb_s: F64,
   // The excess of ethane over that of methane, by volume, so 0.03 is 3%. Noise can make it a little
-  // negative. It's none if ethane wasn't measured before the rise, or for half of its area.
+  // negative. It's none if ethane wasn't measured before the rise, or for half of its area. That
+  // leaves out air between ethane readings that are further apart than its area over its peak.
   ethane_ratio: F64?,
   ending: Ending,
 }
@@ -89,6 +90,7 @@ pub fn describe(samples: [Sample], baseline: Baseline, ending: Ending) -> Plume 
     area += methane_area(sample, baseline)
   }
 
+  peak_excess_ppb = to_ppb(peak.methane - baseline.methane)
   Plume {
     start_ms: samples[0].time,
     peak_ms: peak.time,
@@ -96,20 +98,24 @@ pub fn describe(samples: [Sample], baseline: Baseline, ending: Ending) -> Plume 
     reading_count: samples.size,
     location: peak.location,
     background_ppb: to_ppb(baseline.methane),
-    peak_excess_ppb: to_ppb(peak.methane - baseline.methane),
+    peak_excess_ppb,
     area_ppb_s: area,
-    ethane_ratio: ethane_ratio(samples, baseline, area),
+    ethane_ratio: ethane_ratio(samples, baseline, area, peak_excess_ppb),
     ending,
   }
 }
 
 // Areas are compared, and not peaks, since one analyzer may smear a plume more than the other.
-fn ethane_ratio(samples: [Sample], baseline: Baseline, whole_area: F64) -> F64? {
+fn ethane_ratio(samples: [Sample], baseline: Baseline, whole_area: F64, peak_ppb: F64) -> F64? {
   clean_ethane = try baseline.ethane
+  width_ms = 1000.0 * whole_area / peak_ppb
   var ethane = 0.0, methane = 0.0
   for sample in samples {
-    ppb = sample.ethane else continue
-    ethane += (ppb - clean_ethane) * seconds(sample)
+    measured = sample.ethane else continue
+
+    // Most of the plume could have passed between two readings that are this far apart.
+    if F64(measured.interval_ms) > width_ms { continue }
+    ethane += (measured.ppb - clean_ethane) * seconds(sample)
     methane += methane_area(sample, baseline)
   }
 

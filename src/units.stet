@@ -21,14 +21,17 @@ pub type Ppt = Int where 0 <= it <= pure_gas_ppb * ppt_per_ppb
 
 pub fn to_ppb(ppt: Int) -> F64 { F64(ppt) / F64(ppt_per_ppb) }
 
+// Ethane that's interpolated between two readings which were `interval_ms` apart.
+pub data Ethane { ppb: F64, interval_ms: Size }
+
 // A methane reading, at the time when its air entered the hose.
 pub data Sample {
   time: InletTime,
   // How much of the drive this reading stands for.
   weight_ms: Int where 1 <= it <= day_ms,
   methane: Ppt,
-  // The ethane in the same air, in ppb, if that's known.
-  ethane: F64? = none,
+  // The ethane in the same air, if that's known.
+  ethane: Ethane? = none,
   // Where the van was at that time, if that's known.
   location: Location? = none,
 }
