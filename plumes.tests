@@ -207,6 +207,10 @@ test "a plume that falls between two ethane readings has no ratio" {
   expect survey.collect_all()[0].ethane_ratio == none
 }
 
+test "a plume has a ratio though the ethane began only a few seconds before it" {
+  expect ratio(4, List.filled_by(48, second => second)) == 0.03125
+}
+
 test "ethane between two readings is interpolated" {
   var survey = start()
   survey.push_one_plume()
