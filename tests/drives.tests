@@ -171,6 +171,14 @@ test "whichever ethane readings are missing, pipeline gas never looks like sewer
   if missing_percent == 0 { expect ratio is some(known) and 0.027 < known < 0.033 }
 }
 
+test "a plume has its ratio if any of the clean air before it has ethane" {
+  // The plume's lead begins after second 37.
+  first = each(0..=37)
+  times = List.filled_by(60 - first, at => (first + at) * 1000)
+  expect pipeline_ratio(40_000, 1000, each(100, 1000), times) is some(ratio)
+    and 0.027 < ratio < 0.033
+}
+
 test "what the analyzers read during a calibration changes no report" (seed: Int) {
   Drive { settings, entries } = random_drive(seed)
   gas = each(0.5, 80_000.0)
