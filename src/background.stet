@@ -33,10 +33,10 @@ pub fn Background.methane(self) -> Ppt? {
   @sorted_methane[(@sorted_methane.size - 1) / 2]
 }
 
-// Returns none if no ethane was measured in the window. It's only asked for once a rise, so it's
+// Returns none if no ethane was measured in this air. It's only asked for once a rise, so it's
 // worked out on the spot.
-pub fn Background.ethane(self) -> F64? {
-  values = @samples.filter_map(sample => sample.ethane?.ppb).sorted_by(ppb => ppb)
+pub fn median_ethane(samples: [Sample]) -> F64? {
+  values = samples.filter_map(sample => sample.ethane?.ppb).sorted_by(ppb => ppb)
   if values.is_empty() { none } else { values[(values.size - 1) / 2] }
 }
 

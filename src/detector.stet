@@ -1,6 +1,6 @@
 // Decides which readings are background and which are plumes, one reading at a time.
 
-import ./background { Background }
+import ./background { Background, median_ethane }
 import ./ledger { Clean, Dropouts, Ledger }
 import ./lull { HeadStart, Lull, Lulls, is_calm, is_within_drift }
 import ./plume { Baseline, Ending, Plume, describe }
@@ -370,8 +370,10 @@ fn Detector.look_for_rise(edit self, latest: Sample) {
   edge = @ledger.held.find_last_where(sample => not is_raised(@settings, sample.methane - methane))
   start = max(too_old, edge.map(at => at + 1) else 0)
   raised_lead = if start == too_old { @raised_lead(@ledger.held[start], latest) } else { none }
-  baseline = Baseline { methane, ethane: @ledger.background.ethane() }
-  @rise = Rise.new(baseline, raised_lead, latest, @head_start_ms(latest))
+
+  // If the ethane has only just begun, none of it has been learned yet.
+  ethane = median_ethane(@ledger.background.samples) else median_ethane(@ledger.held[..start])
+  @rise = Rise.new(Baseline { methane, ethane }, raised_lead, latest, @head_start_ms(latest))
   @ledger.learn(start, @dropouts())
 }
 
