@@ -102,6 +102,11 @@ test "a dropout just after a step has leveled off isn't followed by a plume" {
   expect detect(air).map(outline) == [(100, 159, 2000.0)]
 }
 
+test "a shallow dropout just after the start of a climb isn't followed by a plume" {
+  air = List.filled_by(200, t => F64(2000 + 2 * t - if t is 1..=4 { 90 } else { 0 }))
+  expect detect(air).map(outline) == []
+}
+
 // A made-up drive that knows where its leaks are. It goes up to the limits that README.md gives.
 type Drive {
   rng: random.Rng,
