@@ -379,3 +379,15 @@ test "on level air, no dropout of up to 10 s is followed by a plume, however new
 
   expect detect(air).map(outline) == [(100, 159, 2000.0)]
 }
+
+test "no dropout of up to 5 s is followed by a plume, whatever its depth and the drift" {
+  drift_ppb_per_s = each(-2, 0, 1, 2)
+  depth_ppb = each(15, 30, 45, 60, 75, 90, 105, 120, 135, 1500)
+  start = each(1..25)
+  end = start + each(1..=5)
+  air = List.filled_by(100, t => {
+    F64(2500 + drift_ppb_per_s * t - if start <= t < end { depth_ppb } else { 0 })
+  })
+
+  expect detect(air).map(outline) == []
+}
