@@ -38,7 +38,7 @@
   level air, a slow tail and a lull in a long wait stay in their plumes.
 - Clean air that's more than the edge below the background for over `fall_ms` (10 s) becomes the
   background at once. A shorter fall is a dropout. While the background is under `fall_ms` old, a
-  reading that's the threshold or more below it isn't learned.
+  reading that's more than the edge below it isn't learned.
 - The background is learned afresh at the start, after a calibration, and after a gap of over
   `steady_ms`. The first reading is then taken for background, so a plume that the van is already in
   is missed, unless it's above the ambient limit. Then it's measured against that limit, and its

@@ -380,7 +380,7 @@ fn Detector.look_for_rise(edit self, latest: Sample) {
 // A background that has only just been learned has too few readings to outvote a dropout.
 fn Detector.dropouts(self) -> Dropouts? {
   Dropouts {
-    at_most: try @ledger.background.methane() - @settings.threshold_ppb * ppt_per_ppb,
+    below: try @ledger.background.methane() - @settings.edge_ppb * ppt_per_ppb,
     until: try @ledger.background.since() + @settings.fall_ms,
   }
 }

@@ -259,7 +259,7 @@ fn Model.learn(edit self, from: Int, to: Int) {
   background = @background()
   kept = @drive[from..to].filter(sample => {
     is_early = oldest_ms is some(time) and sample.time - time <= @settings.fall_ms
-    not is_early or background - sample.methane < @settings.threshold_ppb * 1000
+    not is_early or background - sample.methane <= @settings.edge_ppb * 1000
   })
 
   @clean.extend(kept)

@@ -10,8 +10,8 @@ pub data Span { first: InletTime, last: InletTime, background: Clean? }
 
 pub data Clean { time: InletTime, methane: Ppt }
 
-// The readings that are this low, up to this time.
-pub data Dropouts { at_most: Int, until: Int }
+// The readings that are below this level, up to this time.
+pub data Dropouts { below: Int, until: Int }
 
 pub type Ledger {
   pub readonly held: List<Sample> = [],
@@ -105,7 +105,7 @@ pub fn Ledger.learn(edit self, count: Int, dropouts: Dropouts? = none) {
   if count == 0 { return }
   @settled_until = @held[count - 1].time
   for sample in @held[..count] {
-    if dropouts is some(low) and sample.methane <= low.at_most and sample.time <= low.until {
+    if dropouts is some(low) and sample.methane < low.below and sample.time <= low.until {
       continue
     }
 
