@@ -41,6 +41,18 @@ test "a broad plume that's passed slowly is one plume" {
   expect plumes[0].peak_ms == 300_000 and plumes[0].peak_excess_ppb >= 980.0
 }
 
+// Level air, with a bell-shaped plume at 300 s whose standard deviation is `spread` seconds.
+fn bell(height: Int, spread: Int) -> List<F64> {
+  List.filled_by(600, t => {
+    (2000.0 + F64(height) * (-0.5 * (F64(t - 300) / F64(spread)).powi(2)).exp()).round()
+  })
+}
+
+test "a small broad plume isn't cut off at its crest" {
+  expect detect(bell(200, 30)).map(p => (p.start_ms, p.end_ms, p.ending))
+    == [(268_000, 332_000, :background)]
+}
+
 test "gusty gas that the van waits in isn't background" {
   air = List.filled_by(500, t => if t is 100..=399 { 2800 + 200 * (t % 3) } else { 2000 })
   expect detect(with_leaks(air, 200, [405])).map(outline)
