@@ -53,6 +53,16 @@ test "a small broad plume isn't cut off at its crest" {
     == [(268_000, 332_000, :background)]
 }
 
+test "a bell-shaped plume on level air is reported whole, if at all" {
+  methane = bell(10 * each(11..60), each(1..=40))
+  plumes = detect(methane)
+  expect plumes.size <= 1
+  for plume in plumes {
+    expect plume.ending == :background
+    expect methane[plume.end_ms / 1000 + 1] < plume.background_ppb + 100.0
+  }
+}
+
 test "gusty gas that the van waits in isn't background" {
   air = List.filled_by(500, t => if t is 100..=399 { 2800 + 200 * (t % 3) } else { 2000 })
   expect detect(with_leaks(air, 200, [405])).map(outline)
