@@ -29,7 +29,7 @@
   `lull_gap_ms` (20 s) apart, each within `drift_ppb_per_min` (180) of the one before. Calm air that
   goes on after a lull counts too, and a split at a valley doesn't start the count again.
 - If a rise goes straight into a lull, the calm or drifting air that led up to it counts toward those
-  `steady_ms` too, rounded up to whole lulls.
+  `steady_ms` too, rounded up to whole lulls, as long as the air is within the edge of the peak.
 - If a tail runs out of `skirt_ms` in ambient air that's still within 50 ppb (`lull_percent`) of the
   threshold, the background is learned afresh from that air, unless the plume rose out of level air
   and stands clear of it. If its peak is within the edge of that air, the plume has leveled off.

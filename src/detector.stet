@@ -195,7 +195,10 @@ fn Detector.end_before(edit self, next: Sample) -> Plume? {
 
   // A drift or a passing leak breaks a plateau, but not a run of lulls.
   lull = try completed
-  if rise.lulls.calm_ms() < @settings.steady_ms or not is_ambient(@settings, next) { return none }
+  if rise.calm_ms(next, @settings) < @settings.steady_ms or not is_ambient(@settings, next) {
+    return none
+  }
+
   @end_at_lull(lull, :leveled_off)
 }
 
@@ -297,6 +300,13 @@ fn Rise.has_stayed_up(self, next: Sample, settings: ValidSettings) -> Bool {
     and is_calm(settings, settings.threshold_ppb * ppt_per_ppb - excess)
     and is_ambient(settings, next)
     and (@raised_lead is not none or not is_high(settings, @peak - next.methane))
+}
+
+// How long the rise counts as having been calm. The head start is for a step that was slow to reach
+// the threshold, and would cut off a broad plume that has only just passed its crest.
+fn Rise.calm_ms(self, next: Sample, settings: ValidSettings) -> Int {
+  has_crested = is_raised(settings, @peak - next.methane)
+  @lulls.calm_ms() + if has_crested { 0 } else { @lulls.head_start_ms() }
 }
 
 // Whether the air before the rise could have drifted to this lull, which `last` completes. A lull

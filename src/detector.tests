@@ -386,8 +386,10 @@ fn Model.find_end(self, onsets: [Int], onset: Onset) -> End {
       return End { at, ending: :leveled_off }
     }
 
+    has_crested = excess[@peak(from, at)] - excess[at] > @settings.edge_ppb * 1000
+    credited = if has_crested { Onset { ..onset, head_start_ms: 0 } } else { onset }
     if completed is not none
-        and @calm_ms(lulls, onset) >= @settings.steady_ms
+        and @calm_ms(lulls, credited) >= @settings.steady_ms
         and @drive[at].methane <= @settings.ambient_limit_ppb * 1000 {
       return End { at, ending: :leveled_off, lull: completed }
     }

@@ -10,7 +10,7 @@ pub data Lull { since: InletTime, level: Ppt }
 pub type HeadStart = Int where 0 <= it <= 2 * day_ms
 
 pub type Lulls { stretch: Stretch, run: Run? = none }
-  claim if @run is some(run) { 0 <= run.calm_ms <= run.calm_until + 3 * day_ms }
+  claim if @run is some(run) { 0 <= run.calm_ms <= run.calm_until + day_ms }
 
 // The latest calm readings, which may yet make a lull.
 type Stretch {
@@ -24,7 +24,7 @@ type Stretch {
 
 // Lulls that follow one another at the same level, or at a drifting one. The calm air that goes on
 // after a lull is part of the run too, and a leak that's passed between two lulls isn't.
-type Run { last: Lull, calm_until: InletTime, calm_ms: Int }
+type Run { last: Lull, calm_until: InletTime, calm_ms: Int, head_start_ms: HeadStart }
 
 pub fn Lulls.new(first: Sample, head_start_ms: HeadStart) -> Lulls {
   Lulls { stretch: Stretch.new(first, head_start_ms) }
@@ -39,6 +39,9 @@ pub spec fn Lulls.is_no_later_than(self, time: Int) -> Bool {
 
 // How much calm air the latest run of lulls has had.
 pub fn Lulls.calm_ms(self) -> Int { @run?.calm_ms else 0 }
+
+// How much calm air led up to the latest run, if that began with the rise.
+pub fn Lulls.head_start_ms(self) -> HeadStart { @run?.head_start_ms else 0 }
 
 // Has the next lull begin no earlier than `first`. The run goes on.
 pub fn Lulls.begin_at(edit self, first: Sample) { @stretch = Stretch.new(first) }
@@ -64,13 +67,13 @@ pub fn Lulls.add(edit self, next: Sample, settings: ValidSettings) -> Lull? {
   if next.time - since < settings.lull_ms { return none }
 
   lull = Lull { since, level: @stretch.median() }
-  calm_ms = if @run is some(run) and run.is_continued_by(lull, settings) {
-    run.calm_ms + next.time - max(run.calm_until, since)
+  (calm_ms, head_start_ms) = if @run is some(run) and run.is_continued_by(lull, settings) {
+    (run.calm_ms + next.time - max(run.calm_until, since), run.head_start_ms)
   } else {
-    @stretch.head_start_ms + next.time - since
+    (next.time - since, @stretch.head_start_ms)
   }
 
-  @run = Run { last: lull, calm_until: next.time, calm_ms }
+  @run = Run { last: lull, calm_until: next.time, calm_ms, head_start_ms }
   @begin_at(next)
   lull
 }

@@ -53,11 +53,15 @@ test "a small broad plume isn't cut off at its crest" {
     == [(268_000, 332_000, :background)]
 }
 
-test "a bell-shaped plume on level air is reported whole, if at all" {
+test "a bell-shaped plume on level air is reported whole, unless it lasts as long as a step" {
   methane = bell(10 * each(11..60), each(1..=40))
   plumes = detect(methane)
   expect plumes.size <= 1
   for plume in plumes {
+    expect methane[plume.peak_ms / 1000] == methane[300]
+
+    // With its 10 s of tail, that makes the 60 s after which steady air is a step.
+    if methane.count(ppb => ppb >= plume.background_ppb + 100.0) > 50 { continue }
     expect plume.ending == :background
     expect methane[plume.end_ms / 1000 + 1] < plume.background_ppb + 100.0
   }
