@@ -67,6 +67,11 @@ class Replay(unittest.TestCase):
         self.assertEqual((result.returncode, result.stderr.splitlines()), (1, expected))
         self.assertEqual(len(plumes_of(result)), 1)
 
+    def test_a_reading_with_a_zero_byte_is_not_cut_short(self):
+        result = run(["methane 0 20\0\0", *one_plume()[1:]], "4000")
+        self.assertEqual((result.returncode, result.stderr), (1, "line 1: can't read this line\n"))
+        self.assertEqual([plume["background_ppb"] for plume in plumes_of(result)], ["2000"])
+
     def test_a_bad_delay_is_refused(self):
         for arguments in [[], ["soon"], ["-1"], ["86400001"], ["0", "-1"], ["0", "0", "0"]]:
             result = run([], *arguments)
