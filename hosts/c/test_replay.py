@@ -72,6 +72,13 @@ class Replay(unittest.TestCase):
         self.assertEqual((result.returncode, result.stderr), (1, "line 1: can't read this line\n"))
         self.assertEqual([plume["background_ppb"] for plume in plumes_of(result)], ["2000"])
 
+    def test_a_zero_byte_anywhere_in_any_line_is_pointed_out(self):
+        good = ["methane 10 2000", "ethane 10 2.5", "fix 10 51.5 0.5", "no_fix 20",
+                "begin_calibration 10", "end_calibration 20"]
+        damaged = [line[:at] + "\0" + line[at + 1:] for line in good for at in range(len(line) + 1)]
+        expected = [f"line {at + 1}: can't read this line" for at in range(len(damaged))]
+        self.assertEqual(run(damaged, "0").stderr.splitlines(), expected)
+
     def test_a_bad_delay_is_refused(self):
         for arguments in [[], ["soon"], ["-1"], ["86400001"], ["0", "-1"], ["0", "0", "0"]]:
             result = run([], *arguments)
