@@ -55,8 +55,10 @@ static const char *refusal(plumes_NothingOrRefusal result) {
 }
 
 // Passes one line of the log to the survey. Returns what's wrong with it, or NULL.
-static const char *push_line(plumes_Survey *survey, char *line) {
+static const char *push_line(plumes_Survey *survey, char *line, size_t size) {
   const char *const unreadable = "can't read this line";
+  if (memchr(line, '\0', size)) return unreadable;
+
   const char *const spaces = " \t\r\n";
   char *words[MAX_WORDS];
   int count = 0;
@@ -139,8 +141,9 @@ int main(int argc, char **argv) {
   int status = 0;
   char *line = NULL;
   size_t capacity = 0;
-  for (long number = 1; getline(&line, &capacity, stdin) != -1; number++) {
-    const char *problem = push_line(survey, line);
+  ssize_t size;
+  for (long number = 1; (size = getline(&line, &capacity, stdin)) != -1; number++) {
+    const char *problem = push_line(survey, line, size);
     if (problem) {
       fprintf(stderr, "line %ld: %s\n", number, problem);
       status = 1;
