@@ -29,7 +29,7 @@ pub type Refusal =
   // The survey has finished.
   | finished
 
-// Whether the survey heard of a calibration before it could have used any of its methane or ethane.
+// Whether the survey heard of a calibration before it used any of its methane or ethane.
 pub type Notice =
   | in_time
   // It holds all the same, but check the plumes that you already have, whose times are the inlet's.
@@ -172,19 +172,18 @@ export fn Survey.begin_calibration(edit self, time_ms: Int) -> Notice fails Refu
   }
 
   // A notice is in time if it keeps to `max_lag_ms`, and only if no reading that has been examined
-  // could have had its methane or its ethane from the calibration.
+  // had its methane or its ethane from the calibration.
   claim if succeeds and not (old @aligner).is_overdue(time_ms) { result == :in_time }
   claim if succeeds and result == :in_time {
-    settings = @aligner.settings
     every sample in @aligner.aligned {
-      sample.time + settings.methane_delay_ms < time_ms
-        and sample.time + settings.ethane_delay_ms + settings.max_gap_ms < time_ms
+      sample.time + @aligner.settings.methane_delay_ms < time_ms
+        and (sample.ethane?.after else -1) < time_ms
     }
   }
 
   stamp = @check_time(time_ms)
   @aligner.begin_calibration(stamp) catch bad { fail refusal_of(bad) }
-  if not @aligner.may_have_used(stamp) { return :in_time }
+  if not @aligner.has_used(stamp) { return :in_time }
   @unwarned_until = @aligner.previous_stamp
   :late
 }
@@ -271,6 +270,14 @@ export fn Survey.next_plume(edit self) -> Plume? {
   spec var first = @first_held()
   while @aligner.next_event(@detector.ledger.background.since()) is some(event) {
     invariant first == @first_held()
+
+    // The prover can find these two, but only by a long search.
+    invariant @detector.ledger.continues((old self).detector.ledger)
+    invariant every at in found_before..@detector.ledger.plumes.size {
+      span = @detector.ledger.plumes[at]
+      delay_ms = settings.methane_delay_ms
+      @aligner.calibrations.spoils(span.first + delay_ms, span.last + delay_ms)
+    }
 
     spec held = @detector.ledger.held + if event is :air(sample) { [sample] } else { [] }
     ended = match event {

@@ -22,6 +22,8 @@ pub type Aligner {
   is_flushing: Bool = false,
   // The stamp of the last methane reading that was passed on.
   pub readonly previous_stamp: Stamp? = none,
+  // The stamp of the latest ethane reading that has gone into a sample.
+  ethane_used_until: Stamp? = none,
   pub readonly is_finished: Bool = false,
   // The sample that was made of each methane reading that has left the queue.
   pub readonly aligned: ProofOnly<List<Sample>> = proof_only([]),
@@ -41,6 +43,13 @@ pub type Aligner {
   }
   claim every sample in @air {
     any other in @aligned { identical(other, sample) }
+  }
+  claim every sample in @aligned {
+    (sample.ethane?.after else -1) <= (@ethane_used_until else -1)
+  }
+  claim if @ethane_used_until is some(stamp) {
+    @previous_stamp is not none
+      and stamp <= @aligned_until() + @settings.ethane_delay_ms + @settings.max_gap_ms
   }
   claim @announced <= @calibrations.periods.size
   claim if @is_flushing { not @calibrations.periods.is_empty() }
@@ -122,10 +131,9 @@ pub fn Aligner.end_calibration(edit self, stamp: Stamp) { @calibrations.end(stam
 
 pub fn Aligner.finish(edit self) { @is_finished = true }
 
-// Whether methane or ethane with this stamp may already have gone into a sample.
-pub fn Aligner.may_have_used(self, stamp: Stamp) -> Bool {
-  @previous_stamp is some(previous)
-    and stamp <= previous + ethane_behind_ms(@settings) + @settings.max_gap_ms
+// Whether any methane or ethane from this stamp on has gone into a sample.
+pub fn Aligner.has_used(self, stamp: Stamp) -> Bool {
+  stamp <= max(@previous_stamp else -1, @ethane_used_until else -1)
 }
 
 // Passes on the oldest methane reading, once all that bears on it has had time to arrive.
@@ -209,6 +217,10 @@ fn Aligner.align_oldest(edit self) -> Sample {
     location: location_at(edit @positions, time, @settings),
   }
 
+  if sample.ethane is some(used) {
+    @ethane_used_until = max(@ethane_used_until else 0, used.after)
+  }
+
   @aligned = proof_only(@aligned + [sample])
   sample
 }
@@ -255,7 +267,8 @@ fn ethane_at(
   if calibrations.spoils(before.stamp, after.stamp) { return none }
   Ethane {
     ppb: before.value + (after.value - before.value) * readings.share(stamp),
-    interval_ms: after.stamp - before.stamp,
+    before: before.stamp,
+    after: after.stamp,
   }
 }
 

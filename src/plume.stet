@@ -114,7 +114,7 @@ fn ethane_ratio(samples: [Sample], baseline: Baseline, whole_area: F64, peak_ppb
     measured = sample.ethane else continue
 
     // Most of the plume could have passed between two readings that are this far apart.
-    if F64(measured.interval_ms) > width_ms { continue }
+    if F64(measured.after - measured.before) > width_ms { continue }
     ethane += (measured.ppb - clean_ethane) * seconds(sample)
     methane += methane_area(sample, baseline)
   }

@@ -21,8 +21,8 @@ pub type Ppt = Int where 0 <= it <= pure_gas_ppb * ppt_per_ppb
 
 pub fn to_ppb(ppt: Int) -> F64 { F64(ppt) / F64(ppt_per_ppb) }
 
-// Ethane that's interpolated between two readings which were `interval_ms` apart.
-pub data Ethane { ppb: F64, interval_ms: Size }
+// Ethane that's interpolated between the two readings with these stamps.
+pub data Ethane { ppb: F64, before: Stamp, after: Stamp }
 
 // A methane reading, at the time when its air entered the hose.
 pub data Sample {
