@@ -81,6 +81,11 @@ spec fn Survey.accepts<T: Plain>(self, time_ms: Int, stream: Stream<T>) -> Bool 
 }
 
 export fn Survey.new(settings: Settings) -> Survey fails BadSetting {
+  claim succeeds == (settings.find_bad() is none)
+  claim every delay_ms in 0..=86_400_000 {
+    if settings == Settings.typical(delay_ms) { succeeds }
+  }
+
   claim if succeeds {
     result.aligner.settings == settings and not result.aligner.is_finished
   }

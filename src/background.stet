@@ -48,6 +48,7 @@ pub fn Background.time(self) -> InletTime? { @samples.get((@samples.size - 1) / 
 
 // Adds a sample of clean air, and drops the old ones that the window no longer needs.
 pub fn Background.learn(edit self, sample: Sample) {
+  claim @samples.last() is some(newest) and identical(newest, sample)
   claim every kept in @samples {
     identical(kept, sample) or any earlier in old @samples { identical(kept, earlier) }
   }
@@ -75,6 +76,7 @@ fn Background.drop_oldest(edit self) {
 pub fn Background.forget(edit self) { self = Background { window_ms: @window_ms } }
 
 pub fn Background.forget_before(edit self, time: InletTime) {
+  claim if @since() is some(oldest) { oldest >= time }
   claim every kept in @samples {
     any earlier in old @samples { identical(kept, earlier) }
   }
