@@ -6,6 +6,20 @@
   step spoils the first lull of a rise that the climb had begun, or noise makes the lulls look like
   a faster climb. A looser test for lulls would let gusty gas level off sooner too, so README.md
   gives it as a limit, and these steps are held to 150 s.
+- Is that 60 s worth cutting small slow plumes short? To keep it, the calm air before a rise counts
+  toward leveling off. So a plume of under about 300 ppb that lingers at its crest can level off
+  there, and lose up to half of its area, even on level air. Without that rule, a small step on a
+  climb takes up to 85 s.
+- Should a reading under `ambient_floor_ppb` be refused, as zero is? Today it's air. So a dropout in
+  a plume or a step makes two reports of it, and one soon after a leak on the fastest climb can be
+  followed by a false plume. Refusing would spare most deep dropouts that, but would change how
+  plumes on level air are split.
+- Should a slow climb past the ambient limit be reported? Today a drift is followed however high it
+  goes, so a climb of 2 ppb a second to 10,000 ppb gives no report. The background could stop at the
+  limit, but all of the air above it would then be one plume, which would take in the leaks there.
+- Should one wild time be refused? Today a time far in the future is taken, and the rest of that
+  stream is refused, so one bad fix leaves every later plume without a location. A limit on jumps
+  would also refuse the readings after a long stop.
 
 ## Rules that must always hold
 1. No reading belongs to two plumes.

@@ -109,22 +109,27 @@ clear air on each side, in ambient air with a few ppb of noise. These are the li
 - **A dropout** in clean air isn't followed by a plume if it lasts at most 5 s, or 10 s on level air.
   A longer one can be taken for a step down and a step up. So can one at the very first reading,
   at the start or after a calibration or a long gap, since that reading is taken for background.
-- **A gap** in the methane keeps the background, so a climb of 100 ppb across one is a step up.
+  On a climb of over 1.5 ppb a second, even a short one soon after a leak can be followed by a false
+  step of about 200 ppb. A dropout inside a plume or a step ends it, and the rest is another.
+- **A gap** in the methane keeps the background, so a climb across one is a step up. So is a climb
+  during a long wait in gusty gas, counted from when the van leaves it.
 
-Slow plumes that overlap, and those that take several minutes to pass, can look like a moving
-background. One may then end at a lull, and the next be measured from there.
+Slow plumes can look like a moving background, if they overlap, stay over the threshold for about a
+minute, or are small and linger at their crest. One may then end early, and the next be measured
+from there. One that climbs no faster than about 4 ppb a second may not be reported at all.
 
 ## What's proved, and what's tested
 Proved, for any readings, settings and order of calls:
 - **Good input is taken and kept.** Until `finish`, a reading or a calibration mark is accepted if
   it's in range and in order, and is added just as it was given, with methane rounded to 0.001 ppb.
-  A refused call changes nothing.
+  A refused call changes nothing. The typical settings are accepted, for any delay up to a day.
 - **No reading belongs to two plumes:** each reported plume begins after the one before it has
   ended.
 - **A plume never raises the background.** The learned background is always the value of a reading
   that's outside every plume. A plume's `background_ppb` is that value as it was when the rise
   reached the threshold, or the ambient limit if none had been learned. That it's the median of the
-  latest clean air is only tested.
+  latest clean air is only tested. A plume here is what the detector found, so gas that it missed,
+  or that's left when a plume levels off, does become background.
 - **A plume is placed where the van was when the air entered the hose.** Its `peak_ms` is the stamp
   of its highest reading, less the hose's delay. Its location is interpolated between the fixes on
   each side of that time, and is unknown if either is missing or a `push_no_fix`, or they're over
@@ -133,12 +138,16 @@ Proved, for any readings, settings and order of calls:
   with the code, so that's only proved to keep the latitude between the fixes' and the longitude in
   range. The rest of it is tested.
 - **A plume is reported with or without a fix.** Every methane reading is examined once it's due by
-  the methane's own clock, unless a calibration drops it. One that reaches the threshold is part of
-  a rise. A rise always ends as a plume, unless it was marked as possible drift, and every plume is
-  handed out unless it overlaps a calibration. Which rises are marked, and when a rise ends before
-  `finish`, are only tested.
-- **A calibration is never reported.** No plume is handed out that overlaps one that the survey has
-  been told of, or the flush after it. Each plume is checked for that as it's handed out.
+  the methane's own clock, unless a calibration drops it, which goes on after the flush for as long
+  as it looks like leftover gas. One that reaches the threshold is part of a rise. A rise always
+  ends as a plume, unless it was marked as possible drift, and every plume is handed out unless it
+  overlaps a calibration or its flush. Which rises are marked, and when a rise ends before `finish`,
+  are only tested.
+- **No plume is handed out that overlaps a calibration** that the survey has been told of, or the
+  flush after it. Each plume is checked for that as it's handed out. `begin_calibration` says
+  `in_time` if it keeps to `max_lag_ms`, and `late` if methane or ethane from its time on has
+  already been used. That gas which outlasts the flush gives no report is only tested, and NOTES.md
+  says when it still can.
 - **No call panics,** which `stet release` proves. Running out of memory still aborts.
 
 The proofs are about the Stet source, and rely on Stet's standard library and compiler.
@@ -158,6 +167,7 @@ Only tested:
 - That losing the receiver changes nothing but the locations, that calibration gas changes no
   report, that the interleaving of the streams doesn't matter, and that a location is where a
   steadily moving van really was. These are tried on generated drives.
-- Sizes, ethane ratios and the ethane's delay, which settings are refused, and the `late` notice, by
-  examples.
+- That a ratio is unknown, or within half of the truth, whichever ethane readings are missing, and
+  that a late notice keeps calibration gas out of later ratios, also on generated drives.
+- Sizes, exact ethane ratios, the ethane's delay and which settings are refused, by examples.
 - The C caller, on a twelve-hour made-up drive. Nothing has been tried on a real van's data.

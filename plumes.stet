@@ -228,7 +228,7 @@ export fn Survey.next_plume(edit self) -> Plume? {
       and (old self).detector.ledger.settled_until < plume.start_ms <= plume.end_ms
   }
 
-  // **A calibration is never reported,** whether its gas went in at the inlet or at the analyzer.
+  // **No plume overlaps a calibration,** whether its gas went in at the inlet or at the analyzer.
   spec settings = (old @aligner).settings
   claim if result is some(plume) {
     every period in @aligner.calibrations.periods {

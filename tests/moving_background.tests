@@ -417,3 +417,28 @@ test "no dropout of up to 5 s is followed by a plume, whatever its depth and the
 
   expect detect(air).map(outline) == []
 }
+
+test "on a drift of up to 1.5 ppb a second, no plume begins after a dropout that follows a leak" {
+  drift_ppb_per_s = each(-2.0, 0.0, 1.0, 1.5)
+  depth_ppb = each(90.0, 1500.0)
+  start = 110 + 3 * each(0..14)
+  end = start + each(1, 5)
+  air = List.filled_by(300, t => {
+    excess_ppb = if t is 100..=109 { 500.0 } else if start <= t < end { -depth_ppb } else { 0.0 }
+    2500.0 + drift_ppb_per_s * F64(t) + excess_ppb
+  })
+
+  expect detect(air).filter(plume => plume.start_ms >= start * 1000) == []
+}
+
+test "over 60 s after a long wait in gusty gas on a drift, a leak has its own report" {
+  drift_ppb_per_s = each(-2, -1, 0, 1, 2)
+  left_at = 100 + 30 * each(1..=10)
+  air = List.filled_by(600, t => {
+    3000 + drift_ppb_per_s * t + if 100 <= t < left_at { 900 + 150 * (t % 3) } else { 0 }
+  })
+
+  leak = detect(with_leaks(air, 250, [left_at + 62])).last() else panic("there are plumes")
+  expect (leak.peak_ms / 1000, leak.ending) == (left_at + 62, :background)
+  expect leak.start_ms > (left_at + 40) * 1000 and (leak.peak_excess_ppb - 250.0).abs() < 150.0
+}
