@@ -179,6 +179,25 @@ test "a plume has its ratio if any of the clean air before it has ethane" {
     and 0.027 < ratio < 0.033
 }
 
+// Five minutes of methane, read once a second.
+fn methane_each_second(ppb_at: fn(Int) -> F64) -> List<Entry> {
+  List.filled_by(300, t => Entry { time: t * 1000, input: :methane(ppb_at(t)) })
+}
+
+// The same for ethane, which is read this long after each second.
+fn ethane_each_second(offset_ms: Int, ppb_at: fn(Int) -> F64) -> List<Entry> {
+  List.filled_by(300, t => Entry { time: t * 1000 + offset_ms, input: :ethane(ppb_at(t)) })
+}
+
+test "a plume of one reading has a ratio from the ethane on each side of it" {
+  height_ppb = each(300.1, 300.2)
+  methane = methane_each_second(t => if t == 100 { 2000.0 + height_ppb } else { 2000.0 })
+  ethane = ethane_each_second(500, t => if t is 99 | 100 { 11.0 } else { 2.0 })
+  plumes = replay(Settings.typical(0), ethane + methane)
+  expect plumes.size == 1
+  expect plumes[0].ethane_ratio is some(ratio) and (ratio - 9.0 / height_ppb).abs() < 1e-12
+}
+
 test "what the analyzers read during a calibration changes no report" (seed: Int) {
   Drive { settings, entries } = random_drive(seed)
   gas = each(0.5, 80_000.0)
