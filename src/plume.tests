@@ -1,0 +1,35 @@
+import ./units { Ethane }
+
+const clean_air = Baseline { methane: 2_000_000, ethane: 2.0 }
+
+// The ratio of a flat-topped plume. Each reading's ethane is from readings that are this far apart,
+// or is missing.
+fn flat_ratio(height_ppt: Int, step_ms: Int, spacings_ms: [Int?]) -> F64? {
+  samples = List.filled_by(spacings_ms.size, at => Sample {
+    time: at * step_ms,
+    weight_ms: step_ms,
+    methane: clean_air.methane + height_ppt,
+    ethane: spacings_ms[at].map(after => Ethane { ppb: 11.0, before: 0, after }),
+  })
+
+  describe(samples, clean_air, :background).ethane_ratio
+}
+
+test "at any height, ethane counts if its readings are no further apart than the plume is wide" {
+  step_ms = each(100, 333, 1000)
+  count = each(1..=5)
+  for height_ppt in 300_000..400_000 by 100 {
+    expect flat_ratio(height_ppt, step_ms, List.filled(count, some(count * step_ms))) is not none
+    expect flat_ratio(height_ppt, step_ms, List.filled(count, some(count * step_ms + 1))) is none
+  }
+}
+
+test "at any height, ethane for exactly half of the area is enough" {
+  step_ms = each(100, 333, 1000)
+  half = each(1..=8)
+  spacings_ms: List<Int?> = List.filled_by(2 * half, at => if at < half { some(0) } else { none })
+  for height_ppt in 300_000..400_000 by 100 {
+    expect flat_ratio(height_ppt, step_ms, spacings_ms) is not none
+    expect flat_ratio(height_ppt, step_ms, spacings_ms[1..]) is none
+  }
+}
