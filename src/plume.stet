@@ -80,7 +80,7 @@ pub fn describe(samples: [Sample], baseline: Baseline, ending: Ending) -> Plume 
       and every sample in samples { sample.methane <= top.methane }
   }
 
-  var peak = samples[0], area = 0.0
+  var peak = samples[0], area = i128(0)
   for at, sample in samples {
     invariant any top in samples { identical(top, peak) }
     invariant every earlier in samples[..at] { earlier.methane <= peak.methane }
@@ -90,7 +90,7 @@ pub fn describe(samples: [Sample], baseline: Baseline, ending: Ending) -> Plume 
     area += methane_area(sample, baseline)
   }
 
-  peak_excess_ppb = to_ppb(peak.methane - baseline.methane)
+  peak_ppt = peak.methane - baseline.methane
   Plume {
     start_ms: samples[0].time,
     peak_ms: peak.time,
@@ -98,33 +98,35 @@ pub fn describe(samples: [Sample], baseline: Baseline, ending: Ending) -> Plume 
     reading_count: samples.size,
     location: peak.location,
     background_ppb: to_ppb(baseline.methane),
-    peak_excess_ppb,
-    area_ppb_s: area,
-    ethane_ratio: ethane_ratio(samples, baseline, area, peak_excess_ppb),
+    peak_excess_ppb: to_ppb(peak_ppt),
+    area_ppb_s: to_ppb_s(area),
+    ethane_ratio: ethane_ratio(samples, baseline, area, peak_ppt),
     ending,
   }
 }
 
 // Areas are compared, and not peaks, since one analyzer may smear a plume more than the other.
-fn ethane_ratio(samples: [Sample], baseline: Baseline, whole_area: F64, peak_ppb: F64) -> F64? {
+fn ethane_ratio(samples: [Sample], baseline: Baseline, whole_area: i128, peak_ppt: Int) -> F64? {
   clean_ethane = try baseline.ethane
-  width_ms = 1000.0 * whole_area / peak_ppb
-  var ethane = 0.0, methane = 0.0
+  var ethane = 0.0, methane = i128(0)
   for sample in samples {
     measured = sample.ethane else continue
 
     // Most of the plume could have passed between two readings that are this far apart.
-    if F64(measured.after - measured.before) > width_ms { continue }
+    if i128(measured.after - measured.before) * peak_ppt > whole_area { continue }
     ethane += (measured.ppb - clean_ethane) * seconds(sample)
     methane += methane_area(sample, baseline)
   }
 
   // A ratio from just the fringe would be mostly noise.
-  if methane * 2.0 >= whole_area { ethane / methane } else { none }
+  if methane * 2 >= whole_area { ethane / to_ppb_s(methane) } else { none }
 }
 
-fn methane_area(sample: Sample, baseline: Baseline) -> F64 {
-  to_ppb(sample.methane - baseline.methane) * seconds(sample)
+// This is in whole ppt times ms, so that rounding can't decide whether a plume has a ratio.
+fn methane_area(sample: Sample, baseline: Baseline) -> i128 {
+  i128(sample.methane - baseline.methane) * sample.weight_ms
 }
+
+fn to_ppb_s(ppt_ms: i128) -> F64 { F64(ppt_ms) / F64(ppt_per_ppb * 1000) }
 
 fn seconds(sample: Sample) -> F64 { F64(sample.weight_ms) / 1000.0 }
