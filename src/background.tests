@@ -1,3 +1,5 @@
+import ./units { Ethane }
+
 fn after(window_ms: Int, values: [Ppt]) -> Background {
   var background = Background.new(window_ms)
   for time, methane in values { background.learn(Sample { time, weight_ms: 1000, methane }) }
@@ -47,5 +49,23 @@ test "it's the median of the fewest latest samples that fill the window" (
     }
 
     expect background.methane() == latest.sorted()[(latest.size - 1) / 2]
+  }
+}
+
+test "the ethane's background is the middle one of the values that were measured" (
+  readings: List<i8?>,
+) {
+  samples = List.filled_by(readings.size, time => Sample {
+    time,
+    weight_ms: 1000,
+    methane: 0,
+    ethane: readings[time].map(ppb => Ethane { ppb: F64(ppb), before: time, after: time }),
+  })
+
+  measured = readings.filter_map(reading => reading.map(ppb => F64(ppb)))
+  expect (median_ethane(samples) is none) == measured.is_empty()
+  if median_ethane(samples) is some(median) {
+    expect 2 * measured.count(ppb => ppb < median) < measured.size
+    expect 2 * measured.count(ppb => ppb > median) <= measured.size
   }
 }

@@ -1,3 +1,4 @@
+import random
 import ./units { Ethane }
 
 const clean_air = Baseline { methane: 2_000_000, ethane: 2.0 }
@@ -32,4 +33,29 @@ test "at any height, ethane for exactly half of the area is enough" {
     expect flat_ratio(height_ppt, step_ms, spacings_ms) is not none
     expect flat_ratio(height_ppt, step_ms, spacings_ms[1..]) is none
   }
+}
+
+test "gas of one mix has that ratio, however uneven its readings, if the noise sums to zero" (
+  seed: Int,
+) {
+  var rng = random.new(seed), samples = List<Sample>()
+  mix = each(0.0, 0.03)
+  for _ in 0..1 + rng.below(10) {
+    noise_ppb_ms = F64(rng.below(3000))
+    for sign in [1.0, -1.0] {
+      weight_ms = 100 + rng.below(3000)
+      excess_ppb = 21 + rng.below(1000)
+      ppb = 2.0 + mix * F64(excess_ppb) + sign * noise_ppb_ms / F64(weight_ms)
+      time = (samples.last()?.time else 0) + weight_ms
+      samples.push(Sample {
+        time,
+        weight_ms,
+        methane: clean_air.methane + excess_ppb * 1000,
+        ethane: Ethane { ppb, before: time, after: time },
+      })
+    }
+  }
+
+  expect describe(samples, clean_air, :background).ethane_ratio is some(ratio)
+    and (ratio - mix).abs() < 1e-12
 }

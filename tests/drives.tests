@@ -198,6 +198,20 @@ test "a plume of one reading has a ratio from the ethane on each side of it" {
   expect plumes[0].ethane_ratio is some(ratio) and (ratio - 9.0 / height_ppb).abs() < 1e-12
 }
 
+test "sewer gas has a ratio of zero, though the ethane is noisy" {
+  methane = methane_each_second(t => if t is 100..=102 { 2300.0 } else { 2000.0 })
+  ethane = ethane_each_second(0, t => F64(3 * (t % 3) - 1))
+  expect replay(Settings.typical(0), ethane + methane).map(p => p.ethane_ratio) == [some(0.0)]
+}
+
+test "readings that are missing from a leak don't change its ratio" {
+  methane = methane_each_second(t => if t is 100..=104 { 2500.0 } else { 2000.0 })
+  ethane = ethane_each_second(0, t => if t is 100..=104 { 17.0 } else { 2.0 })
+  entries = (ethane + methane).filter(entry => entry.time is not 102_000 | 103_000)
+  expect replay(Settings.typical(0), entries).map(p => (p.area_ppb_s, p.ethane_ratio))
+    == [(2500.0, some(0.03))]
+}
+
 test "what the analyzers read during a calibration changes no report" (seed: Int) {
   Drive { settings, entries } = random_drive(seed)
   gas = each(0.5, 80_000.0)
