@@ -1,9 +1,12 @@
 // Tests the rules on whole drives, which are generated.
 
 import random
-import ../plumes { Survey }
+import ../plumes { Refusal, Survey }
+import ../src/location { Location }
 import ../src/plume { Plume }
 import ../src/settings { Settings }
+
+const day_ms = 86_400_000
 
 type Input =
   | methane(F64)
@@ -15,6 +18,7 @@ type Input =
 
 data Entry { time: Int, input: Input }
 data Drive { settings: Settings, entries: List<Entry> }
+data Outcome { plumes: List<Plume> = [], refused: List<(Entry, Refusal)> = [] }
 
 fn push(edit survey: Survey, entry: Entry) {
   match entry.input {
@@ -28,16 +32,23 @@ fn push(edit survey: Survey, entry: Entry) {
 }
 
 // If it `is_live`, it asks for plumes after every push, and otherwise only at the end.
-fn replay(settings: Settings, entries: [Entry], is_live: Bool = true) -> List<Plume> {
-  var survey = Survey.new(settings), plumes = List<Plume>()
+fn run(settings: Settings, entries: [Entry], is_live: Bool = true) -> Outcome {
+  var survey = Survey.new(settings), outcome = Outcome {}
   for entry in entries {
-    push(edit survey, entry)
-    while is_live and survey.next_plume() is some(plume) { plumes.push(plume) }
+    push(edit survey, entry) catch why { outcome.refused.push((entry, why)) }
+    while is_live and survey.next_plume() is some(plume) { outcome.plumes.push(plume) }
   }
 
   survey.finish()
-  while survey.next_plume() is some(plume) { plumes.push(plume) }
-  plumes
+  while survey.next_plume() is some(plume) { outcome.plumes.push(plume) }
+  outcome
+}
+
+// Runs a drive of which nothing may be refused.
+fn replay(settings: Settings, entries: [Entry], is_live: Bool = true) -> List<Plume> {
+  outcome = run(settings, entries, is_live)
+  expect outcome.refused == []
+  outcome.plumes
 }
 
 // Three minutes with many rises, some calibrations, and gaps in every stream.
@@ -328,6 +339,22 @@ test "a plume's readings are its own, and none that's clearly high is left out" 
   expect plumes.sum(plume => plume.reading_count)
     == methane.count(entry => entry.input != :methane(2000.0))
   expect plumes.all(plume => plume.background_ppb == 2000.0)
+}
+
+test "one reading that's stamped a week late costs no other" {
+  var entries = List<Entry>()
+  for t in 0..300 {
+    entries.push(Entry { time: t * 1000, input: :methane(if t == 100 { 2900.0 } else { 2000.0 }) })
+    entries.push(Entry { time: t * 1000, input: :fix(42.0 + F64(t) / 10_000.0, -71.0) })
+  }
+
+  // It's the methane of second 50, or the fix.
+  wild = 2 * 50 + each(0, 1)
+  entries[wild].time += 7 * day_ms
+  Outcome { plumes, refused } = run(Settings.typical(0), entries)
+  expect plumes.map(plume => (plume.peak_ms, plume.location))
+    == [(100_000, some(Location { latitude: 42.01, longitude: -71.0 }))]
+  expect refused == [(entries[wild], Refusal.bad_time)]
 }
 
 test "any calls, with any numbers, are taken or refused" (entries: List<Entry>, delay: u16) {
