@@ -71,8 +71,19 @@ pub type Survey {
   }
   claim every method except [finish] { @aligner.is_finished == old @aligner.is_finished }
 
+// A time may be at most a day after one that has been accepted, unless it's the very first.
 spec fn Survey.takes_time(self, time_ms: Int) -> Bool {
-  not @aligner.is_finished and 0 <= time_ms <= 1_000_000_000_000_000
+  not @aligner.is_finished
+    and 0 <= time_ms <= 1_000_000_000_000_000
+    and (@has_reached(time_ms - 86_400_000) or not @has_reached(0))
+}
+
+// Whether it has accepted anything with this time, or a later one.
+spec fn Survey.has_reached(self, time_ms: Int) -> Bool {
+  not @aligner.methane.is_before(time_ms)
+    or not @aligner.ethane.is_before(time_ms)
+    or not @aligner.positions.is_before(time_ms)
+    or not @aligner.calibrations.is_before(time_ms)
 }
 
 // Whether a good reading with this time belongs at the end of this stream.

@@ -27,6 +27,12 @@ pub spec fn Calibrations.may_end(self, time: Int) -> Bool {
   @is_open and every period in @periods { period.begin <= time }
 }
 
+// Whether this time is after that of every mark so far.
+pub spec fn Calibrations.is_before(self, time: Int) -> Bool {
+  (every period in @periods { period.begin < time })
+    and every at in 0..@periods.size - Int(@is_open) { @periods[at].end < time }
+}
+
 pub fn Calibrations.new(linger_ms: Int) -> Calibrations {
   require 0 <= linger_ms <= 2 * day_ms
 

@@ -357,6 +357,53 @@ test "one reading that's stamped a week late costs no other" {
   expect refused == [(entries[wild], Refusal.bad_time)]
 }
 
+const inputs: List<Input> = [
+  :methane(2000.0),
+  :ethane(2.0),
+  :fix(42.0, -71.0),
+  :no_fix,
+  :begin_calibration,
+  :end_calibration,
+]
+
+test "a time of any kind may be a day after the latest of any kind, and no more" {
+  first = inputs[each(0..6)]
+  second = inputs[each(0..6)]
+  if first == second and first is :begin_calibration | :end_calibration { return }
+
+  // The very first time can be anything.
+  start = each(0, 1_800_000_000_000)
+  var survey = Survey.new(Settings.typical(0)), latest = start
+  if first == :end_calibration or (second == :end_calibration and first != :begin_calibration) {
+    _ = survey.begin_calibration(start)
+    latest += 5000
+  }
+
+  push(edit survey, Entry { time: latest, input: first })
+  expect push(edit survey, Entry { time: latest + day_ms + 1, input: second }) fails :bad_time
+  expect push(edit survey, Entry { time: latest + day_ms, input: second }) succeeds
+}
+
+// A call that should be refused just after one with this time, and why.
+fn bad_entry(edit rng: random.Rng, latest: Int) -> (Entry, Refusal) {
+  time = latest + day_ms + 1 + rng.below(2) * rng.below(7 * day_ms)
+  (Entry { time, input: inputs[rng.below(inputs.size)] }, :bad_time)
+}
+
+test "a drive with bad readings gives the reports of the same drive without them" (seed: Int) {
+  Drive { settings, entries } = random_drive(seed)
+  var rng = random.new(seed), damaged = List<Entry>(), refused = List<(Entry, Refusal)>()
+  for entry in entries {
+    damaged.push(entry)
+    if rng.below(10) > 0 { continue }
+    (bad, why) = bad_entry(edit rng, entry.time)
+    damaged.push(bad)
+    refused.push((bad, why))
+  }
+
+  expect run(settings, damaged) == Outcome { plumes: replay(settings, entries), refused }
+}
+
 test "any calls, with any numbers, are taken or refused" (entries: List<Entry>, delay: u16) {
   var survey = Survey.new(Settings.typical(delay))
   for entry in entries {
