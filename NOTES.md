@@ -17,9 +17,6 @@
 - Should a slow climb past the ambient limit be reported? Today a drift is followed however high it
   goes, so a climb of 2 ppb a second to 10,000 ppb gives no report. The background could stop at the
   limit, but all of the air above it would then be one plume, which would take in the leaks there.
-- Should one wild time be refused? Today a time far in the future is taken, and the rest of that
-  stream is refused, so one bad fix leaves every later plume without a location. A limit on jumps
-  would also refuse the readings after a long stop.
 
 ## Rules that must always hold
 1. No reading belongs to two plumes.
@@ -28,7 +25,8 @@
 4. A plume seen without a position fix is still reported, with its location marked unknown.
 5. A plume is placed where the van was when the air entered the hose, not when the analyzer saw it.
 6. The reports don't depend on how the streams were interleaved, within the lag that's allowed.
-7. A bad reading is refused and changes nothing. It never crashes the crew's program.
+7. A bad reading is refused and changes nothing, so the reports are those of the same drive without
+   it. It never crashes the crew's program.
 8. A brief leak that stands clear of the air on both sides of it gets a report of its own, within the
    limits that README.md gives, whether the background is level, drifting or has stepped.
 
@@ -71,5 +69,5 @@
 - The lowest reading of a valley belongs to the earlier plume. One reading can be a plume.
 - Only the methane's clock releases reports. If that stream stops, the last ones wait for it to
   resume, or for `finish`.
-- A time far in the future is accepted, and its stream's later readings are then refused as out of
-  order. After a jump of the clock, finish the survey and start another.
+- A reading or a calibration mark is refused as `bad_time` if it's over a day after the latest time
+  that was accepted of any kind, including a `push_no_fix`. Exactly a day is accepted.

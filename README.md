@@ -59,6 +59,9 @@ int main(void) {
 }
 ```
 - Stamp all streams in milliseconds on one clock, and push each in order. Concentrations are in ppb.
+- A time that's over a day after the latest one accepted, of any kind, is refused. So a longer stop
+  needs a new survey. The very first time can't be checked, and if it's wild, start a new survey
+  too. A time that's wrong by less is accepted, and its stream is then refused until it catches up.
 - Call `begin_calibration` and `end_calibration` when the gas is turned on and off, and
   `push_no_fix` when the receiver has lost its fix.
 - Ethane, positions and calibration marks may arrive up to `max_lag_ms` (5 s) behind the methane. So
@@ -121,8 +124,9 @@ from there. One that climbs no faster than about 4 ppb a second may not be repor
 ## What's proved, and what's tested
 Proved, for any readings, settings and order of calls:
 - **Good input is taken and kept.** Until `finish`, a reading or a calibration mark is accepted if
-  it's in range and in order, and is added just as it was given, with methane rounded to 0.001 ppb.
-  A refused call changes nothing. The typical settings are accepted, for any delay up to a day.
+  it's in range, in order, and at most a day after the latest accepted time. It's added just as it
+  was given, with methane rounded to 0.001 ppb. Any other is refused, and a refused call changes
+  nothing. The typical settings are accepted, for any delay up to a day.
 - **No reading belongs to two plumes:** each reported plume begins after the one before it has
   ended.
 - **A plume never raises the background.** The learned background is always the value of a reading

@@ -10,11 +10,12 @@ import ./src/location { Location }
 import ./src/plume { Plume }
 import ./src/settings { BadSetting, Settings }
 import ./src/stream { Stream }
-import ./src/units { Ppt, Sample, Stamp, max_stamp, ppt_per_ppb, pure_gas_ppb, to_ppb }
+import ./src/units { Ppt, Sample, Stamp, day_ms, max_stamp, ppt_per_ppb, pure_gas_ppb, to_ppb }
 
 // Why a call was refused. A refused call changes nothing, so the survey can go on.
 pub type Refusal =
-  // The time is negative, or over 10^15 ms.
+  // The time is negative, over 10^15 ms, or over a day after the latest that the survey has
+  // accepted of any kind.
   | bad_time
   // The time isn't after that of the stream's previous reading.
   | out_of_order
@@ -400,6 +401,7 @@ table refusal_of(bad: BadMark) -> Refusal {
 
 fn Survey.check_time(self, time_ms: Int) -> Stamp fails Refusal {
   if @aligner.is_finished { fail :finished }
+  if @aligner.latest_stamp() is some(latest) and time_ms > latest + day_ms { fail :bad_time }
   Stamp.of(time_ms) else fail :bad_time
 }
 

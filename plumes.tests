@@ -74,7 +74,8 @@ test "a bad methane reading is refused, and changes nothing" {
 
 test "readings at the ends of their ranges are taken" {
   var survey = start()
-  for (time, sign) in [(0, -1.0), (1_000_000_000_000_000, 1.0)] {
+  first = each(0, 1_000_000_000_000_000 - 86_400_000)
+  for (time, sign) in [(first, -1.0), (first + 86_400_000, 1.0)] {
     expect survey.push_methane(time, if sign < 0.0 { 0.001 } else { 1e9 }) succeeds
     expect survey.push_ethane(time, if sign < 0.0 { -100.0 } else { 1e9 }) succeeds
     expect survey.push_fix(time, sign * 90.0, sign * 180.0) succeeds

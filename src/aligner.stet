@@ -131,6 +131,13 @@ pub fn Aligner.end_calibration(edit self, stamp: Stamp) { @calibrations.end(stam
 
 pub fn Aligner.finish(edit self) { @is_finished = true }
 
+// The latest stamp of any reading or calibration mark.
+pub fn Aligner.latest_stamp(self) -> Stamp? {
+  gas = max(@methane.newest else -1, @ethane.newest else -1)
+  other = max(@positions.newest else -1, @calibrations.newest() else -1)
+  Stamp.of(max(gas, other))
+}
+
 // Whether any methane or ethane from this stamp on has gone into a sample.
 pub fn Aligner.has_used(self, stamp: Stamp) -> Bool {
   stamp <= max(@previous_stamp else -1, @ethane_used_until else -1)

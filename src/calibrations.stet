@@ -54,6 +54,12 @@ pub fn Calibrations.end(edit self, stamp: Stamp) fails BadMark {
   @is_open = false
 }
 
+// The stamp of the latest mark.
+pub fn Calibrations.newest(self) -> Stamp? {
+  last = try @periods.last()
+  if @is_open { last.begin } else { last.end }
+}
+
 // How many periods began at or before this time.
 pub fn Calibrations.begun_by(self, stamp: Int) -> Size {
   @periods.partition_point(period => period.begin <= stamp)
