@@ -341,6 +341,19 @@ test "a plume's readings are its own, and none that's clearly high is left out" 
   expect plumes.all(plume => plume.background_ppb == 2000.0)
 }
 
+test "a deep dropout in a leak doesn't make two reports of it" {
+  entries = methane_each_second(t => match t {
+    102 => 5.0
+    100..=104 => 2900.0
+    else => 2000.0
+  })
+
+  Outcome { plumes, refused } = run(Settings.typical(0), entries)
+  expect plumes.map(p => (p.start_ms, p.end_ms, p.reading_count, p.area_ppb_s))
+    == [(100_000, 104_000, 4, 4500.0)]
+  expect refused == [(entries[102], Refusal.bad_concentration)]
+}
+
 test "one reading that's stamped a week late costs no other" {
   var entries = List<Entry>()
   for t in 0..300 {
