@@ -118,7 +118,9 @@ export fn Survey.new(settings: Settings) -> Survey fails BadSetting {
 // refused, since air always has methane, and that's how analyzers say that they have no reading.
 export fn Survey.push_methane(edit self, time_ms: Int, ppb: F64) fails Refusal {
   claim if fails { identical(self, old self) }
-  claim succeeds == ((old self).accepts(time_ms, old @aligner.methane) and to_ppt(ppb) is not none)
+  spec could_be_air =
+    to_ppt(ppb) is not none and ppb >= F64((old @aligner).settings.ambient_floor_ppb)
+  claim succeeds == ((old self).accepts(time_ms, old @aligner.methane) and could_be_air)
   claim if succeeds {
     to_ppt(ppb) is some(ppt) and @aligner.methane.has_gained(old @aligner.methane, time_ms, ppt)
   }

@@ -1,7 +1,9 @@
 const hose_ms = 4000
 const nan = 0.0 / 0.0
 
-fn start() -> Survey { Survey.new(Settings.typical(hose_ms)) }
+fn start(floor_ppb: Int = 1500) -> Survey {
+  Survey.new(Settings { ..Settings.typical(hose_ms), ambient_floor_ppb: floor_ppb })
+}
 
 fn Survey.collect(edit self) -> List<Plume> {
   var plumes = List<Plume>()
@@ -70,6 +72,22 @@ test "a bad methane reading is refused, and changes nothing" {
 
   survey.finish()
   expect survey.push_methane(6000, 2000.0) fails :finished
+}
+
+test "methane under the floor is refused, during a calibration too, and the floor isn't" {
+  var survey = start()
+  if each(false, true) { _ = survey.begin_calibration(0) }
+  for ppb in [0.5, 1499.9, 1499.9999] {
+    expect survey.push_methane(1000, ppb) fails :bad_concentration
+  }
+
+  expect survey.push_methane(1000, 1500.0) succeeds
+}
+
+test "a floor of zero refuses only what no air could have" {
+  var survey = start(floor_ppb: 0)
+  expect survey.push_methane(1000, 0.0) fails :bad_concentration
+  expect survey.push_methane(1000, 0.001) succeeds
 }
 
 test "readings at the ends of their ranges are taken" {

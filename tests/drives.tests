@@ -399,6 +399,11 @@ test "a time of any kind may be a day after the latest of any kind, and no more"
 
 // A call that should be refused just after one with this time, and why.
 fn bad_entry(edit rng: random.Rng, latest: Int) -> (Entry, Refusal) {
+  if rng.below(2) == 0 {
+    dropout = Entry { time: latest + rng.below(day_ms), input: :methane(1500.0 * rng.float()) }
+    return (dropout, :bad_concentration)
+  }
+
   time = latest + day_ms + 1 + rng.below(2) * rng.below(7 * day_ms)
   (Entry { time, input: inputs[rng.below(inputs.size)] }, :bad_time)
 }
