@@ -10,10 +10,6 @@
   toward leveling off. So a plume of under about 300 ppb that lingers at its crest can level off
   there, and lose up to half of its area, even on level air. Without that rule, a small step on a
   climb takes up to 85 s.
-- Should a reading under `ambient_floor_ppb` be refused, as zero is? Today it's air. So a dropout in
-  a plume or a step makes two reports of it, and one soon after a leak on the fastest climb can be
-  followed by a false plume. Refusing would spare most deep dropouts that, but would change how
-  plumes on level air are split.
 - Should a slow climb past the ambient limit be reported? Today a drift is followed however high it
   goes, so a climb of 2 ppb a second to 10,000 ppb gives no report. The background could stop at the
   limit, but all of the air above it would then be one plume, which would take in the leaks there.
@@ -56,10 +52,10 @@
   is missed, unless it's above the ambient limit. Then it's measured against that limit, and its
   `background_ppb` is the limit.
 - After a calibration, readings are ignored for the longer hose delay plus `flush_ms` (30 s), and
-  then until the methane is between `ambient_floor_ppb` (1,500) and the ambient limit, and isn't
-  about to climb faster than a drift for the whole of `lull_ms`. A leak in that time is missed. Gas
-  that's within the ambient range, and hasn't begun to wash out by then, is taken for the
-  background, so `flush_ms` still has to suit the van.
+  then until the methane is at most the ambient limit, and isn't about to climb faster than a drift
+  for the whole of `lull_ms`. A leak in that time is missed. Gas that's within the ambient range,
+  and hasn't begun to wash out by then, is taken for the background, so `flush_ms` still has to suit
+  the van.
 - A calibration that's made known after its readings were examined still holds, and the call says
   `late`. A plume that overlaps it is dropped whole, unless it has already been handed out.
   Unless the whole background has been learned since its flush, the survey starts again there and
@@ -67,7 +63,9 @@
   from it has no ratio.
 - A gap in the methane ends a plume, and what follows the gap is another. The background is kept.
 - The lowest reading of a valley belongs to the earlier plume. One reading can be a plume.
-- Only the methane's clock releases reports. If that stream stops, the last ones wait for it to
-  resume, or for `finish`.
+- Only the methane's clock releases reports. If that stream stops, or is refused as zero gas is, the
+  last ones wait for it to resume, or for `finish`.
+- Methane under `ambient_floor_ppb` (1,500) is refused as `bad_concentration`, during a calibration
+  too, and before it's rounded. The floor itself is accepted. Refused readings can leave a gap.
 - A reading or a calibration mark is refused as `bad_time` if it's over a day after the latest time
   that was accepted of any kind, including a `push_no_fix`. Exactly a day is accepted.

@@ -20,6 +20,7 @@ start_ms,peak_ms,end_ms,latitude,longitude,background_ppb,peak_excess_ppb,area_p
 ```
 The second and third overlap, and the third is sewer gas, which has next to no ethane. Pipeline gas
 usually has a few percent. The last was in a tunnel. The drive's calibration gave no report.
+Its zero gas is refused, so replay also names those lines on standard error, and exits with 1.
 
 ## Call it from C
 dist/c/plumes.h describes every call, setting and field. Build this as replay.c is built above:
@@ -64,6 +65,9 @@ int main(void) {
   too. A time that's wrong by less is accepted, and its stream is then refused until it catches up.
 - Call `begin_calibration` and `end_calibration` when the gas is turned on and off, and
   `push_no_fix` when the receiver has lost its fix.
+- Methane under `ambient_floor_ppb` (1,500) is refused, so that a deep dropout isn't taken for air.
+  A calibration's zero gas is refused too, harmlessly, so just carry on. A plume from just before
+  it is reported once the methane is back.
 - Ethane, positions and calibration marks may arrive up to `max_lag_ms` (5 s) behind the methane. So
   a plume is reported about 10 s after the analyzer has seen its end.
 - A survey has no lock. If your instruments have their own threads, put a mutex around its calls.
@@ -114,8 +118,10 @@ clear air on each side, in ambient air with a few ppb of noise. These are the li
   at the start or after a calibration or a long gap, since that reading is taken for background.
   On a climb of over 1.5 ppb a second, even a short one soon after a leak can be followed by a false
   step of about 200 ppb. A dropout inside a plume or a step ends it, and the rest is another.
-- **A gap** in the methane keeps the background, so a climb across one is a step up. So is a climb
-  during a long wait in gusty gas, counted from when the van leaves it.
+  Those are the limits for a dropout that stays at or above the floor. A deeper one is refused, and
+  is a gap if it leaves over 5 s between readings.
+- **A gap** in the methane ends a plume and keeps the background, so a climb across one is a step
+  up. So is a climb during a long wait in gusty gas, counted from when the van leaves it.
 
 Slow plumes can look like a moving background, if they overlap, stay over the threshold for about a
 minute, or are small and linger at their crest. One may then end early, and the next be measured

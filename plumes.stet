@@ -116,6 +116,7 @@ export fn Survey.new(settings: Settings) -> Survey fails BadSetting {
 
 // Adds a methane reading, stamped with the time at which the analyzer gave it. Zero or less is
 // refused, since air always has methane, and that's how analyzers say that they have no reading.
+// So is anything under `ambient_floor_ppb`, which is a dropout or a calibration's zero gas.
 export fn Survey.push_methane(edit self, time_ms: Int, ppb: F64) fails Refusal {
   claim if fails { identical(self, old self) }
   spec could_be_air =
@@ -127,6 +128,7 @@ export fn Survey.push_methane(edit self, time_ms: Int, ppb: F64) fails Refusal {
 
   stamp = @check_time(time_ms)
   methane = to_ppt(ppb) else fail :bad_concentration
+  if ppb < F64(@aligner.settings.ambient_floor_ppb) { fail :bad_concentration }
   @aligner.push_methane(stamp, methane) catch _ { fail :out_of_order }
 }
 

@@ -18,7 +18,13 @@ fn Survey.collect_all(edit self) -> List<Plume> {
 
 // Pushes the same methane once a second, for the seconds in `from..to`.
 fn Survey.push_level(edit self, from: Int, to: Int, ppb: F64) {
-  for second in from..to { @push_methane(second * 1000, ppb) }
+  for second in from..to {
+    if ppb < F64(@aligner.settings.ambient_floor_ppb) {
+      expect @push_methane(second * 1000, ppb) fails :bad_concentration
+    } else {
+      @push_methane(second * 1000, ppb)
+    }
+  }
 }
 
 // Pushes the seconds in 0..70, with a plume at the analyzer in 60..63 that peaks at 61.
@@ -91,7 +97,7 @@ test "a floor of zero refuses only what no air could have" {
 }
 
 test "readings at the ends of their ranges are taken" {
-  var survey = start()
+  var survey = start(floor_ppb: 0)
   first = each(0, 1_000_000_000_000_000 - 86_400_000)
   for (time, sign) in [(first, -1.0), (first + 86_400_000, 1.0)] {
     expect survey.push_methane(time, if sign < 0.0 { 0.001 } else { 1e9 }) succeeds
@@ -273,7 +279,7 @@ fn Survey.calibrate(edit self, from: Int, to: Int) {
 }
 
 test "neither span gas nor zero gas is a leak, nor is the analyzer's new offset" {
-  var survey = start()
+  var survey = start(floor_ppb: each(1500, 0))
   survey.push_level(0, 60, 2000.0)
   survey.push_level(60, 130, each(50_000.0, 0.5))
   survey.push_level(130, 200, 2300.0)
@@ -314,7 +320,7 @@ test "zero gas that outlasts the flush isn't followed by a leak" {
   survey.push_level(60, pure_until, 0.5)
   for second in pure_until..400 {
     left = (F64(pure_until - second) / fade_seconds).exp()
-    survey.push_methane(second * 1000, 2000.5 - 2000.0 * left)
+    survey.push_level(second, second + 1, 2000.5 - 2000.0 * left)
   }
 
   expect survey.collect_all() == []
@@ -344,6 +350,18 @@ test "a plume that a calibration cuts off is reported, without the calibration's
   survey.push_level(66, 75, 50_000.0)
   expect survey.collect().map(p => (p.peak_excess_ppb, p.ending)) == [(500.0, :calibration)]
   expect survey.collect_all().is_empty()
+}
+
+test "a plume that zero gas cuts off is reported once the methane is back" {
+  var survey = start()
+  survey.push_level(0, 58, 2000.0)
+  survey.push_level(58, 60, 2500.0)
+  survey.calibrate(60, 100)
+  survey.push_level(60, 100, 0.5)
+  expect survey.collect().is_empty()
+
+  survey.push_level(100, 112, 2000.0)
+  expect survey.collect().map(p => (p.area_ppb_s, p.ending)) == [(1000.0, :calibration)]
 }
 
 test "a calibration that's made known late still gives no report" {

@@ -99,13 +99,12 @@ pub spec fn Aligner.is_waiting(self) -> Bool {
 
 // Whether this reading is ambient, and the methane climbs no faster than a drift just after it.
 spec fn Aligner.is_plain_air(self, reading: Reading<Ppt>) -> Bool {
-  @settings.ambient_floor_ppb * 1000 <= reading.value <= @settings.ambient_limit_ppb * 1000
-    and every later in @methane.queue.items() {
-      elapsed_ms = later.stamp - reading.stamp
-      if elapsed_ms <= @settings.lull_ms {
-        (later.value - reading.value) * 60 <= @settings.drift_ppb_per_min * elapsed_ms
-      }
+  reading.value <= @settings.ambient_limit_ppb * 1000 and every later in @methane.queue.items() {
+    elapsed_ms = later.stamp - reading.stamp
+    if elapsed_ms <= @settings.lull_ms {
+      (later.value - reading.value) * 60 <= @settings.drift_ppb_per_min * elapsed_ms
     }
+  }
 }
 
 pub fn Aligner.new(settings: ValidSettings) -> Aligner {

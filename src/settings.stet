@@ -43,8 +43,8 @@ pub data Settings {
   // Clean air that stays more than the edge below the background for longer than this is the new
   // background. Anything shorter is taken for a dropout. Use twice the analyzer's longest dropout.
   fall_ms: Int,
-  // The least methane that ambient air can have, up to the ambient limit. Just after a calibration,
-  // anything leaner is taken for zero gas.
+  // The least methane that ambient air can have, up to the ambient limit. A leaner reading is
+  // refused.
   ambient_floor_ppb: Int,
 }
 

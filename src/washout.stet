@@ -12,9 +12,7 @@ pub fn may_be_leftover(
   ahead: [Reading<Ppt>],
   settings: ValidSettings,
 ) -> Bool {
-  reading.value > settings.ambient_limit_ppb * ppt_per_ppb
-    or reading.value < settings.ambient_floor_ppb * ppt_per_ppb
-    or is_refilling(reading, ahead, settings)
+  reading.value > settings.ambient_limit_ppb * ppt_per_ppb or is_refilling(reading, ahead, settings)
 }
 
 // Air that replaces zero gas climbs faster than a drift, and fastest at first, so it stays above a

@@ -44,11 +44,16 @@ fn run(settings: Settings, entries: [Entry], is_live: Bool = true) -> Outcome {
   outcome
 }
 
-// Runs a drive of which nothing may be refused.
+// Runs a drive of which only the methane that's under the floor may be refused.
 fn replay(settings: Settings, entries: [Entry], is_live: Bool = true) -> List<Plume> {
   outcome = run(settings, entries, is_live)
-  expect outcome.refused == []
+  lean = entries.filter(entry => entry.is_lean(settings))
+  expect outcome.refused == lean.map(entry => (entry, Refusal.bad_concentration))
   outcome.plumes
+}
+
+fn Entry.is_lean(self, settings: Settings) -> Bool {
+  @input is :methane(ppb) and ppb < F64(settings.ambient_floor_ppb)
 }
 
 // Three minutes with many rises, some calibrations, and gaps in every stream.
@@ -224,7 +229,10 @@ test "readings that are missing from a leak don't change its ratio" {
 }
 
 test "what the analyzers read during a calibration changes no report" (seed: Int) {
-  Drive { settings, entries } = random_drive(seed)
+  // With no floor, the zero gas is accepted.
+  drive = random_drive(seed)
+  entries = drive.entries
+  settings = Settings { ..drive.settings, ambient_floor_ppb: 0 }
   gas = each(0.5, 80_000.0)
   linger_ms = max(settings.methane_delay_ms, settings.ethane_delay_ms) + settings.flush_ms
 

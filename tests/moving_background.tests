@@ -6,9 +6,17 @@ import ../src/plume { Ending, Plume }
 import ../src/settings { Settings }
 
 // Returns the plumes in these readings, which are `step_ms` apart from time 0.
-fn detect(methane: [F64], step_ms: Int = 1000) -> List<Plume> {
-  var survey = Survey.new(Settings.typical(0)), plumes = List<Plume>()
-  for at, ppb in methane { survey.push_methane(at * step_ms, ppb) }
+fn detect(methane: [F64], step_ms: Int = 1000, floor_ppb: Int = 1500) -> List<Plume> {
+  settings = Settings { ..Settings.typical(0), ambient_floor_ppb: floor_ppb }
+  var survey = Survey.new(settings), plumes = List<Plume>()
+  for at, ppb in methane {
+    if ppb < F64(floor_ppb) {
+      expect survey.push_methane(at * step_ms, ppb) fails :bad_concentration
+    } else {
+      survey.push_methane(at * step_ms, ppb)
+    }
+  }
+
   survey.finish()
   while survey.next_plume() is some(plume) { plumes.push(plume) }
   plumes
@@ -125,7 +133,7 @@ test "a dropout just after a step has leveled off isn't followed by a plume" {
     2300.0
   })
 
-  expect detect(air).map(outline) == [(100, 159, 2000.0)]
+  expect detect(air, floor_ppb: each(1500, 0)).map(outline) == [(100, 159, 2000.0)]
 }
 
 test "a shallow dropout just after the start of a climb isn't followed by a plume" {
@@ -196,9 +204,10 @@ fn Drive.pass_leaks(edit self, seconds: Int) {
   }
 }
 
-fn Drive.finish(edit self) -> List<Plume> {
+// A long fall can take the air under the typical floor.
+fn Drive.finish(edit self, floor_ppb: Int = 0) -> List<Plume> {
   @wait(60)
-  detect(@methane, @step_ms)
+  detect(@methane, @step_ms, floor_ppb)
 }
 
 fn Leak.has_peak_of(self, plume: Plume) -> Bool { @start_ms <= plume.peak_ms < @end_ms }
@@ -391,7 +400,7 @@ test "a dropout of up to 5 s is never followed by a plume" (seed: Int) {
     drive.wait(40 + drive.rng.below(20))
   }
 
-  expect drive.finish() == []
+  expect drive.finish(floor_ppb: each(1500, 0)) == []
 }
 
 test "on level air, no dropout of up to 10 s is followed by a plume, however new the background is" {
@@ -403,7 +412,7 @@ test "on level air, no dropout of up to 10 s is followed by a plume, however new
     if start <= t < end { 500.0 } else if t < 100 { 2000.0 } else { 2300.0 }
   })
 
-  expect detect(air).map(outline) == [(100, 159, 2000.0)]
+  expect detect(air, floor_ppb: each(1500, 0)).map(outline) == [(100, 159, 2000.0)]
 }
 
 test "no dropout of up to 5 s is followed by a plume, whatever its depth and the drift" {
@@ -415,7 +424,7 @@ test "no dropout of up to 5 s is followed by a plume, whatever its depth and the
     F64(2500 + drift_ppb_per_s * t - if start <= t < end { depth_ppb } else { 0 })
   })
 
-  expect detect(air).map(outline) == []
+  expect detect(air, floor_ppb: each(1500, 0)).map(outline) == []
 }
 
 test "on a drift of up to 1.5 ppb a second, no plume begins after a dropout that follows a leak" {
@@ -428,7 +437,8 @@ test "on a drift of up to 1.5 ppb a second, no plume begins after a dropout that
     2500.0 + drift_ppb_per_s * F64(t) + excess_ppb
   })
 
-  expect detect(air).filter(plume => plume.start_ms >= start * 1000) == []
+  plumes = detect(air, floor_ppb: each(1500, 0))
+  expect plumes.filter(plume => plume.start_ms >= start * 1000) == []
 }
 
 test "over 60 s after a long wait in gusty gas on a drift, a leak has its own report" {

@@ -86,8 +86,12 @@ class Replay(unittest.TestCase):
 
     def test_a_twelve_hour_drive_finds_each_source_and_nothing_else(self):
         laps = 72
-        result = run(sample_drive.log(laps), "4000", "6000")
-        self.assertEqual((result.returncode, result.stderr), (0, ""))
+        log = list(sample_drive.log(laps))
+        result = run(log, "4000", "6000")
+        zero_gas = [f"line {number}: the concentration is impossible"
+                    for number, line in enumerate(log, 1)
+                    if line.startswith("methane") and line.endswith(" 0.5")]
+        self.assertEqual((result.returncode, result.stderr.splitlines()), (1, zero_gas))
 
         plumes = plumes_of(result)
         passes = [(lap * sample_drive.LAP_SECONDS + source.second, source)
