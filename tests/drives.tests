@@ -305,6 +305,31 @@ test "however late a calibration is made known, leaks well after it are reported
   expect late.filter(plume => plume.start_ms > 100_000) == expected
 }
 
+test "zero gas that's washing out gives no report once its calibration is known, however late" {
+  settings = Settings.typical(each(0, 4000))
+  begin = each(0, 60)
+  end = begin + each(10, 60)
+  fade_seconds = each(5.0, 20.0, 25.0, 30.0, 40.0)
+  told_at = end + 4 * each(0..40)
+
+  var survey = Survey.new(settings), peaks = List<Int>()
+  for second in 0..500 {
+    left = if second < begin { 0.0 } else { (F64(min(0, end - second)) / fade_seconds).exp() }
+    leak = if second == 450 { 500.0 } else { 0.0 }
+    survey.push_methane(second * 1000, 2000.5 - 2000.0 * left + leak) catch :bad_concentration {}
+    while survey.next_plume() is some(plume) {
+      if second > told_at { peaks.push(plume.peak_ms + settings.methane_delay_ms) }
+    }
+
+    if second == told_at {
+      _ = survey.begin_calibration(begin * 1000)
+      survey.end_calibration(end * 1000)
+    }
+  }
+
+  expect peaks == [450_000]
+}
+
 test "once a calibration is known, however late, its ethane is in no ratio" {
   settings = Settings { ..Settings.typical(4000), ethane_delay_ms: each(2000, 4000, 6500, 14_000) }
   begin = each(56..76)
