@@ -59,8 +59,9 @@
 - A calibration that's made known after its readings were examined still holds, and the call says
   `late`. A plume that overlaps it is dropped whole, unless it has already been handed out.
   Unless the whole background has been learned since its flush, the survey starts again there and
-  then, so a plume that the van is in is cut short or missed. A plume whose ethane may have come
-  from it has no ratio.
+  then, so a plume that the van is in is cut short or missed. If the methane had a gap there, and
+  came back climbing as it does after zero gas, that climb counts as part of the flush. A plume
+  whose ethane may have come from the calibration has no ratio.
 - A gap in the methane ends a plume, and what follows the gap is another. The background is kept.
 - The lowest reading of a valley belongs to the earlier plume. One reading can be a plume.
 - Only the methane's clock releases reports. If that stream stops, or is refused as zero gas is, the

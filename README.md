@@ -151,8 +151,8 @@ Proved, for any readings, settings and order of calls:
   the methane's own clock, unless a calibration drops it, which goes on after the flush for as long
   as it looks like leftover gas. One that reaches the threshold is part of a rise. A rise always
   ends as a plume, unless it was marked as possible drift, and every plume is handed out unless it
-  overlaps a calibration or its flush. Which rises are marked, and when a rise ends before `finish`,
-  are only tested.
+  overlaps a calibration or its flush, or began in what was taken for the climb out of its zero gas.
+  Finding that climb, which rises are marked, and when a rise ends before `finish`, are only tested.
 - **No plume is handed out that overlaps a calibration** that the survey has been told of, or the
   flush after it. Each plume is checked for that as it's handed out. `begin_calibration` says
   `in_time` if it keeps to `max_lag_ms`, and `late` if methane or ethane from its time on has

@@ -6,11 +6,13 @@ must not panic
 import ./src/aligner { Aligner }
 import ./src/calibrations { BadMark, Period }
 import ./src/detector { Detector }
+import ./src/ledger { Span }
 import ./src/location { Location }
 import ./src/plume { Plume }
 import ./src/settings { BadSetting, Settings }
 import ./src/stream { Stream }
 import ./src/units { Ppt, Sample, Stamp, day_ms, max_stamp, ppt_per_ppb, pure_gas_ppb, to_ppb }
+import ./src/washout { Refill, traced_back }
 
 // Why a call was refused. A refused call changes nothing, so the survey can go on.
 pub type Refusal =
@@ -271,12 +273,10 @@ export fn Survey.next_plume(edit self) -> Plume? {
   }
 
   // **Every plume that the detector finds is reported, with or without a fix,** unless it overlaps
-  // a calibration.
+  // a calibration, or began in the climb out of one's zero gas.
   spec found_before = (old @detector).ledger.plumes.size
   claim every at in found_before..@detector.ledger.plumes.size - Int(result is not none) {
-    span = @detector.ledger.plumes[at]
-    delay_ms = settings.methane_delay_ms
-    @aligner.calibrations.spoils(span.first + delay_ms, span.last + delay_ms)
+    may_be_calibration_gas(@detector.ledger.plumes[at], old @aligner)
   }
 
   // None is kept back, once the readings that end it are due.
@@ -288,6 +288,8 @@ export fn Survey.next_plume(edit self) -> Plume? {
   claim identical(@aligner.ethane.history, old @aligner.ethane.history)
   claim identical(@aligner.positions.history, old @aligner.positions.history)
 
+  // A notice comes between calls, so it can only be late for a refill that has already begun.
+  refill = @aligner.refill
   spec var first = @first_held()
   while @aligner.next_event(@detector.ledger.background.since()) is some(event) {
     invariant first == @first_held()
@@ -295,9 +297,7 @@ export fn Survey.next_plume(edit self) -> Plume? {
     // The prover can find these two, but only by a long search.
     invariant @detector.ledger.continues((old self).detector.ledger)
     invariant every at in found_before..@detector.ledger.plumes.size {
-      span = @detector.ledger.plumes[at]
-      delay_ms = settings.methane_delay_ms
-      @aligner.calibrations.spoils(span.first + delay_ms, span.last + delay_ms)
+      may_be_calibration_gas(@detector.ledger.plumes[at], old @aligner)
     }
 
     spec held = @detector.ledger.held + if event is :air(sample) { [sample] } else { [] }
@@ -306,7 +306,7 @@ export fn Survey.next_plume(edit self) -> Plume? {
       :calibration => @detector.restart(:calibration)
     }
 
-    if ended is some(plume) and not @is_spoiled(plume) {
+    if ended is some(plume) and not @is_spoiled(plume, refill) {
       proof found_in_streams(@aligner, first, held, plume)
       return @without_spoiled_ethane(plume)
     }
@@ -318,7 +318,7 @@ export fn Survey.next_plume(edit self) -> Plume? {
   spec held = @detector.ledger.held
   plume = try @detector.flush(:finish)
   proof found_in_streams(@aligner, first, held, plume)
-  if @is_spoiled(plume) { none } else { @without_spoiled_ethane(plume) }
+  if @is_spoiled(plume, refill) { none } else { @without_spoiled_ethane(plume) }
 }
 
 // Returns the methane background as of the readings that `next_plume` has examined, or none if it's
@@ -332,6 +332,12 @@ export fn Survey.background_ppb(self) -> F64? {
   }
 
   @detector.ledger.background.methane().map(to_ppb)
+}
+
+spec fn may_be_calibration_gas(span: Span, aligner: Aligner) -> Bool {
+  delay_ms = aligner.settings.methane_delay_ms
+  earliest = traced_back(span.first + delay_ms, aligner.refill)
+  aligner.calibrations.spoils(earliest, span.last + delay_ms)
 }
 
 // Whether this methane was pushed for the air of this time, which no plume has or ever will.
@@ -378,9 +384,10 @@ proof fn found_in_streams(aligner: Aligner, first: Int, held: [Sample], plume: P
 }
 
 // The detector only gets a calibration's readings if the notice of it came late.
-fn Survey.is_spoiled(self, plume: Plume) -> Bool {
+fn Survey.is_spoiled(self, plume: Plume, refill: Refill?) -> Bool {
   delay_ms = @aligner.settings.methane_delay_ms
-  @aligner.calibrations.spoils(plume.start_ms + delay_ms, plume.end_ms + delay_ms)
+  earliest = traced_back(plume.start_ms + delay_ms, refill)
+  @aligner.calibrations.spoils(earliest, plume.end_ms + delay_ms)
 }
 
 // Ethane is read ahead of the methane, so after a late notice it can have come from a calibration

@@ -5,7 +5,7 @@ import ./location { Location }
 import ./settings { ValidSettings }
 import ./stream { Reading, Stream }
 import ./units { Ethane, InletTime, Ppt, Sample, Stamp }
-import ./washout { may_be_leftover }
+import ./washout { Refill, is_refilling, may_be_leftover, traced_back }
 
 pub type Event = air(Sample) | calibration
 
@@ -20,6 +20,8 @@ pub type Aligner {
   announced: Size = 0,
   // Whether no air has been passed on since the last calibration.
   is_flushing: Bool = false,
+  // The latest refill that was passed on as air, in case word of its calibration comes late.
+  pub readonly refill: Refill? = none,
   // The stamp of the last methane reading that was passed on.
   pub readonly previous_stamp: Stamp? = none,
   // The stamp of the latest ethane reading that has gone into a sample.
@@ -168,7 +170,8 @@ pub fn Aligner.next_event(edit self, learned_since: InletTime?) -> Event? {
       and not old @is_flushing
       and learned_since is some(time)
       and time <= (old self).aligned_until() {
-    @calibrations.spoils(time + @settings.methane_delay_ms, (old @methane).queue.items()[0].stamp)
+    earliest = traced_back(time + @settings.methane_delay_ms, old @refill)
+    @calibrations.spoils(earliest, (old @methane).queue.items()[0].stamp)
   }
 
   claim if result is some(:air(_)) { not @is_flushing }
@@ -183,7 +186,7 @@ pub fn Aligner.next_event(edit self, learned_since: InletTime?) -> Event? {
   if begun > @announced {
     @announced = begun
     since = learned_since.map(time => time + @settings.methane_delay_ms) else 0
-    if @calibrations.spoils(since, oldest) {
+    if @calibrations.spoils(traced_back(since, @refill), oldest) {
       @is_flushing = true
       return :calibration
     }
@@ -191,11 +194,27 @@ pub fn Aligner.next_event(edit self, learned_since: InletTime?) -> Event? {
 
   @is_flushing = @calibrations.spoils(oldest, oldest)
     or (@is_flushing and may_be_leftover(reading, @readings_after(oldest), @settings))
+  if not @is_flushing { @follow_refill(reading) }
   sample = @align_oldest()
   if @is_flushing { return :calibration }
 
   @air = proof_only(@air + [sample])
   :air(sample)
+}
+
+// Begins a refill if the methane comes back from a gap climbing, and extends it while that goes on.
+fn Aligner.follow_refill(edit self, next: Reading<Ppt>) {
+  since = if @refill is some(refill) and refill.until == @previous_stamp {
+    refill.since
+  } else if @previous_stamp is some(previous) and next.stamp - previous <= @settings.max_gap_ms {
+    return
+  } else {
+    @previous_stamp else 0
+  }
+
+  if is_refilling(next, @readings_after(next.stamp), @settings) {
+    @refill = Refill { since, until: next.stamp }
+  }
 }
 
 fn Aligner.align_oldest(edit self) -> Sample {

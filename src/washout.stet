@@ -4,7 +4,19 @@
 import ./lull { is_within_drift }
 import ./settings { ValidSettings }
 import ./stream { Reading }
-import ./units { Ppt, ppt_per_ppb }
+import ./units { Ppt, Stamp, ppt_per_ppb }
+
+// A gap in the methane and the climb after it, which is all that shows of refused zero gas.
+pub data Refill { since: Stamp, until: Stamp }
+
+// Air that's part of a refill may have gas in it from any time since the gap began.
+pub fn traced_back(stamp: Int, latest: Refill?) -> Int {
+  if latest is some(refill) and refill.since <= stamp <= refill.until {
+    refill.since
+  } else {
+    stamp
+  }
+}
 
 // `ahead` has the readings of the next `lull_ms`.
 pub fn may_be_leftover(
@@ -17,7 +29,7 @@ pub fn may_be_leftover(
 
 // Air that replaces zero gas climbs faster than a drift, and fastest at first, so it stays above a
 // straight line. Level air with a leak ahead of it doesn't.
-fn is_refilling(first: Reading<Ppt>, ahead: [Reading<Ppt>], settings: ValidSettings) -> Bool {
+pub fn is_refilling(first: Reading<Ppt>, ahead: [Reading<Ppt>], settings: ValidSettings) -> Bool {
   last = ahead.last() else return false
   climb = last.value - first.value
   elapsed_ms = last.stamp - first.stamp
