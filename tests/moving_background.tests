@@ -141,6 +141,11 @@ test "a shallow dropout just after the start of a climb isn't followed by a plum
   expect detect(air).map(outline) == []
 }
 
+test "a slow climb to 10,000 ppb is one plume" {
+  plumes = detect(List.filled_by(8001, t => F64(10_000 - 2 * (t - 4000).abs())))
+  expect plumes.map(plume => (plume.peak_ms, plume.background_ppb)) == [(4_000_000, 5000.0)]
+}
+
 // A made-up drive that knows where its leaks are. It goes up to the limits that README.md gives.
 type Drive {
   rng: random.Rng,
