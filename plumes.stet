@@ -272,6 +272,8 @@ export fn Survey.next_plume(edit self) -> Plume? {
     }
   }
 
+  claim if result is some(plume) { plume.background_ppb <= F64(settings.ambient_limit_ppb) }
+
   // **Every plume that the detector finds is reported, with or without a fix,** unless it overlaps
   // a calibration, or began in the climb out of one's zero gas.
   spec found_before = (old @detector).ledger.plumes.size
@@ -325,6 +327,7 @@ export fn Survey.next_plume(edit self) -> Plume? {
 // yet to be learned.
 export fn Survey.background_ppb(self) -> F64? {
   claim (result is none) == @detector.ledger.background.samples.is_empty()
+  claim if result is some(ppb) { ppb <= F64(@aligner.settings.ambient_limit_ppb) }
   claim if result is some(ppb) {
     any clean in @detector.ledger.background.samples {
       identical(ppb, F64(clean.methane) / 1000.0) and @is_clean(clean.time, clean.methane)

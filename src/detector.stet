@@ -109,6 +109,11 @@ pub fn Detector.add(edit self, sample: Sample) -> Plume? {
     sample.methane < level_of(@ledger.frozen, @settings) + @settings.threshold_ppb * 1000
   }
 
+  // That holds of air that's the threshold over the ambient limit, however slowly it got there.
+  claim if @rise is none {
+    sample.methane < (@settings.ambient_limit_ppb + @settings.threshold_ppb) * 1000
+  }
+
   claim if (old self).owes_plume() and result is none {
     @owes_plume()
       and identical(@ledger.held, old @ledger.held + [sample])

@@ -252,6 +252,27 @@ test "on a drift that keeps changing, each leak has its own report" (seed: Int) 
   expect drive.reports_without_leak(plumes).all(plume => plume.peak_excess_ppb < 150.0)
 }
 
+test "all air that's the threshold over the ambient limit is in a plume, however it got there" (
+  seed: Int,
+) {
+  var drive = Drive(seed, is_drift_steady: false)
+  drive.air_ppb = F64(4600 + drive.rng.below(500))
+  for _ in 0..4 {
+    drive.wait(drive.rng.below(200))
+    drive.pass_leaks(drive.rng.below(60))
+    drive.air_ppb += F64(drive.rng.below(200) - 100)
+  }
+
+  plumes = drive.finish()
+  expect plumes.all(plume => plume.background_ppb <= 5000.0)
+  for at, ppb in drive.methane {
+    time = at * drive.step_ms
+    if ppb >= 5100.0 {
+      expect plumes.any(plume => plume.start_ms <= time <= plume.end_ms)
+    }
+  }
+}
+
 // Each leak that begins after this time has a report that isn't shared with a step or another leak.
 fn Drive.expect_own_reports(self, plumes: [Plume], after_ms: Int) {
   for leak in @leaks.filter(leak => leak.start_ms > after_ms) {
