@@ -10,9 +10,6 @@
   toward leveling off. So a plume of under about 300 ppb that lingers at its crest can level off
   there, and lose up to half of its area, even on level air. Without that rule, a small step on a
   climb takes up to 85 s.
-- Should a slow climb past the ambient limit be reported? Today a drift is followed however high it
-  goes, so a climb of 2 ppb a second to 10,000 ppb gives no report. The background could stop at the
-  limit, but all of the air above it would then be one plume, which would take in the leaks there.
 
 ## Rules that must always hold
 1. No reading belongs to two plumes.
@@ -25,10 +22,14 @@
    it. It never crashes the crew's program.
 8. A brief leak that stands clear of the air on both sides of it gets a report of its own, within the
    limits that README.md gives, whether the background is level, drifting or has stepped.
+9. The background is never above the ambient limit.
 
 ## Other rules
 - A lasting step up is reported once, as having leveled off, and then becomes the background. Air
   that's too rich to be ambient stays a plume for as long as it lasts.
+- Air that's the threshold or more above the ambient limit is in a plume, however slowly it got
+  there, unless it's ignored for a calibration. Air that's less far above it can be clean air, and
+  the background is then the limit.
 - Calibration gas may enter at the inlet or at the analyzer. So the air which was in the hose when a
   calibration began is ignored.
 - A plume's size is its peak and its area above the background. No leak rate is estimated.

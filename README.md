@@ -76,9 +76,10 @@ int main(void) {
 The numbers are the typical settings, and all can be changed.
 1. **Align.** Each methane reading is moved back by the hose's delay. Ethane and position are
    interpolated to that time, but never across a gap of over 5 s.
-2. **Background.** It's the median of the last 30 s of clean air, and is frozen during a rise.
-   Readings wait 10 s before they count as clean, in case they're the lead of a plume. Air that
-   stays over 20 ppb below the background for more than 10 s replaces it at once.
+2. **Background.** It's the median of the last 30 s of clean air, or the ambient limit of 5,000 ppb
+   if that's lower, and is frozen during a rise. Readings wait 10 s before they count as clean, in
+   case they're the lead of a plume. Air that stays over 20 ppb below the background for more than
+   10 s replaces it at once.
 3. **Detect.** A plume has to reach 100 ppb above the background. It extends each way to where it's
    within 20 ppb of it, for at most 10 s below the threshold.
 4. **Split.** Two peaks are two plumes if the valley between them is at most half of the lower one.
@@ -120,6 +121,8 @@ clear air on each side, in ambient air with a few ppb of noise. These are the li
   step of about 200 ppb. A dropout inside a plume or a step ends it, and the rest is another.
   Those are the limits for a dropout that stays at or above the floor. A deeper one is refused, and
   is a gap if it leaves over 5 s between readings.
+- **Above the ambient limit,** air of 5,100 ppb or more is always in a plume, however slowly it got
+  there. That plume may take in the leaks there. Air that hovers at 5,100 ppb can give many reports.
 - **A gap** in the methane ends a plume and keeps the background, so a climb across one is a step
   up. So is a climb during a long wait in gusty gas, counted from when the van leaves it.
 
@@ -135,11 +138,12 @@ Proved, for any readings, settings and order of calls:
   nothing. The typical settings are accepted, for any delay up to a day.
 - **No reading belongs to two plumes:** each reported plume begins after the one before it has
   ended.
+- **The background is never above the ambient limit,** and nor is any plume's `background_ppb`.
 - **A plume never raises the background.** The learned background is always the value of a reading
-  that's outside every plume. A plume's `background_ppb` is that value as it was when the rise
-  reached the threshold, or the ambient limit if none had been learned. That it's the median of the
-  latest clean air is only tested. A plume here is what the detector found, so gas that it missed,
-  or that's left when a plume levels off, does become background.
+  that's outside every plume, or the ambient limit if that's lower. A plume's `background_ppb` is
+  that value as it was when the rise reached the threshold, or the ambient limit if none had been
+  learned. That it's the median of the latest clean air is only tested. A plume here is what the
+  detector found, so gas that it missed, or that's left when a plume ends, does become background.
 - **A plume is placed where the van was when the air entered the hose.** Its `peak_ms` is the stamp
   of its highest reading, less the hose's delay. Its location is interpolated between the fixes on
   each side of that time, and is unknown if either is missing or a `push_no_fix`, or they're over
@@ -174,6 +178,7 @@ Only tested:
 - That a leak on a moving background gets its own report, within the limits above. This is tried on
   generated drives whose leaks are known. The 60 s and 150 s limits are tried for steps from 1 to
   800 ppb.
+- That air of 5,100 ppb or more, which is proved to be part of a rise, is never dismissed as drift.
 - That losing the receiver changes nothing but the locations, that calibration gas changes no
   report, that the interleaving of the streams doesn't matter, and that a location is where a
   steadily moving van really was. These are tried on generated drives.

@@ -262,17 +262,19 @@ export fn Survey.next_plume(edit self) -> Plume? {
   }
 
   // **A plume's background is the value of an earlier reading that's outside every plume,** or the
-  // ambient limit if no background had been learned when it began.
+  // ambient limit if that is lower, or if no background had been learned when it began.
   claim if result is some(plume) {
     @detector.ledger.plumes.last() is some(span) and match span.background {
       some(clean) => clean.time < plume.start_ms
         and @is_clean(clean.time, clean.methane)
-        and plume.is_measured_from(clean.methane)
+        and plume.is_measured_from(min(clean.methane, settings.ambient_limit_ppb * 1000))
       none => plume.is_measured_from(settings.ambient_limit_ppb * 1000)
     }
   }
 
-  claim if result is some(plume) { plume.background_ppb <= F64(settings.ambient_limit_ppb) }
+  claim if result is some(plume) {
+    plume.background_ppb <= to_ppb(settings.ambient_limit_ppb * 1000)
+  }
 
   // **Every plume that the detector finds is reported, with or without a fix,** unless it overlaps
   // a calibration, or began in the climb out of one's zero gas.
@@ -324,13 +326,14 @@ export fn Survey.next_plume(edit self) -> Plume? {
 }
 
 // Returns the methane background as of the readings that `next_plume` has examined, or none if it's
-// yet to be learned.
+// yet to be learned. It's never above the ambient limit.
 export fn Survey.background_ppb(self) -> F64? {
   claim (result is none) == @detector.ledger.background.samples.is_empty()
-  claim if result is some(ppb) { ppb <= F64(@aligner.settings.ambient_limit_ppb) }
+  claim if result is some(ppb) { ppb <= to_ppb(@aligner.settings.ambient_limit_ppb * 1000) }
   claim if result is some(ppb) {
     any clean in @detector.ledger.background.samples {
-      identical(ppb, F64(clean.methane) / 1000.0) and @is_clean(clean.time, clean.methane)
+      ppt = min(clean.methane, @aligner.settings.ambient_limit_ppb * 1000)
+      identical(ppb, F64(ppt) / 1000.0) and @is_clean(clean.time, clean.methane)
     }
   }
 

@@ -6,6 +6,8 @@ import ./units { InletTime, Ppt, Sample, day_ms }
 pub type Background {
   // The window counts only clean air, so a long plume doesn't empty it.
   window_ms: Int where 1 <= it <= day_ms,
+  // The background stops here, or it would follow a slow climb into any amount of gas.
+  pub readonly limit: Ppt,
   pub readonly samples: List<Sample> = [],
   total_ms: Int = 0,
   sorted_methane: List<Ppt> = [],
@@ -15,22 +17,22 @@ pub type Background {
   claim @sorted_methane.is_sorted()
   claim is_permutation(@sorted_methane, @samples.map(sample => sample.methane))
 
-pub fn Background.new(window_ms: Int) -> Background {
+pub fn Background.new(window_ms: Int, limit: Ppt) -> Background {
   require 1 <= window_ms <= day_ms
   claim result.samples.is_empty()
 
-  Background { window_ms }
+  Background { window_ms, limit }
 }
 
 // Returns none until it has learned a sample. Of two middle values, it gives the lower.
 pub fn Background.methane(self) -> Ppt? {
   claim (result is none) == @samples.is_empty()
   claim if result is some(value) {
-    any sample in @samples { sample.methane == value }
+    any sample in @samples { min(sample.methane, @limit) == value }
   }
 
   if @sorted_methane.is_empty() { return none }
-  @sorted_methane[(@sorted_methane.size - 1) / 2]
+  min(@sorted_methane[(@sorted_methane.size - 1) / 2], @limit)
 }
 
 // Returns none if no ethane was measured in this air. It's only asked for once a rise, so it's
@@ -73,7 +75,7 @@ fn Background.drop_oldest(edit self) {
   @sorted_methane.remove(at)
 }
 
-pub fn Background.forget(edit self) { self = Background { window_ms: @window_ms } }
+pub fn Background.forget(edit self) { self = Background { window_ms: @window_ms, limit: @limit } }
 
 pub fn Background.forget_before(edit self, time: InletTime) {
   claim if @since() is some(oldest) { oldest >= time }

@@ -1,7 +1,7 @@
 import ./units { Ethane }
 
 fn after(window_ms: Int, values: [Ppt]) -> Background {
-  var background = Background.new(window_ms)
+  var background = Background.new(window_ms, limit: 1000)
   for time, methane in values { background.learn(Sample { time, weight_ms: 1000, methane }) }
   background
 }
@@ -12,6 +12,11 @@ test "there's no background until air has been seen" {
 }
 
 test "a wild reading doesn't move it" { expect after(5000, [20, 20, 0, 20, 900]).methane() == 20 }
+
+test "it stops at the limit, and comes down again" {
+  expect after(3000, [990, 1010, 1020]).methane() == 1000
+  expect after(3000, [990, 1010, 1020, 990, 980]).methane() == 990
+}
 
 test "old air is dropped" {
   expect after(3000, [10, 10, 10, 10, 30]).methane() == 10
@@ -35,7 +40,7 @@ test "it's the median of the fewest latest samples that fill the window" (
   window: u8,
 ) {
   window_ms = Int(window) * 4 + 1
-  var background = Background.new(window_ms), all = List<Sample>()
+  var background = Background.new(window_ms, limit: 1000), all = List<Sample>()
   for time, (weight, value) in readings {
     sample = Sample { time, weight_ms: Int(weight) + 1, methane: value }
     background.learn(sample)

@@ -44,9 +44,11 @@ pub type Detector {
       and first.time <= rise.lulls.since()
   }
   claim if @rise is some(rise) { rise.baseline.methane == level_of(@ledger.frozen, @settings) }
+  claim @ledger.background.limit == @settings.ambient_limit_ppb * 1000
 
 pub fn Detector.new(settings: ValidSettings) -> Detector {
-  Detector { settings, ledger: Ledger.new(Background.new(settings.background_ms)) }
+  background = Background.new(settings.background_ms, settings.ambient_limit_ppb * ppt_per_ppb)
+  Detector { settings, ledger: Ledger.new(background) }
 }
 
 // Whether the lulls have seen no reading after this time.
@@ -72,7 +74,8 @@ pub spec fn is_taken_from(held: [Sample], ended: Plume?, after: Ledger) -> Bool 
 
 // What a rise is measured from, if this was the background when it began.
 pub spec fn level_of(background: Clean?, settings: ValidSettings) -> Ppt {
-  background?.methane else settings.ambient_limit_ppb * 1000
+  limit = settings.ambient_limit_ppb * 1000
+  min(background?.methane else limit, limit)
 }
 
 // Whether this plume, if there is one, is measured from the background that the ledger has for it.
@@ -362,7 +365,8 @@ fn Detector.look_for_rise(edit self, latest: Sample) {
   claim @ledger.newest() == latest.time
 
   // A rise is measured from the background as it is when the rise reaches the threshold.
-  claim @ledger.frozen?.methane == (old @ledger).background.methane()
+  claim @ledger.frozen.map(clean => level_of(clean, @settings))
+    == (old @ledger).background.methane()
   claim (@rise is none)
     == (latest.methane < level_of(@ledger.frozen, @settings) + @settings.threshold_ppb * 1000)
 

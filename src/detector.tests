@@ -238,7 +238,8 @@ fn Model.window(self) -> List<Sample> {
 
 fn Model.background(self) -> Int {
   values = @window().map(sample => Int(sample.methane))
-  values.sorted().get((values.size - 1) / 2) else @settings.ambient_limit_ppb * 1000
+  limit = @settings.ambient_limit_ppb * 1000
+  min(values.sorted().get((values.size - 1) / 2) else limit, limit)
 }
 
 // The latest clean readings up to `last`, if they outlast a dropout and are all low.
@@ -510,7 +511,7 @@ fn random_drive(edit rng: random.Rng) -> List<Sample> {
 // The air wanders in small steps, with brief rises on it, so that there are leads and lulls.
 fn wandering_drive(edit rng: random.Rng) -> List<Sample> {
   steps = [-60, -10, 0, 0, 10, 10, 10, 20, 20]
-  var drive = List<Sample>(), time = 0, ppb = 2500
+  var drive = List<Sample>(), time = 0, ppb = [2500, 2500, 2950][rng.below(3)]
   for _ in 0..150 {
     ppb += steps[rng.below(steps.size)]
     time += if rng.below(50) == 0 { 3000 } else { 500 + 500 * rng.below(2) }

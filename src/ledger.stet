@@ -5,7 +5,7 @@
 import ./background { Background }
 import ./units { InletTime, Ppt, Sample, day_ms, max_stamp }
 
-// A plume's times, and the reading whose value was the background when its rise began.
+// A plume's times, and the reading that gave the background when its rise began.
 pub data Span { first: InletTime, last: InletTime, background: Clean? }
 
 pub data Clean { time: InletTime, methane: Ppt }
@@ -92,9 +92,12 @@ pub fn Ledger.hold(edit self, sample: Sample) {
 
 // Notes the background that a reading is compared with. Only proofs read the note.
 pub fn Ledger.freeze_background(edit self) {
-  claim @frozen?.methane == @background.methane()
+  claim @frozen.map(clean => min(clean.methane, @background.limit)) == @background.methane()
 
-  spec source = @background.samples.first_where(sample => sample.methane == @background.methane())
+  spec source = @background.samples.first_where(sample => {
+    min(sample.methane, @background.limit) == @background.methane()
+  })
+
   @frozen = proof_only(source.map(sample => Clean { time: sample.time, methane: sample.methane }))
 }
 

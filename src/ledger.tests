@@ -1,5 +1,5 @@
 test "each reading leaves once, for the background or for a plume" {
-  var ledger = Ledger.new(Background.new(60_000))
+  var ledger = Ledger.new(Background.new(60_000, limit: 1000))
   for time, methane in [10, 10, 500, 600, 12] {
     ledger.hold(Sample { time, weight_ms: 1, methane })
   }

@@ -20,8 +20,8 @@ pub data Settings {
   // A rise that varies by less than the threshold for this long has become the background. One that
   // has lasted longer than this is no longer put down to drift.
   steady_ms: Int,
-  // The most methane that ambient air can have. A richer rise stays a plume however steady it is,
-  // and one that's met before there's any background is measured against this.
+  // The most methane that ambient air can have. The background is never above it, and a richer rise
+  // stays a plume however steady it is. One that's met with no background is measured against this.
   ambient_limit_ppb: Int,
   // Two readings of one stream that are further apart than this have a gap between them.
   max_gap_ms: Int,

@@ -228,6 +228,13 @@ test "readings that are missing from a leak don't change its ratio" {
     == [(2500.0, some(0.03))]
 }
 
+test "a leak in air that's just over the ambient limit still has a ratio" {
+  methane = methane_each_second(t => if t == 100 { 6000.0 } else { 5010.0 })
+  ethane = ethane_each_second(0, t => if t == 100 { 32.0 } else { 2.0 })
+  expect replay(Settings.typical(0), ethane + methane).map(p => (p.background_ppb, p.ethane_ratio))
+    == [(5000.0, some(0.03))]
+}
+
 test "what the analyzers read during a calibration changes no report" (seed: Int) {
   // With no floor, the zero gas is accepted.
   drive = random_drive(seed)
