@@ -75,6 +75,26 @@ test "a bell-shaped plume on level air is reported whole, unless it lasts as lon
   }
 }
 
+// Five minutes of readings, in straight lines through these seconds and ppb, and otherwise level.
+fn through(corners: [(Int, Int)]) -> List<F64> {
+  var methane = List.filled(300, 2000.0)
+  for at in 1..corners.size {
+    (from, from_ppb) = corners[at - 1]
+    (to, to_ppb) = corners[at]
+    for t in from..=to {
+      methane[t] = F64(from_ppb) + F64((to_ppb - from_ppb) * (t - from)) / F64(to - from)
+    }
+  }
+
+  methane
+}
+
+test "a small plume that lingers at its crest is measured whole" {
+  plumes = detect(through([(100, 2000), (130, 2120), (160, 2120), (190, 2000)]))
+  expect plumes.map(p => (p.start_ms, p.end_ms, p.area_ppb_s, p.ending))
+    == [(115_000, 175_000, 6360.0, :background)]
+}
+
 test "gusty gas that the van waits in isn't background" {
   air = List.filled_by(500, t => if t is 100..=399 { 2800 + 200 * (t % 3) } else { 2000 })
   expect detect(with_leaks(air, 200, [405])).map(outline)
