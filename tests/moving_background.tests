@@ -95,6 +95,22 @@ test "a small plume that lingers at its crest is measured whole" {
     == [(115_000, 175_000, 6360.0, :background)]
 }
 
+test "a flat-topped plume that's over within 60 s of reaching the threshold is reported whole" {
+  crest_ppb = 2000 + 20 * each(6..=20)
+  top = 100 + each(5, 10, 20, 30)
+  fall = top + 5 * each(1..=9)
+  end = fall + each(5, 15, 30)
+  methane = through([(100, 2000), (top, crest_ppb), (fall, crest_ppb), (end, 2000)])
+
+  // Its tail may take another 10 s.
+  high = List.filled_by(300, t => t).filter(t => methane[t] >= 2100.0)
+  if high.size > 50 { return }
+
+  plumes = detect(methane)
+  expect plumes.map(plume => plume.ending) == [:background]
+  expect high.all(t => plumes[0].start_ms <= t * 1000 <= plumes[0].end_ms)
+}
+
 test "gusty gas that the van waits in isn't background" {
   air = List.filled_by(500, t => if t is 100..=399 { 2800 + 200 * (t % 3) } else { 2000 })
   expect detect(with_leaks(air, 200, [405])).map(outline)
