@@ -1,15 +1,10 @@
 # Notes
 
 ## Open questions about the spec
-- Must a step up always level off within 60 s? On a climb of 2 ppb a second, about one small step in
-  4,000 takes longer, mostly up to 70 s, and a leak in that time is merged with the step. Either the
-  step spoils the first lull of a rise that the climb had begun, or noise makes the lulls look like
-  a faster climb. A looser test for lulls would let gusty gas level off sooner too, so README.md
-  gives it as a limit, and these steps are held to 150 s.
-- Is that 60 s worth cutting small slow plumes short? To keep it, the calm air before a rise counts
-  toward leveling off. So a plume of under about 300 ppb that lingers at its crest can level off
-  there, and lose up to half of its area, even on level air. Without that rule, a small step on a
-  climb takes up to 85 s.
+- May noise keep a large step from leveling off in 60 s? With one reading a second, 6 ppb of noise
+  and a drift of 2 ppb a second, about one in 3,500 takes longer, because two lulls look like a
+  faster drift. A higher `drift_ppb_per_min` would allow for that, but would take more slow plumes
+  for drift, so README.md gives it as a limit.
 
 ## Rules that must always hold
 1. No reading belongs to two plumes.
@@ -37,8 +32,8 @@
   more than `ambient_limit_ppb` (5,000). So has one with `steady_ms` of lulls that are at most
   `lull_gap_ms` (20 s) apart, each within `drift_ppb_per_min` (180) of the one before. Calm air that
   goes on after a lull counts too, and a split at a valley doesn't start the count again.
-- If a rise goes straight into a lull, the calm or drifting air that led up to it counts toward those
-  `steady_ms` too, rounded up to whole lulls, as long as the air is within the edge of the peak.
+- Air from before a rise reached the threshold doesn't count toward those `steady_ms`, since
+  measuring a small plume whole matters more than how soon a small step levels off.
 - If a tail runs out of `skirt_ms` in ambient air that's still within 50 ppb (`lull_percent`) of the
   threshold, the background is learned afresh from that air, unless the plume rose out of level air
   and stands clear of it. If its peak is within the edge of that air, the plume has leveled off.

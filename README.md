@@ -87,10 +87,10 @@ The numbers are the typical settings, and all can be changed.
    raised before the rise, and a lull after the peak is higher again by no more than 3 ppb a second,
    the background has climbed. The plume ends there, and the lull becomes the background. A rise
    that only crept over the threshold at that rate, and goes straight into a lull, isn't reported.
-6. **Level off.** A rise that has had 60 s of steady air or of lulls is a step. It's reported once, as
-   `leveled_off`, and becomes the background. Leaks may break the lulls for up to 20 s at a time,
-   and the calm air that a small step spent under the threshold counts too. A step that sinks back
-   to just under the threshold ends sooner, and also becomes the background.
+6. **Level off.** A rise that has had 60 s of steady air or of lulls since it reached the threshold
+   is a step. It's reported once, as `leveled_off`, and becomes the background. Leaks may break the
+   lulls for up to 20 s at a time. A step that sinks back to just under the threshold ends sooner,
+   and also becomes the background.
 7. **Measure.** The location is the peak's. The ethane ratio is the ratio of the two excess areas.
    It leaves out air between ethane readings that are further apart than the plume is wide (its area
    over its peak), and is unknown if that leaves under half of the area.
@@ -106,12 +106,12 @@ clear air on each side, in ambient air with a few ppb of noise. These are the li
   reported as a plume of under 150 ppb. A faster climb can be taken for one broad plume, which takes
   in the leaks on it.
 - **After a step up,** a leak can be merged with the step, or measured from the old background, if
-  it begins within 60 s, or within 150 s if other leaks keep interrupting. On a climb of 2 ppb a
-  second, about one small step in 4,000 takes over 60 s with nothing interrupting. The step's report
-  has the place of the highest leak in it. Leaks that leave under 10 s of calm air between them
-  count as gusty gas, and the step doesn't level off until they stop. A step under about 50 ppb is
-  only learned from the clean air between leaks, so closely packed leaks can read that much high
-  for longer.
+  it begins within 60 s. That's 150 s if the step is *small*, which means under 200 ppb, or if other
+  leaks keep interrupting. With one reading a second, 6 ppb of noise and the fastest drift, about
+  one larger step in 3,500 takes over 60 s too. The step's report has the place of the highest leak
+  in it. Leaks that leave under 10 s of calm air between them count as gusty gas, and the step
+  doesn't level off until they stop. A step under about 50 ppb is only learned from the clean air
+  between leaks, so closely packed leaks can read that much high for longer.
 - **After a step down,** or leaving a plume that had leveled off, a leak that begins within 11 s can
   be missed, or measured from the old background.
 - **A dropout** in clean air isn't followed by a plume if it lasts at most 5 s, or 10 s on level air.
@@ -126,9 +126,9 @@ clear air on each side, in ambient air with a few ppb of noise. These are the li
 - **A gap** in the methane ends a plume and keeps the background, so a climb across one is a step
   up. So is a climb during a long wait in gusty gas, counted from when the van leaves it.
 
-Slow plumes can look like a moving background, if they overlap, stay over the threshold for about a
-minute, or are small and linger at their crest. One may then end early, and the next be measured
-from there. One that climbs no faster than about 4 ppb a second may not be reported at all.
+Slow plumes can look like a moving background, if they overlap or stay over the threshold for more
+than 50 s. One may then end early, and the next be measured from there. One that climbs no faster
+than about 4 ppb a second may not be reported at all.
 
 ## What's proved, and what's tested
 Proved, for any readings, settings and order of calls:

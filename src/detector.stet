@@ -2,7 +2,7 @@
 
 import ./background { Background, median_ethane }
 import ./ledger { Clean, Dropouts, Ledger }
-import ./lull { HeadStart, Lull, Lulls, is_calm, is_within_drift }
+import ./lull { Lull, Lulls, is_calm, is_within_drift }
 import ./plume { Baseline, Ending, Plume, describe }
 import ./settings { ValidSettings }
 import ./units { InletTime, Ppt, Sample, ppt_per_ppb }
@@ -203,9 +203,7 @@ fn Detector.end_before(edit self, next: Sample) -> Plume? {
 
   // A drift or a passing leak breaks a plateau, but not a run of lulls.
   lull = try completed
-  if rise.calm_ms(next, @settings) < @settings.steady_ms or not is_ambient(@settings, next) {
-    return none
-  }
+  if rise.lulls.calm_ms() < @settings.steady_ms or not is_ambient(@settings, next) { return none }
 
   @end_at_lull(lull, :leveled_off)
 }
@@ -252,19 +250,14 @@ fn Detector.extend_rise(edit self, latest: Sample) -> Plume? {
   describe(samples, rise.baseline, :valley)
 }
 
-fn Rise.new(
-  baseline: Baseline,
-  raised_lead: RaisedLead?,
-  peak: Sample,
-  head_start_ms: HeadStart,
-) -> Rise {
+fn Rise.new(baseline: Baseline, raised_lead: RaisedLead?, peak: Sample) -> Rise {
   Rise {
     baseline,
     last_high: peak.time,
     peak: peak.methane,
     valley: peak,
     plateau: Plateau.new(peak),
-    lulls: Lulls.new(peak, head_start_ms),
+    lulls: Lulls.new(peak),
     raised_lead,
   }
 }
@@ -308,13 +301,6 @@ fn Rise.has_stayed_up(self, next: Sample, settings: ValidSettings) -> Bool {
     and is_calm(settings, settings.threshold_ppb * ppt_per_ppb - excess)
     and is_ambient(settings, next)
     and (@raised_lead is not none or not is_high(settings, @peak - next.methane))
-}
-
-// How long the rise counts as having been calm. The head start is for a step that was slow to reach
-// the threshold, and would cut off a broad plume that has only just passed its crest.
-fn Rise.calm_ms(self, next: Sample, settings: ValidSettings) -> Int {
-  has_crested = is_raised(settings, @peak - next.methane)
-  @lulls.calm_ms() + if has_crested { 0 } else { @lulls.head_start_ms() }
 }
 
 // Whether the air before the rise could have drifted to this lull, which `last` completes. A lull
@@ -392,7 +378,7 @@ fn Detector.look_for_rise(edit self, latest: Sample) {
 
   // If the ethane has only just begun, none of it has been learned yet.
   ethane = median_ethane(@ledger.background.samples) else median_ethane(@ledger.held[..start])
-  @rise = Rise.new(Baseline { methane, ethane }, raised_lead, latest, @head_start_ms(latest))
+  @rise = Rise.new(Baseline { methane, ethane }, raised_lead, latest)
   @ledger.learn(start, @dropouts())
 }
 
@@ -422,26 +408,6 @@ fn Detector.find_fall(self) -> InletTime? {
   }
 
   none
-}
-
-// How long the clean air had been calm, or only drifting, on its way to a rise's first high
-// reading. A small step can take 25 s to reach the threshold, and would otherwise level off that
-// much later. It's rounded up because a run's length is only looked at when a lull is complete.
-fn Detector.head_start_ms(self, first_high: Sample) -> HeadStart {
-  var calm_ms = 0
-  for samples in [@ledger.held[..], @ledger.background.samples[..]] {
-    for _, sample in reverse samples {
-      if sample.time == first_high.time { continue }
-      change = (first_high.methane - sample.methane).abs()
-      if not is_calm(@settings, change) and not is_within_drift(@settings, change, calm_ms) {
-        return calm_ms.round_up(@settings.lull_ms)
-      }
-
-      calm_ms = min(calm_ms + sample.weight_ms, @settings.steady_ms)
-    }
-  }
-
-  calm_ms.round_up(@settings.lull_ms)
 }
 
 // Returns none if the rise has no lead, or no background.

@@ -156,9 +156,9 @@ test "a step on a drift levels off" {
   expect outline(List.filled_by(300, at => 800 + at * rate)) == "0-50 leveled_off"
 }
 
-test "a step that's slow to reach the threshold still levels off within 60 s" {
-  expect outline(List.filled(20, 96) + List.filled(41, 101) + [500, 101])
-    == "10-50 leveled_off, 61-61 background"
+test "a step that's slow to reach the threshold levels off 60 s after it does" {
+  expect outline(List.filled(20, 96) + List.filled(61, 101) + [500, 101])
+    == "10-79 leveled_off, 81-81 background"
 }
 
 test "a step that hovers at the threshold is reported once" {
@@ -305,26 +305,11 @@ fn Model.lulls(self, onsets: [Int], last: Int) -> List<Calm> {
   lulls
 }
 
-// How much of the clean air just before `at` was calm beside it or drifted to it, in whole lulls.
-fn Model.head_start_ms(self, settled: Int, at: Int) -> Int {
-  air = @window() + @drive[settled..at]
-  unlike = List.filled_by(air.size, each => each).last_where(each => {
-    change = (air[each].methane - @drive[at].methane).abs()
-    change > @settings.threshold_ppb * 10 * @settings.lull_percent
-      and not @could_drift(change, 0, air[each + 1..].sum(sample => sample.weight_ms))
-  })
-
-  air[(unlike else -1) + 1..].sum(sample => sample.weight_ms).round_up(@settings.lull_ms)
-}
-
 // How long the air has been calm, in the lulls that lead up to the last of these without a break.
-fn Model.calm_ms(self, lulls: [Calm], onset: Onset) -> Int {
+fn Model.calm_ms(self, lulls: [Calm]) -> Int {
   last = lulls[lulls.size - 1]
   own_ms = @drive[last.end].time - @drive[last.start].time
-  before = lulls.get(lulls.size - 2) else {
-    return own_ms + if last.start == onset.at { onset.head_start_ms } else { 0 }
-  }
-
+  before = lulls.get(lulls.size - 2) else return own_ms
   change = (@median(last.start, last.end) - @median(before.start, before.end)).abs()
   if @drive[last.start].time - @drive[before.calm_end].time > @settings.lull_gap_ms
       or not @could_drift(change, @drive[before.start].time, @drive[last.start].time) {
@@ -332,7 +317,7 @@ fn Model.calm_ms(self, lulls: [Calm], onset: Onset) -> Int {
   }
 
   between_ms = @drive[min(before.calm_end, last.start)].time - @drive[before.end].time
-  @calm_ms(lulls[..lulls.size - 1], onset) + between_ms + own_ms
+  @calm_ms(lulls[..lulls.size - 1]) + between_ms + own_ms
 }
 
 // Whether the lull from `start` to `last` is where the air of the lead could have drifted to.
@@ -345,7 +330,7 @@ fn Model.is_drift(self, lead: Sample, start: Int, last: Int) -> Bool {
 
 // `lead` is the first reading of a lead that was raised all along. `crept` is where the rise
 // reached the threshold, if drift alone could have taken it there.
-data Onset { at: Int, head_start_ms: Int, background: Int, lead: Sample?, crept: Int? }
+data Onset { at: Int, background: Int, lead: Sample?, crept: Int? }
 
 // The reading that shows a plume to be over, why it is, and the start of the lull that ended it.
 // There's no ending if the rise was only drift.
@@ -387,10 +372,8 @@ fn Model.find_end(self, onsets: [Int], onset: Onset) -> End {
       return End { at, ending: :leveled_off }
     }
 
-    has_crested = excess[@peak(from, at)] - excess[at] > @settings.edge_ppb * 1000
-    credited = if has_crested { Onset { ..onset, head_start_ms: 0 } } else { onset }
     if completed is not none
-        and @calm_ms(lulls, credited) >= @settings.steady_ms
+        and @calm_ms(lulls) >= @settings.steady_ms
         and @drive[at].methane <= @settings.ambient_limit_ppb * 1000 {
       return End { at, ending: :leveled_off, lull: completed }
     }
@@ -438,8 +421,7 @@ fn Model.run(edit self) -> List<Outline> {
       start -= 1
     }
 
-    head_start_ms = @head_start_ms(settled, at)
-    var onset = Onset { at, head_start_ms, background, lead: none, crept: none }
+    var onset = Onset { at, background, lead: none, crept: none }
     window = @window()
     if start < at
         and not window.is_empty()

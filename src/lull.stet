@@ -6,29 +6,18 @@ import ./units { InletTime, Ppt, Sample, day_ms, ppt_per_ppb }
 // Its level is the median of its readings.
 pub data Lull { since: InletTime, level: Ppt }
 
-// Calm air from before a rise, which counts toward a run that begins with the rise.
-pub type HeadStart = Int where 0 <= it <= 2 * day_ms
-
 pub type Lulls { stretch: Stretch, run: Run? = none }
   claim if @run is some(run) { 0 <= run.calm_ms <= run.calm_until + day_ms }
 
 // The latest calm readings, which may yet make a lull.
-type Stretch {
-  since: InletTime,
-  head_start_ms: HeadStart,
-  readings: List<Ppt>,
-  lowest: Ppt,
-  highest: Ppt,
-}
+type Stretch { since: InletTime, readings: List<Ppt>, lowest: Ppt, highest: Ppt }
   claim not @readings.is_empty()
 
 // Lulls that follow one another at the same level, or at a drifting one. The calm air that goes on
 // after a lull is part of the run too, and a leak that's passed between two lulls isn't.
-type Run { last: Lull, calm_until: InletTime, calm_ms: Int, head_start_ms: HeadStart }
+type Run { last: Lull, calm_until: InletTime, calm_ms: Int }
 
-pub fn Lulls.new(first: Sample, head_start_ms: HeadStart) -> Lulls {
-  Lulls { stretch: Stretch.new(first, head_start_ms) }
-}
+pub fn Lulls.new(first: Sample) -> Lulls { Lulls { stretch: Stretch.new(first) } }
 
 // The next lull can't begin before this.
 pub spec fn Lulls.since(self) -> InletTime { @stretch.since }
@@ -39,9 +28,6 @@ pub spec fn Lulls.is_no_later_than(self, time: Int) -> Bool {
 
 // How much calm air the latest run of lulls has had.
 pub fn Lulls.calm_ms(self) -> Int { @run?.calm_ms else 0 }
-
-// How much calm air led up to the latest run, if that began with the rise.
-pub fn Lulls.head_start_ms(self) -> HeadStart { @run?.head_start_ms else 0 }
 
 // Has the next lull begin no earlier than `first`. The run goes on.
 pub fn Lulls.begin_at(edit self, first: Sample) { @stretch = Stretch.new(first) }
@@ -67,21 +53,20 @@ pub fn Lulls.add(edit self, next: Sample, settings: ValidSettings) -> Lull? {
   if next.time - since < settings.lull_ms { return none }
 
   lull = Lull { since, level: @stretch.median() }
-  (calm_ms, head_start_ms) = if @run is some(run) and run.is_continued_by(lull, settings) {
-    (run.calm_ms + next.time - max(run.calm_until, since), run.head_start_ms)
+  calm_ms = if @run is some(run) and run.is_continued_by(lull, settings) {
+    run.calm_ms + next.time - max(run.calm_until, since)
   } else {
-    (next.time - since, @stretch.head_start_ms)
+    next.time - since
   }
 
-  @run = Run { last: lull, calm_until: next.time, calm_ms, head_start_ms }
+  @run = Run { last: lull, calm_until: next.time, calm_ms }
   @begin_at(next)
   lull
 }
 
-fn Stretch.new(first: Sample, head_start_ms: HeadStart = 0) -> Stretch {
+fn Stretch.new(first: Sample) -> Stretch {
   Stretch {
     since: first.time,
-    head_start_ms,
     readings: [first.methane],
     lowest: first.methane,
     highest: first.methane,

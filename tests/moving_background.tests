@@ -319,20 +319,21 @@ fn Drive.expect_own_reports(self, plumes: [Plume], after_ms: Int) {
   }
 }
 
-// Steps up, and passes the first leak at the first reading that's over 60 s later.
-fn Drive.expect_recovery_in_60_s(edit self, step_ppb: Int) {
+// Steps up, and passes the first leak at the first reading after the step's time limit.
+fn Drive.expect_recovery(edit self, step_ppb: Int) {
+  limit_seconds = if step_ppb < 200 { 150 } else { 60 }
   @pass_leaks(40)
-  step_ms = @now_ms()
   @air_ppb += F64(step_ppb)
-  @wait(60)
+  @wait(limit_seconds)
+  limit_ms = @now_ms()
   @read(0.0)
   first = @leaks.size
   @pass_leaks(40)
   plumes = @finish()
-  @expect_own_reports(plumes, step_ms + 60_000)
+  @expect_own_reports(plumes, limit_ms)
 
   steps = @reports_without_leak(plumes)
-  expect steps.size <= 1 and steps.all(plume => plume.end_ms <= step_ms + 60_000)
+  expect steps.size <= 1 and steps.all(plume => plume.end_ms <= limit_ms)
 
   if @drift_ppb_per_s == 0.0 {
     leak = @leaks[first]
@@ -341,9 +342,9 @@ fn Drive.expect_recovery_in_60_s(edit self, step_ppb: Int) {
   }
 }
 
-test "over 60 s after a step up that no leak interrupts, each leak has its own report" (seed: Int) {
+test "a step up that no leak interrupts is over in 60 s, or in 150 s if it's small" (seed: Int) {
   var drive = Drive(seed)
-  drive.expect_recovery_in_60_s(1 + drive.rng.below(each(220, 800)))
+  drive.expect_recovery(1 + drive.rng.below(each(220, 800)))
 }
 
 test "that holds for every small step, on every drift" {
@@ -357,12 +358,11 @@ test "that holds for every small step, on every drift" {
   }
 
   drive.wait(20)
-  drive.expect_recovery_in_60_s(5 * each(1..=44))
+  drive.expect_recovery(5 * each(1..=44))
 }
 
-// These drives miss the 60 s limit, as README.md says that a few do, and `stet test --for` may find
-// others. In the first two, the step lands in a rise that the climb has already begun, and spoils
-// its first lull. The last two are the slowest in 50,000, and have the most noise.
+// In the first two of these drives, the step lands in a rise that the climb has already begun, and
+// spoils its first lull. In the last two, noise makes the lulls look like a faster climb.
 test "a small step on the fastest climb that's slow to level off still keeps the 150 s limit" {
   var drive = Drive(each(164_486, 196_334, 102_354, 179_290))
   drive.drift_ppb_per_s = 2.0
