@@ -111,6 +111,14 @@ test "a flat-topped plume that's over within 60 s of reaching the threshold is r
   expect high.all(t => plumes[0].start_ms <= t * 1000 <= plumes[0].end_ms)
 }
 
+test "a small leak just after a slow tail is found" {
+  var methane = through([(100, 2000), (120, 2100), (130, 2800), (140, 2100), (165, 2000)])
+  for t in 164..=166 { methane[t] += 130.0 }
+  plumes = detect(methane)
+  expect plumes.map(plume => plume.peak_ms) == [130_000, 164_000]
+  expect plumes[1].background_ppb <= 2020.0
+}
+
 test "gusty gas that the van waits in isn't background" {
   air = List.filled_by(500, t => if t is 100..=399 { 2800 + 200 * (t % 3) } else { 2000 })
   expect detect(with_leaks(air, 200, [405])).map(outline)
