@@ -317,6 +317,28 @@ test "all air that's the threshold over the ambient limit is in a plume, however
   }
 }
 
+fn Drive.ramp(edit self, seconds: Int, from_ppb: F64, to_ppb: F64) {
+  for ms in 0..seconds * 1000 by @step_ms {
+    @read(from_ppb + (to_ppb - from_ppb) * F64(ms) / F64(seconds * 1000))
+  }
+}
+
+test "on level air, a tail that falls by 4 ppb a second or more hides no small leak" (seed: Int) {
+  var drive = Drive { ..Drive(seed), air_ppb: 2000.0, drift_ppb_per_s: 0.0, methane: [] }
+  peak_ppb = each(130.0, 800.0)
+  drive.wait(60)
+  drive.ramp(each(0, 10, 20), 0.0, 100.0)
+  drive.ramp(10, 100.0, peak_ppb)
+  drive.ramp(10, peak_ppb, 100.0)
+  drive.ramp(15 + drive.rng.below(11), 100.0, 0.0)
+  drive.wait(drive.rng.below(each(3, 40)))
+  leak_ms = drive.now_ms()
+  drive.ramp(3, 130.0, 130.0)
+
+  plumes = drive.finish()
+  expect plumes.size == 2 and leak_ms <= plumes[1].peak_ms < leak_ms + 3000
+}
+
 // Each leak that begins after this time has a report that isn't shared with a step or another leak.
 fn Drive.expect_own_reports(self, plumes: [Plume], after_ms: Int) {
   for leak in @leaks.filter(leak => leak.start_ms > after_ms) {
