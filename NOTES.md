@@ -37,6 +37,8 @@
 - If a tail runs out of `skirt_ms` in ambient air that's still within 50 ppb (`lull_percent`) of the
   threshold, the background is learned afresh from that air, unless the plume rose out of level air
   and stands clear of it. If its peak is within the edge of that air, the plume has leveled off.
+- That isn't done while the tail is still falling back: it has come down from the threshold faster
+  than `drift_ppb_per_min`, and the air is now over half the edge (10 ppb) under the tail's median.
 - A lull counts as drift only if the plume's lead was above the edge all along, the lull isn't
   falling, and it's complete within `steady_ms` of the plume's start. So the shoulder of a plume on
   level air, a slow tail and a lull in a long wait stay in their plumes.

@@ -192,7 +192,10 @@ fn Detector.end_before(edit self, next: Sample) -> Plume? {
   }
 
   if rise.has_subsided(next, @settings) {
-    if not rise.has_stayed_up(next, @settings) { return @flush(:background) }
+    if not rise.has_stayed_up(next, @settings)
+        or rise.is_falling_back(@ledger.held, next, @settings) {
+      return @flush(:background)
+    }
 
     // Against the old background, this air would cross the threshold again and again.
     was_flat = not is_raised(@settings, rise.peak - next.methane)
@@ -301,6 +304,16 @@ fn Rise.has_stayed_up(self, next: Sample, settings: ValidSettings) -> Bool {
     and is_calm(settings, settings.threshold_ppb * ppt_per_ppb - excess)
     and is_ambient(settings, next)
     and (@raised_lead is not none or not is_high(settings, @peak - next.methane))
+}
+
+// Whether the tail has come down from the threshold faster than a drift, and hasn't stopped. After
+// a leak on a small step, the air comes down as fast, but then stays level.
+fn Rise.is_falling_back(self, held: [Sample], next: Sample, settings: ValidSettings) -> Bool {
+  fall = @baseline.methane + settings.threshold_ppb * ppt_per_ppb - next.methane
+  tail = held.filter(sample => sample.time > @last_high).map(sample => sample.methane).sorted()
+  not is_within_drift(settings, fall, next.time - @last_high)
+    and tail.get(tail.size / 2) is some(median)
+    and is_raised(settings, 2 * (median - next.methane))
 }
 
 // Whether the air before the rise could have drifted to this lull, which `last` completes. A lull

@@ -176,6 +176,16 @@ test "a slow tail on level air doesn't restart the background" {
   expect plumes.map(plume => plume.background_ppb) == [2000.0, 2000.0]
 }
 
+test "a tail becomes the background at once, unless it's still falling faster than a drift" {
+  (tail, background_ppb) = each(
+    (List.filled(11, 56), 2056.0),
+    (List.filled_by(11, at => 97 - 3 * at), 2067.0),
+    (List.filled_by(11, at => 96 - 4 * at), 2000.0),
+  )
+
+  expect detect([130, 100] + tail + [500]).map(p => p.background_ppb) == [2000.0, background_ppb]
+}
+
 test "gas with short lulls, or long gusts between them, never levels off" {
   gusty = List.filled_by(300, at => 1000 + if at % 40 < 15 { 0 } else { 100 + at % 2 * 100 })
   expect outline(each(interrupted(1000, 12, 2), gusty) + [0]) == "0-299 background"
@@ -328,6 +338,14 @@ fn Model.is_drift(self, lead: Sample, start: Int, last: Int) -> Bool {
     and level <= @drive[last].methane <= @settings.ambient_limit_ppb * 1000
 }
 
+// Whether the air has fallen from `level` faster than a drift since `high`, and still is at `last`.
+fn Model.is_falling_back(self, level: Int, high: Int, last: Int) -> Bool {
+  not @could_drift(level - @drive[last].methane, @drive[high].time, @drive[last].time)
+    and last > high + 1
+    and @drive[last].methane
+      < @sorted_methane(high + 1, last - 1)[(last - high - 1) / 2] - @settings.edge_ppb * 500
+}
+
 // `lead` is the first reading of a lead that was raised all along. `crept` is where the rise
 // reached the threshold, if drift alone could have taken it there.
 data Onset { at: Int, background: Int, lead: Sample?, crept: Int? }
@@ -361,6 +379,7 @@ fn Model.find_end(self, onsets: [Int], onset: Onset) -> End {
       has_stayed_up = excess[at] * 100 >= threshold * (100 - @settings.lull_percent)
         and @drive[at].methane <= @settings.ambient_limit_ppb * 1000
         and (onset.lead is not none or fallen < threshold)
+        and not @is_falling_back(onset.background + threshold, high, at)
       is_step = has_stayed_up and fallen <= @settings.edge_ppb * 1000
       return End { at, ending: if is_step { :leveled_off } else { :background }, has_stayed_up }
     }

@@ -323,20 +323,34 @@ fn Drive.ramp(edit self, seconds: Int, from_ppb: F64, to_ppb: F64) {
   }
 }
 
-test "on level air, a tail that falls by 4 ppb a second or more hides no small leak" (seed: Int) {
-  var drive = Drive { ..Drive(seed), air_ppb: 2000.0, drift_ppb_per_s: 0.0, methane: [] }
+// Passes a plume on level air, whose last 100 ppb takes this long to fall, and then a brief leak.
+fn Drive.expect_leak_after_tail(edit self, tail_seconds: Int, leak_ppb: F64) {
+  (@methane, @air_ppb, @drift_ppb_per_s) = ([], 2000.0, 0.0)
   peak_ppb = each(130.0, 800.0)
-  drive.wait(60)
-  drive.ramp(each(0, 10, 20), 0.0, 100.0)
-  drive.ramp(10, 100.0, peak_ppb)
-  drive.ramp(10, peak_ppb, 100.0)
-  drive.ramp(15 + drive.rng.below(11), 100.0, 0.0)
-  drive.wait(drive.rng.below(each(3, 40)))
-  leak_ms = drive.now_ms()
-  drive.ramp(3, 130.0, 130.0)
+  @wait(60)
+  @ramp(each(0, 10, 20), 0.0, 100.0)
+  @ramp(10, 100.0, peak_ppb)
+  @ramp(10, peak_ppb, 100.0)
+  @ramp(tail_seconds, 100.0, 0.0)
+  @wait(@rng.below(each(3, 40)))
+  leak_ms = @now_ms()
+  @ramp(3, leak_ppb, leak_ppb)
 
-  plumes = drive.finish()
+  plumes = @finish()
   expect plumes.size == 2 and leak_ms <= plumes[1].peak_ms < leak_ms + 3000
+}
+
+test "a tail that falls clearly faster than a drift hides no leak of 130 ppb" (seed: Int) {
+  var drive = Drive(seed)
+
+  // The most noise can make 4 ppb a second look like 3.
+  longest = if drive.noise_ppb > 3.0 { 20 } else { 25 }
+  drive.expect_leak_after_tail(longest - drive.rng.below(11), 130.0)
+}
+
+test "no tail hides a leak of 200 ppb" (seed: Int) {
+  var drive = Drive(seed)
+  drive.expect_leak_after_tail(10 + drive.rng.below(each(25, 100)), 200.0)
 }
 
 // Each leak that begins after this time has a report that isn't shared with a step or another leak.
