@@ -391,6 +391,22 @@ test "word of a calibration that's long over doesn't lose the leak that the van 
   expect survey.collect_all().map(p => (p.area_ppb_s, p.ending)) == [(300_000.0, :background)]
 }
 
+test "late word of zero gas doesn't lose a leak that began after the air had come back" {
+  // The air is back at once, or climbs back well before the leak.
+  (fade_seconds, leak) = each((0.1, 145), (20.0, 400))
+  var survey = start()
+  survey.push_level(0, 100, 2000.0)
+  for second in 140..leak {
+    survey.push_level(second, second + 1, 2000.0 - 600.0 * (F64(139 - second) / fade_seconds).exp())
+  }
+
+  survey.push_level(leak, leak + 20, 9000.0)
+  _ = survey.collect()
+  expect survey.begin_calibration(100_000) == :late
+  survey.end_calibration(101_000)
+  expect survey.collect_all().map(plume => plume.peak_ms) == [leak * 1000 - hose_ms]
+}
+
 test "a calibration with no readings in it still resets the background" {
   var survey = start()
   survey.push_level(0, 60, 2000.0)
