@@ -90,8 +90,8 @@ The numbers are the typical settings, and all can be changed.
 6. **Level off.** A rise that has had 60 s of steady air or of lulls since it reached the threshold
    is a step. It's reported once, as `leveled_off`, and becomes the background. Leaks may break the
    lulls for up to 20 s at a time. A step that sinks back to just under the threshold ends sooner,
-   and also becomes the background. A tail doesn't, if it has fallen from the threshold by over 3 ppb
-   a second and is still falling.
+   and also becomes the background. A tail doesn't, if it has fallen from the threshold by over 3
+   ppb a second and is still falling.
 7. **Measure.** The location is the peak's. The ethane ratio is the ratio of the two excess areas.
    It leaves out air between ethane readings that are further apart than the plume is wide (its area
    over its peak), and is unknown if that leaves under half of the area.
@@ -109,14 +109,15 @@ clear air on each side, in ambient air with a few ppb of noise. These are the li
 - **After a step up,** a leak can be merged with the step, or measured from the old background, if
   it begins within 60 s. That's 150 s if the step is *small*, which means under 200 ppb, or if other
   leaks keep interrupting. With one reading a second, 6 ppb of noise and the fastest drift, about
-  one larger step in 3,500 takes over 60 s too. The step's report has the place of the highest leak
-  in it. Leaks that leave under 10 s of calm air between them count as gusty gas, and the step
-  doesn't level off until they stop. A step under about 50 ppb is only learned from the clean air
-  between leaks, so closely packed leaks can read that much high for longer.
+  one larger step in 3,500 takes over 60 s too, and rarely one of about 230 ppb on a falling drift
+  is reported twice. The step's report has the place of the highest leak in it. Leaks that leave
+  under 10 s of calm air between them count as gusty gas, and the step doesn't level off until they
+  stop. A step under about 50 ppb is only learned from the clean air between leaks, so closely
+  packed leaks can read that much high for longer.
 - **After a step down,** or leaving a plume that had leveled off, a leak that begins within 11 s can
   be missed, or measured from the old background.
-- **After a slow tail,** a leak of under 200 ppb can be missed if the tail falls no faster than 3 ppb
-  a second, or about 4 with 6 ppb of noise. Such a tail is taken for a falling background.
+- **After a slow tail,** a leak of under 200 ppb can be missed if the tail falls no faster than 3
+  ppb a second, or about 4 with 6 ppb of noise. Such a tail is taken for a falling background.
 - **A dropout** in clean air isn't followed by a plume if it lasts at most 5 s, or 10 s on level air.
   A longer one can be taken for a step down and a step up. So can one at the very first reading,
   at the start or after a calibration or a long gap, since that reading is taken for background.
@@ -124,8 +125,9 @@ clear air on each side, in ambient air with a few ppb of noise. These are the li
   step of about 200 ppb. A dropout inside a plume or a step ends it, and the rest is another.
   Those are the limits for a dropout that stays at or above the floor. A deeper one is refused, and
   is a gap if it leaves over 5 s between readings.
-- **Above the ambient limit,** air of 5,100 ppb or more is always in a plume, however slowly it got
-  there. That plume may take in the leaks there. Air that hovers at 5,100 ppb can give many reports.
+- **Above the ambient limit,** air of 5,100 ppb or more is in a plume, however slowly it got there,
+  unless it's ignored for a calibration. That plume may take in the leaks there. Air that hovers at
+  5,100 ppb can give many reports.
 - **A gap** in the methane ends a plume and keeps the background, so a climb across one is a step
   up. So is a climb during a long wait in gusty gas, counted from when the van leaves it.
 
@@ -181,14 +183,15 @@ Only tested:
 - That a leak on a moving background gets its own report, within the limits above. This is tried on
   generated drives whose leaks are known. The 60 s and 150 s limits are tried for steps from 1 to
   800 ppb, and tails that fall by 1 to 10 ppb a second are tried on level air.
-- That air of 5,100 ppb or more, which is proved to be part of a rise, is never dismissed as drift.
+- That air of 5,100 ppb or more is never dismissed as drift. It's proved to be part of a rise,
+  unless a calibration drops it.
 - That losing the receiver changes nothing but the locations, that the value of an accepted
   calibration reading changes no report, that the interleaving of the streams doesn't matter, and
   that a location is where a steadily moving van really was. These are tried on generated drives.
 - That a ratio is unknown, or within half of the truth, whichever ethane readings are missing, and
   that a late notice keeps calibration gas out of later ratios, also on generated drives.
-- That the ethane's background is a median, that its noise cancels, that uneven readings don't change
-  a ratio, and that a ratio's limits are exact, on generated readings.
+- That the ethane's background is a median, that its noise cancels, that uneven readings don't
+  change a ratio, and that a ratio's limits are exact, on generated readings.
 - That a refused reading changes no report, and that zero gas which is washing out gives none once
   its calibration is known, however late, on generated drives.
 - Sizes, exact ethane ratios, the ethane's delay and which settings are refused, by examples.

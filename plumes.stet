@@ -21,7 +21,7 @@ pub type Refusal =
   | bad_time
   // The time isn't after that of the stream's previous reading.
   | out_of_order
-  // No air has that concentration, or it isn't a number.
+  // No air has that concentration, as with methane under `ambient_floor_ppb`, or it isn't a number.
   | bad_concentration
   // The latitude or the longitude is out of range, or isn't a number.
   | bad_position
