@@ -1,10 +1,11 @@
 # Notes
 
 ## Open questions about the spec
-- May noise keep a large step from leveling off in 60 s? With one reading a second, 6 ppb of noise
-  and a drift of 2 ppb a second, about one in 3,500 takes longer, because two lulls look like a
-  faster drift. A higher `drift_ppb_per_min` would allow for that, but would take more slow plumes
-  for drift, so README.md gives it as a limit.
+- Should a leak that's well after a calibration be `unsure`, if it was handed out before late word
+  of that calibration came? The list follows the notice, which tells the crew to discard the ratio
+  of every plume in hand from the calibration's start on. So word that's an hour late makes an
+  hour of pipeline sites `unsure`. Doubting only the plumes near the calibration would keep their
+  rank, but the notice would have to say so too.
 
 ## Rules that must always hold
 1. No reading belongs to two plumes.
@@ -18,6 +19,13 @@
 8. A brief leak that stands clear of the air on both sides of it gets a report of its own, within the
    limits that README.md gives, whether the background is level, drifting or has stepped.
 9. The background is never above the ambient limit.
+10. Every plume that was handed out is in exactly one site, unless a calibration spoils it. Then
+    it's in none.
+11. Every located plume is within the radius of its site's place, and no two sites are within the
+    radius of each other.
+12. A site with a pipeline plume is always listed as pipeline.
+13. Asking for the sites changes no later answer.
+14. Memory may grow with plumes, but not with readings.
 
 ## Other rules
 - A lasting step up is reported once, as having leveled off, and then becomes the background. Air
@@ -27,13 +35,15 @@
   the background is then the limit.
 - Calibration gas may enter at the inlet or at the analyzer. So the air which was in the hose when a
   calibration began is ignored.
-- A plume's size is its peak and its area above the background. No leak rate is estimated.
+- A plume's size is in ppb meters, and is unknown if the van's speed is for any of its readings. No
+  leak rate is estimated.
 - A rise has leveled off once it has varied by less than the threshold for `steady_ms` (60 s), at no
   more than `ambient_limit_ppb` (5,000). So has one with `steady_ms` of lulls that are at most
   `lull_gap_ms` (20 s) apart, each within `drift_ppb_per_min` (180) of the one before. Calm air that
   goes on after a lull counts too, and a split at a valley doesn't start the count again.
 - Air from before a rise reached the threshold doesn't count toward those `steady_ms`, since
   measuring a small plume whole matters more than how soon a small step levels off.
+- Noise may rarely keep a large step from leveling off in 60 s.
 - If a tail runs out of `skirt_ms` in ambient air that's still within 50 ppb (`lull_percent`) of the
   threshold, the background is learned afresh from that air, unless the plume rose out of level air
   and stands clear of it. If its peak is within the edge of that air, the plume has leveled off.
@@ -68,3 +78,12 @@
   too, and before it's rounded. The floor itself is accepted. Refused readings can leave a gap.
 - A reading or a calibration mark is refused as `bad_time` if it's over a day after the latest time
   that was accepted of any kind, including a `push_no_fix`. Exactly a day is accepted.
+- The list of sites judges plumes by the calibrations that are known when it's asked for. One that
+  hasn't ended spoils every plume from its start on, until it has. The climb out of zero gas counts
+  as part of the flush here too.
+- A late notice makes a plume that's already in hand `unsure` in the list, with no ratio, if its
+  `end_ms` plus `ethane_delay_ms` and `max_gap_ms` reaches the calibration's start. A notice that's
+  in time makes none `unsure`.
+- So that rounding can't break a tie, distances within a micrometer of each other are equal, and so
+  are ratios within 10^-12. Sites are ranked by their sizes in whole ppb meters.
+- Of two sites, the earlier is the one whose highest plume peaked first.
