@@ -240,6 +240,7 @@ fn Aligner.align_oldest(edit self) -> Sample {
     methane: reading.value,
     ethane: ethane_at(edit @ethane, time, @settings, @calibrations),
     location: location_at(edit @positions, time, @settings),
+    speed_m_per_s: speed_at(@positions, time, @settings),
   }
 
   if sample.ethane is some(used) {
@@ -306,6 +307,13 @@ fn location_at(
 
   fixes = try positions.advance_to(time, settings.max_gap_ms)
   (try fixes.before.value).toward(try fixes.after.value, fixes.share(time))
+}
+
+// `location_at` has to come first, since that advances the positions to this time.
+fn speed_at(positions: Stream<Location?>, time: InletTime, settings: ValidSettings) -> F64? {
+  fixes = try positions.interval_at(time, settings.max_gap_ms)
+  meters = (try fixes.before.value).meters_to(try fixes.after.value)
+  meters * 1000.0 / F64(fixes.after.stamp - fixes.before.stamp)
 }
 
 // A reading stands for half of the interval on each side of it. An interval that's missing or a gap

@@ -36,6 +36,7 @@ test "a plume is measured from edge to edge" {
       area_ppb_s: 880.0,
       ethane_ratio: none,
       ending: :background,
+      size_ppb_m: none,
     },
   ]
 }

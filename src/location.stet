@@ -1,3 +1,5 @@
+pub const earth_radius_m = 6_371_000
+
 // A point on the earth, in degrees. North and east are positive.
 pub data Location { latitude: F64, longitude: F64 }
 
@@ -34,6 +36,17 @@ pub fn Location.toward(self, other: Location, share: F64) -> Location {
     latitude: @latitude + (other.latitude - @latitude) * share,
     longitude: wrap_longitude(@longitude + eastward * share),
   }
+}
+
+// The distance along the earth's surface, by the haversine formula.
+pub fn Location.meters_to(self, other: Location) -> F64 {
+  north = ((other.latitude - @latitude).to_radians() / 2.0).sin()
+  east = ((other.longitude - @longitude).to_radians() / 2.0).sin()
+  narrowing = @latitude.to_radians().cos() * other.latitude.to_radians().cos()
+
+  // Rounding can take this just over 1, between opposite sides of the earth.
+  haversine = min(north * north + narrowing * east * east, 1.0)
+  2.0 * F64(earth_radius_m) * haversine.sqrt().asin()
 }
 
 fn wrap_longitude(degrees: F64) -> F64 {

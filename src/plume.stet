@@ -40,6 +40,9 @@ pub data Plume {
   // leaves out air between ethane readings that are further apart than its area over its peak.
   ethane_ratio: F64?,
   ending: Ending,
+  // The excess over the background, summed over the way that the van went, in ppb times meters.
+  // It's none if the van's speed is unknown for any of its readings.
+  size_ppb_m: F64?,
 }
 
 // The background that a rise is measured against.
@@ -102,7 +105,18 @@ pub fn describe(samples: [Sample], baseline: Baseline, ending: Ending) -> Plume 
     area_ppb_s: to_ppb_s(area),
     ethane_ratio: ethane_ratio(samples, baseline, area, peak_ppt),
     ending,
+    size_ppb_m: size_ppb_m(samples, baseline),
   }
+}
+
+// A slow van spends longer in the same gas, which swells the area but not this.
+fn size_ppb_m(samples: [Sample], baseline: Baseline) -> F64? {
+  var size = 0.0
+  for sample in samples {
+    size += to_ppb_s(methane_area(sample, baseline)) * (try sample.speed_m_per_s)
+  }
+
+  size
 }
 
 // Areas are compared, and not peaks, since one analyzer may smear a plume more than the other.

@@ -100,6 +100,14 @@ pub fn Stream.advance_to(edit self, time: Int, max_gap_ms: Int) -> Bracket<T>? {
   if after.stamp - before.stamp > max_gap_ms { none } else { Bracket { before, after } }
 }
 
+// Returns the last reading at or before `time` and the next one, unless one is missing or there's a
+// gap between them. The stream has to have been advanced to that time.
+pub fn Stream.interval_at(self, time: Int, max_gap_ms: Int) -> Bracket<T>? {
+  (before, after) = (try @queue.first(), try @queue.get(1))
+  if not before.stamp <= time < after.stamp { return none }
+  if after.stamp - before.stamp > max_gap_ms { none } else { Bracket { before, after } }
+}
+
 // How far `time` is from the first reading to the second, from 0 to 1.
 pub fn Bracket.share(self, time: Int) -> F64 {
   require @before.stamp <= time <= @after.stamp

@@ -34,4 +34,6 @@ pub data Sample {
   ethane: Ethane? = none,
   // Where the van was at that time, if that's known.
   location: Location? = none,
+  // How fast the van was going then, if that's known.
+  speed_m_per_s: F64? = none,
 }

@@ -108,11 +108,11 @@ test "the reports don't depend on how the streams are interleaved" (seed: Int) {
   expect replay(settings, entries.sorted_by(entry => entry.input is :methane(_))) == expected
 }
 
-test "without a receiver, the same plumes are reported with no location" (seed: Int) {
+test "without a receiver, the same plumes are reported with no location or size" (seed: Int) {
   Drive { settings, entries } = random_drive(seed)
   blind = entries.filter(entry => entry.input is not :fix(_, _) | :no_fix)
   expect replay(settings, blind)
-    == replay(settings, entries).map(plume => Plume { ..plume, location: none })
+    == replay(settings, entries).map(plume => Plume { ..plume, location: none, size_ppb_m: none })
 }
 
 // The van drives straight at a steady speed, so where it was at any time is known exactly.
@@ -152,6 +152,45 @@ test "a leak is placed where the van passed it, whatever the hose's delay and th
     if location is some(found) {
       expect (found.latitude - latitude_at(leak)).abs() < 1e-12
       expect (found.longitude - longitude_at(leak)).abs() < 1e-12
+    }
+  }
+}
+
+// The van's speed by the last position at or before this time, and the next one.
+fn speed_at(drive: Drive, time: Int) -> F64? {
+  positions = drive.entries.filter(entry => entry.input is :fix(_, _) | :no_fix)
+  before = try positions.last_where(entry => entry.time <= time)
+  after = try positions.first_where(entry => entry.time > time)
+  if after.time - before.time > drive.settings.max_gap_ms { return none }
+  (try before.location()).meters_to(try after.location()) / (F64(after.time - before.time) / 1000.0)
+}
+
+fn Entry.location(self) -> Location? {
+  if @input is :fix(latitude, longitude) { Location { latitude, longitude } } else { none }
+}
+
+test "a size takes each reading at the speed that the van had when its air entered the hose" (
+  seed: Int,
+) {
+  // The methane is read every 250 ms, and the air has a leak of three readings every 2 s.
+  drive = random_drive(seed)
+  heights = [300, 900, 500]
+  methane = List.filled_by(720, at => Entry {
+    time: at * 250,
+    input: :methane(F64(2000 + (heights.get(at % 8 - 4) else 0))),
+  })
+
+  positions = drive.entries.filter(entry => entry.input is :fix(_, _) | :no_fix)
+  plumes = replay(drive.settings, (positions + methane).sorted_by(entry => entry.time))
+  expect plumes.size == 90 and plumes.any(plume => plume.size_ppb_m is not none)
+  for plume in plumes {
+    parts = List.filled_by(3, at => {
+      speed_at(drive, plume.start_ms + at * 250).map(speed => speed * F64(heights[at]) * 0.25)
+    })
+
+    expect (plume.size_ppb_m is none) == parts.has(none)
+    if plume.size_ppb_m is some(size) {
+      expect (size / parts.filter_map(part => part).sum() - 1.0).abs() < 1e-12
     }
   }
 }

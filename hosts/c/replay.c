@@ -99,6 +99,14 @@ static const char *push_line(plumes_Survey *survey, char *line, size_t size) {
   return unreadable;
 }
 
+static void print_size(plumes_F64OrNone size_ppb_m) {
+  if (size_ppb_m.is_some) {
+    printf("%.0f", size_ppb_m.value);
+  } else {
+    printf("unknown");
+  }
+}
+
 static void print_plumes(plumes_Survey *survey) {
   for (plumes_PlumeOrNone next; (next = plumes_Survey_next_plume(survey)).is_some;) {
     const plumes_Plume *plume = &next.value;
@@ -114,7 +122,9 @@ static void print_plumes(plumes_Survey *survey) {
     } else {
       printf("unknown,");
     }
-    printf("%s\n", endings[plume->ending]);
+    printf("%s,", endings[plume->ending]);
+    print_size(plume->size_ppb_m);
+    printf("\n");
     fflush(stdout);
   }
 }
@@ -137,7 +147,7 @@ int main(int argc, char **argv) {
   plumes_Survey *survey = &made.ok;
 
   puts("start_ms,peak_ms,end_ms,latitude,longitude,"
-       "background_ppb,peak_excess_ppb,area_ppb_s,ethane_percent,ending");
+       "background_ppb,peak_excess_ppb,area_ppb_s,ethane_percent,ending,size_ppb_m");
   int status = 0;
   char *line = NULL;
   size_t capacity = 0;

@@ -27,7 +27,7 @@ class Replay(unittest.TestCase):
         result = run(one_plume(), "4000")
         self.assertEqual((result.returncode, result.stderr), (0, ""))
         self.assertEqual(result.stdout.splitlines()[1:],
-                         ["16000,16000,16000,unknown,unknown,2000,500,500,unknown,background"])
+                         ["16000,16000,16000,unknown,unknown,2000,500,500,unknown,background,unknown"])
 
     def test_a_plume_is_placed_between_its_fixes(self):
         for between, expected in [([], ("51.000100", "-0.000300")),
@@ -99,13 +99,14 @@ class Replay(unittest.TestCase):
         self.assertEqual(len(plumes), len(passes))
 
         for plume, (second, source) in zip(plumes, passes):
+            area = source.peak_ppb * 1.5 * math.sqrt(2 * math.pi)
             if sample_drive.TUNNEL[0] <= source.second < sample_drive.TUNNEL[1]:
-                self.assertEqual(plume["latitude"], "unknown")
+                self.assertEqual((plume["latitude"], plume["size_ppb_m"]), ("unknown", "unknown"))
             else:
                 meters_off = (float(plume["latitude"]) - sample_drive.latitude(second)) * 111_000
                 self.assertLess(abs(meters_off), 4)
+                self.assertAlmostEqual(float(plume["size_ppb_m"]) / (area * 10), 1, delta=0.08)
 
-            area = source.peak_ppb * 1.5 * math.sqrt(2 * math.pi)
             self.assertAlmostEqual(float(plume["peak_excess_ppb"]) / source.peak_ppb, 1, delta=0.05)
             self.assertAlmostEqual(float(plume["area_ppb_s"]) / area, 1, delta=0.08)
             self.assertAlmostEqual(float(plume["ethane_percent"]) / 100, source.ethane_ratio,
