@@ -407,7 +407,7 @@ fn Survey.without_spoiled_ethane(self, plume: Plume) -> Plume {
       plume.end_ms + settings.ethane_delay_ms + settings.max_gap_ms,
     )
 
-  Plume { ..plume, ethane_ratio: if is_spoiled { none } else { plume.ethane_ratio } }
+  if is_spoiled { plume.without_ratio() } else { plume }
 }
 
 table refusal_of(bad: BadMark) -> Refusal {

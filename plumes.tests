@@ -128,6 +128,11 @@ test "a bad setting is named" {
   expect Survey.new(Settings { ..typical, lull_gap_ms: -1 }) fails :lull_gap_ms
   expect Survey.new(Settings { ..typical, fall_ms: -1 }) fails :fall_ms
   expect Survey.new(Settings { ..typical, ambient_floor_ppb: 5001 }) fails :ambient_floor_ppb
+  expect Survey.new(Settings { ..typical, ethane_doubt_ppb: -1 }) fails :ethane_doubt_ppb
+  expect Survey.new(Settings {
+    ..typical,
+    dividing_permille: each(-1, 1001),
+  }) fails :dividing_permille
 }
 
 // The plume's peak enters the hose at second 57. The van's latitude is the second, and its
@@ -436,7 +441,8 @@ test "calibration gas that's made known late doesn't get into a ratio" {
 
   expect survey.collect().is_empty()
   notice = survey.begin_calibration(68_000)
-  expect (notice, survey.collect_all()[0].ethane_ratio) == (:late, none)
+  plume = survey.collect_all()[0]
+  expect (notice, plume.ethane_ratio, plume.source) == (:late, none, :unsure)
 }
 
 test "calibrations begin and end in turn" {

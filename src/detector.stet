@@ -140,7 +140,7 @@ pub fn Detector.flush(edit self, ending: Ending) -> Plume? {
   claim (result is none) == (old @rise is none)
 
   if @rise.take() is some(rise) {
-    return describe(@ledger.remove_plume(@ledger.held.size), rise.baseline, ending)
+    return describe(@ledger.remove_plume(@ledger.held.size), rise.baseline, ending, @settings)
   }
 
   @ledger.learn(@ledger.held.size, @dropouts())
@@ -223,7 +223,7 @@ fn Detector.end_at_lull(edit self, lull: Lull, ending: Ending) -> Plume? {
   rise = try @rise.take()
   samples = @ledger.remove_plume(@ledger.held.partition_point(sample => sample.time <= lull.since))
   @ledger.relearn(lull.since)
-  describe(samples, rise.baseline, ending)
+  describe(samples, rise.baseline, ending, @settings)
 }
 
 // Returns the first part of the rise if `latest` splits it.
@@ -250,7 +250,7 @@ fn Detector.extend_rise(edit self, latest: Sample) -> Plume? {
 
   // No reading since the valley is as high as `latest`, or that one would have split the rise.
   rise.begin_again(latest)
-  describe(samples, rise.baseline, :valley)
+  describe(samples, rise.baseline, :valley, @settings)
 }
 
 fn Rise.new(baseline: Baseline, raised_lead: RaisedLead?, peak: Sample) -> Rise {

@@ -37,6 +37,7 @@ test "a plume is measured from edge to edge" {
       ethane_ratio: none,
       ending: :background,
       size_ppb_m: none,
+      source: :unsure,
     },
   ]
 }

@@ -1,6 +1,7 @@
 // What's reported about a plume, and how that's worked out from its readings.
 
 import ./location { Location }
+import ./settings { ValidSettings }
 import ./units { InletTime, Ppt, Sample, ppt_per_ppb, to_ppb }
 
 // Why a plume ended where it did.
@@ -17,6 +18,15 @@ pub type Ending =
   | calibration
   // The survey finished, so the plume may be larger than reported.
   | finish
+
+// Where a plume's gas seems to have come from.
+pub type Source =
+  // Its ethane ratio is at least the dividing ratio, even with its margin taken off.
+  | pipeline
+  // It has no ratio, or one that noise could have put on either side of the dividing ratio.
+  | unsure
+  // Its ethane ratio is under the dividing ratio, even with its margin added.
+  | sewer
 
 // Its times are when the air entered the hose, on the caller's clock.
 pub data Plume {
@@ -43,7 +53,11 @@ pub data Plume {
   // The excess over the background, summed over the way that the van went, in ppb times meters.
   // It's none if the van's speed is unknown for any of its readings.
   size_ppb_m: F64?,
+  source: Source,
 }
+
+// What's left of a plume whose ethane can't be trusted.
+pub fn Plume.without_ratio(self) -> Plume { Plume { ..self, ethane_ratio: none, source: :unsure } }
 
 // The background that a rise is measured against.
 pub data Baseline { methane: Ppt, ethane: F64? }
@@ -67,7 +81,12 @@ pub spec fn Plume.is_measured_from(self, background_ppt: Ppt) -> Bool {
   identical(@background_ppb, F64(background_ppt) / 1000.0)
 }
 
-pub fn describe(samples: [Sample], baseline: Baseline, ending: Ending) -> Plume {
+pub fn describe(
+  samples: [Sample],
+  baseline: Baseline,
+  ending: Ending,
+  settings: ValidSettings,
+) -> Plume {
   require not samples.is_empty()
   proved require every later in 0..samples.size {
     every earlier in 0..later { samples[earlier].time < samples[later].time }
@@ -94,6 +113,7 @@ pub fn describe(samples: [Sample], baseline: Baseline, ending: Ending) -> Plume 
   }
 
   peak_ppt = peak.methane - baseline.methane
+  ratio = ethane_ratio(samples, baseline, area, peak_ppt)
   Plume {
     start_ms: samples[0].time,
     peak_ms: peak.time,
@@ -103,10 +123,22 @@ pub fn describe(samples: [Sample], baseline: Baseline, ending: Ending) -> Plume 
     background_ppb: to_ppb(baseline.methane),
     peak_excess_ppb: to_ppb(peak_ppt),
     area_ppb_s: to_ppb_s(area),
-    ethane_ratio: ethane_ratio(samples, baseline, area, peak_ppt),
+    ethane_ratio: ratio,
     ending,
     size_ppb_m: size_ppb_m(samples, baseline),
+    source: source_of(ratio, to_ppb(peak_ppt), settings),
   }
+}
+
+// Without this allowance for rounding, 3% less a margin of 2% would come to just under 1%.
+const ratio_rounding = 1e-12
+
+fn source_of(ethane_ratio: F64?, peak_excess_ppb: F64, settings: ValidSettings) -> Source {
+  ratio = ethane_ratio else return :unsure
+  margin = F64(settings.ethane_doubt_ppb) / peak_excess_ppb
+  dividing = F64(settings.dividing_permille) / 1000.0 - ratio_rounding
+  if ratio - margin >= dividing { return :pipeline }
+  if ratio + margin < dividing { :sewer } else { :unsure }
 }
 
 // A slow van spends longer in the same gas, which swells the area but not this.

@@ -1,4 +1,5 @@
 import random
+import ./settings { Settings }
 import ./units { Ethane }
 
 const clean_air = Baseline { methane: 2_000_000, ethane: 2.0 }
@@ -13,7 +14,7 @@ fn flat_ratio(height_ppt: Int, step_ms: Int, spacings_ms: [Int?]) -> F64? {
     ethane: spacings_ms[at].map(after => Ethane { ppb: 11.0, before: 0, after }),
   })
 
-  describe(samples, clean_air, :background).ethane_ratio
+  describe(samples, clean_air, :background, Settings.typical(0)).ethane_ratio
 }
 
 test "at any height, ethane counts if its readings are no further apart than the plume is wide" {
@@ -56,6 +57,30 @@ test "gas of one mix has that ratio, however uneven its readings, if the noise s
     }
   }
 
-  expect describe(samples, clean_air, :background).ethane_ratio is some(ratio)
+  expect describe(samples, clean_air, :background, Settings.typical(0)).ethane_ratio is some(ratio)
     and (ratio - mix).abs() < 1e-12
+}
+
+test "a source is only named if the whole margin is on its side of the dividing ratio" {
+  typical = Settings.typical(0)
+  expect source_of(none, 5000.0, typical) == :unsure
+  expect source_of(0.03, 150.0, typical) == :pipeline
+  expect source_of(0.03, 149.999, typical) == :unsure
+  expect source_of(0.0, 300.0, typical) == :unsure
+  expect source_of(0.0, 300.001, typical) == :sewer
+  expect source_of(-0.03, 100.0, typical) == :sewer
+}
+
+test "the doubt and the dividing ratio are settings" {
+  settings = Settings { ..Settings.typical(0), ethane_doubt_ppb: 1, dividing_permille: 25 }
+  expect [0.035, 0.0349, 0.015, 0.0149].map(ratio => source_of(ratio, 100.0, settings))
+    == [:pipeline, :unsure, :unsure, :sewer]
+}
+
+test "an error in the ethane that's within the doubt never gives the wrong source" {
+  peak_ppb = F64(each(100, 150, 299, 300, 301, 5000))
+  for error_ppb in [-3.0, -1.5, 0.0, 1.5, 3.0] {
+    expect source_of(0.0099 + error_ppb / peak_ppb, peak_ppb, Settings.typical(0)) != :pipeline
+    expect source_of(0.01 + error_ppb / peak_ppb, peak_ppb, Settings.typical(0)) != :sewer
+  }
 }

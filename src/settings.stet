@@ -46,6 +46,10 @@ pub data Settings {
   // The least methane that ambient air can have, up to the ambient limit. A leaner reading is
   // refused.
   ambient_floor_ppb: Int,
+  // How far noise may put a plume's ethane out. Over its peak excess, that's its ratio's margin.
+  ethane_doubt_ppb: Int,
+  // The ethane ratio that divides pipeline gas from sewer gas, in thousandths, from 0 to 1,000.
+  dividing_permille: Int,
 }
 
 // The setting that's out of range. Its case has the field's name.
@@ -68,6 +72,8 @@ pub type BadSetting =
   | lull_gap_ms
   | fall_ms
   | ambient_floor_ppb
+  | ethane_doubt_ppb
+  | dividing_permille
 
 // The fields are plain Ints so that C gets a failure for a bad one, and not an abort.
 pub type ValidSettings = Settings where it.find_bad() is none
@@ -93,6 +99,8 @@ export fn Settings.typical(hose_delay_ms: Int) -> Settings {
     lull_gap_ms: 20_000,
     fall_ms: 10_000,
     ambient_floor_ppb: 1500,
+    ethane_doubt_ppb: 3,
+    dividing_permille: 10,
   }
 }
 
@@ -115,5 +123,7 @@ pub fn Settings.find_bad(self) -> BadSetting? {
   if not 0 <= @lull_gap_ms <= day_ms { return :lull_gap_ms }
   if not 0 <= @fall_ms <= day_ms { return :fall_ms }
   if not 0 <= @ambient_floor_ppb <= @ambient_limit_ppb { return :ambient_floor_ppb }
+  if not 0 <= @ethane_doubt_ppb <= pure_gas_ppb { return :ethane_doubt_ppb }
+  if not 0 <= @dividing_permille <= 1000 { return :dividing_permille }
   none
 }

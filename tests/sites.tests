@@ -13,6 +13,8 @@ fn leak(ppb: Int, second: Int, until: Int? = none) -> Gas {
   Gas { first: second, last: until else second, ppb, ethane_percent: 3 }
 }
 
+fn sewer(ppb: Int, second: Int) -> Gas { Gas { ..leak(ppb, second), ethane_percent: 0 } }
+
 // A survey, and the plumes that it has handed out.
 type Van { survey: Survey, gases: List<Gas>, second: Int = 0, plumes: List<Plume> = [] }
 
@@ -87,4 +89,9 @@ test "a size is unknown without the fix after a plume's last reading" {
 
   expect van.sizes() == ["3336", "unknown", "unknown"]
   expect van.plumes.all(plume => plume.location is not none)
+}
+
+test "a sewer plume that's too small to tell is unsure" {
+  van = driven([sewer(5000, 100), leak(400, 102), sewer(2000, 150), sewer(150, 200)], north)
+  expect van.plumes.map(plume => plume.source) == [:sewer, :pipeline, :sewer, :unsure]
 }

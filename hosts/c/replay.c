@@ -27,6 +27,12 @@ static const char *const endings[] = {
   [plumes_Ending_finish] = "finish",
 };
 
+static const char *const sources[] = {
+  [plumes_Source_pipeline] = "pipeline",
+  [plumes_Source_unsure] = "unsure",
+  [plumes_Source_sewer] = "sewer",
+};
+
 static const char *const refusals[] = {
   [plumes_Refusal_bad_time] = "the time is out of range",
   [plumes_Refusal_out_of_order] = "the time is out of order",
@@ -124,7 +130,7 @@ static void print_plumes(plumes_Survey *survey) {
     }
     printf("%s,", endings[plume->ending]);
     print_size(plume->size_ppb_m);
-    printf("\n");
+    printf(",%s\n", sources[plume->source]);
     fflush(stdout);
   }
 }
@@ -147,7 +153,7 @@ int main(int argc, char **argv) {
   plumes_Survey *survey = &made.ok;
 
   puts("start_ms,peak_ms,end_ms,latitude,longitude,"
-       "background_ppb,peak_excess_ppb,area_ppb_s,ethane_percent,ending,size_ppb_m");
+       "background_ppb,peak_excess_ppb,area_ppb_s,ethane_percent,ending,size_ppb_m,source");
   int status = 0;
   char *line = NULL;
   size_t capacity = 0;

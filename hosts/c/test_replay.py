@@ -27,7 +27,7 @@ class Replay(unittest.TestCase):
         result = run(one_plume(), "4000")
         self.assertEqual((result.returncode, result.stderr), (0, ""))
         self.assertEqual(result.stdout.splitlines()[1:],
-                         ["16000,16000,16000,unknown,unknown,2000,500,500,unknown,background,unknown"])
+                         ["16000,16000,16000,unknown,unknown,2000,500,500,unknown,background,unknown,unsure"])
 
     def test_a_plume_is_placed_between_its_fixes(self):
         for between, expected in [([], ("51.000100", "-0.000300")),
@@ -111,3 +111,4 @@ class Replay(unittest.TestCase):
             self.assertAlmostEqual(float(plume["area_ppb_s"]) / area, 1, delta=0.08)
             self.assertAlmostEqual(float(plume["ethane_percent"]) / 100, source.ethane_ratio,
                                    delta=0.003)
+            self.assertEqual(plume["source"], "pipeline" if source.ethane_ratio else "sewer")
