@@ -10,6 +10,7 @@ import ./src/ledger { Span }
 import ./src/location { Location }
 import ./src/plume { Plume }
 import ./src/settings { BadSetting, Settings }
+import ./src/sites { Site, list_sites }
 import ./src/stream { Stream }
 import ./src/units { Ppt, Sample, Stamp, day_ms, max_stamp, ppt_per_ppb, pure_gas_ppb, to_ppb }
 import ./src/washout { Refill, traced_back }
@@ -49,6 +50,8 @@ pub type Survey {
   detector: Detector,
   // The stamp of the last methane reading that was examined before a late notice.
   unwarned_until: Stamp? = none,
+  // Every plume that `next_plume` has returned.
+  handed_out: List<Plume> = [],
 }
   claim @detector.ledger.newest() <= @aligner.aligned_until()
   claim @detector.is_no_later_than(@aligner.aligned_until())
@@ -312,7 +315,7 @@ export fn Survey.next_plume(edit self) -> Plume? {
 
     if ended is some(plume) and not @is_spoiled(plume, refill) {
       proof found_in_streams(@aligner, first, held, plume)
-      return @without_spoiled_ethane(plume)
+      return @hand_out(plume)
     }
 
     spec first = @first_held()
@@ -322,8 +325,12 @@ export fn Survey.next_plume(edit self) -> Plume? {
   spec held = @detector.ledger.held
   plume = try @detector.flush(:finish)
   proof found_in_streams(@aligner, first, held, plume)
-  if @is_spoiled(plume, refill) { none } else { @without_spoiled_ethane(plume) }
+  if @is_spoiled(plume, refill) { none } else { @hand_out(plume) }
 }
+
+// Returns the sites of the plumes that `next_plume` has handed out so far, most urgent first. It
+// can be called at any time, even after `finish`. Free the list with `plumes_drop_SiteList`.
+export fn Survey.sites(self) -> List<Site> { list_sites(@handed_out, @aligner.settings) }
 
 // Returns the methane background as of the readings that `next_plume` has examined, or none if it's
 // yet to be learned. It's never above the ambient limit.
@@ -387,6 +394,12 @@ proof fn found_in_streams(aligner: Aligner, first: Int, held: [Sample], plume: P
       first <= at < aligned.size and identical(held[at - first], aligned[at])
     }
   }
+}
+
+fn Survey.hand_out(edit self, found: Plume) -> Plume {
+  plume = @without_spoiled_ethane(found)
+  @handed_out.push(plume)
+  plume
 }
 
 // The detector only gets a calibration's readings if the notice of it came late.

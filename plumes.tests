@@ -129,6 +129,8 @@ test "a bad setting is named" {
   expect Survey.new(Settings { ..typical, fall_ms: -1 }) fails :fall_ms
   expect Survey.new(Settings { ..typical, ambient_floor_ppb: 5001 }) fails :ambient_floor_ppb
   expect Survey.new(Settings { ..typical, ethane_doubt_ppb: -1 }) fails :ethane_doubt_ppb
+  expect Survey.new(Settings { ..typical, site_radius_m: -1 }) fails :site_radius_m
+  expect Survey.new(Settings { ..typical, pass_gap_ms: -1 }) fails :pass_gap_ms
   expect Survey.new(Settings {
     ..typical,
     dividing_permille: each(-1, 1001),

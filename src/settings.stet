@@ -1,5 +1,8 @@
 import ./units { day_ms, pure_gas_ppb }
 
+// No two places are further apart than this, along the earth's surface.
+const half_way_around_m = 20_015_087
+
 // Start from `Settings.typical`, and change what differs on your van. No time may be over a day.
 pub data Settings {
   // How long air takes from the inlet to a methane reading.
@@ -50,6 +53,10 @@ pub data Settings {
   ethane_doubt_ppb: Int,
   // The ethane ratio that divides pipeline gas from sewer gas, in thousandths, from 0 to 1,000.
   dividing_permille: Int,
+  // A plume joins a site whose place is at most this far away, up to half way around the earth.
+  site_radius_m: Int,
+  // A site's plumes are one pass while each starts at most this long after the one before it ends.
+  pass_gap_ms: Int,
 }
 
 // The setting that's out of range. Its case has the field's name.
@@ -74,6 +81,8 @@ pub type BadSetting =
   | ambient_floor_ppb
   | ethane_doubt_ppb
   | dividing_permille
+  | site_radius_m
+  | pass_gap_ms
 
 // The fields are plain Ints so that C gets a failure for a bad one, and not an abort.
 pub type ValidSettings = Settings where it.find_bad() is none
@@ -101,6 +110,8 @@ export fn Settings.typical(hose_delay_ms: Int) -> Settings {
     ambient_floor_ppb: 1500,
     ethane_doubt_ppb: 3,
     dividing_permille: 10,
+    site_radius_m: 30,
+    pass_gap_ms: 30_000,
   }
 }
 
@@ -125,5 +136,7 @@ pub fn Settings.find_bad(self) -> BadSetting? {
   if not 0 <= @ambient_floor_ppb <= @ambient_limit_ppb { return :ambient_floor_ppb }
   if not 0 <= @ethane_doubt_ppb <= pure_gas_ppb { return :ethane_doubt_ppb }
   if not 0 <= @dividing_permille <= 1000 { return :dividing_permille }
+  if not 0 <= @site_radius_m <= half_way_around_m { return :site_radius_m }
+  if not 0 <= @pass_gap_ms <= day_ms { return :pass_gap_ms }
   none
 }
