@@ -9,7 +9,7 @@ import ./src/detector { Detector }
 import ./src/ledger { Span }
 import ./src/location { Location }
 import ./src/plume { Plume }
-import ./src/settings { BadSetting, Settings }
+import ./src/settings { BadSetting, Settings, ValidSettings }
 import ./src/sites { Site, list_sites }
 import ./src/stream { Stream }
 import ./src/units { Ppt, Sample, Stamp, day_ms, max_stamp, ppt_per_ppb, pure_gas_ppb, to_ppb }
@@ -38,8 +38,12 @@ pub type Notice =
   | in_time
   // It holds all the same, but check the plumes that you already have, whose times are the inlet's.
   // Discard one if its `end_ms` plus `methane_delay_ms` reaches the calibration's time, and its
-  // ethane ratio if its `end_ms` plus `ethane_delay_ms` and `max_gap_ms` does.
+  // ethane ratio if its `end_ms` plus `ethane_delay_ms` and `max_gap_ms` does. `sites` allows
+  // for the calibration by itself.
   | late
+
+// A plume that was handed out, with the refill that it may have begun in.
+type Report { plume: Plume, refill: Refill? }
 
 // One drive. Times are milliseconds on any one clock that all the streams share.
 //
@@ -50,8 +54,8 @@ pub type Survey {
   detector: Detector,
   // The stamp of the last methane reading that was examined before a late notice.
   unwarned_until: Stamp? = none,
-  // Every plume that `next_plume` has returned.
-  handed_out: List<Plume> = [],
+  // Every plume that `next_plume` has returned, less any ratio that a late notice has discarded.
+  reports: List<Report> = [],
 }
   claim @detector.ledger.newest() <= @aligner.aligned_until()
   claim @detector.is_no_later_than(@aligner.aligned_until())
@@ -211,6 +215,7 @@ export fn Survey.begin_calibration(edit self, time_ms: Int) -> Notice fails Refu
   @aligner.begin_calibration(stamp) catch bad { fail refusal_of(bad) }
   if not @aligner.has_used(stamp) { return :in_time }
   @unwarned_until = @aligner.previous_stamp
+  discard_ratios(edit @reports, stamp, @aligner.settings)
   :late
 }
 
@@ -297,6 +302,9 @@ export fn Survey.next_plume(edit self) -> Plume? {
 
   // A notice comes between calls, so it can only be late for a refill that has already begun.
   refill = @aligner.refill
+
+  // The gap that ends a plume can begin another refill, so this is the one before each event.
+  var last_refill = refill
   spec var first = @first_held()
   while @aligner.next_event(@detector.ledger.background.since()) is some(event) {
     invariant first == @first_held()
@@ -315,9 +323,10 @@ export fn Survey.next_plume(edit self) -> Plume? {
 
     if ended is some(plume) and not @is_spoiled(plume, refill) {
       proof found_in_streams(@aligner, first, held, plume)
-      return @hand_out(plume)
+      return @hand_out(plume, last_refill)
     }
 
+    last_refill = @aligner.refill
     spec first = @first_held()
   }
 
@@ -325,12 +334,17 @@ export fn Survey.next_plume(edit self) -> Plume? {
   spec held = @detector.ledger.held
   plume = try @detector.flush(:finish)
   proof found_in_streams(@aligner, first, held, plume)
-  if @is_spoiled(plume, refill) { none } else { @hand_out(plume) }
+  if @is_spoiled(plume, refill) { none } else { @hand_out(plume, last_refill) }
 }
 
 // Returns the sites of the plumes that `next_plume` has handed out so far, most urgent first. It
-// can be called at any time, even after `finish`. Free the list with `plumes_drop_SiteList`.
-export fn Survey.sites(self) -> List<Site> { list_sites(@handed_out, @aligner.settings) }
+// leaves out a plume that overlaps a calibration or its flush, even one that was made known later.
+// One whose ratio a late notice discarded has none here, and is `unsure`. This can be called at any
+// time, even after `finish`. Free the list with `plumes_drop_SiteList`.
+export fn Survey.sites(self) -> List<Site> {
+  sound = @reports.filter(report => not @is_spoiled(report.plume, report.refill))
+  list_sites(sound.map(report => report.plume), @aligner.settings)
+}
 
 // Returns the methane background as of the readings that `next_plume` has examined, or none if it's
 // yet to be learned. It's never above the ambient limit.
@@ -396,10 +410,19 @@ proof fn found_in_streams(aligner: Aligner, first: Int, held: [Sample], plume: P
   }
 }
 
-fn Survey.hand_out(edit self, found: Plume) -> Plume {
+fn Survey.hand_out(edit self, found: Plume, refill: Refill?) -> Plume {
   plume = @without_spoiled_ethane(found)
-  @handed_out.push(plume)
+  @reports.push(Report { plume, refill })
   plume
+}
+
+// Discards the ratios that a late notice of a calibration with this stamp tells the crew to.
+fn discard_ratios(edit reports: List<Report>, stamp: Stamp, settings: ValidSettings) {
+  for edit report in reports {
+    if report.plume.end_ms + settings.ethane_delay_ms + settings.max_gap_ms >= stamp {
+      report.plume = report.plume.without_ratio()
+    }
+  }
 }
 
 // The detector only gets a calibration's readings if the notice of it came late.

@@ -501,6 +501,36 @@ test "a drive with bad readings gives the reports of the same drive without them
   expect run(settings, damaged) == Outcome { plumes: replay(settings, entries), refused }
 }
 
+test "however late calibrations are, each plume is listed once unless it overlaps one" (seed: Int) {
+  Drive { settings, entries } = random_drive(seed)
+  late_ms = each(0, 8000, 200_000)
+  linger_ms = max(settings.methane_delay_ms, settings.ethane_delay_ms) + settings.flush_ms
+
+  // The methane has no gaps, so none of it is taken for the climb out of zero gas.
+  filled =
+    entries + List.filled_by(360, at => Entry { time: at * 500 + 1, input: :methane(2000.0) })
+  calls = filled.sorted_by(entry => {
+    entry.time + if entry.input is :begin_calibration | :end_calibration { late_ms } else { 0 }
+  })
+
+  var survey = Survey.new(settings), plumes = List<Plume>(), periods = List<(Int, Int)>()
+  for at, entry in calls {
+    push(edit survey, entry)
+    if entry.input == :begin_calibration { periods.push((entry.time, Int.max_value())) }
+    if entry.input == :end_calibration { periods[periods.size - 1].1 = entry.time + linger_ms }
+    while survey.next_plume() is some(plume) { plumes.push(plume) }
+    if (calls.size - 1 - at) % 100 > 0 { continue }
+
+    sound = plumes.filter(plume => periods.all(((begin, end)) => {
+      plume.end_ms + settings.methane_delay_ms < begin
+        or plume.start_ms + settings.methane_delay_ms > end
+    }))
+
+    listed = survey.sites().flat_map(site => site.plumes.map(plume => plume.peak_ms))
+    expect listed.sorted() == sound.map(plume => plume.peak_ms)
+  }
+}
+
 test "any calls, with any numbers, are taken or refused" (entries: List<Entry>, delay: u16) {
   var survey = Survey.new(Settings.typical(delay))
   for entry in entries {
@@ -512,4 +542,6 @@ test "any calls, with any numbers, are taken or refused" (entries: List<Entry>, 
   while survey.next_plume() is some(plume) {
     expect plume.area_ppb_s > 0.0 and plume.area_ppb_s.is_finite()
   }
+
+  expect survey.sites().all(site => (site.size_ppb_m else 0.0).is_finite())
 }

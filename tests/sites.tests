@@ -1,7 +1,7 @@
 // Tests sizes, sources and the list of sites on short drives, whose answers were worked out by
 // hand.
 
-import ../plumes { Survey }
+import ../plumes { Notice, Survey }
 import ../src/location { Location }
 import ../src/plume { Plume }
 import ../src/settings { Settings }
@@ -193,4 +193,95 @@ test "the radius and the pass gap are settings" {
 test "a parked van's plumes have no size, and each lull of over 30 s begins a pass" {
   gases = [leak(900, 100), leak(500, 130), leak(500, 161)]
   expect driven(gases, _ => north(0)).outline() == ["pipeline at 42.00000: [100, 130, 161] in 2, 0"]
+}
+
+fn Van.calibrate(edit self, begin_ms: Int, end_ms: Int) -> Notice {
+  notice = @survey.begin_calibration(begin_ms)
+  @survey.end_calibration(end_ms)
+  notice
+}
+
+fn Van.sources(self) -> List<Text> {
+  @survey.sites().map(site => "{site.peak_ms / 1000} {site.source}")
+}
+
+test "a late calibration takes one site off the list, and makes the one just before it unsure" {
+  var van = Van([leak(500, 50), leak(900, 137), leak(700, 150)])
+  van.drive(299, north)
+  expect van.outline() == [
+    "pipeline at 42.01370: [137] in 1, 10008",
+    "pipeline at 42.01500: [150] in 1, 7784",
+    "pipeline at 42.00500: [50] in 1, 5560",
+  ]
+
+  expect van.calibrate(140_000, 160_000) == :late
+  expect van.outline()
+    == ["pipeline at 42.00500: [50] in 1, 5560", "unsure at 42.01370: [137] in 1, 10008"]
+}
+
+test "a late calibration's limits are exact, and allow for each hose's delay" {
+  // The methane is stamped 100 s, so its air entered the hose at 98 s, and its ethane is at 105 s.
+  (begin_ms, end_ms, sources): (Int, Int, List<Text>) = each(
+    (110_001, 120_000, ["98 sewer"]),
+    (110_000, 120_000, ["98 unsure"]),
+    (100_001, 120_000, ["98 unsure"]),
+    (100_000, 120_000, []),
+    (50_000, 63_000, []),
+    (50_000, 62_999, ["98 unsure"]),
+  )
+
+  var van = Van([sewer(900, 100)], Settings { ..Settings.typical(2000), ethane_delay_ms: 7000 })
+  van.drive(299, north)
+  expect van.calibrate(begin_ms, end_ms) == :late
+  expect van.sources() == sources
+}
+
+test "the plumes that a spoiled one had gathered are grouped afresh" {
+  var van = Van([leak(400, 98), leak(900, 200), leak(500, 102)])
+  van.drive(299, there_and_back)
+  expect van.outline() == ["pipeline at 42.01000: [98, 102, 200] in 2, 10008"]
+  _ = van.calibrate(195_000, 205_000)
+  expect van.sources() == ["102 pipeline", "98 pipeline"]
+}
+
+test "a late calibration spoils all that follows until it ends, and doubts no plume after its notice" {
+  var van = Van([leak(500, 50), leak(900, 200), leak(700, 280)])
+  van.drive(230, north)
+  expect van.survey.begin_calibration(100_000) == :late
+  expect van.sources() == ["50 pipeline"]
+
+  van.survey.end_calibration(110_000)
+  van.drive(299, north)
+  expect van.sources() == ["280 pipeline", "50 pipeline", "200 unsure"]
+}
+
+test "a calibration that's known in time makes no plume unsure, even if the next is late" {
+  var van = Van([leak(900, 137)])
+  van.drive(140, north)
+  expect van.calibrate(140_000, 160_000) == :in_time
+  van.drive(299, north)
+  expect van.calibrate(250_000, 260_000) == :late
+  expect van.sources() == ["137 pipeline"]
+}
+
+test "the climb out of zero gas leaves the list once its calibration is known, and a leak stays" {
+  // A gap, and then another climb, can cut the first climb's plume off.
+  has_gap = each(false, true)
+  is_live = each(false, true)
+  var survey = Survey.new(Settings.typical(each(0, 4000)))
+  for second in 0..500 {
+    left = if second < 60 { 0.0 } else { (F64(min(0, 120 - second)) / 30.0).exp() }
+    later = if second == 450 { 500.0 } else if has_gap and 210 <= second < 225 { -1e4 } else { 0.0 }
+    dip = if has_gap and 225 <= second < 245 { F64(10 * (second - 245)) } else { 0.0 }
+    ppb = 2000.5 - 2000.0 * left + later + dip
+    survey.push_methane(second * 1000, ppb) catch :bad_concentration {}
+    while is_live and survey.next_plume() is not none {}
+  }
+
+  while survey.next_plume() is not none {}
+  expect survey.sites().any(site => site.plumes.any(plume => 155_000 < plume.start_ms < 200_000))
+  expect survey.begin_calibration(60_000) == :late
+  survey.end_calibration(120_000)
+  expect survey.sites().all(site => site.plumes.all(plume => plume.start_ms > 200_000))
+  expect survey.sites().any(site => site.peak_excess_ppb > 490.0 and site.peak_ms > 440_000)
 }
