@@ -8,6 +8,8 @@
 //   begin_calibration TIME_MS
 //   end_calibration TIME_MS
 //
+// With --sites, it prints the final list of sites as CSV instead.
+//
 // A bad line is reported and skipped, and the exit code is then 1.
 #include <errno.h>
 #include <inttypes.h>
@@ -61,7 +63,7 @@ static const char *refusal(plumes_NothingOrRefusal result) {
 }
 
 // Passes one line of the log to the survey. Returns what's wrong with it, or NULL.
-static const char *push_line(plumes_Survey *survey, char *line, size_t size) {
+static const char *push_line(plumes_Survey *survey, char *line, size_t size, bool wants_sites) {
   const char *const unreadable = "can't read this line";
   if (memchr(line, '\0', size)) return unreadable;
 
@@ -97,7 +99,9 @@ static const char *push_line(plumes_Survey *survey, char *line, size_t size) {
   if (count == 2 && !strcmp(kind, "begin_calibration")) {
     plumes_NoticeOrRefusal notice = plumes_Survey_begin_calibration(survey, time);
     if (notice.kind == plumes_NoticeOrRefusal_failed) return refusals[notice.failed];
-    return notice.ok == plumes_Notice_late ? "this is late, so check the plumes above" : NULL;
+    if (notice.ok == plumes_Notice_in_time) return NULL;
+    return wants_sites ? "this is late, so it may make sites unsure"
+                       : "this is late, so check the plumes above";
   }
   if (count == 2 && !strcmp(kind, "end_calibration")) {
     return refusal(plumes_Survey_end_calibration(survey, time));
@@ -113,15 +117,24 @@ static void print_size(plumes_F64OrNone size_ppb_m) {
   }
 }
 
+static void print_location(plumes_LocationOrNone location) {
+  if (location.is_some) {
+    printf("%.6f,%.6f,", location.value.latitude, location.value.longitude);
+  } else {
+    printf("unknown,unknown,");
+  }
+}
+
+// A plume has to be handed out before it's in a site.
+static void skip_plumes(plumes_Survey *survey) {
+  while (plumes_Survey_next_plume(survey).is_some) continue;
+}
+
 static void print_plumes(plumes_Survey *survey) {
   for (plumes_PlumeOrNone next; (next = plumes_Survey_next_plume(survey)).is_some;) {
     const plumes_Plume *plume = &next.value;
     printf("%" PRId64 ",%" PRId64 ",%" PRId64 ",", plume->start_ms, plume->peak_ms, plume->end_ms);
-    if (plume->location.is_some) {
-      printf("%.6f,%.6f,", plume->location.value.latitude, plume->location.value.longitude);
-    } else {
-      printf("unknown,unknown,");
-    }
+    print_location(plume->location);
     printf("%.0f,%.0f,%.0f,", plume->background_ppb, plume->peak_excess_ppb, plume->area_ppb_s);
     if (plume->ethane_ratio.is_some) {
       printf("%.2f,", plume->ethane_ratio.value * 100);
@@ -135,11 +148,41 @@ static void print_plumes(plumes_Survey *survey) {
   }
 }
 
+static void print_sites(const plumes_Survey *survey) {
+  puts("latitude,longitude,peak_ms,peak_excess_ppb,plume_peaks_ms,"
+       "passes,size_ppb_m,source,possible_step");
+  plumes_SiteList sites = plumes_Survey_sites(survey);
+  for (size_t i = 0; i < sites.size; i++) {
+    const plumes_Site *site = &sites.data[i];
+    print_location(site->place);
+    printf("%" PRId64 ",%.0f,", site->peak_ms, site->peak_excess_ppb);
+    for (size_t j = 0; j < site->plumes.size; j++) {
+      printf("%s%" PRId64, j ? " " : "", site->plumes.data[j].peak_ms);
+    }
+    printf(",%" PRId64 ",", site->pass_count);
+    print_size(site->size_ppb_m);
+    printf(",%s,%s\n", sources[site->source], site->is_possible_step ? "yes" : "no");
+  }
+  plumes_drop_SiteList(&sites);
+}
+
+// Removes this flag from the arguments, wherever it is, and returns whether it was there.
+static bool take_flag(const char *flag, int *argc, char **argv) {
+  for (int i = 1; i < *argc; i++) {
+    if (strcmp(argv[i], flag)) continue;
+    memmove(&argv[i], &argv[i + 1], (*argc - i) * sizeof *argv);
+    --*argc;
+    return true;
+  }
+  return false;
+}
+
 int main(int argc, char **argv) {
+  bool wants_sites = take_flag("--sites", &argc, argv);
   int64_t methane_delay_ms, ethane_delay_ms;
   if (argc < 2 || argc > 3 || !parse_ms(argv[1], &methane_delay_ms) ||
       !parse_ms(argv[argc - 1], &ethane_delay_ms)) {
-    fprintf(stderr, "usage: replay METHANE_DELAY_MS [ETHANE_DELAY_MS] < LOG\n");
+    fprintf(stderr, "usage: replay [--sites] METHANE_DELAY_MS [ETHANE_DELAY_MS] < LOG\n");
     return 2;
   }
 
@@ -152,24 +195,28 @@ int main(int argc, char **argv) {
   }
   plumes_Survey *survey = &made.ok;
 
-  puts("start_ms,peak_ms,end_ms,latitude,longitude,"
-       "background_ppb,peak_excess_ppb,area_ppb_s,ethane_percent,ending,size_ppb_m,source");
+  void (*take_plumes)(plumes_Survey *) = wants_sites ? skip_plumes : print_plumes;
+  if (!wants_sites) {
+    puts("start_ms,peak_ms,end_ms,latitude,longitude,"
+         "background_ppb,peak_excess_ppb,area_ppb_s,ethane_percent,ending,size_ppb_m,source");
+  }
   int status = 0;
   char *line = NULL;
   size_t capacity = 0;
   ssize_t size;
   for (long number = 1; (size = getline(&line, &capacity, stdin)) != -1; number++) {
-    const char *problem = push_line(survey, line, size);
+    const char *problem = push_line(survey, line, size, wants_sites);
     if (problem) {
       fprintf(stderr, "line %ld: %s\n", number, problem);
       status = 1;
     }
-    print_plumes(survey);
+    take_plumes(survey);
   }
   free(line);
 
   plumes_Survey_finish(survey);
-  print_plumes(survey);
+  take_plumes(survey);
+  if (wants_sites) print_sites(survey);
   plumes_drop_Survey(survey);
 
   if (ferror(stdin) || fflush(stdout) || ferror(stdout)) {
