@@ -8,14 +8,14 @@ pub type Background {
   window_ms: Int where 1 <= it <= day_ms,
   // The background stops here, or it would follow a slow climb into any amount of gas.
   pub readonly limit: Ppt,
-  pub readonly samples: List<Sample> = [],
+  pub readonly samples: Deque<Sample> = Deque(),
   total_ms: Int = 0,
   sorted_methane: List<Ppt> = [],
 }
-  claim @total_ms == @samples.sum(sample => sample.weight_ms)
+  claim @total_ms == @samples.items().sum(sample => sample.weight_ms)
   claim @total_ms <= @window_ms + day_ms
   claim @sorted_methane.is_sorted()
-  claim is_permutation(@sorted_methane, @samples.map(sample => sample.methane))
+  claim is_permutation(@sorted_methane, @samples.items().map(sample => sample.methane))
 
 pub fn Background.new(window_ms: Int, limit: Ppt) -> Background {
   require 1 <= window_ms <= day_ms
@@ -60,14 +60,14 @@ pub fn Background.learn(edit self, sample: Sample) {
     @drop_oldest()
   }
 
-  @samples.push(sample)
+  @samples.push_back(sample)
   @total_ms += sample.weight_ms
   @sorted_methane.insert(rank(@sorted_methane, sample.methane), sample.methane)
 }
 
 fn Background.drop_oldest(edit self) {
   require not @samples.is_empty()
-  claim identical(@samples, (old @samples)[1..]) and @window_ms == old @window_ms
+  claim identical(@samples.items(), (old @samples).items()[1..]) and @window_ms == old @window_ms
 
   oldest = @samples.remove(0)
   at = rank(@sorted_methane, oldest.methane)

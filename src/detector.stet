@@ -390,7 +390,8 @@ fn Detector.look_for_rise(edit self, latest: Sample) {
   raised_lead = if start == too_old { @raised_lead(@ledger.held[start], latest) } else { none }
 
   // If the ethane has only just begun, none of it has been learned yet.
-  ethane = median_ethane(@ledger.background.samples) else median_ethane(@ledger.held[..start])
+  ethane =
+    median_ethane(@ledger.background.samples.into_list()) else median_ethane(@ledger.held[..start])
   @rise = Rise.new(Baseline { methane, ethane }, raised_lead, latest)
   @ledger.learn(start, @dropouts())
 }
@@ -411,13 +412,13 @@ fn Detector.find_fall(self) -> InletTime? {
   }
 
   background = try @ledger.background.methane()
+  learned = @ledger.background.samples
   var low_ms = 0
-  for samples in [@ledger.held[..], @ledger.background.samples[..]] {
-    for _, sample in reverse samples {
-      if not is_raised(@settings, background - sample.methane) { return none }
-      low_ms += sample.weight_ms
-      if low_ms > @settings.fall_ms { return sample.time }
-    }
+  for at in reverse 0..learned.size + @ledger.held.size {
+    sample = if at < learned.size { learned[at] } else { @ledger.held[at - learned.size] }
+    if not is_raised(@settings, background - sample.methane) { return none }
+    low_ms += sample.weight_ms
+    if low_ms > @settings.fall_ms { return sample.time }
   }
 
   none

@@ -94,7 +94,7 @@ pub fn Ledger.hold(edit self, sample: Sample) {
 pub fn Ledger.freeze_background(edit self) {
   claim @frozen.map(clean => min(clean.methane, @background.limit)) == @background.methane()
 
-  spec source = @background.samples.first_where(sample => {
+  spec source = @background.samples.items().first_where(sample => {
     min(sample.methane, @background.limit) == @background.methane()
   })
 
