@@ -10,7 +10,7 @@ import ./src/ledger { Span }
 import ./src/location { Location }
 import ./src/plume { Plume }
 import ./src/settings { BadSetting, Settings, ValidSettings }
-import ./src/sites { Site, list_sites }
+import ./src/sites { Site, are_apart, count_at, lie_around, list_sites }
 import ./src/stream { Stream }
 import ./src/units { Ppt, Sample, Stamp, day_ms, max_stamp, ppt_per_ppb, pure_gas_ppb, to_ppb }
 import ./src/washout { Refill, traced_back }
@@ -62,6 +62,13 @@ pub type Survey {
   claim @detector.ledger.holds_end_of(@aligner.aligned)
   claim identical(@detector.ledger.given, @aligner.air)
   claim @detector.settings == @aligner.settings
+  claim every report in @reports { report.plume.peak_ms <= @detector.ledger.settled_until }
+  claim every later in 0..@reports.size {
+    every earlier in 0..later {
+      @reports[earlier].plume.peak_ms < @reports[later].plume.peak_ms
+    }
+  }
+  claim every method except [next_plume, begin_calibration] { identical(@reports, old @reports) }
   claim every method except [next_plume] { identical(@detector, old @detector) }
   claim every method except [begin_calibration, end_calibration] {
     identical(@aligner.calibrations, old @aligner.calibrations)
@@ -111,7 +118,10 @@ export fn Survey.new(settings: Settings) -> Survey fails BadSetting {
     result.aligner.settings == settings and not result.aligner.is_finished
   }
 
-  claim if succeeds { not result.aligner.had_late_position }
+  claim if succeeds {
+    not result.aligner.had_late_position and result.reports.is_empty()
+  }
+
   claim if succeeds {
     result.aligner.methane.history.is_empty()
       and result.aligner.ethane.history.is_empty()
@@ -211,6 +221,17 @@ export fn Survey.begin_calibration(edit self, time_ms: Int) -> Notice fails Refu
     }
   }
 
+  // Only a late notice changes a plume that was handed out, and it only takes the ratio.
+  claim @reports.size == (old @reports).size
+  claim if succeeds {
+    every at, report in old @reports {
+      reach_ms = @aligner.settings.ethane_delay_ms + @aligner.settings.max_gap_ms
+      is_discarded = result == :late and report.plume.end_ms + reach_ms >= time_ms
+      plume = Plume { ..report.plume, ethane_ratio: none, source: :unsure }
+      identical(@reports[at], if is_discarded { Report { ..report, plume } } else { report })
+    }
+  }
+
   stamp = @check_time(time_ms)
   @aligner.begin_calibration(stamp) catch bad { fail refusal_of(bad) }
   if not @aligner.has_used(stamp) { return :in_time }
@@ -291,6 +312,11 @@ export fn Survey.next_plume(edit self) -> Plume? {
     may_be_calibration_gas(@detector.ledger.plumes[at], old @aligner)
   }
 
+  // The list of sites is made from just the plumes that were handed out.
+  claim @reports.size == (old @reports).size + Int(result is not none)
+  claim identical(@reports[..(old @reports).size], old @reports)
+  claim if result is some(plume) { identical(@reports[@reports.size - 1].plume, plume) }
+
   // None is kept back, once the readings that end it are due.
   claim if result is none {
     @aligner.is_waiting() and (not @aligner.is_finished or @detector.ledger.held.is_empty())
@@ -323,7 +349,7 @@ export fn Survey.next_plume(edit self) -> Plume? {
 
     if ended is some(plume) and not @is_spoiled(plume, refill) {
       proof found_in_streams(@aligner, first, held, plume)
-      return @hand_out(plume, last_refill)
+      return hand_out(edit @reports, @without_spoiled_ethane(plume), last_refill)
     }
 
     last_refill = @aligner.refill
@@ -334,7 +360,8 @@ export fn Survey.next_plume(edit self) -> Plume? {
   spec held = @detector.ledger.held
   plume = try @detector.flush(:finish)
   proof found_in_streams(@aligner, first, held, plume)
-  if @is_spoiled(plume, refill) { none } else { @hand_out(plume, last_refill) }
+  if @is_spoiled(plume, refill) { return none }
+  hand_out(edit @reports, @without_spoiled_ethane(plume), last_refill)
 }
 
 // Returns the sites of the plumes that `next_plume` has handed out so far, most urgent first. It
@@ -342,8 +369,62 @@ export fn Survey.next_plume(edit self) -> Plume? {
 // One whose ratio a late notice discarded has none here, and is `unsure`. This can be called at any
 // time, even after `finish`. Free the list with `plumes_drop_SiteList`.
 export fn Survey.sites(self) -> List<Site> {
+  // **Every plume that was handed out is in exactly one site,** unless a calibration spoils it.
+  // Then it's in none. No two plumes have the same `peak_ms`.
+  claim every report in @reports {
+    result.sum(site => count_at(site.plumes, report.plume.peak_ms))
+      == if @may_be_calibration_gas(report) { 0 } else { 1 }
+  }
+
+  claim every site in result {
+    every plume in site.plumes {
+      any report in @reports { identical(report.plume, plume) }
+    }
+  }
+
+  // **Every located plume is within the radius of its site's place,** and no two sites are within
+  // the radius of each other.
+  spec radius_m = @aligner.settings.site_radius_m
+  claim every site in result { lie_around(site.plumes, site.place, radius_m) }
+  claim every later in 0..result.size {
+    every earlier in 0..later {
+      are_apart(result[later].place, result[earlier].place, radius_m)
+    }
+  }
+
+  // **A site with a pipeline plume is listed as pipeline.**
+  claim every site in result {
+    every plume in site.plumes {
+      if plume.source == :pipeline { site.source == :pipeline }
+    }
+  }
+
   sound = @reports.filter(report => not @is_spoiled(report.plume, report.refill))
-  list_sites(sound.map(report => report.plume), @aligner.settings)
+  plumes = sound.map(report => report.plume)
+  prove every at, report in @reports {
+    count_at(plumes, report.plume.peak_ms) == if @may_be_calibration_gas(report) { 0 } else { 1 }
+  } by {
+    kept_once(@reports, at, other => not @is_spoiled(other.plume, other.refill))
+  }
+
+  list_sites(plumes, @aligner.settings)
+}
+
+// The reports' peaks all differ, so only its own plume has a report's peak.
+proof fn kept_once(reports: [Report], at: Int, is_kept: fn(Report) -> Bool) {
+  require 0 <= at < reports.size
+  require every other in 0..reports.size {
+    other == at or reports[other].plume.peak_ms != reports[at].plume.peak_ms
+  }
+
+  spec peak_ms = reports[at].plume.peak_ms
+  claim count_at(reports.filter(is_kept).map(report => report.plume), peak_ms)
+    == Int(is_kept(reports[at]))
+
+  prove reports[..at].count(report => is_kept(report) and report.plume.peak_ms == peak_ms) == 0
+  prove reports[at + 1..].count(report => is_kept(report) and report.plume.peak_ms == peak_ms) == 0
+  prove reports.count(report => is_kept(report) and report.plume.peak_ms == peak_ms)
+    == Int(is_kept(reports[at]))
 }
 
 // Returns the methane background as of the readings that `next_plume` has examined, or none if it's
@@ -365,6 +446,17 @@ spec fn may_be_calibration_gas(span: Span, aligner: Aligner) -> Bool {
   delay_ms = aligner.settings.methane_delay_ms
   earliest = traced_back(span.first + delay_ms, aligner.refill)
   aligner.calibrations.spoils(earliest, span.last + delay_ms)
+}
+
+// Whether the plume overlaps a known calibration or its flush, or began in the climb out of one.
+spec fn Survey.may_be_calibration_gas(self, report: Report) -> Bool {
+  settings = @aligner.settings
+  earliest = traced_back(report.plume.start_ms + settings.methane_delay_ms, report.refill)
+  linger_ms = max(settings.methane_delay_ms, settings.ethane_delay_ms) + settings.flush_ms
+  any period in @aligner.calibrations.periods {
+    period.begin <= report.plume.end_ms + settings.methane_delay_ms
+      and earliest <= period.end + linger_ms
+  }
 }
 
 // Whether this methane was pushed for the air of this time, which no plume has or ever will.
@@ -410,9 +502,8 @@ proof fn found_in_streams(aligner: Aligner, first: Int, held: [Sample], plume: P
   }
 }
 
-fn Survey.hand_out(edit self, found: Plume, refill: Refill?) -> Plume {
-  plume = @without_spoiled_ethane(found)
-  @reports.push(Report { plume, refill })
+fn hand_out(edit reports: List<Report>, plume: Plume, refill: Refill?) -> Plume {
+  reports.push(Report { plume, refill })
   plume
 }
 

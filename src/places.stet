@@ -22,41 +22,115 @@ type Reach = Int where 1 <= it <= 2 * earth_radius_nm + rounding_nm
 
 // A cube of space whose side is the reach. All that's within reach of a point is in its cell, or in
 // one that touches it.
-type Cell = (Int, Int, Int)
+type Cell = (Coordinate, Coordinate, Coordinate)
 
 // Places are numbered from 0, in the order in which they were added.
-pub type Places { reach: Reach, points: List<Point> = [], cells: Map<Cell, List<Size>> = Map() }
+pub type Places {
+  reach: Reach,
+  points: List<Point> = [],
+  cells: Map<(Int, Int, Int), List<Size>> = Map(),
+  pub readonly radius_m: ProofOnly<Int>,
+  pub readonly locations: ProofOnly<List<Location>> = proof_only([]),
+}
+  claim @reach == reach_of(@radius_m) and @points.size == @locations.size
+  claim every number, point in @points { point == Point.at(@locations[number]) }
+  claim every number, point in @points {
+    @cells.get(point.cell(@reach)) is some(numbers) and numbers.has(number)
+  }
+  claim every _, numbers in @cells {
+    every number in numbers { number < @points.size }
+  }
 
-pub fn Places.new(radius_m: Int) -> Places { Places { reach: reach_of(radius_m) } }
+// Whether two locations are at most the radius apart.
+pub spec fn are_near(one: Location, other: Location, radius_m: Int) -> Bool {
+  Point.at(one).is_within(reach_of(radius_m), Point.at(other))
+}
+
+pub fn Places.new(radius_m: Int) -> Places {
+  claim result.radius_m == radius_m and result.locations.is_empty()
+
+  Places { reach: reach_of(radius_m), radius_m: proof_only(radius_m) }
+}
 
 pub fn Places.add(edit self, location: Location) {
+  claim identical(@locations, old @locations + [location]) and @radius_m == old @radius_m
+
   point = Point.at(location)
   @cells.get_or_insert(point.cell(@reach), []).push(@points.size)
   @points.push(point)
+  @locations = proof_only(@locations + [location])
 }
 
 // The number of the nearest place that's within the radius, or of the first of those if they tie.
 pub fn Places.nearest(self, location: Location) -> Size? {
+  claim match result {
+    some(number) => number < @locations.size and are_near(location, @locations[number], @radius_m)
+    none => every other in @locations { not are_near(location, other, @radius_m) }
+  }
+
   point = Point.at(location)
-  near = @around(point).filter(number => point.is_within(@reach, @points[number]))
+  near = @around(point.cell(@reach)).filter(number => point.is_within(@reach, @points[number]))
+  prove every number, other in @points {
+    if point.is_within(@reach, other) { near.has(number) }
+  } by {
+    within_reach_touches(point, other, @reach)
+  }
+
   nearest = try near.min_by(number => point.square_to(@points[number]))
-  least_nm = point.nm_to(@points[nearest])
-  near.filter(number => point.nm_to(@points[number]) <= least_nm + F64(rounding_nm)).min()
+  tied_nm = point.nm_to(@points[nearest]) + F64(rounding_nm)
+  near.filter(number => number < nearest and point.nm_to(@points[number]) <= tied_nm).min()
+    else nearest
 }
 
-// The numbers of the places in this point's cell, and in those that touch it.
-fn Places.around(self, point: Point) -> List<Size> {
+// The numbers of the places in this cell, and in those that touch it.
+fn Places.around(self, center: Cell) -> List<Size> {
+  claim every number in result { number < @points.size }
+  claim @has_all_before((center.0 + 2, 0, 0), center, result)
+
   var numbers = List<Size>()
-  center = point.cell(@reach)
   for x in center.0 - 1..center.0 + 2 {
+    invariant @has_all_before((x, center.1 - 1, center.2 - 1), center, numbers)
+
     for y in center.1 - 1..center.1 + 2 {
+      invariant @has_all_before((x, y, center.2 - 1), center, numbers)
+
       for z in center.2 - 1..center.2 + 2 {
+        invariant @has_all_before((x, y, z), center, numbers)
+
         if @cells.get((x, y, z)) is some(found) { numbers.extend(found) }
       }
     }
   }
 
   numbers
+}
+
+// Whether `numbers` has every place whose cell touches `center`, and sorts before `next`.
+spec fn Places.has_all_before(self, next: (Int, Int, Int), center: Cell, numbers: [Size]) -> Bool {
+  every number, point in @points {
+    cell = point.cell(@reach)
+    if touch(center, cell) and cell < next { numbers.has(number) }
+  }
+}
+
+spec fn touch(one: Cell, other: Cell) -> Bool {
+  (one.0 - other.0).abs() <= 1 and (one.1 - other.1).abs() <= 1 and (one.2 - other.2).abs() <= 1
+}
+
+proof fn within_reach_touches(one: Point, other: Point, reach: Reach) {
+  claim if one.is_within(reach, other) { touch(one.cell(reach), other.cell(reach)) }
+
+  close_on_axis(one.x, other.x, reach)
+  close_on_axis(one.y, other.y, reach)
+  close_on_axis(one.z, other.z, reach)
+}
+
+proof fn close_on_axis(one: Coordinate, other: Coordinate, reach: Reach) {
+  claim if square(one - other) <= square(reach) {
+    (one.floor_div(reach) - other.floor_div(reach)).abs() <= 1
+  }
+
+  prove if square(one - other) <= square(reach) { (one - other).abs() <= reach }
 }
 
 // The straight line between two places that are this far apart along the surface.

@@ -1,7 +1,7 @@
 // Groups plumes into the sites that a crew should visit, and puts the most urgent first.
 
 import ./location { Location }
-import ./places { Places }
+import ./places { Places, are_near }
 import ./plume { Plume, Source }
 import ./settings { ValidSettings }
 import ./units { InletTime }
@@ -29,17 +29,115 @@ pub data Site {
 // The plumes of one site, including the highest.
 type Group { highest: Plume, plumes: List<Plume> }
 
+// How many of these plumes peaked at this time.
+pub spec fn count_at(plumes: [Plume], peak_ms: Int) -> Int {
+  plumes.count(plume => plume.peak_ms == peak_ms)
+}
+
+// Whether each of these plumes is one of those that were given, unchanged.
+pub spec fn are_among(plumes: [Plume], given: [Plume]) -> Bool {
+  every plume in plumes {
+    any other in given { identical(other, plume) }
+  }
+}
+
+// Whether they're all within the radius of this place, or are all unlocated if it's unknown.
+pub spec fn lie_around(plumes: [Plume], place: Location?, radius_m: Int) -> Bool {
+  every plume in plumes {
+    match plume.location {
+      some(location) => place is some(center) and are_near(location, center, radius_m)
+      none => place is none
+    }
+  }
+}
+
+// Whether two places are over the radius apart, if both are known.
+pub spec fn are_apart(one: Location?, other: Location?, radius_m: Int) -> Bool {
+  not (one is some(here) and other is some(there) and are_near(here, there, radius_m))
+}
+
 // The plumes have to be in time order.
 pub fn list_sites(plumes: [Plume], settings: ValidSettings) -> List<Site> {
-  unlocated = passes(plumes.filter(plume => plume.location is none), settings)
-  groups = group_by_place(plumes, settings) + unlocated.map(Group.of)
-  groups.map(group => group.describe(settings)).sorted_by(Site.rank)
+  spec radius_m = settings.site_radius_m
+  claim every peak_ms: Int {
+    result.sum(site => count_at(site.plumes, peak_ms)) == count_at(plumes, peak_ms)
+  }
+
+  claim every site in result { are_among(site.plumes, plumes) }
+  claim every site in result { lie_around(site.plumes, site.place, radius_m) }
+  claim every later in 0..result.size {
+    every earlier in 0..later {
+      are_apart(result[later].place, result[earlier].place, radius_m)
+    }
+  }
+
+  claim every site in result {
+    every plume in site.plumes {
+      if plume.source == :pipeline { site.source == :pipeline }
+    }
+  }
+
+  groups = group_by_place(plumes, settings) + group_by_pass(plumes, settings)
+  prove stand_apart(groups, radius_m)
+  sites = groups.map(group => group.describe(settings))
+  prove every site in sites { lie_around(site.plumes, site.place, radius_m) }
+  prove every peak_ms: Int {
+    sites.sum(site => count_at(site.plumes, peak_ms))
+      == groups.sum(group => count_at(group.plumes, peak_ms))
+  }
+
+  prove every one in 0..sites.size {
+    every other in 0..sites.size {
+      one == other or are_apart(sites[one].place, sites[other].place, radius_m)
+    }
+  }
+
+  sites.sorted_by(Site.rank)
+}
+
+// Leaves out the plumes that have a location.
+fn group_by_pass(plumes: [Plume], settings: ValidSettings) -> List<Group> {
+  claim every peak_ms: Int {
+    result.sum(group => count_at(group.plumes, peak_ms))
+      == plumes.count(plume => plume.peak_ms == peak_ms and plume.location is none)
+  }
+
+  claim every group in result { are_among(group.plumes, plumes) }
+  claim every group in result {
+    group.highest.location is none and every plume in group.plumes { plume.location is none }
+  }
+
+  passes(plumes.filter(plume => plume.location is none), settings).map(pass => Group.of(pass))
 }
 
 // Leaves out the plumes that have no location.
 fn group_by_place(plumes: [Plume], settings: ValidSettings) -> List<Group> {
+  spec radius_m = settings.site_radius_m
+  claim every peak_ms: Int {
+    result.sum(group => count_at(group.plumes, peak_ms))
+      == plumes.count(plume => plume.peak_ms == peak_ms and plume.location is not none)
+  }
+
+  claim every group in result { are_among(group.plumes, plumes) }
+  claim every group in result { lie_around(group.plumes, group.highest.location, radius_m) }
+  claim stand_apart(result, radius_m)
+
+  highest_first = plumes.sorted_by(plume => -plume.peak_excess_ppb)
   var places = Places.new(settings.site_radius_m), groups = List<Group>()
-  for plume in plumes.sorted_by(plume => -plume.peak_excess_ppb) {
+  for at, plume in highest_first {
+    invariant places.radius_m == radius_m and places.locations.size == groups.size
+    invariant every number, group in groups {
+      identical(group.highest.location, some(places.locations[number]))
+    }
+
+    invariant every group in groups { are_among(group.plumes, plumes) }
+    invariant every group in groups { lie_around(group.plumes, group.highest.location, radius_m) }
+    invariant stand_apart(groups, radius_m)
+    invariant every peak_ms: Int {
+      groups.sum(group => count_at(group.plumes, peak_ms))
+        == highest_first[..at].count(done => done.peak_ms == peak_ms and done.location is not none)
+    }
+
     location = plume.location else continue
     if places.nearest(location) is some(number) {
       groups[number].plumes.push(plume)
@@ -52,10 +150,27 @@ fn group_by_place(plumes: [Plume], settings: ValidSettings) -> List<Group> {
   groups
 }
 
+spec fn stand_apart(groups: [Group], radius_m: Int) -> Bool {
+  every later in 0..groups.size {
+    every earlier in 0..later {
+      are_apart(groups[later].highest.location, groups[earlier].highest.location, radius_m)
+    }
+  }
+}
+
 // Divides plumes that are in time order.
 fn passes(plumes: [Plume], settings: ValidSettings) -> List<List<Plume>> {
+  claim every pass in result { not pass.is_empty() and are_among(pass, plumes) }
+  claim every peak_ms: Int {
+    result.sum(pass => count_at(pass, peak_ms)) == count_at(plumes, peak_ms)
+  }
+
   var found = List<List<Plume>>()
   for at, plume in plumes {
+    invariant every peak_ms: Int {
+      found.sum(pass => count_at(pass, peak_ms)) == count_at(plumes[..at], peak_ms)
+    }
+
     if at > 0 and plume.start_ms - plumes[at - 1].end_ms <= settings.pass_gap_ms {
       found[found.size - 1].push(plume)
     } else {
@@ -67,11 +182,26 @@ fn passes(plumes: [Plume], settings: ValidSettings) -> List<List<Plume>> {
 }
 
 fn Group.of(plumes: List<Plume>) -> Group {
+  proved require not plumes.is_empty()
+
   highest = plumes.min_by(plume => -plume.peak_excess_ppb) else panic("a pass has a plume")
   Group { highest, plumes }
 }
 
 fn Group.describe(self, settings: ValidSettings) -> Site {
+  claim identical(result.place, @highest.location) and are_among(result.plumes, @plumes)
+  claim every peak_ms: Int {
+    count_at(result.plumes, peak_ms) == count_at(@plumes, peak_ms)
+  }
+
+  claim if lie_around(@plumes, @highest.location, settings.site_radius_m) {
+    lie_around(result.plumes, result.place, settings.site_radius_m)
+  }
+
+  claim every plume in result.plumes {
+    if plume.source == :pipeline { result.source == :pipeline }
+  }
+
   plumes = @plumes.sorted_by(plume => plume.start_ms)
   sizes = passes(plumes, settings).map(pass => total_size(pass))
   Site {
