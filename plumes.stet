@@ -420,11 +420,6 @@ proof fn kept_once(reports: [Report], at: Int, is_kept: fn(Report) -> Bool) {
   spec peak_ms = reports[at].plume.peak_ms
   claim count_at(reports.filter(is_kept).map(report => report.plume), peak_ms)
     == Int(is_kept(reports[at]))
-
-  prove reports[..at].count(report => is_kept(report) and report.plume.peak_ms == peak_ms) == 0
-  prove reports[at + 1..].count(report => is_kept(report) and report.plume.peak_ms == peak_ms) == 0
-  prove reports.count(report => is_kept(report) and report.plume.peak_ms == peak_ms)
-    == Int(is_kept(reports[at]))
 }
 
 // Returns the methane background as of the readings that `next_plume` has examined, or none if it's

@@ -89,6 +89,7 @@ fn Places.around(self, center: Cell) -> List<Size> {
 
   var numbers = List<Size>()
   for x in center.0 - 1..center.0 + 2 {
+    // The cells are visited in the order in which they sort.
     invariant @has_all_before((x, center.1 - 1, center.2 - 1), center, numbers)
 
     for y in center.1 - 1..center.1 + 2 {

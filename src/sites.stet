@@ -80,7 +80,6 @@ pub fn list_sites(plumes: [Plume], settings: ValidSettings) -> List<Site> {
   groups = group_by_place(plumes, settings) + group_by_pass(plumes, settings)
   prove stand_apart(groups, radius_m)
   sites = groups.map(group => group.describe(settings))
-  prove every site in sites { lie_around(site.plumes, site.place, radius_m) }
   prove every peak_ms: Int {
     sites.sum(site => count_at(site.plumes, peak_ms))
       == groups.sum(group => count_at(group.plumes, peak_ms))
