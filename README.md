@@ -1,7 +1,8 @@
 # plumes
 A library for a leak survey van's C program. Push it separate streams of methane, ethane and
 position readings, and it gives back plumes: brief rises above a drifting background, each with its
-size, its ethane ratio, and the place where the air entered the hose.
+size, its ethane ratio, and the place where the air entered the hose. It also groups them into a
+list of the sites to visit, most urgent first.
 
 ## Try it
 hosts/c/replay.c is a small caller, which replays a drive's log. This builds it and gives it a
@@ -12,15 +13,50 @@ made-up ten-minute drive, whose methane takes 4 s to reach its analyzer and whos
     python3 hosts/c/sample_drive.py | dist/replay 4000 6000
 
 ```
-start_ms,peak_ms,end_ms,latitude,longitude,background_ppb,peak_excess_ppb,area_ppb_s,ethane_percent,ending
-85500,89900,94900,42.008091,-71.100000,2123,1514,5730,2.96,background
-195700,200000,204200,42.018000,-71.100000,2163,811,3087,2.93,valley
-204300,208000,212200,42.018720,-71.100000,2163,619,2331,-0.01,background
-295100,300000,305100,unknown,unknown,2194,4002,15111,4.97,background
+start_ms,peak_ms,end_ms,latitude,longitude,background_ppb,peak_excess_ppb,area_ppb_s,ethane_percent,ending,size_ppb_m,source
+85500,89900,94900,42.008091,-71.100000,2123,1514,5730,2.96,background,57339,pipeline
+195700,200000,204200,42.018000,-71.100000,2163,811,3087,2.93,valley,30896,pipeline
+204300,208000,212200,42.018720,-71.100000,2163,619,2331,-0.01,background,23327,sewer
+295100,300000,305100,unknown,unknown,2194,4002,15111,4.97,background,unknown,pipeline
 ```
 The second and third overlap, and the third is sewer gas, which has next to no ethane. Pipeline gas
 usually has a few percent. The last was in a tunnel. The drive's calibration gave no report.
 Its zero gas is refused, so replay also names those lines on standard error, and exits with 1.
+
+## The sites to visit
+With `--sites`, replay prints the final list instead:
+
+    python3 hosts/c/sample_drive.py | dist/replay --sites 4000 6000
+
+```
+latitude,longitude,peak_ms,peak_excess_ppb,plume_peaks_ms,passes,size_ppb_m,source,possible_step
+unknown,unknown,300000,4002,300000,1,unknown,pipeline,no
+42.008091,-71.100000,89900,1514,89900,1,57339,pipeline,no
+42.018000,-71.100000,200000,811,200000,1,30896,pipeline,no
+42.018720,-71.100000,208000,619,208000,1,23327,sewer,no
+```
+`plume_peaks_ms` has the `peak_ms` of each of the site's plumes, with spaces between them.
+- **Grouping.** Plumes are taken highest first. Each joins the nearest site within 30 m, or founds
+  one where it is. A site's plumes are one *pass* while each starts within 30 s of the last one's
+  end. Each pass of plumes with no location is a site of its own.
+- **Size.** A plume's is each reading's part of the area, times the van's speed as that air entered
+  the hose. It's unknown if any of those speeds is. A site's is the sum over its largest pass,
+  leaving out passes with an unknown size.
+- **Source.** A plume's margin is 3 ppb of ethane over its peak excess. It's `pipeline` if its ratio
+  less the margin is at least 1%, `sewer` if its ratio plus the margin is under 1%, and otherwise
+  `unsure`. A site is `pipeline` if any of its plumes is, and otherwise goes by its highest.
+- **Order.** Pipeline sites come first, then unsure, then sewer. Within each, *possible steps*, whose
+  plumes all leveled off, come last. Then unknown sizes come first, and then larger ones. Ties go to
+  the higher peak, and then the earlier.
+- **Late calibrations.** A plume that overlaps one, or its flush, leaves the list. Any other that
+  was in hand when the word came is `unsure` if the notice discards its ratio. That's every plume
+  from about 5 s before the calibration on, so send the word promptly.
+
+**A parked van** has a speed of 0, so the gas that it meets has a size of 0, however rich it is, and
+a site that was only met while parked comes after the other leaks of its source. Look at its peak,
+or drive past it. If the fixes wander, that counts as speed, and the size grows with the wait.
+Passes go by time alone. Gusts that are over 30 s apart are separate passes though the van never
+moved, and a van that turns and is back within 30 s makes one pass, whose size counts the leak twice.
 
 ## Call it from C
 dist/c/plumes.h describes every call, setting and field. Build this as replay.c is built above:
@@ -56,6 +92,10 @@ int main(void) {
 
   plumes_Survey_finish(survey);
   report(survey);
+
+  plumes_SiteList sites = plumes_Survey_sites(survey);
+  for (size_t i = 0; i < sites.size; i++) printf("visit %.0f ppb\n", sites.data[i].peak_excess_ppb);
+  plumes_drop_SiteList(&sites);
   plumes_drop_Survey(survey);
 }
 ```
@@ -70,6 +110,7 @@ int main(void) {
   it is reported once the methane is back.
 - Ethane, positions and calibration marks may arrive up to `max_lag_ms` (5 s) behind the methane. So
   a plume is reported about 10 s after the analyzer has seen its end.
+- Ask for `sites` whenever you like. It covers the plumes that `next_plume` has handed out so far.
 - A survey has no lock. If your instruments have their own threads, put a mutex around its calls.
 
 ## How it works
@@ -96,7 +137,8 @@ The numbers are the typical settings, and all can be changed.
    It leaves out air between ethane readings that are further apart than the plume is wide (its area
    over its peak), and is unknown if that leaves under half of the area.
 
-A week of readings at 10 Hz replays in about 6 s, in under 2 MB.
+A week of readings at 10 Hz replays in about 5 s. That takes under 2 MB, and about 200 bytes more for
+each plume, since they're kept for the list. Listing 20,000 plumes takes about 0.05 s.
 
 ## Limits on a moving background
 A leak gets a report of its own if it's at least 200 ppb high, lasts at most 10 s, and has 20 s of
@@ -167,6 +209,16 @@ Proved, for any readings, settings and order of calls:
   `in_time` if it keeps to `max_lag_ms`, and `late` if methane or ethane from its time on has
   already been used. That gas which outlasts the flush gives no report is only tested, and NOTES.md
   says when it still can.
+- **Every plume that was handed out is in exactly one site,** and the sites have no others. But it's
+  in none if it overlaps a calibration that's known by then, or its flush, or began in what was
+  taken for the climb out of its zero gas. Finding that climb is only tested. A plume is listed as
+  it was handed out, unless a late notice has discarded its ratio, which makes it `unsure`.
+- **Every located plume is within the radius of its site's place, and no two sites are within the
+  radius of each other.** Located and unlocated plumes never share a site. The claim shares its
+  measure of distance with the code, so that this is the distance on the sphere, to about a
+  micrometer, is only tested.
+- **A site with a pipeline plume is listed as pipeline.** Which plumes are pipeline is only tested.
+- **Asking for the list changes nothing,** since `sites` can only read the survey.
 - **No call panics,** which `stet release` proves. Running out of memory still aborts.
 
 The proofs are about the Stet source, and rely on Stet's standard library and compiler.
@@ -175,7 +227,7 @@ The released plumes.h lists Survey's `every method` claims under "not proved". T
 call leaves alone, such as that only `next_plume` changes the detector. The header puts any claim of
 that form there, even one that's proved, and these are proved for every method that they cover, as
 `stet prove plumes.stet --list-claims -v` shows. They don't bind a function in plumes.stet that
-isn't a method, and no such function changes a survey.
+isn't a method, but only the methods are ever given a survey to change.
 
 Only tested:
 - Where plumes begin, end and are split, which rises are drift or steps, and which air the
@@ -185,14 +237,20 @@ Only tested:
   800 ppb, and tails that fall by 1 to 10 ppb a second are tried on level air.
 - That air of 5,100 ppb or more is never dismissed as drift. It's proved to be part of a rise,
   unless a calibration drops it.
-- That losing the receiver changes nothing but the locations, that the value of an accepted
-  calibration reading changes no report, that the interleaving of the streams doesn't matter, and
-  that a location is where a steadily moving van really was. These are tried on generated drives.
+- That losing the receiver changes nothing but the locations and sizes, that the value of an
+  accepted calibration reading changes no report, that the interleaving of the streams doesn't
+  matter, that a location is where a steadily moving van really was, and that a size takes each
+  reading at its own speed. These are tried on generated drives.
 - That a ratio is unknown, or within half of the truth, whichever ethane readings are missing, and
   that a late notice keeps calibration gas out of later ratios, also on generated drives.
 - That the ethane's background is a median, that its noise cancels, that uneven readings don't
   change a ratio, and that a ratio's limits are exact, on generated readings.
 - That a refused reading changes no report, and that zero gas which is washing out gives none once
   its calibration is known, however late, on generated drives.
-- Sizes, exact ethane ratios, the ethane's delay and which settings are refused, by examples.
+- Which of the sites in reach a plume joins, a site's place, peak, passes and size, the source of a
+  site with no pipeline plume, which are possible steps, and the order of the list. These are
+  compared with a slow model.
+- Peaks, areas, exact ethane ratios, a plume's source, the ethane's delay and which settings are
+  refused, by examples.
+- That 20,000 plumes are listed in under a second, in six layouts. Memory was measured by hand.
 - The C caller, on a twelve-hour made-up drive. Nothing has been tried on a real van's data.
