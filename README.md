@@ -45,9 +45,9 @@ unknown,unknown,300000,4002,300000,1,unknown,pipeline,no
 - **Source.** A plume's margin is 3 ppb of ethane over its peak excess. It's `pipeline` if its ratio
   less the margin is at least 1%, `sewer` if its ratio plus the margin is under 1%, and otherwise
   `unsure`. A site is `pipeline` if any of its plumes is, and otherwise goes by its highest.
-- **Order.** Pipeline sites come first, then unsure, then sewer. Within each, *possible steps*, whose
-  plumes all leveled off, come last. Then unknown sizes come first, and then larger ones. Ties go to
-  the higher peak, and then the earlier.
+- **Order.** Pipeline sites come first, then unsure, then sewer. Within each, *possible steps*,
+  whose plumes all leveled off, come last. Then unknown sizes come first, and then larger ones. Ties
+  go to the higher peak, and then the earlier.
 - **Late calibrations.** A plume that overlaps one, or its flush, leaves the list. Any other that
   was in hand when the word came is `unsure` if the notice discards its ratio. That's every plume
   from about 5 s before the calibration on, so send the word promptly.
@@ -56,7 +56,8 @@ unknown,unknown,300000,4002,300000,1,unknown,pipeline,no
 a site that was only met while parked comes after the other leaks of its source. Look at its peak,
 or drive past it. If the fixes wander, that counts as speed, and the size grows with the wait.
 Passes go by time alone. Gusts that are over 30 s apart are separate passes though the van never
-moved, and a van that turns and is back within 30 s makes one pass, whose size counts the leak twice.
+moved, and a van that turns and is back within 30 s makes one pass, whose size counts the leak
+twice.
 
 ## Call it from C
 dist/c/plumes.h describes every call, setting and field. Build this as replay.c is built above:
@@ -137,8 +138,8 @@ The numbers are the typical settings, and all can be changed.
    It leaves out air between ethane readings that are further apart than the plume is wide (its area
    over its peak), and is unknown if that leaves under half of the area.
 
-A week of readings at 10 Hz replays in about 5 s. That takes under 2 MB, and about 200 bytes more for
-each plume, since they're kept for the list. Listing 20,000 plumes takes about 0.05 s.
+A week of readings at 10 Hz replays in about 5 s. That takes under 2 MB, and about 200 bytes more
+for each plume, since they're kept for the list. Listing 20,000 plumes takes about 0.05 s.
 
 ## Limits on a moving background
 A leak gets a report of its own if it's at least 200 ppb high, lasts at most 10 s, and has 20 s of
