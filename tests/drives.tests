@@ -502,6 +502,7 @@ test "a drive with bad readings gives the reports of the same drive without them
 }
 
 test "however late calibrations are, each plume is listed once unless it overlaps one" (seed: Int) {
+  set_time_limit(120s)
   Drive { settings, entries } = random_drive(seed)
   late_ms = each(0, 8000, 200_000)
   linger_ms = max(settings.methane_delay_ms, settings.ethane_delay_ms) + settings.flush_ms

@@ -39,8 +39,8 @@ class Replay(unittest.TestCase):
     def test_a_plume_is_printed_at_its_inlet_time(self):
         result = run(one_plume(), "4000")
         self.assertEqual((result.returncode, result.stderr), (0, ""))
-        self.assertEqual(result.stdout.splitlines()[1:],
-                         ["16000,16000,16000,unknown,unknown,2000,500,500,unknown,background,unknown,unsure"])
+        self.assertEqual(result.stdout.splitlines()[1:], [
+            "16000,16000,16000,unknown,unknown,2000,500,500,unknown,background,unknown,unsure"])
 
     def test_a_plume_is_placed_between_its_fixes(self):
         for between, expected in [([], ("51.000100", "-0.000300")),
