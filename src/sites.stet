@@ -106,7 +106,16 @@ fn group_by_pass(plumes: [Plume], settings: ValidSettings) -> List<Group> {
     group.highest.location is none and every plume in group.plumes { plume.location is none }
   }
 
-  passes(plumes.filter(plume => plume.location is none), settings).map(pass => Group.of(pass))
+  found = passes(plumes.filter(plume => plume.location is none), settings)
+  groups = found.map(pass => Group.of(pass))
+
+  // The prover can find this, but only by a long search.
+  prove every peak_ms: Int {
+    groups.sum(group => count_at(group.plumes, peak_ms))
+      == found.sum(pass => count_at(pass, peak_ms))
+  }
+
+  groups
 }
 
 // Leaves out the plumes that have no location.
@@ -182,6 +191,7 @@ fn passes(plumes: [Plume], settings: ValidSettings) -> List<List<Plume>> {
 
 fn Group.of(plumes: List<Plume>) -> Group {
   proved require not plumes.is_empty()
+  claim identical(result.plumes, plumes) and are_among([result.highest], plumes)
 
   highest = plumes.min_by(plume => -plume.peak_excess_ppb) else panic("a pass has a plume")
   Group { highest, plumes }
