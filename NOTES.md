@@ -1,11 +1,11 @@
 # Notes
 
 ## Open questions about the spec
-- Should a leak that's well after a calibration be `unsure`, if it was handed out before late word
-  of that calibration came? The list follows the notice, which tells the crew to discard the ratio
-  of every plume in hand from the calibration's start on. So word that's an hour late makes an
-  hour of pipeline sites `unsure`. Doubting only the plumes near the calibration would keep their
-  rank, but the notice would have to say so too.
+- Should rule 11 be measured from a site's highest plume, now that a site is listed at its middle?
+  A middle can be over the radius from one of its plumes, or within the radius of another site. The
+  ticket that moved the sites didn't lift the rule, so such a site stays at its highest plume.
+  Measuring from the highest plume would let it move too, but the crew could then be sent to two
+  places that are under 30 m apart, or to one that's over 30 m from one of its plumes.
 
 ## Rules that must always hold
 1. No reading belongs to two plumes.
@@ -26,6 +26,8 @@
 12. A site with a pipeline plume is always listed as pipeline.
 13. Asking for the sites changes no later answer.
 14. Memory may grow with plumes, but not with readings.
+15. Where sites are listed has no bearing on which sites there are, their plumes or their order.
+16. A site with one plume is exactly where that plume is.
 
 ## Other rules
 - A lasting step up is reported once, as having leveled off, and then becomes the background. Air
@@ -82,8 +84,12 @@
   hasn't ended spoils every plume from its start on, until it has. The climb out of zero gas counts
   as part of the flush here too.
 - A late notice makes a plume that's already in hand `unsure` in the list, with no ratio, if its
-  `end_ms` plus `ethane_delay_ms` and `max_gap_ms` reaches the calibration's start. A notice that's
-  in time makes none `unsure`.
+  `end_ms` plus `ethane_delay_ms` and `max_gap_ms` reaches the calibration's start, however long
+  after the calibration it was. A notice that's in time makes none `unsure`.
 - So that rounding can't break a tie, distances within a micrometer of each other are equal, and so
   are ratios within 10^-12. Sites are ranked by their sizes in whole ppb meters.
 - Of two sites, the earlier is the one whose highest plume peaked first.
+- A site is listed at the middle of its plumes, weighted by peak excess, unless that would break
+  rule 11, given where the other sites are listed. Then it stays at its highest plume. If two
+  middles are too near each other, the site with the lower peak gives way first, or the later on a
+  tie.
