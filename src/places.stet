@@ -69,6 +69,24 @@ pub fn Places.nearest(self, location: Location) -> Size? {
   }
 
   point = Point.at(location)
+  near = @near(location)
+  nearest = try near.min_by(number => point.square_to(@points[number]))
+  tied_nm = point.nm_to(@points[nearest]) + F64(rounding_nm)
+  near.filter(number => number < nearest and point.nm_to(@points[number]) <= tied_nm).min()
+    else nearest
+}
+
+// The numbers of all the places that are within the radius.
+pub fn Places.near(self, location: Location) -> List<Size> {
+  claim every number in result {
+    number < @locations.size and are_near(location, @locations[number], @radius_m)
+  }
+
+  claim every number, other in @locations {
+    if are_near(location, other, @radius_m) { result.has(number) }
+  }
+
+  point = Point.at(location)
   near = @around(point.cell(@reach)).filter(number => point.is_within(@reach, @points[number]))
   prove every number, other in @points {
     if point.is_within(@reach, other) { near.has(number) }
@@ -76,10 +94,7 @@ pub fn Places.nearest(self, location: Location) -> Size? {
     within_reach_touches(point, other, @reach)
   }
 
-  nearest = try near.min_by(number => point.square_to(@points[number]))
-  tied_nm = point.nm_to(@points[nearest]) + F64(rounding_nm)
-  near.filter(number => number < nearest and point.nm_to(@points[number]) <= tied_nm).min()
-    else nearest
+  near
 }
 
 // The numbers of the places in this cell, and in those that touch it.
