@@ -42,7 +42,7 @@ pub type Places {
   }
 
 // Whether two locations are at most the radius apart.
-pub spec fn are_near(one: Location, other: Location, radius_m: Int) -> Bool {
+pub fn are_near(one: Location, other: Location, radius_m: Int) -> Bool {
   Point.at(one).is_within(reach_of(radius_m), Point.at(other))
 }
 

@@ -53,7 +53,8 @@ pub data Settings {
   ethane_doubt_ppb: Int,
   // The ethane ratio that divides pipeline gas from sewer gas, in thousandths, from 0 to 1,000.
   dividing_permille: Int,
-  // A plume joins a site whose place is at most this far away, up to half way around the earth.
+  // A plume joins a site whose highest plume is at most this far away, up to half way around the
+  // earth.
   site_radius_m: Int,
   // A site's plumes are one pass while each starts at most this long after the one before it ends.
   pass_gap_ms: Int,

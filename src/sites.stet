@@ -1,14 +1,18 @@
 // Groups plumes into the sites that a crew should visit, and puts the most urgent first.
 
 import ./location { Location }
+import ./middle { Weighted, middle_of }
 import ./places { Places, are_near }
 import ./plume { Plume, Source }
 import ./settings { ValidSettings }
+import ./spacing { Move, move_apart }
 import ./units { InletTime }
 
 // Plumes that were near one another, or one pass of those that have no location.
 pub data Site {
-  // Where its highest plume was. It's none if its plumes have no location.
+  // The middle of its plumes, weighted by peak excess. It's where its highest plume was if the
+  // middle is over the radius from one of its plumes, or within the radius of another site, or if
+  // their mean is within 1 km of the earth's center. It's none if its plumes have no location.
   place: Location?,
   // These two are its highest plume's, or the first of those if they tie.
   peak_ms: InletTime,
@@ -77,9 +81,13 @@ pub fn list_sites(plumes: [Plume], settings: ValidSettings) -> List<Site> {
     }
   }
 
-  groups = group_by_place(plumes, settings) + group_by_pass(plumes, settings)
-  prove stand_apart(groups, radius_m)
-  sites = groups.map(group => group.describe(settings))
+  located = group_by_place(plumes, settings)
+  moves = located.map(group => group.move_to_middle(settings.site_radius_m))
+  places = move_apart(moves, settings.site_radius_m)
+
+  // The unlocated groups come last, where there are no more places.
+  groups = located + group_by_pass(plumes, settings)
+  sites = List.filled_by(groups.size, at => groups[at].describe(places.get(at), settings))
   prove every peak_ms: Int {
     sites.sum(site => count_at(site.plumes, peak_ms))
       == groups.sum(group => count_at(group.plumes, peak_ms))
@@ -118,7 +126,7 @@ fn group_by_pass(plumes: [Plume], settings: ValidSettings) -> List<Group> {
   groups
 }
 
-// Leaves out the plumes that have no location.
+// Leaves out the plumes that have no location. The groups with the highest peaks come first.
 fn group_by_place(plumes: [Plume], settings: ValidSettings) -> List<Group> {
   spec radius_m = settings.site_radius_m
   claim every peak_ms: Int {
@@ -197,13 +205,26 @@ fn Group.of(plumes: List<Plume>) -> Group {
   Group { highest, plumes }
 }
 
-fn Group.describe(self, settings: ValidSettings) -> Site {
-  claim identical(result.place, @highest.location) and are_among(result.plumes, @plumes)
+// A move from its highest plume to its middle, unless that would leave a plume outside the radius.
+fn Group.move_to_middle(self, radius_m: Int) -> Move {
+  start = @highest.location else panic("the group is located")
+  points = @plumes.map(plume => Weighted {
+    location: plume.location else panic("the group is located"),
+    weight: plume.peak_excess_ppb,
+  })
+
+  middle = middle_of(points) else return Move { start, target: none }
+  is_near_all = points.all(point => are_near(point.location, middle, radius_m))
+  Move { start, target: if is_near_all { middle } else { none } }
+}
+
+fn Group.describe(self, place: Location?, settings: ValidSettings) -> Site {
+  claim identical(result.place, place) and are_among(result.plumes, @plumes)
   claim every peak_ms: Int {
     count_at(result.plumes, peak_ms) == count_at(@plumes, peak_ms)
   }
 
-  claim if lie_around(@plumes, @highest.location, settings.site_radius_m) {
+  claim if lie_around(@plumes, place, settings.site_radius_m) {
     lie_around(result.plumes, result.place, settings.site_radius_m)
   }
 
@@ -214,7 +235,7 @@ fn Group.describe(self, settings: ValidSettings) -> Site {
   plumes = @plumes.sorted_by(plume => plume.start_ms)
   sizes = passes(plumes, settings).map(pass => total_size(pass))
   Site {
-    place: @highest.location,
+    place,
     peak_ms: @highest.peak_ms,
     peak_excess_ppb: @highest.peak_excess_ppb,
     pass_count: sizes.size,

@@ -68,6 +68,7 @@ fn model_groups(plumes: [Plume], radius_m: Int) -> List<List<Plume>> {
     + model_passes(plumes.filter(plume => plume.location is none))
 }
 
+// The site is still at its highest plume.
 fn model_site(plumes: [Plume]) -> Site {
   highest = model_highest(plumes)
   known = model_passes(plumes).filter(pass => pass.all(plume => plume.size_ppb_m is not none))
@@ -85,6 +86,44 @@ fn model_site(plumes: [Plume]) -> Site {
     },
     is_possible_step: not plumes.any(plume => plume.ending != :leveled_off),
   }
+}
+
+// Places are in meters along the meridian here. Two differ by far more than this, if at all.
+const rounding_m = 1e-6
+
+fn north_m(location: Location?) -> F64 {
+  ((location?.latitude else panic("it's located")) - 42.0) / step_degrees * 10.0
+}
+
+fn model_middle(site: Site) -> F64 {
+  site.plumes.sum(plume => north_m(plume.location) * plume.peak_excess_ppb)
+    / site.plumes.sum(plume => plume.peak_excess_ppb)
+}
+
+// Whether this site can be at its middle, with the others at these places.
+fn middle_fits(site: Site, number: Int, places: [F64], radius_m: Int) -> Bool {
+  (middle, reach) = (model_middle(site), F64(radius_m) + rounding_m)
+  site.plumes.all(plume => (north_m(plume.location) - middle).abs() <= reach)
+    and every other, place in places { other == number or (place - middle).abs() > reach }
+}
+
+// The sites are located, and the highest come first.
+fn model_places(sites: [Site], radius_m: Int) -> List<F64> {
+  numbers = List.filled_by(sites.size, at => at)
+  var places = sites.map(model_middle)
+  while numbers.find_last_where(at => {
+    places[at] != north_m(sites[at].place) and not middle_fits(sites[at], at, places, radius_m)
+  }) is some(crowded) {
+    places[crowded] = north_m(sites[crowded].place)
+  }
+
+  while numbers.find_where(at => {
+    places[at] != model_middle(sites[at]) and middle_fits(sites[at], at, places, radius_m)
+  }) is some(free) {
+    places[free] = model_middle(sites[free])
+  }
+
+  places
 }
 
 fn is_more_urgent(one: Site, other: Site) -> Bool {
@@ -107,7 +146,15 @@ test "the list agrees with a slow model" (seed: Int) {
 
   expected = model_groups(plumes, radius_m).map(group => model_site(group))
   expect sites.size == expected.size
-  for site in expected {
-    expect sites[expected.count(other => is_more_urgent(other, site))] == site
+  places = model_places(expected.filter(site => site.place is not none), radius_m)
+  for number, site in expected {
+    listed = sites[expected.count(other => is_more_urgent(other, site))]
+    if site.place is none or site.plumes.size == 1 {
+      expect listed == site
+    } else {
+      expect Site { ..listed, place: site.place } == site
+      expect (north_m(listed.place) - places[number]).abs() < rounding_m
+      expect listed.place is some(place) and (place.longitude + 71.0).abs() < 1e-11
+    }
   }
 }

@@ -100,7 +100,7 @@ test "a sewer plume that's too small to tell is unsure" {
 // Each site's source, latitude, plumes by their peaks' seconds, passes and size.
 fn Van.outline(self) -> List<Text> {
   @survey.sites().map(site => {
-    latitude = site.place.map(place => place.latitude.to_fixed(5)) else "unknown"
+    latitude = site.place.map(place => place.latitude.to_fixed(6)) else "unknown"
     seconds = site.plumes.map(plume => plume.peak_ms / 1000)
     step = if site.is_possible_step { " step" } else { "" }
     "{site.source}{step} at {latitude}: {seconds} in {site.pass_count}, {whole(site.size_ppb_m)}"
@@ -115,13 +115,14 @@ test "two passes of one leak are one site, in a list that can be asked for at an
   van.drive(50, there_and_back)
   expect van.outline() == []
   van.drive(150, there_and_back)
-  expect van.outline() == ["pipeline at 42.01010: [99, 101] in 1, 17791"]
+  expect van.outline() == ["pipeline at 42.010025: [99, 101] in 1, 17791"]
   van.drive(299, there_and_back)
   van.finish()
-  expect van.outline() == ["pipeline at 42.01010: [99, 101, 200] in 2, 17791"]
+  expect van.outline() == ["pipeline at 42.010017: [99, 101, 200] in 2, 17791"]
 
   site = van.survey.sites()[0]
   expect (site.peak_ms, site.peak_excess_ppb, site.plumes) == (101_000, 1000.0, van.plumes)
+  expect site.plumes.map(plume => plume.location) == [north(99), north(101), north(100)]
   expect van.survey.sites() == driven(gases, there_and_back).survey.sites()
 }
 
@@ -140,17 +141,17 @@ test "a plume isn't in the list until it has been handed out" {
 test "a plume joins the nearest site, and not the highest" {
   gases = [leak(900, 100), leak(400, 104), leak(500, 107), leak(300, 111)]
   expect driven(gases, slowly_north).outline() == [
-    "pipeline at 42.00535: [104, 107, 111] in 1, 6672",
-    "pipeline at 42.00500: [100] in 1, 5004",
+    "pipeline at 42.005350: [104, 107, 111] in 1, 6672",
+    "pipeline at 42.005000: [100] in 1, 5004",
   ]
 }
 
 test "a small leak makes a sewer's site pipeline, and an unsure site comes before a sewer" {
   van = driven([sewer(5000, 100), leak(400, 102), sewer(2000, 150), sewer(150, 200)], north)
   expect van.outline() == [
-    "pipeline at 42.01000: [100, 102] in 1, 60045",
-    "unsure at 42.02000: [200] in 1, 1668",
-    "sewer at 42.01500: [150] in 1, 22239",
+    "pipeline at 42.010015: [100, 102] in 1, 60045",
+    "unsure at 42.020000: [200] in 1, 1668",
+    "sewer at 42.015000: [150] in 1, 22239",
   ]
 }
 
@@ -159,23 +160,83 @@ test "each pass without a fix is a site, and an unknown size comes first" {
   expect driven(gases, t => if t is 100..=200 { none } else { north(t) }).outline() == [
     "pipeline at unknown: [110, 140] in 1, unknown",
     "pipeline at unknown: [171] in 1, unknown",
-    "pipeline at 42.00980: [98] in 1, 3336",
+    "pipeline at 42.009800: [98] in 1, 3336",
   ]
 }
 
 test "a possible step comes after a smaller leak" {
   expect driven([leak(300, 50), leak(300, 100, until: 299)], north).outline()
-    == ["pipeline at 42.00500: [50] in 1, 3336", "pipeline step at 42.01000: [100] in 1, 200151"]
+    == ["pipeline at 42.005000: [50] in 1, 3336", "pipeline step at 42.010000: [100] in 1, 200151"]
 }
 
 test "a site can lie across the date line" {
-  van = driven([leak(900, 99), leak(500, 101)], t => {
+  (west_ppb, east_ppb, longitude, size) =
+    each((900, 500, "179.999971", 15_567), (300, 900, "-179.999950", 13_343))
+  van = driven([leak(west_ppb, 99), leak(east_ppb, 101)], t => {
     east = 179.99 + F64(t) / 10_000.0
     Location { latitude: 0.0, longitude: if east > 180.0 { east - 360.0 } else { east } }
   })
 
-  expect van.outline() == ["pipeline at 0.00000: [99, 101] in 1, 15567"]
-  expect van.survey.sites()[0].place is some(place) and place.longitude.to_fixed(4) == "179.9999"
+  expect van.outline() == ["pipeline at 0.000000: [99, 101] in 1, {size}"]
+  expect van.survey.sites()[0].place is some(place) and place.longitude.to_fixed(6) == longitude
+}
+
+test "a site is between two equal plumes, and exactly at a lone one" {
+  van = driven([leak(500, 100), leak(500, 102), leak(700, 200)], north)
+  expect van.outline()
+    == ["pipeline at 42.010100: [100, 102] in 1, 11119", "pipeline at 42.020000: [200] in 1, 7784"]
+  expect van.survey.sites()[1].place == north(200)
+}
+
+test "a site is between the lanes of its two passes" {
+  van = driven([leak(900, 100), leak(300, 200)], t => {
+    there_and_back(t)
+      .map(at => Location { ..at, longitude: if t > 150 { -70.9998 } else { -71.0 } })
+  })
+
+  expect van.outline() == ["pipeline at 42.010000: [100, 200] in 2, 10008"]
+  expect van.survey.sites()[0].place is some(place) and place.longitude.to_fixed(6) == "-70.999950"
+}
+
+test "plumes with a size of 0 count toward the middle" {
+  expect driven([leak(400, 98), leak(600, 110), leak(600, 200)], t => north(min(t, 100))).outline()
+    == ["pipeline at 42.009950: [98, 110, 200] in 2, 4448"]
+}
+
+test "an unlocated plume has no part in a middle" {
+  gases = [leak(300, 96), leak(900, 98), leak(500, 110)]
+  expect driven(gases, t => if t is 100..=200 { none } else { north(t) }).outline()
+    == ["pipeline at unknown: [110] in 1, unknown", "pipeline at 42.009750: [96, 98] in 1, 13343"]
+}
+
+test "a site stays at its highest plume if its middle is over the radius from another of them" {
+  // The middle is 9.3 m north of the highest plume, and 37 m from the first.
+  expect driven([leak(200, 95), leak(1000, 100), leak(900, 105)], slowly_north).outline()
+    == ["pipeline at 42.005000: [95, 100, 105] in 1, 11675"]
+}
+
+test "a site stays at its highest plume if its middle is within the radius of another site" {
+  // The middle is 23 m from the last plume.
+  expect driven([leak(1000, 100), leak(900, 104), leak(300, 106)], slowly_north).outline()
+    == ["pipeline at 42.005000: [100, 104] in 1, 10564", "pipeline at 42.005300: [106] in 1, 1668"]
+}
+
+test "of two sites whose middles are too near, the higher moves, though it's less urgent" {
+  // The highest plumes are 44 m apart, and the middles 29 m.
+  gases = [leak(900, 100), leak(800, 103), sewer(800, 105), sewer(1000, 108)]
+  expect driven(gases, slowly_north).outline() == [
+    "pipeline at 42.005000: [100, 103] in 1, 9452",
+    "sewer at 42.005333: [105, 108] in 1, 10008",
+  ]
+}
+
+test "a site stays at its highest plume if the mean is within a kilometer of the earth's center" {
+  // The plumes are nearly opposite, and their mean is 850 m or 1,200 m from the center.
+  (latitude, stays) = each((0.007, true), (0.0105, false))
+  route = [Location { latitude, longitude: 0.0 }, Location { latitude, longitude: 180.0 }]
+  settings = Settings { ..Settings.typical(0), site_radius_m: 20_015_087 }
+  van = driven([leak(9999, 100), leak(10_000, 200)], t => route[t / 150], settings)
+  expect van.survey.sites().map(site => site.place == route[1]) == [stays]
 }
 
 test "of equal sizes the higher peak comes first, and then the earlier" {
@@ -187,12 +248,13 @@ test "of equal sizes the higher peak comes first, and then the earlier" {
 test "the radius and the pass gap are settings" {
   settings = Settings { ..Settings.typical(0), site_radius_m: 112, pass_gap_ms: 9999 }
   expect driven([leak(900, 100), leak(500, 110)], north, settings).outline()
-    == ["pipeline at 42.01000: [100, 110] in 2, 10008"]
+    == ["pipeline at 42.010357: [100, 110] in 2, 10008"]
 }
 
 test "a parked van's plumes have no size, and each lull of over 30 s begins a pass" {
   gases = [leak(900, 100), leak(500, 130), leak(500, 161)]
-  expect driven(gases, _ => north(0)).outline() == ["pipeline at 42.00000: [100, 130, 161] in 2, 0"]
+  expect driven(gases, _ => north(0)).outline()
+    == ["pipeline at 42.000000: [100, 130, 161] in 2, 0"]
 }
 
 fn Van.calibrate(edit self, begin_ms: Int, end_ms: Int) -> Notice {
@@ -209,14 +271,14 @@ test "a late calibration takes one site off the list, and makes the one just bef
   var van = Van([leak(500, 50), leak(900, 137), leak(700, 150)])
   van.drive(299, north)
   expect van.outline() == [
-    "pipeline at 42.01370: [137] in 1, 10008",
-    "pipeline at 42.01500: [150] in 1, 7784",
-    "pipeline at 42.00500: [50] in 1, 5560",
+    "pipeline at 42.013700: [137] in 1, 10008",
+    "pipeline at 42.015000: [150] in 1, 7784",
+    "pipeline at 42.005000: [50] in 1, 5560",
   ]
 
   expect van.calibrate(140_000, 160_000) == :late
   expect van.outline()
-    == ["pipeline at 42.00500: [50] in 1, 5560", "unsure at 42.01370: [137] in 1, 10008"]
+    == ["pipeline at 42.005000: [50] in 1, 5560", "unsure at 42.013700: [137] in 1, 10008"]
 }
 
 test "a late calibration's limits are exact, and allow for each hose's delay" {
@@ -236,10 +298,17 @@ test "a late calibration's limits are exact, and allow for each hose's delay" {
   expect van.sources() == sources
 }
 
+test "a plume that a late calibration spoils has no part in the middle" {
+  var van = Van([leak(600, 99), leak(1000, 101), leak(800, 200)])
+  van.drive(299, there_and_back)
+  expect van.calibrate(190_000, 210_000) == :late
+  expect van.outline() == ["pipeline at 42.010025: [99, 101] in 1, 17791"]
+}
+
 test "the plumes that a spoiled one had gathered are grouped afresh" {
   var van = Van([leak(400, 98), leak(900, 200), leak(500, 102)])
   van.drive(299, there_and_back)
-  expect van.outline() == ["pipeline at 42.01000: [98, 102, 200] in 2, 10008"]
+  expect van.outline() == ["pipeline at 42.010011: [98, 102, 200] in 2, 10008"]
   _ = van.calibrate(195_000, 205_000)
   expect van.sources() == ["102 pipeline", "98 pipeline"]
 }

@@ -106,7 +106,7 @@ class Replay(unittest.TestCase):
             self.assertEqual(result.stdout.splitlines(), [
                 SITES_HEADER,
                 "unknown,unknown,140000,700,110000 140000,1,unknown,pipeline,no",
-                "42.005000,-71.000000,50000,400,48000 50000,1,7784,pipeline,no",
+                "42.004914,-71.000000,50000,400,48000 50000,1,7784,pipeline,no",
                 "42.020000,-71.000000,200000,300,200000,1,200151,pipeline,yes",
             ])
 
