@@ -11,9 +11,6 @@ pub data Weighted { location: Location, weight: F64 }
 // The point of the surface above the weighted mean. It's none if there are no locations, or their
 // mean is within a kilometer of the earth's center. The weights have to be positive.
 pub fn middle_of(points: [Weighted]) -> Location? {
-  // The way through space and back would change its last digits.
-  if points is [only] { return only.location }
-
   var x = 0.0, y = 0.0, z = 0.0, total_weight = 0.0
   for point in points {
     (north, east) = (point.location.latitude.to_radians(), point.location.longitude.to_radians())

@@ -37,10 +37,10 @@ test "there's no middle within a kilometer of the earth's center" {
   expect middle_of([]) is none
 }
 
-test "the middle of one location is exactly that" (seed: Int) {
+test "the middle of one location is that location" (seed: Int) {
   var rng = random.new(seed)
   point = anywhere(edit rng)
-  expect middle_of([point]) == point.location
+  expect has_middle([point], point.location.latitude, point.location.longitude)
 }
 
 test "two locations balance at their middle, which is on the short way between them" (seed: Int) {

@@ -208,6 +208,10 @@ fn Group.of(plumes: List<Plume>) -> Group {
 // A move from its highest plume to its middle, unless that would leave a plume outside the radius.
 fn Group.move_to_middle(self, radius_m: Int) -> Move {
   start = @highest.location else panic("the group is located")
+
+  // The way through space and back would change the last digits of a lone plume's location.
+  if @plumes.size == 1 { return Move { start, target: none } }
+
   points = @plumes.map(plume => Weighted {
     location: plume.location else panic("the group is located"),
     weight: plume.peak_excess_ppb,

@@ -19,6 +19,7 @@ static const Layout layouts[] = {
   {"along a meridian", 1, 0.0005, true, PLUMES, PLUMES},
   {"along a parallel", PLUMES, 0.0005, true, PLUMES, PLUMES},
   {"all over a town", 141, 0.0004, true, PLUMES, PLUMES},
+  {"packed along a street", 1, 0.00015, true, PLUMES / 3, PLUMES / 2},
   {"crowded together", 141, 0.00003, true, 50, 300},
   {"at one spot", 1, 0, true, 1, 1},
   {"with no fix", 1, 0, false, 1, 1},
