@@ -392,6 +392,11 @@ export fn Survey.sites(self) -> List<Site> {
     }
   }
 
+  // **A site with one plume is exactly where that plume is.**
+  claim every site in result {
+    if site.plumes is [only] { identical(site.place, only.location) }
+  }
+
   // **A site with a pipeline plume is listed as pipeline.**
   claim every site in result {
     every plume in site.plumes {

@@ -76,6 +76,10 @@ pub fn list_sites(plumes: [Plume], settings: ValidSettings) -> List<Site> {
   }
 
   claim every site in result {
+    if site.plumes is [only] { identical(site.place, only.location) }
+  }
+
+  claim every site in result {
     every plume in site.plumes {
       if plume.source == :pipeline { site.source == :pipeline }
     }
@@ -136,6 +140,7 @@ fn group_by_place(plumes: [Plume], settings: ValidSettings) -> List<Group> {
 
   claim every group in result { are_among(group.plumes, plumes) }
   claim every group in result { lie_around(group.plumes, group.highest.location, radius_m) }
+  claim every group in result { group.begins_with_highest() }
   claim stand_apart(result, radius_m)
 
   highest_first = plumes.sorted_by(plume => -plume.peak_excess_ppb)
@@ -148,6 +153,7 @@ fn group_by_place(plumes: [Plume], settings: ValidSettings) -> List<Group> {
 
     invariant every group in groups { are_among(group.plumes, plumes) }
     invariant every group in groups { lie_around(group.plumes, group.highest.location, radius_m) }
+    invariant every group in groups { group.begins_with_highest() }
     invariant stand_apart(groups, radius_m)
     invariant every peak_ms: Int {
       groups.sum(group => count_at(group.plumes, peak_ms))
@@ -164,6 +170,10 @@ fn group_by_place(plumes: [Plume], settings: ValidSettings) -> List<Group> {
   }
 
   groups
+}
+
+spec fn Group.begins_with_highest(self) -> Bool {
+  not @plumes.is_empty() and identical(@plumes[0], @highest)
 }
 
 spec fn stand_apart(groups: [Group], radius_m: Int) -> Bool {
@@ -207,6 +217,11 @@ fn Group.of(plumes: List<Plume>) -> Group {
 
 // A move from its highest plume to its middle, unless that would leave a plume outside the radius.
 fn Group.move_to_middle(self, radius_m: Int) -> Move {
+  proved require @highest.location is not none and lie_around(@plumes, @highest.location, radius_m)
+  claim identical(some(result.start), @highest.location)
+  claim if result.target is not none { lie_around(@plumes, result.target, radius_m) }
+  claim if @plumes.size == 1 { result.target is none }
+
   start = @highest.location else panic("the group is located")
 
   // The way through space and back would change the last digits of a lone plume's location.
