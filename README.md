@@ -36,9 +36,16 @@ unknown,unknown,300000,4002,300000,1,unknown,pipeline,no
 42.018720,-71.100000,208000,619,208000,1,23327,sewer,no
 ```
 `plume_peaks_ms` has the `peak_ms` of each of the site's plumes, with spaces between them.
-- **Grouping.** Plumes are taken highest first. Each joins the nearest site within 30 m, or founds
-  one where it is. A site's plumes are one *pass* while each starts within 30 s of the last one's
-  end. Each pass of plumes with no location is a site of its own.
+- **Grouping.** Plumes are taken highest first. Each joins the site whose highest plume is nearest,
+  if that's within 30 m, or else founds one. A site's plumes are one *pass* while each starts within
+  30 s of the last one's end. Each pass of plumes with no location is a site of its own, whose place
+  is unknown.
+- **Place.** A site is at the *middle* of all its plumes: the point of the surface above their mean
+  in space, with each weighted by its peak excess. A site with one plume is exactly where that is.
+  But a site's place is always within 30 m of all its plumes, and over 30 m from every other site's.
+  Where its middle wouldn't be, **it stays at its highest plume**. If two middles are too near each
+  other, the site with the lower peak gives way first. A site also stays if a huge radius leaves the
+  mean within a kilometer of the earth's center. Its peak is its highest plume's, wherever it is.
 - **Size.** A plume's is each reading's part of the area, times the van's speed as that air entered
   the hose. It's unknown if any of those speeds is. A site's is the sum over its largest pass,
   leaving out passes with an unknown size.
@@ -218,6 +225,7 @@ Proved, for any readings, settings and order of calls:
   radius of each other.** Located and unlocated plumes never share a site. The claim shares its
   measure of distance with the code, so that this is the distance on the sphere, to about a
   micrometer, is only tested.
+- **A site with one plume is exactly where that plume is.**
 - **A site with a pipeline plume is listed as pipeline.** Which plumes are pipeline is only tested.
 - **Asking for the list changes nothing,** since `sites` can only read the survey.
 - **No call panics,** which `stet release` proves. Running out of memory still aborts.
@@ -250,8 +258,10 @@ Only tested:
   its calibration is known, however late, on generated drives.
 - Which of the sites in reach a plume joins, a site's place, peak, passes and size, the source of a
   site with no pipeline plume, which are possible steps, and the order of the list. These are
-  compared with a slow model.
+  compared with a slow model, which groups and orders the sites without their middles. So that a
+  middle changes nothing but a place is tested there too.
+- The middle across the date line, at the poles and near the earth's center, by examples.
 - Peaks, areas, exact ethane ratios, a plume's source, the ethane's delay and which settings are
   refused, by examples.
-- That 20,000 plumes are listed in under a second, in six layouts. Memory was measured by hand.
+- That 20,000 plumes are listed in under a second, in seven layouts. Memory was measured by hand.
 - The C caller, on a twelve-hour made-up drive. Nothing has been tried on a real van's data.
