@@ -258,8 +258,8 @@ Only tested:
   its calibration is known, however late, on generated drives.
 - Which of the sites in reach a plume joins, a site's place, peak, passes and size, the source of a
   site with no pipeline plume, which are possible steps, and the order of the list. These are
-  compared with a slow model, which groups and orders the sites without their middles. So that a
-  middle changes nothing but a place is tested there too.
+  compared with a slow model, which groups and orders the sites without their middles. That also
+  tests that a middle changes nothing but a site's place.
 - The middle across the date line, at the poles and near the earth's center, by examples.
 - Peaks, areas, exact ethane ratios, a plume's source, the ethane's delay and which settings are
   refused, by examples.
