@@ -194,53 +194,54 @@ Proved, for any readings, settings and order of calls:
 - **No reading belongs to two plumes:** each reported plume begins after the one before it has
   ended.
 - **The background is never above the ambient limit,** and nor is any plume's `background_ppb`.
-- **A plume never raises the background.** The learned background is always the value of a reading
-  that's outside every plume, or the ambient limit if that's lower. A plume's `background_ppb` is
-  that value as it was when the rise reached the threshold, or the ambient limit if none had been
-  learned. That it's the median of the latest clean air is only tested. A plume here is what the
-  detector found, so gas that it missed, or that's left when a plume ends, does become background.
-- **A plume is placed where the van was when the air entered the hose.** Its `peak_ms` is the stamp
+- **A plume never raises the background.** The background is always the value of a reading that's
+  outside every plume, or the ambient limit if that's lower. A plume is measured from the background
+  as it was when its rise reached the threshold, or from the ambient limit if there was none yet.
+  This covers only the plumes that were found. Gas that was missed, or that's left when a plume
+  ends, does become background.
+- **A plume is placed where the van was when the air entered the hose.** Its `peak_ms` is the time
   of its highest reading, less the hose's delay. Its location is interpolated between the fixes on
-  each side of that time, and is unknown if either is missing or a `push_no_fix`, or they're over
-  `max_gap_ms` apart. Once a position has come later than `max_lag_ms`, a location may be unknown
-  that needn't be, but it's never a different one. The claim shares the arithmetic of interpolation
-  with the code, so that's only proved to keep the latitude between the fixes' and the longitude in
-  range. The rest of it is tested.
-- **A plume is reported with or without a fix.** Every methane reading is examined once it's due by
-  the methane's own clock, unless a calibration drops it, which goes on after the flush for as long
-  as it looks like leftover gas. One that reaches the threshold is part of a rise. A rise always
-  ends as a plume, unless it was marked as possible drift, and every plume is handed out unless it
-  overlaps a calibration or its flush, or began in what was taken for the climb out of its zero gas.
-  Finding that climb, which rises are marked, and when a rise ends before `finish`, are only tested.
-- **No plume is handed out that overlaps a calibration** that the survey has been told of, or the
-  flush after it. Each plume is checked for that as it's handed out. `begin_calibration` says
-  `in_time` if it keeps to `max_lag_ms`, and `late` if methane or ethane from its time on has
-  already been used. That gas which outlasts the flush gives no report is only tested, and NOTES.md
-  says when it still can.
-- **Every plume that was handed out is in exactly one site,** and the sites have no others. But it's
-  in none if it overlaps a calibration that's known by then, or its flush, or began in what was
-  taken for the climb out of its zero gas. Finding that climb is only tested. A plume is listed as
-  it was handed out, unless a late notice has discarded its ratio, which makes it `unsure`.
+  each side of that time. It's unknown if either is missing or a `push_no_fix`, or they're over
+  `max_gap_ms` apart. A position that comes later than `max_lag_ms` can leave locations unknown, but
+  can't move one. The latitude is between those of the two fixes. The rest of the interpolation,
+  including the longitude, is only tested.
+- **A plume is reported with or without a fix.** Methane never waits for another stream beyond a
+  fixed time. A rise that reaches the threshold is handed out as a plume, at the latest after
+  `finish`, unless it's taken for drift or for calibration gas. Which rises are taken for drift, and
+  how soon a plume ends, are only tested.
+- **No plume is handed out that overlaps a known calibration or its flush.** Each plume is checked
+  for that as it's handed out, so one that came before late word of a calibration may be its gas.
+  `begin_calibration` says `late` if methane or ethane from that time on has already been used, and
+  `in_time` whenever the word keeps to `max_lag_ms`.
+- **Every plume that was handed out is in exactly one site,** unless it's taken for calibration gas
+  when the list is asked for. Then it's in none. The sites have no other plumes. Each is listed as it
+  was handed out, except that late word of a calibration can take its ratio and make it `unsure`.
 - **Every located plume is within the radius of its site's place, and no two sites are within the
-  radius of each other.** Located and unlocated plumes never share a site. The claim shares its
-  measure of distance with the code, so that this is the distance on the sphere, to about a
-  micrometer, is only tested.
-- **A site with one plume is exactly where that plume is.**
-- **A site with a pipeline plume is listed as pipeline.** Which plumes are pipeline is only tested.
+  radius of each other.** Each middle is checked for that on every call, and isn't used if it fails.
+  Located and unlocated plumes never share a site. That distances are measured correctly is only
+  tested.
+- **A site with one plume is exactly where that plume is.** That a site with more is at their middle
+  is only tested.
+- **A site with a pipeline plume is listed as pipeline.** A plume that late word has made `unsure`
+  no longer counts. Which plumes are pipeline is only tested.
 - **Asking for the list changes nothing,** since `sites` can only read the survey.
 - **No call panics,** which `stet release` proves. Running out of memory still aborts.
 
+*Taken for calibration gas* means two things in those rules. One is overlapping a known calibration
+or its flush, which is proved. The other is looking like gas that's still washing out after the
+flush, which is only tested. So it isn't proved that a real leak after a calibration is reported,
+that leftover gas gives no report, or that calibration gas stays out of a later plume's background.
+**The last two can fail today:** see bugs 1 and 2 in REVIEWS.md.
+
 The proofs are about the Stet source, and rely on Stet's standard library and compiler.
 
-The released plumes.h lists Survey's `every method` claims under "not proved". They say what each
-call leaves alone, such as that only `next_plume` changes the detector. The header puts any claim of
-that form there, even one that's proved, and these are proved for every method that they cover, as
-`stet prove plumes.stet --list-claims -v` shows. They don't bind a function in plumes.stet that
-isn't a method, but only the methods are ever given a survey to change.
+plumes.h lists some claims that begin with `every method` under "not proved". They say what each
+call leaves unchanged. The header puts every claim of that form there, but these are proved for each
+call that they cover, as `stet prove plumes.stet --list-claims -v` shows.
 
 Only tested:
-- Where plumes begin, end and are split, which rises are drift or steps, and which air the
-  background is learned from. These are compared with a slow model.
+- Where plumes begin, end and are split, which rises are drift or steps, and that the background is
+  the median of the latest clean air. These are compared with a slow model.
 - That a leak on a moving background gets its own report, within the limits above. This is tried on
   generated drives whose leaks are known. The 60 s and 150 s limits are tried for steps from 1 to
   800 ppb, and tails that fall by 1 to 10 ppb a second are tried on level air.
@@ -250,12 +251,17 @@ Only tested:
   accepted calibration reading changes no report, that the interleaving of the streams doesn't
   matter, that a location is where a steadily moving van really was, and that a size takes each
   reading at its own speed. These are tried on generated drives.
-- That a ratio is unknown, or within half of the truth, whichever ethane readings are missing, and
-  that a late notice keeps calibration gas out of later ratios, also on generated drives.
+- That a ratio is unknown, or within half of the truth, whichever ethane readings are missing, also
+  on generated drives.
+- That late word of a calibration keeps its gas out of the ratios that are handed out afterward.
+  This is only tried for a plume from just before the calibration, and can fail for one from just
+  after its flush (bug 2).
 - That the ethane's background is a median, that its noise cancels, that uneven readings don't
   change a ratio, and that a ratio's limits are exact, on generated readings.
-- That a refused reading changes no report, and that zero gas which is washing out gives none once
-  its calibration is known, however late, on generated drives.
+- That a refused reading changes no report, on generated drives.
+- That zero gas which is washing out gives no report once its calibration is known, however late.
+  This is only tried with little or no noise, and can fail with 4 ppb or more, or with a leak in the
+  wash-out (bug 1). NOTES.md says when other leftover gas is taken for air.
 - Which of the sites in reach a plume joins, a site's place, peak, passes and size, the source of a
   site with no pipeline plume, which are possible steps, and the order of the list. These are
   compared with a slow model, which groups and orders the sites without their middles. That also
@@ -263,5 +269,6 @@ Only tested:
 - The middle across the date line, at the poles and near the earth's center, by examples.
 - Peaks, areas, exact ethane ratios, a plume's source, the ethane's delay and which settings are
   refused, by examples.
-- That 20,000 plumes are listed in under a second, in seven layouts. Memory was measured by hand.
+- That 20,000 plumes are listed in under a second, in seven layouts. Memory was measured by hand,
+  and does grow during one long plume, or while the methane is silent (bug 3).
 - The C caller, on a twelve-hour made-up drive. Nothing has been tried on a real van's data.
