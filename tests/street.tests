@@ -1,5 +1,6 @@
 // A drive north at about 11 m/s, through whatever air a test describes.
 
+import random
 import ../plumes { Survey }
 import ../src/plume { Plume }
 import ../src/settings { Settings }
@@ -11,6 +12,28 @@ pub data Air { methane: F64?, ethane: F64? }
 // Adds a leak of pipeline gas, which has 3% ethane, to the air.
 pub fn leaking(leak_ppb: F64, methane: F64 = 2000.0, ethane: F64 = 2.0) -> Air {
   Air { methane: methane + leak_ppb, ethane: ethane + 0.03 * leak_ppb }
+}
+
+// A pointed or flat-topped leak, of at least 200 ppb and at most 10 s.
+pub data BriefLeak { start: F64, seconds: F64, height_ppb: F64, is_flat: Bool }
+
+pub fn BriefLeak.draw(edit rng: random.Rng, start: F64) -> BriefLeak {
+  BriefLeak {
+    start,
+    seconds: F64(2 + 2 * rng.below(5)),
+    height_ppb: [200.0, 250.0, 500.0, 4000.0][rng.below(4)],
+    is_flat: rng.below(2) == 0,
+  }
+}
+
+pub fn BriefLeak.ppb_at(self, t: F64) -> F64 {
+  share = (t - @start) / @seconds
+  if not 0.0 <= share < 1.0 { return 0.0 }
+  if @is_flat { @height_ppb } else { @height_ppb * (1.0 - (2.0 * share - 1.0).abs()) }
+}
+
+pub fn BriefLeak.has_peak_of(self, plume: Plume) -> Bool {
+  @ppb_at(F64(plume.peak_ms) / 1000.0) > 0.0
 }
 
 pub data Street {

@@ -1,6 +1,7 @@
 // Tests zero gas that's still washing out when its calibration's flush is over.
 
-import ./street { Street, leaking }
+import random
+import ./street { BriefLeak, Street, leaking }
 
 // The methane around a calibration with zero gas, which fades with this time constant.
 fn washing_out(t: F64, fade_seconds: F64 = 20.0) -> F64 {
@@ -35,4 +36,20 @@ test "that leak is found if the zero gas was gone at once" {
   })
 
   expect found.outline() == ["pipeline at 42.0200"]
+}
+
+test "no noise of up to 6 ppb, and no brief leak, makes a wash-out count as air" (seed: Int) {
+  var rng = random.new(seed)
+  fade_seconds = F64(1 + rng.below(30))
+  noise_ppb = each(0.0, 6.0)
+  leak = BriefLeak.draw(edit rng, start: 180.0 + 80.0 * rng.float())
+  is_late = each(false, true)
+  told_at = if is_late { 230 + rng.below(160) } else { 100 }
+  found = Street { step_ms: [1000, 1000, 500, 100][rng.below(4)], told_at }.drive(t => {
+    leaking(leak.ppb_at(t), washing_out(t, fade_seconds) + noise_ppb * rng.normal())
+  })
+
+  // The leak may be missed. If it isn't, the climb mustn't be measured with it.
+  plumes = if is_late { found.listed() } else { found.plumes }
+  expect plumes.filter(plume => not leak.has_peak_of(plume) or plume.background_ppb < 1750.0) == []
 }
