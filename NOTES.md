@@ -63,9 +63,10 @@
   `background_ppb` is the limit.
 - After a calibration, readings are ignored for the longer hose delay plus `flush_ms` (30 s), and
   then until the methane is at most the ambient limit, and isn't about to climb faster than a drift
-  for the whole of `lull_ms`. A leak in that time is missed. Gas that's within the ambient range,
-  and hasn't begun to wash out by then, is taken for the background, so `flush_ms` still has to suit
-  the van.
+  for the whole of `lull_ms`, leaving out any brief leak. Once it has climbed so, they're ignored
+  until no such climb has begun for `lull_ms`. A leak in that time is missed. Gas that's within the
+  ambient range, and hasn't begun to wash out by then, is taken for the background, so `flush_ms`
+  still has to suit the van.
 - A calibration that's made known after its readings were examined still holds, and the call says
   `late`. A plume that overlaps it is dropped whole, unless it has already been handed out.
   Unless the whole background has been learned since its flush, the survey starts again there and

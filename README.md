@@ -117,7 +117,8 @@ int main(void) {
   A calibration's zero gas is refused too, harmlessly, so just carry on. A plume from just before
   it is reported once the methane is back.
 - Ethane, positions and calibration marks may arrive up to `max_lag_ms` (5 s) behind the methane. So
-  a plume is reported about 10 s after the analyzer has seen its end.
+  a plume is reported about 10 s after the analyzer has seen its end, and no sooner than 25 s after
+  a calibration's gas has gone.
 - Ask for `sites` whenever you like. It covers the plumes that `next_plume` has handed out so far.
 - A survey has no lock. If your instruments have their own threads, put a mutex around its calls.
 
@@ -185,6 +186,20 @@ Slow plumes can look like a moving background, if they overlap or stay over the 
 than 50 s. One may then end early, and the next be measured from there. One that climbs no faster
 than about 4 ppb a second may not be reported at all.
 
+## Limits after a calibration
+Readings are ignored for the hose's delay and a flush of 30 s, and then through any *wash-out*: the
+climb of the methane as air replaces zero gas. That lasts until 10 s after the methane, under any
+brief leak, last began to climb by over 3 ppb a second.
+- **A wash-out gives no report** with normal noise of up to 6 ppb and one leak of up to 10 s, if the
+  gas fades with a time constant of up to 30 s, or 25 s if word of the calibration is late. With no
+  leak, that's 60 s. Of 100,000 such drives with a leak, one listed a false plume, of 112 ppb, and
+  its word came during the climb. With 10 ppb of noise, up to one in ten did. So did up to one in
+  twelve with slower gas, which a leak can lift over the floor long before the climb shows. A
+  dropout, or a second leak within 20 s, can end a wash-out early too.
+- **A leak in a wash-out is missed.** With a time constant of 20 s, that's for about 80 s after the
+  gas is turned off. A plume of over 15 s can also be taken for a wash-out, and missed, if it begins
+  within 10 s of the flush's end.
+
 ## What's proved, and what's tested
 Proved, for any readings, settings and order of calls:
 - **Good input is taken and kept.** Until `finish`, a reading or a calibration mark is accepted if
@@ -231,7 +246,7 @@ Proved, for any readings, settings and order of calls:
 or its flush, which is proved. The other is looking like gas that's still washing out after the
 flush, which is only tested. So it isn't proved that a real leak after a calibration is reported,
 that leftover gas gives no report, or that calibration gas stays out of a later plume's background.
-**The last two can fail today:** see bugs 1 and 2 in REVIEWS.md.
+**The last can fail today:** see bug 2 in REVIEWS.md.
 
 The proofs are about the Stet source, and rely on Stet's standard library and compiler.
 
@@ -259,9 +274,8 @@ Only tested:
 - That the ethane's background is a median, that its noise cancels, that uneven readings don't
   change a ratio, and that a ratio's limits are exact, on generated readings.
 - That a refused reading changes no report, on generated drives.
-- That zero gas which is washing out gives no report once its calibration is known, however late.
-  This is only tried with little or no noise, and can fail with 4 ppb or more, or with a leak in the
-  wash-out (bug 1). NOTES.md says when other leftover gas is taken for air.
+- That zero gas which is washing out gives no report once its calibration is known, within the
+  limits above, on generated drives.
 - Which of the sites in reach a plume joins, a site's place, peak, passes and size, the source of a
   site with no pipeline plume, which are possible steps, and the order of the list. These are
   compared with a slow model, which groups and orders the sites without their middles. That also

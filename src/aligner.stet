@@ -4,8 +4,8 @@ import ./calibrations { Calibrations }
 import ./location { Location }
 import ./settings { ValidSettings }
 import ./stream { Reading, Stream }
-import ./units { Ethane, InletTime, Ppt, Sample, Stamp }
-import ./washout { Refill, is_refilling, may_be_leftover, traced_back }
+import ./units { Ethane, InletTime, Ppt, Sample, Stamp, ppt_per_ppb }
+import ./washout { Climb, Refill, begins_climb, falls_from, is_refilling, outlook_ms, traced_back }
 
 pub type Event = air(Sample) | calibration
 
@@ -20,8 +20,13 @@ pub type Aligner {
   announced: Size = 0,
   // Whether no air has been passed on since the last calibration.
   is_flushing: Bool = false,
+  // The stamp of the latest reading that began a climb, and so prolonged a flush.
+  climbed_at: Stamp? = none,
+  // The stamp of the first methane reading since the latest gap.
+  resumed_at: Stamp = 0,
   // The latest refill that was passed on as air, in case word of its calibration comes late.
   pub readonly refill: Refill? = none,
+  climb: Climb? = none,
   // The stamp of the last methane reading that was passed on.
   pub readonly previous_stamp: Stamp? = none,
   // The stamp of the latest ethane reading that has gone into a sample.
@@ -94,7 +99,7 @@ pub spec fn Aligner.is_overdue(self, stamp: Int) -> Bool {
 pub spec fn Aligner.is_waiting(self) -> Bool {
   oldest = @methane.queue.items().first() else return true
   delay_ms = max(0, @settings.ethane_delay_ms - @settings.methane_delay_ms)
-  ahead_ms = max(@settings.max_gap_ms, if @is_flushing { @settings.lull_ms } else { 0 })
+  ahead_ms = max(@settings.max_gap_ms, if @is_flushing { 2 * @settings.lull_ms } else { 0 })
   not @is_finished
     and (@methane.newest else -1) <= oldest.stamp + delay_ms + ahead_ms + @settings.max_lag_ms
 }
@@ -102,9 +107,11 @@ pub spec fn Aligner.is_waiting(self) -> Bool {
 // Whether this reading is ambient, and the methane climbs no faster than a drift just after it.
 spec fn Aligner.is_plain_air(self, reading: Reading<Ppt>) -> Bool {
   reading.value <= @settings.ambient_limit_ppb * 1000 and every later in @methane.queue.items() {
-    elapsed_ms = later.stamp - reading.stamp
-    if elapsed_ms <= @settings.lull_ms {
-      (later.value - reading.value) * 60 <= @settings.drift_ppb_per_min * elapsed_ms
+    every earlier in @methane.queue.items() {
+      if earlier.stamp <= later.stamp <= reading.stamp + 2 * @settings.lull_ms {
+        (later.value - earlier.value) * 60
+          <= @settings.drift_ppb_per_min * (later.stamp - earlier.stamp)
+      }
     }
   }
 }
@@ -163,6 +170,14 @@ pub fn Aligner.next_event(edit self, learned_since: InletTime?) -> Event? {
     (@announced > old @announced and identical(@aligned, old @aligned))
       or @calibrations.spoils(oldest.stamp, oldest.stamp)
       or (old @is_flushing and not (old self).is_plain_air(oldest))
+      or (old @is_flushing
+        and old @climbed_at is some(stamp)
+        and oldest.stamp <= stamp + @settings.lull_ms)
+  }
+
+  claim if @climbed_at != old @climbed_at {
+    oldest = (old @methane).queue.items()[0]
+    @climbed_at == oldest.stamp and not (old self).is_plain_air(oldest)
   }
 
   // A calibration that was over before the background was learned interrupts nothing.
@@ -192,9 +207,12 @@ pub fn Aligner.next_event(edit self, learned_since: InletTime?) -> Event? {
     }
   }
 
-  @is_flushing = @calibrations.spoils(oldest, oldest)
-    or (@is_flushing and may_be_leftover(reading, @readings_after(oldest), @settings))
-  if not @is_flushing { @follow_refill(reading) }
+  if not (@previous_stamp is some(previous) and oldest - previous <= @settings.max_gap_ms) {
+    @resumed_at = oldest
+  }
+
+  @is_flushing = @calibrations.spoils(oldest, oldest) or (@is_flushing and @follow_washout(reading))
+  if @is_flushing { @climb = none } else { @follow_refill(reading) }
   sample = @align_oldest()
   if @is_flushing { return :calibration }
 
@@ -202,19 +220,30 @@ pub fn Aligner.next_event(edit self, learned_since: InletTime?) -> Event? {
   :air(sample)
 }
 
+// Returns whether a reading after the flush may still be the calibration's gas. A wash-out lasts
+// until no climb has begun for `lull_ms`, so that no one reading can end it.
+fn Aligner.follow_washout(edit self, next: Reading<Ppt>) -> Bool {
+  ahead = @readings_after(next.stamp)
+  if begins_climb(next, ahead, @settings) { @climbed_at = next.stamp }
+  if @climbed_at is some(stamp) and next.stamp <= stamp + @settings.lull_ms { return true }
+  if next.value > @settings.ambient_limit_ppb * ppt_per_ppb { return true }
+
+  // A climb that only shows later is a plume's, unless there's a sign of zero gas or of a leak.
+  may_be_hidden =
+    next.stamp <= @resumed_at + outlook_ms(@settings) or falls_from(next, ahead, @settings)
+  may_be_hidden and is_refilling(next, ahead, @settings)
+}
+
 // Begins a refill if the methane comes back from a gap climbing, and extends it while that goes on.
 fn Aligner.follow_refill(edit self, next: Reading<Ppt>) {
-  since = if @refill is some(refill) and refill.until == @previous_stamp {
-    refill.since
-  } else if @previous_stamp is some(previous) and next.stamp - previous <= @settings.max_gap_ms {
-    return
-  } else {
-    @previous_stamp else 0
+  if next.stamp == @resumed_at and not (@climb is some(open) and open.is_unbroken()) {
+    @climb = Climb.new(@previous_stamp else 0)
   }
 
-  if is_refilling(next, @readings_after(next.stamp), @settings) {
-    @refill = Refill { since, until: next.stamp }
-  }
+  var climb = @climb.take() else return
+  ahead = @readings_after(next.stamp)
+  if climb.add(next, ahead, @settings) is some(refill) { @refill = refill }
+  if not climb.is_over_by((ahead.last() else next).stamp, @settings) { @climb = climb }
 }
 
 fn Aligner.align_oldest(edit self) -> Sample {
@@ -251,15 +280,15 @@ fn Aligner.align_oldest(edit self) -> Sample {
   sample
 }
 
-// The methane of the next `lull_ms`, up to any calibration.
+// The methane of the next `outlook_ms`, up to any calibration.
 fn Aligner.readings_after(self, stamp: Stamp) -> List<Reading<Ppt>> {
   claim every reading in result {
-    reading.stamp <= stamp + @settings.lull_ms and @methane.queue.items().has(reading)
+    stamp < reading.stamp <= stamp + outlook_ms(@settings) and @methane.queue.items().has(reading)
   }
 
   var ahead = List<Reading<Ppt>>()
   for reading in @methane.queue {
-    if reading.stamp > stamp + @settings.lull_ms or @calibrations.spoils(stamp, reading.stamp) {
+    if reading.stamp > stamp + outlook_ms(@settings) or @calibrations.spoils(stamp, reading.stamp) {
       break
     }
 
@@ -271,7 +300,7 @@ fn Aligner.readings_after(self, stamp: Stamp) -> List<Reading<Ppt>> {
 
 // Only the methane's clock ends the wait, so a stream that has died can't hold up a report.
 fn Aligner.wait_ms(self) -> Int {
-  ahead_ms = max(@settings.max_gap_ms, if @is_flushing { @settings.lull_ms } else { 0 })
+  ahead_ms = max(@settings.max_gap_ms, if @is_flushing { outlook_ms(@settings) } else { 0 })
   ethane_behind_ms(@settings) + ahead_ms + @settings.max_lag_ms
 }
 

@@ -52,7 +52,10 @@ pub fn Street.drive(self, air_at: fn(F64) -> Air) -> Findings {
   for time in 0..@seconds * 1000 by @step_ms {
     t = F64(time) / 1000.0
     air = air_at(t)
-    if air.methane is some(ppb) { survey.push_methane(time, ppb) catch :bad_concentration {} }
+    if air.methane is some(ppb) {
+      survey.push_methane(time, ppb) catch :bad_concentration {}
+    }
+
     if air.ethane is some(ppb) { survey.push_ethane(time, ppb) }
     if time % 1000 == 0 { survey.push_fix(time, 42.0 + t / 10_000.0, -71.0) }
     while survey.next_plume() is some(plume) { plumes.push(plume) }

@@ -40,10 +40,12 @@ test "that leak is found if the zero gas was gone at once" {
 
 test "no noise of up to 6 ppb, and no brief leak, makes a wash-out count as air" (seed: Int) {
   var rng = random.new(seed)
-  fade_seconds = F64(1 + rng.below(30))
+  is_late = each(false, true)
+
+  // These are the limits that README.md gives.
+  fade_seconds = F64(1 + rng.below(if is_late { 25 } else { 30 }))
   noise_ppb = each(0.0, 6.0)
   leak = BriefLeak.draw(edit rng, start: 180.0 + 80.0 * rng.float())
-  is_late = each(false, true)
   told_at = if is_late { 230 + rng.below(160) } else { 100 }
   found = Street { step_ms: [1000, 1000, 500, 100][rng.below(4)], told_at }.drive(t => {
     leaking(leak.ppb_at(t), washing_out(t, fade_seconds) + noise_ppb * rng.normal())
@@ -52,4 +54,25 @@ test "no noise of up to 6 ppb, and no brief leak, makes a wash-out count as air"
   // The leak may be missed. If it isn't, the climb mustn't be measured with it.
   plumes = if is_late { found.listed() } else { found.plumes }
   expect plumes.filter(plume => not leak.has_peak_of(plume) or plume.background_ppb < 1750.0) == []
+}
+
+test "without a leak, a much slower wash-out gives no report either" (seed: Int) {
+  var rng = random.new(seed)
+  fade_seconds = F64(25 + rng.below(36))
+  told_at = each(100, 161 + rng.below(230))
+  found = Street { step_ms: [1000, 1000, 500, 100][rng.below(4)], told_at }.drive(t => {
+    leaking(0.0, washing_out(t, fade_seconds) + 6.0 * rng.normal())
+  })
+
+  expect found.sites == []
+}
+
+test "on noisy air that isn't washing out, a brief leak just after the flush is found" (seed: Int) {
+  var rng = random.new(seed)
+  leak = BriefLeak.draw(edit rng, start: 193.0 + 30.0 * rng.float())
+  found = Street { step_ms: [1000, 1000, 500, 100][rng.below(4)], told_at: 100 }.drive(t => {
+    leaking(leak.ppb_at(t), washing_out(t, 1.0) + 6.0 * rng.normal())
+  })
+
+  expect found.plumes is [only] and leak.has_peak_of(only)
 }
