@@ -305,6 +305,17 @@ export fn Survey.next_plume(edit self) -> Plume? {
     plume.background_ppb <= to_ppb(settings.ambient_limit_ppb * 1000)
   }
 
+  // **A plume has no ratio or source if that reading is from a known calibration or its flush.**
+  claim if result is some(plume)
+      and (plume.ethane_ratio is not none or plume.source != :unsure)
+      and @detector.ledger.plumes.last()?.background is some(clean) {
+    stamp = clean.time + settings.methane_delay_ms
+    linger_ms = max(settings.methane_delay_ms, settings.ethane_delay_ms) + settings.flush_ms
+    every period in @aligner.calibrations.periods {
+      not period.begin <= stamp <= period.end + linger_ms
+    }
+  }
+
   // **Every plume that the detector finds is reported, with or without a fix,** unless it overlaps
   // a calibration, or began in the climb out of one's zero gas.
   spec found_before = (old @detector).ledger.plumes.size
