@@ -28,6 +28,10 @@
 14. Memory may grow with plumes, but not with readings.
 15. Where sites are listed has no bearing on which sites there are, their plumes or their order.
 16. A site with one plume is exactly where that plume is.
+17. Zero gas that's washing out after a known calibration gives no report, within the limits that
+    README.md gives.
+18. No plume is listed as pipeline or sewer by a background that came from a known calibration or
+    its flush.
 
 ## Other rules
 - A lasting step up is reported once, as having leveled off, and then becomes the background. Air
@@ -73,6 +77,8 @@
   then, so a plume that the van is in is cut short or missed. If the methane had a gap there, and
   came back climbing as it does after zero gas, that climb counts as part of the flush. A plume
   whose ethane may have come from the calibration has no ratio.
+- A background came from a calibration if that or its flush overlaps the time from the first to the
+  last reading that either median was taken over, whatever those readings were.
 - A gap in the methane ends a plume, and what follows the gap is another. The background is kept.
 - The lowest reading of a valley belongs to the earlier plume. One reading can be a plume.
 - Only the methane's clock releases reports. If that stream stops, or is refused as zero gas is, the

@@ -57,7 +57,10 @@ unknown,unknown,300000,4002,300000,1,unknown,pipeline,no
   go to the higher peak, and then the earlier.
 - **Late calibrations.** A plume that overlaps one, or its flush, leaves the list. Any other that
   was in hand when the word came is `unsure` if the notice discards its ratio. That's every plume
-  from about 5 s before the calibration on, so send the word promptly.
+  from about 5 s before the calibration on, so send the word promptly. One that's handed out after
+  the word has no ratio, and is `unsure`, if its methane or ethane background came from the
+  calibration or its flush. It's still reported, but **its peak and size may be wrong, and it may be
+  only clean air.**
 
 **A parked van** has a speed of 0, so the gas that it meets has a size of 0, however rich it is, and
 a site that was only met while parked comes after the other leaks of its source. Look at its peak,
@@ -228,6 +231,9 @@ Proved, for any readings, settings and order of calls:
   for that as it's handed out, so one that came before late word of a calibration may be its gas.
   `begin_calibration` says `late` if methane or ethane from that time on has already been used, and
   `in_time` whenever the word keeps to `max_lag_ms`.
+- **A plume is handed out with no ratio, and as `unsure`, if the reading that gave its methane
+  background is from a known calibration or its flush.** The same for its ethane background is only
+  tested.
 - **Every plume that was handed out is in exactly one site,** unless it's taken for calibration gas
   when the list is asked for. Then it's in none. The sites have no other plumes. Each is listed as it
   was handed out, except that late word of a calibration can take its ratio and make it `unsure`.
@@ -245,8 +251,7 @@ Proved, for any readings, settings and order of calls:
 *Taken for calibration gas* means two things in those rules. One is overlapping a known calibration
 or its flush, which is proved. The other is looking like gas that's still washing out after the
 flush, which is only tested. So it isn't proved that a real leak after a calibration is reported,
-that leftover gas gives no report, or that calibration gas stays out of a later plume's background.
-**The last can fail today:** see bug 2 in REVIEWS.md.
+or that leftover gas gives no report.
 
 The proofs are about the Stet source, and rely on Stet's standard library and compiler.
 
@@ -269,8 +274,7 @@ Only tested:
 - That a ratio is unknown, or within half of the truth, whichever ethane readings are missing, also
   on generated drives.
 - That late word of a calibration keeps its gas out of the ratios that are handed out afterward.
-  This is only tried for a plume from just before the calibration, and can fail for one from just
-  after its flush (bug 2).
+  This is tried for plumes from just before it, and on generated drives for those after its flush.
 - That the ethane's background is a median, that its noise cancels, that uneven readings don't
   change a ratio, and that a ratio's limits are exact, on generated readings.
 - That a refused reading changes no report, on generated drives.

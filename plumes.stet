@@ -4,6 +4,7 @@
 must not panic
 
 import ./src/aligner { Aligner }
+import ./src/background { Stamps }
 import ./src/calibrations { BadMark, Period }
 import ./src/detector { Detector }
 import ./src/ledger { Span }
@@ -353,6 +354,7 @@ export fn Survey.next_plume(edit self) -> Plume? {
     }
 
     spec held = @detector.ledger.held + if event is :air(sample) { [sample] } else { [] }
+    learned_from = @detector.learned_from()
     ended = match event {
       :air(sample) => @detector.add(sample)
       :calibration => @detector.restart(:calibration)
@@ -360,7 +362,8 @@ export fn Survey.next_plume(edit self) -> Plume? {
 
     if ended is some(plume) and not @is_spoiled(plume, refill) {
       proof found_in_streams(@aligner, first, held, plume)
-      return hand_out(edit @reports, @without_spoiled_ethane(plume), last_refill)
+      sound = @without_spoiled_ratio(plume, learned_from, refill)
+      return hand_out(edit @reports, sound, last_refill)
     }
 
     last_refill = @aligner.refill
@@ -369,10 +372,11 @@ export fn Survey.next_plume(edit self) -> Plume? {
 
   if not @aligner.is_finished { return none }
   spec held = @detector.ledger.held
+  learned_from = @detector.learned_from()
   plume = try @detector.flush(:finish)
   proof found_in_streams(@aligner, first, held, plume)
   if @is_spoiled(plume, refill) { return none }
-  hand_out(edit @reports, @without_spoiled_ethane(plume), last_refill)
+  hand_out(edit @reports, @without_spoiled_ratio(plume, learned_from, refill), last_refill)
 }
 
 // Returns the sites of the plumes that `next_plume` has handed out so far, most urgent first. It
@@ -534,18 +538,27 @@ fn Survey.is_spoiled(self, plume: Plume, refill: Refill?) -> Bool {
   @aligner.calibrations.spoils(earliest, plume.end_ms + delay_ms)
 }
 
-// Ethane is read ahead of the methane, so after a late notice it can have come from a calibration
-// that the plume itself is clear of.
-fn Survey.without_spoiled_ethane(self, plume: Plume) -> Plume {
+// After a late notice, a ratio can rest on a calibration that the plume itself is clear of.
+fn Survey.without_spoiled_ratio(
+  self,
+  plume: Plume,
+  learned_from: Stamps?,
+  refill: Refill?,
+) -> Plume {
+  has_spoiled_background = learned_from is some(air)
+    and @aligner.calibrations.spoils(traced_back(air.first, refill), air.last)
+  if has_spoiled_background or @has_spoiled_ethane(plume) { plume.without_ratio() } else { plume }
+}
+
+// Ethane is read ahead of the methane.
+fn Survey.has_spoiled_ethane(self, plume: Plume) -> Bool {
   settings = @aligner.settings
-  is_spoiled = @unwarned_until is some(stamp)
+  @unwarned_until is some(stamp)
     and plume.start_ms + settings.methane_delay_ms <= stamp
     and @aligner.calibrations.spoils(
       plume.start_ms + settings.ethane_delay_ms - settings.max_gap_ms,
       plume.end_ms + settings.ethane_delay_ms + settings.max_gap_ms,
     )
-
-  if is_spoiled { plume.without_ratio() } else { plume }
 }
 
 table refusal_of(bad: BadMark) -> Refusal {

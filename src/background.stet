@@ -1,6 +1,7 @@
 // Estimates the background as the median of the latest clean air. A median follows a drift, but
 // isn't moved by a few wild readings.
 
+import ./settings { ValidSettings }
 import ./units { InletTime, Ppt, Sample, day_ms }
 
 pub type Background {
@@ -40,6 +41,26 @@ pub fn Background.methane(self) -> Ppt? {
 pub fn median_ethane(samples: [Sample]) -> F64? {
   values = samples.filter_map(sample => sample.ethane?.ppb).sorted_by(ppb => ppb)
   if values.is_empty() { none } else { values[(values.size - 1) / 2] }
+}
+
+// The earliest and the latest stamp of some readings.
+pub data Stamps { first: Int, last: Int }
+
+// When the methane and the ethane of these samples were read.
+pub fn stamps_of(samples: [Sample], settings: ValidSettings) -> Stamps? {
+  claim every sample in samples {
+    result is some(all) and all.first <= sample.time + settings.methane_delay_ms <= all.last
+  }
+
+  var first = (try samples.first()).time + settings.methane_delay_ms
+  var last = first
+  for sample in samples {
+    stamp = sample.time + settings.methane_delay_ms
+    first = min(first, min(stamp, sample.ethane?.before else stamp))
+    last = max(last, max(stamp, sample.ethane?.after else stamp))
+  }
+
+  Stamps { first, last }
 }
 
 // The time of the oldest sample.

@@ -1,6 +1,6 @@
 // Decides which readings are background and which are plumes, one reading at a time.
 
-import ./background { Background, median_ethane }
+import ./background { Background, Stamps, median_ethane, stamps_of }
 import ./ledger { Clean, Dropouts, Ledger }
 import ./lull { Lull, Lulls, is_calm, is_within_drift }
 import ./plume { Baseline, Ending, Plume, describe }
@@ -10,6 +10,8 @@ import ./units { InletTime, Ppt, Sample, ppt_per_ppb }
 // A rise that has reached the threshold and hasn't ended.
 type Rise {
   baseline: Baseline,
+  // When the air that gave the baseline was read.
+  learned_from: Stamps?,
   // When it was last at or above the threshold.
   last_high: InletTime,
   peak: Ppt,
@@ -44,12 +46,19 @@ pub type Detector {
       and first.time <= rise.lulls.since()
   }
   claim if @rise is some(rise) { rise.baseline.methane == level_of(@ledger.frozen, @settings) }
+  claim if @rise is some(rise) and @ledger.frozen is some(clean) {
+    rise.learned_from is some(air)
+      and air.first <= clean.time + @settings.methane_delay_ms <= air.last
+  }
   claim @ledger.background.limit == @settings.ambient_limit_ppb * 1000
 
 pub fn Detector.new(settings: ValidSettings) -> Detector {
   background = Background.new(settings.background_ms, settings.ambient_limit_ppb * ppt_per_ppb)
   Detector { settings, ledger: Ledger.new(background) }
 }
+
+// When the air was read that the open rise is measured from. Only that rise can be the next plume.
+pub fn Detector.learned_from(self) -> Stamps? { @rise?.learned_from }
 
 // Whether the lulls have seen no reading after this time.
 pub spec fn Detector.is_no_later_than(self, time: Int) -> Bool {
@@ -101,7 +110,10 @@ pub fn Detector.add(edit self, sample: Sample) -> Plume? {
   require sample.time > @ledger.newest()
   proved require @is_no_later_than(sample.time)
   claim is_recorded(result, old @ledger, @ledger) and @has_measured(result)
-  claim if result is not none { @ledger.plumes.last()?.background == old @ledger.frozen }
+  claim if result is not none {
+    old @rise is not none and @ledger.plumes.last()?.background == old @ledger.frozen
+  }
+
   claim is_taken_from(old @ledger.held + [sample], result, @ledger)
   claim identical(@ledger.given, old @ledger.given + [sample])
   claim @ledger.newest() == sample.time and @is_no_later_than(sample.time)
@@ -253,9 +265,15 @@ fn Detector.extend_rise(edit self, latest: Sample) -> Plume? {
   describe(samples, rise.baseline, :valley, @settings)
 }
 
-fn Rise.new(baseline: Baseline, raised_lead: RaisedLead?, peak: Sample) -> Rise {
+fn Rise.new(
+  baseline: Baseline,
+  learned_from: Stamps?,
+  raised_lead: RaisedLead?,
+  peak: Sample,
+) -> Rise {
   Rise {
     baseline,
+    learned_from,
     last_high: peak.time,
     peak: peak.methane,
     valley: peak,
@@ -390,9 +408,10 @@ fn Detector.look_for_rise(edit self, latest: Sample) {
   raised_lead = if start == too_old { @raised_lead(@ledger.held[start], latest) } else { none }
 
   // If the ethane has only just begun, none of it has been learned yet.
-  ethane =
-    median_ethane(@ledger.background.samples.into_list()) else median_ethane(@ledger.held[..start])
-  @rise = Rise.new(Baseline { methane, ethane }, raised_lead, latest)
+  var air = @ledger.background.samples.into_list()
+  if air.all(sample => sample.ethane is none) { air.extend(@ledger.held[..start]) }
+  baseline = Baseline { methane, ethane: median_ethane(air) }
+  @rise = Rise.new(baseline, stamps_of(air, @settings), raised_lead, latest)
   @ledger.learn(start, @dropouts())
 }
 
