@@ -1,6 +1,7 @@
 // Tests steps in the background that gaps or dropouts keep breaking.
 
-import ./street { Air, Street, leaking }
+import random
+import ./street { Air, Findings, Street, leaking }
 
 test "a step levels off though the analyzer pauses or drops out every minute" {
   has_gaps = each(true, false)
@@ -20,4 +21,57 @@ test "a step levels off though the analyzer pauses or drops out every minute" {
 
   pieces = found.plumes.filter(plume => plume != leak)
   expect pieces.all(plume => plume.end_ms <= 250_000) and pieces.last()?.ending == :leveled_off
+}
+
+// The analyzer fails again and again, for as long and as often as README.md allows.
+fn with_faults(edit rng: random.Rng, step_ms: Int, methane_at: fn(F64) -> F64) -> Findings {
+  // Under the floor, a dropout is refused.
+  faults: List<F64?> = [none, 900.0, 1500.0, 1800.0, 1970.0]
+  spare_ms = [1, 1, 30_000][rng.below(3)]
+  var fails_at = 30_000 + rng.below(40_000), methane = List<F64?>()
+  while methane.size * step_ms < 400_000 {
+    time = methane.size * step_ms
+    methane.push(methane_at(F64(time) / 1000.0))
+    if time < fails_at { continue }
+
+    most = 10_000 / step_ms - 1
+    count = if rng.below(2) == 0 { most } else { 1 + rng.below(most) }
+    methane.grow_by(count, faults[rng.below(faults.size)])
+    fails_at = (methane.size - 1) * step_ms + 30_000 + rng.below(spare_ms)
+  }
+
+  Street { step_ms }.drive(t => {
+    Air { methane: methane[(t * 1000.0).round().to_int_clamped(0, 400_000) / step_ms], ethane: 2.0 }
+  })
+}
+
+test "whatever short gaps and dropouts break a step, it's the background within 150 s" (seed: Int) {
+  var rng = random.new(seed), noise = random.stream(seed, 1)
+  step_at = 100.0 + 60.0 * rng.float()
+  step_ppb = [200.0, 300.0, 800.0, 2900.0][rng.below(4)]
+
+  // The roughest air is steady, but has no lulls.
+  spread_ppb = each(0.0, 12.0, 90.0)
+  found = with_faults(edit rng, [1000, 1000, 500, 100][noise.below(4)], t => {
+    if t < step_at { 2000.0 } else { 2000.0 + step_ppb + spread_ppb * noise.float() }
+  })
+
+  expect found.plumes.filter(plume => F64(plume.end_ms) > 1000.0 * (step_at + 150.0)) == []
+  expect found.plumes.last()?.ending == :leveled_off
+  expect found.plumes.all(plume => plume.background_ppb <= 2000.0)
+}
+
+test "however it's broken, gas that's gusty or above the ambient limit never levels off" (
+  seed: Int,
+) {
+  var rng = random.new(seed)
+  (level_ppb, gust_ppb) = each((5001.0, 0.0), (3000.0, 100.0))
+  found = with_faults(edit rng, 1000, t => if t < 100.0 {
+    2000.0
+  } else {
+    level_ppb + gust_ppb * t.sin()
+  })
+
+  expect found.plumes.all(plume => plume.ending != :leveled_off and plume.background_ppb <= 2000.0)
+  expect found.plumes.last() is some(last) and last.end_ms >= 390_000
 }
