@@ -6,6 +6,10 @@
   ticket that moved the sites didn't lift the rule, so such a site stays at its highest plume.
   Measuring from the highest plume would let it move too, but the crew could then be sent to two
   places that are under 30 m apart, or to one that's over 30 m from one of its plumes.
+- Is it a dropout if a step's methane only falls back to the old background? One within the edge
+  (20 ppb) of it is taken for clean air between two plumes, so the count of steady air begins again,
+  and a step with such a dip every minute never levels off. Counting it as a dropout would mend
+  that, but long, flat plumes with moments of clean air between them would become the background.
 
 ## Rules that must always hold
 1. No reading belongs to two plumes.
@@ -32,10 +36,12 @@
     README.md gives.
 18. No plume is listed as pipeline or sewer by a background that came from a known calibration or
     its flush.
+19. A lasting step in ambient air becomes the background despite short gaps and dropouts.
 
 ## Other rules
-- A lasting step up is reported once, as having leveled off, and then becomes the background. Air
-  that's too rich to be ambient stays a plume for as long as it lasts.
+- A lasting step up is reported once, as having leveled off, and then becomes the background. If
+  gaps or dropouts break it, each piece is reported, and only the last has leveled off. Air that's
+  too rich to be ambient stays a plume for as long as it lasts.
 - Air that's the threshold or more above the ambient limit is in a plume, however slowly it got
   there, unless it's ignored for a calibration. Air that's less far above it can be clean air, and
   the background is then the limit.
@@ -80,6 +86,9 @@
 - A background came from a calibration if that or its flush overlaps the time from the first to the
   last reading that either median was taken over, whatever those readings were.
 - A gap in the methane ends a plume, and what follows the gap is another. The background is kept.
+- A rise that reaches the threshold within `fall_ms` of the last one's last high reading goes on
+  with its count of steady air and of lulls, if there was a gap or a dropout between them. There a
+  dropout is a reading that's more than the edge below the first piece's background.
 - The lowest reading of a valley belongs to the earlier plume. One reading can be a plume.
 - Only the methane's clock releases reports. If that stream stops, or is refused as zero gas is, the
   last ones wait for it to resume, or for `finish`.

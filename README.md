@@ -168,6 +168,11 @@ clear air on each side, in ambient air with a few ppb of noise. These are the li
   under 10 s of calm air between them count as gusty gas, and the step doesn't level off until they
   stop. A step under about 50 ppb is only learned from the clean air between leaks, so closely
   packed leaks can read that much high for longer.
+- **A step that gaps or dropouts break** is reported in pieces, and only the last is `leveled_off`.
+  One of 200 ppb or more levels off within 150 s, if they leave at most 10 s between good readings,
+  with 30 s or more of steady air from one to the next. But a dip that stops within 20 ppb of the
+  old background is clean air, and starts the count again. In air that's too rough for a lull, so
+  does one that stays above the piece's background.
 - **After a step down,** or leaving a plume that had leveled off, a leak that begins within 11 s can
   be missed, or measured from the old background.
 - **After a slow tail,** a leak of under 200 ppb can be missed if the tail falls no faster than 3
@@ -265,6 +270,8 @@ Only tested:
 - That a leak on a moving background gets its own report, within the limits above. This is tried on
   generated drives whose leaks are known. The 60 s and 150 s limits are tried for steps from 1 to
   800 ppb, and tails that fall by 1 to 10 ppb a second are tried on level air.
+- That a step levels off despite gaps and dropouts, and gusty or rich gas doesn't, on generated
+  drives.
 - That air of 5,100 ppb or more is never dismissed as drift. It's proved to be part of a rise,
   unless a calibration drops it.
 - That losing the receiver changes nothing but the locations and sizes, that the value of an

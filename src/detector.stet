@@ -12,6 +12,8 @@ type Rise {
   baseline: Baseline,
   // When the air that gave the baseline was read.
   learned_from: Stamps?,
+  // The background before its first piece, if it was interrupted. Dropouts can lower a later one's.
+  first_background: Ppt,
   // When it was last at or above the threshold.
   last_high: InletTime,
   peak: Ppt,
@@ -22,6 +24,9 @@ type Rise {
   // It's none if the air was within the edge shortly before the rise, as on a level background.
   raised_lead: RaisedLead?,
 }
+
+// A rise that has ended. If a gap or a dropout has interrupted it, the next may be the same air.
+type Ended { rise: Rise, is_interrupted: Bool = false }
 
 // A lead that was above the edge all along, which is how a climbing background looks.
 type RaisedLead {
@@ -39,6 +44,7 @@ pub type Detector {
   pub readonly settings: ValidSettings,
   pub readonly ledger: Ledger,
   rise: Rise? = none,
+  previous: Ended? = none,
 }
   claim if @rise is some(rise) {
     @ledger.held.first() is some(first)
@@ -62,7 +68,8 @@ pub fn Detector.learned_from(self) -> Stamps? { @rise?.learned_from }
 
 // Whether the lulls have seen no reading after this time.
 pub spec fn Detector.is_no_later_than(self, time: Int) -> Bool {
-  if @rise is some(rise) { rise.lulls.is_no_later_than(time) } else { true }
+  (if @rise is some(rise) { rise.lulls.is_no_later_than(time) } else { true })
+    and if @previous is some(previous) { previous.rise.lulls.is_no_later_than(time) } else { true }
 }
 
 // Whether the ledger gained this plume, if there is one, and no other.
@@ -136,6 +143,7 @@ pub fn Detector.add(edit self, sample: Sample) -> Plume? {
   }
 
   ended = @end_before(sample)
+  @watch_for_interruption(sample)
   @ledger.hold(sample)
   if @rise is not none { return @extend_rise(sample) }
 
@@ -152,7 +160,9 @@ pub fn Detector.flush(edit self, ending: Ending) -> Plume? {
   claim (result is none) == (old @rise is none)
 
   if @rise.take() is some(rise) {
-    return describe(@ledger.remove_plume(@ledger.held.size), rise.baseline, ending, @settings)
+    plume = describe(@ledger.remove_plume(@ledger.held.size), rise.baseline, ending, @settings)
+    @previous = Ended { rise }
+    return plume
   }
 
   @ledger.learn(@ledger.held.size, @dropouts())
@@ -168,6 +178,7 @@ pub fn Detector.restart(edit self, ending: Ending) -> Plume? {
   claim (result is none) == (old @rise is none)
 
   ended = @flush(ending)
+  @previous = none
   @ledger.forget_background()
   ended
 }
@@ -223,6 +234,17 @@ fn Detector.end_before(edit self, next: Sample) -> Plume? {
   @end_at_lull(lull, :leveled_off)
 }
 
+// Air that only comes back to the background is clean, and shows that the rise was no step.
+fn Detector.watch_for_interruption(edit self, next: Sample) {
+  edit previous = @previous else return
+  if next.time - previous.rise.last_high > @settings.fall_ms {
+    @previous = none
+  } else if next.time - @ledger.newest() > @settings.max_gap_ms
+      or is_raised(@settings, previous.rise.first_background - next.methane) {
+    previous.is_interrupted = true
+  }
+}
+
 // Ends the plume at the lull's first reading, and makes the rest of the lull the background.
 fn Detector.end_at_lull(edit self, lull: Lull, ending: Ending) -> Plume? {
   proved require @ledger.held.first() is some(first) and first.time <= lull.since
@@ -274,6 +296,7 @@ fn Rise.new(
   Rise {
     baseline,
     learned_from,
+    first_background: baseline.methane,
     last_high: peak.time,
     peak: peak.methane,
     valley: peak,
@@ -291,6 +314,14 @@ fn Rise.begin_again(edit self, peak: Sample) {
   @valley = peak
   @plateau = Plateau.new(peak)
   @lulls.begin_at(peak)
+}
+
+// Goes on with an interrupted rise's count of steady air, from this one's first high reading.
+fn Rise.resume(edit self, take earlier: Rise, first: Sample, settings: ValidSettings) {
+  @first_background = earlier.first_background
+  @plateau = earlier.plateau.extended(first, settings) else @plateau
+  @lulls = take earlier.lulls
+  @lulls.begin_at(first)
 }
 
 fn Rise.follow(edit self, sample: Sample, settings: ValidSettings) {
@@ -376,7 +407,7 @@ fn Plateau.is_new_background(self, next: Sample, settings: ValidSettings) -> Boo
 
 fn Detector.look_for_rise(edit self, latest: Sample) {
   proved require @ledger.held.last() is some(last) and identical(last, latest)
-  proved require @rise is none
+  proved require @rise is none and @is_no_later_than(latest.time)
   claim @is_no_later_than(latest.time)
   claim is_recorded(none, old @ledger, @ledger) and @ledger.holds_end_of(old @ledger.held)
   claim @ledger.newest() == latest.time
@@ -411,7 +442,12 @@ fn Detector.look_for_rise(edit self, latest: Sample) {
   var air = @ledger.background.samples.into_list()
   if air.all(sample => sample.ethane is none) { air.extend(@ledger.held[..start]) }
   baseline = Baseline { methane, ethane: median_ethane(air) }
-  @rise = Rise.new(baseline, stamps_of(air, @settings), raised_lead, latest)
+  var rise = Rise.new(baseline, stamps_of(air, @settings), raised_lead, latest)
+  if @previous.take() is some(previous) and previous.is_interrupted {
+    rise.resume(previous.rise, latest, @settings)
+  }
+
+  @rise = rise
   @ledger.learn(start, @dropouts())
 }
 

@@ -217,6 +217,29 @@ test "a gap ends a plume, and what follows it is another" {
   expect outline([900] + List.filled(5, missing) + [800, 0]) == "0-0 gap, 6-6 background"
 }
 
+// A step that has these readings in place of its own from 35 s on.
+fn broken_step(fault: [Int]) -> Text {
+  outline(List.filled(35, 300) + fault + List.filled(100, 300))
+}
+
+test "a step's time runs on through a gap or a dropout that leaves at most 10 s between readings" {
+  (fault, ending) = each((missing, "gap"), (-21, "background"))
+  expect broken_step(List.filled(9, fault)) == "0-34 {ending}, 44-59 leveled_off"
+  expect broken_step(List.filled(10, fault)) == "0-34 {ending}, 45-104 leveled_off"
+}
+
+test "that holds for steady air that's too rough for a lull, and for lulls on a drift" {
+  (rough, rate, last) = each((90, 0, "40-59"), (0, 2, "40-60"))
+  excesses =
+    List.filled_by(200, at => if at == 39 { -200 } else { 300 + at % 2 * rough + at * rate })
+  expect outline(excesses) == "0-38 background, {last} leveled_off"
+}
+
+test "it begins again after clean air, unless that's on the way into or out of a dropout" {
+  expect broken_step([0, -20, 0]) == "0-34 background, 38-97 leveled_off"
+  expect broken_step([0, -200, 0]) == "0-34 background, 38-59 leveled_off"
+}
+
 test "a lead doesn't reach back across a gap" {
   expect outline([50] + List.filled(5, missing) + [50, 800, 0]) == "6-7 background"
 }
@@ -297,9 +320,10 @@ fn Model.median(self, first: Int, last: Int) -> Int {
 // The first and last readings of a lull, and the last of the calm ones that follow on from it.
 data Calm { start: Int, end: Int, calm_end: Int }
 
-// The lulls up to `last`, in a rise whose plumes passed the threshold at `onsets`.
-fn Model.lulls(self, onsets: [Int], last: Int) -> List<Calm> {
-  var lulls = List<Calm>(), start = onsets[0]
+// The lulls up to `last`, in a rise whose plumes passed the threshold at `onsets`, after
+// those of its earlier pieces.
+fn Model.lulls(self, earlier: [Calm], onsets: [Int], last: Int) -> List<Calm> {
+  var lulls = copy earlier, start = onsets[0]
   for at in onsets[0] + 1..=last {
     values = @sorted_methane(start, at)
     if values[at - start] - values[0] > @settings.threshold_ppb * 10 * @settings.lull_percent {
@@ -350,22 +374,41 @@ fn Model.is_falling_back(self, level: Int, high: Int, last: Int) -> Bool {
 
 // `lead` is the first reading of a lead that was raised all along. `crept` is where the rise
 // reached the threshold, if drift alone could have taken it there.
-data Onset { at: Int, background: Int, lead: Sample?, crept: Int? }
+data Onset { at: Int, background: Int, lead: Sample?, crept: Int?, earlier_lulls: List<Calm> = [] }
 
 // The reading that shows a plume to be over, why it is, and the start of the lull that ended it.
 // There's no ending if the rise was only drift.
 data End { at: Int, ending: Ending?, lull: Int? = none, has_stayed_up: Bool = false }
 
+// What a rise's pieces have shown so far. `background` is the first one's.
+data Pieces {
+  background: Int,
+  last_high: Int = 0,
+  lulls: List<Calm> = [],
+  steady: List<Sample> = [],
+}
+
+// Whether a rise that reaches the threshold at `at` is another piece of the one before.
+fn Model.resumes(self, pieces: Pieces, ended_at: Int, at: Int) -> Bool {
+  @drive[at].time - @drive[pieces.last_high].time <= @settings.fall_ms
+    and List.filled_by(at + 1 - ended_at, count => ended_at + count).any(between => {
+      @pause_before(between) > @settings.max_gap_ms
+        or @drive[between].methane < pieces.background - @settings.edge_ppb * 1000
+    })
+}
+
 // How the latest plume of a rise ends, if its plumes passed the threshold at `onsets`.
-fn Model.find_end(self, onsets: [Int], onset: Onset) -> End {
+fn Model.find_end(self, onsets: [Int], onset: Onset, edit pieces: Pieces) -> End {
   from = onsets[onsets.size - 1]
   threshold = @settings.threshold_ppb * 1000
   excess = @drive.map(sample => sample.methane - onset.background)
-  var plateau = from
+  pieces.last_high = from
+  @keep_steady(edit pieces.steady, from)
   for at in from + 1..@drive.size {
     if @pause_before(at) > @settings.max_gap_ms { return End { at, ending: :gap } }
 
-    lulls = @lulls(onsets, at)
+    lulls = @lulls(onset.earlier_lulls, onsets, at)
+    pieces.lulls = lulls
     completed = lulls.first_where(lull => lull.end == at)?.start
     if onset.lead is some(lead) and completed is some(lull) and @is_drift(lead, lull, at) {
       if onset.crept == lull { return End { at, ending: none, lull } }
@@ -375,6 +418,7 @@ fn Model.find_end(self, onsets: [Int], onset: Onset) -> End {
     }
 
     high = excess[..=at].find_last_where(each => each >= threshold) else panic("it rose")
+    pieces.last_high = high
     if excess[at] <= @settings.edge_ppb * 1000 { return End { at, ending: :background } }
     if @drive[at].time - @drive[high].time > @settings.skirt_ms {
       fallen = excess[@peak(from, at)] - excess[at]
@@ -386,9 +430,8 @@ fn Model.find_end(self, onsets: [Int], onset: Onset) -> End {
       return End { at, ending: if is_step { :leveled_off } else { :background }, has_stayed_up }
     }
 
-    stretch = excess[plateau..=at].sorted()
-    if stretch[stretch.size - 1] - stretch[0] >= threshold { plateau = at }
-    if @drive[at].time - @drive[plateau].time >= @settings.steady_ms
+    @keep_steady(edit pieces.steady, at)
+    if @drive[at].time - pieces.steady[0].time >= @settings.steady_ms
         and @drive[at].methane <= @settings.ambient_limit_ppb * 1000 {
       return End { at, ending: :leveled_off }
     }
@@ -409,6 +452,17 @@ fn Model.find_end(self, onsets: [Int], onset: Onset) -> End {
   End { at: @drive.size, ending: :finish }
 }
 
+// Adds a reading to the steady ones, or begins them again with it.
+fn Model.keep_steady(self, edit steady: List<Sample>, at: Int) {
+  if steady.any(
+    each => (each.methane - @drive[at].methane).abs() >= @settings.threshold_ppb * 1000
+  ) {
+    steady.clear()
+  }
+
+  steady.push(@drive[at])
+}
+
 fn Model.peak(self, from: Int, to: Int) -> Int {
   from + (@drive[from..to].find_min_by(sample => -sample.methane) else panic("it has readings"))
 }
@@ -421,10 +475,13 @@ fn Model.valley(self, from: Int, to: Int) -> Int {
 fn Model.run(edit self) -> List<Outline> {
   // The readings before `settled` are in a plume or have been learned.
   var plumes = List<Outline>(), settled = 0, at = 0
+
+  // The latest rise and the reading that ended it, unless it gave a new background.
+  var previous: (Pieces, Int)? = none
   while at < @drive.size {
     if @pause_before(at) > @settings.max_gap_ms {
       @learn(settled, at)
-      if @pause_before(at) > @settings.steady_ms { @clean.clear() }
+      if @pause_before(at) > @settings.steady_ms { (@clean, previous) = ([], none) }
       settled = at
     }
 
@@ -461,14 +518,25 @@ fn Model.run(edit self) -> List<Outline> {
       continue
     }
 
+    var pieces = Pieces { background }
+    if previous is some((earlier, ended_at)) and @resumes(earlier, ended_at, at) {
+      pieces = earlier
+      onset.earlier_lulls = earlier.lulls
+    }
+
+    previous = none
     var onsets = List<Int>()
     loop {
       onsets.push(at)
-      stop = @find_end(onsets, onset)
+      stop = @find_end(onsets, onset, edit pieces)
       if stop.lull is some(lull) {
         @clean = copy @drive[lull + Int(stop.ending is not none)..stop.at]
       } else if stop.ending == :leveled_off or stop.has_stayed_up {
         @clean.clear()
+      } else if stop.ending == :valley {
+        pieces.steady.clear()
+      } else {
+        previous = (pieces, stop.at)
       }
 
       ending = stop.ending else {

@@ -45,6 +45,7 @@ pub data Settings {
   lull_gap_ms: Int,
   // Clean air that stays more than the edge below the background for longer than this is the new
   // background. Anything shorter is taken for a dropout. Use twice the analyzer's longest dropout.
+  // A step's `steady_ms` runs on through a gap or a dropout with at most this between its readings.
   fall_ms: Int,
   // The least methane that ambient air can have, up to the ambient limit. A leaner reading is
   // refused.

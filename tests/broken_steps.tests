@@ -23,10 +23,17 @@ test "a step levels off though the analyzer pauses or drops out every minute" {
   expect pieces.all(plume => plume.end_ms <= 250_000) and pieces.last()?.ending == :leveled_off
 }
 
+// What the analyzer may read when it fails. A dropout under the floor is refused.
+const silences: List<F64?> = [none, 900.0]
+const all_faults: List<F64?> = [none, 900.0, 1500.0, 1800.0, 1970.0]
+
 // The analyzer fails again and again, for as long and as often as README.md allows.
-fn with_faults(edit rng: random.Rng, step_ms: Int, methane_at: fn(F64) -> F64) -> Findings {
-  // Under the floor, a dropout is refused.
-  faults: List<F64?> = [none, 900.0, 1500.0, 1800.0, 1970.0]
+fn with_faults(
+  edit rng: random.Rng,
+  faults: [F64?],
+  step_ms: Int,
+  methane_at: fn(F64) -> F64,
+) -> Findings {
   spare_ms = [1, 1, 30_000][rng.below(3)]
   var fails_at = 30_000 + rng.below(40_000), methane = List<F64?>()
   while methane.size * step_ms < 400_000 {
@@ -50,9 +57,9 @@ test "whatever short gaps and dropouts break a step, it's the background within 
   step_at = 100.0 + 60.0 * rng.float()
   step_ppb = [200.0, 300.0, 800.0, 2900.0][rng.below(4)]
 
-  // The roughest air is steady, but has no lulls.
-  spread_ppb = each(0.0, 12.0, 90.0)
-  found = with_faults(edit rng, [1000, 1000, 500, 100][noise.below(4)], t => {
+  // The roughest air is steady, but has no lulls, and isn't level enough for long dropouts.
+  (spread_ppb, faults) = each((0.0, all_faults), (12.0, all_faults), (90.0, silences))
+  found = with_faults(edit rng, faults, [1000, 1000, 500, 100][noise.below(4)], t => {
     if t < step_at { 2000.0 } else { 2000.0 + step_ppb + spread_ppb * noise.float() }
   })
 
@@ -66,7 +73,7 @@ test "however it's broken, gas that's gusty or above the ambient limit never lev
 ) {
   var rng = random.new(seed)
   (level_ppb, gust_ppb) = each((5001.0, 0.0), (3000.0, 100.0))
-  found = with_faults(edit rng, 1000, t => if t < 100.0 {
+  found = with_faults(edit rng, all_faults, 1000, t => if t < 100.0 {
     2000.0
   } else {
     level_ppb + gust_ppb * t.sin()
