@@ -1,6 +1,7 @@
 // Tests the ratios of plumes that are missing some of their ethane readings.
 
-import ./street { Air, Street, leaking }
+import random
+import ./street { Air, BriefLeak, Street, leaking }
 
 // The ratio of a sharp peak on a broad base, which has no ethane from `first` to `last`.
 fn ratio_without(first: F64, last: F64) -> F64? {
@@ -21,4 +22,40 @@ test "a sharp peak whose ethane is all missing has no ratio, though its broad ba
 
 test "one missing reading in that peak leaves the ratio as it was" {
   expect ratio_without(101.0, 101.0) == 0.03
+}
+
+test "whatever the shapes and the missing ethane, a ratio is unknown or within half of the truth" (
+  seed: Int,
+) {
+  var rng = random.new(seed)
+  (methane_ms, offset_ms) = each((1000, 0), (100, 100 * rng.below(10)), (1000, 100 * rng.below(10)))
+
+  // Ethane that's read between two methane readings can only match gas that's smooth there.
+  is_smooth = offset_ms % methane_ms > 0
+
+  // They make peaks on bases, shoulders, and small plumes beside large ones.
+  leaks = List.filled_by(1 + rng.below(5), _ => BriefLeak {
+    start: 40.0 + 20.0 * rng.float(),
+    seconds: F64(rng.below([3, 20][rng.below(2)]) + if is_smooth { 6 } else { 2 }),
+    height_ppb: [120.0, 150.0, 500.0, 2000.0, 20_000.0][rng.below(5)],
+    is_flat: not is_smooth and rng.below(2) == 0,
+  })
+
+  // The ethane is read once a second, and may begin just before the leaks.
+  missing_percent = each(10, 40, 70)
+  begins_at = F64(rng.below(2) * (35 + rng.below(15)))
+  found = Street { seconds: 90, step_ms: 100 }.drive(t => {
+    time = (t * 1000.0).round().to_int_clamped(0, 90_000)
+    air = leaking(leaks.sum(leak => leak.ppb_at(t)))
+    has_ethane = time % 1000 == offset_ms and t >= begins_at and rng.below(100) >= missing_percent
+    Air {
+      methane: if time % methane_ms == 0 { air.methane } else { none },
+      ethane: if has_ethane { air.ethane } else { none },
+    }
+  })
+
+  expect found.plumes
+      .filter_map(plume => plume.ethane_ratio)
+      .filter(ratio => not 0.015 < ratio < 0.045)
+    == []
 }
