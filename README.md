@@ -147,7 +147,11 @@ The numbers are the typical settings, and all can be changed.
    ppb a second and is still falling.
 7. **Measure.** The location is the peak's. The ethane ratio is the ratio of the two excess areas.
    It leaves out air between ethane readings that are further apart than the plume is wide (its area
-   over its peak), and is unknown if that leaves under half of the area.
+   over its peak), and is unknown if that leaves under half of the area. It's also unknown if the
+   methane's own area could be out by half, had it only been read when the ethane was. So for gas of
+   one mix, a ratio is unknown or within half of the truth, whichever ethane readings are missing.
+   That leaves out noise, and gas that changes too fast for the methane's readings to show, if the
+   ethane is read between them.
 
 A week of readings at 10 Hz replays in about 5 s. That takes under 2 MB, and about 200 bytes more
 for each plume, since they're kept for the list. Listing 20,000 plumes takes about 0.05 s.
@@ -279,7 +283,7 @@ Only tested:
   matter, that a location is where a steadily moving van really was, and that a size takes each
   reading at its own speed. These are tried on generated drives.
 - That a ratio is unknown, or within half of the truth, whichever ethane readings are missing, also
-  on generated drives.
+  on generated drives. They have sharp peaks on broad bases, and small plumes beside large ones.
 - That late word of a calibration keeps its gas out of the ratios that are handed out afterward.
   This is tried for plumes from just before it, and on generated drives for those after its flush.
 - That the ethane's background is a median, that its noise cancels, that uneven readings don't

@@ -3,8 +3,8 @@
 import ./calibrations { Calibrations }
 import ./location { Location }
 import ./settings { ValidSettings }
-import ./stream { Reading, Stream }
-import ./units { Ethane, InletTime, Ppt, Sample, Stamp, ppt_per_ppb }
+import ./stream { Reading, Stream, count_before }
+import ./units { Bounds, Ethane, InletTime, Ppt, Sample, Stamp, ppt_per_ppb }
 import ./washout { Climb, Refill, begins_climb, falls_from, is_refilling, outlook_ms, traced_back }
 
 pub type Event = air(Sample) | calibration
@@ -12,6 +12,8 @@ pub type Event = air(Sample) | calibration
 pub type Aligner {
   pub readonly settings: ValidSettings,
   pub readonly methane: Stream<Ppt> = Stream.new(),
+  // The last `max_gap_ms` of methane that has left the queue.
+  recent: Deque<Reading<Ppt>> = Deque(),
   pub readonly ethane: Stream<F64> = Stream.new(),
   // A position is none where the receiver said that it had no fix.
   pub readonly positions: Stream<Location?> = Stream.new(),
@@ -257,17 +259,33 @@ fn Aligner.align_oldest(edit self) -> Sample {
   claim identical(@aligned, old @aligned + [result])
   claim (old self).aligned_until() < result.time == @aligned_until()
 
-  reading = @methane.pop()
+  reading = @methane.queue[0]
+  @recent.push_back(reading)
+  while @recent.first() is some(oldest) and oldest.stamp < reading.stamp - @settings.max_gap_ms {
+    @recent.pop_front()
+  }
+
+  time = reading.stamp - @settings.methane_delay_ms
+  ethane = ethane_at(edit @ethane, time, @settings, @calibrations, stamp => {
+    methane_at(
+      stamp,
+      if stamp < reading.stamp { @recent } else { @methane.queue },
+      reading,
+      @settings,
+      @calibrations,
+    )
+  })
+
+  _ = @methane.pop()
   before = @previous_stamp.map(stamp => reading.stamp - stamp)
   after = @methane.queue.first().map(next => next.stamp - reading.stamp)
   @previous_stamp = reading.stamp
 
-  time = reading.stamp - @settings.methane_delay_ms
   sample = Sample {
     time,
     weight_ms: weight_ms(before, after, @settings.max_gap_ms),
     methane: reading.value,
-    ethane: ethane_at(edit @ethane, time, @settings, @calibrations),
+    ethane,
     location: location_at(edit @positions, time, @settings),
     speed_m_per_s: speed_at(@positions, time, @settings),
   }
@@ -313,6 +331,7 @@ fn ethane_at(
   time: InletTime,
   settings: ValidSettings,
   calibrations: Calibrations,
+  methane_stamped: fn(Int) -> Bounds,
 ) -> Ethane? {
   proved require ethane.reaches_back_to(time + settings.ethane_delay_ms)
 
@@ -320,11 +339,49 @@ fn ethane_at(
   readings = try ethane.advance_to(stamp, settings.max_gap_ms)
   (before, after) = (readings.before, readings.after)
   if calibrations.spoils(before.stamp, after.stamp) { return none }
+  share = readings.share(stamp)
+  shift_ms = settings.methane_delay_ms - settings.ethane_delay_ms
+  earlier = methane_stamped(before.stamp + shift_ms)
+  later = methane_stamped(after.stamp + shift_ms)
   Ethane {
-    ppb: before.value + (after.value - before.value) * readings.share(stamp),
+    ppb: blend(before.value, after.value, share),
     before: before.stamp,
     after: after.stamp,
+    methane: Bounds {
+      least_ppt: blend(earlier.least_ppt, later.least_ppt, share),
+      most_ppt: blend(earlier.most_ppt, later.most_ppt, share),
+    },
   }
+}
+
+fn blend(from: F64, to: F64, share: F64) -> F64 { from + (to - from) * share }
+
+// The methane at this stamp is taken to be between the readings on each side. One that's over
+// `max_gap_ms` from `own` is left out, since word of a calibration there may not be due yet.
+fn methane_at(
+  stamp: Int,
+  readings: Deque<Reading<Ppt>>,
+  own: Reading<Ppt>,
+  settings: ValidSettings,
+  calibrations: Calibrations,
+) -> Bounds {
+  if stamp == own.stamp { return Bounds.exactly(own.value) }
+
+  next = count_before(readings, stamp)
+  var found: (Ppt, Ppt)? = none
+  for at in next - Int(readings.get(next)?.stamp != stamp)..=next {
+    side = readings.get(at) else continue
+    if (side.stamp - own.stamp).abs() > settings.max_gap_ms
+        or calibrations.spoils(side.stamp, side.stamp) {
+      continue
+    }
+
+    (least, most) = found else (side.value, side.value)
+    found = (min(least, side.value), max(most, side.value))
+  }
+
+  (least, most) = found else (own.value, own.value)
+  Bounds { least_ppt: F64(least), most_ppt: F64(most) }
 }
 
 fn location_at(

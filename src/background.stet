@@ -2,7 +2,7 @@
 // isn't moved by a few wild readings.
 
 import ./settings { ValidSettings }
-import ./units { InletTime, Ppt, Sample, day_ms }
+import ./units { Bounds, InletTime, Ppt, Sample, day_ms }
 
 pub type Background {
   // The window counts only clean air, so a long plume doesn't empty it.
@@ -39,7 +39,20 @@ pub fn Background.methane(self) -> Ppt? {
 // Returns none if no ethane was measured in this air. It's only asked for once a rise, so it's
 // worked out on the spot.
 pub fn median_ethane(samples: [Sample]) -> F64? {
-  values = samples.filter_map(sample => sample.ethane?.ppb).sorted_by(ppb => ppb)
+  median_of(samples.filter_map(sample => sample.ethane?.ppb))
+}
+
+// The methane in the air that gave that median. It's none if that was just these samples' own air.
+pub fn methane_with_median_ethane(samples: [Sample]) -> Bounds? {
+  if samples.all(sample => sample.has_own_ethane()) { return none }
+  Bounds {
+    least_ppt: try median_of(samples.filter_map(sample => sample.ethane?.methane.least_ppt)),
+    most_ppt: try median_of(samples.filter_map(sample => sample.ethane?.methane.most_ppt)),
+  }
+}
+
+fn median_of(take values: List<F64>) -> F64? {
+  values.sort_by(value => value)
   if values.is_empty() { none } else { values[(values.size - 1) / 2] }
 }
 

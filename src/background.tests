@@ -1,4 +1,4 @@
-import ./units { Ethane }
+import ./units { Bounds, Ethane }
 
 fn after(window_ms: Int, values: [Ppt]) -> Background {
   var background = Background.new(window_ms, limit: 1000)
@@ -64,7 +64,12 @@ test "the ethane's background is the middle one of the values that were measured
     time,
     weight_ms: 1000,
     methane: 0,
-    ethane: readings[time].map(ppb => Ethane { ppb: F64(ppb), before: time, after: time }),
+    ethane: readings[time].map(ppb => Ethane {
+      ppb: F64(ppb),
+      before: time,
+      after: time,
+      methane: Bounds.exactly(0),
+    }),
   })
 
   measured = readings.filter_map(reading => reading.map(ppb => F64(ppb)))

@@ -1,6 +1,6 @@
 // Decides which readings are background and which are plumes, one reading at a time.
 
-import ./background { Background, Stamps, median_ethane, stamps_of }
+import ./background { Background, Stamps, median_ethane, methane_with_median_ethane, stamps_of }
 import ./ledger { Clean, Dropouts, Ledger }
 import ./lull { Lull, Lulls, is_calm, is_within_drift }
 import ./plume { Baseline, Ending, Plume, describe }
@@ -441,7 +441,12 @@ fn Detector.look_for_rise(edit self, latest: Sample) {
   // If the ethane has only just begun, none of it has been learned yet.
   var air = @ledger.background.samples.into_list()
   if air.all(sample => sample.ethane is none) { air.extend(@ledger.held[..start]) }
-  baseline = Baseline { methane, ethane: median_ethane(air) }
+  baseline = Baseline {
+    methane,
+    ethane: median_ethane(air),
+    methane_with_ethane: methane_with_median_ethane(air),
+  }
+
   var rise = Rise.new(baseline, stamps_of(air, @settings), raised_lead, latest)
   if @previous.take() is some(previous) and previous.is_interrupted {
     rise.resume(previous.rise, latest, @settings)

@@ -2,7 +2,7 @@
 
 import ./location { Location }
 import ./settings { ValidSettings }
-import ./units { InletTime, Ppt, Sample, ppt_per_ppb, to_ppb }
+import ./units { Bounds, InletTime, Ppt, Sample, ppt_per_ppb, to_ppb }
 
 // Why a plume ended where it did.
 pub type Ending =
@@ -48,6 +48,8 @@ pub data Plume {
   // The excess of ethane over that of methane, by volume, so 0.03 is 3%. Noise can make it a little
   // negative. It's none if ethane wasn't measured before the rise, or for half of its area. That
   // leaves out air between ethane readings that are further apart than its area over its peak.
+  // It's also none if missing ethane readings could have put it out by half, or if its ethane or
+  // either background may have come from a calibration.
   ethane_ratio: F64?,
   ending: Ending,
   // The excess over the background, summed over the way that the van went, in ppb times meters.
@@ -60,7 +62,12 @@ pub data Plume {
 pub fn Plume.without_ratio(self) -> Plume { Plume { ..self, ethane_ratio: none, source: :unsure } }
 
 // The background that a rise is measured against.
-pub data Baseline { methane: Ppt, ethane: F64? }
+pub data Baseline {
+  methane: Ppt,
+  ethane: F64?,
+  // The methane in the air that gave `ethane`, if missing readings may have made that other air.
+  methane_with_ethane: Bounds? = none,
+}
 
 // Whether the plume lies among these readings, and takes its peak's time and place from the first
 // of its highest ones.
@@ -154,7 +161,13 @@ fn size_ppb_m(samples: [Sample], baseline: Baseline) -> F64? {
 // Areas are compared, and not peaks, since one analyzer may smear a plume more than the other.
 fn ethane_ratio(samples: [Sample], baseline: Baseline, whole_area: i128, peak_ppt: Int) -> F64? {
   clean_ethane = try baseline.ethane
+  clean = baseline.methane_with_ethane else Bounds.exactly(baseline.methane)
+  is_complete = samples.all(sample => sample.has_own_ethane())
   var ethane = 0.0, methane = i128(0)
+
+  // The methane's area as it would be if it had only been read when the ethane was. For gas of one
+  // mix, the ratio is out by the same share as that is.
+  var least = 0.0, most = 0.0
   for sample in samples {
     measured = sample.ethane else continue
 
@@ -162,10 +175,15 @@ fn ethane_ratio(samples: [Sample], baseline: Baseline, whole_area: i128, peak_pp
     if i128(measured.after - measured.before) * peak_ppt > whole_area { continue }
     ethane += (measured.ppb - clean_ethane) * seconds(sample)
     methane += methane_area(sample, baseline)
+    seen = if is_complete { Bounds.exactly(sample.methane) } else { measured.methane }
+    least += (seen.least_ppt - clean.most_ppt) * F64(sample.weight_ms)
+    most += (seen.most_ppt - clean.least_ppt) * F64(sample.weight_ms)
   }
 
   // A ratio from just the fringe would be mostly noise.
-  if methane * 2 >= whole_area { ethane / to_ppb_s(methane) } else { none }
+  if methane * 2 < whole_area { return none }
+  doubt = max(1.0 - least / F64(methane), most / F64(methane) - 1.0)
+  if doubt < 0.5 - ratio_rounding { ethane / to_ppb_s(methane) } else { none }
 }
 
 // This is in whole ppt times ms, so that rounding can't decide whether a plume has a ratio.

@@ -1,17 +1,23 @@
 import random
 import ./settings { Settings }
-import ./units { Ethane }
+import ./units { Bounds, Ethane }
 
 const clean_air = Baseline { methane: 2_000_000, ethane: 2.0 }
 
 // The ratio of a flat-topped plume. Each reading's ethane is from readings that are this far apart,
 // or is missing.
 fn flat_ratio(height_ppt: Int, step_ms: Int, spacings_ms: [Int?]) -> F64? {
+  methane = clean_air.methane + height_ppt
   samples = List.filled_by(spacings_ms.size, at => Sample {
     time: at * step_ms,
     weight_ms: step_ms,
-    methane: clean_air.methane + height_ppt,
-    ethane: spacings_ms[at].map(after => Ethane { ppb: 11.0, before: 0, after }),
+    methane,
+    ethane: spacings_ms[at].map(after => Ethane {
+      ppb: 11.0,
+      before: 0,
+      after,
+      methane: Bounds.exactly(methane),
+    }),
   })
 
   describe(samples, clean_air, :background, Settings.typical(0)).ethane_ratio
@@ -48,11 +54,12 @@ test "gas of one mix has that ratio, however uneven its readings, if the noise s
       excess_ppb = 21 + rng.below(1000)
       ppb = 2.0 + mix * F64(excess_ppb) + sign * noise_ppb_ms / F64(weight_ms)
       time = (samples.last()?.time else 0) + weight_ms
+      methane = clean_air.methane + excess_ppb * 1000
       samples.push(Sample {
         time,
         weight_ms,
-        methane: clean_air.methane + excess_ppb * 1000,
-        ethane: Ethane { ppb, before: time, after: time },
+        methane,
+        ethane: Ethane { ppb, before: time, after: time, methane: Bounds.exactly(methane) },
       })
     }
   }

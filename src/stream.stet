@@ -108,6 +108,17 @@ pub fn Stream.interval_at(self, time: Int, max_gap_ms: Int) -> Bracket<T>? {
   if after.stamp - before.stamp > max_gap_ms { none } else { Bracket { before, after } }
 }
 
+// How many of these readings, which are in order, are from before this time.
+pub fn count_before<T: Plain>(readings: Deque<Reading<T>>, time: Int) -> Int {
+  var low = 0, high = readings.size
+  while low < high {
+    middle = (low + high) / 2
+    if readings[middle].stamp < time { low = middle + 1 } else { high = middle }
+  }
+
+  low
+}
+
 // How far `time` is from the first reading to the second, from 0 to 1.
 pub fn Bracket.share(self, time: Int) -> F64 {
   require @before.stamp <= time <= @after.stamp

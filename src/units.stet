@@ -21,8 +21,18 @@ pub type Ppt = Int where 0 <= it <= pure_gas_ppb * ppt_per_ppb
 
 pub fn to_ppb(ppt: Int) -> F64 { F64(ppt) / F64(ppt_per_ppb) }
 
+pub data Bounds { least_ppt: F64, most_ppt: F64 }
+
+pub fn Bounds.exactly(ppt: Ppt) -> Bounds { Bounds { least_ppt: F64(ppt), most_ppt: F64(ppt) } }
+
 // Ethane that's interpolated between the two readings with these stamps.
-pub data Ethane { ppb: F64, before: Stamp, after: Stamp }
+pub data Ethane {
+  ppb: F64,
+  before: Stamp,
+  after: Stamp,
+  // The methane in the air of those two readings, interpolated in the same way.
+  methane: Bounds,
+}
 
 // A methane reading, at the time when its air entered the hose.
 pub data Sample {
@@ -36,4 +46,9 @@ pub data Sample {
   location: Location? = none,
   // How fast the van was going then, if that's known.
   speed_m_per_s: F64? = none,
+}
+
+// Whether its ethane was read about as often as its methane, so that none of that is missing.
+pub fn Sample.has_own_ethane(self) -> Bool {
+  @ethane is some(measured) and 2 * (measured.after - measured.before) <= 3 * @weight_ms
 }
