@@ -126,7 +126,8 @@ int main(void) {
 - A survey has no lock. If your instruments have their own threads, put a mutex around its calls.
 
 ## How it works
-The numbers are the typical settings, and all can be changed.
+The numbers are the typical settings, and all can be changed, but see the advice on the threshold
+below.
 1. **Align.** Each methane reading is moved back by the hose's delay. Ethane and position are
    interpolated to that time, but never across a gap of over 5 s.
 2. **Background.** It's the median of the last 30 s of clean air, or the ambient limit of 5,000 ppb
@@ -156,9 +157,25 @@ The numbers are the typical settings, and all can be changed.
 A week of readings at 10 Hz replays in about 5 s. That takes under 2 MB, and about 200 bytes more
 for each plume, since they're kept for the list. Listing 20,000 plumes takes about 0.05 s.
 
+## Choosing the threshold
+Set `threshold_ppb` to **at least fifteen times the noise** (its standard deviation), and **at least
+what the background can drift in 50 s**. The typical 100 suits 6 ppb of noise and 2 ppb a second.
+
+That was checked for thresholds from 30 to 150, within the limits below. No leak was lost without
+noise, or on level air. With both the most noise and the fastest drift that the advice allows, about
+one leak in 20,000 was, or up to one in 1,000 at ten readings a second. A step can then outlast its
+60 s too, which cost up to one drive in 45 the leak just after it. So allow some margin. A threshold
+over 100 needs a higher leak: at 150, a falling drift can hide one of 200 ppb. At 30, it can rarely
+make a small second report of a leak's tail.
+
+**Outside the advice, leaks are lost.** A drift becomes one long false plume, usually a sewer, which
+takes in the leaks on it. With a threshold of 30, a drift of 2 ppb a second is one plume for as long
+as it lasts. With 100, 10 ppb of noise and ten readings a second, half of the leaks on it are lost.
+
 ## Limits on a moving background
-A leak gets a report of its own if it's at least 200 ppb high, lasts at most 10 s, and has 20 s of
-clear air on each side, in ambient air with a few ppb of noise. These are the limits to that:
+A leak gets a report of its own if it's at least 200 ppb high and 100 over the threshold, lasts at
+most 10 s, and has 20 s of clear air on each side, in ambient air whose noise and drift are within
+that advice. These are the limits to that:
 - **Drift** is followed up to 2 ppb a second, up or down. The background lags it, so a leak's peak can
   be off by up to 150 ppb, and on a climb its area reads high and its ethane ratio low. Where a climb
   is cut short just after a leak, by a fall, a dropout or the end of the readings, its crest can be
@@ -273,7 +290,8 @@ Only tested:
   the median of the latest clean air. These are compared with a slow model.
 - That a leak on a moving background gets its own report, within the limits above. This is tried on
   generated drives whose leaks are known. The 60 s and 150 s limits are tried for steps from 1 to
-  800 ppb, and tails that fall by 1 to 10 ppb a second are tried on level air.
+  800 ppb, and tails that fall by 1 to 10 ppb a second are tried on level air. Thresholds from 30 to
+  150 are tried on steady drifts, with evenly spread noise. The rates above were measured by hand.
 - That a step levels off despite gaps and dropouts, and gusty or rich gas doesn't, on generated
   drives.
 - That air of 5,100 ppb or more is never dismissed as drift. It's proved to be part of a rise,

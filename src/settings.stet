@@ -9,7 +9,9 @@ pub data Settings {
   methane_delay_ms: Int,
   // The same for ethane, which may have an analyzer of its own.
   ethane_delay_ms: Int,
-  // A rise is a plume once it's this far above the background. Use ten times the noise, or more.
+  // A rise is a plume once it's this far above the background. Use at least fifteen times the
+  // noise's standard deviation, and at least what the background can drift in 50 s. With less, a
+  // drift can be one long false plume that takes in the leaks on it.
   threshold_ppb: Int,
   // A plume's edges are where it's no more than this above the background.
   edge_ppb: Int,

@@ -6,8 +6,13 @@ import ../src/plume { Ending, Plume }
 import ../src/settings { Settings }
 
 // Returns the plumes in these readings, which are `step_ms` apart from time 0.
-fn detect(methane: [F64], step_ms: Int = 1000, floor_ppb: Int = 1500) -> List<Plume> {
-  settings = Settings { ..Settings.typical(0), ambient_floor_ppb: floor_ppb }
+fn detect(
+  methane: [F64],
+  step_ms: Int = 1000,
+  floor_ppb: Int = 1500,
+  threshold_ppb: Int = 100,
+) -> List<Plume> {
+  settings = Settings { ..Settings.typical(0), ambient_floor_ppb: floor_ppb, threshold_ppb }
   var survey = Survey.new(settings), plumes = List<Plume>()
   for at, ppb in methane {
     if ppb < F64(floor_ppb) {
@@ -137,6 +142,22 @@ test "three leaks on a drift are three plumes" {
   expect_three_leaks(detect(with_leaks(air, 250, [300, 500, 700])))
 }
 
+// The peaks that a threshold of 30 finds on this drift, which has three leaks.
+fn peaks_with_low_threshold(drift_ppb_per_s: F64) -> List<Int> {
+  methane = List.filled_by(900, t => {
+    2000.0
+      + drift_ppb_per_s * F64(t)
+      + if t is 300..=302 | 500..=502 | 700..=702 { 250.0 } else { 0.0 }
+  })
+
+  detect(methane, threshold_ppb: 30).map(plume => plume.peak_ms / 1000)
+}
+
+test "a threshold that's 50 s of drift finds each leak, and one that's far less takes them in" {
+  expect peaks_with_low_threshold(0.6) == [302, 502, 702]
+  expect peaks_with_low_threshold(2.0) == [899]
+}
+
 test "a long plume on a drift ends, and the leaks after it are found" {
   air = List.filled_by(900, t => 2000 + 2 * t + if t is 100..=129 { 500 } else { 0 })
   plumes = detect(with_leaks(air, 250, [300, 500, 700]))
@@ -199,6 +220,7 @@ type Drive {
   drift_ppb_per_s: F64,
   // If not, the drift changes about every two minutes.
   is_drift_steady: Bool,
+  threshold_ppb: Int = 100,
   methane: List<F64> = [],
   leaks: List<Leak> = [],
 }
@@ -242,7 +264,8 @@ fn Drive.pass_leaks(edit self, seconds: Int) {
   spare_seconds = [1, 10, 60][@rng.below(3)]
   while @now_ms() < until_ms {
     half_ms = 1000 * (1 + @rng.below(5))
-    height_ppb = [200.0, 250.0, 500.0, 4000.0][@rng.below(4)]
+    least_ppb = F64(max(200, @threshold_ppb + 100))
+    height_ppb = [least_ppb, 250.0, 500.0, 4000.0][@rng.below(4)]
     is_flat = @rng.below(3) == 0
     @leaks.push(Leak { start_ms: @now_ms(), end_ms: @now_ms() + 2 * half_ms, height_ppb })
     for ms in -half_ms..half_ms by @step_ms {
@@ -256,7 +279,7 @@ fn Drive.pass_leaks(edit self, seconds: Int) {
 // A long fall can take the air under the typical floor.
 fn Drive.finish(edit self, floor_ppb: Int = 0) -> List<Plume> {
   @wait(60)
-  detect(@methane, @step_ms, floor_ppb)
+  detect(@methane, @step_ms, floor_ppb, @threshold_ppb)
 }
 
 fn Leak.has_peak_of(self, plume: Plume) -> Bool { @start_ms <= plume.peak_ms < @end_ms }
@@ -294,6 +317,23 @@ test "on a drift that keeps changing, each leak has its own report" (seed: Int) 
 
   // A sharp crest just after a leak looks the same as a small plume.
   expect drive.reports_without_leak(plumes).all(plume => plume.peak_excess_ppb < 150.0)
+}
+
+test "within the advice on the threshold, no leak is lost" (seed: Int) {
+  var drive = Drive(seed)
+  threshold_ppb = each(30, 150, 30 + drive.rng.below(121))
+  fastest = min(2.0, F64(threshold_ppb) / 50.0)
+  (drive.methane, drive.threshold_ppb) = ([], threshold_ppb)
+  drive.noise_ppb = F64(threshold_ppb * drive.rng.below(3)) / 30.0
+  drive.drift_ppb_per_s *= fastest / 2.0
+  drive.wait(20 + drive.rng.below(100))
+  drive.pass_leaks(300)
+  plumes = drive.finish()
+  for leak in drive.leaks {
+    // If the background falls just as a leak ends, its last readings can be over a low threshold.
+    own = plumes.filter(plume => leak.has_peak_of(plume))
+    expect own.count(plume => plume.peak_excess_ppb > 60.0) == 1
+  }
 }
 
 test "all air that's the threshold over the ambient limit is in a plume, however it got there" (
