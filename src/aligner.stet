@@ -348,8 +348,8 @@ fn ethane_at(
     before: before.stamp,
     after: after.stamp,
     methane: Bounds {
-      least_ppt: blend(earlier.least_ppt, later.least_ppt, share),
-      most_ppt: blend(earlier.most_ppt, later.most_ppt, share),
+      least_ppt: F32(blend(earlier.least_ppt, later.least_ppt, share)),
+      most_ppt: F32(blend(earlier.most_ppt, later.most_ppt, share)),
     },
   }
 }
@@ -381,7 +381,7 @@ fn methane_at(
   }
 
   (least, most) = found else (own.value, own.value)
-  Bounds { least_ppt: F64(least), most_ppt: F64(most) }
+  Bounds { least_ppt: F32(least), most_ppt: F32(most) }
 }
 
 fn location_at(

@@ -45,9 +45,10 @@ pub fn median_ethane(samples: [Sample]) -> F64? {
 // The methane in the air that gave that median. It's none if that was just these samples' own air.
 pub fn methane_with_median_ethane(samples: [Sample]) -> Bounds? {
   if samples.all(sample => sample.has_own_ethane()) { return none }
+  all = samples.filter_map(sample => sample.ethane?.methane)
   Bounds {
-    least_ppt: try median_of(samples.filter_map(sample => sample.ethane?.methane.least_ppt)),
-    most_ppt: try median_of(samples.filter_map(sample => sample.ethane?.methane.most_ppt)),
+    least_ppt: F32(try median_of(all.map(bounds => F64(bounds.least_ppt)))),
+    most_ppt: F32(try median_of(all.map(bounds => F64(bounds.most_ppt)))),
   }
 }
 

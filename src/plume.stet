@@ -158,6 +158,9 @@ fn size_ppb_m(samples: [Sample], baseline: Baseline) -> F64? {
   size
 }
 
+// Missing ethane may put a ratio out by half, less an allowance for the rounding of `Bounds`.
+const max_doubt = 0.499
+
 // Areas are compared, and not peaks, since one analyzer may smear a plume more than the other.
 fn ethane_ratio(samples: [Sample], baseline: Baseline, whole_area: i128, peak_ppt: Int) -> F64? {
   clean_ethane = try baseline.ethane
@@ -183,7 +186,7 @@ fn ethane_ratio(samples: [Sample], baseline: Baseline, whole_area: i128, peak_pp
   // A ratio from just the fringe would be mostly noise.
   if methane * 2 < whole_area { return none }
   doubt = max(1.0 - least / F64(methane), most / F64(methane) - 1.0)
-  if doubt < 0.5 - ratio_rounding { ethane / to_ppb_s(methane) } else { none }
+  if doubt < max_doubt { ethane / to_ppb_s(methane) } else { none }
 }
 
 // This is in whole ppt times ms, so that rounding can't decide whether a plume has a ratio.

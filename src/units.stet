@@ -21,9 +21,10 @@ pub type Ppt = Int where 0 <= it <= pure_gas_ppb * ppt_per_ppb
 
 pub fn to_ppb(ppt: Int) -> F64 { F64(ppt) / F64(ppt_per_ppb) }
 
-pub data Bounds { least_ppt: F64, most_ppt: F64 }
+// They're kept small, since a long plume holds one for each of its readings.
+pub data Bounds { least_ppt: F32, most_ppt: F32 }
 
-pub fn Bounds.exactly(ppt: Ppt) -> Bounds { Bounds { least_ppt: F64(ppt), most_ppt: F64(ppt) } }
+pub fn Bounds.exactly(ppt: Ppt) -> Bounds { Bounds { least_ppt: F32(ppt), most_ppt: F32(ppt) } }
 
 // Ethane that's interpolated between the two readings with these stamps.
 pub data Ethane {
