@@ -1,11 +1,6 @@
 # Notes
 
 ## Open questions about the spec
-- Should rule 11 be measured from a site's highest plume, now that a site is listed at its middle?
-  A middle can be over the radius from one of its plumes, or within the radius of another site. The
-  ticket that moved the sites didn't lift the rule, so such a site stays at its highest plume.
-  Measuring from the highest plume would let it move too, but the crew could then be sent to two
-  places that are under 30 m apart, or to one that's over 30 m from one of its plumes.
 - Is it a dropout if a step's methane only falls back to the old background? One within the edge
   (20 ppb) of it is taken for clean air between two plumes, so the count of steady air begins again,
   and a step with such a dip every minute never levels off. Counting it as a dropout would mend
@@ -25,11 +20,12 @@
 9. The background is never above the ambient limit.
 10. Every plume that was handed out is in exactly one site, unless a calibration spoils it. Then
     it's in none.
-11. Every located plume is within the radius of its site's place, and no two sites are within the
-    radius of each other.
+11. Every located plume is within the radius of the place where its site is listed, and no two
+    sites are listed within the radius of each other.
 12. A site with a pipeline plume is always listed as pipeline.
 13. Asking for the sites changes no later answer.
-14. Memory may grow with plumes, but not with readings.
+14. Memory may grow with plumes, but not with readings, except during one plume, and while no
+    methane is accepted.
 15. Where sites are listed has no bearing on which sites there are, their plumes or their order.
 16. A site with one plume is exactly where that plume is.
 17. Zero gas that's washing out after a known calibration gives no report, within the limits that

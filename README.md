@@ -155,7 +155,13 @@ below.
    ethane is read between them.
 
 A week of readings at 10 Hz replays in about 5 s. That takes under 2 MB, and about 200 bytes more
-for each plume, since they're kept for the list. Listing 20,000 plumes takes about 0.05 s.
+for each plume, since they're kept for the list. Listing 20,000 plumes takes about 0.05 s. Memory
+also grows for as long as one plume lasts, and while no methane is accepted:
+
+| At 10 Hz | 1 hour | 12 hours | A week |
+|-|-|-|-|
+| In one plume | 8 MB | 87 MB | 1,200 MB |
+| With no methane | 5 MB | 26 MB | 393 MB |
 
 ## Choosing the threshold
 Set `threshold_ppb` to **at least fifteen times the noise** (its standard deviation), and **at least
@@ -228,6 +234,27 @@ brief leak, last began to climb by over 3 ppb a second.
 - **A leak in a wash-out is missed.** With a time constant of 20 s, that's for about 80 s after the
   gas is turned off. A plume of over 15 s can also be taken for a wash-out, and missed, if it begins
   within 10 s of the flush's end.
+- **Gas that outlasts the flush** is otherwise taken for air. After a lean standard, the clean air
+  is listed as a possible step. After span gas, a pipeline leak can be listed as a sewer.
+- **Air above the ambient limit** that's met during a flush is ignored for as long as it lasts.
+- **Late word** can cost a leak that the van is passing, though it's clear of the flush. Word of a
+  calibration is refused once a later one is known, so its gas stays in the list.
+- **A calibration hides every leak until `end_calibration` is called,** with no warning. If that's
+  late, the leaks in between are lost, and if it never comes, so is the rest of the drive.
+
+## Other limits
+- **Pipeline gas can be listed as a sewer** if a step takes in the leak, if the leak is brief and
+  the ethane analyzer responds more slowly than the methane's, or if ethane's "no reading" code is
+  -100 or more, as -99 is. Don't push such a code.
+- **A large leak can come after small ones** if a step takes it in, or if its size is unknown and a
+  weaker pass of the same site has one.
+- **Bad fixes ruin sizes.** One wild fix can put a small leak first. A fix that's pushed again with
+  later times makes a size 0, or many times too large, so push each once.
+- **With no receiver,** a whole street of leaks under 30 s apart is one site.
+- **An analyzer that tops out** places a leak early, at the first of its highest readings.
+- **Gas under the ambient limit** gives no report if the drive starts in it, or it builds up as
+  slowly as a drift.
+- **replay takes a last line that was cut short,** if what's left of it can be read.
 
 ## What's proved, and what's tested
 Proved, for any readings, settings and order of calls:
@@ -316,6 +343,5 @@ Only tested:
 - The middle across the date line, at the poles and near the earth's center, by examples.
 - Peaks, areas, exact ethane ratios, a plume's source, the ethane's delay and which settings are
   refused, by examples.
-- That 20,000 plumes are listed in under a second, in seven layouts. Memory was measured by hand,
-  and does grow during one long plume, or while the methane is silent (bug 3).
+- That 20,000 plumes are listed in under a second, in seven layouts. Memory was measured by hand.
 - The C caller, on a twelve-hour made-up drive. Nothing has been tried on a real van's data.

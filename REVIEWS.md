@@ -1,4 +1,6 @@
 # Reviews
+These describe the commits that they name. Bugs 1, 2, 5 and 6 have since been fixed, and the advice
+behind bug 4 corrected. README.md gives bug 3 and the other findings as limits.
 
 ## 2027-01-08, at 33c9ffd
 I tried the released library through replay, and through callers of my own. These found nothing:
