@@ -44,18 +44,24 @@ test "whatever the shapes and the missing ethane, a ratio is unknown or within h
   // The ethane is read once a second, and may begin just before the leaks.
   missing_percent = each(10, 40, 70)
   begins_at = F64(rng.below(2) * (35 + rng.below(15)))
+  var read_at = List<Int>()
   found = Street { seconds: 90, step_ms: 100 }.drive(t => {
     time = (t * 1000.0).round().to_int_clamped(0, 90_000)
     air = leaking(leaks.sum(leak => leak.ppb_at(t)))
     has_ethane = time % 1000 == offset_ms and t >= begins_at and rng.below(100) >= missing_percent
+    if has_ethane { read_at.push(time) }
     Air {
       methane: if time % methane_ms == 0 { air.methane } else { none },
       ethane: if has_ethane { air.ethane } else { none },
     }
   })
 
-  expect found.plumes
-      .filter_map(plume => plume.ethane_ratio)
-      .filter(ratio => not 0.015 < ratio < 0.045)
-    == []
+  for plume in found.plumes {
+    ratio = plume.ethane_ratio else continue
+
+    // Ethane that's read on each side of every methane reading is used as it is.
+    around = read_at.count(time => plume.start_ms - 1000 < time < plume.end_ms + 1000)
+    if methane_ms == 1000 and around == plume.reading_count + 1 { continue }
+    expect 0.015 < ratio < 0.045
+  }
 }

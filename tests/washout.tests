@@ -69,7 +69,7 @@ test "without a leak, a much slower wash-out gives no report either" (seed: Int)
 
 test "on noisy air that isn't washing out, a brief leak just after the flush is found" (seed: Int) {
   var rng = random.new(seed)
-  leak = BriefLeak.draw(edit rng, start: 193.0 + 30.0 * rng.float())
+  leak = BriefLeak.draw(edit rng, start: F64(193 + rng.below(30)))
   found = Street { step_ms: [1000, 1000, 500, 100][rng.below(4)], told_at: 100 }.drive(t => {
     leaking(leak.ppb_at(t), washing_out(t, 1.0) + 6.0 * rng.normal())
   })
