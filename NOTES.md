@@ -46,8 +46,8 @@
 - A plume's size is in ppb meters, and is unknown if the van's speed is for any of its readings. No
   leak rate is estimated.
 - A methane reading has its own ethane if that's from readings which are at most half again as far
-  apart as the methane's. A ratio is only doubted for missing ethane if a reading in the plume or in
-  its background lacks its own.
+  apart as the methane's closest. A ratio is only doubted for missing ethane if a reading in the
+  plume or in its background lacks its own.
 - A rise has leveled off once it has varied by less than the threshold for `steady_ms` (60 s), at no
   more than `ambient_limit_ppb` (5,000). So has one with `steady_ms` of lulls that are at most
   `lull_gap_ms` (20 s) apart, each within `drift_ppb_per_min` (180) of the one before. Calm air that

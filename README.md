@@ -151,9 +151,9 @@ below.
    over its peak), and is unknown if that leaves under half of the area. It's also unknown if the
    methane's own area could be out by half, had it only been read when the ethane was. So for gas of
    one mix, a ratio is unknown or within half of the truth, whichever ethane readings are missing.
-   That leaves out noise, and gas that the methane's readings don't show. If none is missing, the
-   ratio is always given. Ethane that's read between the methane's readings can then put it further
-   out, for a very sharp plume or one beside a much larger one.
+   That leaves out noise, and gas that the methane's readings don't show. The check is skipped if
+   each methane reading has its own ethane reading. If those are read at different moments, a very
+   sharp plume, or one beside a much larger one, can then be further out.
 
 A week of readings at 10 Hz replays in about 5 s. That takes under 2 MB, and about 200 bytes more
 for each plume, since they're kept for the list. Listing 20,000 plumes takes about 0.05 s. Memory

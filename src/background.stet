@@ -2,7 +2,7 @@
 // isn't moved by a few wild readings.
 
 import ./settings { ValidSettings }
-import ./units { Bounds, InletTime, Ppt, Sample, day_ms }
+import ./units { Bounds, InletTime, Ppt, Sample, day_ms, have_own_ethane }
 
 pub type Background {
   // The window counts only clean air, so a long plume doesn't empty it.
@@ -44,7 +44,7 @@ pub fn median_ethane(samples: [Sample]) -> F64? {
 
 // The methane in the air that gave that median. It's none if that was just these samples' own air.
 pub fn methane_with_median_ethane(samples: [Sample]) -> Bounds? {
-  if samples.all(sample => sample.has_own_ethane()) { return none }
+  if have_own_ethane(samples) { return none }
   all = samples.filter_map(sample => sample.ethane?.methane)
   Bounds {
     least_ppt: F32(try median_of(all.map(bounds => F64(bounds.least_ppt)))),

@@ -2,7 +2,7 @@
 
 import ./location { Location }
 import ./settings { ValidSettings }
-import ./units { Bounds, InletTime, Ppt, Sample, ppt_per_ppb, to_ppb }
+import ./units { Bounds, InletTime, Ppt, Sample, have_own_ethane, ppt_per_ppb, to_ppb }
 
 // Why a plume ended where it did.
 pub type Ending =
@@ -165,7 +165,7 @@ const max_doubt = 0.499
 fn ethane_ratio(samples: [Sample], baseline: Baseline, whole_area: i128, peak_ppt: Int) -> F64? {
   clean_ethane = try baseline.ethane
   clean = baseline.methane_with_ethane else Bounds.exactly(baseline.methane)
-  is_complete = samples.all(sample => sample.has_own_ethane())
+  is_complete = have_own_ethane(samples)
   var ethane = 0.0, methane = i128(0)
 
   // The methane's area as it would be if it had only been read when the ethane was. For gas of one

@@ -49,7 +49,10 @@ pub data Sample {
   speed_m_per_s: F64? = none,
 }
 
-// Whether its ethane was read about as often as its methane, so that none of that is missing.
-pub fn Sample.has_own_ethane(self) -> Bool {
-  @ethane is some(measured) and 2 * (measured.after - measured.before) <= 3 * @weight_ms
+// Whether the ethane was read about as often as the methane ever was, so that none is missing.
+pub fn have_own_ethane(samples: [Sample]) -> Bool {
+  shortest_ms = samples.min_by(sample => sample.weight_ms)?.weight_ms else return true
+  samples.all(sample => {
+    sample.ethane is some(measured) and 2 * (measured.after - measured.before) <= 3 * shortest_ms
+  })
 }

@@ -24,6 +24,16 @@ test "one missing reading in that peak leaves the ratio as it was" {
   expect ratio_without(101.0, 101.0) == 0.03
 }
 
+test "a peak's missing ethane counts as missing, though the methane after it is missing too" {
+  found = Street {}.drive(t => {
+    air = leaking(if t == 100.0 { 2000.0 } else if 93.0 <= t <= 110.0 { 150.0 } else { 0.0 })
+    if t == 100.0 { return Air { ..air, ethane: none } }
+    if t == 101.0 { Air { ..air, methane: none } } else { air }
+  })
+
+  expect found.plumes.map(plume => plume.ethane_ratio) == [none]
+}
+
 test "whatever the shapes and the missing ethane, a ratio is unknown or within half of the truth" (
   seed: Int,
 ) {
