@@ -53,7 +53,9 @@ test "no noise of up to 6 ppb, and no brief leak, makes a wash-out count as air"
 
   // The leak may be missed. If it isn't, the climb mustn't be measured with it.
   plumes = if is_late { found.listed() } else { found.plumes }
-  expect plumes.filter(plume => not leak.has_peak_of(plume) or plume.background_ppb < 1750.0) == []
+  over_by_ms = 1000.0 * (leak.start + leak.seconds + 20.0)
+  expect plumes.filter(plume => not leak.has_peak_of(plume) or F64(plume.end_ms) > over_by_ms) == []
+  expect plumes.all(plume => plume.background_ppb >= 1750.0 or plume.ethane_ratio is none)
 }
 
 test "without a leak, a much slower wash-out gives no report either" (seed: Int) {
