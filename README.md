@@ -120,8 +120,8 @@ int main(void) {
   A calibration's zero gas is refused too, harmlessly, so just carry on. A plume from just before
   it is reported once the methane is back.
 - Ethane, positions and calibration marks may arrive up to `max_lag_ms` (5 s) behind the methane. So
-  a plume is reported about 10 s after the analyzer has seen its end, and no sooner than 25 s after
-  a calibration's gas has gone.
+  a plume is reported about 10 s after the analyzer has seen its end. One from just after a
+  calibration's flush or wash-out can take 15 s more.
 - Ask for `sites` whenever you like. It covers the plumes that `next_plume` has handed out so far.
 - A survey has no lock. If your instruments have their own threads, put a mutex around its calls.
 
@@ -229,9 +229,9 @@ brief leak, last began to climb by over 3 ppb a second.
 - **A wash-out gives no report** with normal noise of up to 6 ppb and one leak of up to 10 s, if the
   gas fades with a time constant of up to 30 s, or 25 s if word of the calibration is late. With no
   leak, that's 60 s. Of 100,000 such drives with a leak, one listed a false plume, of 112 ppb, and
-  its word came during the climb. With 10 ppb of noise, up to one in ten did. So did up to one in
-  twelve with slower gas, which a leak can lift over the floor long before the climb shows. A
-  dropout, or a second leak within 20 s, can end a wash-out early too.
+  its word came during the climb. With 10 ppb of noise, up to about one in ten did. So did as many
+  with slower gas, which a leak can lift over the floor long before the climb shows. A dropout, or a
+  second leak within 20 s, can end a wash-out early too.
 - **A leak in a wash-out is missed.** With a time constant of 20 s, that's for about 80 s after the
   gas is turned off. A plume of over 15 s can also be taken for a wash-out, and missed, if it begins
   within 10 s of the flush's end.
