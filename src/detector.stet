@@ -438,6 +438,27 @@ fn Detector.look_for_rise(edit self, latest: Sample) {
   start = max(too_old, edge.map(at => at + 1) else 0)
   raised_lead = if start == too_old { @raised_lead(@ledger.held[start], latest) } else { none }
 
+  @begin_rise(methane, start, raised_lead, latest)
+  @ledger.learn(start, @dropouts())
+}
+
+// Opens a rise over this background, from the held reading at `start` to `latest`.
+fn Detector.begin_rise(
+  edit self,
+  methane: Ppt,
+  start: Int,
+  raised_lead: RaisedLead?,
+  latest: Sample,
+) {
+  proved require 0 <= start < @ledger.held.size and latest.time == @ledger.newest()
+  proved require methane == level_of(@ledger.frozen, @settings) and @is_no_later_than(latest.time)
+  proved require if @ledger.frozen is some(clean) {
+    any sample in @ledger.background.samples { sample.time == clean.time }
+  }
+
+  claim identical(@ledger, old @ledger) and @is_no_later_than(latest.time)
+  claim @rise is some(open) and open.valley.time == latest.time == open.lulls.since()
+
   // If the ethane has only just begun, none of it has been learned yet.
   var air = @ledger.background.samples.into_list()
   if air.all(sample => sample.ethane is none) { air.extend(@ledger.held[..start]) }
@@ -453,7 +474,6 @@ fn Detector.look_for_rise(edit self, latest: Sample) {
   }
 
   @rise = rise
-  @ledger.learn(start, @dropouts())
 }
 
 // A background that has only just been learned has too few readings to outvote a dropout.
