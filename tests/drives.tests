@@ -1,60 +1,15 @@
 // Tests the rules on whole drives, which are generated.
 
 import random
-import ../plumes { Refusal, Survey }
+import ../plumes { Refusal }
 import ../src/location { Location }
 import ../src/plume { Plume }
 import ../src/settings { Settings }
+import ./van { Entry, Input, Van, drive }
 
 const day_ms = 86_400_000
 
-type Input =
-  | methane(F64)
-  | ethane(F64)
-  | fix(F64, F64)
-  | no_fix
-  | begin_calibration
-  | end_calibration
-
-data Entry { time: Int, input: Input }
 data Drive { settings: Settings, entries: List<Entry> }
-data Outcome { plumes: List<Plume> = [], refused: List<(Entry, Refusal)> = [] }
-
-fn push(edit survey: Survey, entry: Entry) {
-  match entry.input {
-    :methane(ppb) => survey.push_methane(entry.time, ppb)
-    :ethane(ppb) => survey.push_ethane(entry.time, ppb)
-    :fix(latitude, longitude) => survey.push_fix(entry.time, latitude, longitude)
-    :no_fix => survey.push_no_fix(entry.time)
-    :begin_calibration => _ = survey.begin_calibration(entry.time)
-    :end_calibration => survey.end_calibration(entry.time)
-  }
-}
-
-// If it `is_live`, it asks for plumes after every push, and otherwise only at the end.
-fn run(settings: Settings, entries: [Entry], is_live: Bool = true) -> Outcome {
-  var survey = Survey.new(settings), outcome = Outcome {}
-  for entry in entries {
-    push(edit survey, entry) catch why { outcome.refused.push((entry, why)) }
-    while is_live and survey.next_plume() is some(plume) { outcome.plumes.push(plume) }
-  }
-
-  survey.finish()
-  while survey.next_plume() is some(plume) { outcome.plumes.push(plume) }
-  outcome
-}
-
-// Runs a drive of which only the methane that's under the floor may be refused.
-fn replay(settings: Settings, entries: [Entry], is_live: Bool = true) -> List<Plume> {
-  outcome = run(settings, entries, is_live)
-  lean = entries.filter(entry => entry.is_lean(settings))
-  expect outcome.refused == lean.map(entry => (entry, Refusal.bad_concentration))
-  outcome.plumes
-}
-
-fn Entry.is_lean(self, settings: Settings) -> Bool {
-  @input is :methane(ppb) and ppb < F64(settings.ambient_floor_ppb)
-}
 
 // Three minutes with many rises, some calibrations, and gaps in every stream.
 fn random_drive(seed: Int) -> Drive {
@@ -95,7 +50,7 @@ fn random_drive(seed: Int) -> Drive {
 
 test "the reports don't depend on how the streams are interleaved" (seed: Int) {
   Drive { settings, entries } = random_drive(seed)
-  expected = replay(settings, entries, is_live: false)
+  expected = drive(entries, settings, is_live: false).plumes
   expect expected.size >= 5
 
   // Every other stream is as late as it may be, or else comes first.
@@ -103,16 +58,16 @@ test "the reports don't depend on how the streams are interleaved" (seed: Int) {
     if entry.input is :methane(_) { (entry.time, 0) } else { (entry.time + settings.max_lag_ms, 1) }
   })
 
-  expect replay(settings, late) == expected
-  expect replay(settings, entries) == expected
-  expect replay(settings, entries.sorted_by(entry => entry.input is :methane(_))) == expected
+  expect drive(late, settings).plumes == expected
+  expect drive(entries, settings).plumes == expected
+  expect drive(entries.sorted_by(entry => entry.input is :methane(_)), settings).plumes == expected
 }
 
 test "without a receiver, the same plumes are reported with no location or size" (seed: Int) {
   Drive { settings, entries } = random_drive(seed)
   blind = entries.filter(entry => entry.input is not :fix(_, _) | :no_fix)
-  expect replay(settings, blind)
-    == replay(settings, entries).map(plume => Plume { ..plume, location: none, size_ppb_m: none })
+  expect drive(blind, settings).plumes == drive(entries, settings).plumes
+    .map(plume => Plume { ..plume, location: none, size_ppb_m: none })
 }
 
 // The van drives straight at a steady speed, so where it was at any time is known exactly.
@@ -142,7 +97,7 @@ test "a leak is placed where the van passed it, whatever the hose's delay and th
     time += 250 * (1 + rng.below(24))
   }
 
-  plumes = replay(settings, entries.sorted_by(entry => entry.time))
+  plumes = drive(entries.sorted_by(entry => entry.time), settings).plumes
   expect plumes.map(plume => plume.peak_ms) == leaks
   for at, leak in leaks {
     (before, has_fix_before) = positions[positions.count(each => each.0 <= leak) - 1]
@@ -157,35 +112,36 @@ test "a leak is placed where the van passed it, whatever the hose's delay and th
 }
 
 // The van's speed by the last position at or before this time, and the next one.
-fn speed_at(drive: Drive, time: Int) -> F64? {
-  positions = drive.entries.filter(entry => entry.input is :fix(_, _) | :no_fix)
+fn speed_at(positions: [Entry], time: Int, settings: Settings) -> F64? {
   before = try positions.last_where(entry => entry.time <= time)
   after = try positions.first_where(entry => entry.time > time)
-  if after.time - before.time > drive.settings.max_gap_ms { return none }
-  (try before.location()).meters_to(try after.location()) / (F64(after.time - before.time) / 1000.0)
+  if after.time - before.time > settings.max_gap_ms { return none }
+  (try location_of(before)).meters_to(try location_of(after))
+    / (F64(after.time - before.time) / 1000.0)
 }
 
-fn Entry.location(self) -> Location? {
-  if @input is :fix(latitude, longitude) { Location { latitude, longitude } } else { none }
+fn location_of(entry: Entry) -> Location? {
+  if entry.input is :fix(latitude, longitude) { Location { latitude, longitude } } else { none }
 }
 
 test "a size takes each reading at the speed that the van had when its air entered the hose" (
   seed: Int,
 ) {
   // The methane is read every 250 ms, and the air has a leak of three readings every 2 s.
-  drive = random_drive(seed)
+  Drive { settings, entries } = random_drive(seed)
   heights = [300, 900, 500]
   methane = List.filled_by(720, at => Entry {
     time: at * 250,
     input: :methane(F64(2000 + (heights.get(at % 8 - 4) else 0))),
   })
 
-  positions = drive.entries.filter(entry => entry.input is :fix(_, _) | :no_fix)
-  plumes = replay(drive.settings, (positions + methane).sorted_by(entry => entry.time))
+  positions = entries.filter(entry => entry.input is :fix(_, _) | :no_fix)
+  plumes = drive((positions + methane).sorted_by(entry => entry.time), settings).plumes
   expect plumes.size == 90 and plumes.any(plume => plume.size_ppb_m is not none)
   for plume in plumes {
     parts = List.filled_by(3, at => {
-      speed_at(drive, plume.start_ms + at * 250).map(speed => speed * F64(heights[at]) * 0.25)
+      speed_at(positions, plume.start_ms + at * 250, settings)
+        .map(speed => speed * F64(heights[at]) * 0.25)
     })
 
     expect (plume.size_ppb_m is none) == parts.has(none)
@@ -205,7 +161,7 @@ fn pipeline_ratio(peak_ms: Int, spread_ms: Int, methane_step_ms: Int, ethane_tim
     entries.push(Entry { time, input: :methane(2000.0 + 1000.0 * bell(time - peak_ms, spread_ms)) })
   }
 
-  [plume] = replay(Settings.typical(0), entries) else panic("the leak is one plume")
+  [plume] = drive(entries).plumes else panic("the leak is one plume")
   plume.ethane_ratio
 }
 
@@ -248,7 +204,7 @@ test "a plume of one reading has a ratio from the ethane on each side of it" {
   height_ppb = each(300.1, 300.2)
   methane = methane_each_second(t => if t == 100 { 2000.0 + height_ppb } else { 2000.0 })
   ethane = ethane_each_second(500, t => if t is 99 | 100 { 11.0 } else { 2.0 })
-  plumes = replay(Settings.typical(0), ethane + methane)
+  plumes = drive(ethane + methane).plumes
   expect plumes.size == 1
   expect plumes[0].ethane_ratio is some(ratio) and (ratio - 9.0 / height_ppb).abs() < 1e-12
 }
@@ -256,29 +212,27 @@ test "a plume of one reading has a ratio from the ethane on each side of it" {
 test "sewer gas has a ratio of zero, though the ethane is noisy" {
   methane = methane_each_second(t => if t is 100..=102 { 2300.0 } else { 2000.0 })
   ethane = ethane_each_second(0, t => F64(3 * (t % 3) - 1))
-  expect replay(Settings.typical(0), ethane + methane).map(p => p.ethane_ratio) == [some(0.0)]
+  expect drive(ethane + methane).plumes.map(p => p.ethane_ratio) == [some(0.0)]
 }
 
 test "readings that are missing from a leak don't change its ratio" {
   methane = methane_each_second(t => if t is 100..=104 { 2500.0 } else { 2000.0 })
   ethane = ethane_each_second(0, t => if t is 100..=104 { 17.0 } else { 2.0 })
   entries = (ethane + methane).filter(entry => entry.time is not 102_000 | 103_000)
-  expect replay(Settings.typical(0), entries).map(p => (p.area_ppb_s, p.ethane_ratio))
-    == [(2500.0, some(0.03))]
+  expect drive(entries).plumes.map(p => (p.area_ppb_s, p.ethane_ratio)) == [(2500.0, some(0.03))]
 }
 
 test "a leak in air that's just over the ambient limit still has a ratio" {
   methane = methane_each_second(t => if t == 100 { 6000.0 } else { 5010.0 })
   ethane = ethane_each_second(0, t => if t == 100 { 32.0 } else { 2.0 })
-  expect replay(Settings.typical(0), ethane + methane).map(p => (p.background_ppb, p.ethane_ratio))
+  expect drive(ethane + methane).plumes.map(p => (p.background_ppb, p.ethane_ratio))
     == [(5000.0, some(0.03))]
 }
 
 test "what the analyzers read during a calibration changes no report" (seed: Int) {
   // With no floor, the zero gas is accepted.
-  drive = random_drive(seed)
-  entries = drive.entries
-  settings = Settings { ..drive.settings, ambient_floor_ppb: 0 }
+  Drive { settings: drawn, entries } = random_drive(seed)
+  settings = Settings { ..drawn, ambient_floor_ppb: 0 }
   gas = each(0.5, 80_000.0)
   linger_ms = max(settings.methane_delay_ms, settings.ethane_delay_ms) + settings.flush_ms
 
@@ -293,7 +247,7 @@ test "what the analyzers read during a calibration changes no report" (seed: Int
     }
   }
 
-  expect replay(settings, changed) == replay(settings, entries)
+  expect drive(changed, settings).plumes == drive(entries, settings).plumes
 }
 
 test "however slowly a calibration's gas washes out, only the leak after it is reported" (
@@ -323,7 +277,7 @@ test "however slowly a calibration's gas washes out, only the leak after it is r
     entries.push(Entry { time, input: :methane(level + leak + 2.0 * noise_ppb * rng.float()) })
   }
 
-  expect replay(Settings.typical(0), entries).map(plume => plume.peak_ms) == [leak_ms]
+  expect drive(entries).peaks_ms() == [leak_ms]
 }
 
 test "however late a calibration is made known, leaks well after it are reported the same" {
@@ -345,8 +299,8 @@ test "however late a calibration is made known, leaks well after it are reported
   ]
 
   told_at = each(0..=400)
-  late = replay(settings, methane[..told_at] + marks + methane[told_at..])
-  expected = replay(settings, marks + methane)
+  late = drive(methane[..told_at] + marks + methane[told_at..], settings).plumes
+  expected = drive(marks + methane, settings).plumes
   expect expected.size == 7
   expect late.filter(plume => plume.start_ms > 100_000) == expected
 }
@@ -358,22 +312,18 @@ test "zero gas that's washing out gives no report once its calibration is known,
   fade_seconds = each(5.0, 20.0, 25.0, 30.0, 40.0)
   told_at = end + 4 * each(0..40)
 
-  var survey = Survey.new(settings), peaks = List<Int>()
-  for second in 0..500 {
+  methane = List.filled_by(500, second => {
     left = if second < begin { 0.0 } else { (F64(min(0, end - second)) / fade_seconds).exp() }
     leak = if second == 450 { 500.0 } else { 0.0 }
-    survey.push_methane(second * 1000, 2000.5 - 2000.0 * left + leak) catch :bad_concentration {}
-    while survey.next_plume() is some(plume) {
-      if second > told_at { peaks.push(plume.peak_ms + settings.methane_delay_ms) }
-    }
+    Entry { time: second * 1000, input: :methane(2000.5 - 2000.0 * left + leak) }
+  })
 
-    if second == told_at {
-      _ = survey.begin_calibration(begin * 1000)
-      survey.end_calibration(end * 1000)
-    }
-  }
-
-  expect peaks == [450_000]
+  var van = Van(settings)
+  van.play(methane[..=told_at])
+  before_word = van.plumes.size
+  _ = van.calibrate(begin * 1000, end * 1000)
+  van.play(methane[told_at + 1..])
+  expect van.peaks_ms()[before_word..] == [450_000 - settings.methane_delay_ms]
 }
 
 test "once a calibration is known, however late, its ethane is in no ratio" {
@@ -382,12 +332,12 @@ test "once a calibration is known, however late, its ethane is in no ratio" {
   told_at = begin + each(0..30)
 
   // The van passes a sewer, which has no ethane.
-  var survey = Survey.new(settings), kept = List<Plume>()
+  var van = Van(settings, is_live: false), kept = List<Plume>()
   for second in 0..120 {
-    survey.push_methane(second * 1000, if second is 50..=59 { 3000.0 } else { 2000.0 })
-    survey.push_ethane(second * 1000 + 300, if second < begin { 2.0 } else { 500.0 })
-    while survey.next_plume() is some(plume) { kept.push(plume) }
-    if second == told_at and survey.begin_calibration(begin * 1000) == :late {
+    van.push(second * 1000, :methane(if second is 50..=59 { 3000.0 } else { 2000.0 }))
+    van.push(second * 1000 + 300, :ethane(if second < begin { 2.0 } else { 500.0 }))
+    kept.append(van.ask())
+    if second == told_at and van.survey.begin_calibration(begin * 1000) == :late {
       kept.retain(plume => {
         plume.end_ms + settings.ethane_delay_ms + settings.max_gap_ms < begin * 1000
       })
@@ -408,7 +358,7 @@ test "a plume's readings are its own, and none that's clearly high is left out" 
     Entry { time: entry.time + 60_000, input: :methane(if ppb > 2200.0 { ppb } else { 2000.0 }) }
   })
 
-  plumes = replay(settings, methane)
+  plumes = drive(methane, settings).plumes
   for entry in methane {
     inlet = entry.time - settings.methane_delay_ms
     owners = plumes.count(plume => plume.start_ms <= inlet <= plume.end_ms)
@@ -427,8 +377,10 @@ test "a deep dropout in a leak doesn't make two reports of it" {
     else => 2000.0
   })
 
-  Outcome { plumes, refused } = run(Settings.typical(0), entries)
-  expect plumes.map(p => (p.start_ms, p.end_ms, p.reading_count, p.area_ppb_s))
+  var van = Van()
+  refused = van.try_each(entries)
+  _ = van.finish()
+  expect van.plumes.map(p => (p.start_ms, p.end_ms, p.reading_count, p.area_ppb_s))
     == [(100_000, 104_000, 4, 4500.0)]
   expect refused == [(entries[102], Refusal.bad_concentration)]
 }
@@ -443,8 +395,10 @@ test "one reading that's stamped a week late costs no other" {
   // It's the methane of second 50, or the fix.
   wild = 2 * 50 + each(0, 1)
   entries[wild].time += 7 * day_ms
-  Outcome { plumes, refused } = run(Settings.typical(0), entries)
-  expect plumes.map(plume => (plume.peak_ms, plume.location))
+  var van = Van()
+  refused = van.try_each(entries)
+  _ = van.finish()
+  expect van.plumes.map(plume => (plume.peak_ms, plume.location))
     == [(100_000, some(Location { latitude: 42.01, longitude: -71.0 }))]
   expect refused == [(entries[wild], Refusal.bad_time)]
 }
@@ -465,15 +419,15 @@ test "a time of any kind may be a day after the latest of any kind, and no more"
 
   // The very first time can be anything.
   start = each(0, 1_800_000_000_000)
-  var survey = Survey.new(Settings.typical(0)), latest = start
+  var van = Van(is_live: false), latest = start
   if first == :end_calibration or (second == :end_calibration and first != :begin_calibration) {
-    _ = survey.begin_calibration(start)
+    van.push(start, :begin_calibration)
     latest += 5000
   }
 
-  push(edit survey, Entry { time: latest, input: first })
-  expect push(edit survey, Entry { time: latest + day_ms + 1, input: second }) fails :bad_time
-  expect push(edit survey, Entry { time: latest + day_ms, input: second }) succeeds
+  van.push(latest, first)
+  expect van.push(latest + day_ms + 1, second) fails :bad_time
+  expect van.push(latest + day_ms, second) succeeds
 }
 
 // A call that should be refused just after one with this time, and why.
@@ -498,7 +452,10 @@ test "a drive with bad readings gives the reports of the same drive without them
     refused.push((bad, why))
   }
 
-  expect run(settings, damaged) == Outcome { plumes: replay(settings, entries), refused }
+  var van = Van(settings)
+  expect van.try_each(damaged) == refused
+  _ = van.finish()
+  expect van.plumes == drive(entries, settings).plumes
 }
 
 test "however late calibrations are, each plume is listed once unless it overlaps one" (seed: Int) {
@@ -514,35 +471,33 @@ test "however late calibrations are, each plume is listed once unless it overlap
     entry.time + if entry.input is :begin_calibration | :end_calibration { late_ms } else { 0 }
   })
 
-  var survey = Survey.new(settings), plumes = List<Plume>(), periods = List<(Int, Int)>()
+  var van = Van(settings), periods = List<(Int, Int)>()
   for at, entry in calls {
-    push(edit survey, entry)
+    van.push(entry.time, entry.input)
     if entry.input == :begin_calibration { periods.push((entry.time, Int.max_value())) }
     if entry.input == :end_calibration { periods[periods.size - 1].1 = entry.time + linger_ms }
-    while survey.next_plume() is some(plume) { plumes.push(plume) }
     if (calls.size - 1 - at) % 100 > 0 { continue }
 
-    sound = plumes.filter(plume => periods.all(((begin, end)) => {
+    sound = van.plumes.filter(plume => periods.all(((begin, end)) => {
       plume.end_ms + settings.methane_delay_ms < begin
         or plume.start_ms + settings.methane_delay_ms > end
     }))
 
-    listed = survey.sites().flat_map(site => site.plumes.map(plume => plume.peak_ms))
+    listed = van.listed().map(plume => plume.peak_ms)
     expect listed.sorted() == sound.map(plume => plume.peak_ms)
   }
 }
 
 test "any calls, with any numbers, are taken or refused" (entries: List<Entry>, delay: u16) {
-  var survey = Survey.new(Settings.typical(delay))
+  var van = Van(Settings.typical(delay), is_live: false)
   for entry in entries {
-    push(edit survey, entry) catch _ {}
-    _ = survey.next_plume()
+    van.push(entry.time, entry.input) catch _ {}
+    _ = van.survey.next_plume()
   }
 
-  survey.finish()
-  while survey.next_plume() is some(plume) {
+  for plume in van.finish() {
     expect plume.area_ppb_s > 0.0 and plume.area_ppb_s.is_finite()
   }
 
-  expect survey.sites().all(site => (site.size_ppb_m else 0.0).is_finite())
+  expect van.sites().all(site => (site.size_ppb_m else 0.0).is_finite())
 }

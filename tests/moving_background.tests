@@ -1,9 +1,9 @@
 // Tests leaks on a background that drifts or steps, with typical settings and no hose delay.
 
 import random
-import ../plumes { Survey }
 import ../src/plume { Ending, Plume }
 import ../src/settings { Settings }
+import ./van { Entry }
 
 // Returns the plumes in these readings, which are `step_ms` apart from time 0.
 fn detect(
@@ -13,18 +13,12 @@ fn detect(
   threshold_ppb: Int = 100,
 ) -> List<Plume> {
   settings = Settings { ..Settings.typical(0), ambient_floor_ppb: floor_ppb, threshold_ppb }
-  var survey = Survey.new(settings), plumes = List<Plume>()
-  for at, ppb in methane {
-    if ppb < F64(floor_ppb) {
-      expect survey.push_methane(at * step_ms, ppb) fails :bad_concentration
-    } else {
-      survey.push_methane(at * step_ms, ppb)
-    }
-  }
+  log = List.filled_by(methane.size, at => Entry {
+    time: at * step_ms,
+    input: :methane(methane[at]),
+  })
 
-  survey.finish()
-  while survey.next_plume() is some(plume) { plumes.push(plume) }
-  plumes
+  van.drive(log, settings, is_live: false).plumes
 }
 
 // One reading a second. A leak adds its height at its second, and half of that on each side.
