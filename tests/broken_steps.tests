@@ -1,7 +1,8 @@
 // Tests steps in the background that gaps or dropouts keep breaking.
 
 import random
-import ./street { Air, Findings, Street, leaking }
+import ./street { Air, Street, leaking }
+import ./van { Van }
 
 test "a step levels off though the analyzer pauses or drops out every minute" {
   has_gaps = each(true, false)
@@ -16,7 +17,7 @@ test "a step levels off though the analyzer pauses or drops out every minute" {
   })
 
   expect found.outline()[0] == "pipeline at 42.0987"
-  leak = found.sites[0].plumes[0]
+  leak = found.sites()[0].plumes[0]
   expect (leak.background_ppb, leak.ethane_ratio) == (2300.0, some(0.03))
 
   pieces = found.plumes.filter(plume => plume != leak)
@@ -33,7 +34,7 @@ fn with_faults(
   faults: [F64?],
   step_ms: Int,
   methane_at: fn(F64) -> F64,
-) -> Findings {
+) -> Van {
   spare_ms = [1, 1, 30_000][rng.below(3)]
   var fails_at = 30_000 + rng.below(40_000), methane = List<F64?>()
   while methane.size * step_ms < 400_000 {

@@ -1,10 +1,10 @@
-// A drive north at about 11 m/s, through whatever air a test describes.
+// Writes the log of a drive along a street, through whatever air a test describes.
 
 import random
-import ../plumes { Survey }
+import ../src/location { Location }
 import ../src/plume { Plume }
 import ../src/settings { Settings }
-import ../src/sites { Site }
+import ./van { Entry, Input, Van }
 
 // What the analyzers read, in ppb. It's none where one gives no reading.
 pub data Air { methane: F64?, ethane: F64? }
@@ -36,49 +36,53 @@ pub fn BriefLeak.has_peak_of(self, plume: Plume) -> Bool {
   @ppb_at(F64(plume.peak_ms) / 1000.0) > 0.0
 }
 
+// Both of its marks are entered just after the readings of `told_at`. All three are in seconds.
+pub data Calibration { begin: Int, end: Int, told_at: Int }
+
 pub data Street {
   settings: Settings = Settings.typical(0),
   seconds: Int = 400,
   step_ms: Int = 1000,
-  // Just after the readings of this second, a calibration from 100 s to 160 s is made known.
-  told_at: Int? = none,
+  calibrations: List<Calibration> = [],
 }
 
-pub data Findings { plumes: List<Plume>, sites: List<Site> }
+// Where a van that heads north at about 11.12 m/s is in this second.
+pub fn north(second: Int) -> Location? {
+  Location { latitude: 42.0 + F64(second) / 10_000.0, longitude: -71.0 }
+}
 
-// `air_at` is given the time in seconds. There's a fix every second.
-pub fn Street.drive(self, air_at: fn(F64) -> Air) -> Findings {
-  var survey = Survey.new(@settings), plumes = List<Plume>()
+// Drives the whole street, heading north.
+pub fn Street.drive(self, air_at: fn(F64) -> Air) -> Van {
+  van.drive(@log(air_at, north), @settings)
+}
+
+// `air_at` is given the time in seconds. The route gives a position each second, or none for no
+// fix.
+pub fn Street.log(self, air_at: fn(F64) -> Air, route: fn(Int) -> Location?) -> List<Entry> {
+  var log = List<Entry>()
   for time in 0..@seconds * 1000 by @step_ms {
-    t = F64(time) / 1000.0
-    air = air_at(t)
-    if air.methane is some(ppb) {
-      survey.push_methane(time, ppb) catch :bad_concentration {}
+    air = air_at(F64(time) / 1000.0)
+    if air.methane is some(ppb) { log.push(Entry { time, input: :methane(ppb) }) }
+    if air.ethane is some(ppb) { log.push(Entry { time, input: :ethane(ppb) }) }
+    if time % 1000 == 0 {
+      log.push(Entry { time, input: position(route(time / 1000)) })
     }
 
-    if air.ethane is some(ppb) { survey.push_ethane(time, ppb) }
-    if time % 1000 == 0 { survey.push_fix(time, 42.0 + t / 10_000.0, -71.0) }
-    while survey.next_plume() is some(plume) { plumes.push(plume) }
-    if @told_at is some(second) and time == second * 1000 {
-      _ = survey.begin_calibration(100_000)
-      survey.end_calibration(160_000)
+    for calibration in @calibrations {
+      if time != calibration.told_at * 1000 { continue }
+      log.push(Entry { time: calibration.begin * 1000, input: :begin_calibration })
+      log.push(Entry { time: calibration.end * 1000, input: :end_calibration })
     }
   }
 
-  survey.finish()
-  while survey.next_plume() is some(plume) { plumes.push(plume) }
-  Findings { plumes, sites: survey.sites() }
+  log
 }
 
-pub fn Findings.peaks_ms(self) -> List<Int> { @plumes.map(plume => plume.peak_ms) }
+fn position(location: Location?) -> Input {
+  if location is some(at) { :fix(at.latitude, at.longitude) } else { :no_fix }
+}
 
-// The plumes that are in the list of sites.
-pub fn Findings.listed(self) -> List<Plume> { @sites.flat_map(site => site.plumes) }
-
-// Each site's source and latitude.
-pub fn Findings.outline(self) -> List<Text> {
-  @sites.map(site => {
-    latitude = site.place.map(place => place.latitude.to_fixed(4)) else "unknown"
-    "{site.source} at {latitude}"
-  })
+// The part of a log that's stamped in the seconds `from..to`.
+pub fn between(log: [Entry], from: Int, to: Int) -> List<Entry> {
+  log.filter(entry => from * 1000 <= entry.time < to * 1000)
 }

@@ -1,16 +1,20 @@
 // Tests zero gas that's still washing out when its calibration's flush is over.
 
 import random
-import ./street { BriefLeak, Street, leaking }
+import ./street { BriefLeak, Calibration, Street, leaking }
 
-// The methane around a calibration with zero gas, which fades with this time constant.
+fn calibration_told_at(second: Int) -> Calibration {
+  Calibration { begin: 100, end: 160, told_at: second }
+}
+
+// The methane around that calibration if it has zero gas, which fades with this time constant.
 fn washing_out(t: F64, fade_seconds: F64 = 20.0) -> F64 {
   if t < 100.0 { 2000.0 } else { 2000.0 - 2000.0 * (min(0.0, 160.0 - t) / fade_seconds).exp() }
 }
 
 test "two readings that are a little off don't make a wash-out a plume, or a leak a sewer" {
   has_leak = each(false, true)
-  found = Street { step_ms: 100, told_at: 100 }.drive(t => {
+  found = Street { step_ms: 100, calibrations: [calibration_told_at(100)] }.drive(t => {
     error = if t == 190.1 { 11.0 } else if t == 190.2 { -11.0 } else { 0.0 }
     leaking(if has_leak and 270.0 <= t < 273.0 { 500.0 } else { 0.0 }, washing_out(t) + error)
   })
@@ -23,7 +27,7 @@ test "two readings that are a little off don't make a wash-out a plume, or a lea
 }
 
 test "a leak in a wash-out isn't followed by a false plume" {
-  found = Street { told_at: 100 }.drive(t => {
+  found = Street { calibrations: [calibration_told_at(100)] }.drive(t => {
     leaking(if t == 200.0 { 500.0 } else { 0.0 }, washing_out(t))
   })
 
@@ -31,7 +35,7 @@ test "a leak in a wash-out isn't followed by a false plume" {
 }
 
 test "that leak is found if the zero gas was gone at once" {
-  found = Street { told_at: 100 }.drive(t => {
+  found = Street { calibrations: [calibration_told_at(100)] }.drive(t => {
     leaking(if t == 200.0 { 500.0 } else { 0.0 }, if 100.0 <= t <= 160.0 { 0.0 } else { 2000.0 })
   })
 
@@ -47,7 +51,10 @@ test "no noise of up to 6 ppb, and no brief leak, makes a wash-out count as air"
   noise_ppb = each(0.0, 6.0)
   leak = BriefLeak.draw(edit rng, start: 180.0 + 80.0 * rng.float())
   told_at = if is_late { 230 + rng.below(160) } else { 100 }
-  found = Street { step_ms: [1000, 1000, 500, 100][rng.below(4)], told_at }.drive(t => {
+  found = Street {
+    step_ms: [1000, 1000, 500, 100][rng.below(4)],
+    calibrations: [calibration_told_at(told_at)],
+  }.drive(t => {
     leaking(leak.ppb_at(t), washing_out(t, fade_seconds) + noise_ppb * rng.normal())
   })
 
@@ -62,17 +69,23 @@ test "without a leak, a much slower wash-out gives no report either" (seed: Int)
   var rng = random.new(seed)
   fade_seconds = F64(25 + rng.below(36))
   told_at = each(100, 161 + rng.below(230))
-  found = Street { step_ms: [1000, 1000, 500, 100][rng.below(4)], told_at }.drive(t => {
+  found = Street {
+    step_ms: [1000, 1000, 500, 100][rng.below(4)],
+    calibrations: [calibration_told_at(told_at)],
+  }.drive(t => {
     leaking(0.0, washing_out(t, fade_seconds) + 6.0 * rng.normal())
   })
 
-  expect found.sites == []
+  expect found.sites() == []
 }
 
 test "on noisy air that isn't washing out, a brief leak just after the flush is found" (seed: Int) {
   var rng = random.new(seed)
   leak = BriefLeak.draw(edit rng, start: F64(193 + rng.below(30)))
-  found = Street { step_ms: [1000, 1000, 500, 100][rng.below(4)], told_at: 100 }.drive(t => {
+  found = Street {
+    step_ms: [1000, 1000, 500, 100][rng.below(4)],
+    calibrations: [calibration_told_at(100)],
+  }.drive(t => {
     leaking(leak.ppb_at(t), washing_out(t, 1.0) + 6.0 * rng.normal())
   })
 
