@@ -1,68 +1,37 @@
-const hose_ms = 4000
+import ./tests/by_hand { hose_ms, level, methane_in, one_plume, start }
+import ./tests/van { Van }
+
 const nan = 0.0 / 0.0
 
-fn start(floor_ppb: Int = 1500) -> Survey {
-  Survey.new(Settings { ..Settings.typical(hose_ms), ambient_floor_ppb: floor_ppb })
-}
-
-fn Survey.collect(edit self) -> List<Plume> {
-  var plumes = List<Plume>()
-  while @next_plume() is some(plume) { plumes.push(plume) }
-  plumes
-}
-
-fn Survey.collect_all(edit self) -> List<Plume> {
-  @finish()
-  @collect()
-}
-
-// Pushes the same methane once a second, for the seconds in `from..to`.
-fn Survey.push_level(edit self, from: Int, to: Int, ppb: F64) {
-  for second in from..to {
-    if ppb < F64(@aligner.settings.ambient_floor_ppb) {
-      expect @push_methane(second * 1000, ppb) fails :bad_concentration
-    } else {
-      @push_methane(second * 1000, ppb)
-    }
-  }
-}
-
-// Pushes the seconds in 0..70, with a plume at the analyzer in 60..63 that peaks at 61.
-fn Survey.push_one_plume(edit self) {
-  @push_level(0, 60, 2000.0)
-  for at, ppb in [2500.0, 3000.0, 2500.0] { @push_methane((60 + at) * 1000, ppb) }
-  @push_level(63, 70, 2000.0)
-}
-
 test "a plume is timed at the inlet, and reported once while the drive goes on" {
-  var survey = start()
-  expect survey.background_ppb() is none
-  survey.push_one_plume()
-  survey.push_level(70, 100, 2000.0)
+  var van = start()
+  expect van.survey.background_ppb() is none
+  van.play(one_plume())
+  van.play(level(70, 100, 2000.0))
 
-  plumes = survey.collect()
+  plumes = van.ask()
   expect plumes.map(p => (p.start_ms, p.peak_ms, p.end_ms)) == [(56_000, 57_000, 58_000)]
-  expect plumes[0].area_ppb_s == 2000.0 and survey.background_ppb() == 2000.0
-  expect survey.collect_all().is_empty()
+  expect plumes[0].area_ppb_s == 2000.0 and van.survey.background_ppb() == 2000.0
+  expect van.finish().is_empty()
 }
 
 test "a plume's area doesn't depend on the analyzer's rate" {
   step = each(100, 250, 1000)
-  var survey = start()
+  var van = start()
   for time in 0..90_000 by step {
-    survey.push_methane(time, if 60_000 <= time < 64_000 { 2500.0 } else { 2000.0 })
+    van.push(time, :methane(if 60_000 <= time < 64_000 { 2500.0 } else { 2000.0 }))
   }
 
-  expect survey.collect_all().map(plume => plume.area_ppb_s) == [2000.0]
+  expect van.finish().map(plume => plume.area_ppb_s) == [2000.0]
 }
 
 test "an empty survey has no plumes" {
-  var survey = start()
-  expect survey.collect_all().is_empty()
+  var van = start()
+  expect van.finish().is_empty()
 }
 
 test "a bad methane reading is refused, and changes nothing" {
-  var survey = start()
+  var survey = start().survey
   survey.push_methane(5000, 2000.0)
 
   for ppb in [nan, F64.infinity(), 0.0, -9999.0, 1_000_000_001.0] {
@@ -81,7 +50,7 @@ test "a bad methane reading is refused, and changes nothing" {
 }
 
 test "methane under the floor is refused, during a calibration too, and the floor isn't" {
-  var survey = start()
+  var survey = start().survey
   if each(false, true) { _ = survey.begin_calibration(0) }
   for ppb in [0.5, 1499.9, 1499.9999] {
     expect survey.push_methane(1000, ppb) fails :bad_concentration
@@ -91,21 +60,21 @@ test "methane under the floor is refused, during a calibration too, and the floo
 }
 
 test "a floor of zero refuses only what no air could have" {
-  var survey = start(floor_ppb: 0)
+  var survey = start(floor_ppb: 0).survey
   expect survey.push_methane(1000, 0.0) fails :bad_concentration
   expect survey.push_methane(1000, 0.001) succeeds
 }
 
 test "readings at the ends of their ranges are taken" {
-  var survey = start(floor_ppb: 0)
+  var van = start(floor_ppb: 0)
   first = each(0, 1_000_000_000_000_000 - 86_400_000)
   for (time, sign) in [(first, -1.0), (first + 86_400_000, 1.0)] {
-    expect survey.push_methane(time, if sign < 0.0 { 0.001 } else { 1e9 }) succeeds
-    expect survey.push_ethane(time, if sign < 0.0 { -100.0 } else { 1e9 }) succeeds
-    expect survey.push_fix(time, sign * 90.0, sign * 180.0) succeeds
+    expect van.push(time, :methane(if sign < 0.0 { 0.001 } else { 1e9 })) succeeds
+    expect van.push(time, :ethane(if sign < 0.0 { -100.0 } else { 1e9 })) succeeds
+    expect van.push(time, :fix(sign * 90.0, sign * 180.0)) succeeds
   }
 
-  expect survey.collect_all().map(plume => plume.location) == [none]
+  expect van.finish().map(plume => plume.location) == [none]
 }
 
 test "a bad setting is named" {
@@ -140,17 +109,15 @@ test "a bad setting is named" {
 // The plume's peak enters the hose at second 57. The van's latitude is the second, and its
 // longitude twice that, to the west.
 fn locate(fix_seconds: [Int], no_fix_second: Int? = none) -> Location? {
-  var survey = start()
-  survey.push_one_plume()
+  var van = start()
+  van.play(one_plume())
   for second in 0..70 {
-    if fix_seconds.has(second) {
-      survey.push_fix(second * 1000, F64(second), F64(-2 * second))
-    }
+    if fix_seconds.has(second) { van.push(second * 1000, :fix(F64(second), F64(-2 * second))) }
 
-    if no_fix_second == second { survey.push_no_fix(second * 1000) }
+    if no_fix_second == second { van.push(second * 1000, :no_fix) }
   }
 
-  plumes = survey.collect_all()
+  plumes = van.finish()
   expect plumes.size == 1
   plumes[0].location
 }
@@ -173,18 +140,18 @@ test "a plume with no fix on each side of it is reported with no location" {
 }
 
 test "a receiver that has died doesn't hold up a report" {
-  var survey = start()
-  survey.push_fix(0, 51.0, 0.0)
-  survey.push_one_plume()
-  survey.push_level(70, 74, 2000.0)
-  expect survey.collect().is_empty()
+  var van = start()
+  van.push(0, :fix(51.0, 0.0))
+  van.play(one_plume())
+  van.play(level(70, 74, 2000.0))
+  expect van.ask().is_empty()
 
-  survey.push_methane(74_000, 2000.0)
-  expect survey.collect().map(plume => plume.location) == [none]
+  van.push(74_000, :methane(2000.0))
+  expect van.ask().map(plume => plume.location) == [none]
 }
 
 test "a bad fix is refused" {
-  var survey = start()
+  var survey = start().survey
   for (latitude, longitude) in [(nan, 0.0), (0.0, nan), (90.1, 0.0), (0.0, -180.1)] {
     expect survey.push_fix(1000, latitude, longitude) fails :bad_position
   }
@@ -197,13 +164,14 @@ test "a bad fix is refused" {
 // The ratio of the one plume, if its ethane is a 32nd of its methane, over a background of 2 ppb.
 // The ethane analyzer has its own delay, and gives no reading for air of the `silent` seconds.
 fn ratio(delay_seconds: Int, silent: [Int] = []) -> F64? {
-  var survey = Survey.new(Settings {
+  settings = Settings {
     ..Settings.typical(hose_ms),
     ethane_delay_ms: delay_seconds * 1000,
     max_gap_ms: 1000,
-  })
+  }
 
-  survey.push_one_plume()
+  var van = Van(settings, is_live: false)
+  van.play(one_plume())
   for inlet in 0..70 {
     if silent.has(inlet) { continue }
     excess = match inlet {
@@ -212,10 +180,10 @@ fn ratio(delay_seconds: Int, silent: [Int] = []) -> F64? {
       else => 0.0
     }
 
-    survey.push_ethane((inlet + delay_seconds) * 1000, 2.0 + excess / 32.0)
+    van.push((inlet + delay_seconds) * 1000, :ethane(2.0 + excess / 32.0))
   }
 
-  survey.collect_all()[0].ethane_ratio
+  van.finish()[0].ethane_ratio
 }
 
 test "ethane is lined up by its own delay, and measured from its own background" {
@@ -230,13 +198,13 @@ test "the ratio is unknown without ethane for the background and for half of the
 }
 
 test "a plume that falls between two ethane readings has no ratio" {
-  var survey = start()
-  survey.push_one_plume()
+  var van = start()
+  van.play(one_plume())
   for second in 0..70 {
-    if second is not 60..=62 { survey.push_ethane(second * 1000, 2.0) }
+    if second is not 60..=62 { van.push(second * 1000, :ethane(2.0)) }
   }
 
-  expect survey.collect_all()[0].ethane_ratio == none
+  expect van.finish()[0].ethane_ratio == none
 }
 
 test "a plume has a ratio though the ethane began only a few seconds before it" {
@@ -244,17 +212,17 @@ test "a plume has a ratio though the ethane began only a few seconds before it" 
 }
 
 test "ethane between two readings is interpolated" {
-  var survey = start()
-  survey.push_one_plume()
+  var van = start()
+  van.play(one_plume())
   for time in 250..70_000 by 1000 {
-    survey.push_ethane(time, if time == 61_250 { 64.5 } else { 2.0 })
+    van.push(time, :ethane(if time == 61_250 { 64.5 } else { 2.0 }))
   }
 
-  expect survey.collect_all()[0].ethane_ratio == 0.03125
+  expect van.finish()[0].ethane_ratio == 0.03125
 }
 
 test "pipeline gas and sewer gas that overlap each get their own ratio" {
-  var survey = start()
+  var van = start()
   for second in 0..70 {
     pipeline = match second {
       60 => 1600.0
@@ -263,15 +231,15 @@ test "pipeline gas and sewer gas that overlap each get their own ratio" {
     }
 
     sewer = if second == 62 { 900.0 } else { 0.0 }
-    survey.push_methane(second * 1000, 2000.0 + pipeline + sewer)
-    survey.push_ethane(second * 1000, 2.0 + pipeline / 32.0)
+    van.push(second * 1000, :methane(2000.0 + pipeline + sewer))
+    van.push(second * 1000, :ethane(2.0 + pipeline / 32.0))
   }
 
-  expect survey.collect_all().map(plume => plume.ethane_ratio) == [some(0.03125), some(0.0)]
+  expect van.finish().map(plume => plume.ethane_ratio) == [some(0.03125), some(0.0)]
 }
 
 test "a bad ethane reading is refused" {
-  var survey = start()
+  var survey = start().survey
   for ppb in [nan, F64.infinity(), -999.0] {
     expect survey.push_ethane(1000, ppb) fails :bad_concentration
   }
@@ -280,175 +248,166 @@ test "a bad ethane reading is refused" {
   expect survey.push_ethane(1000, 2.0) fails :out_of_order
 }
 
-fn Survey.calibrate(edit self, from: Int, to: Int) {
-  expect @begin_calibration(from * 1000) == :in_time
-  @end_calibration(to * 1000)
-}
-
 test "neither span gas nor zero gas is a leak, nor is the analyzer's new offset" {
-  var survey = start(floor_ppb: each(1500, 0))
-  survey.push_level(0, 60, 2000.0)
-  survey.push_level(60, 130, each(50_000.0, 0.5))
-  survey.push_level(130, 200, 2300.0)
-  survey.push_level(200, 202, 2700.0)
-  survey.calibrate(60, 100)
+  var van = start(floor_ppb: each(1500, 0))
+  van.play(level(0, 60, 2000.0))
+  van.play(level(60, 130, each(50_000.0, 0.5)))
+  van.play(level(130, 200, 2300.0))
+  van.play(level(200, 202, 2700.0))
+  expect van.calibrate(60_000, 100_000) == :in_time
 
-  expect survey.collect_all().map(p => (p.start_ms, p.background_ppb)) == [(196_000, 2300.0)]
+  expect van.finish().map(p => (p.start_ms, p.background_ppb)) == [(196_000, 2300.0)]
 }
 
 test "readings count again just after the hose's delay and the flush" {
   spike = each(135, 136)
-  var survey = start()
-  survey.calibrate(60, 100)
-  for second in 0..150 {
-    survey.push_methane(second * 1000, if second == spike { 3000.0 } else { 2000.0 })
-  }
+  var van = start()
+  expect van.calibrate(60_000, 100_000) == :in_time
+  van.play(methane_in(0, 150, second => if second == spike { 3000.0 } else { 2000.0 }))
 
   // The reading at 135 is the first, so it's taken for background.
-  expect survey.collect_all().size == spike - 135
+  expect van.finish().size == spike - 135
 }
 
 test "span gas that outlasts the flush isn't a leak" {
-  var survey = start()
-  survey.calibrate(0, 10)
+  var van = start()
+  expect van.calibrate(0, 10_000) == :in_time
   for second in 0..300 {
-    survey.push_methane(second * 1000, 2000.0 + 100_000.0 * (F64(-second) / 20.0).exp())
+    van.push(second * 1000, :methane(2000.0 + 100_000.0 * (F64(-second) / 20.0).exp()))
   }
 
-  expect survey.collect_all().is_empty()
+  expect van.finish().is_empty()
 }
 
 test "zero gas that outlasts the flush isn't followed by a leak" {
   // It's either slow to wash out, or still pure when the flush ends at second 134.
   (pure_until, fade_seconds) = each((104, 20.0), (140, 1.0))
-  var survey = start()
-  survey.calibrate(60, 100)
-  survey.push_level(0, 60, 2000.0)
-  survey.push_level(60, pure_until, 0.5)
+  var van = start()
+  expect van.calibrate(60_000, 100_000) == :in_time
+  van.play(level(0, 60, 2000.0))
+  van.play(level(60, pure_until, 0.5))
   for second in pure_until..400 {
     left = (F64(pure_until - second) / fade_seconds).exp()
-    survey.push_level(second, second + 1, 2000.5 - 2000.0 * left)
+    van.play(level(second, second + 1, 2000.5 - 2000.0 * left))
   }
 
-  expect survey.collect_all() == []
+  expect van.finish() == []
 }
 
 test "a leak that begins just after the flush isn't taken for air replacing zero gas" {
   first = each(137..147)
   end = first + each(1..15)
-  var survey = start()
-  survey.calibrate(60, 100)
-  survey.push_level(0, first, 2000.0)
-  survey.push_level(first, end, 2500.0)
-  survey.push_level(end, 200, 2000.0)
-  expect survey.collect_all().map(plume => plume.area_ppb_s) == [F64(500 * (end - first))]
+  var van = start()
+  expect van.calibrate(60_000, 100_000) == :in_time
+  van.play(level(0, first, 2000.0))
+  van.play(level(first, end, 2500.0))
+  van.play(level(end, 200, 2000.0))
+  expect van.finish().map(plume => plume.area_ppb_s) == [F64(500 * (end - first))]
 }
 
 test "a plume that a calibration cuts off is reported, without the calibration's gas" {
-  var survey = start()
-  survey.push_level(0, 58, 2000.0)
-  survey.push_level(58, 60, 2500.0)
+  var van = start()
+  van.play(level(0, 58, 2000.0))
+  van.play(level(58, 60, 2500.0))
 
   // The notice is as late as the settings allow.
-  survey.push_level(60, 66, 50_000.0)
-  expect survey.collect().is_empty()
-  expect survey.begin_calibration(60_000) == :in_time
+  van.play(level(60, 66, 50_000.0))
+  expect van.ask().is_empty()
+  expect van.survey.begin_calibration(60_000) == :in_time
 
-  survey.push_level(66, 75, 50_000.0)
-  expect survey.collect().map(p => (p.peak_excess_ppb, p.ending)) == [(500.0, :calibration)]
-  expect survey.collect_all().is_empty()
+  van.play(level(66, 75, 50_000.0))
+  expect van.ask().map(p => (p.peak_excess_ppb, p.ending)) == [(500.0, :calibration)]
+  expect van.finish().is_empty()
 }
 
 test "a plume that zero gas cuts off is reported once the methane is back" {
-  var survey = start()
-  survey.push_level(0, 58, 2000.0)
-  survey.push_level(58, 60, 2500.0)
-  survey.calibrate(60, 100)
-  survey.push_level(60, 100, 0.5)
-  expect survey.collect().is_empty()
+  var van = start()
+  van.play(level(0, 58, 2000.0))
+  van.play(level(58, 60, 2500.0))
+  expect van.calibrate(60_000, 100_000) == :in_time
+  van.play(level(60, 100, 0.5))
+  expect van.ask().is_empty()
 
-  survey.push_level(100, 112, 2000.0)
-  expect survey.collect().map(p => (p.area_ppb_s, p.ending)) == [(1000.0, :calibration)]
+  van.play(level(100, 112, 2000.0))
+  expect van.ask().map(p => (p.area_ppb_s, p.ending)) == [(1000.0, :calibration)]
 }
 
 test "a calibration that's made known late still gives no report" {
-  var survey = start()
-  survey.push_level(0, 60, 2000.0)
-  survey.push_level(60, 90, 50_000.0)
-  expect survey.collect().is_empty()
-  expect survey.begin_calibration(60_000) == :late
+  var van = start()
+  van.play(level(0, 60, 2000.0))
+  van.play(level(60, 90, 50_000.0))
+  expect van.ask().is_empty()
+  expect van.survey.begin_calibration(60_000) == :late
 
   if each(true, false) {
-    survey.end_calibration(90_000)
-    survey.push_level(90, 200, 2000.0)
+    van.survey.end_calibration(90_000)
+    van.play(level(90, 200, 2000.0))
   }
 
-  expect survey.collect_all().is_empty()
+  expect van.finish().is_empty()
 }
 
 test "word of a calibration that's long over doesn't lose the leak that the van is passing" {
-  var survey = start()
-  survey.push_level(0, 600, 2000.0)
-  survey.push_level(600, 606, 52_000.0)
-  survey.push_level(606, each(611, 612), 2000.0)
-  expect survey.collect().is_empty()
-  expect survey.begin_calibration(100_000) == :late
-  survey.end_calibration(160_000)
+  var van = start()
+  van.play(level(0, 600, 2000.0))
+  van.play(level(600, 606, 52_000.0))
+  van.play(level(606, each(611, 612), 2000.0))
+  expect van.ask().is_empty()
+  expect van.calibrate(100_000, 160_000) == :late
 
-  expect survey.collect_all().map(p => (p.area_ppb_s, p.ending)) == [(300_000.0, :background)]
+  expect van.finish().map(p => (p.area_ppb_s, p.ending)) == [(300_000.0, :background)]
 }
 
 test "late word of zero gas doesn't lose a leak that began after the air had come back" {
   // The air is back at once, or climbs back well before the leak.
   (fade_seconds, leak) = each((0.1, 145), (20.0, 400))
-  var survey = start()
-  survey.push_level(0, 100, 2000.0)
+  var van = start()
+  van.play(level(0, 100, 2000.0))
   for second in 140..leak {
-    survey.push_level(second, second + 1, 2000.0 - 600.0 * (F64(139 - second) / fade_seconds).exp())
+    van.play(level(second, second + 1, 2000.0 - 600.0 * (F64(139 - second) / fade_seconds).exp()))
   }
 
-  survey.push_level(leak, leak + 20, 9000.0)
-  _ = survey.collect()
-  expect survey.begin_calibration(100_000) == :late
-  survey.end_calibration(101_000)
-  expect survey.collect_all().map(plume => plume.peak_ms) == [leak * 1000 - hose_ms]
+  van.play(level(leak, leak + 20, 9000.0))
+  _ = van.ask()
+  expect van.calibrate(100_000, 101_000) == :late
+  expect van.finish().map(plume => plume.peak_ms) == [leak * 1000 - hose_ms]
 }
 
 test "a calibration with no readings in it still resets the background" {
-  var survey = start()
-  survey.push_level(0, 60, 2000.0)
-  survey.calibrate(60, 65)
-  survey.push_level(100, 200, 2300.0)
-  expect survey.collect_all().is_empty()
+  var van = start()
+  van.play(level(0, 60, 2000.0))
+  expect van.calibrate(60_000, 65_000) == :in_time
+  van.play(level(100, 200, 2300.0))
+  expect van.finish().is_empty()
 }
 
 test "calibration gas at a slower ethane analyzer doesn't get into a ratio" {
-  var survey = Survey.new(Settings { ..Settings.typical(hose_ms), ethane_delay_ms: 14_000 })
-  survey.push_one_plume()
-  survey.calibrate(68, 80)
+  var van = start(ethane_delay_ms: 14_000)
+  van.play(one_plume())
+  expect van.calibrate(68_000, 80_000) == :in_time
   for second in 0..80 {
-    survey.push_ethane(second * 1000, if second < 68 { 2.0 } else { 500.0 })
+    van.push(second * 1000, :ethane(if second < 68 { 2.0 } else { 500.0 }))
   }
 
-  expect survey.collect_all().map(plume => plume.ethane_ratio) == [none]
+  expect van.finish().map(plume => plume.ethane_ratio) == [none]
 }
 
 test "calibration gas that's made known late doesn't get into a ratio" {
-  var survey = Survey.new(Settings { ..Settings.typical(hose_ms), ethane_delay_ms: 14_000 })
-  survey.push_one_plume()
-  survey.push_level(70, 84, 2000.0)
+  var van = start(ethane_delay_ms: 14_000)
+  van.play(one_plume())
+  van.play(level(70, 84, 2000.0))
   for second in 0..84 {
-    survey.push_ethane(second * 1000, if second < 68 { 2.0 } else { 500.0 })
+    van.push(second * 1000, :ethane(if second < 68 { 2.0 } else { 500.0 }))
   }
 
-  expect survey.collect().is_empty()
-  notice = survey.begin_calibration(68_000)
-  plume = survey.collect_all()[0]
+  expect van.ask().is_empty()
+  notice = van.survey.begin_calibration(68_000)
+  plume = van.finish()[0]
   expect (notice, plume.ethane_ratio, plume.source) == (:late, none, :unsure)
 }
 
 test "calibrations begin and end in turn" {
-  var survey = start()
+  var survey = start().survey
   expect survey.end_calibration(5000) fails :not_calibrating
   expect survey.begin_calibration(5000) == :in_time
   expect survey.begin_calibration(6000) fails :already_calibrating

@@ -5,6 +5,7 @@ import ../plumes { Refusal }
 import ../src/location { Location }
 import ../src/plume { Plume }
 import ../src/settings { Settings }
+import ./by_hand { level, methane_in }
 import ./van { Entry, Input, Van, drive }
 
 const day_ms = 86_400_000
@@ -190,19 +191,14 @@ test "a plume has its ratio if any of the clean air before it has ethane" {
     and 0.027 < ratio < 0.033
 }
 
-// Five minutes of methane, read once a second.
-fn methane_each_second(ppb_at: fn(Int) -> F64) -> List<Entry> {
-  List.filled_by(300, t => Entry { time: t * 1000, input: :methane(ppb_at(t)) })
-}
-
-// The same for ethane, which is read this long after each second.
+// Five minutes of ethane, which is read this long after each second.
 fn ethane_each_second(offset_ms: Int, ppb_at: fn(Int) -> F64) -> List<Entry> {
   List.filled_by(300, t => Entry { time: t * 1000 + offset_ms, input: :ethane(ppb_at(t)) })
 }
 
 test "a plume of one reading has a ratio from the ethane on each side of it" {
   height_ppb = each(300.1, 300.2)
-  methane = methane_each_second(t => if t == 100 { 2000.0 + height_ppb } else { 2000.0 })
+  methane = methane_in(0, 300, t => if t == 100 { 2000.0 + height_ppb } else { 2000.0 })
   ethane = ethane_each_second(500, t => if t is 99 | 100 { 11.0 } else { 2.0 })
   plumes = drive(ethane + methane).plumes
   expect plumes.size == 1
@@ -210,20 +206,20 @@ test "a plume of one reading has a ratio from the ethane on each side of it" {
 }
 
 test "sewer gas has a ratio of zero, though the ethane is noisy" {
-  methane = methane_each_second(t => if t is 100..=102 { 2300.0 } else { 2000.0 })
+  methane = methane_in(0, 300, t => if t is 100..=102 { 2300.0 } else { 2000.0 })
   ethane = ethane_each_second(0, t => F64(3 * (t % 3) - 1))
   expect drive(ethane + methane).plumes.map(p => p.ethane_ratio) == [some(0.0)]
 }
 
 test "readings that are missing from a leak don't change its ratio" {
-  methane = methane_each_second(t => if t is 100..=104 { 2500.0 } else { 2000.0 })
+  methane = methane_in(0, 300, t => if t is 100..=104 { 2500.0 } else { 2000.0 })
   ethane = ethane_each_second(0, t => if t is 100..=104 { 17.0 } else { 2.0 })
   entries = (ethane + methane).filter(entry => entry.time is not 102_000 | 103_000)
   expect drive(entries).plumes.map(p => (p.area_ppb_s, p.ethane_ratio)) == [(2500.0, some(0.03))]
 }
 
 test "a leak in air that's just over the ambient limit still has a ratio" {
-  methane = methane_each_second(t => if t == 100 { 6000.0 } else { 5010.0 })
+  methane = methane_in(0, 300, t => if t == 100 { 6000.0 } else { 5010.0 })
   ethane = ethane_each_second(0, t => if t == 100 { 32.0 } else { 2.0 })
   expect drive(ethane + methane).plumes.map(p => (p.background_ppb, p.ethane_ratio))
     == [(5000.0, some(0.03))]
@@ -284,13 +280,9 @@ test "however late a calibration is made known, leaks well after it are reported
   settings = Settings.typical(4000)
   gas_ppb = each(0.5, 3000.0, 80_000.0)
   leak_ppb = each(2500.0, 50_000.0)
-  methane = List.filled_by(400, second => {
-    ppb = match second {
-      60..=99 => gas_ppb
-      else => if second > 200 and second % 30 < 6 { leak_ppb } else { 2000.0 }
-    }
-
-    Entry { time: second * 1000, input: :methane(ppb) }
+  methane = methane_in(0, 400, second => match second {
+    60..=99 => gas_ppb
+    else => if second > 200 and second % 30 < 6 { leak_ppb } else { 2000.0 }
   })
 
   marks: List<Entry> = [
@@ -352,7 +344,7 @@ test "a plume's readings are its own, and none that's clearly high is left out" 
   Drive { settings, entries } = random_drive(seed)
 
   // It starts in clean air, and is never calibrated, and every reading is clean or well up.
-  lead_in = List.filled_by(60, second => Entry { time: second * 1000, input: :methane(2000.0) })
+  lead_in = level(0, 60, 2000.0)
   methane = lead_in + entries.filter_map(entry => {
     :methane(ppb) = entry.input else return none
     Entry { time: entry.time + 60_000, input: :methane(if ppb > 2200.0 { ppb } else { 2000.0 }) }
@@ -371,7 +363,7 @@ test "a plume's readings are its own, and none that's clearly high is left out" 
 }
 
 test "a deep dropout in a leak doesn't make two reports of it" {
-  entries = methane_each_second(t => match t {
+  entries = methane_in(0, 300, t => match t {
     102 => 5.0
     100..=104 => 2900.0
     else => 2000.0
