@@ -1,5 +1,4 @@
 import ./tests/by_hand { hose_ms, level, methane_in, one_plume, start }
-import ./tests/van { Van }
 
 const nan = 0.0 / 0.0
 
@@ -161,56 +160,6 @@ test "a bad fix is refused" {
   expect survey.push_fix(999, 0.0, 0.0) fails :out_of_order
 }
 
-// The ratio of the one plume, if its ethane is a 32nd of its methane, over a background of 2 ppb.
-// The ethane analyzer has its own delay, and gives no reading for air of the `silent` seconds.
-fn ratio(delay_seconds: Int, silent: [Int] = []) -> F64? {
-  settings = Settings {
-    ..Settings.typical(hose_ms),
-    ethane_delay_ms: delay_seconds * 1000,
-    max_gap_ms: 1000,
-  }
-
-  var van = Van(settings, is_live: false)
-  van.play(one_plume())
-  for inlet in 0..70 {
-    if silent.has(inlet) { continue }
-    excess = match inlet {
-      56 | 58 => 500.0
-      57 => 1000.0
-      else => 0.0
-    }
-
-    van.push((inlet + delay_seconds) * 1000, :ethane(2.0 + excess / 32.0))
-  }
-
-  van.finish()[0].ethane_ratio
-}
-
-test "ethane is lined up by its own delay, and measured from its own background" {
-  expect ratio(each(0, 4, 9)) == 0.03125
-}
-
-test "the ratio is unknown without ethane for the background and for half of the plume" {
-  expect ratio(4, [57]) == 0.03125
-  expect ratio(4, [56, 57]) is none
-  expect ratio(4, List.filled_by(56, second => second)) is none
-  expect ratio(4, List.filled_by(70, second => second)) is none
-}
-
-test "a plume that falls between two ethane readings has no ratio" {
-  var van = start()
-  van.play(one_plume())
-  for second in 0..70 {
-    if second is not 60..=62 { van.push(second * 1000, :ethane(2.0)) }
-  }
-
-  expect van.finish()[0].ethane_ratio == none
-}
-
-test "a plume has a ratio though the ethane began only a few seconds before it" {
-  expect ratio(4, List.filled_by(48, second => second)) == 0.03125
-}
-
 test "ethane between two readings is interpolated" {
   var van = start()
   van.play(one_plume())
@@ -269,42 +218,6 @@ test "readings count again just after the hose's delay and the flush" {
   expect van.finish().size == spike - 135
 }
 
-test "span gas that outlasts the flush isn't a leak" {
-  var van = start()
-  expect van.calibrate(0, 10_000) == :in_time
-  for second in 0..300 {
-    van.push(second * 1000, :methane(2000.0 + 100_000.0 * (F64(-second) / 20.0).exp()))
-  }
-
-  expect van.finish().is_empty()
-}
-
-test "zero gas that outlasts the flush isn't followed by a leak" {
-  // It's either slow to wash out, or still pure when the flush ends at second 134.
-  (pure_until, fade_seconds) = each((104, 20.0), (140, 1.0))
-  var van = start()
-  expect van.calibrate(60_000, 100_000) == :in_time
-  van.play(level(0, 60, 2000.0))
-  van.play(level(60, pure_until, 0.5))
-  for second in pure_until..400 {
-    left = (F64(pure_until - second) / fade_seconds).exp()
-    van.play(level(second, second + 1, 2000.5 - 2000.0 * left))
-  }
-
-  expect van.finish() == []
-}
-
-test "a leak that begins just after the flush isn't taken for air replacing zero gas" {
-  first = each(137..147)
-  end = first + each(1..15)
-  var van = start()
-  expect van.calibrate(60_000, 100_000) == :in_time
-  van.play(level(0, first, 2000.0))
-  van.play(level(first, end, 2500.0))
-  van.play(level(end, 200, 2000.0))
-  expect van.finish().map(plume => plume.area_ppb_s) == [F64(500 * (end - first))]
-}
-
 test "a plume that a calibration cuts off is reported, without the calibration's gas" {
   var van = start()
   van.play(level(0, 58, 2000.0))
@@ -332,47 +245,6 @@ test "a plume that zero gas cuts off is reported once the methane is back" {
   expect van.ask().map(p => (p.area_ppb_s, p.ending)) == [(1000.0, :calibration)]
 }
 
-test "a calibration that's made known late still gives no report" {
-  var van = start()
-  van.play(level(0, 60, 2000.0))
-  van.play(level(60, 90, 50_000.0))
-  expect van.ask().is_empty()
-  expect van.survey.begin_calibration(60_000) == :late
-
-  if each(true, false) {
-    van.survey.end_calibration(90_000)
-    van.play(level(90, 200, 2000.0))
-  }
-
-  expect van.finish().is_empty()
-}
-
-test "word of a calibration that's long over doesn't lose the leak that the van is passing" {
-  var van = start()
-  van.play(level(0, 600, 2000.0))
-  van.play(level(600, 606, 52_000.0))
-  van.play(level(606, each(611, 612), 2000.0))
-  expect van.ask().is_empty()
-  expect van.calibrate(100_000, 160_000) == :late
-
-  expect van.finish().map(p => (p.area_ppb_s, p.ending)) == [(300_000.0, :background)]
-}
-
-test "late word of zero gas doesn't lose a leak that began after the air had come back" {
-  // The air is back at once, or climbs back well before the leak.
-  (fade_seconds, leak) = each((0.1, 145), (20.0, 400))
-  var van = start()
-  van.play(level(0, 100, 2000.0))
-  for second in 140..leak {
-    van.play(level(second, second + 1, 2000.0 - 600.0 * (F64(139 - second) / fade_seconds).exp()))
-  }
-
-  van.play(level(leak, leak + 20, 9000.0))
-  _ = van.ask()
-  expect van.calibrate(100_000, 101_000) == :late
-  expect van.finish().map(plume => plume.peak_ms) == [leak * 1000 - hose_ms]
-}
-
 test "a calibration with no readings in it still resets the background" {
   var van = start()
   van.play(level(0, 60, 2000.0))
@@ -390,20 +262,6 @@ test "calibration gas at a slower ethane analyzer doesn't get into a ratio" {
   }
 
   expect van.finish().map(plume => plume.ethane_ratio) == [none]
-}
-
-test "calibration gas that's made known late doesn't get into a ratio" {
-  var van = start(ethane_delay_ms: 14_000)
-  van.play(one_plume())
-  van.play(level(70, 84, 2000.0))
-  for second in 0..84 {
-    van.push(second * 1000, :ethane(if second < 68 { 2.0 } else { 500.0 }))
-  }
-
-  expect van.ask().is_empty()
-  notice = van.survey.begin_calibration(68_000)
-  plume = van.finish()[0]
-  expect (notice, plume.ethane_ratio, plume.source) == (:late, none, :unsure)
 }
 
 test "calibrations begin and end in turn" {

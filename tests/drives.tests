@@ -6,48 +6,10 @@ import ../src/location { Location }
 import ../src/plume { Plume }
 import ../src/settings { Settings }
 import ./by_hand { level, methane_in }
+import ./random_drive { Drive, random_drive }
 import ./van { Entry, Input, Van, drive }
 
 const day_ms = 86_400_000
-
-data Drive { settings: Settings, entries: List<Entry> }
-
-// Three minutes with many rises, some calibrations, and gaps in every stream.
-fn random_drive(seed: Int) -> Drive {
-  var rng = random.new(seed), entries = List<Entry>(), is_calibrating = false
-  for time in 0..180_000 by 500 {
-    if rng.below(if is_calibrating { 10 } else { 80 }) == 0 {
-      is_calibrating = not is_calibrating
-      input: Input = if is_calibrating { :begin_calibration } else { :end_calibration }
-      entries.push(Entry { time, input })
-    }
-
-    excess = if rng.below(3) == 0 { rng.float() * 900.0 } else { rng.float() * 30.0 }
-    if rng.below(3) > 0 {
-      entries.push(Entry { time, input: :methane(2000.0 + excess) })
-    }
-
-    if rng.below(2) > 0 {
-      entries.push(Entry { time, input: :ethane(rng.float() * 20.0) })
-    }
-
-    if rng.below(2) > 0 {
-      input: Input = if rng.below(9) == 0 { :no_fix } else { :fix(rng.float(), rng.float()) }
-      entries.push(Entry { time, input })
-    }
-  }
-
-  settings = Settings {
-    ..Settings.typical(250 * rng.below(20)),
-    ethane_delay_ms: 250 * rng.below(40),
-    skirt_ms: 1000,
-    max_gap_ms: 1500,
-    max_lag_ms: 1000 * rng.below(4),
-    flush_ms: 2000,
-  }
-
-  Drive { settings, entries }
-}
 
 test "the reports don't depend on how the streams are interleaved" (seed: Int) {
   Drive { settings, entries } = random_drive(seed)
@@ -152,45 +114,6 @@ test "a size takes each reading at the speed that the van had when its air enter
   }
 }
 
-// A minute in which the van passes a pipeline leak of 3% ethane, with ethane at just these times.
-fn pipeline_ratio(peak_ms: Int, spread_ms: Int, methane_step_ms: Int, ethane_times: [Int]) -> F64? {
-  var entries = ethane_times.map(time => {
-    Entry { time, input: :ethane(2.0 + 30.0 * bell(time - peak_ms, spread_ms)) }
-  })
-
-  for time in 0..60_000 by methane_step_ms {
-    entries.push(Entry { time, input: :methane(2000.0 + 1000.0 * bell(time - peak_ms, spread_ms)) })
-  }
-
-  [plume] = drive(entries).plumes else panic("the leak is one plume")
-  plume.ethane_ratio
-}
-
-fn bell(offset_ms: Int, spread_ms: Int) -> F64 {
-  (-0.5 * (F64(offset_ms) / F64(spread_ms)).powi(2)).exp()
-}
-
-test "whichever ethane readings are missing, pipeline gas never looks like sewer gas" (seed: Int) {
-  var rng = random.new(seed)
-  first_ms = rng.below(1000)
-  missing_percent = each(0, 20, 50, 80)
-  times = List
-    .filled_by(60, second => first_ms + second * 1000)
-    .filter(_ => rng.below(100) >= missing_percent)
-  ratio = pipeline_ratio(40_000 + rng.below(1000), 700 + rng.below(3000), each(100, 1000), times)
-
-  if ratio is some(known) { expect 0.015 < known < 0.045 }
-  if missing_percent == 0 { expect ratio is some(known) and 0.027 < known < 0.033 }
-}
-
-test "a plume has its ratio if any of the clean air before it has ethane" {
-  // The plume's lead begins after second 37.
-  first = each(0..=37)
-  times = List.filled_by(60 - first, at => (first + at) * 1000)
-  expect pipeline_ratio(40_000, 1000, each(100, 1000), times) is some(ratio)
-    and 0.027 < ratio < 0.033
-}
-
 // Five minutes of ethane, which is read this long after each second.
 fn ethane_each_second(offset_ms: Int, ppb_at: fn(Int) -> F64) -> List<Entry> {
   List.filled_by(300, t => Entry { time: t * 1000 + offset_ms, input: :ethane(ppb_at(t)) })
@@ -209,13 +132,6 @@ test "sewer gas has a ratio of zero, though the ethane is noisy" {
   methane = methane_in(0, 300, t => if t is 100..=102 { 2300.0 } else { 2000.0 })
   ethane = ethane_each_second(0, t => F64(3 * (t % 3) - 1))
   expect drive(ethane + methane).plumes.map(p => p.ethane_ratio) == [some(0.0)]
-}
-
-test "readings that are missing from a leak don't change its ratio" {
-  methane = methane_in(0, 300, t => if t is 100..=104 { 2500.0 } else { 2000.0 })
-  ethane = ethane_each_second(0, t => if t is 100..=104 { 17.0 } else { 2.0 })
-  entries = (ethane + methane).filter(entry => entry.time is not 102_000 | 103_000)
-  expect drive(entries).plumes.map(p => (p.area_ppb_s, p.ethane_ratio)) == [(2500.0, some(0.03))]
 }
 
 test "a leak in air that's just over the ambient limit still has a ratio" {
@@ -244,100 +160,6 @@ test "what the analyzers read during a calibration changes no report" (seed: Int
   }
 
   expect drive(changed, settings).plumes == drive(entries, settings).plumes
-}
-
-test "however slowly a calibration's gas washes out, only the leak after it is reported" (
-  seed: Int,
-) {
-  var rng = random.new(seed)
-  gas_ppb = each(0.5, 1000.0, 4000.0, 80_000.0)
-  begin_ms = 60_000 * rng.below(2)
-  end_ms = begin_ms + 60_000
-  pure_until_ms = end_ms + 1000 * rng.below(60)
-  fade_ms = 1000 * (1 + rng.below(40))
-  leak_ms = pure_until_ms + 40_000 + 8 * fade_ms
-  noise_ppb = F64(3 * rng.below(3))
-
-  // The air afterward needn't be at the level that it had before.
-  air_ppb = F64(1900 + rng.below(1000))
-  var entries: List<Entry> = [
-    Entry { time: begin_ms, input: :begin_calibration },
-    Entry { time: end_ms, input: :end_calibration },
-  ]
-
-  step_ms = [1000, 500, 100][rng.below(3)]
-  for time in 0..leak_ms + 30_000 by step_ms {
-    left = (F64(min(0, pure_until_ms - time)) / F64(fade_ms)).exp()
-    level = if time < begin_ms { 2200.0 } else { air_ppb + (gas_ppb - air_ppb) * left }
-    leak = F64(max(0, 500 - (time - leak_ms).abs() / 4))
-    entries.push(Entry { time, input: :methane(level + leak + 2.0 * noise_ppb * rng.float()) })
-  }
-
-  expect drive(entries).peaks_ms() == [leak_ms]
-}
-
-test "however late a calibration is made known, leaks well after it are reported the same" {
-  settings = Settings.typical(4000)
-  gas_ppb = each(0.5, 3000.0, 80_000.0)
-  leak_ppb = each(2500.0, 50_000.0)
-  methane = methane_in(0, 400, second => match second {
-    60..=99 => gas_ppb
-    else => if second > 200 and second % 30 < 6 { leak_ppb } else { 2000.0 }
-  })
-
-  marks: List<Entry> = [
-    Entry { time: 60_000, input: :begin_calibration },
-    Entry { time: 100_000, input: :end_calibration },
-  ]
-
-  told_at = each(0..=400)
-  late = drive(methane[..told_at] + marks + methane[told_at..], settings).plumes
-  expected = drive(marks + methane, settings).plumes
-  expect expected.size == 7
-  expect late.filter(plume => plume.start_ms > 100_000) == expected
-}
-
-test "zero gas that's washing out gives no report once its calibration is known, however late" {
-  settings = Settings.typical(each(0, 4000))
-  begin = each(0, 60)
-  end = begin + each(10, 60)
-  fade_seconds = each(5.0, 20.0, 25.0, 30.0, 40.0)
-  told_at = end + 4 * each(0..40)
-
-  methane = List.filled_by(500, second => {
-    left = if second < begin { 0.0 } else { (F64(min(0, end - second)) / fade_seconds).exp() }
-    leak = if second == 450 { 500.0 } else { 0.0 }
-    Entry { time: second * 1000, input: :methane(2000.5 - 2000.0 * left + leak) }
-  })
-
-  var van = Van(settings)
-  van.play(methane[..=told_at])
-  before_word = van.plumes.size
-  _ = van.calibrate(begin * 1000, end * 1000)
-  van.play(methane[told_at + 1..])
-  expect van.peaks_ms()[before_word..] == [450_000 - settings.methane_delay_ms]
-}
-
-test "once a calibration is known, however late, its ethane is in no ratio" {
-  settings = Settings { ..Settings.typical(4000), ethane_delay_ms: each(2000, 4000, 6500, 14_000) }
-  begin = each(56..76)
-  told_at = begin + each(0..30)
-
-  // The van passes a sewer, which has no ethane.
-  var van = Van(settings, is_live: false), kept = List<Plume>()
-  for second in 0..120 {
-    van.push(second * 1000, :methane(if second is 50..=59 { 3000.0 } else { 2000.0 }))
-    van.push(second * 1000 + 300, :ethane(if second < begin { 2.0 } else { 500.0 }))
-    kept.append(van.ask())
-    if second == told_at and van.survey.begin_calibration(begin * 1000) == :late {
-      kept.retain(plume => {
-        plume.end_ms + settings.ethane_delay_ms + settings.max_gap_ms < begin * 1000
-      })
-    }
-  }
-
-  expect kept.all(plume => (plume.ethane_ratio else 0.0) == 0.0)
-  if told_at <= begin + 5 { expect kept.size == 1 }
 }
 
 test "a plume's readings are its own, and none that's clearly high is left out" (seed: Int) {
@@ -448,36 +270,6 @@ test "a drive with bad readings gives the reports of the same drive without them
   expect van.try_each(damaged) == refused
   _ = van.finish()
   expect van.plumes == drive(entries, settings).plumes
-}
-
-test "however late calibrations are, each plume is listed once unless it overlaps one" (seed: Int) {
-  set_time_limit(120s)
-  Drive { settings, entries } = random_drive(seed)
-  late_ms = each(0, 8000, 200_000)
-  linger_ms = max(settings.methane_delay_ms, settings.ethane_delay_ms) + settings.flush_ms
-
-  // The methane has no gaps, so none of it is taken for the climb out of zero gas.
-  filled =
-    entries + List.filled_by(360, at => Entry { time: at * 500 + 1, input: :methane(2000.0) })
-  calls = filled.sorted_by(entry => {
-    entry.time + if entry.input is :begin_calibration | :end_calibration { late_ms } else { 0 }
-  })
-
-  var van = Van(settings), periods = List<(Int, Int)>()
-  for at, entry in calls {
-    van.push(entry.time, entry.input)
-    if entry.input == :begin_calibration { periods.push((entry.time, Int.max_value())) }
-    if entry.input == :end_calibration { periods[periods.size - 1].1 = entry.time + linger_ms }
-    if (calls.size - 1 - at) % 100 > 0 { continue }
-
-    sound = van.plumes.filter(plume => periods.all(((begin, end)) => {
-      plume.end_ms + settings.methane_delay_ms < begin
-        or plume.start_ms + settings.methane_delay_ms > end
-    }))
-
-    listed = van.listed().map(plume => plume.peak_ms)
-    expect listed.sorted() == sound.map(plume => plume.peak_ms)
-  }
 }
 
 test "any calls, with any numbers, are taken or refused" (entries: List<Entry>, delay: u16) {

@@ -1,7 +1,10 @@
 // Tests the ratios of plumes that are missing some of their ethane readings.
 
 import random
+import ../src/settings { Settings }
+import ./by_hand { hose_ms, one_plume, start }
 import ./street { Air, BriefLeak, Street, leaking }
+import ./van { Entry, Van, drive }
 
 // The ratio of a sharp peak on a broad base, which has no ethane from `first` to `last`.
 fn ratio_without(first: F64, last: F64) -> F64? {
@@ -74,4 +77,102 @@ test "whatever the shapes and the missing ethane, a ratio is unknown or within h
     if methane_ms == 1000 and around == plume.reading_count + 1 { continue }
     expect 0.015 < ratio < 0.045
   }
+}
+
+// The ratio of the one plume, if its ethane is a 32nd of its methane, over a background of 2 ppb.
+// The ethane analyzer has its own delay, and gives no reading for air of the `silent` seconds.
+fn ratio_of_one_plume(delay_seconds: Int, silent: [Int] = []) -> F64? {
+  settings = Settings {
+    ..Settings.typical(hose_ms),
+    ethane_delay_ms: delay_seconds * 1000,
+    max_gap_ms: 1000,
+  }
+
+  var van = Van(settings, is_live: false)
+  van.play(one_plume())
+  for inlet in 0..70 {
+    if silent.has(inlet) { continue }
+    excess = match inlet {
+      56 | 58 => 500.0
+      57 => 1000.0
+      else => 0.0
+    }
+
+    van.push((inlet + delay_seconds) * 1000, :ethane(2.0 + excess / 32.0))
+  }
+
+  van.finish()[0].ethane_ratio
+}
+
+test "ethane is lined up by its own delay, and measured from its own background" {
+  expect ratio_of_one_plume(each(0, 4, 9)) == 0.03125
+}
+
+test "the ratio is unknown without ethane for the background and for half of the plume" {
+  expect ratio_of_one_plume(4, [57]) == 0.03125
+  expect ratio_of_one_plume(4, [56, 57]) is none
+  expect ratio_of_one_plume(4, List.filled_by(56, second => second)) is none
+  expect ratio_of_one_plume(4, List.filled_by(70, second => second)) is none
+}
+
+test "a plume that falls between two ethane readings has no ratio" {
+  var van = start()
+  van.play(one_plume())
+  for second in 0..70 {
+    if second is not 60..=62 { van.push(second * 1000, :ethane(2.0)) }
+  }
+
+  expect van.finish()[0].ethane_ratio == none
+}
+
+test "a plume has a ratio though the ethane began only a few seconds before it" {
+  expect ratio_of_one_plume(4, List.filled_by(48, second => second)) == 0.03125
+}
+
+// A minute in which the van passes a pipeline leak of 3% ethane, with ethane at just these times.
+fn pipeline_ratio(peak_ms: Int, spread_ms: Int, methane_step_ms: Int, ethane_times: [Int]) -> F64? {
+  var entries = ethane_times.map(time => {
+    Entry { time, input: :ethane(2.0 + 30.0 * bell(time - peak_ms, spread_ms)) }
+  })
+
+  for time in 0..60_000 by methane_step_ms {
+    entries.push(Entry { time, input: :methane(2000.0 + 1000.0 * bell(time - peak_ms, spread_ms)) })
+  }
+
+  [plume] = drive(entries).plumes else panic("the leak is one plume")
+  plume.ethane_ratio
+}
+
+fn bell(offset_ms: Int, spread_ms: Int) -> F64 {
+  (-0.5 * (F64(offset_ms) / F64(spread_ms)).powi(2)).exp()
+}
+
+test "whichever ethane readings are missing, pipeline gas never looks like sewer gas" (seed: Int) {
+  var rng = random.new(seed)
+  first_ms = rng.below(1000)
+  missing_percent = each(0, 20, 50, 80)
+  times = List
+    .filled_by(60, second => first_ms + second * 1000)
+    .filter(_ => rng.below(100) >= missing_percent)
+  ratio = pipeline_ratio(40_000 + rng.below(1000), 700 + rng.below(3000), each(100, 1000), times)
+
+  if ratio is some(known) { expect 0.015 < known < 0.045 }
+  if missing_percent == 0 { expect ratio is some(known) and 0.027 < known < 0.033 }
+}
+
+test "a plume has its ratio if any of the clean air before it has ethane" {
+  // The plume's lead begins after second 37.
+  first = each(0..=37)
+  times = List.filled_by(60 - first, at => (first + at) * 1000)
+  expect pipeline_ratio(40_000, 1000, each(100, 1000), times) is some(ratio)
+    and 0.027 < ratio < 0.033
+}
+
+test "readings that are missing from a leak don't change its ratio" {
+  found = Street { seconds: 300 }.drive(t => {
+    if t == 102.0 or t == 103.0 { return Air { methane: none, ethane: none } }
+    leaking(if 100.0 <= t <= 104.0 { 500.0 } else { 0.0 })
+  })
+
+  expect found.plumes.map(p => (p.area_ppb_s, p.ethane_ratio)) == [(2500.0, some(0.03))]
 }

@@ -301,23 +301,3 @@ test "a calibration that's known in time makes no plume unsure, even if the next
   expect van.calibrate(250_000, 260_000) == :late
   expect van.sources() == ["137 pipeline"]
 }
-
-test "the climb out of zero gas leaves the list once its calibration is known, and a leak stays" {
-  // A gap, and then another climb, can cut the first climb's plume off.
-  has_gap = each(false, true)
-  is_live = each(false, true)
-  var van = Van(Settings.typical(each(0, 4000)), is_live)
-  for second in 0..500 {
-    left = if second < 60 { 0.0 } else { (F64(min(0, 120 - second)) / 30.0).exp() }
-    later = if second == 450 { 500.0 } else if has_gap and 210 <= second < 225 { -1e4 } else { 0.0 }
-    dip = if has_gap and 225 <= second < 245 { F64(10 * (second - 245)) } else { 0.0 }
-    ppb = 2000.5 - 2000.0 * left + later + dip
-    van.play([Entry { time: second * 1000, input: :methane(ppb) }])
-  }
-
-  _ = van.ask()
-  expect van.listed().any(plume => 155_000 < plume.start_ms < 200_000)
-  expect van.calibrate(60_000, 120_000) == :late
-  expect van.listed().all(plume => plume.start_ms > 200_000)
-  expect van.sites().any(site => site.peak_excess_ppb > 490.0 and site.peak_ms > 440_000)
-}

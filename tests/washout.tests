@@ -1,7 +1,10 @@
-// Tests zero gas that's still washing out when its calibration's flush is over.
+// Tests a calibration's gas that's still washing out when its flush is over.
 
 import random
+import ../src/settings { Settings }
+import ./by_hand { level, start }
 import ./street { BriefLeak, Calibration, Street, leaking }
+import ./van { Entry, Van, drive }
 
 fn calibration_told_at(second: Int) -> Calibration {
   Calibration { begin: 100, end: 160, told_at: second }
@@ -90,4 +93,111 @@ test "on noisy air that isn't washing out, a brief leak just after the flush is 
   })
 
   expect found.plumes is [only] and leak.has_peak_of(only)
+}
+
+test "span gas that outlasts the flush isn't a leak" {
+  var van = start()
+  expect van.calibrate(0, 10_000) == :in_time
+  for second in 0..300 {
+    van.push(second * 1000, :methane(2000.0 + 100_000.0 * (F64(-second) / 20.0).exp()))
+  }
+
+  expect van.finish().is_empty()
+}
+
+test "zero gas that outlasts the flush isn't followed by a leak" {
+  // It's either slow to wash out, or still pure when the flush ends at second 134.
+  (pure_until, fade_seconds) = each((104, 20.0), (140, 1.0))
+  var van = start()
+  expect van.calibrate(60_000, 100_000) == :in_time
+  van.play(level(0, 60, 2000.0))
+  van.play(level(60, pure_until, 0.5))
+  for second in pure_until..400 {
+    left = (F64(pure_until - second) / fade_seconds).exp()
+    van.play(level(second, second + 1, 2000.5 - 2000.0 * left))
+  }
+
+  expect van.finish() == []
+}
+
+test "a leak that begins just after the flush isn't taken for air replacing zero gas" {
+  first = each(137..147)
+  end = first + each(1..15)
+  var van = start()
+  expect van.calibrate(60_000, 100_000) == :in_time
+  van.play(level(0, first, 2000.0))
+  van.play(level(first, end, 2500.0))
+  van.play(level(end, 200, 2000.0))
+  expect van.finish().map(plume => plume.area_ppb_s) == [F64(500 * (end - first))]
+}
+
+test "however slowly a calibration's gas washes out, only the leak after it is reported" (
+  seed: Int,
+) {
+  var rng = random.new(seed)
+  gas_ppb = each(0.5, 1000.0, 4000.0, 80_000.0)
+  begin_ms = 60_000 * rng.below(2)
+  end_ms = begin_ms + 60_000
+  pure_until_ms = end_ms + 1000 * rng.below(60)
+  fade_ms = 1000 * (1 + rng.below(40))
+  leak_ms = pure_until_ms + 40_000 + 8 * fade_ms
+  noise_ppb = F64(3 * rng.below(3))
+
+  // The air afterward needn't be at the level that it had before.
+  air_ppb = F64(1900 + rng.below(1000))
+  var entries: List<Entry> = [
+    Entry { time: begin_ms, input: :begin_calibration },
+    Entry { time: end_ms, input: :end_calibration },
+  ]
+
+  step_ms = [1000, 500, 100][rng.below(3)]
+  for time in 0..leak_ms + 30_000 by step_ms {
+    left = (F64(min(0, pure_until_ms - time)) / F64(fade_ms)).exp()
+    level = if time < begin_ms { 2200.0 } else { air_ppb + (gas_ppb - air_ppb) * left }
+    leak = F64(max(0, 500 - (time - leak_ms).abs() / 4))
+    entries.push(Entry { time, input: :methane(level + leak + 2.0 * noise_ppb * rng.float()) })
+  }
+
+  expect drive(entries).peaks_ms() == [leak_ms]
+}
+
+test "zero gas that's washing out gives no report once its calibration is known, however late" {
+  settings = Settings.typical(each(0, 4000))
+  begin = each(0, 60)
+  end = begin + each(10, 60)
+  fade_seconds = each(5.0, 20.0, 25.0, 30.0, 40.0)
+  told_at = end + 4 * each(0..40)
+
+  methane = List.filled_by(500, second => {
+    left = if second < begin { 0.0 } else { (F64(min(0, end - second)) / fade_seconds).exp() }
+    leak = if second == 450 { 500.0 } else { 0.0 }
+    Entry { time: second * 1000, input: :methane(2000.5 - 2000.0 * left + leak) }
+  })
+
+  var van = Van(settings)
+  van.play(methane[..=told_at])
+  before_word = van.plumes.size
+  _ = van.calibrate(begin * 1000, end * 1000)
+  van.play(methane[told_at + 1..])
+  expect van.peaks_ms()[before_word..] == [450_000 - settings.methane_delay_ms]
+}
+
+test "the climb out of zero gas leaves the list once its calibration is known, and a leak stays" {
+  // A gap, and then another climb, can cut the first climb's plume off.
+  has_gap = each(false, true)
+  is_live = each(false, true)
+  var van = Van(Settings.typical(each(0, 4000)), is_live)
+  for second in 0..500 {
+    left = if second < 60 { 0.0 } else { (F64(min(0, 120 - second)) / 30.0).exp() }
+    later = if second == 450 { 500.0 } else if has_gap and 210 <= second < 225 { -1e4 } else { 0.0 }
+    dip = if has_gap and 225 <= second < 245 { F64(10 * (second - 245)) } else { 0.0 }
+    ppb = 2000.5 - 2000.0 * left + later + dip
+    van.play([Entry { time: second * 1000, input: :methane(ppb) }])
+  }
+
+  _ = van.ask()
+  expect van.listed().any(plume => 155_000 < plume.start_ms < 200_000)
+  expect van.calibrate(60_000, 120_000) == :late
+  expect van.listed().all(plume => plume.start_ms > 200_000)
+  expect van.sites().any(site => site.peak_excess_ppb > 490.0 and site.peak_ms > 440_000)
 }
