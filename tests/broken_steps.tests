@@ -1,7 +1,7 @@
 // Tests steps in the background that gaps or dropouts keep breaking.
 
 import random
-import ./street { Air, Street, leaking }
+import ./street { Air, Street, leaking, to_ms }
 import ./van { Van }
 
 test "a step levels off though the analyzer pauses or drops out every minute" {
@@ -48,9 +48,7 @@ fn with_faults(
     fails_at = (methane.size - 1) * step_ms + 30_000 + rng.below(spare_ms)
   }
 
-  Street { step_ms }.drive(t => {
-    Air { methane: methane[(t * 1000.0).round().to_int_clamped(0, 400_000) / step_ms], ethane: 2.0 }
-  })
+  Street { step_ms }.drive(t => { Air { methane: methane[to_ms(t) / step_ms], ethane: 2.0 } })
 }
 
 test "whatever short gaps and dropouts break a step, it's the background within 150 s" (seed: Int) {

@@ -5,7 +5,7 @@ import ../src/plume { Plume }
 import ../src/settings { Settings }
 import ./by_hand { hose_ms, level, methane_in, one_plume, start }
 import ./random_drive { Drive, random_drive }
-import ./street { Air, Calibration, Street, leaking }
+import ./street { Air, Calibration, Street, leaking, washing_out }
 import ./van { Entry, Van, drive }
 
 fn calibration_told_at(second: Int) -> Calibration {
@@ -113,10 +113,7 @@ test "late word of zero gas doesn't lose a leak that began after the air had com
   (fade_seconds, leak) = each((0.1, 145), (20.0, 400))
   var van = start()
   van.play(level(0, 100, 2000.0))
-  for second in 140..leak {
-    van.play(level(second, second + 1, 2000.0 - 600.0 * (F64(139 - second) / fade_seconds).exp()))
-  }
-
+  van.play(methane_in(140, leak, t => washing_out(1400.0, 2000.0, F64(t - 139), fade_seconds)))
   van.play(level(leak, leak + 20, 9000.0))
   _ = van.ask()
   expect van.calibrate(100_000, 101_000) == :late

@@ -3,7 +3,8 @@
 import random
 import ../src/settings { Settings }
 import ./by_hand { hose_ms, one_plume, start }
-import ./street { Air, BriefLeak, Street, leaking }
+import ./leak { Leak }
+import ./street { Air, Street, leaking, to_ms }
 import ./van { Entry, Van, drive }
 
 // The ratio of a sharp peak on a broad base, which has no ethane from `first` to `last`.
@@ -47,9 +48,9 @@ test "whatever the shapes and the missing ethane, a ratio is unknown or within h
   is_smooth = offset_ms % methane_ms > 0
 
   // They make peaks on bases, shoulders, and small plumes beside large ones.
-  leaks = List.filled_by(1 + rng.below(5), _ => BriefLeak {
-    start: 40.0 + 20.0 * rng.float(),
-    seconds: F64(rng.below([3, 20][rng.below(2)]) + if is_smooth { 6 } else { 2 }),
+  leaks = List.filled_by(1 + rng.below(5), _ => Leak {
+    start_ms: to_ms(40.0 + 20.0 * rng.float()),
+    length_ms: 1000 * (rng.below([3, 20][rng.below(2)]) + if is_smooth { 6 } else { 2 }),
     height_ppb: [120.0, 150.0, 500.0, 2000.0, 20_000.0][rng.below(5)],
     is_flat: not is_smooth and rng.below(2) == 0,
   })
@@ -59,8 +60,8 @@ test "whatever the shapes and the missing ethane, a ratio is unknown or within h
   begins_at = F64(rng.below(2) * (35 + rng.below(15)))
   var read_at = List<Int>()
   found = Street { seconds: 90, step_ms: 100 }.drive(t => {
-    time = (t * 1000.0).round().to_int_clamped(0, 90_000)
-    air = leaking(leaks.sum(leak => leak.ppb_at(t)))
+    time = to_ms(t)
+    air = leaking(leaks.sum(leak => leak.ppb_at(time)))
     has_ethane = time % 1000 == offset_ms and t >= begins_at and rng.below(100) >= missing_percent
     if has_ethane { read_at.push(time) }
     Air {

@@ -3,6 +3,7 @@
 import random
 import ../src/plume { Ending, Plume }
 import ../src/settings { Settings }
+import ./leak { Leak }
 import ./van { Entry }
 
 // Returns the plumes in these readings, which are `step_ms` apart from time 0.
@@ -205,8 +206,8 @@ test "a slow climb to 10,000 ppb is one plume" {
   expect plumes.map(plume => (plume.peak_ms, plume.background_ppb)) == [(4_000_000, 5000.0)]
 }
 
-// A made-up drive that knows where its leaks are. It goes up to the limits that README.md gives.
-type Drive {
+// Made-up air that knows where its leaks are. It goes up to the limits that README.md gives.
+type Scene {
   rng: random.Rng,
   step_ms: Int,
   noise_ppb: F64,
@@ -219,25 +220,23 @@ type Drive {
   leaks: List<Leak> = [],
 }
 
-data Leak { start_ms: Int, end_ms: Int, height_ppb: F64 }
-
 fn draw_drift(edit rng: random.Rng) -> F64 { [-2.0, -1.0, 0.0, 0.5, 1.0, 1.5, 2.0][rng.below(7)] }
 
 // It starts low enough for ten minutes of leaks, or a step and five minutes, to be ambient.
-fn Drive.new(seed: Int, is_drift_steady: Bool = true) -> Drive {
+fn Scene.new(seed: Int, is_drift_steady: Bool = true) -> Scene {
   var rng = random.new(seed)
   step_ms = [1000, 1000, 500, 100][rng.below(4)]
   noise_ppb = F64(rng.below(3) * 3)
   drift_ppb_per_s = draw_drift(edit rng)
   air_ppb = if drift_ppb_per_s < 0.0 and is_drift_steady { 4000.0 } else { 2200.0 }
-  var drive = Drive { rng, step_ms, noise_ppb, air_ppb, drift_ppb_per_s, is_drift_steady }
-  drive.wait(20)
-  drive
+  var scene = Scene { rng, step_ms, noise_ppb, air_ppb, drift_ppb_per_s, is_drift_steady }
+  scene.wait(20)
+  scene
 }
 
-fn Drive.now_ms(self) -> Int { @methane.size * @step_ms }
+fn Scene.now_ms(self) -> Int { @methane.size * @step_ms }
 
-fn Drive.read(edit self, excess_ppb: F64) {
+fn Scene.read(edit self, excess_ppb: F64) {
   if not @is_drift_steady and @rng.below(120_000 / @step_ms) == 0 {
     @drift_ppb_per_s = draw_drift(edit @rng)
   }
@@ -247,83 +246,76 @@ fn Drive.read(edit self, excess_ppb: F64) {
   @methane.push(@air_ppb + excess_ppb + noise)
 }
 
-fn Drive.wait(edit self, seconds: Int) {
+fn Scene.wait(edit self, seconds: Int) {
   for _ in 0..seconds * 1000 by @step_ms { @read(0.0) }
 }
 
 // Passes pointed and flat-topped leaks of up to 10 s, each with at least 20 s of clear air after
 // it.
-fn Drive.pass_leaks(edit self, seconds: Int) {
+fn Scene.pass_leaks(edit self, seconds: Int) {
   until_ms = @now_ms() + seconds * 1000
   spare_seconds = [1, 10, 60][@rng.below(3)]
+  least_ppb = F64(max(200, @threshold_ppb + 100))
   while @now_ms() < until_ms {
-    half_ms = 1000 * (1 + @rng.below(5))
-    least_ppb = F64(max(200, @threshold_ppb + 100))
-    height_ppb = [least_ppb, 250.0, 500.0, 4000.0][@rng.below(4)]
-    is_flat = @rng.below(3) == 0
-    @leaks.push(Leak { start_ms: @now_ms(), end_ms: @now_ms() + 2 * half_ms, height_ppb })
-    for ms in -half_ms..half_ms by @step_ms {
-      @read(if is_flat { height_ppb } else { height_ppb * (1.0 - F64(ms.abs()) / F64(half_ms)) })
-    }
-
+    leak = Leak.draw_brief(edit @rng, @now_ms(), least_ppb, flat_odds: 3)
+    @leaks.push(leak)
+    while @now_ms() < leak.end_ms() { @read(leak.ppb_at(@now_ms())) }
     @wait(20 + @rng.below(spare_seconds))
   }
 }
 
 // A long fall can take the air under the typical floor.
-fn Drive.finish(edit self, floor_ppb: Int = 0) -> List<Plume> {
+fn Scene.finish(edit self, floor_ppb: Int = 0) -> List<Plume> {
   @wait(60)
   detect(@methane, @step_ms, floor_ppb, @threshold_ppb)
 }
 
-fn Leak.has_peak_of(self, plume: Plume) -> Bool { @start_ms <= plume.peak_ms < @end_ms }
-
-fn Drive.leaks_without_own_report(self, plumes: [Plume]) -> List<Leak> {
+fn Scene.leaks_without_own_report(self, plumes: [Plume]) -> List<Leak> {
   @leaks.filter(leak => plumes.count(plume => leak.has_peak_of(plume)) != 1)
 }
 
-fn Drive.reports_without_leak(self, plumes: [Plume]) -> List<Plume> {
+fn Scene.reports_without_leak(self, plumes: [Plume]) -> List<Plume> {
   plumes.filter(plume => not @leaks.any(leak => leak.has_peak_of(plume)))
 }
 
 test "on a steady drift, each leak is one brief plume, and nothing else is" (seed: Int) {
-  var drive = Drive(seed)
-  drive.pass_leaks(600)
-  plumes = drive.finish()
-  expect drive.leaks_without_own_report(plumes).size == 0
-  expect drive.reports_without_leak(plumes) == []
+  var scene = Scene(seed)
+  scene.pass_leaks(600)
+  plumes = scene.finish()
+  expect scene.leaks_without_own_report(plumes).size == 0
+  expect scene.reports_without_leak(plumes) == []
 
-  for at, leak in drive.leaks {
+  for at, leak in scene.leaks {
     plume = plumes[at]
 
     // More noise can hide a slow climb for several leaks in a row, and two then meet at a valley.
-    expect plume.ending == :background or (plume.ending == :valley and drive.noise_ppb > 3.0)
+    expect plume.ending == :background or (plume.ending == :valley and scene.noise_ppb > 3.0)
     expect (plume.peak_excess_ppb - leak.height_ppb).abs() < 150.0
-    expect plume.start_ms >= leak.start_ms - 20_000 and plume.end_ms <= leak.end_ms + 20_000
+    expect plume.start_ms >= leak.start_ms - 20_000 and plume.end_ms <= leak.end_ms() + 20_000
   }
 }
 
 test "on a drift that keeps changing, each leak has its own report" (seed: Int) {
-  var drive = Drive(seed, is_drift_steady: false)
-  drive.pass_leaks(600)
-  plumes = drive.finish()
-  expect drive.leaks_without_own_report(plumes).size == 0
+  var scene = Scene(seed, is_drift_steady: false)
+  scene.pass_leaks(600)
+  plumes = scene.finish()
+  expect scene.leaks_without_own_report(plumes).size == 0
 
   // A sharp crest just after a leak looks the same as a small plume.
-  expect drive.reports_without_leak(plumes).all(plume => plume.peak_excess_ppb < 150.0)
+  expect scene.reports_without_leak(plumes).all(plume => plume.peak_excess_ppb < 150.0)
 }
 
 test "within the advice on the threshold, no leak is lost" (seed: Int) {
-  var drive = Drive(seed)
-  threshold_ppb = each(30, 150, 30 + drive.rng.below(121))
+  var scene = Scene(seed)
+  threshold_ppb = each(30, 150, 30 + scene.rng.below(121))
   fastest = min(2.0, F64(threshold_ppb) / 50.0)
-  (drive.methane, drive.threshold_ppb) = ([], threshold_ppb)
-  drive.noise_ppb = F64(threshold_ppb * drive.rng.below(3)) / 30.0
-  drive.drift_ppb_per_s *= fastest / 2.0
-  drive.wait(20 + drive.rng.below(100))
-  drive.pass_leaks(300)
-  plumes = drive.finish()
-  for leak in drive.leaks {
+  (scene.methane, scene.threshold_ppb) = ([], threshold_ppb)
+  scene.noise_ppb = F64(threshold_ppb * scene.rng.below(3)) / 30.0
+  scene.drift_ppb_per_s *= fastest / 2.0
+  scene.wait(20 + scene.rng.below(100))
+  scene.pass_leaks(300)
+  plumes = scene.finish()
+  for leak in scene.leaks {
     // If the background falls just as a leak ends, its last readings can be over a low threshold.
     own = plumes.filter(plume => leak.has_peak_of(plume))
     expect own.count(plume => plume.peak_excess_ppb > 60.0) == 1
@@ -333,32 +325,32 @@ test "within the advice on the threshold, no leak is lost" (seed: Int) {
 test "all air that's the threshold over the ambient limit is in a plume, however it got there" (
   seed: Int,
 ) {
-  var drive = Drive(seed, is_drift_steady: false)
-  drive.air_ppb = F64(4600 + drive.rng.below(500))
+  var scene = Scene(seed, is_drift_steady: false)
+  scene.air_ppb = F64(4600 + scene.rng.below(500))
   for _ in 0..4 {
-    drive.wait(drive.rng.below(200))
-    drive.pass_leaks(drive.rng.below(60))
-    drive.air_ppb += F64(drive.rng.below(200) - 100)
+    scene.wait(scene.rng.below(200))
+    scene.pass_leaks(scene.rng.below(60))
+    scene.air_ppb += F64(scene.rng.below(200) - 100)
   }
 
-  plumes = drive.finish()
+  plumes = scene.finish()
   expect plumes.all(plume => plume.background_ppb <= 5000.0)
-  for at, ppb in drive.methane {
-    time = at * drive.step_ms
+  for at, ppb in scene.methane {
+    time = at * scene.step_ms
     if ppb >= 5100.0 {
       expect plumes.any(plume => plume.start_ms <= time <= plume.end_ms)
     }
   }
 }
 
-fn Drive.ramp(edit self, seconds: Int, from_ppb: F64, to_ppb: F64) {
+fn Scene.ramp(edit self, seconds: Int, from_ppb: F64, to_ppb: F64) {
   for ms in 0..seconds * 1000 by @step_ms {
     @read(from_ppb + (to_ppb - from_ppb) * F64(ms) / F64(seconds * 1000))
   }
 }
 
 // Passes a plume on level air, whose last 100 ppb takes this long to fall, and then a brief leak.
-fn Drive.expect_leak_after_tail(edit self, tail_seconds: Int, leak_ppb: F64) {
+fn Scene.expect_leak_after_tail(edit self, tail_seconds: Int, leak_ppb: F64) {
   (@methane, @air_ppb, @drift_ppb_per_s) = ([], 2000.0, 0.0)
   peak_ppb = each(130.0, 800.0)
   @wait(60)
@@ -375,30 +367,30 @@ fn Drive.expect_leak_after_tail(edit self, tail_seconds: Int, leak_ppb: F64) {
 }
 
 test "a tail that falls clearly faster than a drift hides no leak of 130 ppb" (seed: Int) {
-  var drive = Drive(seed)
+  var scene = Scene(seed)
 
   // The most noise can make 4 ppb a second look like 3.
-  longest = if drive.noise_ppb > 3.0 { 20 } else { 25 }
-  drive.expect_leak_after_tail(longest - drive.rng.below(11), 130.0)
+  longest = if scene.noise_ppb > 3.0 { 20 } else { 25 }
+  scene.expect_leak_after_tail(longest - scene.rng.below(11), 130.0)
 }
 
 test "no tail hides a leak of 200 ppb" (seed: Int) {
-  var drive = Drive(seed)
-  drive.expect_leak_after_tail(10 + drive.rng.below(each(25, 100)), 200.0)
+  var scene = Scene(seed)
+  scene.expect_leak_after_tail(10 + scene.rng.below(each(25, 100)), 200.0)
 }
 
 // Each leak that begins after this time has a report that isn't shared with a step or another leak.
-fn Drive.expect_own_reports(self, plumes: [Plume], after_ms: Int) {
+fn Scene.expect_own_reports(self, plumes: [Plume], after_ms: Int) {
   for leak in @leaks.filter(leak => leak.start_ms > after_ms) {
     own = plumes.filter(plume => leak.has_peak_of(plume))
     expect own.size == 1 and own[0].ending != :leveled_off
-    expect own[0].start_ms >= leak.start_ms - 20_000 and own[0].end_ms <= leak.end_ms + 20_000
+    expect own[0].start_ms >= leak.start_ms - 20_000 and own[0].end_ms <= leak.end_ms() + 20_000
     expect (own[0].peak_excess_ppb - leak.height_ppb).abs() < 150.0
   }
 }
 
 // Steps up, and passes the first leak at the first reading after the step's time limit.
-fn Drive.expect_recovery(edit self, step_ppb: Int) {
+fn Scene.expect_recovery(edit self, step_ppb: Int) {
   limit_seconds = if step_ppb < 200 { 150 } else { 60 }
   @pass_leaks(40)
   @air_ppb += F64(step_ppb)
@@ -421,12 +413,12 @@ fn Drive.expect_recovery(edit self, step_ppb: Int) {
 }
 
 test "a step up that no leak interrupts is over in 60 s, or in 150 s if it's small" (seed: Int) {
-  var drive = Drive(seed)
-  drive.expect_recovery(1 + drive.rng.below(each(220, 800)))
+  var scene = Scene(seed)
+  scene.expect_recovery(1 + scene.rng.below(each(220, 800)))
 }
 
 test "that holds for every small step, on every drift" {
-  var drive = Drive {
+  var scene = Scene {
     rng: random.new(each(0..4)),
     step_ms: 1000,
     noise_ppb: each(0.0, 3.0, 6.0),
@@ -435,112 +427,112 @@ test "that holds for every small step, on every drift" {
     is_drift_steady: true,
   }
 
-  drive.wait(20)
-  drive.expect_recovery(5 * each(1..=44))
+  scene.wait(20)
+  scene.expect_recovery(5 * each(1..=44))
 }
 
 // In the first two of these drives, the step lands in a rise that the climb has already begun, and
 // spoils its first lull. In the last two, noise makes the lulls look like a faster climb.
 test "a small step on the fastest climb that's slow to level off still keeps the 150 s limit" {
-  var drive = Drive(each(164_486, 196_334, 102_354, 179_290))
-  drive.drift_ppb_per_s = 2.0
-  step_ppb = 1 + drive.rng.below(220)
-  drive.pass_leaks(40)
-  step_ms = drive.now_ms()
-  drive.air_ppb += F64(step_ppb)
-  drive.wait(60)
-  drive.read(0.0)
-  drive.pass_leaks(300)
-  plumes = drive.finish()
+  var scene = Scene(each(164_486, 196_334, 102_354, 179_290))
+  scene.drift_ppb_per_s = 2.0
+  step_ppb = 1 + scene.rng.below(220)
+  scene.pass_leaks(40)
+  step_ms = scene.now_ms()
+  scene.air_ppb += F64(step_ppb)
+  scene.wait(60)
+  scene.read(0.0)
+  scene.pass_leaks(300)
+  plumes = scene.finish()
 
   leveled = plumes.filter(plume => plume.ending == :leveled_off)
   expect leveled.size == 1 and leveled[0].end_ms < step_ms + 150_000
-  drive.expect_own_reports(plumes, leveled[0].end_ms)
+  scene.expect_own_reports(plumes, leveled[0].end_ms)
 }
 
 test "a step up is reported once, and from 150 s after it each leak has its own report" (
   seed: Int,
 ) {
-  var drive = Drive(seed)
-  drive.pass_leaks(40)
-  step_ms = drive.now_ms()
-  drive.air_ppb += [200.0, 300.0, 500.0, 800.0][drive.rng.below(4)]
-  drive.wait(drive.rng.below(50))
-  drive.pass_leaks(300)
-  plumes = drive.finish()
+  var scene = Scene(seed)
+  scene.pass_leaks(40)
+  step_ms = scene.now_ms()
+  scene.air_ppb += [200.0, 300.0, 500.0, 800.0][scene.rng.below(4)]
+  scene.wait(scene.rng.below(50))
+  scene.pass_leaks(300)
+  plumes = scene.finish()
 
-  expect drive.leaks_without_own_report(plumes)
+  expect scene.leaks_without_own_report(plumes)
       .count(leak => { not step_ms <= leak.start_ms < step_ms + 150_000 })
     == 0
-  drive.expect_own_reports(plumes, step_ms + 150_000)
+  scene.expect_own_reports(plumes, step_ms + 150_000)
 
   // On a falling drift, a small step may be gone before it has leveled off.
   leveled = plumes.count(plume => plume.ending == :leveled_off)
-  expect leveled == 1 or (leveled == 0 and drive.drift_ppb_per_s < 0.0)
-  expect drive.reports_without_leak(plumes).all(plume => {
+  expect leveled == 1 or (leveled == 0 and scene.drift_ppb_per_s < 0.0)
+  expect scene.reports_without_leak(plumes).all(plume => {
     step_ms - 10_000 <= plume.start_ms and plume.end_ms < step_ms + 150_000
   })
 }
 
 // A step this small may never reach the threshold, so it needn't be reported.
 test "a small step up is reported at most once, and the 150 s limit holds for it too" (seed: Int) {
-  var drive = Drive(seed)
-  drive.pass_leaks(40)
-  step_ms = drive.now_ms()
-  drive.air_ppb += F64(1 + drive.rng.below(200))
-  drive.wait(drive.rng.below(50))
-  drive.pass_leaks(300)
-  plumes = drive.finish()
-  drive.expect_own_reports(plumes, step_ms + 150_000)
+  var scene = Scene(seed)
+  scene.pass_leaks(40)
+  step_ms = scene.now_ms()
+  scene.air_ppb += F64(1 + scene.rng.below(200))
+  scene.wait(scene.rng.below(50))
+  scene.pass_leaks(300)
+  plumes = scene.finish()
+  scene.expect_own_reports(plumes, step_ms + 150_000)
 
-  steps = drive.reports_without_leak(plumes)
+  steps = scene.reports_without_leak(plumes)
   expect plumes.count(plume => plume.ending == :leveled_off) <= 1
   expect steps.all(plume => plume.end_ms < step_ms + 150_000)
 }
 
 test "from 11 s after the methane comes down, each leak is measured from the new air" (seed: Int) {
-  var drive = Drive(seed)
-  drive.pass_leaks(40)
-  fall_ppb = [60.0, 150.0, 400.0, 1000.0][drive.rng.below(4)]
+  var scene = Scene(seed)
+  scene.pass_leaks(40)
+  fall_ppb = [60.0, 150.0, 400.0, 1000.0][scene.rng.below(4)]
   was_waiting = each(false, true)
   if was_waiting {
-    drive.air_ppb += 600.0
-    drive.wait(80 + drive.rng.below(60))
-    drive.air_ppb -= 600.0
+    scene.air_ppb += 600.0
+    scene.wait(80 + scene.rng.below(60))
+    scene.air_ppb -= 600.0
   } else {
-    drive.air_ppb -= fall_ppb
+    scene.air_ppb -= fall_ppb
   }
 
-  fall_ms = drive.now_ms()
-  drive.wait(11 + drive.rng.below(10))
-  first = drive.leaks.size
-  drive.pass_leaks(100)
-  plumes = drive.finish()
-  expect drive.leaks_without_own_report(plumes).size == 0
+  fall_ms = scene.now_ms()
+  scene.wait(11 + scene.rng.below(10))
+  first = scene.leaks.size
+  scene.pass_leaks(100)
+  plumes = scene.finish()
+  expect scene.leaks_without_own_report(plumes).size == 0
 
   // A climb that the fall cuts short leaves a sharp crest.
-  others = drive.reports_without_leak(plumes).filter(plume => {
-    not (drive.drift_ppb_per_s > 0.0 and plume.peak_ms < fall_ms and plume.peak_excess_ppb < 150.0)
+  others = scene.reports_without_leak(plumes).filter(plume => {
+    not (scene.drift_ppb_per_s > 0.0 and plume.peak_ms < fall_ms and plume.peak_excess_ppb < 150.0)
   })
 
   expect others.map(plume => plume.ending) == List.filled(Int(was_waiting), Ending.leveled_off)
 
-  leak = drive.leaks[first]
+  leak = scene.leaks[first]
   plume = plumes.first_where(plume => leak.has_peak_of(plume)) else panic("it has a report")
-  allowed_ppb = if drive.drift_ppb_per_s == 0.0 { 2.0 * drive.noise_ppb } else { 150.0 }
+  allowed_ppb = if scene.drift_ppb_per_s == 0.0 { 2.0 * scene.noise_ppb } else { 150.0 }
   expect (plume.peak_excess_ppb - leak.height_ppb).abs() <= allowed_ppb
 }
 
 test "a dropout of up to 5 s is never followed by a plume" (seed: Int) {
-  var drive = Drive(seed)
-  drive.wait(20)
+  var scene = Scene(seed)
+  scene.wait(20)
   for _ in 0..12 {
-    depth_ppb = [150.0, 1000.0, 2000.0][drive.rng.below(3)]
-    for _ in 0..1000 * (1 + drive.rng.below(5)) by drive.step_ms { drive.read(-depth_ppb) }
-    drive.wait(40 + drive.rng.below(20))
+    depth_ppb = [150.0, 1000.0, 2000.0][scene.rng.below(3)]
+    for _ in 0..1000 * (1 + scene.rng.below(5)) by scene.step_ms { scene.read(-depth_ppb) }
+    scene.wait(40 + scene.rng.below(20))
   }
 
-  expect drive.finish(floor_ppb: each(1500, 0)) == []
+  expect scene.finish(floor_ppb: each(1500, 0)) == []
 }
 
 test "on level air, no dropout of up to 10 s is followed by a plume, however new the background is" {

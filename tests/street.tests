@@ -1,8 +1,6 @@
 // Writes the log of a drive along a street, through whatever air a test describes.
 
-import random
 import ../src/location { Location }
-import ../src/plume { Plume }
 import ../src/settings { Settings }
 import ./van { Entry, Input, Van }
 
@@ -14,26 +12,14 @@ pub fn leaking(leak_ppb: F64, methane: F64 = 2000.0, ethane: F64 = 2.0) -> Air {
   Air { methane: methane + leak_ppb, ethane: ethane + 0.03 * leak_ppb }
 }
 
-// A pointed or flat-topped leak, of at least 200 ppb and at most 10 s.
-pub data BriefLeak { start: F64, seconds: F64, height_ppb: F64, is_flat: Bool }
-
-pub fn BriefLeak.draw(edit rng: random.Rng, start: F64) -> BriefLeak {
-  BriefLeak {
-    start,
-    seconds: F64(2 + 2 * rng.below(5)),
-    height_ppb: [200.0, 250.0, 500.0, 4000.0][rng.below(4)],
-    is_flat: rng.below(2) == 0,
-  }
+// The methane as air replaces a calibration's gas, which fades with this time constant. It's pure
+// gas until `elapsed_seconds` is over 0.
+pub fn washing_out(gas_ppb: F64, air_ppb: F64, elapsed_seconds: F64, fade_seconds: F64) -> F64 {
+  air_ppb + (gas_ppb - air_ppb) * (-max(0.0, elapsed_seconds) / fade_seconds).exp()
 }
 
-pub fn BriefLeak.ppb_at(self, t: F64) -> F64 {
-  share = (t - @start) / @seconds
-  if not 0.0 <= share < 1.0 { return 0.0 }
-  if @is_flat { @height_ppb } else { @height_ppb * (1.0 - (2.0 * share - 1.0).abs()) }
-}
-
-pub fn BriefLeak.has_peak_of(self, plume: Plume) -> Bool {
-  @ppb_at(F64(plume.peak_ms) / 1000.0) > 0.0
+pub fn to_ms(seconds: F64) -> Int {
+  (seconds * 1000.0).round().to_int() else panic("it's a time")
 }
 
 // Both of its marks are entered just after the readings of `told_at`. All three are in seconds.

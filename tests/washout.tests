@@ -2,24 +2,26 @@
 
 import random
 import ../src/settings { Settings }
-import ./by_hand { level, start }
-import ./street { BriefLeak, Calibration, Street, leaking }
+import ./by_hand { level, methane_in, start }
+import ./leak { Leak }
+import ./street { Calibration, Street, leaking, to_ms, washing_out }
 import ./van { Entry, Van, drive }
 
-fn calibration_told_at(second: Int) -> Calibration {
-  Calibration { begin: 100, end: 160, told_at: second }
+// A street with a calibration from 100 s to 160 s, which is made known at this second.
+fn calibrated(told_at: Int, step_ms: Int = 1000) -> Street {
+  Street { step_ms, calibrations: [Calibration { begin: 100, end: 160, told_at }] }
 }
 
 // The methane around that calibration if it has zero gas, which fades with this time constant.
-fn washing_out(t: F64, fade_seconds: F64 = 20.0) -> F64 {
-  if t < 100.0 { 2000.0 } else { 2000.0 - 2000.0 * (min(0.0, 160.0 - t) / fade_seconds).exp() }
+fn zero_gas(t: F64, fade_seconds: F64 = 20.0) -> F64 {
+  if t < 100.0 { 2000.0 } else { washing_out(0.0, 2000.0, t - 160.0, fade_seconds) }
 }
 
 test "two readings that are a little off don't make a wash-out a plume, or a leak a sewer" {
   has_leak = each(false, true)
-  found = Street { step_ms: 100, calibrations: [calibration_told_at(100)] }.drive(t => {
+  found = calibrated(told_at: 100, step_ms: 100).drive(t => {
     error = if t == 190.1 { 11.0 } else if t == 190.2 { -11.0 } else { 0.0 }
-    leaking(if has_leak and 270.0 <= t < 273.0 { 500.0 } else { 0.0 }, washing_out(t) + error)
+    leaking(if has_leak and 270.0 <= t < 273.0 { 500.0 } else { 0.0 }, zero_gas(t) + error)
   })
 
   if has_leak {
@@ -30,15 +32,15 @@ test "two readings that are a little off don't make a wash-out a plume, or a lea
 }
 
 test "a leak in a wash-out isn't followed by a false plume" {
-  found = Street { calibrations: [calibration_told_at(100)] }.drive(t => {
-    leaking(if t == 200.0 { 500.0 } else { 0.0 }, washing_out(t))
+  found = calibrated(told_at: 100).drive(t => {
+    leaking(if t == 200.0 { 500.0 } else { 0.0 }, zero_gas(t))
   })
 
   expect found.peaks_ms().filter(time => time != 200_000) == []
 }
 
 test "that leak is found if the zero gas was gone at once" {
-  found = Street { calibrations: [calibration_told_at(100)] }.drive(t => {
+  found = calibrated(told_at: 100).drive(t => {
     leaking(if t == 200.0 { 500.0 } else { 0.0 }, if 100.0 <= t <= 160.0 { 0.0 } else { 2000.0 })
   })
 
@@ -52,19 +54,16 @@ test "no noise of up to 6 ppb, and no brief leak, makes a wash-out count as air"
   // These are the limits that README.md gives.
   fade_seconds = F64(1 + rng.below(if is_late { 25 } else { 30 }))
   noise_ppb = each(0.0, 6.0)
-  leak = BriefLeak.draw(edit rng, start: 180.0 + 80.0 * rng.float())
+  leak = Leak.draw_brief(edit rng, start_ms: to_ms(180.0 + 80.0 * rng.float()))
   told_at = if is_late { 230 + rng.below(160) } else { 100 }
-  found = Street {
-    step_ms: [1000, 1000, 500, 100][rng.below(4)],
-    calibrations: [calibration_told_at(told_at)],
-  }.drive(t => {
-    leaking(leak.ppb_at(t), washing_out(t, fade_seconds) + noise_ppb * rng.normal())
+  found = calibrated(told_at, step_ms: [1000, 1000, 500, 100][rng.below(4)]).drive(t => {
+    leaking(leak.ppb_at(to_ms(t)), zero_gas(t, fade_seconds) + noise_ppb * rng.normal())
   })
 
   // The leak may be missed. If it isn't, the climb mustn't be measured with it.
   plumes = if is_late { found.listed() } else { found.plumes }
-  over_by_ms = 1000.0 * (leak.start + leak.seconds + 20.0)
-  expect plumes.filter(plume => not leak.has_peak_of(plume) or F64(plume.end_ms) > over_by_ms) == []
+  over_by_ms = leak.end_ms() + 20_000
+  expect plumes.filter(plume => not leak.has_peak_of(plume) or plume.end_ms > over_by_ms) == []
   expect plumes.all(plume => plume.background_ppb >= 1750.0 or plume.ethane_ratio is none)
 }
 
@@ -72,24 +71,17 @@ test "without a leak, a much slower wash-out gives no report either" (seed: Int)
   var rng = random.new(seed)
   fade_seconds = F64(25 + rng.below(36))
   told_at = each(100, 161 + rng.below(230))
-  found = Street {
-    step_ms: [1000, 1000, 500, 100][rng.below(4)],
-    calibrations: [calibration_told_at(told_at)],
-  }.drive(t => {
-    leaking(0.0, washing_out(t, fade_seconds) + 6.0 * rng.normal())
-  })
+  found = calibrated(told_at, step_ms: [1000, 1000, 500, 100][rng.below(4)])
+    .drive(t => { leaking(0.0, zero_gas(t, fade_seconds) + 6.0 * rng.normal()) })
 
   expect found.sites() == []
 }
 
 test "on noisy air that isn't washing out, a brief leak just after the flush is found" (seed: Int) {
   var rng = random.new(seed)
-  leak = BriefLeak.draw(edit rng, start: F64(193 + rng.below(30)))
-  found = Street {
-    step_ms: [1000, 1000, 500, 100][rng.below(4)],
-    calibrations: [calibration_told_at(100)],
-  }.drive(t => {
-    leaking(leak.ppb_at(t), washing_out(t, 1.0) + 6.0 * rng.normal())
+  leak = Leak.draw_brief(edit rng, start_ms: 1000 * (193 + rng.below(30)))
+  found = calibrated(told_at: 100, step_ms: [1000, 1000, 500, 100][rng.below(4)]).drive(t => {
+    leaking(leak.ppb_at(to_ms(t)), zero_gas(t, 1.0) + 6.0 * rng.normal())
   })
 
   expect found.plumes is [only] and leak.has_peak_of(only)
@@ -98,10 +90,7 @@ test "on noisy air that isn't washing out, a brief leak just after the flush is 
 test "span gas that outlasts the flush isn't a leak" {
   var van = start()
   expect van.calibrate(0, 10_000) == :in_time
-  for second in 0..300 {
-    van.push(second * 1000, :methane(2000.0 + 100_000.0 * (F64(-second) / 20.0).exp()))
-  }
-
+  van.play(methane_in(0, 300, t => washing_out(102_000.0, 2000.0, F64(t), 20.0)))
   expect van.finish().is_empty()
 }
 
@@ -111,12 +100,7 @@ test "zero gas that outlasts the flush isn't followed by a leak" {
   var van = start()
   expect van.calibrate(60_000, 100_000) == :in_time
   van.play(level(0, 60, 2000.0))
-  van.play(level(60, pure_until, 0.5))
-  for second in pure_until..400 {
-    left = (F64(pure_until - second) / fade_seconds).exp()
-    van.play(level(second, second + 1, 2000.5 - 2000.0 * left))
-  }
-
+  van.play(methane_in(60, 400, t => washing_out(0.5, 2000.5, F64(t - pure_until), fade_seconds)))
   expect van.finish() == []
 }
 
@@ -152,10 +136,10 @@ test "however slowly a calibration's gas washes out, only the leak after it is r
 
   step_ms = [1000, 500, 100][rng.below(3)]
   for time in 0..leak_ms + 30_000 by step_ms {
-    left = (F64(min(0, pure_until_ms - time)) / F64(fade_ms)).exp()
-    level = if time < begin_ms { 2200.0 } else { air_ppb + (gas_ppb - air_ppb) * left }
+    mixed = washing_out(gas_ppb, air_ppb, F64(time - pure_until_ms) / 1000.0, F64(fade_ms) / 1000.0)
+    ppb = if time < begin_ms { 2200.0 } else { mixed }
     leak = F64(max(0, 500 - (time - leak_ms).abs() / 4))
-    entries.push(Entry { time, input: :methane(level + leak + 2.0 * noise_ppb * rng.float()) })
+    entries.push(Entry { time, input: :methane(ppb + leak + 2.0 * noise_ppb * rng.float()) })
   }
 
   expect drive(entries).peaks_ms() == [leak_ms]
@@ -168,10 +152,9 @@ test "zero gas that's washing out gives no report once its calibration is known,
   fade_seconds = each(5.0, 20.0, 25.0, 30.0, 40.0)
   told_at = end + 4 * each(0..40)
 
-  methane = List.filled_by(500, second => {
-    left = if second < begin { 0.0 } else { (F64(min(0, end - second)) / fade_seconds).exp() }
-    leak = if second == 450 { 500.0 } else { 0.0 }
-    Entry { time: second * 1000, input: :methane(2000.5 - 2000.0 * left + leak) }
+  methane = methane_in(0, 500, t => {
+    air = if t < begin { 2000.5 } else { washing_out(0.5, 2000.5, F64(t - end), fade_seconds) }
+    air + if t == 450 { 500.0 } else { 0.0 }
   })
 
   var van = Van(settings)
@@ -187,13 +170,12 @@ test "the climb out of zero gas leaves the list once its calibration is known, a
   has_gap = each(false, true)
   is_live = each(false, true)
   var van = Van(Settings.typical(each(0, 4000)), is_live)
-  for second in 0..500 {
-    left = if second < 60 { 0.0 } else { (F64(min(0, 120 - second)) / 30.0).exp() }
-    later = if second == 450 { 500.0 } else if has_gap and 210 <= second < 225 { -1e4 } else { 0.0 }
-    dip = if has_gap and 225 <= second < 245 { F64(10 * (second - 245)) } else { 0.0 }
-    ppb = 2000.5 - 2000.0 * left + later + dip
-    van.play([Entry { time: second * 1000, input: :methane(ppb) }])
-  }
+  van.play(methane_in(0, 500, t => {
+    air = if t < 60 { 2000.5 } else { washing_out(0.5, 2000.5, F64(t - 120), 30.0) }
+    later = if t == 450 { 500.0 } else if has_gap and 210 <= t < 225 { -1e4 } else { 0.0 }
+    dip = if has_gap and 225 <= t < 245 { F64(10 * (t - 245)) } else { 0.0 }
+    air + later + dip
+  }))
 
   _ = van.ask()
   expect van.listed().any(plume => 155_000 < plume.start_ms < 200_000)
