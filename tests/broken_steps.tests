@@ -1,7 +1,8 @@
-// Tests steps in the background that gaps or dropouts keep breaking.
+// Tests steps in the background that gaps, dropouts or a calibration break.
 
 import random
-import ./street { Air, Street, leaking, to_ms }
+import ../src/plume { Ending }
+import ./street { Air, Calibration, Street, leaking, to_ms }
 import ./van { Van }
 
 test "a step levels off though the analyzer pauses or drops out every minute" {
@@ -22,6 +23,34 @@ test "a step levels off though the analyzer pauses or drops out every minute" {
 
   pieces = found.plumes.filter(plume => plume != leak)
   expect pieces.all(plume => plume.end_ms <= 250_000) and pieces.last()?.ending == :leveled_off
+}
+
+// A step of 300 ppb from 100 s on, which dips to this level every 50 s.
+fn dipping_step(dip_ppb: F64) -> List<(Int, Int, Ending)> {
+  found = Street {}.drive(t => {
+    step_ppb = if to_ms(t) % 50_000 == 49_000 { dip_ppb } else { 2300.0 }
+    leaking(0.0, if t < 100.0 { 2000.0 } else { step_ppb })
+  })
+
+  found.plumes.map(plume => (plume.start_ms / 1000, plume.end_ms / 1000, plume.ending))
+}
+
+test "a dip that stops within the edge of the old background is clean air, and a deeper one isn't" {
+  expect dipping_step(1980.0)
+    == List.filled_by(6, at => (100 + 50 * at, 148 + 50 * at, Ending.background))
+  expect dipping_step(1979.0) == [(100, 148, :background), (150, 159, :leveled_off)]
+}
+
+test "a step that a calibration cuts off isn't a possible step, and is the background after it" {
+  found = Street { calibrations: [Calibration { begin: 100, end: 160, told_at: 100 }] }.drive(t => {
+    leaking(if t == 250.0 { 500.0 } else { 0.0 }, if t < 70.0 { 2000.0 } else { 2300.0 })
+  })
+
+  [step, leak] = found.plumes else panic("there are two plumes")
+  expect (step.start_ms, step.end_ms, step.ending) == (70_000, 99_000, :calibration)
+  expect (leak.background_ppb, leak.ethane_ratio) == (2300.0, some(0.03))
+  expect found.outline() == ["pipeline at 42.0250", "unsure at 42.0070"]
+  expect not found.sites()[1].is_possible_step
 }
 
 // What the analyzer may read when it fails. A dropout under the floor is refused.

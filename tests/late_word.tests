@@ -5,7 +5,7 @@ import ../src/plume { Plume }
 import ../src/settings { Settings }
 import ./by_hand { hose_ms, level, methane_in, one_plume, start }
 import ./random_drive { Drive, random_drive }
-import ./street { Air, Calibration, Street, leaking, washing_out }
+import ./street { Air, Calibration, Street, between, leaking, north, washing_out }
 import ./van { Entry, Van, drive }
 
 fn calibration_told_at(second: Int) -> Calibration {
@@ -205,4 +205,16 @@ test "however late calibrations are, each plume is listed once unless it overlap
     listed = van.listed().map(plume => plume.peak_ms)
     expect listed.sorted() == sound.map(plume => plume.peak_ms)
   }
+}
+
+test "a calibration whose end is entered late hides the leaks until then" {
+  log = Street {}.log(t => leaking(if t == 220.0 or t == 300.0 { 500.0 } else { 0.0 }), north)
+  var van = Van()
+  van.play(between(log, 0, 100))
+  expect van.survey.begin_calibration(100_000) == :in_time
+  van.play(between(log, 100, 251))
+  expect van.push(160_000, :end_calibration) succeeds
+  van.play(between(log, 251, 400))
+  _ = van.finish()
+  expect van.plumes.map(plume => (plume.peak_ms, plume.source)) == [(300_000, :pipeline)]
 }

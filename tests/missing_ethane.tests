@@ -1,6 +1,7 @@
 // Tests the ratios of plumes that are missing some of their ethane readings.
 
 import random
+import ../src/plume { Plume }
 import ../src/settings { Settings }
 import ./by_hand { hose_ms, one_plume, start }
 import ./leak { Leak }
@@ -26,6 +27,24 @@ test "a sharp peak whose ethane is all missing has no ratio, though its broad ba
 
 test "one missing reading in that peak leaves the ratio as it was" {
   expect ratio_without(101.0, 101.0) == 0.03
+}
+
+// A peak of two readings on that base, which has no ethane for those two.
+fn peak_without_ethane(peak_ppb: F64) -> Plume {
+  found = Street {}.drive(t => {
+    if 100.0 <= t <= 101.0 { return Air { ..leaking(peak_ppb), ethane: none } }
+    leaking(if 93.0 <= t <= 110.0 { 150.0 } else { 0.0 })
+  })
+
+  [plume] = found.plumes else panic("the leak is one plume")
+  plume
+}
+
+test "a ratio is given until missing ethane could have put it out by half" {
+  kept = peak_without_ethane(1450.0)
+  expect kept.ethane_ratio == 81.0 / 5300.0 and kept.source == :pipeline
+  doubted = peak_without_ethane(1500.0)
+  expect doubted.ethane_ratio == none and doubted.source == :unsure
 }
 
 test "a peak's missing ethane counts as missing, though the methane after it is missing too" {

@@ -4,7 +4,7 @@ import random
 import ../src/settings { Settings }
 import ./by_hand { level, methane_in, start }
 import ./leak { Leak }
-import ./street { Calibration, Street, leaking, to_ms, washing_out }
+import ./street { Calibration, Street, leaking, north, to_ms, washing_out }
 import ./van { Entry, Van, drive }
 
 // A street with a calibration from 100 s to 160 s, which is made known at this second.
@@ -182,4 +182,34 @@ test "the climb out of zero gas leaves the list once its calibration is known, a
   expect van.calibrate(60_000, 120_000) == :late
   expect van.listed().all(plume => plume.start_ms > 200_000)
   expect van.sites().any(site => site.peak_excess_ppb > 490.0 and site.peak_ms > 440_000)
+}
+
+test "a plume just after a flush is handed out 10 s later than one that's well after it" {
+  (leak, due) = each((195, 217), (300, 312))
+  log = calibrated(told_at: 100).log(t => leaking(if t == F64(leak) { 500.0 } else { 0.0 }), north)
+  methane_at_due =
+    log.find(Entry { time: due * 1000, input: :methane(2000.0) }) else panic("it's read")
+  var van = Van()
+  van.play(log[..methane_at_due])
+  expect van.plumes == []
+  van.play(log[methane_at_due..=methane_at_due])
+  expect van.peaks_ms() == [leak * 1000]
+}
+
+test "a long leak just after the flush is reported whole" {
+  found =
+    calibrated(told_at: 100).drive(t => leaking(if 195.0 <= t <= 219.0 { 500.0 } else { 0.0 }))
+  expect found.plumes.map(p => (p.start_ms, p.end_ms, p.background_ppb, p.ethane_ratio))
+    == [(195_000, 219_000, 2000.0, some(0.03))]
+}
+
+test "each of two wash-outs hides the leak in it, and not the one after it" {
+  calibrations = [100, 500].map(begin => Calibration { begin, end: begin + 60, told_at: begin })
+  found = Street { seconds: 800, calibrations }.drive(t => {
+    in_lap = if t < 400.0 { t } else { t - 400.0 }
+    leaking(if in_lap == 200.0 or in_lap == 380.0 { 500.0 } else { 0.0 }, zero_gas(in_lap).round())
+  })
+
+  expect found.plumes.map(p => (p.peak_ms, p.background_ppb, p.ethane_ratio))
+    == [(380_000, 2000.0, some(0.03)), (780_000, 2000.0, some(0.03))]
 }
