@@ -8,13 +8,13 @@ import ./src/background { Stamps }
 import ./src/calibrations { BadMark, Period }
 import ./src/detector { Detector }
 import ./src/ledger { Span }
+import ./src/leftover { Refill, traced_back }
 import ./src/location { Location }
 import ./src/plume { Plume }
 import ./src/settings { BadSetting, Settings, ValidSettings }
 import ./src/sites { Site, are_apart, count_at, lie_around, list_sites }
 import ./src/stream { Stream }
 import ./src/units { Ppt, Sample, Stamp, day_ms, max_stamp, ppt_per_ppb, pure_gas_ppb, to_ppb }
-import ./src/washout { Refill, traced_back }
 
 // Why a call was refused. A refused call changes nothing, so the survey can go on.
 pub type Refusal =
@@ -339,7 +339,7 @@ export fn Survey.next_plume(edit self) -> Plume? {
   claim identical(@aligner.positions.history, old @aligner.positions.history)
 
   // A notice comes between calls, so it can only be late for a refill that has already begun.
-  refill = @aligner.refill
+  refill = @aligner.leftover.refill
 
   // The gap that ends a plume can begin another refill, so this is the one before each event.
   var last_refill = refill
@@ -366,7 +366,7 @@ export fn Survey.next_plume(edit self) -> Plume? {
       return hand_out(edit @reports, sound, last_refill)
     }
 
-    last_refill = @aligner.refill
+    last_refill = @aligner.leftover.refill
     spec first = @first_held()
   }
 
@@ -459,7 +459,7 @@ export fn Survey.background_ppb(self) -> F64? {
 
 spec fn may_be_calibration_gas(span: Span, aligner: Aligner) -> Bool {
   delay_ms = aligner.settings.methane_delay_ms
-  earliest = traced_back(span.first + delay_ms, aligner.refill)
+  earliest = traced_back(span.first + delay_ms, aligner.leftover.refill)
   aligner.calibrations.spoils(earliest, span.last + delay_ms)
 }
 

@@ -1,11 +1,12 @@
 // Queues the streams, and turns each methane reading into a sample at its inlet time.
 
 import ./calibrations { Calibrations }
+import ./climb { outlook_ms }
+import ./leftover { Leftover, traced_back }
 import ./location { Location }
 import ./settings { ValidSettings }
 import ./stream { Reading, Stream, count_before }
-import ./units { Bounds, Ethane, InletTime, Ppt, Sample, Stamp, ppt_per_ppb }
-import ./washout { Climb, Refill, begins_climb, falls_from, is_refilling, outlook_ms, traced_back }
+import ./units { Bounds, Ethane, InletTime, Ppt, Sample, Stamp }
 
 pub type Event = air(Sample) | calibration
 
@@ -18,17 +19,7 @@ pub type Aligner {
   // A position is none where the receiver said that it had no fix.
   pub readonly positions: Stream<Location?> = Stream.new(),
   pub readonly calibrations: Calibrations,
-  // How many calibrations have been dealt with.
-  announced: Size = 0,
-  // Whether no air has been passed on since the last calibration.
-  is_flushing: Bool = false,
-  // The stamp of the latest reading that began a climb, and so prolonged a flush.
-  climbed_at: Stamp? = none,
-  // The stamp of the first methane reading since the latest gap.
-  resumed_at: Stamp = 0,
-  // The latest refill that was passed on as air, in case word of its calibration comes late.
-  pub readonly refill: Refill? = none,
-  climb: Climb? = none,
+  pub readonly leftover: Leftover = Leftover.new(),
   // The stamp of the last methane reading that was passed on.
   pub readonly previous_stamp: Stamp? = none,
   // The stamp of the latest ethane reading that has gone into a sample.
@@ -60,8 +51,8 @@ pub type Aligner {
     @previous_stamp is not none
       and stamp <= @aligned_until() + @settings.ethane_delay_ms + @settings.max_gap_ms
   }
-  claim @announced <= @calibrations.periods.size
-  claim if @is_flushing { not @calibrations.periods.is_empty() }
+  claim @leftover.announced <= @calibrations.periods.size
+  claim if @leftover.is_flushing { not @calibrations.periods.is_empty() }
   claim @positions.reaches_back_to(@aligned_until())
   claim @ethane.reaches_back_to(@aligned_until() + @settings.ethane_delay_ms)
   // A reading waits until every position and ethane reading that could bear on it is due.
@@ -101,7 +92,8 @@ pub spec fn Aligner.is_overdue(self, stamp: Int) -> Bool {
 pub spec fn Aligner.is_waiting(self) -> Bool {
   oldest = @methane.queue.items().first() else return true
   delay_ms = max(0, @settings.ethane_delay_ms - @settings.methane_delay_ms)
-  ahead_ms = max(@settings.max_gap_ms, if @is_flushing { 2 * @settings.lull_ms } else { 0 })
+  ahead_ms =
+    max(@settings.max_gap_ms, if @leftover.is_flushing { 2 * @settings.lull_ms } else { 0 })
   not @is_finished
     and (@methane.newest else -1) <= oldest.stamp + delay_ms + ahead_ms + @settings.max_lag_ms
 }
@@ -169,83 +161,42 @@ pub fn Aligner.next_event(edit self, learned_since: InletTime?) -> Event? {
   claim (result is none) == (old self).is_waiting()
   claim if result is some(:calibration) {
     oldest = (old @methane).queue.items()[0]
-    (@announced > old @announced and identical(@aligned, old @aligned))
+    (@leftover.announced > old @leftover.announced and identical(@aligned, old @aligned))
       or @calibrations.spoils(oldest.stamp, oldest.stamp)
-      or (old @is_flushing and not (old self).is_plain_air(oldest))
-      or (old @is_flushing
-        and old @climbed_at is some(stamp)
+      or (old @leftover.is_flushing and not (old self).is_plain_air(oldest))
+      or (old @leftover.is_flushing
+        and old @leftover.climbed_at is some(stamp)
         and oldest.stamp <= stamp + @settings.lull_ms)
   }
 
-  claim if @climbed_at != old @climbed_at {
+  claim if @leftover.climbed_at != old @leftover.climbed_at {
     oldest = (old @methane).queue.items()[0]
-    @climbed_at == oldest.stamp and not (old self).is_plain_air(oldest)
+    @leftover.climbed_at == oldest.stamp and not (old self).is_plain_air(oldest)
   }
 
   // A calibration that was over before the background was learned interrupts nothing.
   claim if result is some(:calibration)
-      and not old @is_flushing
+      and not old @leftover.is_flushing
       and learned_since is some(time)
       and time <= (old self).aligned_until() {
-    earliest = traced_back(time + @settings.methane_delay_ms, old @refill)
+    earliest = traced_back(time + @settings.methane_delay_ms, old @leftover.refill)
     @calibrations.spoils(earliest, (old @methane).queue.items()[0].stamp)
   }
 
-  claim if result is some(:air(_)) { not @is_flushing }
+  claim if result is some(:air(_)) { not @leftover.is_flushing }
 
   reading = try @methane.queue.first()
-  oldest = reading.stamp
-  if not @is_finished and try @methane.newest <= oldest + @wait_ms() { return none }
+  if not @is_finished and try @methane.newest <= reading.stamp + @wait_ms() { return none }
 
-  // A calibration counts even if it has no readings, or was only made known after they'd gone. But
-  // if all of the background is from after it, starting again would only lose a plume.
-  begun = @calibrations.begun_by(oldest)
-  if begun > @announced {
-    @announced = begun
-    since = learned_since.map(time => time + @settings.methane_delay_ms) else 0
-    if @calibrations.spoils(traced_back(since, @refill), oldest) {
-      @is_flushing = true
-      return :calibration
-    }
-  }
+  since = learned_since.map(time => time + @settings.methane_delay_ms) else 0
+  if @leftover.starts_flush(@calibrations, since, reading.stamp) { return :calibration }
 
-  if not (@previous_stamp is some(previous) and oldest - previous <= @settings.max_gap_ms) {
-    @resumed_at = oldest
-  }
-
-  @is_flushing = @calibrations.spoils(oldest, oldest) or (@is_flushing and @follow_washout(reading))
-  if @is_flushing { @climb = none } else { @follow_refill(reading) }
+  is_gas = @leftover.drops_oldest(@methane, @previous_stamp, @calibrations, @settings)
   sample = @align_oldest()
-  if @is_flushing { return :calibration }
+  if is_gas { return :calibration }
 
   @air = proof_only(@air + [sample])
   :air(sample)
-}
-
-// Returns whether a reading after the flush may still be the calibration's gas. A wash-out lasts
-// until no climb has begun for `lull_ms`, so that no one reading can end it.
-fn Aligner.follow_washout(edit self, next: Reading<Ppt>) -> Bool {
-  ahead = @readings_after(next.stamp)
-  if begins_climb(next, ahead, @settings) { @climbed_at = next.stamp }
-  if @climbed_at is some(stamp) and next.stamp <= stamp + @settings.lull_ms { return true }
-  if next.value > @settings.ambient_limit_ppb * ppt_per_ppb { return true }
-
-  // A climb that only shows later is a plume's, unless there's a sign of zero gas or of a leak.
-  may_be_hidden =
-    next.stamp <= @resumed_at + outlook_ms(@settings) or falls_from(next, ahead, @settings)
-  may_be_hidden and is_refilling(next, ahead, @settings)
-}
-
-// Begins a refill if the methane comes back from a gap climbing, and extends it while that goes on.
-fn Aligner.follow_refill(edit self, next: Reading<Ppt>) {
-  if next.stamp == @resumed_at and not (@climb is some(open) and open.is_unbroken()) {
-    @climb = Climb.new(@previous_stamp else 0)
-  }
-
-  var climb = @climb.take() else return
-  ahead = @readings_after(next.stamp)
-  if climb.add(next, ahead, @settings) is some(refill) { @refill = refill }
-  if not climb.is_over_by((ahead.last() else next).stamp, @settings) { @climb = climb }
 }
 
 fn Aligner.align_oldest(edit self) -> Sample {
@@ -298,27 +249,10 @@ fn Aligner.align_oldest(edit self) -> Sample {
   sample
 }
 
-// The methane of the next `outlook_ms`, up to any calibration.
-fn Aligner.readings_after(self, stamp: Stamp) -> List<Reading<Ppt>> {
-  claim every reading in result {
-    stamp < reading.stamp <= stamp + outlook_ms(@settings) and @methane.queue.items().has(reading)
-  }
-
-  var ahead = List<Reading<Ppt>>()
-  for reading in @methane.queue {
-    if reading.stamp > stamp + outlook_ms(@settings) or @calibrations.spoils(stamp, reading.stamp) {
-      break
-    }
-
-    if reading.stamp > stamp { ahead.push(reading) }
-  }
-
-  ahead
-}
-
 // Only the methane's clock ends the wait, so a stream that has died can't hold up a report.
 fn Aligner.wait_ms(self) -> Int {
-  ahead_ms = max(@settings.max_gap_ms, if @is_flushing { outlook_ms(@settings) } else { 0 })
+  ahead_ms =
+    max(@settings.max_gap_ms, if @leftover.is_flushing { outlook_ms(@settings) } else { 0 })
   ethane_behind_ms(@settings) + ahead_ms + @settings.max_lag_ms
 }
 

@@ -1,59 +1,20 @@
-// Recognizes calibration gas that has outlasted the time that's allowed for it. Span gas would be
-// reported as a cloud. Zero gas would become the background, and the air after it a plume.
+// Recognizes a climb: the shape that the methane has as air replaces zero gas. This only looks at
+// the readings. leftover.stet decides what a climb means.
 
 import ./lull { is_within_drift }
 import ./settings { ValidSettings }
 import ./stream { Reading }
-import ./units { Ppt, Stamp, ppt_per_ppb }
+import ./units { Ppt, ppt_per_ppb }
 
-// A gap in the methane and the climb after it, which is all that shows of refused zero gas.
-pub data Refill { since: Stamp, until: Stamp }
-
-// Air that's part of a refill may have gas in it from any time since the gap began.
-pub fn traced_back(stamp: Int, latest: Refill?) -> Int {
-  if latest is some(refill) and refill.since <= stamp <= refill.until {
-    refill.since
-  } else {
-    stamp
-  }
-}
-
-// The methane since a gap, for as long as it may be a refill. Outside a flush, a reading is passed
-// on before all of its `outlook_ms` has come, so one whose climb a leak hides is judged again.
-pub type Climb { since: Stamp, unproven: List<Reading<Ppt>> = [] }
-
-pub fn Climb.new(since: Stamp) -> Climb { Climb { since } }
-
-// Whether every reading so far is part of the refill.
-pub fn Climb.is_unbroken(self) -> Bool { @unproven.is_empty() }
-
-// Whether a reading has had its whole outlook by this time, and isn't part of the refill.
-pub fn Climb.is_over_by(self, stamp: Stamp, settings: ValidSettings) -> Bool {
-  @unproven.first() is some(first) and stamp - first.stamp >= outlook_ms(settings)
-}
-
-// Takes the next reading, and returns the refill if that has grown.
-pub fn Climb.add(
-  edit self,
-  next: Reading<Ppt>,
-  ahead: [Reading<Ppt>],
-  settings: ValidSettings,
-) -> Refill? {
-  @unproven.push(next)
-  var refill: Refill? = none
-  while @unproven.first() is some(first) and is_refilling(first, @unproven[1..] + ahead, settings) {
-    refill = Refill { since: @since, until: first.stamp }
-    @unproven.remove(0)
-  }
-
-  refill
-}
-
-// How much of the methane after a reading shows whether it's in a wash-out.
+// How much of the methane after a reading shows whether it's in a climb.
 pub fn outlook_ms(settings: ValidSettings) -> Int { 2 * settings.lull_ms }
 
 // Whether a climb begins at `first`, or `lull_ms` later, when any brief leak there is over.
-pub fn is_refilling(first: Reading<Ppt>, ahead: [Reading<Ppt>], settings: ValidSettings) -> Bool {
+pub fn climbs_past_any_leak(
+  first: Reading<Ppt>,
+  ahead: [Reading<Ppt>],
+  settings: ValidSettings,
+) -> Bool {
   outlook = up_to(first.stamp + outlook_ms(settings), ahead)
   if begins_climb(first, outlook, settings) { return true }
 
