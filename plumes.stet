@@ -4,14 +4,14 @@
 must not panic
 
 import ./src/aligner { Aligner }
-import ./src/background { Stamps }
 import ./src/calibrations { BadMark, Period }
 import ./src/detector { Detector }
+import ./src/late_word { Hindsight, Report, discard_ratios, is_spoiled }
 import ./src/ledger { Span }
-import ./src/leftover { Refill, traced_back }
+import ./src/leftover { traced_back }
 import ./src/location { Location }
 import ./src/plume { Plume }
-import ./src/settings { BadSetting, Settings, ValidSettings }
+import ./src/settings { BadSetting, Settings }
 import ./src/sites { Site, are_apart, count_at, lie_around, list_sites }
 import ./src/stream { Stream }
 import ./src/units { Ppt, Sample, Stamp, day_ms, max_stamp, ppt_per_ppb, pure_gas_ppb, to_ppb }
@@ -42,9 +42,6 @@ pub type Notice =
   // ethane ratio if its `end_ms` plus `ethane_delay_ms` and `max_gap_ms` does. `sites` allows
   // for the calibration by itself.
   | late
-
-// A plume that was handed out, with the refill that it may have begun in.
-type Report { plume: Plume, refill: Refill? }
 
 // One drive. Times are milliseconds on any one clock that all the streams share.
 //
@@ -318,10 +315,10 @@ export fn Survey.next_plume(edit self) -> Plume? {
   }
 
   // **Every plume that the detector finds is reported, with or without a fix,** unless it overlaps
-  // a calibration, or began in the climb out of one's zero gas.
+  // a calibration, or began in the refill after one.
   spec found_before = (old @detector).ledger.plumes.size
   claim every at in found_before..@detector.ledger.plumes.size - Int(result is not none) {
-    may_be_calibration_gas(@detector.ledger.plumes[at], old @aligner)
+    span_may_be_gas(@detector.ledger.plumes[at], old @aligner)
   }
 
   // The list of sites is made from just the plumes that were handed out.
@@ -338,45 +335,39 @@ export fn Survey.next_plume(edit self) -> Plume? {
   claim identical(@aligner.ethane.history, old @aligner.ethane.history)
   claim identical(@aligner.positions.history, old @aligner.positions.history)
 
-  // A notice comes between calls, so it can only be late for a refill that has already begun.
-  refill = @aligner.leftover.refill
-
-  // The gap that ends a plume can begin another refill, so this is the one before each event.
-  var last_refill = refill
+  hindsight = Hindsight { refill: @aligner.leftover.refill, unwarned_until: @unwarned_until }
   spec var first = @first_held()
-  while @aligner.next_event(@detector.ledger.background.since()) is some(event) {
+  loop {
     invariant first == @first_held()
 
     // The prover can find these two, but only by a long search.
     invariant @detector.ledger.continues((old self).detector.ledger)
     invariant every at in found_before..@detector.ledger.plumes.size {
-      may_be_calibration_gas(@detector.ledger.plumes[at], old @aligner)
+      span_may_be_gas(@detector.ledger.plumes[at], old @aligner)
     }
 
-    spec held = @detector.ledger.held + if event is :air(sample) { [sample] } else { [] }
+    // The gap that ends a plume can begin another refill, so this is the one before the event.
+    refill = @aligner.leftover.refill
+    event = @aligner.next_event(@detector.ledger.background.since())
+    if event is none and not @aligner.is_finished { return none }
+
+    spec held = @detector.ledger.held + if event is some(:air(sample)) { [sample] } else { [] }
     learned_from = @detector.learned_from()
     ended = match event {
-      :air(sample) => @detector.add(sample)
-      :calibration => @detector.restart(:calibration)
+      some(:air(sample)) => @detector.add(sample)
+      some(:calibration) => @detector.restart(:calibration)
+      none => @detector.flush(:finish)
     }
 
-    if ended is some(plume) and not @is_spoiled(plume, refill) {
-      proof found_in_streams(@aligner, first, held, plume)
-      sound = @without_spoiled_ratio(plume, learned_from, refill)
-      return hand_out(edit @reports, sound, last_refill)
+    if ended is some(found) and hindsight.vet(found, learned_from, @aligner) is some(plume) {
+      proof found_in_streams(@aligner, first, held, found)
+      @reports.push(Report { plume, refill })
+      return plume
     }
 
-    last_refill = @aligner.leftover.refill
+    if event is none { return none }
     spec first = @first_held()
   }
-
-  if not @aligner.is_finished { return none }
-  spec held = @detector.ledger.held
-  learned_from = @detector.learned_from()
-  plume = try @detector.flush(:finish)
-  proof found_in_streams(@aligner, first, held, plume)
-  if @is_spoiled(plume, refill) { return none }
-  hand_out(edit @reports, @without_spoiled_ratio(plume, learned_from, refill), last_refill)
 }
 
 // Returns the sites of the plumes that `next_plume` has handed out so far, most urgent first. It
@@ -388,7 +379,7 @@ export fn Survey.sites(self) -> List<Site> {
   // Then it's in none. No two plumes have the same `peak_ms`.
   claim every report in @reports {
     result.sum(site => count_at(site.plumes, report.plume.peak_ms))
-      == if @may_be_calibration_gas(report) { 0 } else { 1 }
+      == if @report_may_be_gas(report) { 0 } else { 1 }
   }
 
   claim every site in result {
@@ -419,12 +410,12 @@ export fn Survey.sites(self) -> List<Site> {
     }
   }
 
-  sound = @reports.filter(report => not @is_spoiled(report.plume, report.refill))
+  sound = @reports.filter(report => not is_spoiled(report.plume, report.refill, @aligner))
   plumes = sound.map(report => report.plume)
   prove every at, report in @reports {
-    count_at(plumes, report.plume.peak_ms) == if @may_be_calibration_gas(report) { 0 } else { 1 }
+    count_at(plumes, report.plume.peak_ms) == if @report_may_be_gas(report) { 0 } else { 1 }
   } by {
-    kept_once(@reports, at, other => not @is_spoiled(other.plume, other.refill))
+    kept_once(@reports, at, other => not is_spoiled(other.plume, other.refill, @aligner))
   }
 
   list_sites(plumes, @aligner.settings)
@@ -457,14 +448,16 @@ export fn Survey.background_ppb(self) -> F64? {
   @detector.ledger.background.methane().map(to_ppb)
 }
 
-spec fn may_be_calibration_gas(span: Span, aligner: Aligner) -> Bool {
+// Whether a plume in the ledger overlaps a known calibration or its flush, or began in the
+// aligner's refill after one.
+spec fn span_may_be_gas(span: Span, aligner: Aligner) -> Bool {
   delay_ms = aligner.settings.methane_delay_ms
   earliest = traced_back(span.first + delay_ms, aligner.leftover.refill)
   aligner.calibrations.spoils(earliest, span.last + delay_ms)
 }
 
-// Whether the plume overlaps a known calibration or its flush, or began in the climb out of one.
-spec fn Survey.may_be_calibration_gas(self, report: Report) -> Bool {
+// The same for a plume that was handed out, by the refill that was kept with it.
+spec fn Survey.report_may_be_gas(self, report: Report) -> Bool {
   settings = @aligner.settings
   earliest = traced_back(report.plume.start_ms + settings.methane_delay_ms, report.refill)
   linger_ms = max(settings.methane_delay_ms, settings.ethane_delay_ms) + settings.flush_ms
@@ -515,50 +508,6 @@ proof fn found_in_streams(aligner: Aligner, first: Int, held: [Sample], plume: P
       first <= at < aligned.size and identical(held[at - first], aligned[at])
     }
   }
-}
-
-fn hand_out(edit reports: List<Report>, plume: Plume, refill: Refill?) -> Plume {
-  reports.push(Report { plume, refill })
-  plume
-}
-
-// Discards the ratios that a late notice of a calibration with this stamp tells the crew to.
-fn discard_ratios(edit reports: List<Report>, stamp: Stamp, settings: ValidSettings) {
-  for edit report in reports {
-    if report.plume.end_ms + settings.ethane_delay_ms + settings.max_gap_ms >= stamp {
-      report.plume = report.plume.without_ratio()
-    }
-  }
-}
-
-// The detector only gets a calibration's readings if the notice of it came late.
-fn Survey.is_spoiled(self, plume: Plume, refill: Refill?) -> Bool {
-  delay_ms = @aligner.settings.methane_delay_ms
-  earliest = traced_back(plume.start_ms + delay_ms, refill)
-  @aligner.calibrations.spoils(earliest, plume.end_ms + delay_ms)
-}
-
-// After a late notice, a ratio can rest on a calibration that the plume itself is clear of.
-fn Survey.without_spoiled_ratio(
-  self,
-  plume: Plume,
-  learned_from: Stamps?,
-  refill: Refill?,
-) -> Plume {
-  has_spoiled_background = learned_from is some(air)
-    and @aligner.calibrations.spoils(traced_back(air.first, refill), air.last)
-  if has_spoiled_background or @has_spoiled_ethane(plume) { plume.without_ratio() } else { plume }
-}
-
-// Ethane is read ahead of the methane.
-fn Survey.has_spoiled_ethane(self, plume: Plume) -> Bool {
-  settings = @aligner.settings
-  @unwarned_until is some(stamp)
-    and plume.start_ms + settings.methane_delay_ms <= stamp
-    and @aligner.calibrations.spoils(
-      plume.start_ms + settings.ethane_delay_ms - settings.max_gap_ms,
-      plume.end_ms + settings.ethane_delay_ms + settings.max_gap_ms,
-    )
 }
 
 table refusal_of(bad: BadMark) -> Refusal {
