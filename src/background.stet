@@ -1,6 +1,7 @@
 // Estimates the background as the median of the latest clean air. A median follows a drift, but
 // isn't moved by a few wild readings.
 
+import ./median { lower_median, lower_middle, median_of }
 import ./settings { ValidSettings }
 import ./units { Bounds, InletTime, Ppt, Sample, day_ms, have_own_ethane }
 
@@ -32,8 +33,7 @@ pub fn Background.methane(self) -> Ppt? {
     any sample in @samples { min(sample.methane, @limit) == value }
   }
 
-  if @sorted_methane.is_empty() { return none }
-  min(@sorted_methane[(@sorted_methane.size - 1) / 2], @limit)
+  min(try lower_median(@sorted_methane), @limit)
 }
 
 // Returns none if no ethane was measured in this air. It's only asked for once a rise, so it's
@@ -50,11 +50,6 @@ pub fn methane_with_median_ethane(samples: [Sample]) -> Bounds? {
     least_ppt: F32(try median_of(all.map(bounds => F64(bounds.least_ppt)))),
     most_ppt: F32(try median_of(all.map(bounds => F64(bounds.most_ppt)))),
   }
-}
-
-fn median_of(take values: List<F64>) -> F64? {
-  values.sort_by(value => value)
-  if values.is_empty() { none } else { values[(values.size - 1) / 2] }
 }
 
 // The earliest and the latest stamp of some readings.
@@ -81,7 +76,7 @@ pub fn stamps_of(samples: [Sample], settings: ValidSettings) -> Stamps? {
 pub fn Background.since(self) -> InletTime? { @samples.first()?.time }
 
 // The time of the middle sample. On a steady drift, that's when the air was at the median.
-pub fn Background.time(self) -> InletTime? { @samples.get((@samples.size - 1) / 2)?.time }
+pub fn Background.time(self) -> InletTime? { @samples.get(lower_middle(@samples.size))?.time }
 
 // Adds a sample of clean air, and drops the old ones that the window no longer needs.
 pub fn Background.learn(edit self, sample: Sample) {

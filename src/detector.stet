@@ -3,6 +3,7 @@
 import ./background { Background, Stamps, median_ethane, methane_with_median_ethane, stamps_of }
 import ./ledger { Clean, Dropouts, Ledger }
 import ./lull { Lull, Lulls, is_calm, is_within_drift }
+import ./median { upper_median }
 import ./plume { Baseline, Ending, Plume, describe }
 import ./settings { ValidSettings }
 import ./units { InletTime, Ppt, Sample, ppt_per_ppb }
@@ -359,10 +360,14 @@ fn Rise.has_stayed_up(self, next: Sample, settings: ValidSettings) -> Bool {
 // a leak on a small step, the air comes down as fast, but then stays level.
 fn Rise.is_falling_back(self, held: [Sample], next: Sample, settings: ValidSettings) -> Bool {
   fall = @baseline.methane + settings.threshold_ppb * ppt_per_ppb - next.methane
+  if is_within_drift(settings, fall, next.time - @last_high) { return false }
+
+  // On a falling tail the upper median is the earlier of the two, so it shows more of the fall.
+  // That leans toward keeping the background.
   tail = held.filter(sample => sample.time > @last_high).map(sample => sample.methane).sorted()
-  not is_within_drift(settings, fall, next.time - @last_high)
-    and tail.get(tail.size / 2) is some(median)
-    and is_raised(settings, 2 * (median - next.methane))
+  median = upper_median(tail) else return false
+  half_edge_ppt = settings.edge_ppb * ppt_per_ppb / 2
+  median - next.methane > half_edge_ppt
 }
 
 // Whether the air before the rise could have drifted to this lull, which `last` completes. A lull

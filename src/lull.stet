@@ -1,5 +1,6 @@
 // Finds the lulls in a rise: short stretches of calm air, which show where the background may be.
 
+import ./median { lower_middle }
 import ./settings { ValidSettings }
 import ./units { InletTime, Ppt, Sample, day_ms, ppt_per_ppb }
 
@@ -79,7 +80,7 @@ fn Stretch.add(edit self, sample: Sample) {
   @highest = max(@highest, sample.methane)
 }
 
-fn Stretch.median(self) -> Ppt { @readings.sorted()[(@readings.size - 1) / 2] }
+fn Stretch.median(self) -> Ppt { @readings.sorted()[lower_middle(@readings.size)] }
 
 fn Run.is_continued_by(self, lull: Lull, settings: ValidSettings) -> Bool {
   lull.since - @calm_until <= settings.lull_gap_ms
