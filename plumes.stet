@@ -11,10 +11,11 @@ import ./src/ledger { Span }
 import ./src/leftover { traced_back }
 import ./src/location { Location }
 import ./src/plume { Plume }
+import ./src/sample { Sample }
 import ./src/settings { BadSetting, Settings }
 import ./src/sites { Site, are_apart, count_at, lie_around, list_sites }
 import ./src/stream { Stream }
-import ./src/units { Ppt, Sample, Stamp, day_ms, max_stamp, ppt_per_ppb, pure_gas_ppb, to_ppb }
+import ./src/units { Ppt, Stamp, day_ms, max_stamp, ppt_per_ppb, pure_gas_ppb, to_ppb }
 
 // Why a call was refused. A refused call changes nothing, so the survey can go on.
 pub type Refusal =

@@ -2,19 +2,20 @@
 
 import ./calibrations { Calibrations }
 import ./climb { outlook_ms }
+import ./doubt { Bounds, RecentMethane }
 import ./leftover { Leftover, traced_back }
 import ./location { Location }
+import ./sample { Ethane, Sample }
 import ./settings { ValidSettings }
-import ./stream { Reading, Stream, count_before }
-import ./units { Bounds, Ethane, InletTime, Ppt, Sample, Stamp }
+import ./stream { Reading, Stream }
+import ./units { InletTime, Ppt, Stamp, blend }
 
 pub type Event = air(Sample) | calibration
 
 pub type Aligner {
   pub readonly settings: ValidSettings,
   pub readonly methane: Stream<Ppt> = Stream.new(),
-  // The last `max_gap_ms` of methane that has left the queue.
-  recent: Deque<Reading<Ppt>> = Deque(),
+  recent: RecentMethane = RecentMethane.new(),
   pub readonly ethane: Stream<F64> = Stream.new(),
   // A position is none where the receiver said that it had no fix.
   pub readonly positions: Stream<Location?> = Stream.new(),
@@ -211,20 +212,10 @@ fn Aligner.align_oldest(edit self) -> Sample {
   claim (old self).aligned_until() < result.time == @aligned_until()
 
   reading = @methane.queue[0]
-  @recent.push_back(reading)
-  while @recent.first() is some(oldest) and oldest.stamp < reading.stamp - @settings.max_gap_ms {
-    @recent.pop_front()
-  }
-
+  @recent.add(reading, @settings)
   time = reading.stamp - @settings.methane_delay_ms
   ethane = ethane_at(edit @ethane, time, @settings, @calibrations, stamp => {
-    methane_at(
-      stamp,
-      if stamp < reading.stamp { @recent } else { @methane.queue },
-      reading,
-      @settings,
-      @calibrations,
-    )
+    @recent.bounds_at(stamp, reading, @methane.queue, @settings, @calibrations)
   })
 
   _ = @methane.pop()
@@ -281,41 +272,8 @@ fn ethane_at(
     ppb: blend(before.value, after.value, share),
     before: before.stamp,
     after: after.stamp,
-    methane: Bounds {
-      least_ppt: F32(blend(earlier.least_ppt, later.least_ppt, share)),
-      most_ppt: F32(blend(earlier.most_ppt, later.most_ppt, share)),
-    },
+    methane: earlier.toward(later, share),
   }
-}
-
-fn blend(from: F64, to: F64, share: F64) -> F64 { from + (to - from) * share }
-
-// The methane at this stamp is taken to be between the readings on each side. One that's over
-// `max_gap_ms` from `own` is left out, since word of a calibration there may not be due yet.
-fn methane_at(
-  stamp: Int,
-  readings: Deque<Reading<Ppt>>,
-  own: Reading<Ppt>,
-  settings: ValidSettings,
-  calibrations: Calibrations,
-) -> Bounds {
-  if stamp == own.stamp { return Bounds.exactly(own.value) }
-
-  next = count_before(readings, stamp)
-  var found: (Ppt, Ppt)? = none
-  for at in next - Int(readings.get(next)?.stamp != stamp)..=next {
-    side = readings.get(at) else continue
-    if (side.stamp - own.stamp).abs() > settings.max_gap_ms
-        or calibrations.spoils(side.stamp, side.stamp) {
-      continue
-    }
-
-    (least, most) = found else (side.value, side.value)
-    found = (min(least, side.value), max(most, side.value))
-  }
-
-  (least, most) = found else (own.value, own.value)
-  Bounds { least_ppt: F32(least), most_ppt: F32(most) }
 }
 
 fn location_at(

@@ -2,8 +2,9 @@
 // isn't moved by a few wild readings.
 
 import ./median { lower_median, lower_middle, median_of }
+import ./sample { Sample }
 import ./settings { ValidSettings }
-import ./units { Bounds, InletTime, Ppt, Sample, day_ms, have_own_ethane }
+import ./units { InletTime, Ppt, day_ms }
 
 pub type Background {
   // The window counts only clean air, so a long plume doesn't empty it.
@@ -40,16 +41,6 @@ pub fn Background.methane(self) -> Ppt? {
 // worked out on the spot.
 pub fn median_ethane(samples: [Sample]) -> F64? {
   median_of(samples.filter_map(sample => sample.ethane?.ppb))
-}
-
-// The methane in the air that gave that median. It's none if that was just these samples' own air.
-pub fn methane_with_median_ethane(samples: [Sample]) -> Bounds? {
-  if have_own_ethane(samples) { return none }
-  all = samples.filter_map(sample => sample.ethane?.methane)
-  Bounds {
-    least_ppt: F32(try median_of(all.map(bounds => F64(bounds.least_ppt)))),
-    most_ppt: F32(try median_of(all.map(bounds => F64(bounds.most_ppt)))),
-  }
 }
 
 // The earliest and the latest stamp of some readings.

@@ -1,4 +1,5 @@
-import ./units { Bounds, Ethane }
+import ./doubt { Bounds }
+import ./sample { Ethane }
 
 fn after(window_ms: Int, values: [Ppt]) -> Background {
   var background = Background.new(window_ms, limit: 1000)

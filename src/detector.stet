@@ -1,12 +1,13 @@
 // Decides which readings are background and which are plumes, one reading at a time.
 
-import ./background { Background, Stamps, median_ethane, methane_with_median_ethane, stamps_of }
+import ./background { Background, Stamps, stamps_of }
 import ./ledger { Clean, Dropouts, Ledger }
 import ./lull { Lull, Lulls, is_calm, is_within_drift }
 import ./median { upper_median }
-import ./plume { Baseline, Ending, Plume, describe }
+import ./plume { Baseline, CleanEthane, Ending, Plume, describe }
+import ./sample { Sample }
 import ./settings { ValidSettings }
-import ./units { InletTime, Ppt, Sample, ppt_per_ppb }
+import ./units { InletTime, Ppt, ppt_per_ppb }
 
 // A rise that has reached the threshold and hasn't ended.
 type Rise {
@@ -467,12 +468,7 @@ fn Detector.begin_rise(
   // If the ethane has only just begun, none of it has been learned yet.
   var air = @ledger.background.samples.into_list()
   if air.all(sample => sample.ethane is none) { air.extend(@ledger.held[..start]) }
-  baseline = Baseline {
-    methane,
-    ethane: median_ethane(air),
-    methane_with_ethane: methane_with_median_ethane(air),
-  }
-
+  baseline = Baseline { methane, ethane: CleanEthane.of(air, methane) }
   var rise = Rise.new(baseline, stamps_of(air, @settings), raised_lead, latest)
   if @previous.take() is some(previous) and previous.is_interrupted {
     rise.resume(previous.rise, latest, @settings)

@@ -3,7 +3,8 @@
 // below hold whatever the detector decides.
 
 import ./background { Background }
-import ./units { InletTime, Ppt, Sample, day_ms, max_stamp }
+import ./sample { Sample }
+import ./units { InletTime, Ppt, day_ms, max_stamp }
 
 // A plume's times, and the reading that gave the background when its rise began.
 pub data Span { first: InletTime, last: InletTime, background: Clean? }

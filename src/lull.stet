@@ -1,8 +1,9 @@
 // Finds the lulls in a rise: short stretches of calm air, which show where the background may be.
 
 import ./median { lower_middle }
+import ./sample { Sample }
 import ./settings { ValidSettings }
-import ./units { InletTime, Ppt, Sample, day_ms, ppt_per_ppb }
+import ./units { InletTime, Ppt, day_ms, ppt_per_ppb }
 
 // Its level is the median of its readings.
 pub data Lull { since: InletTime, level: Ppt }

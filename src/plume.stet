@@ -1,8 +1,11 @@
 // What's reported about a plume, and how that's worked out from its readings.
 
+import ./background { median_ethane }
+import ./doubt { Bounds, is_within_doubt, methane_with_median_ethane }
 import ./location { Location }
+import ./sample { Ethane, Sample }
 import ./settings { ValidSettings }
-import ./units { Bounds, InletTime, Ppt, Sample, have_own_ethane, ppt_per_ppb, to_ppb }
+import ./units { InletTime, Ppt, ppt_per_ppb, to_ppb }
 
 // Why a plume ended where it did.
 pub type Ending =
@@ -61,12 +64,15 @@ pub data Plume {
 // What's left of a plume whose ethane can't be trusted.
 pub fn Plume.without_ratio(self) -> Plume { Plume { ..self, ethane_ratio: none, source: :unsure } }
 
-// The background that a rise is measured against.
-pub data Baseline {
-  methane: Ppt,
-  ethane: F64?,
-  // The methane in the air that gave `ethane`, if missing readings may have made that other air.
-  methane_with_ethane: Bounds? = none,
+// The background that a rise is measured against. It has no ethane if none had been measured.
+pub data Baseline { methane: Ppt, ethane: CleanEthane? }
+
+// The ethane's background, and the methane in the air that gave it.
+pub data CleanEthane { ppb: F64, methane: Bounds }
+
+// Returns none if no ethane was measured in this air, whose methane's background is given.
+pub fn CleanEthane.of(air: [Sample], methane: Ppt) -> CleanEthane? {
+  CleanEthane { ppb: try median_ethane(air), methane: try methane_with_median_ethane(air, methane) }
 }
 
 // Whether the plume lies among these readings, and takes its peak's time and place from the first
@@ -158,35 +164,32 @@ fn size_ppb_m(samples: [Sample], baseline: Baseline) -> F64? {
   size
 }
 
-// Missing ethane may put a ratio out by half, less an allowance for the rounding of `Bounds`.
-const max_doubt = 0.499
-
 // Areas are compared, and not peaks, since one analyzer may smear a plume more than the other.
 fn ethane_ratio(samples: [Sample], baseline: Baseline, whole_area: i128, peak_ppt: Int) -> F64? {
-  clean_ethane = try baseline.ethane
-  clean = baseline.methane_with_ethane else Bounds.exactly(baseline.methane)
-  is_complete = have_own_ethane(samples)
+  clean = try baseline.ethane
   var ethane = 0.0, methane = i128(0)
-
-  // The methane's area as it would be if it had only been read when the ethane was. For gas of one
-  // mix, the ratio is out by the same share as that is.
-  var least = 0.0, most = 0.0
   for sample in samples {
-    measured = sample.ethane else continue
-
-    // Most of the plume could have passed between two readings that are this far apart.
-    if i128(measured.after - measured.before) * peak_ppt > whole_area { continue }
-    ethane += (measured.ppb - clean_ethane) * seconds(sample)
-    methane += methane_area(sample, baseline)
-    seen = if is_complete { Bounds.exactly(sample.methane) } else { measured.methane }
-    least += (seen.least_ppt - clean.most_ppt) * F64(sample.weight_ms)
-    most += (seen.most_ppt - clean.least_ppt) * F64(sample.weight_ms)
+    if sample.ethane is some(measured) and can_resolve(measured, whole_area, peak_ppt) {
+      ethane += (measured.ppb - clean.ppb) * seconds(sample)
+      methane += methane_area(sample, baseline)
+    }
   }
 
   // A ratio from just the fringe would be mostly noise.
   if methane * 2 < whole_area { return none }
-  doubt = max(1.0 - least / F64(methane), most / F64(methane) - 1.0)
-  if doubt < max_doubt { ethane / to_ppb_s(methane) } else { none }
+  is_trusted = is_within_doubt(
+    samples,
+    each => can_resolve(each, whole_area, peak_ppt),
+    methane,
+    clean.methane,
+  )
+  if is_trusted { ethane / to_ppb_s(methane) } else { none }
+}
+
+// Whether the ethane's readings are no further apart than the plume is wide, which is its area over
+// its peak. Otherwise most of the plume could have passed between them.
+fn can_resolve(ethane: Ethane, area: i128, peak_ppt: Int) -> Bool {
+  i128(ethane.spacing_ms()) * peak_ppt <= area
 }
 
 // This is in whole ppt times ms, so that rounding can't decide whether a plume has a ratio.

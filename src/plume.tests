@@ -1,8 +1,10 @@
 import random
 import ./settings { Settings }
-import ./units { Bounds, Ethane }
 
-const clean_air = Baseline { methane: 2_000_000, ethane: 2.0 }
+const clean_air = Baseline {
+  methane: 2_000_000,
+  ethane: CleanEthane { ppb: 2.0, methane: Bounds.exactly(2_000_000) },
+}
 
 // The ratio of a flat-topped plume. Each reading's ethane is from readings that are this far apart,
 // or is missing.

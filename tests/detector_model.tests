@@ -4,8 +4,8 @@
 import random
 import ../src/detector { Detector }
 import ../src/plume { Ending }
+import ../src/sample { Sample }
 import ../src/settings { Settings }
-import ../src/units { Sample }
 
 type Model {
   settings: Settings,
