@@ -229,7 +229,7 @@ fn Aligner.align_oldest(edit self) -> Sample {
     methane: reading.value,
     ethane,
     location: location_at(edit @positions, time, @settings),
-    speed_m_per_s: speed_at(@positions, time, @settings),
+    speed_m_per_s: speed_at(edit @positions, time, @settings),
   }
 
   if sample.ethane is some(used) {
@@ -287,8 +287,7 @@ fn location_at(
   (try fixes.before.value).toward(try fixes.after.value, fixes.share(time))
 }
 
-// `location_at` has to come first, since that advances the positions to this time.
-fn speed_at(positions: Stream<Location?>, time: InletTime, settings: ValidSettings) -> F64? {
+fn speed_at(edit positions: Stream<Location?>, time: InletTime, settings: ValidSettings) -> F64? {
   fixes = try positions.interval_at(time, settings.max_gap_ms)
   meters = (try fixes.before.value).meters_to(try fixes.after.value)
   meters * 1000.0 / F64(fixes.after.stamp - fixes.before.stamp)

@@ -18,3 +18,14 @@ test "a reading is moved back by the hose's delay" {
   expect aligner.next_event(none)
     is some(:air(Sample { time: -3500, weight_ms: 200, methane: 7, .. }))
 }
+
+test "a speed is found whether or not a location was asked for first" {
+  settings = Settings.typical(0)
+  var positions = Stream<Location?>.new()
+  for second, latitude in [42.0, 42.0, 42.0001] {
+    positions.push(second * 1000, Location { latitude, longitude: -71.0 })
+  }
+
+  if each(true, false) { _ = location_at(edit positions, 1500, settings) }
+  expect speed_at(edit positions, 1500, settings).map(speed => speed.to_fixed(2)) == "11.12"
+}

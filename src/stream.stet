@@ -90,8 +90,7 @@ pub fn Stream.advance_to(edit self, time: Int, max_gap_ms: Int) -> Bracket<T>? {
       and found.after.stamp - found.before.stamp <= max(max_gap_ms, 0)
   }
 
-  while @queue.get(1) is some(second) and second.stamp <= time { _ = @pop() }
-
+  @drop_before(time)
   before = try @queue.first()
   if before.stamp > time { return none }
   if before.stamp == time { return Bracket { before, after: before } }
@@ -101,11 +100,17 @@ pub fn Stream.advance_to(edit self, time: Int, max_gap_ms: Int) -> Bracket<T>? {
 }
 
 // Returns the last reading at or before `time` and the next one, unless one is missing or there's a
-// gap between them. The stream has to have been advanced to that time.
-pub fn Stream.interval_at(self, time: Int, max_gap_ms: Int) -> Bracket<T>? {
+// gap between them. This drops earlier readings too.
+pub fn Stream.interval_at(edit self, time: Int, max_gap_ms: Int) -> Bracket<T>? {
+  @drop_before(time)
   (before, after) = (try @queue.first(), try @queue.get(1))
   if not before.stamp <= time < after.stamp { return none }
   if after.stamp - before.stamp > max_gap_ms { none } else { Bracket { before, after } }
+}
+
+// Drops the readings before the last one that's at or before `time`.
+fn Stream.drop_before(edit self, time: Int) {
+  while @queue.get(1) is some(second) and second.stamp <= time { _ = @pop() }
 }
 
 // How many of these readings, which are in order, are from before this time.
