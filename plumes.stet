@@ -357,7 +357,7 @@ export fn Survey.next_plume(edit self) -> Plume? {
     ended = match event {
       some(:air(sample)) => @detector.add(sample)
       some(:calibration) => @detector.restart(:calibration)
-      none => @detector.flush(:finish)
+      none => @detector.settle(:finish)
     }
 
     if ended is some(found) and hindsight.vet(found, learned_from, @aligner) is some(plume) {

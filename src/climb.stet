@@ -1,7 +1,7 @@
 // Recognizes a climb: the shape that the methane has as air replaces zero gas. This only looks at
 // the readings. leftover.stet decides what a climb means.
 
-import ./lull { is_within_drift }
+import ./levels { is_within_drift }
 import ./settings { ValidSettings }
 import ./stream { Reading }
 import ./units { Ppt, ppt_per_ppb }

@@ -2,11 +2,14 @@
 
 import ./background { Background, Stamps, stamps_of }
 import ./ledger { Clean, Dropouts, Ledger }
-import ./lull { Lull, Lulls, is_calm, is_within_drift }
+import ./levels { is_ambient, is_calm, is_high, is_raised, is_within_drift }
+import ./lull { Lull }
 import ./median { upper_median }
+import ./pause { Pause }
 import ./plume { Baseline, CleanEthane, Ending, Plume, describe }
 import ./sample { Sample }
 import ./settings { ValidSettings }
+import ./steadiness { Steadiness }
 import ./units { InletTime, Ppt, ppt_per_ppb }
 
 // A rise that has reached the threshold and hasn't ended.
@@ -14,21 +17,15 @@ type Rise {
   baseline: Baseline,
   // When the air that gave the baseline was read.
   learned_from: Stamps?,
-  // The background before its first piece, if it was interrupted. Dropouts can lower a later one's.
-  first_background: Ppt,
   // When it was last at or above the threshold.
   last_high: InletTime,
   peak: Ppt,
   // The first of the lowest readings since the peak, or the peak if nothing has been lower.
   valley: Sample,
-  plateau: Plateau,
-  lulls: Lulls,
+  steadiness: Steadiness,
   // It's none if the air was within the edge shortly before the rise, as on a level background.
   raised_lead: RaisedLead?,
 }
-
-// A rise that has ended. If a gap or a dropout has interrupted it, the next may be the same air.
-type Ended { rise: Rise, is_interrupted: Bool = false }
 
 // A lead that was above the edge all along, which is how a climbing background looks.
 type RaisedLead {
@@ -37,21 +34,19 @@ type RaisedLead {
   crept_over_at: InletTime?,
 }
 
-// The latest stretch of a rise in which the readings are within the threshold of one another.
-type Plateau { since: InletTime, lowest: Ppt, highest: Ppt }
-
 // During a rise, the ledger holds the plume so far. Otherwise it holds the last `skirt_ms` of air,
 // which may yet turn out to be the lead of one.
 pub type Detector {
   pub readonly settings: ValidSettings,
   pub readonly ledger: Ledger,
   rise: Rise? = none,
-  previous: Ended? = none,
+  // What's kept of the last rise, while the next may resume it.
+  pause: Pause? = none,
 }
   claim if @rise is some(rise) {
     @ledger.held.first() is some(first)
       and first.time <= rise.valley.time <= @ledger.newest()
-      and first.time <= rise.lulls.since()
+      and first.time <= rise.steadiness.lulls.since()
   }
   claim if @rise is some(rise) { rise.baseline.methane == level_of(@ledger.frozen, @settings) }
   claim if @rise is some(rise) and @ledger.frozen is some(clean) {
@@ -70,8 +65,8 @@ pub fn Detector.learned_from(self) -> Stamps? { @rise?.learned_from }
 
 // Whether the lulls have seen no reading after this time.
 pub spec fn Detector.is_no_later_than(self, time: Int) -> Bool {
-  (if @rise is some(rise) { rise.lulls.is_no_later_than(time) } else { true })
-    and if @previous is some(previous) { previous.rise.lulls.is_no_later_than(time) } else { true }
+  (if @rise is some(rise) { rise.steadiness.lulls.is_no_later_than(time) } else { true })
+    and if @pause is some(pause) { pause.steadiness.lulls.is_no_later_than(time) } else { true }
 }
 
 // Whether the ledger gained this plume, if there is one, and no other.
@@ -145,7 +140,7 @@ pub fn Detector.add(edit self, sample: Sample) -> Plume? {
   }
 
   ended = @end_before(sample)
-  @watch_for_interruption(sample)
+  @extend_pause(sample)
   @ledger.hold(sample)
   if @rise is not none { return @extend_rise(sample) }
 
@@ -154,7 +149,7 @@ pub fn Detector.add(edit self, sample: Sample) -> Plume? {
 }
 
 // Settles every reading that's held, and returns the plume if there was a rise.
-pub fn Detector.flush(edit self, ending: Ending) -> Plume? {
+pub fn Detector.settle(edit self, ending: Ending) -> Plume? {
   claim is_recorded(result, old @ledger, @ledger) and @has_measured(result)
   claim stays_frozen(result, old @ledger, @ledger)
   claim is_taken_from(old @ledger.held, result, @ledger)
@@ -163,7 +158,7 @@ pub fn Detector.flush(edit self, ending: Ending) -> Plume? {
 
   if @rise.take() is some(rise) {
     plume = describe(@ledger.remove_plume(@ledger.held.size), rise.baseline, ending, @settings)
-    @previous = Ended { rise }
+    @pause = Pause.new(rise.steadiness, rise.last_high)
     return plume
   }
 
@@ -171,7 +166,7 @@ pub fn Detector.flush(edit self, ending: Ending) -> Plume? {
   none
 }
 
-// Flushes, and then learns the background afresh from the readings that follow.
+// Settles, and then learns the background afresh from the readings that follow.
 pub fn Detector.restart(edit self, ending: Ending) -> Plume? {
   claim is_recorded(result, old @ledger, @ledger) and @has_measured(result)
   claim stays_frozen(result, old @ledger, @ledger)
@@ -179,8 +174,8 @@ pub fn Detector.restart(edit self, ending: Ending) -> Plume? {
   claim @ledger.newest() == (old @ledger).newest() and @rise is none and @ledger.held.is_empty()
   claim (result is none) == (old @rise is none)
 
-  ended = @flush(ending)
-  @previous = none
+  ended = @settle(ending)
+  @pause = none
   @ledger.forget_background()
   ended
 }
@@ -200,11 +195,11 @@ fn Detector.end_before(edit self, next: Sample) -> Plume? {
   // The background survives a short gap, since the first reading after it may be in a plume.
   silence = next.time - @ledger.newest()
   if silence > @settings.max_gap_ms {
-    return if silence > @settings.steady_ms { @restart(:gap) } else { @flush(:gap) }
+    return if silence > @settings.steady_ms { @restart(:gap) } else { @settle(:gap) }
   }
 
   edit rise = try @rise
-  completed = rise.lulls.add(next, @settings)
+  completed = rise.steadiness.add_to_lulls(next, @settings)
   if completed is some(lull) and rise.may_be_drift(lull, next, @settings) {
     if rise.raised_lead?.crept_over_at == lull.since {
       // The background fell behind during an earlier plume, and this rise is only the drift.
@@ -219,7 +214,7 @@ fn Detector.end_before(edit self, next: Sample) -> Plume? {
   if rise.has_subsided(next, @settings) {
     if not rise.has_stayed_up(next, @settings)
         or rise.is_falling_back(@ledger.held, next, @settings) {
-      return @flush(:background)
+      return @settle(:background)
     }
 
     // Against the old background, this air would cross the threshold again and again.
@@ -227,23 +222,22 @@ fn Detector.end_before(edit self, next: Sample) -> Plume? {
     return @restart(if was_flat { :leveled_off } else { :background })
   }
 
-  if rise.plateau.is_new_background(next, @settings) { return @restart(:leveled_off) }
+  if not is_ambient(@settings, next) { return none }
+  if rise.steadiness.has_long_plateau(next, @settings) { return @restart(:leveled_off) }
 
-  // A drift or a passing leak breaks a plateau, but not a run of lulls.
   lull = try completed
-  if rise.lulls.calm_ms() < @settings.steady_ms or not is_ambient(@settings, next) { return none }
+  if not rise.steadiness.has_long_run_of_lulls(@settings) { return none }
 
   @end_at_lull(lull, :leveled_off)
 }
 
-// Air that only comes back to the background is clean, and shows that the rise was no step.
-fn Detector.watch_for_interruption(edit self, next: Sample) {
-  edit previous = @previous else return
-  if next.time - previous.rise.last_high > @settings.fall_ms {
-    @previous = none
-  } else if next.time - @ledger.newest() > @settings.max_gap_ms
-      or is_raised(@settings, previous.rise.first_background - next.methane) {
-    previous.is_interrupted = true
+// Ends the pause after a rise if `next` is too late to resume it, and otherwise shows it `next`.
+fn Detector.extend_pause(edit self, next: Sample) {
+  edit pause = @pause else return
+  if pause.is_over_by(next, @settings) {
+    @pause = none
+  } else {
+    pause.look_for_fault(next, next.time - @ledger.newest(), @settings)
   }
 }
 
@@ -293,44 +287,33 @@ fn Rise.new(
   baseline: Baseline,
   learned_from: Stamps?,
   raised_lead: RaisedLead?,
+  take steadiness: Steadiness,
   peak: Sample,
 ) -> Rise {
   Rise {
     baseline,
     learned_from,
-    first_background: baseline.methane,
     last_high: peak.time,
     peak: peak.methane,
     valley: peak,
-    plateau: Plateau.new(peak),
-    lulls: Lulls.new(peak),
+    steadiness,
     raised_lead,
   }
 }
 
-// Goes on to the next plume of a split rise. The air under the two is the same, so what's known of
-// it is kept.
+// Goes on to the next plume of a split rise.
 fn Rise.begin_again(edit self, peak: Sample) {
   @last_high = peak.time
   @peak = peak.methane
   @valley = peak
-  @plateau = Plateau.new(peak)
-  @lulls.begin_at(peak)
-}
-
-// Goes on with an interrupted rise's count of steady air, from this one's first high reading.
-fn Rise.resume(edit self, take earlier: Rise, first: Sample, settings: ValidSettings) {
-  @first_background = earlier.first_background
-  @plateau = earlier.plateau.extended(first, settings) else @plateau
-  @lulls = take earlier.lulls
-  @lulls.begin_at(first)
+  @steadiness.cross_valley(peak)
 }
 
 fn Rise.follow(edit self, sample: Sample, settings: ValidSettings) {
   if is_high(settings, sample.methane - @baseline.methane) { @last_high = sample.time }
   if sample.methane > @peak or sample.methane < @valley.methane { @valley = sample }
   @peak = max(@peak, sample.methane)
-  @plateau = @plateau.extended(sample, settings) else Plateau.new(sample)
+  @steadiness.add_to_plateau(sample, settings)
 }
 
 // Whether `next` has climbed far enough out of the valley to be a plume of its own.
@@ -389,28 +372,6 @@ fn Rise.stands_on_climb(self, lull: Lull, settings: ValidSettings) -> Bool {
     and lull.level > lead.first.methane
 }
 
-fn Plateau.new(first: Sample) -> Plateau {
-  Plateau { since: first.time, lowest: first.methane, highest: first.methane }
-}
-
-// Returns none if `next` is too far from the plateau's other readings.
-fn Plateau.extended(self, next: Sample, settings: ValidSettings) -> Plateau? {
-  lowest = min(@lowest, next.methane)
-  highest = max(@highest, next.methane)
-  if is_high(settings, highest - lowest) {
-    none
-  } else {
-    Plateau { since: @since, lowest, highest }
-  }
-}
-
-// Without this, a step in the background would be one plume for the rest of the drive.
-fn Plateau.is_new_background(self, next: Sample, settings: ValidSettings) -> Bool {
-  next.time - @since >= settings.steady_ms
-    and is_ambient(settings, next)
-    and @extended(next, settings) is not none
-}
-
 fn Detector.look_for_rise(edit self, latest: Sample) {
   proved require @ledger.held.last() is some(last) and identical(last, latest)
   proved require @rise is none and @is_no_later_than(latest.time)
@@ -463,18 +424,15 @@ fn Detector.begin_rise(
   }
 
   claim identical(@ledger, old @ledger) and @is_no_later_than(latest.time)
-  claim @rise is some(open) and open.valley.time == latest.time == open.lulls.since()
+  claim @rise is some(open) and open.valley.time == latest.time == open.steadiness.lulls.since()
 
   // If the ethane has only just begun, none of it has been learned yet.
   var air = @ledger.background.samples.into_list()
   if air.all(sample => sample.ethane is none) { air.extend(@ledger.held[..start]) }
   baseline = Baseline { methane, ethane: CleanEthane.of(air, methane) }
-  var rise = Rise.new(baseline, stamps_of(air, @settings), raised_lead, latest)
-  if @previous.take() is some(previous) and previous.is_interrupted {
-    rise.resume(previous.rise, latest, @settings)
-  }
-
-  @rise = rise
+  resumed = if @pause.take() is some(pause) { pause.resume(latest, @settings) } else { none }
+  steadiness = resumed else Steadiness.new(latest, methane)
+  @rise = Rise.new(baseline, stamps_of(air, @settings), raised_lead, steadiness, latest)
 }
 
 // A background that has only just been learned has too few readings to outvote a dropout.
@@ -512,16 +470,4 @@ fn Detector.raised_lead(self, first: Sample, first_high: Sample) -> RaisedLead? 
   age_ms = first_high.time - try @ledger.background.time()
   crept_over_at = if is_within_drift(@settings, excess, age_ms) { first_high.time } else { none }
   RaisedLead { first, crept_over_at }
-}
-
-fn is_ambient(settings: ValidSettings, sample: Sample) -> Bool {
-  sample.methane <= settings.ambient_limit_ppb * ppt_per_ppb
-}
-
-fn is_high(settings: ValidSettings, excess_ppt: Int) -> Bool {
-  excess_ppt >= settings.threshold_ppb * ppt_per_ppb
-}
-
-fn is_raised(settings: ValidSettings, excess_ppt: Int) -> Bool {
-  excess_ppt > settings.edge_ppb * ppt_per_ppb
 }

@@ -13,7 +13,7 @@ fn detect(excesses: [Int]) -> List<Plume> {
     if detector.add(sample) is some(plume) { plumes.push(plume) }
   }
 
-  if detector.flush(:finish) is some(plume) { plumes.push(plume) }
+  if detector.settle(:finish) is some(plume) { plumes.push(plume) }
   plumes
 }
 

@@ -1,9 +1,10 @@
 // Finds the lulls in a rise: short stretches of calm air, which show where the background may be.
 
+import ./levels { is_calm, is_within_drift }
 import ./median { lower_middle }
 import ./sample { Sample }
 import ./settings { ValidSettings }
-import ./units { InletTime, Ppt, day_ms, ppt_per_ppb }
+import ./units { InletTime, Ppt, day_ms }
 
 // Its level is the median of its readings.
 pub data Lull { since: InletTime, level: Ppt }
@@ -86,14 +87,4 @@ fn Stretch.median(self) -> Ppt { @readings.sorted()[lower_middle(@readings.size)
 fn Run.is_continued_by(self, lull: Lull, settings: ValidSettings) -> Bool {
   lull.since - @calm_until <= settings.lull_gap_ms
     and is_within_drift(settings, (lull.level - @last.level).abs(), lull.since - @last.since)
-}
-
-// Whether air that varies by this much is calm.
-pub fn is_calm(settings: ValidSettings, spread_ppt: Int) -> Bool {
-  i128(spread_ppt) * 100 <= settings.threshold_ppb * ppt_per_ppb * settings.lull_percent
-}
-
-// Whether the background could have drifted this far in this time.
-pub fn is_within_drift(settings: ValidSettings, change_ppt: Int, elapsed_ms: Int) -> Bool {
-  i128(change_ppt) * 60_000 <= i128(settings.drift_ppb_per_min * ppt_per_ppb) * i128(elapsed_ms)
 }

@@ -382,7 +382,7 @@ test "the detector agrees with a slow model" (seed: Int) {
   drive = if each(true, false) { random_drive(edit rng) } else { wandering_drive(edit rng) }
   var detector = Detector.new(settings), model = Model { settings, drive }
   var plumes = drive.filter_map(sample => detector.add(sample))
-  if detector.flush(:finish) is some(plume) { plumes.push(plume) }
+  if detector.settle(:finish) is some(plume) { plumes.push(plume) }
 
   expect model.run() == plumes.map(p => Outline {
     start_ms: p.start_ms,
