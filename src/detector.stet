@@ -1,38 +1,17 @@
 // Decides which readings are background and which are plumes, one reading at a time.
 
 import ./background { Background, Stamps, stamps_of }
+import ./endings { find_end }
 import ./ledger { Clean, Dropouts, Ledger }
-import ./levels { is_ambient, is_calm, is_high, is_raised, is_within_drift }
+import ./levels { is_high, is_raised }
 import ./lull { Lull }
-import ./median { upper_median }
 import ./pause { Pause }
 import ./plume { Baseline, CleanEthane, Ending, Plume, describe }
+import ./rise { RaisedLead, Rise }
 import ./sample { Sample }
 import ./settings { ValidSettings }
 import ./steadiness { Steadiness }
 import ./units { InletTime, Ppt, ppt_per_ppb }
-
-// A rise that has reached the threshold and hasn't ended.
-type Rise {
-  baseline: Baseline,
-  // When the air that gave the baseline was read.
-  learned_from: Stamps?,
-  // When it was last at or above the threshold.
-  last_high: InletTime,
-  peak: Ppt,
-  // The first of the lowest readings since the peak, or the peak if nothing has been lower.
-  valley: Sample,
-  steadiness: Steadiness,
-  // It's none if the air was within the edge shortly before the rise, as on a level background.
-  raised_lead: RaisedLead?,
-}
-
-// A lead that was above the edge all along, which is how a climbing background looks.
-type RaisedLead {
-  first: Sample,
-  // When it reached the threshold, if drift alone could have taken it there.
-  crept_over_at: InletTime?,
-}
 
 // During a rise, the ledger holds the plume so far. Otherwise it holds the last `skirt_ms` of air,
 // which may yet turn out to be the lead of one.
@@ -158,7 +137,7 @@ pub fn Detector.settle(edit self, ending: Ending) -> Plume? {
 
   if @rise.take() is some(rise) {
     plume = describe(@ledger.remove_plume(@ledger.held.size), rise.baseline, ending, @settings)
-    @pause = Pause.new(rise.steadiness, rise.last_high)
+    @pause = rise.into_pause()
     return plume
   }
 
@@ -180,6 +159,7 @@ pub fn Detector.restart(edit self, ending: Ending) -> Plume? {
   ended
 }
 
+// Ends the rise if `next` shows that it's over, and returns its plume.
 fn Detector.end_before(edit self, next: Sample) -> Plume? {
   proved require next.time > @ledger.newest() and @is_no_later_than(next.time)
   claim @is_no_later_than(next.time)
@@ -199,36 +179,17 @@ fn Detector.end_before(edit self, next: Sample) -> Plume? {
   }
 
   edit rise = try @rise
-  completed = rise.steadiness.add_to_lulls(next, @settings)
-  if completed is some(lull) and rise.may_be_drift(lull, next, @settings) {
-    if rise.raised_lead?.crept_over_at == lull.since {
-      // The background fell behind during an earlier plume, and this rise is only the drift.
+  completed = rise.add_to_lulls(next, @settings)
+  match try find_end(rise, @ledger.held, completed, next, @settings) {
+    :subsided => @settle(:background)
+    :stayed_up(ending) => @restart(ending)
+    :at_lull(lull, ending) => @end_at_lull(lull, ending)
+    :only_drift(lull) => {
       @rise = none
       @ledger.relearn(lull.since)
-      return none
+      none
     }
-
-    if rise.stands_on_climb(lull, @settings) { return @end_at_lull(lull, :background) }
   }
-
-  if rise.has_subsided(next, @settings) {
-    if not rise.has_stayed_up(next, @settings)
-        or rise.is_falling_back(@ledger.held, next, @settings) {
-      return @settle(:background)
-    }
-
-    // Against the old background, this air would cross the threshold again and again.
-    was_flat = not is_raised(@settings, rise.peak - next.methane)
-    return @restart(if was_flat { :leveled_off } else { :background })
-  }
-
-  if not is_ambient(@settings, next) { return none }
-  if rise.steadiness.has_long_plateau(next, @settings) { return @restart(:leveled_off) }
-
-  lull = try completed
-  if not rise.steadiness.has_long_run_of_lulls(@settings) { return none }
-
-  @end_at_lull(lull, :leveled_off)
 }
 
 // Ends the pause after a rise if `next` is too late to resume it, and otherwise shows it `next`.
@@ -283,95 +244,6 @@ fn Detector.extend_rise(edit self, latest: Sample) -> Plume? {
   describe(samples, rise.baseline, :valley, @settings)
 }
 
-fn Rise.new(
-  baseline: Baseline,
-  learned_from: Stamps?,
-  raised_lead: RaisedLead?,
-  take steadiness: Steadiness,
-  peak: Sample,
-) -> Rise {
-  Rise {
-    baseline,
-    learned_from,
-    last_high: peak.time,
-    peak: peak.methane,
-    valley: peak,
-    steadiness,
-    raised_lead,
-  }
-}
-
-// Goes on to the next plume of a split rise.
-fn Rise.begin_again(edit self, peak: Sample) {
-  @last_high = peak.time
-  @peak = peak.methane
-  @valley = peak
-  @steadiness.cross_valley(peak)
-}
-
-fn Rise.follow(edit self, sample: Sample, settings: ValidSettings) {
-  if is_high(settings, sample.methane - @baseline.methane) { @last_high = sample.time }
-  if sample.methane > @peak or sample.methane < @valley.methane { @valley = sample }
-  @peak = max(@peak, sample.methane)
-  @steadiness.add_to_plateau(sample, settings)
-}
-
-// Whether `next` has climbed far enough out of the valley to be a plume of its own.
-fn Rise.has_deep_valley(self, next: Sample, settings: ValidSettings) -> Bool {
-  lower_peak = min(@peak, next.methane) - @baseline.methane
-  floor = @valley.methane - @baseline.methane
-  is_high(settings, lower_peak) and floor * 100 <= lower_peak * settings.valley_percent
-}
-
-// The time limit ends a plume whose background has drifted up past its edge in the meantime.
-fn Rise.has_subsided(self, next: Sample, settings: ValidSettings) -> Bool {
-  excess = next.methane - @baseline.methane
-  if is_high(settings, excess) { return false }
-  not is_raised(settings, excess) or next.time - @last_high > settings.skirt_ms
-}
-
-// Whether a rise that has subsided has left the air just under the threshold, as a small step does.
-// A peak that rose out of level air and stands clear of `next` only has a slow tail.
-fn Rise.has_stayed_up(self, next: Sample, settings: ValidSettings) -> Bool {
-  excess = next.methane - @baseline.methane
-  is_raised(settings, excess)
-    and is_calm(settings, settings.threshold_ppb * ppt_per_ppb - excess)
-    and is_ambient(settings, next)
-    and (@raised_lead is not none or not is_high(settings, @peak - next.methane))
-}
-
-// Whether the tail has come down from the threshold faster than a drift, and hasn't stopped. After
-// a leak on a small step, the air comes down as fast, but then stays level.
-fn Rise.is_falling_back(self, held: [Sample], next: Sample, settings: ValidSettings) -> Bool {
-  fall = @baseline.methane + settings.threshold_ppb * ppt_per_ppb - next.methane
-  if is_within_drift(settings, fall, next.time - @last_high) { return false }
-
-  // On a falling tail the upper median is the earlier of the two, so it shows more of the fall.
-  // That leans toward keeping the background.
-  tail = held.filter(sample => sample.time > @last_high).map(sample => sample.methane).sorted()
-  median = upper_median(tail) else return false
-  half_edge_ppt = settings.edge_ppb * ppt_per_ppb / 2
-  median - next.methane > half_edge_ppt
-}
-
-// Whether the air before the rise could have drifted to this lull, which `last` completes. A lull
-// that's falling is a plume's tail. The time limit keeps a long wait in gas from counting as drift.
-fn Rise.may_be_drift(self, lull: Lull, last: Sample, settings: ValidSettings) -> Bool {
-  lead = @raised_lead else return false
-  elapsed_ms = last.time - lead.first.time
-  elapsed_ms <= settings.steady_ms
-    and is_within_drift(settings, lull.level - lead.first.methane, elapsed_ms)
-    and last.methane >= lull.level
-    and is_ambient(settings, last)
-}
-
-// Whether the peak stands clear of the lull, and the lull is higher than the air before the rise.
-fn Rise.stands_on_climb(self, lull: Lull, settings: ValidSettings) -> Bool {
-  is_high(settings, @peak - lull.level)
-    and @raised_lead is some(lead)
-    and lull.level > lead.first.methane
-}
-
 fn Detector.look_for_rise(edit self, latest: Sample) {
   proved require @ledger.held.last() is some(last) and identical(last, latest)
   proved require @rise is none and @is_no_later_than(latest.time)
@@ -403,7 +275,11 @@ fn Detector.look_for_rise(edit self, latest: Sample) {
 
   edge = @ledger.held.find_last_where(sample => not is_raised(@settings, sample.methane - methane))
   start = max(too_old, edge.map(at => at + 1) else 0)
-  raised_lead = if start == too_old { @raised_lead(@ledger.held[start], latest) } else { none }
+  raised_lead = if start == too_old {
+    RaisedLead.of(@ledger.held[start], latest, @ledger.background, @settings)
+  } else {
+    none
+  }
 
   @begin_rise(methane, start, raised_lead, latest)
   @ledger.learn(start, @dropouts())
@@ -461,13 +337,4 @@ fn Detector.find_fall(self) -> InletTime? {
   }
 
   none
-}
-
-// Returns none if the rise has no lead, or no background.
-fn Detector.raised_lead(self, first: Sample, first_high: Sample) -> RaisedLead? {
-  if first.time == first_high.time { return none }
-  excess = first_high.methane - try @ledger.background.methane()
-  age_ms = first_high.time - try @ledger.background.time()
-  crept_over_at = if is_within_drift(@settings, excess, age_ms) { first_high.time } else { none }
-  RaisedLead { first, crept_over_at }
 }
