@@ -338,7 +338,7 @@ export fn Survey.next_plume(edit self) -> Plume? {
 
   hindsight = Hindsight { refill: @aligner.leftover.refill, unwarned_until: @unwarned_until }
   spec var first = @first_held()
-  loop {
+  while @aligner.has_due_reading() or @aligner.is_finished {
     invariant first == @first_held()
 
     // The prover can find these two, but only by a long search.
@@ -347,13 +347,12 @@ export fn Survey.next_plume(edit self) -> Plume? {
       span_may_be_gas(@detector.ledger.plumes[at], old @aligner)
     }
 
-    // The gap that ends a plume can begin another refill, so this is the one before the event.
+    // The event that ends a plume can begin another refill or another rise, so these come first.
     refill = @aligner.leftover.refill
-    event = @aligner.next_event(@detector.ledger.background.since())
-    if event is none and not @aligner.is_finished { return none }
-
-    spec held = @detector.ledger.held + if event is some(:air(sample)) { [sample] } else { [] }
     learned_from = @detector.learned_from()
+
+    event = @aligner.next_event(@detector.ledger.background.since())
+    spec held = @detector.ledger.held + if event is some(:air(sample)) { [sample] } else { [] }
     ended = match event {
       some(:air(sample)) => @detector.add(sample)
       some(:calibration) => @detector.restart(:calibration)
@@ -366,9 +365,11 @@ export fn Survey.next_plume(edit self) -> Plume? {
       return plume
     }
 
-    if event is none { return none }
+    if event is none { break }
     spec first = @first_held()
   }
+
+  none
 }
 
 // Returns the sites of the plumes that `next_plume` has handed out so far, most urgent first. It

@@ -146,7 +146,13 @@ pub fn Aligner.has_used(self, stamp: Stamp) -> Bool {
   stamp <= max(@previous_stamp else -1, @ethane_used_until else -1)
 }
 
-// Passes on the oldest methane reading, once all that bears on it has had time to arrive.
+// Whether all that bears on the oldest methane reading has had time to arrive.
+pub inline fn Aligner.has_due_reading(self) -> Bool {
+  oldest = @methane.queue.first() else return false
+  @is_finished or (@methane.newest is some(newest) and newest > oldest.stamp + @wait_ms())
+}
+
+// Passes on the oldest methane reading, once it's due.
 // `learned_since` is the time of the oldest air in the background, if there is one.
 pub fn Aligner.next_event(edit self, learned_since: InletTime?) -> Event? {
   claim @aligned_until() >= (old self).aligned_until()
@@ -186,11 +192,11 @@ pub fn Aligner.next_event(edit self, learned_since: InletTime?) -> Event? {
 
   claim if result is some(:air(_)) { not @leftover.is_flushing }
 
-  reading = try @methane.queue.first()
-  if not @is_finished and try @methane.newest <= reading.stamp + @wait_ms() { return none }
+  if not @has_due_reading() { return none }
 
+  oldest = @methane.queue[0].stamp
   since = learned_since.map(time => time + @settings.methane_delay_ms) else 0
-  if @leftover.starts_flush(@calibrations, since, reading.stamp) { return :calibration }
+  if @leftover.starts_flush(@calibrations, since, oldest) { return :calibration }
 
   is_gas = @leftover.drops_oldest(@methane, @previous_stamp, @calibrations, @settings)
   sample = @align_oldest()
@@ -267,7 +273,8 @@ fn ethane_at(
   share = readings.share(stamp)
   shift_ms = settings.methane_delay_ms - settings.ethane_delay_ms
   earlier = methane_stamped(before.stamp + shift_ms)
-  later = methane_stamped(after.stamp + shift_ms)
+  is_one_reading = after.stamp == before.stamp
+  later = if is_one_reading { earlier } else { methane_stamped(after.stamp + shift_ms) }
   Ethane {
     ppb: blend(before.value, after.value, share),
     before: before.stamp,

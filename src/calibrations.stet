@@ -62,6 +62,8 @@ pub fn Calibrations.newest(self) -> Stamp? {
 
 // How many periods began at or before this time.
 pub fn Calibrations.begun_by(self, stamp: Int) -> Size {
+  // This is asked several times for each reading, and nearly always they all have.
+  if @periods.last() is some(latest) and latest.begin <= stamp { return @periods.size }
   @periods.partition_point(period => period.begin <= stamp)
 }
 

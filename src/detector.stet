@@ -89,7 +89,7 @@ spec fn Detector.owes_plume(self) -> Bool {
 }
 
 // Takes the next reading, and returns the plume that it shows to be over, if there is one.
-pub fn Detector.add(edit self, sample: Sample) -> Plume? {
+pub inline fn Detector.add(edit self, sample: Sample) -> Plume? {
   require sample.time > @ledger.newest()
   proved require @is_no_later_than(sample.time)
   claim is_recorded(result, old @ledger, @ledger) and @has_measured(result)
@@ -160,7 +160,7 @@ pub fn Detector.restart(edit self, ending: Ending) -> Plume? {
 }
 
 // Ends the rise if `next` shows that it's over, and returns its plume.
-fn Detector.end_before(edit self, next: Sample) -> Plume? {
+inline fn Detector.end_before(edit self, next: Sample) -> Plume? {
   proved require next.time > @ledger.newest() and @is_no_later_than(next.time)
   claim @is_no_later_than(next.time)
   claim is_recorded(result, old @ledger, @ledger) and @has_measured(result)

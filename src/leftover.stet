@@ -65,7 +65,7 @@ pub fn Leftover.starts_flush(
 
 // Returns whether the oldest reading in the methane's queue is to be dropped as calibration gas.
 // `previous` is the stamp of the reading before it.
-pub fn Leftover.drops_oldest(
+pub inline fn Leftover.drops_oldest(
   edit self,
   methane: Stream<Ppt>,
   previous: Stamp?,
