@@ -21,7 +21,6 @@ start_ms,peak_ms,end_ms,latitude,longitude,background_ppb,peak_excess_ppb,area_p
 ```
 The second and third overlap, and the third is sewer gas, which has next to no ethane. Pipeline gas
 usually has a few percent. The last was in a tunnel. The drive's calibration gave no report.
-Its zero gas is refused, so replay also names those lines on standard error, and exits with 1.
 
 ## The sites to visit
 With `--sites`, replay prints the final list instead:

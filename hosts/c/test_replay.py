@@ -1,6 +1,7 @@
 """Runs the C caller, which test/hosts.sh has built, on whole logs."""
 import csv
 import math
+import pathlib
 import subprocess
 import unittest
 
@@ -123,9 +124,16 @@ class Replay(unittest.TestCase):
         self.assertEqual([(site["peak_ms"], site["source"]) for site in rows_of(result)],
                          [("50000", "pipeline"), ("298000", "pipeline"), ("137000", "unsure")])
 
+    def test_the_examples_in_the_readme_run_as_shown(self):
+        readme = pathlib.Path("README.md").read_text()
+        for flags in [[], ["--sites"]]:
+            result = run(sample_drive.log(1), *flags, "4000", "6000")
+            self.assertEqual((result.returncode, result.stderr), (0, ""))
+            self.assertIn(f"```\n{result.stdout}```\n", readme)
+
     def test_a_twelve_hour_drive_finds_each_source_and_nothing_else(self):
         laps = 72
-        log = list(sample_drive.log(laps))
+        log = list(sample_drive.log(laps, has_zero_gas=True))
         result = run(log, "4000", "6000")
         zero_gas = [f"line {number}: the concentration is impossible"
                     for number, line in enumerate(log, 1)
