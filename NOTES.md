@@ -4,14 +4,14 @@
 1. No reading belongs to two plumes.
 2. Readings inside a plume never raise the background.
 3. A calibration period never produces a leak report. Nor does zero gas that's washing out after a
-   known one, within the limits that README.md gives.
+   known one, within the limits that LIMITS.md gives.
 4. A plume seen without a position fix is still reported, with its location marked unknown.
 5. A plume is placed where the van was when the air entered the hose, not when the analyzer saw it.
 6. The reports don't depend on how the streams were interleaved, within the lag that's allowed.
 7. A bad reading is refused and changes nothing, so the reports are those of the same drive without
    it. It never crashes the crew's program.
 8. A brief leak that stands clear of the air on both sides of it gets a report of its own, within the
-   limits that README.md gives, whether the background is level, drifting or has stepped.
+   limits that LIMITS.md gives, whether the background is level, drifting or has stepped.
 9. The background is never above the ambient limit.
 10. Every plume that was handed out is in exactly one site, unless a calibration spoils it. Then
     it's in none.
@@ -27,7 +27,7 @@
 16. A lasting step in ambient air becomes the background despite short gaps and dropouts.
 
 ## Other rules
-These add to what SPEC.md and README.md give.
+These add to what SPEC.md, README.md and LIMITS.md give.
 
 ### Readings
 - The floor applies to methane before it's rounded, and the floor itself is accepted. A leaner

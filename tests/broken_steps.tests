@@ -57,7 +57,7 @@ test "a step that a calibration cuts off isn't a possible step, and is the backg
 const silences: List<F64?> = [none, 900.0]
 const all_faults: List<F64?> = [none, 900.0, 1500.0, 1800.0, 1970.0]
 
-// The analyzer fails again and again, for as long and as often as README.md allows.
+// The analyzer fails again and again, for as long and as often as LIMITS.md allows.
 fn with_faults(
   edit rng: random.Rng,
   faults: [F64?],

@@ -206,7 +206,7 @@ test "a slow climb to 10,000 ppb is one plume" {
   expect plumes.map(plume => (plume.peak_ms, plume.background_ppb)) == [(4_000_000, 5000.0)]
 }
 
-// Made-up air that knows where its leaks are. It goes up to the limits that README.md gives.
+// Made-up air that knows where its leaks are. It goes up to the limits that LIMITS.md gives.
 type Scene {
   rng: random.Rng,
   step_ms: Int,

@@ -51,7 +51,7 @@ test "no noise of up to 6 ppb, and no brief leak, makes a wash-out count as air"
   var rng = random.new(seed)
   is_late = each(false, true)
 
-  // These are the limits that README.md gives.
+  // These are the limits that LIMITS.md gives.
   fade_seconds = F64(1 + rng.below(if is_late { 25 } else { 30 }))
   noise_ppb = each(0.0, 6.0)
   leak = Leak.draw_brief(edit rng, start_ms: to_ms(180.0 + 80.0 * rng.float()))
